@@ -1,0 +1,85 @@
+// One sloping boundary of a diagram. It gives a depth for each temperature that it spans, where a
+// depth is the distance from one of the diagram's two edges.
+import ./units { Share, Temperature }
+
+// A bow of 0 is a straight line, and a positive one does most of its leaning near the top. Past 100
+// either way the curve would double back.
+pub const max_bow = 90
+pub type Bow = Int where -max_bow <= it <= max_bow
+
+// A parabola from the depth `start` at the temperature `top`, down to `end` at `bottom`.
+pub data Curve { top: Temperature, bottom: Temperature, start: Share, end: Share, bow: Bow }
+  where bottom < top
+
+pub fn Curve.spans(self, temperature: Int) -> Bool { @bottom <= temperature <= @top }
+
+// The exact depth at a temperature is the fraction `numerator(temperature) / denominator()`.
+pub fn Curve.denominator(self) -> Int { 100 * (@top - @bottom) * (@top - @bottom) }
+
+pub fn Curve.numerator(self, temperature: Temperature) -> Int {
+  require @spans(temperature)
+
+  // The curve never strays beyond its two ends.
+  claim min(@start, @end) * @denominator() <= result <= max(@start, @end) * @denominator()
+
+  (above, below) = (@top - temperature, temperature - @bottom)
+  travelled = above * (100 * (above + below) + @bow * below)
+  prove travelled >= 0
+  prove @denominator() - travelled == below * (100 * (above + below) - @bow * above)
+  prove travelled <= @denominator()
+  @start * @denominator() + (@end - @start) * travelled
+}
+
+// The depth, rounded toward the edge. A sample's depth is at most this just when it's at most the
+// exact one, so rounding never moves a sample across the curve.
+pub fn Curve.depth_down(self, temperature: Temperature) -> Share {
+  require @spans(temperature)
+
+  claim min(@start, @end) <= result <= max(@start, @end)
+  claim result * @denominator() <= @numerator(temperature) < (result + 1) * @denominator()
+
+  @numerator(temperature) / @denominator()
+}
+
+// The depth, rounded away from the edge.
+pub fn Curve.depth_up(self, temperature: Temperature) -> Share {
+  require @spans(temperature)
+
+  claim min(@start, @end) <= result <= max(@start, @end)
+  claim (result - 1) * @denominator() < @numerator(temperature) <= result * @denominator()
+
+  @numerator(temperature).ceil_div(@denominator())
+}
+
+// How steeply the curve leaves its top, on a scale shared by curves that span the same
+// temperatures.
+pub fn Curve.lean(self) -> Int { (@end - @start) * (100 + @bow) }
+
+// Whether two curves leave the same point, with `inner` nearer to the edge there and at the bottom.
+pub fn nests(inner: Curve, outer: Curve) -> Bool {
+  (inner.top, inner.bottom, inner.start) == (outer.top, outer.bottom, outer.start)
+    and inner.lean() < outer.lean()
+    and inner.end < outer.end
+}
+
+// Curves that are in order at both ends don't cross or touch anywhere below their top.
+pub proof fn nested_curves_never_cross(inner: Curve, outer: Curve, temperature: Temperature) {
+  require nests(inner, outer), inner.bottom <= temperature < inner.top
+
+  claim inner.numerator(temperature) < outer.numerator(temperature)
+  claim inner.depth_down(temperature) < outer.depth_up(temperature)
+
+  (above, below) = (inner.top - temperature, temperature - inner.bottom)
+  gap = below * (outer.lean() - inner.lean()) + 100 * above * (outer.end - inner.end)
+  prove gap > 0
+  prove outer.numerator(temperature) - inner.numerator(temperature) == above * gap
+  prove inner.numerator(temperature) < outer.numerator(temperature)
+  prove inner.denominator() == outer.denominator()
+  cancel(inner.depth_down(temperature), outer.depth_up(temperature), inner.denominator())
+}
+
+proof fn cancel(less: Int, more: Int, factor: Int) {
+  require factor > 0, less * factor < more * factor
+
+  claim less < more
+}

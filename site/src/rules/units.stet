@@ -1,0 +1,43 @@
+// The rules count in whole numbers, so that a point is exactly on one side of a boundary, and
+// amounts add up exactly.
+
+// A share of the whole by mass, in hundredths of a percent.
+pub const whole = 10_000
+pub const percent = 100
+pub type Share = Int where 0 <= it <= whole
+
+// Temperatures are in tenths of a degree Celsius.
+pub const degree = 10
+pub const coldest = -273 * degree
+pub const hottest = 4000 * degree
+pub type Temperature = Int where coldest <= it <= hottest
+
+// Writes a count of hundredths with both decimals, for a column of figures.
+pub fn hundredths(count: Int) -> Text {
+  sign = if count < 0 { "−" } else { "" }
+  "{sign}{count.abs() / 100}.{(count.abs() % 100).zero_pad(2)}"
+}
+
+// Writes a count of hundredths as briefly as it can without rounding.
+pub fn brief(count: Int) -> Text {
+  full = hundredths(count)
+  full.strip_suffix(".00") else full.strip_suffix("0") else full
+}
+
+pub fn share_text(share: Int) -> Text { "{brief(share)}%" }
+
+pub fn degrees(temperature: Int) -> Text { brief(temperature * 10) }
+
+pub fn temperature_text(temperature: Int) -> Text { "{degrees(temperature)} °C" }
+
+// The multiple of `step` that is nearest to `value`.
+pub fn snap(value: Int, step: Int) -> Int {
+  require step > 0
+
+  (value + step / 2).floor_div(step) * step
+}
+
+expect hundredths(4000) == "40.00" and hundredths(5) == "0.05"
+expect [0, 5, 150, 1831, 10_000].map(share_text) == ["0%", "0.05%", "1.5%", "18.31%", "100%"]
+expect [3275, 1000, -5].map(temperature_text) == ["327.5 °C", "100 °C", "−0.5 °C"]
+expect [24, 25, -24, -26].map(value => snap(value, 50)) == [0, 50, 0, -50]
