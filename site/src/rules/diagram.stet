@@ -1,0 +1,133 @@
+// A melting diagram of two substances with one eutectic, and what makes it legal.
+import ./curve { Bow, Curve }
+import ./units { Share, Temperature, degree, percent, whole }
+
+// Substance A is at the left edge and B at the right, so a composition is the share of B.
+pub type Side = a | b
+
+pub fn Side.other(self) -> Side {
+  if self == :a { :b } else { :a }
+}
+
+// How far a composition is from this side's edge. Given a depth, it gives the composition back.
+pub fn Side.depth(self, composition: Share) -> Share {
+  if self == :a { composition } else { whole - composition }
+}
+
+// One side's melting point, and the shape of its three curves. `limit` is how much of the other
+// substance its solid can dissolve at the eutectic temperature, and `cold_limit` at the floor.
+pub data Flank {
+  melts_at: Temperature,
+  limit: Share,
+  cold_limit: Share,
+  liquidus_bow: Bow = 0,
+  solidus_bow: Bow = 0,
+  solvus_bow: Bow = 0,
+}
+
+// The numbers of a diagram that may not be legal. It's drawn from `floor` up to `ceiling`.
+pub data Shape {
+  a: Flank,
+  b: Flank,
+  eutectic_share: Share,
+  eutectic_temperature: Temperature,
+  floor: Temperature,
+  ceiling: Temperature,
+}
+
+pub fn Shape.flank(self, side: Side) -> edit Flank {
+  if side == :a { @a } else { @b }
+}
+
+// Where a liquid starts to freeze. It runs from the melting point down to the eutectic.
+pub fn Shape.liquidus(self, side: Side) -> Curve {
+  flank = @flank(side)
+  (top, bottom) = (flank.melts_at, @eutectic_temperature)
+  Curve { top, bottom, start: 0, end: side.depth(@eutectic_share), bow: flank.liquidus_bow }
+}
+
+// Where a solid starts to melt. It runs from the melting point down to the solubility limit.
+pub fn Shape.solidus(self, side: Side) -> Curve {
+  flank = @flank(side)
+  (top, bottom) = (flank.melts_at, @eutectic_temperature)
+  Curve { top, bottom, start: 0, end: flank.limit, bow: flank.solidus_bow }
+}
+
+// How much a solid can dissolve below the eutectic temperature.
+pub fn Shape.solvus(self, side: Side) -> Curve {
+  flank = @flank(side)
+  (top, bottom) = (@eutectic_temperature, @floor)
+  Curve { top, bottom, start: flank.limit, end: flank.cold_limit, bow: flank.solvus_bow }
+}
+
+// Why a shape, or a value for one of its numbers, isn't allowed.
+pub type Fault =
+  | melts_below_eutectic(Side)
+  | limit_meets_eutectic(Side)
+  | solidus_crosses_liquidus(Side)
+  | dissolves_more_when_cold(Side)
+  | above_ceiling(Side)
+  | below_floor
+  | doubles_back
+  | share_out_of_range
+  | temperature_out_of_range
+
+// Points that have to be in order stay 1 °C or 1% apart, so that no region shrinks to a line.
+fn Shape.flank_fault(self, side: Side) -> Fault? {
+  flank = @flank(side)
+  if flank.melts_at < @eutectic_temperature + degree { return :melts_below_eutectic(side) }
+  if side.depth(@eutectic_share) < flank.limit + percent { return :limit_meets_eutectic(side) }
+  if @solidus(side).lean() >= @liquidus(side).lean() { return :solidus_crosses_liquidus(side) }
+  if flank.cold_limit > flank.limit { return :dissolves_more_when_cold(side) }
+  if @ceiling < flank.melts_at + degree { return :above_ceiling(side) }
+  none
+}
+
+pub fn Shape.fault(self) -> Fault? {
+  if @flank_fault(:a) is some(fault) { return fault }
+  if @flank_fault(:b) is some(fault) { return fault }
+  if @eutectic_temperature < @floor + degree { return :below_floor }
+  none
+}
+
+// A legal shape. Only this file can make one, so no drag, link or saved copy can give any other.
+pub type Diagram { pub readonly shape: Shape }
+  claim @shape.fault() is none
+
+pub fn Diagram.new(shape: Shape) -> Diagram fails Fault {
+  claim succeeds == (shape.fault() is none)
+  claim if succeeds { result.shape == shape }
+
+  if shape.fault() is some(fault) { fail fault }
+  Diagram { shape }
+}
+
+pub Diagram is StandIn {
+  fn stand_in(self) -> Shape { @shape }
+
+  fn from_stand_in(take shape: Shape) -> Diagram? {
+    Diagram(shape) catch _ { return none }
+  }
+}
+
+// This is what legal means for the picture, without the tests above. At every temperature, each
+// solidus is nearer to its edge than its liquidus, and the two sides meet only at the eutectic.
+pub proof fn boundaries_never_cross(diagram: Diagram, side: Side, temperature: Temperature) {
+  spec shape = diagram.shape
+  spec is_freezing = shape.eutectic_temperature <= temperature < shape.flank(side).melts_at
+  spec is_frozen = shape.floor <= temperature <= shape.eutectic_temperature
+  spec eutectic = side.depth(shape.eutectic_share)
+
+  claim shape.floor < shape.eutectic_temperature < shape.flank(side).melts_at < shape.ceiling
+  claim if is_freezing {
+    shape.solidus(side).numerator(temperature) < shape.liquidus(side).numerator(temperature)
+      and shape.solidus(side).depth_down(temperature) < shape.liquidus(side).depth_up(temperature)
+      and shape.liquidus(side).depth_up(temperature) <= eutectic
+  }
+
+  claim if is_frozen { shape.solvus(side).depth_down(temperature) < eutectic }
+
+  if is_freezing {
+    curve.nested_curves_never_cross(shape.solidus(side), shape.liquidus(side), temperature)
+  }
+}

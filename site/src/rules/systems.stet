@@ -1,0 +1,105 @@
+// A diagram together with the names of its substances, and some well-known ones to start from.
+import json { Json }
+import ./diagram { Diagram, Flank, Shape, Side }
+
+pub const max_name_length = 12
+
+pub type Name = Text where not it.is_blank() and it.char_count() <= max_name_length
+
+pub data System { name_a: Name, name_b: Name, diagram: Diagram }
+pub System is Json
+
+pub fn System.name(self, side: Side) -> Text {
+  if side == :a { @name_a } else { @name_b }
+}
+
+pub table Preset      | label: Str                | note: Str {
+  lead_tin            | "Lead and tin"            | "Solder, the textbook case"
+  silver_copper       | "Silver and copper"       | "Sterling silver and brazing alloy"
+  aluminium_silicon   | "Aluminium and silicon"   | "A casting alloy, far to one side"
+  bismuth_cadmium     | "Bismuth and cadmium"     | "Solids that hardly mix"
+  diopside_anorthite  | "Diopside and anorthite"  | "A basalt magma in miniature"
+  benzene_naphthalene | "Benzene and naphthalene" | "Freezing-point depression"
+  plain               | "A and B"                 | "Round numbers and straight lines"
+}
+
+// The melting points, eutectics and limits are the usual textbook figures, by mass. The bows are
+// only chosen to look like the published curves.
+pub fn Preset.system(self) -> System {
+  match self {
+    :lead_tin => build("Pb", "Sn", Shape {
+      a: Flank {
+        melts_at: 3275,
+        limit: 1830,
+        cold_limit: 100,
+        liquidus_bow: 8,
+        solidus_bow: 45,
+        solvus_bow: 90,
+      },
+      b: Flank { melts_at: 2319, limit: 220, cold_limit: 0, liquidus_bow: -25, solvus_bow: 80 },
+      eutectic_share: 6190,
+      eutectic_temperature: 1830,
+      floor: 0,
+      ceiling: 3600,
+    })
+    :silver_copper => build("Ag", "Cu", Shape {
+      a: Flank { melts_at: 9618, limit: 880, cold_limit: 30, liquidus_bow: -25, solvus_bow: 85 },
+      b: Flank {
+        melts_at: 10_846,
+        limit: 800,
+        cold_limit: 10,
+        liquidus_bow: 15,
+        solidus_bow: 60,
+        solvus_bow: 90,
+      },
+      eutectic_share: 2810,
+      eutectic_temperature: 7790,
+      floor: 3000,
+      ceiling: 11_500,
+    })
+    :aluminium_silicon => build("Al", "Si", Shape {
+      a: Flank { melts_at: 6603, limit: 165, cold_limit: 10, solvus_bow: 70 },
+      b: Flank { melts_at: 14_140, limit: 0, cold_limit: 0, liquidus_bow: 40 },
+      eutectic_share: 1260,
+      eutectic_temperature: 5770,
+      floor: 3000,
+      ceiling: 15_000,
+    })
+    :bismuth_cadmium => build("Bi", "Cd", Shape {
+      a: Flank { melts_at: 2714, limit: 0, cold_limit: 0, liquidus_bow: -10 },
+      b: Flank { melts_at: 3211, limit: 0, cold_limit: 0, liquidus_bow: 30 },
+      eutectic_share: 4000,
+      eutectic_temperature: 1460,
+      floor: 500,
+      ceiling: 3500,
+    })
+    :diopside_anorthite => build("Di", "An", Shape {
+      a: Flank { melts_at: 13_920, limit: 0, cold_limit: 0, liquidus_bow: 25 },
+      b: Flank { melts_at: 15_530, limit: 0, cold_limit: 0, liquidus_bow: 35 },
+      eutectic_share: 4200,
+      eutectic_temperature: 12_740,
+      floor: 11_500,
+      ceiling: 16_000,
+    })
+    :benzene_naphthalene => build("C₆H₆", "C₁₀H₈", Shape {
+      a: Flank { melts_at: 55, limit: 0, cold_limit: 0, liquidus_bow: 10 },
+      b: Flank { melts_at: 802, limit: 0, cold_limit: 0, liquidus_bow: 15 },
+      eutectic_share: 2000,
+      eutectic_temperature: -35,
+      floor: -300,
+      ceiling: 900,
+    })
+    :plain => build("A", "B", Shape {
+      a: Flank { melts_at: 8000, limit: 2000, cold_limit: 400 },
+      b: Flank { melts_at: 6000, limit: 1000, cold_limit: 200 },
+      eutectic_share: 6000,
+      eutectic_temperature: 4000,
+      floor: 0,
+      ceiling: 10_000,
+    })
+  }
+}
+
+fn build(name_a: Name, name_b: Name, shape: Shape) -> System {
+  System { name_a, name_b, diagram: Diagram(shape) catch _ { panic("a preset is illegal") } }
+}
