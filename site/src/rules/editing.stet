@@ -1,0 +1,145 @@
+// Changing a diagram one number at a time, as a drag or a typed value does.
+import ./curve { Bow }
+import ./diagram { Diagram, Fault, Shape, Side }
+import ./units { Share, Temperature, degree }
+
+// One of the numbers in a shape. The two limits are compositions here, as the diagram shows them.
+pub type Setting =
+  | melting_point(Side)
+  | limit(Side)
+  | cold_limit(Side)
+  | liquidus_bow(Side)
+  | solidus_bow(Side)
+  | solvus_bow(Side)
+  | eutectic_share
+  | eutectic_temperature
+  | floor
+  | ceiling
+
+// Any value that can be asked for, which reaches far beyond the legal ones.
+pub type Wish = Int where -1_000_000 <= it <= 1_000_000
+
+pub fn value_of(shape: Shape, setting: Setting) -> Wish {
+  match setting {
+    :melting_point(side) => shape.flank(side).melts_at
+    :limit(side) => side.depth(shape.flank(side).limit)
+    :cold_limit(side) => side.depth(shape.flank(side).cold_limit)
+    :liquidus_bow(side) => shape.flank(side).liquidus_bow
+    :solidus_bow(side) => shape.flank(side).solidus_bow
+    :solvus_bow(side) => shape.flank(side).solvus_bow
+    :eutectic_share => shape.eutectic_share
+    :eutectic_temperature => shape.eutectic_temperature
+    :floor => shape.floor
+    :ceiling => shape.ceiling
+  }
+}
+
+fn as_share(value: Int) -> Share { Share.of(value) else fail Fault.share_out_of_range }
+
+fn as_bow(value: Int) -> Bow { Bow.of(value) else fail Fault.doubles_back }
+
+fn as_temperature(value: Int) -> Temperature {
+  Temperature.of(value) else fail Fault.temperature_out_of_range
+}
+
+// The diagram with one number changed, if that's legal.
+pub fn changed(diagram: Diagram, setting: Setting, value: Wish) -> Diagram fails Fault {
+  claim if succeeds { value_of(result.shape, setting) == value }
+
+  var shape = diagram.shape
+  match setting {
+    :melting_point(side) => shape.flank(side).melts_at = as_temperature(value)
+    :limit(side) => {
+      edit flank = shape.flank(side)
+      flank.limit = side.depth(as_share(value))
+
+      // The foot of the solvus is pushed along, or it would hold the limit back from the edge.
+      flank.cold_limit = min(flank.cold_limit, flank.limit)
+    }
+    :cold_limit(side) => shape.flank(side).cold_limit = side.depth(as_share(value))
+    :liquidus_bow(side) => shape.flank(side).liquidus_bow = as_bow(value)
+    :solidus_bow(side) => shape.flank(side).solidus_bow = as_bow(value)
+    :solvus_bow(side) => shape.flank(side).solvus_bow = as_bow(value)
+    :eutectic_share => shape.eutectic_share = as_share(value)
+    :eutectic_temperature => shape.eutectic_temperature = as_temperature(value)
+    :floor => shape.floor = as_temperature(value)
+    :ceiling => shape.ceiling = as_temperature(value)
+  }
+
+  Diagram(shape)
+}
+
+spec fn refusal(diagram: Diagram, setting: Setting, value: Wish) -> Fault? {
+  _ = changed(diagram, setting, value) catch fault { return fault }
+  none
+}
+
+// Where a drag ended up, and the reason if that's short of where it was heading.
+pub data Slide { diagram: Diagram, stopped_by: Fault? }
+
+// Moves one number toward `wish`, as far as it can legally go.
+pub fn slide(diagram: Diagram, setting: Setting, wish: Wish) -> Slide {
+  spec start = value_of(diagram.shape, setting)
+  spec end = value_of(result.diagram.shape, setting)
+
+  // A legal move is never stopped, and any other is stopped with a reason.
+  claim (result.stopped_by is none) == (refusal(diagram, setting, wish) is none)
+  claim (result.stopped_by is none) == (end == wish)
+
+  // It stops on the way there, and the reason is what forbids the very next step.
+  claim min(start, wish) <= end <= max(start, wish)
+  claim if end < wish { result.stopped_by == refusal(diagram, setting, end + 1) }
+  claim if end > wish { result.stopped_by == refusal(diagram, setting, end - 1) }
+
+  arrived = changed(diagram, setting, wish) catch fault {
+    return stop_short(diagram, setting, wish, fault)
+  }
+
+  Slide { diagram: arrived, stopped_by: none }
+}
+
+// Halves the gap between a value that's allowed and one that's refused, until they're neighbors.
+fn stop_short(diagram: Diagram, setting: Setting, wish: Wish, fault: Fault) -> Slide {
+  spec start = value_of(diagram.shape, setting)
+  spec end = value_of(result.diagram.shape, setting)
+  proved require refusal(diagram, setting, wish) == fault and wish != start
+
+  claim start <= end < wish or wish < end <= start
+  claim result.stopped_by is not none
+  claim result.stopped_by == refusal(diagram, setting, if end < wish { end + 1 } else { end - 1 })
+
+  var reached = diagram, allowed = value_of(diagram.shape, setting)
+  var reason = fault, refused = wish
+  while (refused - allowed).abs() > 1 {
+    invariant allowed == value_of(reached.shape, setting)
+    invariant refusal(diagram, setting, refused) == reason
+    invariant start <= allowed < refused <= wish or wish <= refused < allowed <= start
+
+    middle = (allowed + refused) / 2
+    reached = changed(diagram, setting, middle) catch nearer {
+      (refused, reason) = (middle, nearer)
+      continue
+    }
+
+    allowed = middle
+  }
+
+  Slide { diagram: reached, stopped_by: reason }
+}
+
+// Takes a typed value exactly or not at all. The axis grows if a temperature needs the room.
+pub fn typed(diagram: Diagram, setting: Setting, value: Wish) -> Diagram fails Fault {
+  claim if succeeds { value_of(result.shape, setting) == value }
+
+  shape = diagram.shape
+  margin = 50 * degree
+  roomy = match setting {
+    :melting_point(_) if value > shape.ceiling - degree =>
+      slide(diagram, :ceiling, as_temperature(value) + margin).diagram
+    :eutectic_temperature if value < shape.floor + degree =>
+      slide(diagram, :floor, as_temperature(value) - margin).diagram
+    else => diagram
+  }
+
+  changed(roomy, setting, value)
+}
