@@ -30,8 +30,7 @@ pub fn Curve.numerator(self, temperature: Temperature) -> Int {
   @start * @denominator() + (@end - @start) * travelled
 }
 
-// The depth, rounded toward the edge. A sample's depth is at most this just when it's at most the
-// exact one, so rounding never moves a sample across the curve.
+// The depth, rounded toward the edge.
 pub fn Curve.depth_down(self, temperature: Temperature) -> Share {
   require @spans(temperature)
 
@@ -49,6 +48,24 @@ pub fn Curve.depth_up(self, temperature: Temperature) -> Share {
   claim (result - 1) * @denominator() < @numerator(temperature) <= result * @denominator()
 
   @numerator(temperature).ceil_div(@denominator())
+}
+
+// This is positive for a point that's further from the edge than the curve is, and 0 on the curve.
+pub spec fn Curve.overshoot(self, depth: Share, temperature: Temperature) -> Int {
+  depth * @denominator() - @numerator(temperature)
+}
+
+// Rounding never moves a point to the other side of a curve.
+pub proof fn rounding_keeps_sides(curve: Curve, depth: Share, temperature: Temperature) {
+  require curve.spans(temperature)
+
+  claim (curve.overshoot(depth, temperature) <= 0) == (depth <= curve.depth_down(temperature))
+  claim (curve.overshoot(depth, temperature) < 0) == (depth < curve.depth_up(temperature))
+
+  cancel(depth, curve.depth_down(temperature) + 1, curve.denominator())
+  cancel(curve.depth_down(temperature), depth, curve.denominator())
+  cancel(depth, curve.depth_up(temperature), curve.denominator())
+  cancel(curve.depth_up(temperature) - 1, depth, curve.denominator())
 }
 
 // How steeply the curve leaves its top, on a scale shared by curves that span the same
@@ -78,8 +95,8 @@ pub proof fn nested_curves_never_cross(inner: Curve, outer: Curve, temperature: 
   cancel(inner.depth_down(temperature), outer.depth_up(temperature), inner.denominator())
 }
 
-proof fn cancel(less: Int, more: Int, factor: Int) {
-  require factor > 0, less * factor < more * factor
+proof fn cancel(x: Int, y: Int, factor: Int) {
+  require factor > 0
 
-  claim less < more
+  claim (x * factor < y * factor) == (x < y)
 }
