@@ -21,6 +21,7 @@ pub fn Curve.numerator(self, temperature: Temperature) -> Int {
 
   // The curve never strays beyond its two ends.
   claim min(@start, @end) * @denominator() <= result <= max(@start, @end) * @denominator()
+  claim if temperature == @bottom { result == @end * @denominator() }
 
   (above, below) = (@top - temperature, temperature - @bottom)
   travelled = above * (100 * (above + below) + @bow * below)
@@ -35,6 +36,7 @@ pub fn Curve.depth_down(self, temperature: Temperature) -> Share {
   require @spans(temperature)
 
   claim min(@start, @end) <= result <= max(@start, @end)
+  claim if temperature == @bottom { result == @end }
   claim result * @denominator() <= @numerator(temperature) < (result + 1) * @denominator()
 
   @numerator(temperature) / @denominator()
@@ -45,6 +47,7 @@ pub fn Curve.depth_up(self, temperature: Temperature) -> Share {
   require @spans(temperature)
 
   claim min(@start, @end) <= result <= max(@start, @end)
+  claim if temperature == @bottom { result == @end }
   claim (result - 1) * @denominator() < @numerator(temperature) <= result * @denominator()
 
   @numerator(temperature).ceil_div(@denominator())
