@@ -1,0 +1,48 @@
+import ./drawn { Choice, Dragged }
+import ./systems { Preset }
+
+fn story(overall: Share) -> List<(Change, Int)> {
+  Sample { diagram: Preset.plain.system().diagram, overall }.milestones()
+    .map(milestone => (milestone.change, Int(milestone.temperature)))
+}
+
+test "a sample between the limits finishes freezing at the eutectic" {
+  expect story(3000) == [(:starts_freezing, 6000), (:eutectic_freezes, 4000)]
+  expect story(7000) == [(:starts_freezing, 4500), (:eutectic_freezes, 4000)]
+  expect story(6000) == [(:eutectic_freezes, 4000)]
+}
+
+test "a sample outside the limits freezes as one solid, which may split later" {
+  expect story(1200) == [(:starts_freezing, 7200), (:ends_freezing, 5600), (:precipitates, 2000)]
+  expect story(300) == [(:starts_freezing, 7800), (:ends_freezing, 7400)]
+  expect story(9000) == [(:starts_freezing, 5500), (:ends_freezing, 4000), (:precipitates, 4000)]
+}
+
+test "a pure substance only pauses at its melting point" {
+  expect story(0) == [(:pure_freezes, 8000)] and story(whole) == [(:pure_freezes, 6000)]
+}
+
+test "the milestones are just where the region changes" (dragged: Dragged, choice: Choice) {
+  sample = dragged.sample(choice)
+  var expected = Region.liquid, from = sample.start().temperature
+  for milestone in sample.milestones() {
+    // Only a sample that has just finished freezing is already in its next region.
+    to = milestone.temperature + if milestone.change == :ends_freezing { 1 } else { 0 }
+    if from >= to { expect_region(sample, from, to, expected) }
+    expect to <= from + 1
+    from = to - 1
+    expected = match milestone.change {
+      :starts_freezing => :slush(sample.side())
+      :ends_freezing | :pure_freezes => :solid(sample.side())
+      :eutectic_freezes | :precipitates => :two_solids
+    }
+  }
+
+  expect_region(sample, from, sample.end().temperature, expected)
+}
+
+fn expect_region(sample: Sample, from: Int, to: Int, region: Region) {
+  for step in 0..=20 {
+    expect sample.region(from - (from - to) * step / 20) == region
+  }
+}

@@ -1,0 +1,34 @@
+// Makes varied diagrams for generated tests, by dragging a preset about as a person might.
+import ./cooling { Sample }
+import ./diagram { Diagram }
+import ./editing { Setting, slide, value_of }
+import ./systems { Preset }
+import ./units { Share, whole }
+
+pub type Distance = Int where -12_000 <= it <= 12_000
+
+pub data Dragged { preset: Preset, moves: List<(Setting, Distance)> }
+
+pub fn Dragged.diagram(self) -> Diagram {
+  var diagram = @preset.system().diagram
+  for (setting, distance) in @moves {
+    diagram = slide(diagram, setting, value_of(diagram.shape, setting) + distance).diagram
+  }
+
+  diagram
+}
+
+// The compositions at which the cooling changes its kind are rare, so they have cases of their own.
+pub type Choice = anywhere(Share) | eutectic | limit_a | limit_b
+
+pub fn Dragged.sample(self, choice: Choice) -> Sample {
+  diagram = @diagram()
+  overall = match choice {
+    :anywhere(share) => share
+    :eutectic => diagram.shape.eutectic_share
+    :limit_a => diagram.shape.a.limit
+    :limit_b => whole - diagram.shape.b.limit
+  }
+
+  Sample { diagram, overall }
+}
