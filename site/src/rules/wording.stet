@@ -1,0 +1,50 @@
+// What the page calls phases, regions and faults.
+import ./diagram { Fault, Side }
+import ./regions { Phase, Region }
+import ./systems { System }
+import ./units { coldest, hottest, share_text, temperature_text }
+
+// A solid that dissolves nothing is just the pure substance, and goes by that name.
+fn is_pure_solid(system: System, side: Side) -> Bool { system.diagram.shape.flank(side).limit == 0 }
+
+pub fn symbol(system: System, phase: Phase) -> Text {
+  match phase {
+    :liquid => "L"
+    :solid(side) if is_pure_solid(system, side) => "{system.name(side)}(s)"
+    :solid(:a) => "α"
+    :solid(:b) => "β"
+  }
+}
+
+// The name to use in a sentence.
+pub fn phase_name(system: System, phase: Phase) -> Text {
+  match phase {
+    :liquid => "liquid"
+    :solid(side) if is_pure_solid(system, side) => "solid {system.name(side)}"
+    :solid(_) => symbol(system, phase)
+  }
+}
+
+pub fn region_label(system: System, region: Region) -> Text {
+  region.phases().map(phase => symbol(system, phase)).join(" + ")
+}
+
+pub fn composition_text(system: System, share: Int) -> Text {
+  "{share_text(share)} {system.name_b}"
+}
+
+pub fn fault_text(system: System, fault: Fault) -> Text {
+  match fault {
+    :melts_below_eutectic(side) => "The eutectic is the mixture that melts lowest, so it has to stay below the melting point of {system.name(side)}."
+    :limit_meets_eutectic(side) => "The solidus would cross the liquidus. The solubility limit on the {system.name(side)} side has to stay on that side of the eutectic."
+    :solidus_crosses_liquidus(side) => "The solidus would cross the liquidus on the {system.name(side)} side, so a mixture would finish freezing before it had started."
+    :dissolves_more_when_cold(side) => "The solvus would lean past the solubility limit. Solid {system.name(side)} dissolves the most {system.name(side.other())} at the eutectic temperature, and no more as it cools."
+    :above_ceiling(side) => "The melting point of {system.name(side)} has to stay below the top of the axis. The Numbers tab can make more room."
+    :below_floor =>
+      "The eutectic has to stay above the bottom of the axis. The Numbers tab can make more room."
+    :doubles_back =>
+      "The boundary would be close to doubling back, so that a cooling sample crossed it twice."
+    :share_out_of_range => "A composition has to stay between 0% and 100%."
+    :temperature_out_of_range => "A temperature has to stay between {temperature_text(coldest)} and {temperature_text(hottest)}."
+  }
+}

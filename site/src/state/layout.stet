@@ -1,0 +1,24 @@
+// The sizes of the pictures. A phone gets smaller ones, so that their writing stays readable.
+import ../drawing/frame { Frame }
+import ../drawing/plot { Plot }
+import ./bench
+
+var is_narrow = is_window_narrow()
+
+fn is_window_narrow() -> Bool { Window.size().0 <= 640 }
+
+task follow_window {
+  loop {
+    await Window.wait_for(["resize"])
+    @is_narrow = is_window_narrow()
+  }
+}
+
+pub live plot = Plot {
+  shape: bench.shape,
+  frame: if @is_narrow { sized(380.0, 400.0, 40.0) } else { sized(580.0, 500.0, 46.0) },
+}
+
+fn sized(width: F64, height: F64, left: F64) -> Frame {
+  Frame { width, height, left, floor: bench.shape.floor, ceiling: bench.shape.ceiling }
+}

@@ -1,0 +1,144 @@
+// The diagram itself, without anything that moves on it. The page and the worksheet both draw this.
+import ../drawing/frame { Frame, Point }
+import ../drawing/labels
+import ../drawing/plot { Boundary, Plot }
+import ../rules/diagram { Side }
+import ../rules/regions { Phase, Region, all_regions }
+import ../rules/systems { System }
+import ../rules/units { degrees, percent, share_text, temperature_text }
+import ../rules/wording { region_label }
+
+// The class that gives an element a phase's color.
+pub table tone(phase: Phase) -> Literal {
+  :liquid    => "tone-liquid"
+  :solid(:a) => "tone-a"
+  :solid(:b) => "tone-b"
+}
+
+table region_class(region: Region) -> Literal {
+  :liquid     => "liquid"
+  :slush(:a)  => "slush-a"
+  :slush(:b)  => "slush-b"
+  :solid(:a)  => "solid-a"
+  :solid(:b)  => "solid-b"
+  :two_solids => "two-solids"
+}
+
+pub view Chart(system: System, plot: Plot, shows_names: Bool) {
+  for i, region in all_regions key i {
+    <path class="region {region_class(region)}" d={plot.area(region)}/>
+  }
+  <TemperatureAxis frame={plot.frame} has_numbers={true}/>
+  <CompositionAxis system={system} frame={plot.frame}/>
+  for side in Side.all {
+    for boundary in Boundary.all {
+      <path class="boundary {boundary.name} side-{side.name}" d={plot.arc(boundary, side).path()}/>
+    }
+  }
+  <path class="boundary eutectic-line" d={plot.eutectic_line()}/>
+  <KeyValues plot={plot}/>
+  if shows_names {
+    for i, region in all_regions key i {
+      <RegionName plot={plot} region={region} name={region_label(system, region)}/>
+    }
+  }
+}
+
+pub view TemperatureAxis(frame: Frame, has_numbers: Bool) {
+  for tick in frame.ticks() {
+    <path class="grid" d="M {frame.left} {frame.y(tick)} H {frame.right()}"/>
+    if has_numbers {
+      <text class="tick temperature" x={frame.left - 10.0} y={frame.y(tick)}>{degrees(tick)}</text>
+    }
+  }
+  if has_numbers {
+    <text class="tick temperature" x={frame.left - 10.0} y={frame.top() - 16.0}>"°C"</text>
+  }
+  <rect
+    class="outline"
+    x={frame.left}
+    y={frame.top()}
+    width={frame.right() - frame.left}
+    height={frame.bottom() - frame.top()}
+  />
+}
+
+view CompositionAxis(system: System, frame: Frame) {
+  for tenth in 0..=10 {
+    x = frame.x(tenth * 10 * percent)
+    <path class="grid" d="M {x} {frame.top()} V {frame.bottom()}"/>
+    <text class="tick" x={x} y={frame.bottom() + 17.0}>"{tenth * 10}"</text>
+  }
+  <text class="substance tone-a" x={frame.left - 4.0} y={frame.bottom() + 36.0}>
+    {system.name_a}
+  </text>
+  <text class="axis-title" x={frame.across(0.5)} y={frame.bottom() + 36.0}>
+    "% {system.name_b} by mass"
+  </text>
+  <text class="substance tone-b from-right" x={frame.right() + 8.0} y={frame.bottom() + 36.0}>
+    {system.name_b}
+  </text>
+}
+
+// The numbers that a textbook prints at a diagram's corners.
+view KeyValues(plot: Plot) {
+  live eutectic = plot.eutectic()
+
+  for side in Side.all {
+    flank = plot.shape.flank(side)
+    solvus = plot.arc(:solvus, side)
+    <Value
+      at={plot.arc(:liquidus, side).top}
+      side={side}
+      drop={-11.0}
+      text={temperature_text(flank.melts_at)}
+    />
+    if flank.limit > 0 {
+      // The limit gives way to the eutectic's own numbers, by moving above the line.
+      drop = if solvus.top.distance(@eutectic) < 105.0 { -11.0 } else { 14.0 }
+      <Value at={solvus.top} side={side} drop={drop} text={share_text(side.depth(flank.limit))}/>
+    }
+    if flank.cold_limit > 0 {
+      <Value
+        at={solvus.bottom}
+        side={side}
+        drop={-11.0}
+        text={share_text(side.depth(flank.cold_limit))}
+      />
+    }
+  }
+  <text
+    class="value centered"
+    x={@eutectic.x.clamp(plot.frame.left + 56.0, plot.frame.right() - 56.0)}
+    y={@eutectic.y + 19.0}
+  >
+    "{share_text(plot.shape.eutectic_share)}, {temperature_text(plot.shape.eutectic_temperature)}"
+  </text>
+}
+
+view Value(at: Point, side: Side, drop: F64, text: Str) {
+  <text
+    class="value"
+    class.from-right={side == :b}
+    x={at.x + labels.inward(side) * 9.0}
+    y={at.y + drop}
+  >
+    {text}
+  </text>
+}
+
+view RegionName(plot: Plot, region: Region, name: Str) {
+  label = labels.place(plot, region, name) else return
+  at = label.outside else label.inside
+
+  if label.outside is not none {
+    <path class="leader" d={frame.polyline([label.inside, toward(at, label.inside, 12.0)])}/>
+    <circle class="leader-end" cx={label.inside.x} cy={label.inside.y} r="1.8"/>
+  }
+  <text class="region-name" x={at.x} y={at.y}>{name}</text>
+}
+
+fn toward(from: Point, to: Point, length: F64) -> Point {
+  part = length / max(from.distance(to), length)
+  Point { x: from.x + (to.x - from.x) * part, y: from.y + (to.y - from.y) * part }
+}

@@ -1,0 +1,31 @@
+/* The diagram and the cooling curve. The columns match the pictures' own widths, so that a
+   temperature is at the same height in both. */
+.figures { display: grid; grid-template-columns: 580fr 270fr; align-items: start }
+.figures svg { display: block; width: 100%; overflow: visible; user-select: none }
+.board { position: relative }
+
+@media screen and (max-width: 640px) {
+  .figures { grid-template-columns: 1fr }
+}
+
+/* A region with two phases is tinted between their colors. */
+.region { fill: color-mix(in oklab, var(--tint) var(--strength), var(--paper)) }
+.region.liquid { --tint: var(--liquid); --strength: 42% }
+.region.solid-a { --tint: var(--solid-a); --strength: 46% }
+.region.solid-b { --tint: var(--solid-b); --strength: 46% }
+.region.slush-a { --tint: color-mix(in oklab, var(--solid-a) 68%, var(--liquid)); --strength: 22% }
+.region.slush-b { --tint: color-mix(in oklab, var(--solid-b) 62%, var(--liquid)); --strength: 24% }
+.region.two-solids { --tint: color-mix(in oklab, var(--solid-a), var(--solid-b)); --strength: 20% }
+
+.grid { stroke: var(--ink); stroke-opacity: 0.07 }
+.outline { fill: none; stroke: var(--ink); stroke-opacity: 0.55 }
+.boundary { fill: none; stroke: var(--ink); stroke-width: 2; stroke-linecap: round }
+.leader { stroke: var(--ink); stroke-width: 0.9 }
+.leader-end { fill: var(--ink) }
+
+svg text { fill: var(--ink); font-size: 12px; dominant-baseline: central; pointer-events: none }
+svg .tick, svg .axis-title { fill: var(--muted-foreground); text-anchor: middle }
+svg .substance { fill: var(--tone-text); font-size: 15px; font-weight: 700 }
+svg .centered { text-anchor: middle }
+svg .from-right, svg .tick.temperature { text-anchor: end }
+svg .region-name { font: 700 19px var(--font-heading); text-anchor: middle }

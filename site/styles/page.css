@@ -1,0 +1,37 @@
+/* The page's frame. */
+body { background: var(--desk) }
+
+.page { max-width: 1560px; margin-inline: auto; padding: 0 20px 24px }
+
+.toolbar {
+  display: flex;
+  flex-wrap: wrap;
+  align-items: center;
+  justify-content: space-between;
+  gap: 8px 24px;
+  padding-block: 12px;
+
+  h1 { font-size: 1.55rem; line-height: 1.15; font-weight: 700 }
+  p { margin: 0 }
+  .row { --gap: 4px }
+}
+
+.presets small { display: block; color: var(--muted-foreground) }
+
+.workbench { display: grid; grid-template-columns: minmax(0, 1fr) 370px; gap: 16px; align-items: start }
+
+.stage, .panel {
+  padding: 12px 16px 16px;
+  border: 1px solid var(--border);
+  border-radius: 14px;
+  background: var(--paper);
+}
+
+@media screen and (max-width: 1080px) {
+  .workbench { grid-template-columns: minmax(0, 1fr) }
+}
+
+@media screen and (max-width: 640px) {
+  .page { padding-inline: 8px }
+  .stage, .panel { padding-inline: 8px }
+}
