@@ -1,6 +1,7 @@
 @import "stet/look";
 @import "./styles/page.css";
 @import "./styles/figures.css";
+@import "./styles/dragging.css";
 
 @palette { color: #b4531a; gray: warm }
 

@@ -1,5 +1,5 @@
 // Steps that the page tests share.
-import test_tabs { BrowserTab, open_tab }
+import test_tabs { BrowserTab, css, open_tab }
 
 pub fn choose_example(tab: BrowserTab, label: Str) {
   tab.click("Examples")
@@ -14,3 +14,25 @@ pub fn open_plain() -> BrowserTab {
   choose_example(tab, "A and B")
   tab
 }
+
+// Points at a percentage of B and a temperature, on the diagram that `open_plain` shows.
+pub fn point_at(tab: BrowserTab, percent: F64, celsius: F64) {
+  tab.point_at(css("#diagram"), 46.0 + 5.2 * percent, 454.0 - 0.428 * celsius)
+}
+
+// Starts a drag, and leaves the pointer down.
+pub fn pull(tab: BrowserTab, from: (F64, F64), to: (F64, F64)) {
+  point_at(tab, from.0, from.1)
+  tab.pointer_down()
+  point_at(tab, to.0, to.1)
+}
+
+pub fn drag(tab: BrowserTab, from: (F64, F64), to: (F64, F64)) {
+  pull(tab, from, to)
+  tab.pointer_up()
+}
+
+// The numbers that are printed on the diagram.
+pub fn corners(tab: BrowserTab) -> Text { tab.texts(css("#diagram .value")).join(" | ") }
+
+pub const plain_corners = "800 °C | 20% | 4% | 600 °C | 90% | 98% | 60%, 400 °C"

@@ -2,7 +2,6 @@
    temperature is at the same height in both. */
 .figures { display: grid; grid-template-columns: 580fr 270fr; align-items: start }
 .figures svg { display: block; width: 100%; overflow: visible; user-select: none }
-.board { position: relative }
 
 @media screen and (max-width: 640px) {
   .figures { grid-template-columns: 1fr }

@@ -1,5 +1,5 @@
 /* The page's frame. */
-body { background: var(--desk) }
+html, body { background: var(--desk) }
 
 .page { max-width: 1560px; margin-inline: auto; padding: 0 20px 24px }
 

@@ -1,6 +1,6 @@
 // The lines and areas of a diagram, as SVG paths.
 import ../rules/curve { Curve }
-import ../rules/diagram { Shape, Side }
+import ../rules/diagram { Fault, Shape, Side }
 import ../rules/regions { Region }
 import ../rules/units { whole }
 import ./frame { Frame, Point }
@@ -21,13 +21,22 @@ pub fn Arc.at(self, down: F64) -> Point {
   }
 }
 
+pub fn Arc.down_at(self, y: F64) -> F64 { (y - @top.y) / (@bottom.y - @top.y) }
+
+// How far a point is from the curve, to within a unit or two.
+pub fn Arc.distance(self, point: Point) -> F64 {
+  var least = @top.distance(point)
+  for step in 1..=200 { least = min(least, @at(F64(step) / 200.0).distance(point)) }
+  least
+}
+
 fn Arc.downward(self) -> Text { "{@top.text()} Q {@control.text()} {@bottom.text()}" }
 
 fn Arc.upward(self) -> Text { "{@bottom.text()} Q {@control.text()} {@top.text()}" }
 
 pub fn Arc.path(self) -> Text { "M {@downward()}" }
 
-fn Plot.curve(self, boundary: Boundary, side: Side) -> Curve {
+pub fn Plot.curve(self, boundary: Boundary, side: Side) -> Curve {
   match boundary {
     :liquidus => @shape.liquidus(side)
     :solidus => @shape.solidus(side)
@@ -70,4 +79,23 @@ pub fn Plot.area(self, region: Region) -> Text {
   }
 
   "M {corners} Z"
+}
+
+// The lines that a fault is about.
+pub fn Plot.lines_in(self, fault: Fault) -> List<Text> {
+  match fault {
+    :melts_below_eutectic(side) => [@arc(:liquidus, side).path(), @eutectic_line()]
+    :limit_meets_eutectic(side) | :solidus_crosses_liquidus(side) => [
+      @arc(:liquidus, side).path(),
+      @arc(:solidus, side).path(),
+    ]
+    :dissolves_more_when_cold(side) => [@arc(:solvus, side).path()]
+    :above_ceiling(_) => [@level(@shape.ceiling)]
+    :below_floor => [@level(@shape.floor)]
+    :doubles_back | :share_out_of_range | :temperature_out_of_range => []
+  }
+}
+
+fn Plot.level(self, temperature: Int) -> Text {
+  frame.polyline([@frame.point(0, temperature), @frame.point(whole, temperature)])
 }

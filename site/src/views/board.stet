@@ -1,19 +1,91 @@
-// The diagram on the page.
+// The diagram on the page, with its handles.
+import icons { Icon }
+import ../drawing/frame { Point, polyline }
+import ../drawing/grips { Grip }
+import ../rules/diagram { Fault }
+import ../rules/wording { fault_text }
 import ../state/bench
+import ../state/dragging
 import ../state/layout
 import ./chart { Chart }
+import ./grip_words
 
 pub view Board() {
   live frame = layout.plot.frame
 
-  <div class="board">
-    <svg
-      id="diagram"
-      viewBox="0 0 {@frame.width} {@frame.height}"
-      role="group"
-      aria-label="Melting diagram"
-    >
-      <Chart system={bench.system} plot={layout.plot} shows_names={true}/>
-    </svg>
+  <svg
+    id="diagram"
+    class="board cursor-{cursor(dragging.active)}"
+    viewBox="0 0 {@frame.width} {@frame.height}"
+    role="group"
+    aria-label="Melting diagram"
+    on.pointerdown={dragging.press(event)}
+    on.pointermove={dragging.move(event)}
+    on.pointerup={dragging.release(event)}
+    on.pointercancel={dragging.cancel()}
+    on.pointerleave={dragging.leave()}
+  >
+    <Chart system={bench.system} plot={layout.plot} shows_names={true}/>
+    if bench.stopped_by is some(fault) { <Collision fault={fault}/> }
+    for i, grip in grips.handles(layout.plot) key i { <Handle grip={grip}/> }
+  </svg>
+}
+
+table cursor(grip: Grip?) -> Literal {
+  none                                    => "aim"
+  some(:melting_point(_)) or some(:eutectic_line) => "upright"
+  some(:limit(_)) or some(:cold_limit(_)) => "sideways"
+  else                                    => "free"
+}
+
+view Handle(grip: Grip) {
+  live at = grip.position(layout.plot)
+
+  <circle
+    class="handle"
+    class.bend={grip is :bend(_, _)}
+    class.active={dragging.active == grip}
+    cx={@at.x}
+    cy={@at.y}
+    r={if grip is :bend(_, _) { 4 } else { 6 }}
+    tabindex="0"
+    role="slider"
+    aria-label={grip_words.name(bench.system, grip)}
+    aria-valuetext={grip_words.value(bench.system, grip)}
+    on.keydown={dragging.nudge(grip, event)}
+  />
+}
+
+// Marks the lines that a stopped drag would have crossed, and how far beyond them the pointer is.
+view Collision(fault: Fault) {
+  for i, path in layout.plot.lines_in(fault) key i { <path class="collision" d={path}/> }
+  if dragging.active is some(grip) and dragging.dragged_to is some(pointer) {
+    <path class="tether" d={polyline([grip.position(layout.plot), pointer])}/>
+  }
+}
+
+// The line above the diagram, which says what can be done, or why a drag was stopped.
+pub view Notice() {
+  <div class="notice">
+    <div role="alert">
+      if bench.stopped_by is some(fault) {
+        <p class="stopped">
+          <Icon name={icons.octagon_x}/>
+          <span><strong>"Stopped. "</strong>{fault_text(bench.system, fault)}</span>
+        </p>
+      }
+    </div>
+    if bench.stopped_by is none {
+      <p class="hint">
+        if dragging.active is some(grip) {
+          <span>
+            <strong>"{grip_words.name(bench.system, grip)}. "</strong>
+            {grip_words.meaning(bench.system, grip)}
+          </span>
+        } else {
+          "Drag a round handle or a line to reshape the diagram. Press anywhere else to put the sample there."
+        }
+      </p>
+    }
   </div>
 }

@@ -1,0 +1,97 @@
+import test_tabs { BrowserTab, css, role }
+import ./helpers { choose_example, corners, drag, open_plain, plain_corners, point_at, pull }
+
+with test_tabs
+
+fn reason(tab: BrowserTab) -> Text { tab.texts(css(".notice .stopped")).join("") }
+
+fn setting(tab: BrowserTab, handle: Str) -> Text? { tab.attribute(handle, "aria-valuetext") }
+
+test "each corner moves only in the ways that it can" {
+  tab = open_plain()
+  expect corners(tab) == plain_corners
+  drag(tab, (60.0, 400.0), (45.0, 300.0))
+  drag(tab, (0.0, 800.0), (10.0, 900.0))
+  drag(tab, (90.0, 300.0), (75.0, 350.0))
+  drag(tab, (4.0, 0.0), (10.0, 50.0))
+  expect corners(tab) == "900 °C | 20% | 10% | 600 °C | 75% | 98% | 45%, 300 °C"
+  expect reason(tab) == ""
+}
+
+test "lines can be dragged too, and a bent one passes under the pointer" {
+  tab = open_plain()
+  drag(tab, (40.0, 400.0), (50.0, 440.0))
+  expect setting(tab, "Eutectic point") == "60% B, 440 °C"
+
+  // A quarter of the way down, a bow of 40 adds 40% of 3/16 of the width.
+  drag(tab, (15.0, 710.0), (19.5, 710.0))
+  expect setting(tab, "Liquidus on the A side") == "bend 40"
+}
+
+test "a drag stops before boundaries cross, says why, and carries on if it comes back" {
+  tab = open_plain()
+  pull(tab, (60.0, 400.0), (50.0, 700.0))
+  expect setting(tab, "Eutectic point") == "50% B, 599 °C"
+  expect reason(tab).ends_with("it has to stay below the melting point of B.")
+  expect tab.count(css(".collision")) == 2
+  point_at(tab, 5.0, 300.0)
+  expect setting(tab, "Eutectic point") == "21% B, 300 °C"
+  expect reason(tab).starts_with("Stopped. The solidus would cross the liquidus.")
+  point_at(tab, 50.0, 300.0)
+  expect setting(tab, "Eutectic point") == "50% B, 300 °C" and reason(tab) == ""
+}
+
+test "the reason stays after the drag, until the next thing is done" {
+  tab = open_plain()
+  drag(tab, (30.0, 600.0), (2.0, 600.0))
+  expect setting(tab, "Liquidus on the A side") == "bend -66"
+  expect reason(tab).contains("would finish freezing before it had started")
+  choose_example(tab, "A and B")
+  expect reason(tab) == ""
+}
+
+test "a limit that's dragged to the edge and back leaves its solvus alone" {
+  tab = open_plain()
+  pull(tab, (20.0, 400.0), (0.0, 400.0))
+  expect tab.texts(css("#diagram .region-name")) == ["L", "L + A(s)", "L + β", "β", "A(s) + β"]
+  point_at(tab, 20.0, 400.0)
+  tab.pointer_up()
+  expect corners(tab) == plain_corners
+}
+
+test "Escape or an interrupted touch puts the diagram back" {
+  tab = open_plain()
+  pull(tab, (60.0, 400.0), (45.0, 300.0))
+  tab.press("escape")
+  point_at(tab, 40.0, 200.0)
+  tab.pointer_up()
+  expect corners(tab) == plain_corners
+  tab.finger_down(css("#diagram"), 358.0, 283.0)
+  tab.finger_move(css("#diagram"), 300.0, 350.0)
+  expect corners(tab) != plain_corners
+  tab.cancel_touch()
+  expect corners(tab) == plain_corners
+}
+
+test "a second finger doesn't take over a drag" {
+  tab = open_plain()
+  tab.finger_down(css("#diagram"), 358.0, 282.8)
+  tab.finger_down(css("#diagram"), 46.0, 111.6, finger: 2)
+  tab.finger_move(css("#diagram"), 46.0, 60.0, finger: 2)
+  tab.finger_up(finger: 2)
+  tab.finger_move(css("#diagram"), 306.0, 282.8)
+  tab.finger_up()
+  expect corners(tab) == plain_corners.replace("60%", "50%")
+}
+
+test "the arrow keys move a handle, and are stopped in the same way" {
+  tab = open_plain()
+  tab.press_in("Eutectic point", "shift+up")
+  tab.press_in("Eutectic point", "left")
+  expect setting(tab, "Eutectic point") == "59.5% B, 410 °C"
+  tab.press_in("Liquidus on the B side", "right")
+  expect setting(tab, "Liquidus on the B side") == "bend -5"
+  tab.press_in("Cold solubility in B", "shift+right")
+  expect setting(tab, "Cold solubility in B") == "100% B"
+  expect tab.has_text(role(:alert), "between 0% and 100%")
+}

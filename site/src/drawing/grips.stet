@@ -1,0 +1,146 @@
+// The parts of a diagram that can be taken hold of, and what moving each one does.
+import ../rules/diagram { Diagram, Side }
+import ../rules/editing { Setting, Slide, slide, value_of }
+import ../rules/units { degree, percent, snap }
+import ./frame { Point, nearest }
+import ./plot { Boundary, Plot }
+
+pub type Grip =
+  | melting_point(Side)
+  | eutectic
+  | eutectic_line
+  | limit(Side)
+  | cold_limit(Side)
+  | bend(Boundary, Side)
+
+// Dragged values land on round numbers, and an arrow key moves by the same steps.
+pub const share_step = percent / 2
+pub const temperature_step = degree
+const bow_step = 5
+
+// A curve that's narrower than this can't be bent by enough to see.
+const bendable_width = 30.0
+
+// The grips that have a handle drawn on them.
+pub fn handles(plot: Plot) -> List<Grip> {
+  var found: List<Grip> = [:eutectic]
+  for side in Side.all {
+    found.append([:melting_point(side), :limit(side), :cold_limit(side)])
+  }
+
+  for side in Side.all {
+    for boundary in Boundary.all {
+      if is_bendable(plot, boundary, side) { found.push(:bend(boundary, side)) }
+    }
+  }
+
+  found
+}
+
+fn is_bendable(plot: Plot, boundary: Boundary, side: Side) -> Bool {
+  arc = plot.arc(boundary, side)
+  (arc.bottom.x - arc.top.x).abs() >= bendable_width
+}
+
+pub fn Grip.position(self, plot: Plot) -> Point {
+  match self {
+    :melting_point(side) => plot.arc(:liquidus, side).top
+    :eutectic | :eutectic_line => plot.eutectic()
+    :limit(side) => plot.arc(:solvus, side).top
+    :cold_limit(side) => plot.arc(:solvus, side).bottom
+    :bend(boundary, side) => plot.arc(boundary, side).at(0.5)
+  }
+}
+
+// The number that moving sideways changes.
+pub table sideways(grip: Grip) -> Setting? {
+  :eutectic                           => :eutectic_share
+  :limit(side)                        => :limit(side)
+  :cold_limit(side)                   => :cold_limit(side)
+  :bend(:liquidus, side)              => :liquidus_bow(side)
+  :bend(:solidus, side)               => :solidus_bow(side)
+  :bend(:solvus, side)                => :solvus_bow(side)
+  :melting_point(_) or :eutectic_line => none
+}
+
+// The number that moving up or down changes.
+pub table upright(grip: Grip) -> Setting? {
+  :melting_point(side)        => :melting_point(side)
+  :eutectic or :eutectic_line => :eutectic_temperature
+  else                        => none
+}
+
+// The nearest handle, if it's within reach. Handles can overlap, so this doesn't go by what's on
+// top.
+pub fn handle_at(plot: Plot, point: Point, reach: F64) -> Grip? {
+  closest = try handles(plot).min_by(grip => nearest(100.0 * grip.position(plot).distance(point)))
+  if closest.position(plot).distance(point) <= reach { closest } else { none }
+}
+
+// What a press on a line takes hold of. A line that's too narrow to bend moves its end instead.
+pub fn line_at(plot: Plot, point: Point, reach: F64) -> Grip? {
+  var found: Grip? = none, best = reach
+  for side in Side.all {
+    for boundary in Boundary.all {
+      distance = plot.arc(boundary, side).distance(point)
+      if distance > best { continue }
+      end: Grip = if boundary == :liquidus { :eutectic } else { :limit(side) }
+      found = if is_bendable(plot, boundary, side) { :bend(boundary, side) } else { end }
+      best = distance
+    }
+  }
+
+  is_between_limits = plot.arc(:solvus, :a).top.x <= point.x <= plot.arc(:solvus, :b).top.x
+  if is_between_limits and (point.y - plot.eutectic().y).abs() <= best { return :eutectic_line }
+  found
+}
+
+// Drags a grip from one point to another. `plot` and `diagram` are as they were when it was
+// pressed.
+pub fn pull(diagram: Diagram, plot: Plot, grip: Grip, from: Point, to: Point) -> Slide {
+  start = grip.position(plot)
+  share = snap(plot.frame.share_at(start.x + to.x - from.x), share_step)
+  temperature = snap(plot.frame.temperature_at(start.y + to.y - from.y), temperature_step)
+  across = if grip is :bend(boundary, side) {
+    bow_through(plot, boundary, side, from, to)
+  } else {
+    share
+  }
+
+  first = slide_if(diagram, sideways(grip), across)
+  second = slide_if(first.diagram, upright(grip), temperature)
+  Slide {
+    diagram: second.diagram,
+    stopped_by: if second.stopped_by is none { first.stopped_by } else { second.stopped_by },
+  }
+}
+
+fn slide_if(diagram: Diagram, setting: Setting?, wish: Int) -> Slide {
+  slide(diagram, setting else return Slide { diagram, stopped_by: none }, wish)
+}
+
+// The bow that keeps a curve under the pointer. A curve's ends are fixed, so a pointer that's near
+// one of them only bends it gently.
+fn bow_through(plot: Plot, boundary: Boundary, side: Side, from: Point, to: Point) -> Int {
+  arc = plot.arc(boundary, side)
+  pressed = arc.down_at(from.y).clamp(0.0, 1.0)
+  down = arc.down_at(to.y).clamp(0.0, 1.0)
+  moved = (to.x - arc.at(down).x) - (from.x - arc.at(pressed).x)
+  leverage = max(down * (1.0 - down), 0.16) * (arc.bottom.x - arc.top.x)
+  plot.curve(boundary, side).bow + nearest(100.0 * moved / leverage)
+}
+
+// Moves a grip by some steps to the right, or else by some steps up.
+pub fn nudge(diagram: Diagram, plot: Plot, grip: Grip, right: Int, up: Int) -> Slide {
+  (setting, change) = if right == 0 {
+    (upright(grip), up * temperature_step)
+  } else if grip is :bend(boundary, side) {
+    arc = plot.arc(boundary, side)
+    (sideways(grip), if arc.bottom.x > arc.top.x { right * bow_step } else { -right * bow_step })
+  } else {
+    (sideways(grip), right * share_step)
+  }
+
+  moving = setting else return Slide { diagram, stopped_by: none }
+  slide(diagram, moving, value_of(diagram.shape, moving) + change)
+}

@@ -1,0 +1,105 @@
+// What the pointer and the arrow keys do on the diagram.
+import ../drawing/frame { Point }
+import ../drawing/grips { Grip }
+import ../drawing/plot { Plot }
+import ../rules/systems { System }
+import ./bench
+import ./layout
+
+// A press that hasn't been let go, with the diagram as it was then.
+data Hold { pointer: Int, grip: Grip, from: Point, system: System, plot: Plot }
+
+// A press has to move this far to be a drag, so that a click doesn't disturb a value.
+const slack = 3.0
+
+var hold: Hold? = none
+
+// The grip that the pointer is over or holding.
+pub var active: Grip? = none
+
+// Where the pointer has dragged to, once it has left the place where it was pressed.
+pub var dragged_to: Point? = none
+
+fn point_of(event: PointerEvent) -> Point {
+  scale = layout.plot.frame.width / event.width
+  Point { x: event.x * scale, y: event.y * scale }
+}
+
+fn grip_under(event: PointerEvent) -> Grip? {
+  (point, reach) = (point_of(event), if event.touch { 20.0 } else { 11.0 })
+  if grips.handle_at(layout.plot, point, reach) is some(grip) { return grip }
+  grips.line_at(layout.plot, point, reach / 2.0)
+}
+
+pub fn press(event: PointerEvent) {
+  if event.button != 0 or @hold is not none { return }
+  bench.drop_preview()
+  @active = grip_under(event)
+  grip = @active else return
+  @hold = Hold {
+    pointer: event.id,
+    grip,
+    from: point_of(event),
+    system: bench.kept,
+    plot: layout.plot,
+  }
+}
+
+pub fn move(event: PointerEvent) {
+  held = @hold else {
+    @active = grip_under(event)
+    return
+  }
+
+  if event.id != held.pointer { return }
+
+  // Something else has changed the diagram under the pointer, such as Undo.
+  if held.system != bench.kept { return cancel() }
+
+  to = point_of(event)
+  if @dragged_to is none and to.distance(held.from) < slack { return }
+  @dragged_to = to
+  bench.show_slide(grips.pull(held.system.diagram, held.plot, held.grip, held.from, to))
+}
+
+pub fn release(event: PointerEvent) {
+  if @hold?.pointer != event.id { return }
+  bench.keep_preview()
+  let_go()
+}
+
+// Puts the diagram back as it was before the press.
+pub fn cancel() {
+  bench.drop_preview()
+  let_go()
+}
+
+pub fn leave() {
+  if @hold is none { @active = none }
+}
+
+fn let_go() {
+  @hold = none
+  @active = none
+  @dragged_to = none
+}
+
+// An arrow key's steps to the right and up. Shift makes ten of each.
+pub fn steps_of(event: KeyEvent) -> (Int, Int)? {
+  size = if event.shift { 10 } else { 1 }
+  match event.key {
+    "ArrowLeft" => (-size, 0)
+    "ArrowRight" => (size, 0)
+    "ArrowDown" => (0, -size)
+    "ArrowUp" => (0, size)
+    else => none
+  }
+}
+
+pub fn nudge(grip: Grip, event: KeyEvent) {
+  (right, up) = steps_of(event) else return
+  event.prevent_default()
+  if @hold is not none { return }
+  bench.show_slide(grips.nudge(bench.diagram, layout.plot, grip, right, up))
+  bench.keep_preview()
+}

@@ -1,0 +1,47 @@
+// What each grip is called, and what it stands for.
+import ../drawing/grips { Grip, sideways }
+import ../rules/editing { value_of }
+import ../rules/systems { System }
+import ../rules/units { temperature_text }
+import ../rules/wording { composition_text }
+
+pub fn name(system: System, grip: Grip) -> Text {
+  match grip {
+    :melting_point(side) => "Melting point of {system.name(side)}"
+    :eutectic => "Eutectic point"
+    :eutectic_line => "Eutectic line"
+    :limit(side) => "Solubility limit in {system.name(side)}"
+    :cold_limit(side) => "Cold solubility in {system.name(side)}"
+    :bend(:liquidus, side) => "Liquidus on the {system.name(side)} side"
+    :bend(:solidus, side) => "Solidus on the {system.name(side)} side"
+    :bend(:solvus, side) => "Solvus on the {system.name(side)} side"
+  }
+}
+
+pub fn meaning(system: System, grip: Grip) -> Text {
+  match grip {
+    :melting_point(side) => "Pure {system.name(side)} freezes here, all at one temperature."
+    :eutectic => "The mixture that melts at the lowest temperature."
+    :eutectic_line => "Any liquid that's left freezes here, into both solids at once."
+    :limit(side) =>
+      "The most {system.name(side.other())} that solid {system.name(side)} can dissolve."
+    :cold_limit(side) =>
+      "How much {system.name(side.other())} stays dissolved at the bottom of the axis."
+    :bend(:liquidus, _) => "A cooling liquid starts to freeze on this line."
+    :bend(:solidus, _) => "The composition of the crystals that the liquid is in balance with."
+    :bend(:solvus, _) => "Past this line, one solid splits into two."
+  }
+}
+
+// What a screen reader says that a handle is set to.
+pub fn value(system: System, grip: Grip) -> Text {
+  shape = system.diagram.shape
+  var parts = List<Text>()
+  if sideways(grip) is some(setting) {
+    number = value_of(shape, setting)
+    parts.push(if grip is :bend(_, _) { "bend {number}" } else { composition_text(system, number) })
+  }
+
+  if grips.upright(grip) is some(setting) { parts.push(temperature_text(value_of(shape, setting))) }
+  parts.join(", ")
+}
