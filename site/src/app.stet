@@ -1,13 +1,38 @@
 // A workbench for two-substance melting diagrams. README.md says how the code is laid out.
 import site
+import widgets/shortcuts
+import widgets/toasts
+import widgets/tooltips
+import ./state/bench
 import ./state/dragging
 import ./views/board { Board, Notice }
 import ./views/toolbar { Toolbar }
 
 const config = site.Config { base: "./" }
 
+type Command = undo | redo | cancel
+
+const commands: List<shortcuts.Command<Command>> = [
+  shortcuts.Command { id: Command.undo, label: "Undo", keys: "mod+z" },
+  shortcuts.Command { id: Command.redo, label: "Redo", keys: "mod+shift+z" },
+  shortcuts.Command { id: Command.cancel, label: "Cancel a drag", keys: "escape" },
+]
+
+fn run(command: Command) {
+  match command {
+    :undo => bench.go_back()
+    :redo => bench.go_forward()
+    :cancel => dragging.cancel()
+  }
+}
+
 view Page() {
-  <div class="page" on.keydown.escape={dragging.cancel()}>
+  var listener = shortcuts.Listener()
+
+  <div
+    class="page"
+    on.keydown={if @listener.press(event, commands) is some(command) { run(command) }}
+  >
     <Toolbar/>
     <main class="workbench">
       <section class="stage" aria-label="Diagram and cooling curve">
@@ -15,5 +40,7 @@ view Page() {
         <div class="figures"><Board/></div>
       </section>
     </main>
+    <toasts.ToastList/>
+    <tooltips.Tooltips/>
   </div>
 }

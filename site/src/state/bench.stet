@@ -1,10 +1,15 @@
-// The diagram that's being worked on.
+// The diagram that's being worked on, with its history and its saved copy.
+import storage
+import extra/undo
 import ../rules/diagram { Fault }
 import ../rules/editing { Slide }
 import ../rules/systems { Preset, System }
 
+// Each tab works on a diagram of its own, and the one that was changed last is there next time.
+live saved = storage.slot("diagram", Preset.lead_tin.system())
+
 // The diagram as the last finished change left it.
-pub var kept = Preset.lead_tin.system()
+pub var kept = @saved.value
 
 // What it looks like partway through a drag, which may yet be canceled.
 var preview: System? = none
@@ -12,16 +17,23 @@ var preview: System? = none
 // Why the latest change was stopped, if it was.
 pub var stopped_by: Fault? = none
 
+var history = undo.History<System>.new()
+
 pub live system = @preview else @kept
 pub live diagram = @system.diagram
 pub live shape = @diagram.shape
+pub live can_undo = @history.can_undo()
+pub live can_redo = @history.can_redo()
 
 pub fn show_slide(slide: Slide) {
   @preview = System { ..@kept, diagram: slide.diagram }
   @stopped_by = slide.stopped_by
 }
 
-pub fn keep_preview() { @kept = replace(edit @preview, none) else return }
+pub fn keep_preview() {
+  previewed = replace(edit @preview, none) else return
+  keep(previewed)
+}
 
 pub fn drop_preview() {
   @preview = none
@@ -30,5 +42,27 @@ pub fn drop_preview() {
 
 pub fn load(preset: Preset) {
   drop_preview()
-  @kept = preset.system()
+  keep(preset.system())
+}
+
+// Shows someone else's diagram. It only replaces the saved one if it's then changed.
+pub fn borrow(other: System) {
+  drop_preview()
+  @history.change(edit @kept, it => it = other)
+}
+
+fn keep(next: System) {
+  if next == @kept { return }
+  @history.record(replace(edit @kept, next))
+  @saved.set(@kept)
+}
+
+pub fn go_back() {
+  drop_preview()
+  if @history.undo(edit @kept) { @saved.set(@kept) }
+}
+
+pub fn go_forward() {
+  drop_preview()
+  if @history.redo(edit @kept) { @saved.set(@kept) }
 }

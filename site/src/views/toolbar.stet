@@ -3,6 +3,7 @@ import icons { Icon }
 import widgets/menus
 import ../rules/systems { Preset }
 import ../state/bench
+import ../state/sharing
 
 pub view Toolbar() {
   <header class="toolbar">
@@ -12,6 +13,19 @@ pub view Toolbar() {
     </hgroup>
     <div class="row">
       <PresetMenu/>
+      <Tool
+        label="Undo"
+        icon={icons.undo_2}
+        disabled={not bench.can_undo}
+        on.click={bench.go_back()}
+      />
+      <Tool
+        label="Redo"
+        icon={icons.redo_2}
+        disabled={not bench.can_redo}
+        on.click={bench.go_forward()}
+      />
+      <Tool label="Copy link" icon={icons.link} on.click={sharing.copy_link()}/>
     </div>
   </header>
 }
@@ -25,4 +39,8 @@ view PresetMenu() {
       </menus.MenuItem>
     }
   </menus.Menu>
+}
+
+view Tool(label: Str, icon: icons.Drawing, ...button) {
+  <button class="ghost icon" aria-label={label} data-tip={label} ...><Icon name={icon}/></button>
 }

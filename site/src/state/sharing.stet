@@ -1,0 +1,49 @@
+// Links that carry a diagram after their "#".
+import browser { window }
+import json { Json }
+import router
+import widgets/toasts
+import ../rules/systems { System }
+import ./bench
+
+data Shared { system: System }
+Shared is Json
+
+live current = Shared { system: bench.kept }
+
+// What the address holds, if it's a link that was opened.
+var opened: Shared? = none
+
+task open_link {
+  restart on router.fragment()
+
+  if router.fragment().is_empty() { return }
+  shared = json.try_decode<Shared>(router.fragment()) else {
+    toasts.show("That link doesn't hold a legal diagram. It may have been cut short.", kind: :error)
+    return
+  }
+
+  bench.borrow(shared.system)
+  @opened = shared
+}
+
+// Once the diagram has been changed the link has to go, or a reload would undo the change.
+task forget_link {
+  run while @opened is some(shared) and shared != @current
+
+  router.replace(Href.on_this_site(path()) else return)
+  @opened = none
+}
+
+fn path() -> Text { router.url.cut('#').0 }
+
+pub action copy_link() {
+  skip if running
+
+  link = "{window.origin}{path()}#{json.encode(@current).percent_encode()}"
+  if await Clipboard.write(link) {
+    toasts.show("Copied a link to this diagram.", kind: :success)
+  } else {
+    toasts.show("This browser wouldn't copy the link.", kind: :error)
+  }
+}
