@@ -2,6 +2,7 @@
 @import "./styles/page.css";
 @import "./styles/figures.css";
 @import "./styles/dragging.css";
+@import "./styles/sample.css";
 
 @palette { color: #b4531a; gray: warm }
 

@@ -6,6 +6,7 @@ import widgets/tooltips
 import ./state/bench
 import ./state/dragging
 import ./views/board { Board, Notice }
+import ./views/readout { Readout }
 import ./views/toolbar { Toolbar }
 
 const config = site.Config { base: "./" }
@@ -39,6 +40,7 @@ view Page() {
         <Notice/>
         <div class="figures"><Board/></div>
       </section>
+      <aside class="panel"><Readout/></aside>
     </main>
     <toasts.ToastList/>
     <tooltips.Tooltips/>

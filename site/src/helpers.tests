@@ -36,3 +36,18 @@ pub fn drag(tab: BrowserTab, from: (F64, F64), to: (F64, F64)) {
 pub fn corners(tab: BrowserTab) -> Text { tab.texts(css("#diagram .value")).join(" | ") }
 
 pub const plain_corners = "800 °C | 20% | 4% | 600 °C | 90% | 98% | 60%, 400 °C"
+
+pub fn enter(tab: BrowserTab, field: Str, text: Str) {
+  tab.type(field, text)
+  tab.press_in(field, "enter")
+}
+
+pub fn place_sample(tab: BrowserTab, percent: Str, celsius: Str) {
+  enter(tab, "Composition", percent)
+  enter(tab, "Temperature", celsius)
+}
+
+// The table of amounts, with a line for each row.
+pub fn ledger(tab: BrowserTab) -> List<Text> {
+  tab.texts(css(".ledger td")).chunks(4).map(cells => cells.join(" | "))
+}

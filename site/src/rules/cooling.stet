@@ -1,8 +1,8 @@
 // What happens to one mixture as it cools from the top of a diagram to the bottom.
-import ./diagram { Diagram, Side }
+import ./diagram { Diagram, Shape, Side }
 import ./mixture { Mixture, Progress, finished, mixture_at, pause_of }
 import ./regions { Region, region_at }
-import ./units { Share, Temperature, whole }
+import ./units { Share, Temperature, degree, percent, snap, whole }
 
 pub data Sample { diagram: Diagram, overall: Share }
 
@@ -79,4 +79,19 @@ pub fn last_where(high: Int, low: Int, holds: fn(Int) -> Bool) -> Int {
   }
 
   inside
+}
+
+// The side on which more mixtures pass through a slush on their way to the eutectic.
+pub fn wider_side(shape: Shape) -> Side {
+  if 2 * shape.eutectic_share >= shape.a.limit + (whole - shape.b.limit) { :a } else { :b }
+}
+
+// A sample that shows a diagram off, with both a bend and a pause, and an instant between the two.
+pub fn showcase(diagram: Diagram) -> (Sample, Instant) {
+  shape = diagram.shape
+  side = wider_side(shape)
+  middle = (side.depth(shape.flank(side).limit) + shape.eutectic_share) / 2
+  sample = Sample { diagram, overall: snap(middle, percent) }
+  halfway = (sample.milestones()[0].temperature + shape.eutectic_temperature) / 2
+  (sample, Instant { temperature: max(snap(halfway, degree), shape.eutectic_temperature) })
 }

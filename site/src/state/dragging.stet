@@ -3,11 +3,14 @@ import ../drawing/frame { Point }
 import ../drawing/grips { Grip }
 import ../drawing/plot { Plot }
 import ../rules/systems { System }
+import ../rules/units { snap }
 import ./bench
+import ./crucible
 import ./layout
 
-// A press that hasn't been let go, with the diagram as it was then.
-data Hold { pointer: Int, grip: Grip, from: Point, system: System, plot: Plot }
+// A press that hasn't been let go, with the diagram as it was then. With no grip, it holds the
+// sample.
+data Hold { pointer: Int, grip: Grip?, from: Point, system: System, plot: Plot }
 
 // A press has to move this far to be a drag, so that a click doesn't disturb a value.
 const slack = 3.0
@@ -28,6 +31,8 @@ fn point_of(event: PointerEvent) -> Point {
 fn grip_under(event: PointerEvent) -> Grip? {
   (point, reach) = (point_of(event), if event.touch { 20.0 } else { 11.0 })
   if grips.handle_at(layout.plot, point, reach) is some(grip) { return grip }
+  at_sample = layout.plot.frame.point(crucible.overall, crucible.instant.temperature)
+  if at_sample.distance(point) <= reach { return none }
   grips.line_at(layout.plot, point, reach / 2.0)
 }
 
@@ -35,14 +40,24 @@ pub fn press(event: PointerEvent) {
   if event.button != 0 or @hold is not none { return }
   bench.drop_preview()
   @active = grip_under(event)
-  grip = @active else return
-  @hold = Hold {
-    pointer: event.id,
-    grip,
-    from: point_of(event),
-    system: bench.kept,
-    plot: layout.plot,
-  }
+  from = point_of(event)
+  @hold = Hold { pointer: event.id, grip: @active, from, system: bench.kept, plot: layout.plot }
+  if @active is none { place_sample(from) }
+}
+
+// The sample lands on round numbers, or on the eutectic's own if it's near them.
+fn place_sample(point: Point) {
+  (plot, eutectic) = (layout.plot, layout.plot.eutectic())
+  share = snap(plot.frame.share_at(point.x), grips.share_step)
+  temperature = snap(plot.frame.temperature_at(point.y), grips.temperature_step)
+  crucible.place(
+    if (point.x - eutectic.x).abs() < slack { plot.shape.eutectic_share } else { share },
+    if (point.y - eutectic.y).abs() < slack {
+      plot.shape.eutectic_temperature
+    } else {
+      temperature
+    },
+  )
 }
 
 pub fn move(event: PointerEvent) {
@@ -59,11 +74,16 @@ pub fn move(event: PointerEvent) {
   to = point_of(event)
   if @dragged_to is none and to.distance(held.from) < slack { return }
   @dragged_to = to
-  bench.show_slide(grips.pull(held.system.diagram, held.plot, held.grip, held.from, to))
+  grip = held.grip else return place_sample(to)
+  bench.show_slide(grips.pull(held.system.diagram, held.plot, grip, held.from, to))
 }
 
 pub fn release(event: PointerEvent) {
-  if @hold?.pointer != event.id { return }
+  held = @hold else return
+  if event.id != held.pointer { return }
+
+  // A click puts the sample down even on a handle or a line.
+  if @dragged_to is none and held.grip is not none { place_sample(held.from) }
   bench.keep_preview()
   let_go()
 }
@@ -85,7 +105,7 @@ fn let_go() {
 }
 
 // An arrow key's steps to the right and up. Shift makes ten of each.
-pub fn steps_of(event: KeyEvent) -> (Int, Int)? {
+fn steps_of(event: KeyEvent) -> (Int, Int)? {
   size = if event.shift { 10 } else { 1 }
   match event.key {
     "ArrowLeft" => (-size, 0)
@@ -102,4 +122,13 @@ pub fn nudge(grip: Grip, event: KeyEvent) {
   if @hold is not none { return }
   bench.show_slide(grips.nudge(bench.diagram, layout.plot, grip, right, up))
   bench.keep_preview()
+}
+
+pub fn nudge_sample(event: KeyEvent) {
+  (right, up) = steps_of(event) else return
+  event.prevent_default()
+  crucible.place(
+    crucible.overall + right * grips.share_step,
+    crucible.instant.temperature + up * grips.temperature_step,
+  )
 }

@@ -5,6 +5,7 @@ import router
 import widgets/toasts
 import ../rules/systems { System }
 import ./bench
+import ./crucible
 
 data Shared { system: System }
 Shared is Json
@@ -24,6 +25,7 @@ task open_link {
   }
 
   bench.borrow(shared.system)
+  crucible.refill()
   @opened = shared
 }
 

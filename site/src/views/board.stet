@@ -9,6 +9,7 @@ import ../state/dragging
 import ../state/layout
 import ./chart { Chart }
 import ./grip_words
+import ./marker { Marker }
 
 pub view Board() {
   live frame = layout.plot.frame
@@ -28,6 +29,7 @@ pub view Board() {
     <Chart system={bench.system} plot={layout.plot} shows_names={true}/>
     if bench.stopped_by is some(fault) { <Collision fault={fault}/> }
     for i, grip in grips.handles(layout.plot) key i { <Handle grip={grip}/> }
+    <Marker/>
   </svg>
 }
 

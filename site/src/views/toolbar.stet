@@ -3,6 +3,7 @@ import icons { Icon }
 import widgets/menus
 import ../rules/systems { Preset }
 import ../state/bench
+import ../state/crucible
 import ../state/sharing
 
 pub view Toolbar() {
@@ -30,11 +31,16 @@ pub view Toolbar() {
   </header>
 }
 
+fn load(preset: Preset) {
+  bench.load(preset)
+  crucible.refill()
+}
+
 view PresetMenu() {
   <menus.Menu popup_class="presets">
     view label() { "Examples" <Icon name={icons.chevron_down}/> }
     for preset in Preset.all {
-      <menus.MenuItem aria-label={preset.label} on.click={bench.load(preset)}>
+      <menus.MenuItem aria-label={preset.label} on.click={load(preset)}>
         <span>{preset.label}<small>{preset.note}</small></span>
       </menus.MenuItem>
     }

@@ -1,0 +1,75 @@
+import test_tabs { BrowserTab, css, open_tab }
+import ./helpers { corners, drag, enter, ledger, open_plain, place_sample, plain_corners, point_at }
+
+with test_tabs
+
+fn place(tab: BrowserTab) -> Text? { tab.attribute("Sample point", "aria-valuetext") }
+
+test "a sample in two phases shows its tie line, its lever and its amounts" {
+  tab = open_plain()
+  place_sample(tab, "21", "500")
+  expect tab.texts(css(".readout h2")) == ["L + α"]
+  expect ledger(tab) == [
+    "liquid | 20.00 g | 45.00% | 9.00 g",
+    "α | 80.00 g | 15.00% | 12.00 g",
+    "Total | 100.00 g | 21.00% | 21.00 g",
+  ]
+  expect tab.texts(css(".working")) == ["Share of α = (45 − 21) ÷ (45 − 15) = 80%"]
+  expect tab.attribute(css(".tie-line"), "d") == "M 124.0 240.0 L 280.0 240.0"
+
+  // The pivot is a fifth of the way along, and the weight that's nearer has twice the side.
+  expect tab.attribute(css(".pivot"), "d")?.starts_with("M 94.4 ") == true
+  expect tab.attribute(css(".tone-a .weight"), "width")?.starts_with("46.5") == true
+  expect tab.attribute(css(".tone-liquid .weight"), "width")?.starts_with("23.25") == true
+}
+
+test "a sample in one phase has no tie line" {
+  tab = open_plain()
+  place_sample(tab, "97", "200")
+  expect ledger(tab) == ["β | 100.00 g | 97.00% | 97.00 g", "Total | 100.00 g | 97.00% | 97.00 g"]
+  expect tab.count(css(".tie-line")) == 0
+}
+
+test "lead and tin give the textbook's amounts just above the eutectic" {
+  tab = open_tab("/")
+  place_sample(tab, "40", "183")
+  expect tab.texts(css(".working")) == ["Share of α = (61.9 − 40) ÷ (61.9 − 18.3) = 50.23%"]
+}
+
+test "the sample follows the pointer, stays on the diagram, and leaves the lines alone" {
+  tab = open_plain()
+  drag(tab, (70.0, 900.0), (32.5, 200.0))
+  expect place(tab) == "32.5% B, 200 °C"
+  expect ledger(tab)[0] == "α | 75.00 g | 12.00% | 9.00 g"
+  drag(tab, (70.0, 900.0), (102.0, 1040.0))
+  expect place(tab) == "100% B, 1000 °C"
+  tab.press_in("Sample point", "shift+left")
+  expect place(tab) == "95% B, 1000 °C" and corners(tab) == plain_corners
+}
+
+test "a click on the eutectic puts the sample exactly there" {
+  tab = open_plain()
+  point_at(tab, 60.4, 403.0)
+  tab.pointer_down()
+  tab.pointer_up()
+  expect place(tab) == "60% B, 400 °C" and corners(tab) == plain_corners
+}
+
+test "the amounts follow a boundary as it moves" {
+  tab = open_plain()
+  place_sample(tab, "30", "400")
+  expect ledger(tab)[0] == "liquid | 25.00 g | 60.00% | 15.00 g"
+  drag(tab, (60.0, 400.0), (45.0, 400.0))
+  expect ledger(tab)[0] == "liquid | 40.00 g | 45.00% | 18.00 g"
+}
+
+test "a sample that's off the diagram is refused" {
+  tab = open_plain()
+  place_sample(tab, "30", "1200")
+  expect tab.texts(css(".complaint")) == ["This diagram runs from 0 °C to 1000 °C."]
+  enter(tab, "Composition", "101")
+  expect tab.texts(css(".complaint")) == ["A composition is between 0% and 100%."]
+  expect tab.value("Composition") == "30.00"
+  tab.press_in("Sample point", "up")
+  expect tab.count(css(".complaint")) == 0
+}

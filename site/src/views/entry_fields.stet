@@ -1,0 +1,38 @@
+// Fields for a composition and a temperature. Each reports its value once Enter is pressed or the
+// focus leaves, in the units that the rules count in.
+import ../rules/editing { Wish }
+
+type Percent = Decimal(2)
+type Celsius = Decimal(1)
+
+pub view ShareField(label: Str, unit: Str, share: Int, on.enter: Wish) {
+  <Labeled label={label} unit={unit}>
+    <input
+      aria-label={label}
+      inputmode="decimal"
+      value={Percent.units(share)}
+      on.change={on.enter(within_reach(value.units))}
+    />
+  </Labeled>
+}
+
+// This has no `inputmode`, since a phone's decimal keypad has no minus sign.
+pub view TemperatureField(label: Str, temperature: Int, on.enter: Wish) {
+  <Labeled label={label} unit="°C">
+    <input
+      aria-label={label}
+      value={Celsius.units(temperature)}
+      on.change={on.enter(within_reach(value.units))}
+    />
+  </Labeled>
+}
+
+view Labeled(label: Str, unit: Str, children: view()) {
+  <label>
+    <span>{label}</span>
+    <span class="input">children()<span class="unit">{unit}</span></span>
+  </label>
+}
+
+// A value that's this far out is refused for the same reason as one that's further out still.
+fn within_reach(value: Int) -> Wish { value.clamp(-1_000_000, 1_000_000) }

@@ -1,0 +1,41 @@
+// The sample on the diagram, with the line that it cools along and its tie line.
+import ../drawing/frame { polyline }
+import ../rules/units { temperature_text }
+import ../rules/wording { composition_text }
+import ../state/bench
+import ../state/crucible
+import ../state/dragging
+import ../state/layout
+import ./chart { tone }
+
+pub view Marker() {
+  live frame = layout.plot.frame
+  live at = @frame.point(crucible.overall, crucible.instant.temperature)
+  live ends = crucible.entries.sorted_by(entry => entry.composition)
+
+  <path class="isopleth" d="M {@at.x} {@frame.top()} V {@frame.bottom()}"/>
+  if @ends.first() is some(left)
+      and @ends.last() is some(right)
+      and left.composition < right.composition {
+    <path
+      class="tie-line"
+      d={polyline(
+        [left, right].map(end => @frame.point(end.composition, crucible.instant.temperature))
+      )}
+    />
+    for end in @ends key end.composition {
+      <circle class="tie-end {tone(end.phase)}" cx={@frame.x(end.composition)} cy={@at.y} r="5"/>
+    }
+  }
+  <circle
+    class="sample"
+    cx={@at.x}
+    cy={@at.y}
+    r="6.5"
+    tabindex="0"
+    role="slider"
+    aria-label="Sample point"
+    aria-valuetext="{composition_text(bench.system, crucible.overall)}, {temperature_text(crucible.instant.temperature)}"
+    on.keydown={dragging.nudge_sample(event)}
+  />
+}

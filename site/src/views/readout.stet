@@ -1,0 +1,100 @@
+// What the sample is made of right now, and how that was worked out.
+import fields
+import extra/data_table
+import ../rules/ledger { Entry }
+import ../rules/units { brief, hundredths, temperature_text, whole }
+import ../rules/wording { phase_name, symbol }
+import ../state/bench
+import ../state/crucible
+import ./entry_fields { ShareField, TemperatureField }
+import ./lever { Lever }
+
+pub view Readout() {
+  <div class="readout">
+    <SampleFields/>
+    <h2>{crucible.entries.map(entry => symbol(bench.system, entry.phase)).join(" + ")}</h2>
+    <Lever/>
+    <Ledger/>
+  </div>
+}
+
+view SampleFields() {
+  // The last entry that was off the diagram, until the sample next moves.
+  var complaint = ""
+
+  task forget {
+    restart on crucible.overall, crucible.instant
+
+    @complaint = ""
+  }
+
+  fn place(composition: Int, temperature: Int) {
+    (floor, ceiling) = (bench.shape.floor, bench.shape.ceiling)
+    @complaint = if not (0 <= composition <= whole) {
+      "A composition is between 0% and 100%."
+    } else if not (floor <= temperature <= ceiling) {
+      "This diagram runs from {temperature_text(floor)} to {temperature_text(ceiling)}."
+    } else {
+      crucible.place(composition, temperature)
+      ""
+    }
+  }
+
+  <div class="field-pair">
+    <ShareField
+      label="Composition"
+      unit="% {bench.system.name_b}"
+      share={crucible.overall}
+      on.enter={place(value, crucible.instant.temperature)}
+    />
+    <TemperatureField
+      label="Temperature"
+      temperature={crucible.instant.temperature}
+      on.enter={place(crucible.overall, value)}
+    />
+  </div>
+  if not @complaint.is_empty() { <p class="complaint" role="alert">{@complaint}</p> }
+}
+
+data Line { phase: Text, mass: Text, composition: Text, mass_of_b: Text }
+Line is fields.Fields
+
+fn line(name: Str, mass: Int, composition: Int, mass_of_b: Int) -> Line {
+  Line {
+    phase: name,
+    mass: "{hundredths(mass)} g",
+    composition: "{hundredths(composition)}%",
+    mass_of_b: "{hundredths(mass_of_b)} g",
+  }
+}
+
+fn lines_of(entries: [Entry]) -> List<Line> {
+  var lines = entries.map(entry => {
+    line(phase_name(bench.system, entry.phase), entry.mass, entry.composition, entry.mass_of_b)
+  })
+
+  (mass, mass_of_b) = (entries.sum(entry => entry.mass), entries.sum(entry => entry.mass_of_b))
+  lines.push(line("Total", mass, mass_of_b * whole / mass, mass_of_b))
+  lines
+}
+
+view Ledger() {
+  live columns = [
+    data_table.column("phase", "Phase", sortable: false),
+    data_table.column("mass", "Mass", sortable: false, numeric: true),
+    data_table.column("composition", "% {bench.system.name_b}", sortable: false, numeric: true),
+    data_table.column("mass_of_b", "{bench.system.name_b} in it", sortable: false, numeric: true),
+  ]
+
+  live table = data_table.table(lines_of(crucible.entries), row => row.phase, @columns)
+
+  <data_table.Table
+    table={@table}
+    label="Amounts in 100 g of the sample"
+    class="ledger"
+    cards={false}
+  />
+  <p class="balance">
+    "The phases hold {brief(crucible.overall)} g of {bench.system.name_b} in every 100 g, just as the whole sample does."
+  </p>
+}

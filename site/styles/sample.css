@@ -1,0 +1,34 @@
+/* The sample on the diagram, and the panel that describes it. */
+.isopleth { stroke: var(--ink); stroke-opacity: 0.5; stroke-dasharray: 5 4 }
+.tie-line { stroke: var(--primary); stroke-width: 3.5; stroke-linecap: round }
+.tie-end { fill: var(--tone); stroke: var(--ink); stroke-width: 1.2 }
+
+.sample {
+  fill: var(--ink);
+  stroke: var(--paper);
+  stroke-width: 2;
+  outline: none;
+
+  &:focus-visible { r: 9px; stroke: var(--primary) }
+}
+
+.readout { display: grid; grid-template-columns: minmax(0, 1fr); gap: 10px }
+.readout p, .readout h2 { margin: 0 }
+.field-pair { display: grid; grid-template-columns: 1fr 1fr; gap: 10px; align-items: end }
+.field-pair :is(label, .input, input) { min-width: 0 }
+.field-pair input { width: 100%; font-variant-numeric: tabular-nums }
+.unit { color: var(--muted-foreground); white-space: nowrap }
+.complaint { color: var(--alarm) }
+
+.lever { display: block; width: 100%; max-width: 380px; margin-inline: auto; overflow: visible }
+.beam { stroke: var(--ink); stroke-width: 3; stroke-linecap: round }
+.pivot { fill: var(--ink) }
+.weight { fill: color-mix(in oklab, var(--tone) 55%, var(--paper)); stroke: var(--tone) }
+svg .weight-name { font: 700 14px var(--font-heading) }
+svg .end-label { fill: var(--tone-text); font-weight: 600 }
+svg .pivot-label { font-weight: 600 }
+.working { min-height: 2lh; text-align: center; font-variant-numeric: tabular-nums }
+
+.ledger :is(td, th) { padding: 5px 8px; white-space: nowrap }
+.ledger tr:last-child td { font-weight: 700 }
+.balance { color: var(--muted-foreground); font-size: 0.85rem }
