@@ -3,6 +3,7 @@
 @import "./styles/figures.css";
 @import "./styles/dragging.css";
 @import "./styles/sample.css";
+@import "./styles/cooling.css";
 
 @palette { color: #b4531a; gray: warm }
 

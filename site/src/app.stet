@@ -6,7 +6,9 @@ import widgets/tooltips
 import ./state/bench
 import ./state/dragging
 import ./views/board { Board, Notice }
+import ./views/cooling_curve { CoolingCurve, Player }
 import ./views/readout { Readout }
+import ./views/timeline { Timeline }
 import ./views/toolbar { Toolbar }
 
 const config = site.Config { base: "./" }
@@ -37,8 +39,13 @@ view Page() {
     <Toolbar/>
     <main class="workbench">
       <section class="stage" aria-label="Diagram and cooling curve">
-        <Notice/>
-        <div class="figures"><Board/></div>
+        <div class="figures">
+          <Notice/>
+          <Board/>
+          <Player/>
+          <CoolingCurve/>
+        </div>
+        <Timeline/>
       </section>
       <aside class="panel"><Readout/></aside>
     </main>

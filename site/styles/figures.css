@@ -1,10 +1,16 @@
 /* The diagram and the cooling curve. The columns match the pictures' own widths, so that a
    temperature is at the same height in both. */
-.figures { display: grid; grid-template-columns: 580fr 270fr; align-items: start }
-.figures svg { display: block; width: 100%; overflow: visible; user-select: none }
+.figures {
+  display: grid;
+  grid-template: auto auto / minmax(0, 580fr) minmax(0, 270fr);
+  grid-auto-flow: column;
+  row-gap: 4px;
+
+  > svg { display: block; width: 100%; overflow: visible; user-select: none }
+}
 
 @media screen and (max-width: 640px) {
-  .figures { grid-template-columns: 1fr }
+  .figures { grid-template: none / minmax(0, 1fr); grid-auto-flow: row }
 }
 
 /* A region with two phases is tinted between their colors. */

@@ -1,9 +1,16 @@
 // The sample that's being cooled, and how far it has got.
 import ../rules/cooling { Instant, Sample, showcase }
 import ../rules/ledger { weigh }
+import ../rules/story
+import ../rules/timing
 import ../rules/units { Share, whole }
 import ./bench
 
+// How long a whole run takes to play.
+const run_ms = 14_000.0
+
+pub var is_cooling = false
+var runs = 0
 pub var overall: Share = showcase(bench.diagram).0.overall
 var placed = showcase(bench.diagram).1
 
@@ -15,8 +22,12 @@ pub live instant = Instant {
   temperature: @placed.temperature.clamp(bench.shape.floor, bench.shape.ceiling),
 }
 
+pub live milestones = @sample.milestones()
+pub live chapters = story.chapters(bench.system, @overall)
 pub live mixture = @sample.mixture(@instant)
 pub live entries = weigh(@mixture)
+pub live time = timing.time_of(@sample, @instant)
+pub live is_cold = @instant.temperature == bench.shape.floor
 pub live is_pausing = @sample.pause() == @instant.temperature
 
 // A place that's off the diagram is taken as the nearest one on it.
@@ -26,6 +37,7 @@ pub fn place(composition: Int, temperature: Int) {
 }
 
 pub fn show(composition: Share, at: Instant) {
+  @is_cooling = false
   @overall = composition
   @placed = at
 }
@@ -34,4 +46,42 @@ pub fn show(composition: Share, at: Instant) {
 pub fn refill() {
   (fresh, at) = showcase(bench.diagram)
   show(fresh.overall, at)
+}
+
+// Goes to a time from 0 to 1. The last instant by then may be no later than this one, since a
+// nearly pure sample takes a while over a tenth of a degree. So a move forward takes the next.
+pub fn scrub(wanted: F64) {
+  found = timing.instant_at(@sample, wanted)
+  is_stuck = wanted > @time and timing.time_of(@sample, found) <= @time
+  show(@overall, if is_stuck { timing.after(@sample, @instant) } else { found })
+}
+
+pub fn seek(wanted: F64) { show(@overall, timing.instant_at(@sample, wanted)) }
+
+pub fn cool_from_top() {
+  @placed = @sample.start()
+  @is_cooling = true
+  @runs += 1
+}
+
+pub fn toggle_cooling() {
+  if @is_cold { return cool_from_top() }
+  @is_cooling = not @is_cooling
+}
+
+task cool {
+  run while @is_cooling
+  restart on @runs
+
+  var elapsed = @time, last_frame = await Window.next_frame()
+  while elapsed < 1.0 {
+    now = await Window.next_frame()
+
+    // A hidden tab gets no frames, so a long gap counts as a short one.
+    elapsed += min(now - last_frame, 100.0) / run_ms
+    last_frame = now
+    @placed = timing.instant_at(@sample, elapsed)
+  }
+
+  @is_cooling = false
 }

@@ -3,7 +3,7 @@ import ../drawing/frame { Frame }
 import ../drawing/plot { Plot }
 import ./bench
 
-var is_narrow = is_window_narrow()
+pub var is_narrow = is_window_narrow()
 
 fn is_window_narrow() -> Bool { Window.size().0 <= 640 }
 
@@ -17,6 +17,12 @@ task follow_window {
 pub live plot = Plot {
   shape: bench.shape,
   frame: if @is_narrow { sized(380.0, 400.0, 40.0) } else { sized(580.0, 500.0, 46.0) },
+}
+
+pub live curve_frame = if @is_narrow {
+  sized(380.0, 280.0, 40.0)
+} else {
+  sized(270.0, 500.0, 10.0)
 }
 
 fn sized(width: F64, height: F64, left: F64) -> Frame {

@@ -14,6 +14,11 @@ pub view Marker() {
   live ends = crucible.entries.sorted_by(entry => entry.composition)
 
   <path class="isopleth" d="M {@at.x} {@frame.top()} V {@frame.bottom()}"/>
+  if not layout.is_narrow {
+    for milestone in crucible.milestones {
+      <path class="guide" d="M {@at.x} {@frame.y(milestone.temperature)} H {@frame.width}"/>
+    }
+  }
   if @ends.first() is some(left)
       and @ends.last() is some(right)
       and left.composition < right.composition {

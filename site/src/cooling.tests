@@ -1,0 +1,92 @@
+import test_tabs { BrowserTab, becomes_true, css, wait }
+import ./helpers { enter, ledger, open_plain, place_sample }
+
+with test_tabs
+
+fn steps(tab: BrowserTab) -> List<Text> {
+  tab.texts(css(".timeline button > *")).chunks(3).map(parts => parts.join(" | "))
+}
+
+test "a sample that reaches the eutectic has a bend and a pause" {
+  tab = open_plain()
+  enter(tab, "Composition", "48")
+  expect steps(tab) == [
+    "480 °C | Freezing starts | Crystals of α form, with 16% B. Their heat slows the cooling.",
+    "400 °C | The eutectic freezes | The cooling pauses while the 70% that is liquid turns into 30% α and 40% β.",
+    "0 °C | At the end | The solid is 53.19% α and 46.81% β, and 70% of it froze as eutectic.",
+  ]
+  expect tab.texts(css(".feature-name")) == ["bend at 480 °C", "pause at 400 °C"]
+
+  // The time runs from 10 to 256. The pause starts at 0.55 × 0.6 + 0.45 × 0.3, and lasts 0.45 ×
+  // 0.7.
+  expect tab.attribute(css(".pause"), "d") == "M 124.4 282.8 L 201.9 282.8"
+  curve = tab.attribute(css(".curve.ahead"), "d") else ""
+  expect curve.starts_with("M 10.0 26.0 ") and curve.ends_with(" L 256.0 454.0")
+  expect curve.contains(" L 80.4 248.6 ") and curve.contains(" L 124.4 282.8 L 201.9 282.8 ")
+}
+
+test "a sample that freezes as one solid has two bends and no pause" {
+  tab = open_plain()
+  enter(tab, "Composition", "94")
+  expect steps(tab) == [
+    "570 °C | Freezing starts | Crystals of β form, with 98.5% B. Their heat slows the cooling.",
+    "480 °C | Freezing ends | The last liquid goes, leaving only β. The cooling speeds up.",
+    "200 °C | A second solid appears | The β is saturated, and α comes out of it. That gives too little heat to show.",
+    "0 °C | At the end | The solid is 4.26% α and 95.74% β.",
+  ]
+  expect tab.texts(css(".feature-name")) == ["bend at 570 °C", "bend at 480 °C"]
+  expect tab.count(css(".pause")) == 0
+}
+
+test "a pure substance and the eutectic each have only a pause" {
+  tab = open_plain()
+  enter(tab, "Composition", "0")
+  expect tab.texts(css(".feature-name")) == ["pause at 800 °C"]
+  enter(tab, "Composition", "60")
+  expect tab.texts(css(".feature-name")) == ["pause at 400 °C"]
+}
+
+test "cooling goes from the top, through three phases at the pause, to the bottom" {
+  tab = open_plain()
+  tab.set_frame_rate(12)
+  place_sample(tab, "48", "100")
+  tab.click("Cool it")
+  expect tab.texts(css(".readout h2")) == ["L"]
+  expect becomes_true(10s, () => tab.texts(css(".readout h2")) == ["L + α + β"])
+  tab.click("Pause")
+  amounts = ledger(tab)
+  wait(1s)
+  expect ledger(tab) == amounts and amounts[3] == "Total | 100.00 g | 48.00% | 48.00 g"
+  expect tab.value("Temperature") == "400.0"
+  expect tab.texts(css(".timeline [aria-current=step] strong")) == ["The eutectic freezes"]
+  tab.click("Go on cooling")
+  wait(8s)
+  expect tab.value("Temperature") == "0.0" and tab.is_visible("Go on cooling")
+}
+
+test "Cool it starts over if it's pressed again, and moving the sample stops it" {
+  tab = open_plain()
+  tab.set_frame_rate(12)
+  tab.click("Cool it")
+  wait(8s)
+  tab.click("Cool it")
+  wait(1s)
+  expect tab.texts(css(".readout h2")) == ["L"]
+  tab.click(css(".timeline button", showing: "The eutectic freezes"))
+  wait(1s)
+  expect tab.value("Temperature") == "400.0" and tab.is_visible("Go on cooling")
+}
+
+test "the slider and the curve both go to a time" {
+  tab = open_plain()
+  enter(tab, "Composition", "60")
+
+  // The pause is from 0.33 to 0.78, so it's half over at 0.555.
+  tab.type("Time", "111")
+  expect ledger(tab)[0] == "liquid | 50.00 g | 60.00% | 30.00 g"
+  tab.point_at(css("#curve"), 10.0 + 246.0 * 0.11, 300.0)
+  tab.pointer_down()
+  tab.pointer_up()
+  tab.point_at(css("#curve"), 200.0, 300.0)
+  expect ((tab.value("Temperature").to_float() else 0.0) - 800.0).abs() < 8.0
+}
