@@ -73,3 +73,28 @@ test "a sample that's off the diagram is refused" {
   tab.press_in("Sample point", "up")
   expect tab.count(css(".complaint")) == 0
 }
+
+// The share of the microscope's picture that the polygons of a path cover.
+fn coverage(tab: BrowserTab, path: Str) -> Text {
+  var area = 0.0
+  for polygon in (tab.attribute(css(path), "d") else "").split('Z') {
+    corners = polygon.split(' ').list().filter_map(word => word.to_float())
+    for i in 0..corners.size by 2 {
+      next = (i + 2) % corners.size
+      area += (corners[i] * corners[next + 1] - corners[next] * corners[i + 1]) / 2.0
+    }
+  }
+
+  (area / (340.0 * 150.0)).to_fixed(2)
+}
+
+test "the grains in the microscope cover their share of the picture" {
+  tab = open_plain()
+  place_sample(tab, "21", "500")
+  expect coverage(tab, ".grains") == "0.80" and tab.count(css(".microscope .eutectic")) == 0
+  expect tab.texts(css("figcaption")) == ["A sketch of a slice: grains of α, liquid."]
+  place_sample(tab, "78", "100")
+  expect coverage(tab, ".grains") == "0.60" and tab.count(css(".microscope .eutectic")) == 5
+  expect tab.texts(css("figcaption"))
+    == ["A sketch of a slice: grains of β with specks of α, layered eutectic."]
+}

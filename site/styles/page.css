@@ -1,6 +1,8 @@
 /* The page's frame. */
 html, body { background: var(--desk) }
 
+h2, h3 { font-family: var(--font-heading); font-weight: 700 }
+
 .page { max-width: 1560px; margin-inline: auto; padding: 0 20px 24px }
 
 .toolbar {

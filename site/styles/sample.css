@@ -14,11 +14,21 @@
 
 .readout { display: grid; grid-template-columns: minmax(0, 1fr); gap: 10px }
 .readout p, .readout h2 { margin: 0 }
+.readout hgroup { display: flex; flex-wrap: wrap; align-items: baseline; gap: 0 12px }
+.readout h2 { font-size: 1.5rem }
 .field-pair { display: grid; grid-template-columns: 1fr 1fr; gap: 10px; align-items: end }
 .field-pair :is(label, .input, input) { min-width: 0 }
 .field-pair input { width: 100%; font-variant-numeric: tabular-nums }
 .unit { color: var(--muted-foreground); white-space: nowrap }
 .complaint { color: var(--alarm) }
+
+.microscope { margin: 0 }
+.microscope svg { display: block; width: 100%; border-radius: 10px }
+.microscope figcaption { margin-top: 4px; color: var(--muted-foreground); font-size: 0.85rem }
+.melt { fill: color-mix(in oklab, var(--liquid) 75%, var(--paper)) }
+.crystal { fill: var(--tone) }
+.crystal.tone-a { fill: color-mix(in oklab, var(--tone) 55%, white) }
+.edged { stroke: var(--ink); stroke-opacity: 0.5; stroke-width: 0.6; stroke-linejoin: round }
 
 .lever { display: block; width: 100%; max-width: 380px; margin-inline: auto; overflow: visible }
 .beam { stroke: var(--ink); stroke-width: 3; stroke-linecap: round }
@@ -27,8 +37,9 @@
 svg .weight-name { font: 700 14px var(--font-heading) }
 svg .end-label { fill: var(--tone-text); font-weight: 600 }
 svg .pivot-label { font-weight: 600 }
-.working { min-height: 2lh; text-align: center; font-variant-numeric: tabular-nums }
+.working { font-size: 0.85rem; text-align: center; font-variant-numeric: tabular-nums }
 
-.ledger :is(td, th) { padding: 5px 8px; white-space: nowrap }
+.ledger :is(td, th) { height: auto; padding: 5px 8px; white-space: nowrap }
+.ledger { --row-background: var(--paper) }
 .ledger tr:last-child td { font-weight: 700 }
 .balance { color: var(--muted-foreground); font-size: 0.85rem }

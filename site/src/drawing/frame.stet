@@ -5,6 +5,11 @@ pub data Point { x: F64, y: F64 }
 
 pub fn Point.distance(self, other: Point) -> F64 { (@x - other.x).hypot(@y - other.y) }
 
+// The point that's a fraction of the way to another.
+pub fn Point.toward(self, other: Point, fraction: F64) -> Point {
+  Point { x: @x + (other.x - @x) * fraction, y: @y + (other.y - @y) * fraction }
+}
+
 // The form that an SVG path takes.
 pub fn Point.text(self) -> Text { "{@x.to_fixed(1)} {@y.to_fixed(1)}" }
 

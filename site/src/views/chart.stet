@@ -1,5 +1,5 @@
 // The diagram itself, without anything that moves on it. The page and the worksheet both draw this.
-import ../drawing/frame { Frame, Point }
+import ../drawing/frame { Frame, Point, polyline }
 import ../drawing/labels
 import ../drawing/plot { Boundary, Plot }
 import ../rules/diagram { Side }
@@ -132,13 +132,9 @@ view RegionName(plot: Plot, region: Region, name: Str) {
   at = label.outside else label.inside
 
   if label.outside is not none {
-    <path class="leader" d={frame.polyline([label.inside, toward(at, label.inside, 12.0)])}/>
+    clear_of_name = at.toward(label.inside, 12.0 / max(at.distance(label.inside), 12.0))
+    <path class="leader" d={polyline([label.inside, clear_of_name])}/>
     <circle class="leader-end" cx={label.inside.x} cy={label.inside.y} r="1.8"/>
   }
   <text class="region-name" x={at.x} y={at.y}>{name}</text>
-}
-
-fn toward(from: Point, to: Point, length: F64) -> Point {
-  part = length / max(from.distance(to), length)
-  Point { x: from.x + (to.x - from.x) * part, y: from.y + (to.y - from.y) * part }
 }

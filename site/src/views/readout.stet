@@ -8,14 +8,29 @@ import ../state/bench
 import ../state/crucible
 import ./entry_fields { ShareField, TemperatureField }
 import ./lever { Lever }
+import ./microscope { Microscope }
 
 pub view Readout() {
   <div class="readout">
     <SampleFields/>
-    <h2>{crucible.entries.map(entry => symbol(bench.system, entry.phase)).join(" + ")}</h2>
+    <hgroup>
+      <h2>{crucible.entries.map(entry => symbol(bench.system, entry.phase)).join(" + ")}</h2>
+      <p>{situation()}</p>
+    </hgroup>
+    <Microscope/>
     <Lever/>
     <Ledger/>
   </div>
+}
+
+fn situation() -> Str {
+  if crucible.is_pausing and crucible.mixture.has(:liquid) { return "Freezing without cooling" }
+  match crucible.entries.map(entry => entry.phase) {
+    [:liquid] => "All liquid"
+    [:liquid, _] => "Crystals in a liquid"
+    [_] => "One solid"
+    else => "Two solids"
+  }
 }
 
 view SampleFields() {
