@@ -1,12 +1,15 @@
 // A workbench for two-substance melting diagrams. README.md says how the code is laid out.
 import site
 import widgets/shortcuts
+import widgets/tabs
 import widgets/toasts
 import widgets/tooltips
 import ./state/bench
 import ./state/dragging
+import ./state/layout { Pane }
 import ./views/board { Board, Notice }
 import ./views/cooling_curve { CoolingCurve, Player }
+import ./views/numbers { Numbers }
 import ./views/readout { Readout }
 import ./views/timeline { Timeline }
 import ./views/toolbar { Toolbar }
@@ -47,9 +50,29 @@ view Page() {
         </div>
         <Timeline/>
       </section>
-      <aside class="panel"><Readout/></aside>
+      <Panel/>
     </main>
     <toasts.ToastList/>
     <tooltips.Tooltips/>
   </div>
+}
+
+view Panel() {
+  <aside class="panel">
+    <tabs.Tabs
+      id="panes"
+      aria-label="Panels"
+      items={Pane.all}
+      selected={layout.pane}
+      on.select={layout.open(value)}
+    >
+      view label(pane) { {pane.label} }
+    </tabs.Tabs>
+    <tabs.Panel id="panes">
+      match layout.pane {
+        :sample => <Readout/>
+        :numbers => <Numbers/>
+      }
+    </tabs.Panel>
+  </aside>
 }

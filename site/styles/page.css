@@ -37,3 +37,10 @@ h2, h3 { font-family: var(--font-heading); font-weight: 700 }
   .page { padding-inline: 8px }
   .stage, .panel { padding-inline: 8px }
 }
+
+.panel { padding-top: 4px }
+.panel [role="tabpanel"] { margin: 0; padding: 12px 0 0 }
+
+.numbers { display: grid; gap: 12px; justify-items: stretch }
+.numbers p { margin: 0 }
+.numbers > button { justify-self: start }

@@ -1,6 +1,6 @@
 // Changing a diagram one number at a time, as a drag or a typed value does.
 import ./curve { Bow }
-import ./diagram { Diagram, Fault, Shape, Side }
+import ./diagram { Diagram, Fault, Flank, Shape, Side }
 import ./units { Share, Temperature, degree }
 
 // One of the numbers in a shape. The two limits are compositions here, as the diagram shows them.
@@ -142,4 +142,14 @@ pub fn typed(diagram: Diagram, setting: Setting, value: Wish) -> Diagram fails F
   }
 
   changed(roomy, setting, value)
+}
+
+// The diagram with the same corners and straight lines between them.
+pub fn straightened(diagram: Diagram) -> Diagram {
+  shape = Shape { ..diagram.shape, a: unbent(diagram.shape.a), b: unbent(diagram.shape.b) }
+  Diagram(shape) catch _ { panic("straight lines between legal corners can't cross") }
+}
+
+fn unbent(flank: Flank) -> Flank {
+  Flank { ..flank, liquidus_bow: 0, solidus_bow: 0, solvus_bow: 0 }
 }

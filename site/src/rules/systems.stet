@@ -6,7 +6,7 @@ pub const max_name_length = 12
 
 pub type Name = Text where not it.is_blank() and it.char_count() <= max_name_length
 
-pub data System { name_a: Name, name_b: Name, diagram: Diagram }
+pub data System { name_a: Name, name_b: Name, diagram: Diagram } where name_a != name_b
 pub System is Json
 
 pub fn System.name(self, side: Side) -> Text {

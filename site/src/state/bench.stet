@@ -1,9 +1,9 @@
 // The diagram that's being worked on, with its history and its saved copy.
 import storage
 import extra/undo
-import ../rules/diagram { Fault }
-import ../rules/editing { Slide }
-import ../rules/systems { Preset, System }
+import ../rules/diagram { Fault, Side }
+import ../rules/editing { Setting, Slide, Wish, straightened, typed }
+import ../rules/systems { Name, Preset, System }
 
 // Each tab works on a diagram of its own, and the one that was changed last is there next time.
 live saved = storage.slot("diagram", Preset.lead_tin.system())
@@ -43,6 +43,21 @@ pub fn drop_preview() {
 pub fn load(preset: Preset) {
   drop_preview()
   keep(preset.system())
+}
+
+pub fn enter(setting: Setting, value: Wish) fails Fault {
+  drop_preview()
+  keep(System { ..@kept, diagram: typed(@kept.diagram, setting, value) })
+}
+
+pub fn rename(side: Side, name: Name) {
+  drop_preview()
+  keep(if side == :a { System { ..@kept, name_a: name } } else { System { ..@kept, name_b: name } })
+}
+
+pub fn straighten() {
+  drop_preview()
+  keep(System { ..@kept, diagram: straightened(@kept.diagram) })
 }
 
 // Shows someone else's diagram. It only replaces the saved one if it's then changed.

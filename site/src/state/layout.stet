@@ -1,8 +1,21 @@
-// The sizes of the pictures. A phone gets smaller ones, so that their writing stays readable.
+// How the page is laid out, and what it has on show.
 import ../drawing/frame { Frame }
 import ../drawing/plot { Plot }
 import ./bench
 
+pub table Pane | label: Str {
+  sample       | "Sample"
+  numbers      | "Numbers"
+}
+
+pub var pane = Pane.sample
+pub var shows_names = true
+
+pub fn open(chosen: Pane) { @pane = chosen }
+
+pub fn toggle_names() { @shows_names = not @shows_names }
+
+// A phone gets smaller pictures, so that their writing stays readable.
 pub var is_narrow = is_window_narrow()
 
 fn is_window_narrow() -> Bool { Window.size().0 <= 640 }

@@ -26,7 +26,7 @@ pub view Board() {
     on.pointercancel={dragging.cancel()}
     on.pointerleave={dragging.leave()}
   >
-    <Chart system={bench.system} plot={layout.plot} shows_names={true}/>
+    <Chart system={bench.system} plot={layout.plot} shows_names={layout.shows_names}/>
     if bench.stopped_by is some(fault) { <Collision fault={fault}/> }
     for i, grip in grips.handles(layout.plot) key i { <Handle grip={grip}/> }
     <Marker/>
@@ -73,7 +73,11 @@ pub view Notice() {
       if bench.stopped_by is some(fault) {
         <p class="stopped">
           <Icon name={icons.octagon_x}/>
-          <span><strong>"Stopped. "</strong>{fault_text(bench.system, fault)}</span>
+          <span>
+            <strong>"Stopped. "</strong>
+            {fault_text(bench.system, fault)}
+            if fault is :above_ceiling(_) | :below_floor { " The Numbers tab can make more room." }
+          </span>
         </p>
       }
     </div>
@@ -85,7 +89,7 @@ pub view Notice() {
             {grip_words.meaning(bench.system, grip)}
           </span>
         } else {
-          "Drag a round handle or a line to reshape the diagram. Press anywhere else to put the sample there."
+          "Drag a handle or a line to reshape it. Press anywhere else to place the sample."
         }
       </p>
     }

@@ -4,6 +4,7 @@ import widgets/menus
 import ../rules/systems { Preset }
 import ../state/bench
 import ../state/crucible
+import ../state/layout
 import ../state/sharing
 
 pub view Toolbar() {
@@ -25,6 +26,12 @@ pub view Toolbar() {
         icon={icons.redo_2}
         disabled={not bench.can_redo}
         on.click={bench.go_forward()}
+      />
+      <Tool
+        label="Region names"
+        icon={icons.tag}
+        aria-pressed={layout.shows_names}
+        on.click={layout.toggle_names()}
       />
       <Tool label="Copy link" icon={icons.link} on.click={sharing.copy_link()}/>
     </div>

@@ -1,0 +1,62 @@
+import test_tabs { css, open_tab }
+import ./helpers { corners, enter, open_plain, place_sample, plain_corners }
+
+with test_tabs
+
+test "a diagram can be typed in, and the axis grows to hold it" {
+  tab = open_plain()
+  tab.click("Numbers")
+  enter(tab, "Left substance", " Au ")
+  enter(tab, "Right substance", "Ge")
+  enter(tab, "Melting point of Au", "1064.2")
+  enter(tab, "Melting point of Ge", "938")
+  enter(tab, "Solubility limit in Au", "1.2")
+  enter(tab, "Cold solubility in Au", "0.15")
+  enter(tab, "Solubility limit in Ge", "100")
+  enter(tab, "Eutectic composition", "12.5")
+  enter(tab, "Eutectic temperature", "361")
+  expect corners(tab) == "1064.2 °C | 1.2% | 0.15% | 938 °C | 12.5%, 361 °C"
+  expect tab.value("Top of the axis") == "1114.2"
+  expect tab.texts(css("#diagram .region-name")).last() == "α + Ge(s)"
+}
+
+test "an illegal value is refused with its reason, and the field goes back" {
+  tab = open_plain()
+  tab.click("Numbers")
+  enter(tab, "Eutectic temperature", "650")
+  expect tab.texts(css(".complaint")).join("").ends_with("below the melting point of B.")
+  expect tab.value("Eutectic temperature") == "400.0" and corners(tab) == plain_corners
+  enter(tab, "Melting point of B", "700")
+  expect tab.count(css(".complaint")) == 0
+  enter(tab, "Top of the axis", "99999999999")
+  expect tab.texts(css(".complaint"))
+    == ["Not changed. A temperature has to stay between −273 °C and 4000 °C."]
+}
+
+test "a name can't be blank, or the same as the other" {
+  tab = open_plain()
+  tab.click("Numbers")
+  enter(tab, "Left substance", "  ")
+  expect tab.texts(css(".complaint")) == ["A name needs 1 to 12 characters."]
+  enter(tab, "Left substance", "B")
+  expect tab.texts(css(".complaint")) == ["The two substances need different names."]
+  expect tab.value("Left substance") == "A"
+}
+
+test "the sample stays on an axis that shrinks" {
+  tab = open_plain()
+  place_sample(tab, "30", "50")
+  tab.click("Numbers")
+  enter(tab, "Bottom of the axis", "200")
+  expect tab.attribute("Sample point", "aria-valuetext") == "30% B, 200 °C"
+}
+
+test "the lines can be straightened, and the regions' names hidden" {
+  tab = open_tab("/")
+  tab.click("Numbers")
+  tab.click("Straighten the lines")
+  expect tab.attribute("Solvus on the Pb side", "aria-valuetext") == "bend 0"
+  expect tab.is_disabled("Straighten the lines") and tab.count(css("#diagram .region-name")) == 6
+  tab.click("Region names")
+  expect tab.count(css("#diagram .region-name")) == 0
+}

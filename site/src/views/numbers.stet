@@ -1,0 +1,105 @@
+// The diagram's numbers as fields, for copying one from a book or a past paper.
+import unicode
+import ../rules/diagram { Side }
+import ../rules/editing { Setting, Wish, straightened, value_of }
+import ../rules/systems { Name, max_name_length }
+import ../rules/wording { fault_text }
+import ../state/bench
+import ./entry_fields { ShareField, TemperatureField }
+import ./grip_words
+
+pub view Numbers() {
+  <div class="numbers">
+    <p class="muted">
+      "Type exact values here. Every composition is the percentage of {bench.system.name_b} by mass."
+    </p>
+    <Names/>
+    <Pair settings={[:melting_point(:a), :melting_point(:b)]}/>
+    <Pair settings={[:eutectic_share, :eutectic_temperature]}/>
+    <Pair settings={[:limit(:a), :limit(:b)]}/>
+    <Pair settings={[:cold_limit(:a), :cold_limit(:b)]}/>
+    <Pair settings={[:floor, :ceiling]}/>
+    <button disabled={straightened(bench.diagram) == bench.diagram} on.click={bench.straighten()}>
+      "Straighten the lines"
+    </button>
+  </div>
+}
+
+fn label(setting: Setting) -> Text {
+  match setting {
+    :melting_point(side) => grip_words.name(bench.system, :melting_point(side))
+    :limit(side) => grip_words.name(bench.system, :limit(side))
+    :cold_limit(side) => grip_words.name(bench.system, :cold_limit(side))
+    :eutectic_share => "Eutectic composition"
+    :eutectic_temperature => "Eutectic temperature"
+    :floor => "Bottom of the axis"
+    :ceiling => "Top of the axis"
+    :liquidus_bow(_) | :solidus_bow(_) | :solvus_bow(_) => panic("a bow has no field")
+  }
+}
+
+view Pair(settings: [Setting]) {
+  var complaint = ""
+
+  task forget {
+    restart on bench.kept
+
+    @complaint = ""
+  }
+
+  fn enter(setting: Setting, wish: Wish) {
+    @complaint = ""
+    bench.enter(setting, wish) catch fault {
+      @complaint = "Not changed. {fault_text(bench.system, fault)}"
+    }
+  }
+
+  <div class="field-pair">
+    for i, setting in settings key i {
+      current = value_of(bench.shape, setting)
+      if setting is :eutectic_share | :limit(_) | :cold_limit(_) {
+        <ShareField
+          label={label(setting)}
+          unit="% {bench.system.name_b}"
+          share={current}
+          on.enter={enter(setting, value)}
+        />
+      } else {
+        <TemperatureField
+          label={label(setting)}
+          temperature={current}
+          on.enter={enter(setting, value)}
+        />
+      }
+    }
+  </div>
+  if not @complaint.is_empty() { <p class="complaint" role="alert">{@complaint}</p> }
+}
+
+view Names() {
+  var complaint = ""
+
+  fn rename(side: Side, text: Str) {
+    @complaint = ""
+    name = Name.of(unicode.trim(text)) else {
+      @complaint = "A name needs 1 to {max_name_length} characters."
+      return
+    }
+
+    if name == bench.system.name(side.other()) {
+      @complaint = "The two substances need different names."
+    } else {
+      bench.rename(side, name)
+    }
+  }
+
+  <div class="field-pair">
+    for side in Side.all {
+      <label>
+        if side == :a { "Left substance" } else { "Right substance" }
+        <input value={bench.system.name(side)} on.change={rename(side, value)}/>
+      </label>
+    }
+  </div>
+  if not @complaint.is_empty() { <p class="complaint" role="alert">{@complaint}</p> }
+}
