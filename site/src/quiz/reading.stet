@@ -1,0 +1,126 @@
+// Questions that are answered by reading the diagram.
+import random { Rng }
+import ../rules/cooling { Instant }
+import ../rules/ledger { weigh }
+import ../rules/regions { Region, all_regions, region_at }
+import ../rules/systems { System }
+import ../rules/units { Share, Temperature, percent, temperature_text, whole }
+import ../rules/wording { composition_text, phase_name, region_label }
+import ./question { Answer, Quantity, Question }
+import ./setup { Setup, round_between }
+
+// A reading may be off by a fiftieth of its axis.
+const reading_error = 50
+
+fn temperature_reading(system: System, temperature: Int) -> Answer {
+  shape = system.diagram.shape
+  tolerance = (shape.ceiling - shape.floor) * 10 / reading_error
+  :quantity(Quantity { value: temperature * 10, tolerance, unit: " °C" })
+}
+
+pub fn phases_present(system: System, edit rng: Rng) -> Question? {
+  (overall, temperature) = try clear_point(system, edit rng)
+  region = region_at(system.diagram, overall, temperature)
+  right = region_label(system, region)
+  Question {
+    topic: "Regions",
+    prompt: "Which phases are present in a mixture of {composition_text(system, overall)} at {temperature_text(temperature)}?",
+    answer: :choice(all_regions.map(other => region_label(system, other)), right),
+    working: "The point is {whereabouts(region)}.",
+    overall,
+    instant: Instant { temperature },
+  }
+}
+
+table whereabouts(region: Region) -> Str {
+  :liquid     => "above the liquidus, so nothing has frozen"
+  :slush(_)   => "below the liquidus but above the solidus and the eutectic line, so it's partly frozen"
+  :solid(_)   => "between the diagram's edge and the solubility limit, so one solid holds it all"
+  :two_solids => "below the eutectic line and between the two solubility limits"
+}
+
+// A point that has some solid, and is too far from any boundary to be misread.
+fn clear_point(system: System, edit rng: Rng) -> (Share, Temperature)? {
+  (diagram, shape) = (system.diagram, system.diagram.shape)
+  (across, up) = (whole / reading_error, (shape.ceiling - shape.floor) / reading_error + 1)
+  for _ in 0..40 {
+    overall = 5 * percent * rng.between(1, 19)
+    temperature = try round_between(shape.floor, shape.ceiling, edit rng)
+    region = region_at(diagram, overall, temperature)
+    is_clear = [(-across, -up), (-across, up), (across, -up), (across, up)].all(
+      ((right, higher)) => {
+        region_at(diagram, overall + right, temperature + higher) == region
+      }
+    )
+
+    if is_clear and region != :liquid { return (overall, temperature) }
+  }
+
+  none
+}
+
+pub fn freezing_point(setup: Setup) -> Question {
+  (system, overall) = (setup.system, setup.sample.overall)
+  Question {
+    topic: "Liquidus",
+    prompt: "A melt of {composition_text(system, overall)} is cooled slowly. At what temperature do the first crystals appear?",
+    answer: temperature_reading(system, setup.first_crystals),
+    working: "Follow {composition_text(system, overall)} down to the liquidus. The crystals are {phase_name(system, :solid(setup.sample.side()))}.",
+    overall,
+    instant: Instant { temperature: setup.first_crystals },
+  }
+}
+
+pub fn liquid_left(setup: Setup) -> Question? {
+  (system, overall) = (setup.system, setup.sample.overall)
+  instant = Instant { temperature: try setup.slushy }
+  value = setup.sample.mixture(instant).liquid.composition
+  Question {
+    topic: "Tie line",
+    prompt: "The melt of {composition_text(system, overall)} has cooled to {temperature_text(instant.temperature)}. What is the composition of the liquid that's left?",
+    answer: :quantity(Quantity {
+      value,
+      tolerance: whole / reading_error,
+      unit: "% {system.name_b}",
+    }),
+    working: "Draw the tie line at {temperature_text(instant.temperature)}, and read where it meets the liquidus.",
+    overall,
+    instant,
+  }
+}
+
+pub fn last_liquid(setup: Setup) -> Question {
+  (system, overall) = (setup.system, setup.sample.overall)
+  shape = system.diagram.shape
+  Question {
+    topic: "Eutectic",
+    prompt: "At what temperature does the last of the {composition_text(system, overall)} melt freeze?",
+    answer: temperature_reading(system, shape.eutectic_temperature),
+    working: "The liquid slides down the liquidus to the eutectic, at {composition_text(system, shape.eutectic_share)}, and finishes freezing there.",
+    overall,
+    instant: Instant { temperature: shape.eutectic_temperature },
+  }
+}
+
+pub fn phase_rule(setup: Setup, edit rng: Rng) -> Question {
+  (system, shape) = (setup.system, setup.system.diagram.shape)
+  (moment, instant) = match rng.below(3) {
+    0 => ("before it starts to freeze", setup.sample.start())
+    1 if setup.slushy is some(temperature) =>
+      ("at {temperature_text(temperature)}", Instant { temperature })
+    else => (
+      "during the pause in its cooling",
+      Instant { temperature: shape.eutectic_temperature, progress: 500 },
+    )
+  }
+
+  phases = weigh(setup.sample.mixture(instant)).size
+  Question {
+    topic: "Phase rule",
+    prompt: "At constant pressure, how many degrees of freedom does the {composition_text(system, setup.sample.overall)} sample have {moment}?",
+    answer: :choice(["0", "1", "2", "3"], "{3 - phases}"),
+    working: "With 2 components and {phases.with_noun("phase", "phases")}, F = C − P + 1 = 2 − {phases} + 1.",
+    overall: setup.sample.overall,
+    instant,
+  }
+}

@@ -1,0 +1,51 @@
+// Chooses the numbers that a set of questions is about.
+import random { Rng }
+import ../rules/cooling { Sample, wider_side }
+import ../rules/diagram { Shape, Side }
+import ../rules/systems { System }
+import ../rules/units { Temperature, percent }
+
+// `sample` starts to freeze at `first_crystals`, and reaches the eutectic with some liquid left.
+// `slushy` is a temperature between the two, unless they're too close. `grams` is its mass.
+pub data Setup {
+  system: System,
+  sample: Sample,
+  first_crystals: Temperature,
+  slushy: Temperature?,
+  grams: Int,
+}
+
+// The stretch of the eutectic line on one side of the eutectic, from left to right.
+pub fn stretch(shape: Shape, side: Side) -> (Int, Int) {
+  limit = side.depth(shape.flank(side).limit)
+  (min(limit, shape.eutectic_share), max(limit, shape.eutectic_share))
+}
+
+// The side that's preferred, unless it's too narrow to read well.
+pub fn readable_side(shape: Shape, preferred: Side) -> Side {
+  (low, high) = stretch(shape, preferred)
+  if high - low >= 25 * percent { preferred } else { wider_side(shape) }
+}
+
+pub fn choose(system: System, edit rng: Rng) -> Setup {
+  shape = system.diagram.shape
+  (low, high) = stretch(shape, readable_side(shape, if rng.chance(0.5) { :a } else { :b }))
+  overall = round_between(low, high, edit rng) else panic("a stretch is at least 1% wide")
+  sample = Sample { diagram: system.diagram, overall }
+  first_crystals = sample.milestones()[0].temperature
+  slushy = round_between(shape.eutectic_temperature, first_crystals, edit rng)
+  Setup { system, sample, first_crystals, slushy, grams: 50 * rng.between(3, 10) }
+}
+
+// A number that's well inside a range, and as round as can be while leaving a few to choose from.
+pub fn round_between(low: Int, high: Int, edit rng: Rng) -> Int? {
+  luck = rng.below(1000)
+  margin = max((high - low) / 5, 1)
+  for step in [500, 100, 50, 10, 5, 1] {
+    first = (low + margin).ceil_div(step)
+    count = (high - margin).floor_div(step) - first + 1
+    if count >= 3 { return (first + luck * count / 1000) * step }
+  }
+
+  none
+}
