@@ -4,6 +4,7 @@ import ../rules/systems { System }
 import ./question { Question }
 import ./reading
 import ./setup { choose }
+import ./sums
 
 pub const last_set = 99
 pub type SetNumber = Int where 1 <= it <= last_set
@@ -22,6 +23,12 @@ pub fn write(system: System, number: SetNumber) -> List<Question> {
     reading.liquid_left(chosen),
     reading.last_liquid(chosen),
     reading.phase_rule(chosen, edit rng),
+    sums.crystal_mass(chosen),
+    sums.eutectic_share(chosen),
+    sums.total_solid(chosen),
+    sums.pause_length(chosen, edit rng),
+    sums.precipitate(system, chosen.sample.side()),
+    sums.unknown_sample(chosen, edit rng),
   ]
 
   drafts.filter_map(draft => draft)

@@ -1,0 +1,156 @@
+// Questions that take a calculation with the lever rule.
+import random { Rng }
+import ../rules/cooling { Instant, Sample }
+import ../rules/diagram { Side }
+import ../rules/mixture { Mixture, finished }
+import ../rules/regions { Phase }
+import ../rules/systems { System }
+import ../rules/units { Share, brief, percent, share_text, temperature_text }
+import ../rules/wording { composition_text, phase_name }
+import ./question { Quantity, Question }
+import ./setup { Setup, readable_side, stretch }
+
+// A tie line, as seen from the phase that's asked about. `near` is that phase's end.
+data Lever { near: Share, overall: Share, far: Share }
+
+fn lever_of(mixture: Mixture, phase: Phase, other: Phase) -> Lever {
+  Lever {
+    near: mixture.portion(phase).composition,
+    overall: mixture.overall,
+    far: mixture.portion(other).composition,
+  }
+}
+
+fn Lever.length(self) -> Int { (@far - @near).abs() }
+
+// The phase's share of `total`, in hundredths. A reply may be 2% of that away.
+fn Lever.share_of(self, total: Int, unit: Str) -> Quantity {
+  value = (100 * total * (@far - @overall).abs() + @length() / 2) / @length()
+  Quantity { value, tolerance: max(value / 50, 5), unit }
+}
+
+fn Lever.sum(self, total: Int, unit: Str) -> Text {
+  "{total} × {difference(@far, @overall)} ÷ {difference(@far, @near)} = {@share_of(total, unit).text()}"
+}
+
+fn difference(x: Share, y: Share) -> Text { "({brief(max(x, y))} − {brief(min(x, y))})" }
+
+fn Lever.ends(self, system: System) -> Text {
+  "from {share_text(min(@near, @far))} to {composition_text(system, max(@near, @far))}"
+}
+
+fn arrival(system: System) -> Instant {
+  Instant { temperature: system.diagram.shape.eutectic_temperature }
+}
+
+// The tie line at the moment when a sample's liquid reaches the eutectic.
+fn eutectic_lever(setup: Setup) -> Lever {
+  lever_of(setup.sample.mixture(arrival(setup.system)), :liquid, :solid(setup.sample.side()))
+}
+
+pub fn crystal_mass(setup: Setup) -> Question? {
+  (system, overall, grams) = (setup.system, setup.sample.overall, setup.grams)
+  instant = Instant { temperature: try setup.slushy }
+  solid = Phase.solid(setup.sample.side())
+  lever = lever_of(setup.sample.mixture(instant), solid, :liquid)
+  exact = lever.share_of(grams, " g")
+
+  // A student reads the ends to about 1%, which is too rough for a short line. Those are given.
+  is_given = lever.length() < 15 * percent
+  tolerance = if is_given {
+    exact.tolerance
+  } else {
+    exact.tolerance + 100 * grams * percent / lever.length()
+  }
+
+  given = if is_given { " The tie line runs {lever.ends(system)}." } else { "" }
+  Question {
+    topic: "Lever rule",
+    prompt: "What mass of {phase_name(system, solid)} is there in {grams} g of the {composition_text(system, overall)} sample at {temperature_text(instant.temperature)}?{given}",
+    answer: :quantity(Quantity { ..exact, tolerance }),
+    working: "The tie line runs {lever.ends(system)}, and a phase's share is the opposite arm: {lever.sum(grams, " g")}.",
+    overall,
+    instant,
+  }
+}
+
+pub fn eutectic_share(setup: Setup) -> Question {
+  (system, lever) = (setup.system, eutectic_lever(setup))
+  Question {
+    topic: "Structure",
+    prompt: "Once the {composition_text(system, lever.overall)} sample is solid, what percentage of it is layered eutectic?",
+    answer: :quantity(lever.share_of(100, "%")),
+    working: "The eutectic forms from the liquid that's left just above {temperature_text(arrival(system).temperature)}: {lever.sum(100, "%")}.",
+    overall: lever.overall,
+    instant: arrival(system),
+  }
+}
+
+pub fn total_solid(setup: Setup) -> Question {
+  (system, side, grams) = (setup.system, setup.sample.side(), setup.grams)
+  instant = Instant { ..arrival(system), progress: finished }
+  lever = lever_of(setup.sample.mixture(instant), :solid(side), :solid(side.other()))
+  Question {
+    topic: "Two solids",
+    prompt: "What is the total mass of {phase_name(system, :solid(side))} in {grams} g of the {composition_text(system, lever.overall)} sample, just as it finishes freezing?",
+    answer: :quantity(lever.share_of(grams, " g")),
+    working: "It's in both the grains and the eutectic, so use the whole line, {lever.ends(system)}: {lever.sum(grams, " g")}.",
+    overall: lever.overall,
+    instant,
+  }
+}
+
+pub fn pause_length(setup: Setup, edit rng: Rng) -> Question {
+  (system, lever) = (setup.system, eutectic_lever(setup))
+  seconds = 60 * rng.between(4, 10)
+  Question {
+    topic: "Cooling curve",
+    prompt: "The cooling curve of the eutectic mixture pauses for {seconds} s. How long is the pause for the same mass of {composition_text(system, lever.overall)}, losing heat at the same rate?",
+    answer: :quantity(lever.share_of(seconds, " s")),
+    working: "The pause is in proportion to the liquid that's left to freeze: {lever.sum(seconds, " s")}.",
+    overall: lever.overall,
+    instant: Instant { ..arrival(system), progress: finished / 2 },
+  }
+}
+
+// This needs a solid that loses at least 1% of what it has dissolved as it cools.
+pub fn precipitate(system: System, preferred: Side) -> Question? {
+  shape = system.diagram.shape
+  side = try [preferred, preferred.other()].first_where(
+    it => shape.flank(it).limit - shape.flank(it).cold_limit >= percent
+  )
+  sample = Sample { diagram: system.diagram, overall: side.depth(shape.flank(side).limit) }
+  lever = lever_of(sample.mixture(sample.end()), :solid(side.other()), :solid(side))
+  Question {
+    topic: "Solvus",
+    prompt: "Some {phase_name(system, :solid(side))} that is saturated at {temperature_text(shape.eutectic_temperature)} is cooled slowly to {temperature_text(shape.floor)}. What percentage of it turns into {phase_name(system, :solid(side.other()))}?",
+    answer: :quantity(lever.share_of(100, "%")),
+    working: "It has {composition_text(system, sample.overall)}, and the last tie line runs {lever.ends(system)}: {lever.sum(100, "%")}.",
+    overall: sample.overall,
+    instant: sample.end(),
+  }
+}
+
+// The lever rule backward, on the other side of the eutectic if there's room.
+pub fn unknown_sample(setup: Setup, edit rng: Rng) -> Question {
+  (system, shape) = (setup.system, setup.system.diagram.shape)
+  side = readable_side(shape, setup.sample.side().other())
+  (low, high) = stretch(shape, side)
+  grains = 5 * rng.between(3, 8)
+  shift = (grains * (high - low) + 50) / 100
+  (overall, sign) = if side == :a { (high - shift, "−") } else { (low + shift, "+") }
+  quantity = Quantity {
+    value: overall,
+    tolerance: max((high - low) / 50, 5),
+    unit: "% {system.name_b}",
+  }
+
+  Question {
+    topic: "Working backward",
+    prompt: "An unknown sample has just finished freezing. By mass it's {grains}% primary grains of {phase_name(system, :solid(side))}, and the rest is eutectic. What is its composition?",
+    answer: :quantity(quantity),
+    working: "It lies {grains}% of the way from the eutectic to the grains' composition: {brief(shape.eutectic_share)} {sign} {brief(grains)} × {difference(low, high)} = {quantity.text()}.",
+    overall,
+    instant: Instant { ..arrival(system), progress: finished },
+  }
+}
