@@ -4,6 +4,7 @@
 @import "./styles/dragging.css";
 @import "./styles/sample.css";
 @import "./styles/cooling.css";
+@import "./styles/questions.css";
 
 @palette { color: #b4531a; gray: warm }
 

@@ -10,6 +10,7 @@ import ./state/layout { Pane }
 import ./views/board { Board, Notice }
 import ./views/cooling_curve { CoolingCurve, Player }
 import ./views/numbers { Numbers }
+import ./views/questions { Questions }
 import ./views/readout { Readout }
 import ./views/timeline { Timeline }
 import ./views/toolbar { Toolbar }
@@ -71,6 +72,7 @@ view Panel() {
     <tabs.Panel id="panes">
       match layout.pane {
         :sample => <Readout/>
+        :questions => <Questions/>
         :numbers => <Numbers/>
       }
     </tabs.Panel>

@@ -51,3 +51,9 @@ pub fn place_sample(tab: BrowserTab, percent: Str, celsius: Str) {
 pub fn ledger(tab: BrowserTab) -> List<Text> {
   tab.texts(css(".ledger td")).chunks(4).map(cells => cells.join(" | "))
 }
+
+pub fn copied_address(tab: BrowserTab) -> Text {
+  tab.click("Copy link")
+  link = tab.copied() else panic("nothing was copied")
+  "/#{link.cut('#').1 else ""}"
+}

@@ -1,5 +1,7 @@
-import test_tabs { BrowserTab, css, open_tab }
-import ./helpers { choose_example, corners, drag, open_plain, plain_corners, point_at, pull }
+import test_tabs { css, open_tab }
+import ./helpers {
+  choose_example, copied_address, corners, drag, open_plain, plain_corners, point_at, pull,
+}
 
 with test_tabs
 
@@ -43,12 +45,6 @@ test "a saved diagram whose lines cross isn't used" {
   tab.store(:local, "diagram", saved.replace(`"eutectic_share":6000`, `"eutectic_share":500`))
   tab.reload()
   expect corners(tab).ends_with("61.9%, 183 °C")
-}
-
-fn copied_address(tab: BrowserTab) -> Text {
-  tab.click("Copy link")
-  link = tab.copied() else panic("nothing was copied")
-  "/#{link.cut('#').1 else ""}"
 }
 
 test "a link shows its diagram, and only replaces the saved one once that's changed" {

@@ -29,7 +29,11 @@ h2, h3 { font-family: var(--font-heading); font-weight: 700 }
   background: var(--paper);
 }
 
+/* The diagram stays in sight while the questions scroll. */
+.stage { position: sticky; top: 8px }
+
 @media screen and (max-width: 1080px) {
+  .stage { position: static }
   .workbench { grid-template-columns: minmax(0, 1fr) }
 }
 

@@ -5,6 +5,7 @@ import ./bench
 
 pub table Pane | label: Str {
   sample       | "Sample"
+  questions    | "Questions"
   numbers      | "Numbers"
 }
 

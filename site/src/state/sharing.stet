@@ -1,16 +1,18 @@
-// Links that carry a diagram after their "#".
+// Links that carry a diagram and the number of a set of questions, after their "#".
 import browser { window }
 import json { Json }
 import router
 import widgets/toasts
+import ../quiz/paper { SetNumber }
 import ../rules/systems { System }
 import ./bench
 import ./crucible
+import ./quiz
 
-data Shared { system: System }
+data Shared { system: System, set_number: SetNumber }
 Shared is Json
 
-live current = Shared { system: bench.kept }
+live current = Shared { system: bench.kept, set_number: quiz.set_number }
 
 // What the address holds, if it's a link that was opened.
 var opened: Shared? = none
@@ -26,6 +28,7 @@ task open_link {
 
   bench.borrow(shared.system)
   crucible.refill()
+  quiz.choose_set(shared.set_number)
   @opened = shared
 }
 
@@ -44,7 +47,7 @@ pub action copy_link() {
 
   link = "{window.origin}{path()}#{json.encode(@current).percent_encode()}"
   if await Clipboard.write(link) {
-    toasts.show("Copied a link to this diagram.", kind: :success)
+    toasts.show("Copied a link to this diagram and its questions.", kind: :success)
   } else {
     toasts.show("This browser wouldn't copy the link.", kind: :error)
   }

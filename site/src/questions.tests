@@ -1,0 +1,80 @@
+import test_tabs { BrowserTab, css, open_tab }
+import ./helpers { copied_address, enter, ledger, open_plain }
+
+with test_tabs
+
+// quiz/paper.tests works out this set by hand.
+fn open_questions() -> BrowserTab {
+  tab = open_plain()
+  tab.click("Questions")
+  tab
+}
+
+fn feedback(tab: BrowserTab, number: Int) -> Text {
+  tab.texts(css("#question-{number} [role=status] p")).join("")
+}
+
+fn score(tab: BrowserTab) -> Text { tab.texts(css(".score")).join("") }
+
+test "a number is checked, and can be tried again until it's right" {
+  tab = open_questions()
+  enter(tab, "Answer 7", "")
+  expect feedback(tab, 7) == "Type one number, such as 42.5."
+  enter(tab, "Answer 7", "78.6")
+  expect feedback(tab, 7) == "Not quite. Try again." and score(tab) == "0 of 11 solved"
+  tab.type("Answer 7", "50 %")
+  expect feedback(tab, 7) == ""
+  tab.press_in("Answer 7", "enter")
+  expect feedback(tab, 7).starts_with("Right: 50%. ") and score(tab) == "1 of 11 solved"
+}
+
+test "a choice is checked as it's made" {
+  tab = open_questions()
+  tab.click(css("#question-1 button", text: "β"))
+  expect feedback(tab, 1) == "Not quite. Try again."
+  tab.click(css("#question-1 button", text: "α + β"))
+  expect feedback(tab, 1).starts_with("Right: α + β. ") and score(tab) == "1 of 11 solved"
+}
+
+test "an answer that was shown doesn't count, and the diagram bears it out" {
+  tab = open_questions()
+  tab.type("Answer 6", "87.5")
+  tab.click(css("#question-6 .link"))
+  tab.press_in("Answer 6", "enter")
+  expect feedback(tab, 6).starts_with("Answer: 87.5 g. ") and score(tab) == "0 of 11 solved"
+  tab.click("Show it on the diagram")
+  tab.click("Sample")
+  expect ledger(tab)[1] == "β | 29.17 g | 92.00% | 26.83 g"
+}
+
+test "replies outlast a look at another panel or set, until Start over" {
+  tab = open_questions()
+  enter(tab, "Answer 2", "480")
+  tab.type("Answer 3", "6")
+  tab.click("Sample")
+  tab.click("Questions")
+  tab.click("Next set")
+  expect tab.is_visible("Set 2") and tab.value("Answer 3") == ""
+  tab.click("Previous set")
+  expect tab.value("Answer 3") == "6" and score(tab) == "1 of 11 solved"
+  tab.click("Start over")
+  expect tab.value("Answer 3") == "" and score(tab) == "0 of 11 solved"
+}
+
+test "a question whose answer changes with the diagram isn't solved any more" {
+  tab = open_questions()
+  enter(tab, "Answer 4", "400")
+  tab.press_in("Eutectic point", "shift+down")
+  expect feedback(tab, 4) == "" and score(tab) == "0 of 11 solved"
+  tab.click("Undo")
+  expect score(tab) == "1 of 11 solved"
+}
+
+test "a link gives a student the same questions" {
+  coach = open_questions()
+  coach.click("Next set")
+  student = open_tab(copied_address(coach), browser: "student")
+  student.click("Questions")
+  expect student.is_visible("Set 2")
+  expect student.texts(css(".question .prompt")) == coach.texts(css(".question .prompt"))
+}
