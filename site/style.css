@@ -5,6 +5,7 @@
 @import "./styles/sample.css";
 @import "./styles/cooling.css";
 @import "./styles/questions.css";
+@import "./styles/worksheet.css";
 
 @palette { color: #b4531a; gray: warm }
 
@@ -13,6 +14,7 @@
   --desk: light-dark(#f6f1e9, #161311);
   --paper: light-dark(#fffdf9, #211d1a);
   --ink: light-dark(#2b2520, #f1e9df);
+  --tie: light-dark(#17724a, #6fd39d);
   --alarm: light-dark(#c81e2b, #ff7b7b);
 
   /* Each phase keeps its color wherever it appears. */

@@ -9,27 +9,33 @@ import ./state/dragging
 import ./state/layout { Pane }
 import ./views/board { Board, Notice }
 import ./views/cooling_curve { CoolingCurve, Player }
+import ./views/help { Help }
 import ./views/numbers { Numbers }
 import ./views/questions { Questions }
 import ./views/readout { Readout }
 import ./views/timeline { Timeline }
 import ./views/toolbar { Toolbar }
+import ./views/worksheet { Worksheet }
 
 const config = site.Config { base: "./" }
 
-type Command = undo | redo | cancel
+type Command = undo | redo | cancel | help
 
 const commands: List<shortcuts.Command<Command>> = [
   shortcuts.Command { id: Command.undo, label: "Undo", keys: "mod+z" },
   shortcuts.Command { id: Command.redo, label: "Redo", keys: "mod+shift+z" },
   shortcuts.Command { id: Command.cancel, label: "Cancel a drag", keys: "escape" },
+  shortcuts.Command { id: Command.help, label: "Help", keys: "?" },
 ]
+
+var shows_help = false
 
 fn run(command: Command) {
   match command {
     :undo => bench.go_back()
     :redo => bench.go_forward()
     :cancel => dragging.cancel()
+    :help => @shows_help = true
   }
 }
 
@@ -40,7 +46,7 @@ view Page() {
     class="page"
     on.keydown={if @listener.press(event, commands) is some(command) { run(command) }}
   >
-    <Toolbar/>
+    <Toolbar on.help={run(:help)}/>
     <main class="workbench">
       <section class="stage" aria-label="Diagram and cooling curve">
         <div class="figures">
@@ -53,6 +59,10 @@ view Page() {
       </section>
       <Panel/>
     </main>
+    <Worksheet/>
+    if @shows_help {
+      <Help on.close={@shows_help = false}><shortcuts.Sheet commands={commands}/></Help>
+    }
     <toasts.ToastList/>
     <tooltips.Tooltips/>
   </div>

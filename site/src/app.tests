@@ -25,3 +25,13 @@ test "the boundaries and regions are drawn through the diagram's points" {
   expect tab.attribute(css("#diagram .slush-a"), "d")
     == "M 46.0 111.6 Q 202.0 197.2 358.0 282.8 L 150.0 282.8 Q 98.0 197.2 46.0 111.6 Z"
 }
+
+test "the help opens by its button or its key, and closes" {
+  tab = open_tab("/")
+  tab.click("Help")
+  expect tab.is_visible("Tie line")
+  tab.click("Close")
+  expect not tab.is_visible("Tie line")
+  tab.press("?")
+  expect tab.is_visible("Tie line")
+}

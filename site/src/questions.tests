@@ -78,3 +78,14 @@ test "a link gives a student the same questions" {
   expect student.is_visible("Set 2")
   expect student.texts(css(".question .prompt")) == coach.texts(css(".question .prompt"))
 }
+
+test "a printout has the diagram, the questions and their answers, and no controls" {
+  tab = open_questions()
+  prompts = tab.texts(css(".question .prompt"))
+  expect not tab.is_visible("A–B melting diagram, set 1")
+  tab.set_printing(true)
+  expect tab.is_visible("A–B melting diagram, set 1") and not tab.is_visible("Cool it")
+  expect tab.texts(css(".worksheet .value")).last() == "60%, 400 °C"
+  expect tab.texts(css(".asked li")) == prompts
+  expect tab.texts(css(".key strong"))[5..8] == ["87.5 g.", "50%.", "235.71 g."]
+}

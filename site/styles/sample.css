@@ -1,6 +1,6 @@
 /* The sample on the diagram, and the panel that describes it. */
 .isopleth { stroke: var(--ink); stroke-opacity: 0.5; stroke-dasharray: 5 4 }
-.tie-line { stroke: var(--primary); stroke-width: 3.5; stroke-linecap: round }
+.tie-line { stroke: var(--tie); stroke-width: 3; stroke-linecap: round }
 .tie-end { fill: var(--tone); stroke: var(--ink); stroke-width: 1.2 }
 
 .sample {

@@ -7,7 +7,7 @@ import ../state/crucible
 import ../state/layout
 import ../state/sharing
 
-pub view Toolbar() {
+pub view Toolbar(on.help) {
   <header class="toolbar">
     <hgroup>
       <h1>"Melting Diagram Workbench"</h1>
@@ -34,6 +34,8 @@ pub view Toolbar() {
         on.click={layout.toggle_names()}
       />
       <Tool label="Copy link" icon={icons.link} on.click={sharing.copy_link()}/>
+      <Tool label="Print a worksheet" icon={icons.printer} on.click={Window.print()}/>
+      <Tool label="Help" icon={icons.circle_help} on.click={on.help()}/>
     </div>
   </header>
 }

@@ -1,0 +1,43 @@
+// What's printed in place of the page: the diagram and its questions, and then the answers.
+import ../drawing/frame { Frame }
+import ../drawing/plot { Plot }
+import ../state/bench
+import ../state/layout
+import ../state/quiz
+import ./chart { Chart }
+
+pub view Worksheet() {
+  live system = bench.kept
+  live shape = @system.diagram.shape
+  live frame = Frame {
+    width: 680.0,
+    height: 440.0,
+    left: 46.0,
+    floor: @shape.floor,
+    ceiling: @shape.ceiling,
+  }
+
+  live title = "{@system.name_a}–{@system.name_b} melting diagram, set {quiz.set_number}"
+
+  <article class="worksheet light">
+    <header><h1>{@title}</h1><p>"Name:"</p></header>
+    <svg viewBox="0 0 {@frame.width} {@frame.height}" role="img" aria-label="Printed diagram">
+      <Chart
+        system={@system}
+        plot={Plot { shape: @shape, frame: @frame }}
+        shows_names={layout.shows_names}
+      />
+    </svg>
+    <ol class="asked">
+      for question in quiz.questions key question.topic { <li>{question.prompt}</li> }
+    </ol>
+    <section class="key">
+      <h2>"Answers: {@title}"</h2>
+      <ol>
+        for question in quiz.questions key question.topic {
+          <li><strong>"{question.answer.text()}. "</strong>{question.working}</li>
+        }
+      </ol>
+    </section>
+  </article>
+}
