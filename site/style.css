@@ -18,7 +18,7 @@
   --alarm: light-dark(#c81e2b, #ff7b7b);
 
   /* Each phase keeps its color wherever it appears. */
-  --liquid: light-dark(#f5a83a, #f0a23a);
+  --liquid: light-dark(#f5a83a, #ff9c2a);
   --solid-a: light-dark(#2b87b8, #4aa8d8);
   --solid-b: light-dark(#b5478f, #d870b4);
 }

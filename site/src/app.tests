@@ -35,3 +35,18 @@ test "the help opens by its button or its key, and closes" {
   tab.press("?")
   expect tab.is_visible("Tie line")
 }
+
+test "the page fits a phone, where the diagram can still be dragged" {
+  tab = open_plain()
+  tab.resize(360, 740)
+  for pane in ["Numbers", "Questions", "Sample"] {
+    tab.click(pane)
+    expect not tab.overflows_horizontally(css("html"))
+  }
+
+  // On a phone the plot runs from 40 to 366 across, and from 354 up to 26.
+  tab.finger_down(css("#diagram"), 235.6, 222.8)
+  tab.finger_move(css("#diagram"), 203.0, 255.6)
+  tab.finger_up()
+  expect tab.attribute("Eutectic point", "aria-valuetext") == "50% B, 300 °C"
+}

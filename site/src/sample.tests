@@ -92,9 +92,8 @@ test "the grains in the microscope cover their share of the picture" {
   tab = open_plain()
   place_sample(tab, "21", "500")
   expect coverage(tab, ".grains") == "0.80" and tab.count(css(".microscope .eutectic")) == 0
-  expect tab.texts(css("figcaption")) == ["A sketch of a slice: grains of α, liquid."]
+  expect tab.texts(css("figcaption")) == ["Sketch: grains of α, liquid."]
   place_sample(tab, "78", "100")
   expect coverage(tab, ".grains") == "0.60" and tab.count(css(".microscope .eutectic")) == 5
-  expect tab.texts(css("figcaption"))
-    == ["A sketch of a slice: grains of β with specks of α, layered eutectic."]
+  expect tab.texts(css("figcaption")) == ["Sketch: grains of β with specks of α, layered eutectic."]
 }

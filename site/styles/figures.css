@@ -15,7 +15,7 @@
 
 /* A region with two phases is tinted between their colors. */
 .region { fill: color-mix(in oklab, var(--tint) var(--strength), var(--paper)) }
-.region.liquid { --tint: var(--liquid); --strength: 42% }
+.region.liquid { --tint: var(--liquid); --strength: 48% }
 .region.solid-a { --tint: var(--solid-a); --strength: 46% }
 .region.solid-b { --tint: var(--solid-b); --strength: 46% }
 .region.slush-a { --tint: color-mix(in oklab, var(--solid-a) 68%, var(--liquid)); --strength: 22% }
@@ -33,4 +33,4 @@ svg .tick, svg .axis-title { fill: var(--muted-foreground); text-anchor: middle 
 svg .substance { fill: var(--tone-text); font-size: 15px; font-weight: 700 }
 svg .centered { text-anchor: middle }
 svg .from-right, svg .tick.temperature { text-anchor: end }
-svg .region-name { font: 700 19px var(--font-heading); text-anchor: middle }
+svg .region-name { font: 700 18px var(--font-heading); text-anchor: middle }

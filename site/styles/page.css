@@ -18,6 +18,7 @@ h2, h3 { font-family: var(--font-heading); font-weight: 700 }
   .row { --gap: 4px }
 }
 
+.presets [role="menuitem"] { height: auto; padding-block: 6px }
 .presets small { display: block; color: var(--muted-foreground) }
 
 .workbench { display: grid; grid-template-columns: minmax(0, 1fr) 370px; gap: 16px; align-items: start }

@@ -8,6 +8,7 @@
 
   .worksheet {
     display: block;
+    background: white;
     color: var(--ink);
     font-size: 10.5pt;
 

@@ -1,4 +1,4 @@
-// Finds a place for each region's name.
+// Finds a place for each region's name, and for the numbers along the eutectic line.
 import ../rules/diagram { Side }
 import ../rules/regions { Region }
 import ./frame { Point }
@@ -9,7 +9,7 @@ import ./plot { Plot }
 pub data Label { inside: Point, outside: Point? }
 
 const letter_width = 9.0
-const line_height = 22.0
+const line_height = 27.0
 
 // A row of a region, and the room that there is for writing on it.
 data Row { left: Point, right: Point, height: F64 }
@@ -38,13 +38,14 @@ fn widest_row(plot: Plot, region: Region) -> Row {
     :slush(side) => {
       (solidus, liquidus) = (plot.arc(:solidus, side), plot.arc(:liquidus, side))
       Row {
-        left: solidus.at(0.72),
-        right: liquidus.at(0.72),
+        left: solidus.at(0.76),
+        right: liquidus.at(0.76),
         height: (eutectic.y - solidus.top.y) * 0.56,
       }
     }
     :solid(side) => {
-      right = plot.arc(:solvus, side).at(0.12)
+      solvus = plot.arc(:solvus, side)
+      right = solvus.at(min(solvus.down_at(eutectic.y + 52.0), 0.6))
       Row { left: Point { ..right, x: frame.x(side.depth(0)) }, right, height: line_height }
     }
     :two_solids => {
@@ -58,10 +59,10 @@ fn widest_row(plot: Plot, region: Region) -> Row {
 fn beside(plot: Plot, region: Region, inside: Point, width: F64) -> Point {
   spot = match region {
     :slush(side) => Point {
-      x: inside.x + inward(side) * 8.0,
+      x: inside.x + inward(side) * 64.0,
       y: plot.arc(:liquidus, side).top.y - 40.0,
     }
-    :solid(side) => Point { x: inside.x + inward(side) * 44.0, y: inside.y + 24.0 }
+    :solid(side) => Point { x: inside.x + inward(side) * 36.0, y: inside.y }
     else => Point { x: inside.x, y: plot.eutectic().y - 48.0 }
   }
 
@@ -76,4 +77,19 @@ fn beside(plot: Plot, region: Region, inside: Point, width: F64) -> Point {
 // The direction from a side's edge toward the middle.
 pub fn inward(side: Side) -> F64 {
   if side == :a { 1.0 } else { -1.0 }
+}
+
+// How far below the eutectic line the limits are written. They go above if the axis is too near.
+pub fn limit_drop(plot: Plot) -> F64 {
+  if plot.frame.bottom() - plot.eutectic().y < 46.0 { -16.0 } else { 16.0 }
+}
+
+// Where the eutectic's own numbers go. They take a second row if a limit's are in the way.
+pub fn eutectic_value(plot: Plot) -> Point {
+  x = plot.eutectic().x.clamp(plot.frame.left + 56.0, plot.frame.right() - 56.0)
+  is_crowded = Side.all.any(side => {
+    plot.shape.flank(side).limit > 0 and (plot.arc(:solvus, side).top.x - x).abs() < 100.0
+  })
+
+  Point { x, y: plot.eutectic().y + limit_drop(plot) * if is_crowded { 2.0 } else { 1.1 } }
 }

@@ -21,10 +21,12 @@ pub fn stretch(shape: Shape, side: Side) -> (Int, Int) {
   (min(limit, shape.eutectic_share), max(limit, shape.eutectic_share))
 }
 
-// The side that's preferred, unless it's too narrow to read well.
+// The side that's preferred, unless it's too narrow or too flat to read well.
 pub fn readable_side(shape: Shape, preferred: Side) -> Side {
   (low, high) = stretch(shape, preferred)
-  if high - low >= 25 * percent { preferred } else { wider_side(shape) }
+  rise = shape.flank(preferred).melts_at - shape.eutectic_temperature
+  is_clear = high - low >= 25 * percent and 6 * rise >= shape.ceiling - shape.floor
+  if is_clear { preferred } else { wider_side(shape) }
 }
 
 pub fn choose(system: System, edit rng: Rng) -> Setup {

@@ -90,8 +90,8 @@ pub fn wider_side(shape: Shape) -> Side {
 pub fn showcase(diagram: Diagram) -> (Sample, Instant) {
   shape = diagram.shape
   side = wider_side(shape)
-  middle = (side.depth(shape.flank(side).limit) + shape.eutectic_share) / 2
-  sample = Sample { diagram, overall: snap(middle, percent) }
-  halfway = (sample.milestones()[0].temperature + shape.eutectic_temperature) / 2
-  (sample, Instant { temperature: max(snap(halfway, degree), shape.eutectic_temperature) })
+  overall = snap((7 * side.depth(shape.flank(side).limit) + 3 * shape.eutectic_share) / 10, percent)
+  sample = Sample { diagram, overall }
+  slushy = (2 * sample.milestones()[0].temperature + shape.eutectic_temperature) / 3
+  (sample, Instant { temperature: max(snap(slushy, degree), shape.eutectic_temperature) })
 }

@@ -82,48 +82,38 @@ view CompositionAxis(system: System, frame: Frame) {
 
 // The numbers that a textbook prints at a diagram's corners.
 view KeyValues(plot: Plot) {
-  live eutectic = plot.eutectic()
+  live eutectic = labels.eutectic_value(plot)
 
   for side in Side.all {
     flank = plot.shape.flank(side)
     solvus = plot.arc(:solvus, side)
-    <Value
-      at={plot.arc(:liquidus, side).top}
-      side={side}
-      drop={-11.0}
-      text={temperature_text(flank.melts_at)}
-    />
+    <Value at={plot.arc(:liquidus, side).top} side={side} drop={-11.0}>
+      {temperature_text(flank.melts_at)}
+    </Value>
     if flank.limit > 0 {
-      // The limit gives way to the eutectic's own numbers, by moving above the line.
-      drop = if solvus.top.distance(@eutectic) < 105.0 { -11.0 } else { 14.0 }
-      <Value at={solvus.top} side={side} drop={drop} text={share_text(side.depth(flank.limit))}/>
+      <Value at={solvus.top} side={side} drop={labels.limit_drop(plot)}>
+        {share_text(side.depth(flank.limit))}
+      </Value>
     }
     if flank.cold_limit > 0 {
-      <Value
-        at={solvus.bottom}
-        side={side}
-        drop={-11.0}
-        text={share_text(side.depth(flank.cold_limit))}
-      />
+      <Value at={solvus.bottom} side={side} drop={-11.0}>
+        {share_text(side.depth(flank.cold_limit))}
+      </Value>
     }
   }
-  <text
-    class="value centered"
-    x={@eutectic.x.clamp(plot.frame.left + 56.0, plot.frame.right() - 56.0)}
-    y={@eutectic.y + 19.0}
-  >
+  <text class="value centered" x={@eutectic.x} y={@eutectic.y}>
     "{share_text(plot.shape.eutectic_share)}, {temperature_text(plot.shape.eutectic_temperature)}"
   </text>
 }
 
-view Value(at: Point, side: Side, drop: F64, text: Str) {
+view Value(at: Point, side: Side, drop: F64, children: view()) {
   <text
     class="value"
     class.from-right={side == :b}
     x={at.x + labels.inward(side) * 9.0}
     y={at.y + drop}
   >
-    {text}
+    children()
   </text>
 }
 

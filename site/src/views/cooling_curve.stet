@@ -66,8 +66,8 @@ view Feature(chapter: Chapter) {
   live to = point_of(crucible.sample, Instant { ..chapter.instant, progress: finished })
   live words = "{chapter.mark.name} at {temperature_text(chapter.instant.temperature)}"
 
-  // The curve falls to the right, so there's room above it on that side and below it on the other.
-  live has_room = @from.x + 125.0 < layout.curve_frame.right()
+  // While most is liquid there's room above the curve and to its right, and later on below it.
+  live is_early = chapter.mark == :bend and crucible.sample.mixture(chapter.instant).has(:liquid)
 
   <path
     class="guide"
@@ -78,9 +78,9 @@ view Feature(chapter: Chapter) {
   if chapter.mark != :unmarked {
     <text
       class="feature-name"
-      class.from-right={not @has_room}
-      x={if @has_room { @from.x + 9.0 } else { @from.x - 4.0 }}
-      y={if @has_room { @from.y - 13.0 } else { @from.y + 13.0 }}
+      class.from-right={not @is_early}
+      x={if @is_early { @from.x + 9.0 } else { @to.x - 4.0 }}
+      y={if @is_early { @from.y - 13.0 } else { @from.y + 15.0 }}
     >
       {@words}
     </text>

@@ -92,5 +92,5 @@ fn caption(texture: Texture) -> Text {
 
   if texture.eutectic > 0.0 { parts.push("layered eutectic") }
   if crucible.mixture.has(:liquid) { parts.push("liquid") }
-  "A sketch of a slice: {parts.join(", ")}."
+  "Sketch: {parts.join(", ")}."
 }
