@@ -4,7 +4,7 @@ import ./helpers { enter, ledger, open_plain, place_sample }
 with test_tabs
 
 fn steps(tab: BrowserTab) -> List<Text> {
-  tab.texts(css(".timeline button > *")).chunks(3).map(parts => parts.join(" | "))
+  tab.texts(css(".timeline li button > *")).chunks(3).map(parts => parts.join(" | "))
 }
 
 test "a sample that reaches the eutectic has a bend and a pause" {
@@ -89,4 +89,19 @@ test "the slider and the curve both go to a time" {
   tab.pointer_up()
   tab.point_at(css("#curve"), 200.0, 300.0)
   expect ((tab.value("Temperature").to_float() else 0.0) - 800.0).abs() < 8.0
+}
+
+test "a kept curve stays while the sample changes, and follows the diagram" {
+  tab = open_plain()
+  enter(tab, "Composition", "48")
+  curve = tab.attribute(css(".curve.ahead"), "d")
+  tab.click("Keep curve to compare")
+  expect tab.is_disabled("Keep curve to compare")
+  enter(tab, "Composition", "60")
+  tab.click("Keep curve to compare")
+  expect tab.attribute(css(".curve.kept-0"), "d") == curve
+  tab.click("Remove the curve for 48% B")
+  tab.press_in("Eutectic point", "shift+up")
+  expect tab.count(css(".curve.kept")) == 1
+  expect tab.attribute(css(".curve.kept-1"), "d") == tab.attribute(css(".curve.ahead"), "d")
 }

@@ -6,6 +6,8 @@ import ../rules/mixture { finished }
 import ../rules/story { Chapter }
 import ../rules/timing { outline, time_of }
 import ../rules/units { temperature_text }
+import ../state/bench
+import ../state/comparing
 import ../state/crucible
 import ../state/layout
 import ./chart { TemperatureAxis }
@@ -51,6 +53,12 @@ pub view CoolingCurve() {
     <text class="axis-title" x={@frame.across(0.5)} y={@frame.bottom() + 36.0}>
       "Schematic: heat leaves at a steady rate"
     </text>
+    for kept in comparing.kept {
+      <path
+        class="curve kept kept-{kept.color}"
+        d={polyline(points_of(Sample { diagram: bench.diagram, overall: kept.overall }))}
+      />
+    }
     <path class="curve ahead" d={polyline(@points)}/>
     <path class="curve behind" d={polyline(@points.filter(point => point.x < @now.x) + [@now])}/>
     for chapter in crucible.chapters {

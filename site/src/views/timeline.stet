@@ -1,8 +1,10 @@
 // What happens to the sample, in order. Each step is a button that takes the sample there.
+import icons { Icon }
 import ../rules/timing { time_of }
 import ../rules/units { temperature_text }
 import ../rules/wording { composition_text }
 import ../state/bench
+import ../state/comparing
 import ../state/crucible
 
 pub view Timeline() {
@@ -11,7 +13,10 @@ pub view Timeline() {
   })
 
   <section class="timeline">
-    <h2>"Cooling a melt of {composition_text(bench.system, crucible.overall)}"</h2>
+    <header>
+      <h2>"Cooling a melt of {composition_text(bench.system, crucible.overall)}"</h2>
+      <KeptCurves/>
+    </header>
     <ol>
       for i, chapter in crucible.chapters {
         <li>
@@ -28,4 +33,26 @@ pub view Timeline() {
       }
     </ol>
   </section>
+}
+
+view KeptCurves() {
+  <div class="row" tabindex="-1">
+    for kept in comparing.kept {
+      name = composition_text(bench.system, kept.overall)
+      <button
+        class="small ghost kept-{kept.color}"
+        aria-label="Remove the curve for {name}"
+        on.click={comparing.forget(kept.overall)}
+      >
+        <i class="swatch"></i>{name}<Icon name={icons.x}/>
+      </button>
+    }
+    <button
+      class="small"
+      disabled={not comparing.can_keep(crucible.overall)}
+      on.click={comparing.keep(crucible.overall)}
+    >
+      <Icon name={icons.pin}/>"Keep curve to compare"
+    </button>
+  </div>
 }
