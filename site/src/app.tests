@@ -1,5 +1,9 @@
+import json
 import test_tabs { css, open_tab }
-import ./helpers { choose_example, open_plain }
+import ./helpers { choose_example, enter, ledger, open_plain }
+import ./rules/drawn { Choice, Dragged }
+import ./rules/systems { System }
+import ./rules/units { hundredths }
 
 with test_tabs
 
@@ -49,4 +53,29 @@ test "the page fits a phone, where the diagram can still be dragged" {
   tab.finger_move(css("#diagram"), 203.0, 255.6)
   tab.finger_up()
   expect tab.attribute("Eutectic point", "aria-valuetext") == "50% B, 300 °C"
+}
+
+test "on any diagram, the table adds back to the sample" (
+  dragged: Dragged,
+  choice: Choice,
+  tick: u8,
+) {
+  set_time_limit(120s)
+  sample = dragged.sample(choice)
+  link = json.encode(System { name_a: "A", name_b: "L + A", diagram: sample.diagram })
+  tab = open_tab("/#" + `{"set_number":1,"system":`.percent_encode() + "{link}\}".percent_encode())
+  overall = hundredths(sample.overall)
+  enter(tab, "Composition", overall)
+  tab.type("Time", "{Int(tick) * 200 / 255}")
+  expect ledger(tab).last() == "Total | 100.00 g | {overall}% | {overall} g"
+  expect tab.count(css(".timeline li")) >= 2 and tab.count(css(".toast")) == 0
+  tab.click("Questions")
+  expect tab.count(css(".question")) >= 7
+}
+
+test "nothing breaks when the page is used at random" {
+  set_time_limit(120s)
+  tab = open_tab("/")
+  tab.set_frame_rate(4)
+  tab.run_random_steps(150)
 }

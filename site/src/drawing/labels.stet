@@ -37,11 +37,9 @@ fn widest_row(plot: Plot, region: Region) -> Row {
     }
     :slush(side) => {
       (solidus, liquidus) = (plot.arc(:solidus, side), plot.arc(:liquidus, side))
-      Row {
-        left: solidus.at(0.76),
-        right: liquidus.at(0.76),
-        height: (eutectic.y - solidus.top.y) * 0.56,
-      }
+      down = max(solidus.down_at(eutectic.y - 24.0), 0.76)
+      height = (eutectic.y - solidus.top.y) * 0.56
+      Row { left: solidus.at(down), right: liquidus.at(down), height }
     }
     :solid(side) => {
       solvus = plot.arc(:solvus, side)

@@ -90,7 +90,7 @@ pub fn wider_side(shape: Shape) -> Side {
 pub fn showcase(diagram: Diagram) -> (Sample, Instant) {
   shape = diagram.shape
   side = wider_side(shape)
-  overall = snap((7 * side.depth(shape.flank(side).limit) + 3 * shape.eutectic_share) / 10, percent)
+  overall = snap((3 * side.depth(shape.flank(side).limit) + shape.eutectic_share) / 4, percent)
   sample = Sample { diagram, overall }
   slushy = (2 * sample.milestones()[0].temperature + shape.eutectic_temperature) / 3
   (sample, Instant { temperature: max(snap(slushy, degree), shape.eutectic_temperature) })

@@ -46,3 +46,8 @@ fn expect_region(sample: Sample, from: Int, to: Int, region: Region) {
     expect sample.region(from - (from - to) * step / 20) == region
   }
 }
+
+test "any diagram has a sample to show off" (dragged: Dragged) {
+  (sample, instant) = showcase(dragged.diagram())
+  expect sample.mixture(instant).overall == sample.overall
+}

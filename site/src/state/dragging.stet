@@ -68,8 +68,8 @@ pub fn move(event: PointerEvent) {
 
   if event.id != held.pointer { return }
 
-  // Something else has changed the diagram under the pointer, such as Undo.
-  if held.system != bench.kept { return cancel() }
+  // Something else has changed the diagram under the pointer, such as Undo or a turned phone.
+  if held.system != bench.kept or held.plot.frame != layout.plot.frame { return cancel() }
 
   to = point_of(event)
   if @dragged_to is none and to.distance(held.from) < slack { return }

@@ -79,7 +79,7 @@ fn show_on_diagram(question: Question) {
 view Reply(number: Int, question: Question, attempt: Attempt) {
   match question.answer {
     :choice(options, _) => <div class="options" role="group" aria-label="Answer {number}">
-      for option in options {
+      for i, option in options key i {
         <button
           class="small"
           aria-pressed={attempt.reply == option}
