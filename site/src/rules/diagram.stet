@@ -41,6 +41,8 @@ pub fn Shape.flank(self, side: Side) -> edit Flank {
 
 // Where a liquid starts to freeze. It runs from the melting point down to the eutectic.
 pub fn Shape.liquidus(self, side: Side) -> Curve {
+  require @eutectic_temperature < @flank(side).melts_at
+
   flank = @flank(side)
   (top, bottom) = (flank.melts_at, @eutectic_temperature)
   Curve { top, bottom, start: 0, end: side.depth(@eutectic_share), bow: flank.liquidus_bow }
@@ -48,6 +50,8 @@ pub fn Shape.liquidus(self, side: Side) -> Curve {
 
 // Where a solid starts to melt. It runs from the melting point down to the solubility limit.
 pub fn Shape.solidus(self, side: Side) -> Curve {
+  require @eutectic_temperature < @flank(side).melts_at
+
   flank = @flank(side)
   (top, bottom) = (flank.melts_at, @eutectic_temperature)
   Curve { top, bottom, start: 0, end: flank.limit, bow: flank.solidus_bow }
@@ -55,6 +59,8 @@ pub fn Shape.solidus(self, side: Side) -> Curve {
 
 // How much a solid can dissolve below the eutectic temperature.
 pub fn Shape.solvus(self, side: Side) -> Curve {
+  require @floor < @eutectic_temperature
+
   flank = @flank(side)
   (top, bottom) = (@eutectic_temperature, @floor)
   Curve { top, bottom, start: flank.limit, end: flank.cold_limit, bow: flank.solvus_bow }

@@ -46,6 +46,15 @@ fn as_temperature(value: Int) -> Temperature {
 pub fn changed(diagram: Diagram, setting: Setting, value: Wish) -> Diagram fails Fault {
   claim if succeeds { value_of(result.shape, setting) == value }
 
+  // Nothing else moves, except the foot of a solvus whose limit is moved.
+  claim if succeeds {
+    every other: Setting {
+      value_of(result.shape, other) == value_of(diagram.shape, other)
+        or other == setting
+        or (setting is :limit(side) and other == :cold_limit(side))
+    }
+  }
+
   var shape = diagram.shape
   match setting {
     :melting_point(side) => shape.flank(side).melts_at = as_temperature(value)
@@ -74,6 +83,30 @@ spec fn refusal(diagram: Diagram, setting: Setting, value: Wish) -> Fault? {
   none
 }
 
+// A move is never refused if there's a legal diagram that differs in just that number.
+pub proof fn legal_moves_are_allowed(from: Diagram, to: Diagram, setting: Setting) {
+  require every other: Setting { other == setting or agree(from, to, other) }
+
+  claim refusal(from, setting, value_of(to.shape, setting)) is none
+
+  // The prover only tries the settings that are named.
+  named: [Setting] = [
+    :melting_point(:a), :melting_point(:b),
+    :limit(:a), :limit(:b),
+    :cold_limit(:a), :cold_limit(:b),
+    :liquidus_bow(:a), :liquidus_bow(:b),
+    :solidus_bow(:a), :solidus_bow(:b),
+    :solvus_bow(:a), :solvus_bow(:b),
+    :eutectic_share, :eutectic_temperature,
+    :floor, :ceiling,
+  ]
+  prove every other in named { other == setting or agree(from, to, other) }
+}
+
+spec fn agree(from: Diagram, to: Diagram, setting: Setting) -> Bool {
+  value_of(from.shape, setting) == value_of(to.shape, setting)
+}
+
 // Where a drag ended up, and the reason if that's short of where it was heading.
 pub data Slide { diagram: Diagram, stopped_by: Fault? }
 
@@ -81,6 +114,8 @@ pub data Slide { diagram: Diagram, stopped_by: Fault? }
 pub fn slide(diagram: Diagram, setting: Setting, wish: Wish) -> Slide {
   spec start = value_of(diagram.shape, setting)
   spec end = value_of(result.diagram.shape, setting)
+
+  claim never panics
 
   // A legal move is never stopped, and any other is stopped with a reason.
   claim (result.stopped_by is none) == (refusal(diagram, setting, wish) is none)

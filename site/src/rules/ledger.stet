@@ -1,6 +1,6 @@
 // A mixture weighed out as a sample of 100 g. These are the figures that the page shows, so they're
 // rounded in a way that still adds up.
-import ./mixture { Mixture, finished }
+import ./mixture { Mixture, most_parts }
 import ./regions { Phase }
 import ./units { Share, whole }
 
@@ -9,8 +9,7 @@ pub data Entry { phase: Phase, composition: Share, mass: Int, mass_of_b: Int }
 
 // Has an entry for each phase that's present.
 pub fn weigh(mixture: Mixture) -> List<Entry> {
-  require mixture.parts() <= finished * whole * whole
-
+  claim never panics
   claim result.sum(entry => entry.mass) == whole
   claim result.sum(entry => entry.mass_of_b) == mixture.overall
   claim every phase: Phase {
@@ -73,7 +72,7 @@ spec fn is_true_to(entry: Entry, mixture: Mixture) -> Bool {
 // totals and not the pieces, so that nothing is lost.
 fn apportion(first: Int, second: Int, total: Share, divisor: Int) -> (Int, Int, Int) {
   spec third = total * divisor - first - second
-  proved require divisor > 0 and first >= 0 and second >= 0 and third >= 0
+  proved require 0 < divisor <= most_parts and first >= 0 and second >= 0 and third >= 0
 
   claim result.0 + result.1 + result.2 == total
   claim is_near(result.0, first, divisor) and is_near(result.1, second, divisor)

@@ -12,6 +12,8 @@ pub data Portion { parts: Size, composition: Share }
 
 const absent = Portion { parts: 0, composition: 0 }
 
+pub const most_parts = finished * whole * whole
+
 // Amounts are kept as whole parts, so nothing has been rounded, and the balance is exact.
 pub type Mixture {
   pub readonly overall: Share,
@@ -19,7 +21,7 @@ pub type Mixture {
   pub readonly a: Portion,
   pub readonly b: Portion,
 }
-  claim @liquid.parts + @a.parts + @b.parts > 0
+  claim 0 < @liquid.parts + @a.parts + @b.parts <= most_parts
 
   // The phases always add back to the sample's overall composition.
   claim @liquid.parts * @liquid.composition + @a.parts * @a.composition + @b.parts * @b.composition
@@ -44,6 +46,7 @@ pub fn Mixture.fraction(self, phase: Phase) -> F64 { F64(@portion(phase).parts) 
 pub fn settle(diagram: Diagram, overall: Share, temperature: Temperature) -> Mixture {
   require temperature >= diagram.shape.floor
 
+  claim never panics
   claim result.overall == overall and result.parts() <= whole
 
   // It has all of the phases that its region is named for, and no others.
@@ -111,7 +114,8 @@ pub fn mixture_at(
   require temperature >= diagram.shape.floor
 
   spec is_pausing = pause_of(diagram.shape, overall) == temperature
-  claim result.overall == overall and result.parts() <= finished * whole * whole
+  claim never panics
+  claim result.overall == overall
   claim if not is_pausing { result == settle(diagram, overall, temperature) }
   claim if is_pausing { result.has(:liquid) == (progress < finished) }
 
@@ -144,7 +148,7 @@ fn freeze_eutectic(diagram: Diagram, arriving: Mixture, progress: Progress) -> M
   proved require not arriving.has(:solid(:b)) or arriving.b.composition == whole - ends.b.limit
   proved require arriving.parts() <= whole
 
-  claim result.overall == arriving.overall and result.parts() <= finished * whole * whole
+  claim result.overall == arriving.overall
   claim result.has(:liquid) == (progress < finished)
 
   shape = diagram.shape
