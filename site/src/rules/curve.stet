@@ -25,6 +25,8 @@ pub fn Curve.numerator(self, temperature: Temperature) -> Int {
 
   (above, below) = (@top - temperature, temperature - @bottom)
   travelled = above * (100 * (above + below) + @bow * below)
+
+  // Both the way that has been travelled and the way that's left are products of positive numbers.
   prove travelled >= 0
   prove @denominator() - travelled == below * (100 * (above + below) - @bow * above)
   prove travelled <= @denominator()
@@ -65,10 +67,7 @@ pub proof fn rounding_keeps_sides(curve: Curve, depth: Share, temperature: Tempe
   claim (curve.overshoot(depth, temperature) <= 0) == (depth <= curve.depth_down(temperature))
   claim (curve.overshoot(depth, temperature) < 0) == (depth < curve.depth_up(temperature))
 
-  cancel(depth, curve.depth_down(temperature) + 1, curve.denominator())
-  cancel(curve.depth_down(temperature), depth, curve.denominator())
   cancel(depth, curve.depth_up(temperature), curve.denominator())
-  cancel(curve.depth_up(temperature) - 1, depth, curve.denominator())
 }
 
 // How steeply the curve leaves its top, on a scale shared by curves that span the same
@@ -94,7 +93,6 @@ pub proof fn nested_curves_never_cross(inner: Curve, outer: Curve, temperature: 
   prove gap > 0
   prove outer.numerator(temperature) - inner.numerator(temperature) == above * gap
   prove inner.numerator(temperature) < outer.numerator(temperature)
-  prove inner.denominator() == outer.denominator()
   cancel(inner.depth_down(temperature), outer.depth_up(temperature), inner.denominator())
 }
 
