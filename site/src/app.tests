@@ -79,3 +79,9 @@ test "nothing breaks when the page is used at random" {
   tab.set_frame_rate(4)
   tab.run_random_steps(150)
 }
+
+test "the axes are numbered where their values are" {
+  tab = open_plain()
+  expect tab.attribute(css("#diagram .tick", text: "400"), "y")?.starts_with("282.") == true
+  expect tab.attribute(css("#diagram .tick", text: "50"), "x") == "306"
+}

@@ -105,3 +105,19 @@ test "a kept curve stays while the sample changes, and follows the diagram" {
   expect tab.count(css(".curve.kept")) == 1
   expect tab.attribute(css(".curve.kept-1"), "d") == tab.attribute(css(".curve.ahead"), "d")
 }
+
+test "the curve is dark as far as the sample has come, and its guides start on the diagram" {
+  tab = open_plain()
+  place_sample(tab, "50", "500")
+  behind = tab.attribute(css(".curve.behind"), "d") else ""
+  expect behind.starts_with("M 10.0 26.0 ") and behind.ends_with(" L 77.7 240.0")
+  expect tab.attribute(css("#diagram .guide + .guide"), "d")?.starts_with("M 306 282.") == true
+}
+
+test "the slider doesn't stick where a nearly pure sample freezes" {
+  tab = open_plain()
+  place_sample(tab, "0.01", "800")
+  expect tab.value("Time") == "22"
+  tab.type("Time", "23")
+  expect tab.value("Temperature") == "799.9"
+}

@@ -95,3 +95,10 @@ test "the arrow keys move a handle, and are stopped in the same way" {
   expect setting(tab, "Cold solubility in B") == "100% B"
   expect tab.has_text(role(:alert), "between 0% and 100%")
 }
+
+test "pulling a line off the edge gives a pure solid some solubility" {
+  tab = open_plain()
+  drag(tab, (20.0, 400.0), (0.0, 400.0))
+  drag(tab, (0.0, 600.0), (12.0, 600.0))
+  expect corners(tab) == "800 °C | 12% | 600 °C | 90% | 98% | 60%, 400 °C"
+}

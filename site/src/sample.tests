@@ -75,7 +75,7 @@ test "a sample that's off the diagram is refused" {
 }
 
 // The share of the microscope's picture that the polygons of a path cover.
-fn coverage(tab: BrowserTab, path: Str) -> Text {
+fn coverage(tab: BrowserTab, path: Str) -> F64 {
   var area = 0.0
   for polygon in (tab.attribute(css(path), "d") else "").split('Z') {
     corners = polygon.split(' ').list().filter_map(word => word.to_float())
@@ -85,15 +85,41 @@ fn coverage(tab: BrowserTab, path: Str) -> Text {
     }
   }
 
-  (area / (340.0 * 150.0)).to_fixed(2)
+  area / (340.0 * 150.0)
 }
 
 test "the grains in the microscope cover their share of the picture" {
   tab = open_plain()
   place_sample(tab, "21", "500")
-  expect coverage(tab, ".grains") == "0.80" and tab.count(css(".microscope .eutectic")) == 0
+  expect coverage(tab, ".grains").to_fixed(2) == "0.80"
+    and tab.count(css(".microscope .eutectic")) == 0
   expect tab.texts(css("figcaption")) == ["Sketch: grains of α, liquid."]
   place_sample(tab, "78", "100")
-  expect coverage(tab, ".grains") == "0.60" and tab.count(css(".microscope .eutectic")) == 5
+  expect coverage(tab, ".grains").to_fixed(2) == "0.60"
+    and tab.count(css(".microscope .eutectic")) == 5
   expect tab.texts(css("figcaption")) == ["Sketch: grains of β with specks of α, layered eutectic."]
+}
+
+fn number_in(tab: BrowserTab, selector: Str, attribute: Str) -> Text {
+  text = tab.attribute(css(selector), attribute) else panic("{selector} has no {attribute}")
+  (text.to_float() else panic("{text} isn't a number")).to_fixed(2)
+}
+
+test "each end of a tie line has its own phase's color" {
+  tab = open_plain()
+  place_sample(tab, "85", "500")
+  expect number_in(tab, ".tie-end.tone-liquid", "cx") == "462.00"
+  expect number_in(tab, ".tie-end.tone-b", "cx") == "540.00"
+}
+
+test "the layers and specks in the microscope are in proportion, and fill the rest" {
+  tab = open_plain()
+  place_sample(tab, "40", "200")
+
+  // The tie line runs from 12% to 94%. So 34 parts in 82 of the eutectic are α, which is 2.49 of a
+  // pitch of 6. And 8 parts in 82 of the grains are β, which is a square of 2.81 in one of 9.
+  expect number_in(tab, "#layers-0 .tone-a", "width") == "2.49"
+  expect number_in(tab, "#grain .tone-b", "width") == "2.81"
+  covered = [0, 1, 2, 3, 4].sum(turn => coverage(tab, ".eutectic[fill='url(#layers-{turn})']"))
+  expect covered.to_fixed(2) == "1.00"
 }
