@@ -1,4 +1,4 @@
-import test_tabs { BrowserTab, css, role }
+import test_tabs { BrowserTab, css, open_tab, role }
 import ./helpers { choose_example, corners, drag, open_plain, plain_corners, point_at, pull }
 
 with test_tabs
@@ -101,4 +101,12 @@ test "pulling a line off the edge gives a pure solid some solubility" {
   drag(tab, (20.0, 400.0), (0.0, 400.0))
   drag(tab, (0.0, 600.0), (12.0, 600.0))
   expect corners(tab) == "800 °C | 12% | 600 °C | 90% | 98% | 60%, 400 °C"
+}
+
+test "dragging the eutectic straight down doesn't round its composition" {
+  tab = open_tab("/")
+  tab.point_at(css("#diagram"), 368.0, 236.4)
+  tab.pointer_down()
+  tab.point_at(css("#diagram"), 369.0, 275.7)
+  expect setting(tab, "Eutectic point") == "61.9% Sn, 150 °C"
 }

@@ -18,6 +18,8 @@ pub const share_step = percent / 2
 pub const temperature_step = degree
 const bow_step = 5
 
+const wobble = 1.5
+
 // A curve that's narrower than this can't be bent by enough to see.
 const bendable_width = 30.0
 
@@ -107,8 +109,11 @@ pub fn pull(diagram: Diagram, plot: Plot, grip: Grip, from: Point, to: Point) ->
     share
   }
 
-  first = slide_if(diagram, sideways(grip), across)
-  second = slide_if(first.diagram, upright(grip), temperature)
+  // A drag that's straight up or straight across leaves the other number just as it was.
+  is_level = (to.y - from.y).abs() < wobble
+  is_plumb = (to.x - from.x).abs() < wobble and grip is not :bend(_, _)
+  first = slide_if(diagram, if is_plumb { none } else { sideways(grip) }, across)
+  second = slide_if(first.diagram, if is_level { none } else { upright(grip) }, temperature)
   Slide {
     diagram: second.diagram,
     stopped_by: if second.stopped_by is none { first.stopped_by } else { second.stopped_by },
