@@ -22,10 +22,24 @@ svg .figure-title { font: 700 15px var(--font-heading); text-anchor: middle }
 .timeline {
   margin-top: 8px;
 
-  header { display: flex; flex-wrap: wrap; align-items: center; justify-content: space-between; gap: 4px 12px; margin-bottom: 8px }
+  header {
+    display: flex;
+    flex-wrap: wrap;
+    align-items: center;
+    justify-content: space-between;
+    gap: 4px 12px;
+    margin-bottom: 8px;
+  }
   header .row { --gap: 2px; outline: none }
   h2 { margin: 0; font-size: 1.1rem }
-  ol { display: grid; grid-template-columns: repeat(auto-fit, minmax(170px, 1fr)); gap: 8px; margin: 0; padding: 0; list-style: none }
+  ol {
+    display: grid;
+    grid-template-columns: repeat(auto-fit, minmax(170px, 1fr));
+    gap: 8px;
+    margin: 0;
+    padding: 0;
+    list-style: none;
+  }
   li { display: grid; margin: 0 }
 
   li button {
@@ -42,7 +56,10 @@ svg .figure-title { font: 700 15px var(--font-heading); text-anchor: middle }
   }
 
   li button:hover { border-color: var(--muted-foreground) }
-  li button[aria-current="step"] { border-color: var(--primary); background: color-mix(in oklab, var(--liquid) 16%, var(--paper)) }
+  li button[aria-current="step"] {
+    border-color: var(--primary);
+    background: color-mix(in oklab, var(--liquid) 16%, var(--paper));
+  }
   b { color: var(--primary-text); font-variant-numeric: tabular-nums }
   span { color: var(--muted-foreground); font-size: 0.85rem; line-height: 1.35 }
 }

@@ -21,7 +21,12 @@ h2, h3 { font-family: var(--font-heading); font-weight: 700 }
 .presets [role="menuitem"] { height: auto; padding-block: 6px }
 .presets small { display: block; color: var(--muted-foreground) }
 
-.workbench { display: grid; grid-template-columns: minmax(0, 1fr) 370px; gap: 16px; align-items: start }
+.workbench {
+  display: grid;
+  grid-template-columns: minmax(0, 1fr) 370px;
+  gap: 16px;
+  align-items: start;
+}
 
 .stage, .panel {
   padding: 12px 16px 16px;

@@ -12,7 +12,13 @@
   &:focus-visible { r: 9px; stroke: var(--primary) }
 }
 
-.readout { display: grid; grid-template-columns: minmax(0, 1fr); gap: 10px; max-width: 30rem; margin-inline: auto }
+.readout {
+  display: grid;
+  grid-template-columns: minmax(0, 1fr);
+  gap: 10px;
+  max-width: 30rem;
+  margin-inline: auto;
+}
 .readout p, .readout h2 { margin: 0 }
 .readout hgroup { display: flex; flex-wrap: wrap; align-items: baseline; gap: 0 12px }
 .readout h2 { font-size: 1.5rem }
@@ -37,7 +43,12 @@
 svg .weight-name { font: 700 14px var(--font-heading) }
 svg .end-label { fill: var(--tone-text); font-weight: 600 }
 svg .pivot-label { font-weight: 600 }
-.working { min-height: 2lh; font-size: 0.85rem; text-align: center; font-variant-numeric: tabular-nums }
+.working {
+  min-height: 2lh;
+  font-size: 0.85rem;
+  text-align: center;
+  font-variant-numeric: tabular-nums;
+}
 
 .ledger :is(td, th) { height: auto; padding: 5px 8px; white-space: nowrap }
 .ledger { margin-inline: 0; --row-background: var(--paper) }

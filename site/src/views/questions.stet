@@ -3,7 +3,7 @@ import icons { Icon }
 import ../quiz/paper { last_set }
 import ../quiz/question { Question }
 import ../state/crucible
-import ../state/quiz { Attempt }
+import ../state/quiz
 
 pub view Questions() {
   <div class="questions">
@@ -51,7 +51,18 @@ view Card(number: Int, question: Question) {
   >
     <h3>"{number}. {question.topic}"</h3>
     <p class="prompt">{question.prompt}</p>
-    <Reply number={number} question={question} attempt={@attempt}/>
+    match question.answer {
+      :choice(options, _) => <Options
+        label="Answer {number}"
+        question={question}
+        options={options}
+      />
+      :quantity(quantity) => <Entry
+        label="Answer {number}"
+        question={question}
+        unit={quantity.unit}
+      />
+    }
     <div role="status">
       if @attempt.is_over() {
         <Solution question={question} is_right={@attempt.verdict == :right}/>
@@ -76,37 +87,39 @@ fn show_on_diagram(question: Question) {
   Window.scroll_into_view("diagram")
 }
 
-view Reply(number: Int, question: Question, attempt: Attempt) {
-  match question.answer {
-    :choice(options, _) => <div class="options" role="group" aria-label="Answer {number}">
-      for i, option in options key i {
-        <button
-          class="small"
-          aria-pressed={attempt.reply == option}
-          disabled={attempt.is_over()}
-          on.click={quiz.submit(question, option)}
-        >
-          {option}
-        </button>
-      }
-    </div>
-    :quantity(quantity) => <form
-      class="reply"
-      on.submit={quiz.submit(question, quiz.attempt_at(question).reply)}
-    >
-      <span class="input">
-        <input
-          aria-label="Answer {number}"
-          autocomplete="off"
-          readonly={attempt.is_over()}
-          value={attempt.reply}
-          on.input={quiz.draft(question, value)}
-        />
-        <span class="unit">{quantity.unit.trim()}</span>
-      </span>
-      <button disabled={attempt.is_over()}>"Check"</button>
-    </form>
-  }
+view Options(label: Str, question: Question, options: [Text]) {
+  live attempt = quiz.attempt_at(question)
+
+  <div class="options" role="group" aria-label={label}>
+    for i, option in options key i {
+      <button
+        class="small"
+        aria-pressed={@attempt.reply == option}
+        disabled={@attempt.is_over()}
+        on.click={quiz.submit(question, option)}
+      >
+        {option}
+      </button>
+    }
+  </div>
+}
+
+view Entry(label: Str, question: Question, unit: Str) {
+  live attempt = quiz.attempt_at(question)
+
+  <form class="reply" on.submit={quiz.submit(question, @attempt.reply)}>
+    <span class="input">
+      <input
+        aria-label={label}
+        autocomplete="off"
+        readonly={@attempt.is_over()}
+        value={@attempt.reply}
+        on.input={quiz.draft(question, value)}
+      />
+      <span class="unit">{unit.trim()}</span>
+    </span>
+    <button disabled={@attempt.is_over()}>"Check"</button>
+  </form>
 }
 
 view Solution(question: Question, is_right: Bool) {
