@@ -64,7 +64,7 @@ svg .figure-title { font: 700 15px var(--font-heading); text-anchor: middle }
   span { color: var(--muted-foreground); font-size: 0.85rem; line-height: 1.35 }
 }
 
-@media screen and (max-width: 640px) {
+@media screen and (max-width: 740px) {
   .player { padding: 8px 4px }
   .timeline ol { grid-template-columns: 1fr }
 }

@@ -44,6 +44,6 @@
   .stopped strong, .stopped :is(svg) { flex: none; color: var(--alarm) }
 }
 
-@media screen and (max-width: 640px) {
+@media screen and (max-width: 740px) {
   .notice { height: 3.6rem; font-size: 0.8rem }
 }

@@ -9,8 +9,8 @@
   > svg { display: block; width: 100%; overflow: visible; user-select: none }
 }
 
-@media screen and (max-width: 640px) {
-  .figures { grid-template: none / minmax(0, 1fr); grid-auto-flow: row }
+@media screen and (max-width: 740px) {
+  .figures { grid-template: none / minmax(0, 30rem); grid-auto-flow: row; justify-content: center }
 }
 
 /* A region with two phases is tinted between their colors. */

@@ -43,7 +43,7 @@ h2, h3 { font-family: var(--font-heading); font-weight: 700 }
   .workbench { grid-template-columns: minmax(0, 1fr) }
 }
 
-@media screen and (max-width: 640px) {
+@media screen and (max-width: 740px) {
   .page { padding-inline: 8px }
   .stage, .panel { padding-inline: 8px }
 }

@@ -43,7 +43,13 @@ fn widest_row(plot: Plot, region: Region) -> Row {
     }
     :solid(side) => {
       solvus = plot.arc(:solvus, side)
-      right = solvus.at(min(solvus.down_at(eutectic.y + 52.0), 0.6))
+      solidus = plot.arc(:solidus, side)
+      right = if solvus.down_at(eutectic.y + 52.0) <= 0.6 {
+        solvus.at(solvus.down_at(eutectic.y + 52.0))
+      } else {
+        solidus.at(0.7)
+      }
+
       Row { left: Point { ..right, x: frame.x(side.depth(0)) }, right, height: line_height }
     }
     :two_solids => {
@@ -57,8 +63,8 @@ fn widest_row(plot: Plot, region: Region) -> Row {
 fn beside(plot: Plot, region: Region, inside: Point, width: F64) -> Point {
   spot = match region {
     :slush(side) => Point {
-      x: inside.x + inward(side) * 64.0,
-      y: plot.arc(:liquidus, side).top.y - 40.0,
+      x: inside.x + inward(side) * 54.0,
+      y: max(plot.arc(:liquidus, side).top.y - 54.0, inside.y - 90.0),
     }
     :solid(side) => Point { x: inside.x + inward(side) * 36.0, y: inside.y }
     else => Point { x: inside.x, y: plot.eutectic().y - 48.0 }

@@ -19,7 +19,7 @@ pub fn toggle_names() { @shows_names = not @shows_names }
 // A phone gets smaller pictures, so that their writing stays readable.
 pub var is_narrow = is_window_narrow()
 
-fn is_window_narrow() -> Bool { Window.size().0 <= 640 }
+fn is_window_narrow() -> Bool { Window.size().0 <= 740 }
 
 task follow_window {
   loop {
