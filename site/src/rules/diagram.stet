@@ -137,3 +137,21 @@ pub proof fn boundaries_never_cross(diagram: Diagram, side: Side, temperature: T
     curve.nested_curves_never_cross(shape.solidus(side), shape.liquidus(side), temperature)
   }
 }
+
+// Each boundary runs between the corners that the diagram's numbers give.
+pub proof fn boundaries_join_the_corners(diagram: Diagram, side: Side) {
+  spec shape = diagram.shape
+  spec flank = if side == :a { shape.a } else { shape.b }
+  spec eutectic = if side == :a { shape.eutectic_share } else { whole - shape.eutectic_share }
+
+  claim passes(shape.liquidus(side), 0, flank.melts_at)
+  claim passes(shape.liquidus(side), eutectic, shape.eutectic_temperature)
+  claim passes(shape.solidus(side), 0, flank.melts_at)
+  claim passes(shape.solidus(side), flank.limit, shape.eutectic_temperature)
+  claim passes(shape.solvus(side), flank.limit, shape.eutectic_temperature)
+  claim passes(shape.solvus(side), flank.cold_limit, shape.floor)
+}
+
+spec fn passes(curve: Curve, depth: Share, temperature: Temperature) -> Bool {
+  curve.spans(temperature) and curve.overshoot(depth, temperature) == 0
+}
