@@ -150,6 +150,8 @@ fn freeze_eutectic(diagram: Diagram, arriving: Mixture, progress: Progress) -> M
 
   claim result.overall == arriving.overall
   claim result.has(:liquid) == (progress < finished)
+  claim if progress > 0 { result.has(:solid(:a)) and result.has(:solid(:b)) }
+  claim result.parts() == arriving.parts() * finished * (whole - ends.b.limit - ends.a.limit)
 
   shape = diagram.shape
   (left, middle, right) = (shape.a.limit, shape.eutectic_share, whole - shape.b.limit)
