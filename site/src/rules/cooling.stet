@@ -10,6 +10,10 @@ pub data Sample { diagram: Diagram, overall: Share }
 pub data Instant { temperature: Temperature, progress: Progress = 0 }
 
 pub fn Sample.mixture(self, instant: Instant) -> Mixture {
+  require instant.temperature >= @diagram.shape.floor
+
+  claim never panics
+
   mixture_at(@diagram, @overall, instant.temperature, instant.progress)
 }
 

@@ -70,6 +70,31 @@ pub proof fn rounding_keeps_sides(curve: Curve, depth: Share, temperature: Tempe
   cancel(depth, curve.depth_up(temperature), curve.denominator())
 }
 
+// However it's bowed, a curve heads steadily from its start to its end, and so do its rounded
+// depths.
+pub proof fn never_doubles_back(curve: Curve, warmer: Temperature, colder: Temperature) {
+  require curve.top >= warmer >= colder >= curve.bottom
+
+  claim if curve.start <= curve.end {
+    curve.depth_down(warmer) <= curve.depth_down(colder)
+      and curve.depth_up(warmer) <= curve.depth_up(colder)
+  }
+
+  claim if curve.start >= curve.end { curve.depth_down(warmer) >= curve.depth_down(colder) }
+
+  slope =
+    100 * (curve.top - curve.bottom) + curve.bow * (warmer + colder - curve.top - curve.bottom)
+  prove slope >= 0
+  travelled = (warmer - colder) * slope
+  prove travelled >= 0
+  prove curve.numerator(colder) - curve.numerator(warmer) == (curve.end - curve.start) * travelled
+  prove if curve.start <= curve.end { curve.numerator(warmer) <= curve.numerator(colder) }
+  prove if curve.start >= curve.end { curve.numerator(warmer) >= curve.numerator(colder) }
+  cancel(curve.depth_down(warmer), curve.depth_down(colder) + 1, curve.denominator())
+  cancel(curve.depth_down(colder), curve.depth_down(warmer) + 1, curve.denominator())
+  cancel(curve.depth_up(warmer) - 1, curve.depth_up(colder), curve.denominator())
+}
+
 // How steeply the curve leaves its top, on a scale shared by curves that span the same
 // temperatures.
 pub fn Curve.lean(self) -> Int { (@end - @start) * (100 + @bow) }

@@ -1,0 +1,81 @@
+// Cooling only goes one way. The searches for a sample's milestones rely on that.
+import ./curve { never_doubles_back }
+import ./diagram { Diagram, Side }
+import ./regions { Region, region_at }
+import ./units { Share, Temperature }
+
+// A cooling sample meets the regions in this order, though it may skip some.
+pub spec fn stage(region: Region) -> Int {
+  match region {
+    :liquid => 0
+    :slush(_) => 1
+    :solid(_) => 2
+    :two_solids => 3
+  }
+}
+
+pub proof fn regions_come_in_order(
+  diagram: Diagram,
+  overall: Share,
+  warmer: Temperature,
+  colder: Temperature,
+) {
+  require warmer >= colder >= diagram.shape.floor
+
+  spec before = region_at(diagram, overall, warmer)
+  spec after = region_at(diagram, overall, colder)
+
+  claim before == after or stage(before) < stage(after)
+
+  boundaries_move_one_way(diagram, :a, warmer, colder)
+  boundaries_move_one_way(diagram, :b, warmer, colder)
+}
+
+pub proof fn no_region_is_entered_twice(
+  diagram: Diagram,
+  overall: Share,
+  warmer: Temperature,
+  between: Temperature,
+  colder: Temperature,
+) {
+  require warmer >= between >= colder >= diagram.shape.floor
+
+  spec first = region_at(diagram, overall, warmer)
+
+  claim if region_at(diagram, overall, colder) == first {
+    region_at(diagram, overall, between) == first
+  }
+
+  regions_come_in_order(diagram, overall, warmer, between)
+  regions_come_in_order(diagram, overall, between, colder)
+}
+
+// On the way down, a liquidus and a solidus leave their edge, and a solvus goes back toward it.
+pub proof fn boundaries_move_one_way(
+  diagram: Diagram,
+  side: Side,
+  warmer: Temperature,
+  colder: Temperature,
+) {
+  require warmer >= colder >= diagram.shape.floor
+
+  spec shape = diagram.shape
+  spec is_hot = shape.flank(side).melts_at >= warmer and colder >= shape.eutectic_temperature
+  spec is_cold = shape.eutectic_temperature >= warmer
+
+  claim if is_hot {
+    shape.liquidus(side).depth_up(warmer) <= shape.liquidus(side).depth_up(colder)
+      and shape.solidus(side).depth_down(warmer) <= shape.solidus(side).depth_down(colder)
+  }
+
+  claim if is_cold {
+    shape.solvus(side).depth_down(warmer) >= shape.solvus(side).depth_down(colder)
+  }
+
+  if is_hot {
+    never_doubles_back(shape.liquidus(side), warmer, colder)
+    never_doubles_back(shape.solidus(side), warmer, colder)
+  }
+
+  if is_cold { never_doubles_back(shape.solvus(side), warmer, colder) }
+}
