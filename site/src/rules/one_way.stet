@@ -31,6 +31,21 @@ pub proof fn regions_come_in_order(
   boundaries_move_one_way(diagram, :b, warmer, colder)
 }
 
+pub proof fn an_earlier_stage_is_warmer(
+  diagram: Diagram,
+  overall: Share,
+  one: Temperature,
+  other: Temperature,
+) {
+  require min(one, other) >= diagram.shape.floor
+
+  claim if stage(region_at(diagram, overall, one)) < stage(region_at(diagram, overall, other)) {
+    one > other
+  }
+
+  if other >= one { regions_come_in_order(diagram, overall, other, one) }
+}
+
 pub proof fn no_region_is_entered_twice(
   diagram: Diagram,
   overall: Share,
