@@ -41,3 +41,15 @@ test "each label of a preset is in the region that it names, or points into it" 
       == region
   }
 }
+
+test "a stopped drag marks the lines that its reason is about" {
+  plot = plot_of(Preset.plain.system().diagram)
+  (liquidus, solidus) =
+    ("M 550.0 186.0 Q 450.0 226.0 350.0 266.0", "M 550.0 186.0 Q 525.0 226.0 500.0 266.0")
+  expect plot.lines_in(:melts_below_eutectic(:b)) == [liquidus, "M 150.0 266.0 L 500.0 266.0"]
+  expect plot.lines_in(:limit_meets_eutectic(:b)) == [liquidus, solidus]
+  expect plot.lines_in(:solidus_crosses_liquidus(:b)) == [liquidus, solidus]
+  expect plot.lines_in(:dissolves_more_when_cold(:a)) == ["M 150.0 266.0 Q 110.0 346.0 70.0 426.0"]
+  expect plot.lines_in(:above_ceiling(:a)) == ["M 50.0 26.0 L 550.0 26.0"]
+  expect plot.lines_in(:below_floor) == ["M 50.0 426.0 L 550.0 426.0"]
+}

@@ -22,6 +22,7 @@ pub fn Curve.numerator(self, temperature: Temperature) -> Int {
   // The curve never strays beyond its two ends.
   claim min(@start, @end) * @denominator() <= result <= max(@start, @end) * @denominator()
   claim if temperature == @bottom { result == @end * @denominator() }
+  claim result == @depth_along(@top - temperature, @top - @bottom)
 
   (above, below) = (@top - temperature, temperature - @bottom)
   travelled = above * (100 * (above + below) + @bow * below)
@@ -119,6 +120,19 @@ pub proof fn nested_curves_never_cross(inner: Curve, outer: Curve, temperature: 
   prove outer.numerator(temperature) - inner.numerator(temperature) == above * gap
   prove inner.numerator(temperature) < outer.numerator(temperature)
   cancel(inner.depth_down(temperature), outer.depth_up(temperature), inner.denominator())
+}
+
+// A curve that ends nearer to the edge, but leaves their top at a greater lean, is on the far side
+// of the other for a while. That may all be within the first tenth of a degree.
+pub proof fn a_greater_lean_crosses(inner: Curve, outer: Curve) {
+  require inner.start == outer.start, inner.lean() > outer.lean()
+
+  claim inner.depth_along(1, 2_000_000) > outer.depth_along(1, 2_000_000)
+}
+
+// The depth at `part / all` of the way down, times `100 * all * all`.
+spec fn Curve.depth_along(self, part: Int, all: Int) -> Int {
+  100 * all * all * @start + (@end - @start) * part * (100 * all + @bow * (all - part))
 }
 
 proof fn cancel(x: Int, y: Int, factor: Int) {

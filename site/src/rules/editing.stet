@@ -1,7 +1,8 @@
 // Changing a diagram one number at a time, as a drag or a typed value does.
 import ./curve { Bow }
 import ./diagram { Diagram, Fault, Flank, Shape, Side }
-import ./units { Share, Temperature, degree }
+import ./reasons { Proposal }
+import ./units { Share, Temperature, coldest, degree, hottest }
 
 // One of the numbers in a shape. The two limits are compositions here, as the diagram shows them.
 pub type Setting =
@@ -44,6 +45,9 @@ fn as_temperature(value: Int) -> Temperature {
 
 // The diagram with one number changed, if that's legal.
 pub fn changed(diagram: Diagram, setting: Setting, value: Wish) -> Diagram fails Fault {
+  spec proposal = Proposal { diagram, setting, value }
+
+  claim never panics
   claim if succeeds { value_of(result.shape, setting) == value }
 
   // Nothing else moves, except the foot of a solvus whose limit is moved.
@@ -54,6 +58,14 @@ pub fn changed(diagram: Diagram, setting: Setting, value: Wish) -> Diagram fails
         or (setting is :limit(side) and other == :cold_limit(side))
     }
   }
+
+  // The reason for a refusal is true, and a change that's allowed has nothing wrong with it.
+  claim if fails Fault(fault) { proposal.has(fault) }
+  claim if succeeds {
+    every fault: Fault { not proposal.has(fault) }
+  }
+
+  claim if succeeds { proposal.is_met_by(result) }
 
   var shape = diagram.shape
   match setting {
@@ -126,11 +138,28 @@ pub fn slide(diagram: Diagram, setting: Setting, wish: Wish) -> Slide {
   claim if end < wish { result.stopped_by == refusal(diagram, setting, end + 1) }
   claim if end > wish { result.stopped_by == refusal(diagram, setting, end - 1) }
 
+  // No other number is disturbed, and the reason is true of that step and of the wish itself.
+  claim Proposal { diagram, setting, value: end }.is_met_by(result.diagram)
+  claim if result.stopped_by is some(fault) { is_blocked(diagram, setting, end, wish, fault) }
+
   arrived = changed(diagram, setting, wish) catch fault {
     return stop_short(diagram, setting, wish, fault)
   }
 
   Slide { diagram: arrived, stopped_by: none }
+}
+
+// Whether a reason is true of the first step from `end` toward `wish`, and of `wish`.
+pub spec fn is_blocked(
+  diagram: Diagram,
+  setting: Setting,
+  end: Int,
+  wish: Int,
+  fault: Fault,
+) -> Bool {
+  end != wish
+    and Proposal { diagram, setting, value: if end < wish { end + 1 } else { end - 1 } }.has(fault)
+    and Proposal { diagram, setting, value: wish }.has(fault)
 }
 
 // Halves the gap between a value that's allowed and one that's refused, until they're neighbors.
@@ -142,11 +171,14 @@ fn stop_short(diagram: Diagram, setting: Setting, wish: Wish, fault: Fault) -> S
   claim start <= end < wish or wish < end <= start
   claim result.stopped_by is not none
   claim result.stopped_by == refusal(diagram, setting, if end < wish { end + 1 } else { end - 1 })
+  claim Proposal { diagram, setting, value: end }.is_met_by(result.diagram)
+  claim if result.stopped_by is some(found) { is_blocked(diagram, setting, end, wish, found) }
 
   var reached = diagram, allowed = value_of(diagram.shape, setting)
   var reason = fault, refused = wish
   while (refused - allowed).abs() > 1 {
     invariant allowed == value_of(reached.shape, setting)
+    invariant Proposal { diagram, setting, value: allowed }.is_met_by(reached)
     invariant refusal(diagram, setting, refused) == reason
     invariant start <= allowed < refused <= wish or wish <= refused < allowed <= start
 
@@ -159,12 +191,41 @@ fn stop_short(diagram: Diagram, setting: Setting, wish: Wish, fault: Fault) -> S
     allowed = middle
   }
 
+  proof reasons.further_is_no_better(diagram, setting, reason, refused, wish)
   Slide { diagram: reached, stopped_by: reason }
 }
 
 // Takes a typed value exactly or not at all. The axis grows if a temperature needs the room.
 pub fn typed(diagram: Diagram, setting: Setting, value: Wish) -> Diagram fails Fault {
+  spec proposal = Proposal { diagram, setting, value }
+
+  claim never panics
   claim if succeeds { value_of(result.shape, setting) == value }
+  claim if fails Fault(fault) { proposal.has(fault) }
+
+  // The other corners and the bows stay where they are.
+  claim if succeeds {
+    every other: Setting {
+      other is :floor | :ceiling or value_of(result.shape, other) == proposal.number(other)
+    }
+  }
+
+  // An end of the axis only moves outward, and only if it's in the way.
+  claim if succeeds and result.shape.ceiling != proposal.number(:ceiling) {
+    setting is :melting_point(side)
+      and proposal.has(:above_ceiling(side))
+      and result.shape.ceiling > diagram.shape.ceiling
+  }
+
+  claim if succeeds and result.shape.floor != proposal.number(:floor) {
+    setting == :eutectic_temperature
+      and proposal.has(:below_floor)
+      and result.shape.floor < diagram.shape.floor
+  }
+
+  // The axis only keeps out a corner when it can't grow any further.
+  claim if fails :above_ceiling(_) { setting == :ceiling or value > hottest - degree }
+  claim if fails :below_floor { setting == :floor or value < coldest + degree }
 
   shape = diagram.shape
   margin = 50 * degree
@@ -181,6 +242,12 @@ pub fn typed(diagram: Diagram, setting: Setting, value: Wish) -> Diagram fails F
 
 // The diagram with the same corners and straight lines between them.
 pub fn straightened(diagram: Diagram) -> Diagram {
+  claim never panics
+  claim every setting: Setting {
+    value_of(result.shape, setting)
+      == if reasons.is_bow(setting) { 0 } else { value_of(diagram.shape, setting) }
+  }
+
   shape = Shape { ..diagram.shape, a: unbent(diagram.shape.a), b: unbent(diagram.shape.b) }
   Diagram(shape) catch _ { panic("straight lines between legal corners can't cross") }
 }

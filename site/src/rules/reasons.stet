@@ -1,0 +1,94 @@
+// What each reason for a refusal says about the numbers on the diagram. This is written apart from
+// the tests in diagram.stet, so that a slip in either one shows.
+import ./curve { max_bow }
+import ./diagram { Diagram, Fault, Side }
+import ./editing { Setting, value_of }
+import ./units { coldest, degree, hottest, percent, whole }
+
+// A diagram as it would be if one of its numbers had another value, legal or not.
+pub spec data Proposal { diagram: Diagram, setting: Setting, value: Int }
+
+// Only a limit takes another number with it, by pushing the foot of its solvus toward the edge.
+pub spec fn Proposal.number(self, other: Setting) -> Int {
+  if other == @setting { return @value }
+  now = value_of(@diagram.shape, other)
+  if @setting == :limit(:a) and other == :cold_limit(:a) { return min(now, @value) }
+  if @setting == :limit(:b) and other == :cold_limit(:b) { return max(now, @value) }
+  now
+}
+
+// How far one of its compositions is from a side's edge.
+spec fn Proposal.depth(self, side: Side, share: Setting) -> Int {
+  if side == :a { @number(share) } else { whole - @number(share) }
+}
+
+// Whether a reason is true of it.
+pub spec fn Proposal.has(self, fault: Fault) -> Bool {
+  match fault {
+    :melts_below_eutectic(side) =>
+      @number(:melting_point(side)) - @number(:eutectic_temperature) < degree
+    :limit_meets_eutectic(side) =>
+      @depth(side, :eutectic_share) - @depth(side, :limit(side)) < percent
+
+    // curve.stet proves that a solidus which starts out flatter than its liquidus does cross it.
+    :solidus_crosses_liquidus(side) => @depth(side, :limit(side))
+        * (100 + @number(:solidus_bow(side)))
+      >= @depth(side, :eutectic_share) * (100 + @number(:liquidus_bow(side)))
+    :dissolves_more_when_cold(side) => @depth(side, :cold_limit(side)) > @depth(side, :limit(side))
+    :above_ceiling(side) => @number(:ceiling) - @number(:melting_point(side)) < degree
+    :below_floor => @number(:eutectic_temperature) - @number(:floor) < degree
+    :doubles_back => is_bow(@setting) and @value.abs() > max_bow
+    :share_out_of_range => is_share(@setting) and not (0 <= @value <= whole)
+    :temperature_out_of_range =>
+      not is_bow(@setting) and not is_share(@setting) and not (coldest <= @value <= hottest)
+  }
+}
+
+pub spec fn is_bow(setting: Setting) -> Bool {
+  setting is :liquidus_bow(_) | :solidus_bow(_) | :solvus_bow(_)
+}
+
+spec fn is_share(setting: Setting) -> Bool {
+  setting is :eutectic_share | :limit(_) | :cold_limit(_)
+}
+
+// Whether a diagram has just the proposed numbers.
+pub spec fn Proposal.is_met_by(self, diagram: Diagram) -> Bool {
+  every other: Setting { value_of(diagram.shape, other) == @number(other) }
+}
+
+// A reason that's true of one value is true of any that's further from where the number is now.
+pub proof fn further_is_no_better(
+  diagram: Diagram,
+  setting: Setting,
+  fault: Fault,
+  nearer: Int,
+  further: Int,
+) {
+  spec start = value_of(diagram.shape, setting)
+  spec is_further = start <= nearer <= further or further <= nearer <= start
+
+  claim if is_further and Proposal { diagram, setting, value: nearer }.has(fault) {
+    Proposal { diagram, setting, value: further }.has(fault)
+  }
+
+  // Only this reason multiplies two numbers together.
+  if fault is :solidus_crosses_liquidus(side) {
+    flank = diagram.shape.flank(side)
+    (from, near, far) = if side == :a {
+      (start, nearer, further)
+    } else {
+      (whole - start, whole - nearer, whole - further)
+    }
+
+    keeps_order(from, near, far, 100 + flank.solidus_bow)
+    keeps_order(from, near, far, 100 + flank.liquidus_bow)
+  }
+}
+
+proof fn keeps_order(x: Int, y: Int, z: Int, factor: Int) {
+  require factor > 0
+
+  claim if x <= y <= z { x * factor <= y * factor <= z * factor }
+  claim if x >= y >= z { x * factor >= y * factor >= z * factor }
+}
