@@ -1,9 +1,10 @@
 // The parts of a diagram that can be taken hold of, and what moving each one does.
-import ../rules/diagram { Diagram, Side }
-import ../rules/editing { Setting, Slide, slide, value_of }
+import ../rules/diagram { Diagram, Shape, Side }
+import ../rules/editing { Setting, Slide, value_of }
 import ../rules/units { degree, percent, snap }
 import ./frame { Point, nearest }
 import ./plot { Boundary, Plot }
+import ./steering { Aim, obeys, steer }
 
 pub type Grip =
   | melting_point(Side)
@@ -100,6 +101,12 @@ pub fn line_at(plot: Plot, point: Point, reach: F64) -> Grip? {
 // Drags a grip from one point to another. `plot` and `diagram` are as they were when it was
 // pressed.
 pub fn pull(diagram: Diagram, plot: Plot, grip: Grip, from: Point, to: Point) -> Slide {
+  claim obeys(diagram, grip, aim_of_drag(plot, grip, from, to), result)
+
+  steer(diagram, grip, aim_of_drag(plot, grip, from, to))
+}
+
+fn aim_of_drag(plot: Plot, grip: Grip, from: Point, to: Point) -> Aim {
   start = grip.position(plot)
   share = snap(plot.frame.share_at(start.x + to.x - from.x), share_step)
   temperature = snap(plot.frame.temperature_at(start.y + to.y - from.y), temperature_step)
@@ -112,16 +119,10 @@ pub fn pull(diagram: Diagram, plot: Plot, grip: Grip, from: Point, to: Point) ->
   // A drag that's straight up or straight across leaves the other number just as it was.
   is_level = (to.y - from.y).abs() < wobble
   is_plumb = (to.x - from.x).abs() < wobble and grip is not :bend(_, _)
-  first = slide_if(diagram, if is_plumb { none } else { sideways(grip) }, across)
-  second = slide_if(first.diagram, if is_level { none } else { upright(grip) }, temperature)
-  Slide {
-    diagram: second.diagram,
-    stopped_by: if second.stopped_by is none { first.stopped_by } else { second.stopped_by },
+  Aim {
+    across: if is_plumb { none } else { across },
+    up: if is_level { none } else { temperature },
   }
-}
-
-fn slide_if(diagram: Diagram, setting: Setting?, wish: Int) -> Slide {
-  slide(diagram, setting else return Slide { diagram, stopped_by: none }, wish)
 }
 
 // The bow that keeps a curve under the pointer. A curve's ends are fixed, so a pointer that's near
@@ -135,17 +136,41 @@ fn bow_through(plot: Plot, boundary: Boundary, side: Side, from: Point, to: Poin
   plot.curve(boundary, side).bow + nearest(100.0 * moved / leverage)
 }
 
+// How far an arrow key goes. With Shift, it's ten steps.
+pub type Steps = Int where -10 <= it <= 10
+
 // Moves a grip by some steps to the right, or else by some steps up.
-pub fn nudge(diagram: Diagram, plot: Plot, grip: Grip, right: Int, up: Int) -> Slide {
-  (setting, change) = if right == 0 {
-    (upright(grip), up * temperature_step)
-  } else if grip is :bend(boundary, side) {
-    arc = plot.arc(boundary, side)
-    (sideways(grip), if arc.bottom.x > arc.top.x { right * bow_step } else { -right * bow_step })
-  } else {
-    (sideways(grip), right * share_step)
+pub fn nudge(diagram: Diagram, grip: Grip, right: Steps, up: Steps) -> Slide {
+  claim never panics
+  claim obeys(diagram, grip, aim_of_key(diagram.shape, grip, right, up), result)
+
+  steer(diagram, grip, aim_of_key(diagram.shape, grip, right, up))
+}
+
+fn aim_of_key(shape: Shape, grip: Grip, right: Steps, up: Steps) -> Aim {
+  // A step is 1 °C or 0.5%, in the direction of the key.
+  claim if right == 0 and upright(grip) is some(setting) {
+    result == Aim { up: value_of(shape, setting) + up * degree }
   }
 
-  moving = setting else return Slide { diagram, stopped_by: none }
-  slide(diagram, moving, value_of(diagram.shape, moving) + change)
+  claim if right != 0 and grip is not :bend(_, _) and sideways(grip) is some(setting) {
+    result == Aim { across: value_of(shape, setting) + right * percent / 2 }
+  }
+
+  if right == 0 {
+    return Aim {
+      up: upright(grip).map(setting => value_of(shape, setting) + up * temperature_step),
+    }
+  }
+
+  Aim { across: sideways(grip).map(setting => value_of(shape, setting) + right * step_right(grip)) }
+}
+
+// More bow pushes a curve the way that it's heading as it goes down.
+table step_right(grip: Grip) -> Int {
+  :bend(:solvus, :a) => -bow_step
+  :bend(:solvus, :b) => bow_step
+  :bend(_, :a)       => bow_step
+  :bend(_, :b)       => -bow_step
+  else               => share_step
 }

@@ -4,7 +4,8 @@ import ../rules/regions { all_regions, region_at }
 import ../rules/systems { Preset }
 import ./labels
 
-fn plot_of(diagram: Diagram) -> Plot {
+// The plot runs from 50 to 550 across, and from 426 up to 26.
+pub fn plot_of(diagram: Diagram) -> Plot {
   shape = diagram.shape
   Plot {
     shape,

@@ -92,3 +92,17 @@ proof fn keeps_order(x: Int, y: Int, z: Int, factor: Int) {
   claim if x <= y <= z { x * factor <= y * factor <= z * factor }
   claim if x >= y >= z { x * factor >= y * factor >= z * factor }
 }
+
+// What's wrong with a composition for the eutectic doesn't depend on its temperature.
+pub proof fn heat_frees_no_composition(before: Diagram, after: Diagram, fault: Fault) {
+  spec moved = value_of(after.shape, :eutectic_temperature)
+
+  require Proposal { diagram: before, setting: :eutectic_temperature, value: moved }.is_met_by(
+    after
+  )
+
+  claim every value: Int {
+    Proposal { diagram: before, setting: :eutectic_share, value }.has(fault)
+      == Proposal { diagram: after, setting: :eutectic_share, value }.has(fault)
+  }
+}

@@ -1,6 +1,6 @@
 // What the pointer and the arrow keys do on the diagram.
 import ../drawing/frame { Point }
-import ../drawing/grips { Grip }
+import ../drawing/grips { Grip, Steps }
 import ../drawing/plot { Plot }
 import ../rules/systems { System }
 import ../rules/units { snap }
@@ -105,7 +105,7 @@ fn let_go() {
 }
 
 // An arrow key's steps to the right and up. Shift makes ten of each.
-fn steps_of(event: KeyEvent) -> (Int, Int)? {
+fn steps_of(event: KeyEvent) -> (Steps, Steps)? {
   size = if event.shift { 10 } else { 1 }
   match event.key {
     "ArrowLeft" => (-size, 0)
@@ -120,7 +120,7 @@ pub fn nudge(grip: Grip, event: KeyEvent) {
   (right, up) = steps_of(event) else return
   event.prevent_default()
   if @hold is not none { return }
-  bench.show_slide(grips.nudge(bench.diagram, layout.plot, grip, right, up))
+  bench.show_slide(grips.nudge(bench.diagram, grip, right, up))
   bench.keep_preview()
 }
 
