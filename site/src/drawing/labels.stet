@@ -1,8 +1,8 @@
-// Finds a place for each region's name, and for the numbers along the eutectic line.
-import ../rules/diagram { Side }
+// Finds a place for each region's name.
 import ../rules/regions { Region }
 import ./frame { Point }
 import ./plot { Plot }
+import ./values { inward }
 
 // `inside` is a point of the region. If the name doesn't fit there, it's written at `outside`, with
 // a line between the two.
@@ -76,24 +76,4 @@ fn beside(plot: Plot, region: Region, inside: Point, width: F64) -> Point {
     x: min(max(spot.x, frame.left + half), frame.right() - half),
     y: spot.y.clamp(frame.top() + 10.0, frame.bottom() - 10.0),
   }
-}
-
-// The direction from a side's edge toward the middle.
-pub fn inward(side: Side) -> F64 {
-  if side == :a { 1.0 } else { -1.0 }
-}
-
-// How far below the eutectic line the limits are written. They go above if the axis is too near.
-pub fn limit_drop(plot: Plot) -> F64 {
-  if plot.frame.bottom() - plot.eutectic().y < 46.0 { -16.0 } else { 16.0 }
-}
-
-// Where the eutectic's own numbers go. They take a second row if a limit's are in the way.
-pub fn eutectic_value(plot: Plot) -> Point {
-  x = plot.eutectic().x.clamp(plot.frame.left + 56.0, plot.frame.right() - 56.0)
-  is_crowded = Side.all.any(side => {
-    plot.shape.flank(side).limit > 0 and (plot.arc(:solvus, side).top.x - x).abs() < 100.0
-  })
-
-  Point { x, y: plot.eutectic().y + limit_drop(plot) * if is_crowded { 2.0 } else { 1.1 } }
 }

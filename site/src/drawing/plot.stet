@@ -4,6 +4,7 @@ import ../rules/diagram { Fault, Shape, Side }
 import ../rules/regions { Region }
 import ../rules/units { whole }
 import ./frame { Frame, Point }
+import ./rect { Rect }
 
 pub data Plot { shape: Shape, frame: Frame }
 
@@ -22,6 +23,20 @@ pub fn Arc.at(self, down: F64) -> Point {
 }
 
 pub fn Arc.down_at(self, y: F64) -> F64 { (y - @top.y) / (@bottom.y - @top.y) }
+
+// Where it is at a height, or else its nearer end.
+fn Arc.x_at(self, y: F64) -> F64 { @at(@down_at(y).clamp(0.0, 1.0)).x }
+
+// A curve never doubles back, so between two heights it stays between its places at those.
+fn Arc.crosses(self, rect: Rect) -> Bool {
+  (upper, lower) = (@x_at(rect.top), @x_at(rect.bottom))
+  not rect.is_clear_of(Rect {
+    left: min(upper, lower),
+    top: @top.y,
+    right: max(upper, lower),
+    bottom: @bottom.y,
+  })
+}
 
 // How far a point is from the curve, to within a unit or two.
 pub fn Arc.distance(self, point: Point) -> F64 {
@@ -79,6 +94,30 @@ pub fn Plot.area(self, region: Region) -> Text {
   }
 
   "M {corners} Z"
+}
+
+// The region that's drawn at a point. A pixel can be finer than the rules count, so this goes by
+// the lines.
+pub fn Plot.region_at(self, point: Point) -> Region {
+  side: Side = if point.x < @eutectic().x { :a } else { :b }
+  if point.y > @eutectic().y {
+    return if @is_outside(point, :solvus, side) { :solid(side) } else { :two_solids }
+  }
+
+  if not @is_outside(point, :liquidus, side) { return :liquid }
+  if @is_outside(point, :solidus, side) { :solid(side) } else { :slush(side) }
+}
+
+// Whether a point is between a boundary and its side's edge.
+fn Plot.is_outside(self, point: Point, boundary: Boundary, side: Side) -> Bool {
+  x = @arc(boundary, side).x_at(point.y)
+  if side == :a { point.x < x } else { point.x > x }
+}
+
+// Whether any boundary runs through a rectangle.
+pub fn Plot.cuts(self, rect: Rect) -> Bool {
+  rect.is_crossed(@arc(:solvus, :a).top, @arc(:solvus, :b).top)
+    or Side.all.any(side => Boundary.all.any(boundary => @arc(boundary, side).crosses(rect)))
 }
 
 // The lines that a fault is about.

@@ -1,5 +1,6 @@
 import ../rules/diagram { Diagram }
 import ../rules/drawn { Dragged }
+import ../rules/units { Share }
 import ../rules/regions { all_regions, region_at }
 import ../rules/systems { Preset }
 import ./labels
@@ -31,6 +32,31 @@ test "each boundary is drawn where the rules have it" (
   drawn = plot.arc(boundary, side).at(F64(curve.top - temperature) / F64(curve.top - curve.bottom))
   expect drawn.distance(plot.frame.point(side.depth(curve.depth_down(temperature)), temperature))
     < 0.06
+}
+
+test "a point is drawn in the region that the rules give it" (
+  dragged: Dragged,
+  share: Share,
+  step: u8,
+) {
+  diagram = dragged.diagram()
+  (plot, shape) = (plot_of(diagram), diagram.shape)
+  temperature = shape.floor + (shape.ceiling - shape.floor) * Int(step) / 255
+  point = plot.frame.point(share, temperature)
+
+  // Floats can't say which side a point is on if it's right on a line.
+  if plot.cuts(Rect.around(point, 1e-6, 1e-6)) { return }
+  expect plot.region_at(point) == region_at(diagram, share, temperature)
+}
+
+test "a rectangle is cut by the lines that run through it, and by no others" {
+  plot = plot_of(Preset.plain.system().diagram)
+  on_lines = [(3000, 6000), (1000, 6000), (1200, 2000), (4000, 4000), (8000, 5000), (9400, 2000)]
+  off_lines = [(3000, 9000), (3000, 5000), (700, 4000), (5000, 2000), (6000, 5000), (300, 8500)]
+  for (share, temperature) in on_lines[..] + off_lines {
+    expect plot.cuts(Rect.around(plot.frame.point(share, temperature), 20.0, 20.0))
+      == on_lines.has((share, temperature))
+  }
 }
 
 test "each label of a preset is in the region that it names, or points into it" {

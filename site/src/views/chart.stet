@@ -1,11 +1,12 @@
 // The diagram itself, without anything that moves on it. The page and the worksheet both draw this.
-import ../drawing/frame { Frame, Point, polyline }
+import ../drawing/frame { Frame, polyline }
 import ../drawing/labels
 import ../drawing/plot { Boundary, Plot }
+import ../drawing/values { Value, corner_values }
 import ../rules/diagram { Side }
 import ../rules/regions { Phase, Region, all_regions }
 import ../rules/systems { System }
-import ../rules/units { degrees, percent, share_text, temperature_text }
+import ../rules/units { degrees, percent }
 import ../rules/wording { region_label }
 
 // The class that gives an element a phase's color.
@@ -36,7 +37,7 @@ pub view Chart(system: System, plot: Plot, shows_names: Bool) {
     }
   }
   <path class="boundary eutectic-line" d={plot.eutectic_line()}/>
-  <KeyValues plot={plot}/>
+  for i, value in corner_values(plot) key i { <CornerValue value={value}/> }
   if shows_names {
     for i, region in all_regions key i {
       <RegionName plot={plot} region={region} name={region_label(system, region)}/>
@@ -80,40 +81,15 @@ view CompositionAxis(system: System, frame: Frame) {
   </text>
 }
 
-// The numbers that a textbook prints at a diagram's corners.
-view KeyValues(plot: Plot) {
-  live eutectic = labels.eutectic_value(plot)
-
-  for side in Side.all {
-    flank = plot.shape.flank(side)
-    solvus = plot.arc(:solvus, side)
-    <Value at={plot.arc(:liquidus, side).top} side={side} drop={-11.0}>
-      {temperature_text(flank.melts_at)}
-    </Value>
-    if flank.limit > 0 {
-      <Value at={solvus.top} side={side} drop={labels.limit_drop(plot)}>
-        {share_text(side.depth(flank.limit))}
-      </Value>
-    }
-    if flank.cold_limit > 0 {
-      <Value at={solvus.bottom} side={side} drop={-11.0}>
-        {share_text(side.depth(flank.cold_limit))}
-      </Value>
-    }
-  }
-  <text class="value centered" x={@eutectic.x} y={@eutectic.y}>
-    "{share_text(plot.shape.eutectic_share)}, {temperature_text(plot.shape.eutectic_temperature)}"
-  </text>
-}
-
-view Value(at: Point, side: Side, drop: F64, children: view()) {
+view CornerValue(value: Value) {
   <text
     class="value"
-    class.from-right={side == :b}
-    x={at.x + labels.inward(side) * 9.0}
-    y={at.y + drop}
+    class.from-right={value.side == :b}
+    class.centered={value.side is none}
+    x={value.at.x}
+    y={value.at.y}
   >
-    children()
+    {value.text}
   </text>
 }
 
