@@ -25,7 +25,7 @@
 .grid { stroke: var(--ink); stroke-opacity: 0.07 }
 .outline { fill: none; stroke: var(--ink); stroke-opacity: 0.55 }
 .boundary { fill: none; stroke: var(--ink); stroke-width: 2; stroke-linecap: round }
-.leader { stroke: var(--ink); stroke-width: 0.9 }
+.leader { fill: none; stroke: var(--ink); stroke-width: 0.9 }
 .leader-end { fill: var(--ink) }
 
 svg text { fill: var(--ink); font-size: 12px; dominant-baseline: central; pointer-events: none }

@@ -1,79 +1,197 @@
 // Finds a place for each region's name.
 import ../rules/regions { Region }
-import ./frame { Point }
+import ../rules/systems { System }
+import ../rules/wording { region_label }
+import ./frame { Frame, Point, nearest }
+import ./grips
 import ./plot { Plot }
-import ./values { inward }
+import ./rect { Rect, text_width }
+import ./values { corner_values, inward }
 
-// `inside` is a point of the region. If the name doesn't fit there, it's written at `outside`, with
-// a line between the two.
-pub data Label { inside: Point, outside: Point? }
+const font_size = 18.0
 
-const letter_width = 9.0
-const line_height = 27.0
+// A name is written in `rect`. If that isn't in its region, a line joins it to `points_to`, which
+// is. A name that would be wider than the plot `is_squeezed` to fit.
+pub data Label { region: Region, text: Text, rect: Rect, is_squeezed: Bool, points_to: Point? }
 
-// A row of a region, and the room that there is for writing on it.
-data Row { left: Point, right: Point, height: F64 }
+// Two names that were side by side would read as one, so they keep well apart.
+fn are_apart(one: Rect, other: Rect) -> Bool { one.is_clear_of(other.grown(14.0, 3.0)) }
 
-fn Row.middle(self) -> Point { Point { x: (@left.x + @right.x) / 2.0, y: @left.y } }
+// The liquid goes last, since its short name can most easily make way for the others.
+const placing_order: List<Region> = [
+  :two_solids, :slush(:a), :slush(:b), :solid(:a), :solid(:b), :liquid,
+]
 
-// Gives none for a solid that dissolves nothing, since its region is only the diagram's edge.
-pub fn place(plot: Plot, region: Region, text: Str) -> Label? {
-  if region is :solid(side) and plot.shape.flank(side).limit == 0 { return none }
-  row = widest_row(plot, region)
-  width = F64(text.char_count()) * letter_width + 10.0
-  fits = (row.right.x - row.left.x).abs() >= width and row.height >= line_height
-  if fits or region == :liquid { return Label { inside: row.middle(), outside: none } }
-  Label { inside: row.middle(), outside: beside(plot, region, row.middle(), width) }
+// A solid that dissolves nothing gets no name, since its region is only the diagram's edge.
+pub fn place_names(system: System, plot: Plot) -> List<Label> {
+  // No name runs into another, or into one of the numbers.
+  claim every later in 0..result.size {
+    every earlier in 0..later { are_apart(result[later].rect, result[earlier].rect) }
+  }
+
+  claim every label in result {
+    every value in corner_values(plot) { label.rect.is_clear_of(value.rect()) }
+  }
+
+  values = corner_values(plot).map(value => value.rect())
+  handles = grips.handles(plot).map(grip => Rect.around(grip.position(plot), 15.0, 15.0))
+  var placed = List<Label>()
+  for region in placing_order {
+    if region is :solid(side) and plot.shape.flank(side).limit == 0 { continue }
+    room = Room { plot, values, handles, names: placed }
+    label = room.find_place(region, region_label(system, region)) else continue
+    if room.is_free(label.rect) { placed.push(label) }
+  }
+
+  placed
 }
 
-fn widest_row(plot: Plot, region: Region) -> Row {
+// A plot, and what's on it so far.
+data Room { plot: Plot, values: [Rect], handles: [Rect], names: [Label] }
+
+fn Room.is_free(self, rect: Rect) -> Bool {
+  @names.all(name => are_apart(rect, name.rect))
+    and @values.all(value => rect.is_clear_of(value))
+    and @handles.all(handle => rect.is_clear_of(handle))
+}
+
+// It's free, and no boundary or pointer runs through it either.
+fn Room.is_blank(self, rect: Rect) -> Bool {
+  @is_free(rect)
+    and not @plot.cuts(rect)
+    and not @names.any(name => name.points_to is some(dot) and is_in_the_way(rect, name.rect, dot))
+}
+
+fn is_in_the_way(rect: Rect, name: Rect, dot: Point) -> Bool {
+  rect.grown(2.0, 1.0).is_crossed(name.nearest(dot), dot)
+}
+
+// The best place is in the region, and the next best is in a roomy neighbor, with a clear line to
+// it. Failing those, any free place will do.
+fn Room.find_place(self, region: Region, text: Text) -> Label? {
+  (frame, heart) = (@plot.frame, heart_of(@plot, region))
+  (wanted, widest) = (text_width(text, font_size), frame.right() - frame.left - 24.0)
+  (width, is_squeezed) = (min(wanted, widest), wanted > widest)
+
+  // Other names are written in the liquid too, and its own mustn't look like a part of those.
+  (elbow, reach) = if region == :liquid { (12.0, 96.0) } else { (0.0, 40.0) }
+  inside = nearest_rect(frame, heart, width, reach, rect => {
+    @is_blank(rect.grown(elbow, elbow)) and @plot.region_at(rect.middle()) == region
+  })
+
+  if inside is some(rect) {
+    return Label { region, text, rect, is_squeezed, points_to: none }
+  }
+
+  (start, host) = beside(@plot, region, heart)
+  for may_pass_numbers in [false, true] {
+    rect = nearest_rect(frame, start, width, 64.0, spot => {
+      @is_blank(spot)
+        and @plot.region_at(spot.middle()) == host
+        and @can_point(spot, heart, may_pass_numbers)
+    }) else continue
+
+    return Label { region, text, rect, is_squeezed, points_to: heart }
+  }
+
+  rect = try nearest_rect(frame, start, width, frame.width, spot => {
+    @is_free(spot) and has_room_to_point(spot, heart)
+  })
+
+  Label { region, text, rect, is_squeezed, points_to: heart }
+}
+
+fn has_room_to_point(name: Rect, dot: Point) -> Bool { name.nearest(dot).distance(dot) >= 12.0 }
+
+fn Room.can_point(self, name: Rect, dot: Point, may_pass_numbers: Bool) -> Bool {
+  has_room_to_point(name, dot)
+    and (may_pass_numbers or not @values.any(value => is_in_the_way(value, name, dot)))
+    and not @names.any(other => is_in_the_way(other.rect, name, dot))
+}
+
+// The line from a dot to its name, as an SVG path. It's broken where it passes a number.
+pub fn leader(plot: Plot, name: Rect, dot: Point) -> Text {
+  numbers = corner_values(plot).map(value => value.rect().grown(0.0, -2.0))
+  end = name.nearest(dot)
+  pieces = nearest(end.distance(dot) / 3.0)
+  var path = "M {dot.text()}"
+  for piece in 1..pieces {
+    (from, to) =
+      (dot.toward(end, F64(piece - 1) / F64(pieces)), dot.toward(end, F64(piece) / F64(pieces)))
+    is_hidden = numbers.any(number => number.is_crossed(from, to))
+    path += " {if is_hidden { "M" } else { "L" }} {to.text()}"
+  }
+
+  path
+}
+
+const search_step = 4.0
+
+// Looks outward from `start` in square rings, for a line of writing that's on the plot and suits.
+fn nearest_rect(
+  frame: Frame,
+  start: Point,
+  width: F64,
+  reach: F64,
+  suits: fn(Rect) -> Bool,
+) -> Rect? {
+  (half_across, half_up) = (width / 2.0 + 2.0, font_size / 2.0 + 2.0)
+  middles = Rect {
+    left: frame.left + half_across,
+    top: frame.top() + half_up,
+    right: frame.right() - half_across,
+    bottom: frame.bottom() - half_up,
+  }
+
+  center = middles.nearest(start)
+  for ring in 0..=(reach / search_step).to_int_clamped(0, 1000) {
+    // Along a ring, the places that are straight across or straight up come first.
+    for along in 0..=ring {
+      for (right, down) in [(ring, along), (along, ring)] {
+        for (x, y) in [(right, down), (-right, down), (right, -down), (-right, -down)] {
+          middle = Point { x: center.x + search_step * F64(x), y: center.y + search_step * F64(y) }
+          rect = Rect.around(middle, width, font_size)
+          if middles.nearest(middle) == middle and suits(rect) { return rect }
+        }
+      }
+    }
+  }
+
+  none
+}
+
+// A point of a region, where it has the most room for writing.
+fn heart_of(plot: Plot, region: Region) -> Point {
   (frame, eutectic) = (plot.frame, plot.eutectic())
   match region {
     :liquid => {
       lowest_peak = max(plot.arc(:liquidus, :a).top.y, plot.arc(:liquidus, :b).top.y)
-      x = eutectic.x.clamp(frame.left + 12.0, frame.right() - 12.0)
-      middle = Point { x, y: (frame.top() + lowest_peak) / 2.0 }
-      Row { left: middle, right: middle, height: eutectic.y - frame.top() }
+      Point { x: eutectic.x, y: (frame.top() + lowest_peak) / 2.0 }
     }
     :slush(side) => {
       (solidus, liquidus) = (plot.arc(:solidus, side), plot.arc(:liquidus, side))
       down = max(solidus.down_at(eutectic.y - 24.0), 0.76)
-      height = (eutectic.y - solidus.top.y) * 0.56
-      Row { left: solidus.at(down), right: liquidus.at(down), height }
+      solidus.at(down).toward(liquidus.at(down), 0.5)
     }
     :solid(side) => {
       solvus = plot.arc(:solvus, side)
-      solidus = plot.arc(:solidus, side)
-      right = if solvus.down_at(eutectic.y + 52.0) <= 0.6 {
-        solvus.at(solvus.down_at(eutectic.y + 52.0))
-      } else {
-        solidus.at(0.7)
-      }
-
-      Row { left: Point { ..right, x: frame.x(side.depth(0)) }, right, height: line_height }
+      down = solvus.down_at(eutectic.y + 52.0)
+      border = if down <= 0.75 { solvus.at(down) } else { plot.arc(:solidus, side).at(0.7) }
+      border.toward(Point { ..border, x: frame.x(side.depth(0)) }, 0.5)
     }
-    :two_solids => {
-      (left, right) = (plot.arc(:solvus, :a).at(0.55), plot.arc(:solvus, :b).at(0.55))
-      Row { left, right, height: frame.bottom() - eutectic.y }
-    }
+    :two_solids => plot.arc(:solvus, :a).at(0.55).toward(plot.arc(:solvus, :b).at(0.55), 0.5)
   }
 }
 
-// A clear spot near a cramped region. For a slush, that's in the liquid above it.
-fn beside(plot: Plot, region: Region, inside: Point, width: F64) -> Point {
-  spot = match region {
-    :slush(side) => Point {
-      x: inside.x + inward(side) * 54.0,
-      y: max(plot.arc(:liquidus, side).top.y - 54.0, inside.y - 90.0),
+// Where to start looking for a place near a cramped region, and the region that it should be in.
+fn beside(plot: Plot, region: Region, heart: Point) -> (Point, Region) {
+  match region {
+    :liquid => (heart, :liquid)
+    :slush(side) => {
+      y = max(plot.arc(:liquidus, side).top.y - 46.0, heart.y - 76.0)
+      (Point { x: heart.x + inward(side) * 54.0, y }, :liquid)
     }
-    :solid(side) => Point { x: inside.x + inward(side) * 36.0, y: inside.y }
-    else => Point { x: inside.x, y: plot.eutectic().y - 48.0 }
-  }
-
-  frame = plot.frame
-  half = min(width, frame.right() - frame.left) / 2.0
-  Point {
-    x: min(max(spot.x, frame.left + half), frame.right() - half),
-    y: spot.y.clamp(frame.top() + 10.0, frame.bottom() - 10.0),
+    :solid(side) => (Point { ..heart, x: heart.x + inward(side) * 36.0 }, :two_solids)
+    :two_solids => (Point { ..heart, y: plot.eutectic().y - 48.0 }, :liquid)
   }
 }

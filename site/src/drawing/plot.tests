@@ -1,9 +1,8 @@
 import ../rules/diagram { Diagram }
 import ../rules/drawn { Dragged }
 import ../rules/units { Share }
-import ../rules/regions { all_regions, region_at }
+import ../rules/regions { region_at }
 import ../rules/systems { Preset }
-import ./labels
 
 // The plot runs from 50 to 550 across, and from 426 up to 26.
 pub fn plot_of(diagram: Diagram) -> Plot {
@@ -56,16 +55,6 @@ test "a rectangle is cut by the lines that run through it, and by no others" {
   for (share, temperature) in on_lines[..] + off_lines {
     expect plot.cuts(Rect.around(plot.frame.point(share, temperature), 20.0, 20.0))
       == on_lines.has((share, temperature))
-  }
-}
-
-test "each label of a preset is in the region that it names, or points into it" {
-  diagram = each(Preset.all).system().diagram
-  plot = plot_of(diagram)
-  for region in all_regions {
-    inside = (labels.place(plot, region, "L + α") else continue).inside
-    expect region_at(diagram, plot.frame.share_at(inside.x), plot.frame.temperature_at(inside.y))
-      == region
   }
 }
 

@@ -13,7 +13,7 @@ pub data Value { text: Text, at: Point, side: Side? }
 pub fn Value.rect(self) -> Rect {
   width = text_width(@text, font_size)
   shift = @side.map(side => inward(side) * width / 2.0) else 0.0
-  Rect.around(Point { ..@at, x: @at.x + shift }, width, font_size + 2.0)
+  Rect.around(Point { ..@at, x: @at.x + shift }, width, font_size + 6.0)
 }
 
 pub fn corner_values(plot: Plot) -> List<Value> {

@@ -1,13 +1,12 @@
 // The diagram itself, without anything that moves on it. The page and the worksheet both draw this.
-import ../drawing/frame { Frame, polyline }
-import ../drawing/labels
+import ../drawing/frame { Frame }
+import ../drawing/labels { Label, leader, place_names }
 import ../drawing/plot { Boundary, Plot }
 import ../drawing/values { Value, corner_values }
 import ../rules/diagram { Side }
 import ../rules/regions { Phase, Region, all_regions }
 import ../rules/systems { System }
 import ../rules/units { degrees, percent }
-import ../rules/wording { region_label }
 
 // The class that gives an element a phase's color.
 pub table tone(phase: Phase) -> Literal {
@@ -39,8 +38,10 @@ pub view Chart(system: System, plot: Plot, shows_names: Bool) {
   <path class="boundary eutectic-line" d={plot.eutectic_line()}/>
   for i, value in corner_values(plot) key i { <CornerValue value={value}/> }
   if shows_names {
+    labels = place_names(system, plot)
     for i, region in all_regions key i {
-      <RegionName plot={plot} region={region} name={region_label(system, region)}/>
+      label = labels.first_where(placed => placed.region == region) else continue
+      <RegionName plot={plot} label={label}/>
     }
   }
 }
@@ -93,14 +94,20 @@ view CornerValue(value: Value) {
   </text>
 }
 
-view RegionName(plot: Plot, region: Region, name: Str) {
-  label = labels.place(plot, region, name) else return
-  at = label.outside else label.inside
+view RegionName(plot: Plot, label: Label) {
+  live at = label.rect.middle()
 
-  if label.outside is not none {
-    clear_of_name = at.toward(label.inside, 12.0 / max(at.distance(label.inside), 12.0))
-    <path class="leader" d={polyline([label.inside, clear_of_name])}/>
-    <circle class="leader-end" cx={label.inside.x} cy={label.inside.y} r="1.8"/>
+  if label.points_to is some(dot) {
+    <path class="leader" d={leader(plot, label.rect, dot)}/>
+    <circle class="leader-end" cx={dot.x} cy={dot.y} r="1.8"/>
   }
-  <text class="region-name" x={at.x} y={at.y}>{name}</text>
+  <text
+    class="region-name"
+    x={@at.x}
+    y={@at.y}
+    textLength={if label.is_squeezed { some(label.rect.right - label.rect.left) } else { none }}
+    lengthAdjust="spacingAndGlyphs"
+  >
+    {label.text}
+  </text>
 }

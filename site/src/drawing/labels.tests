@@ -1,0 +1,71 @@
+import ../rules/drawn { Dragged }
+import ../rules/regions { all_regions, region_at }
+import ../rules/systems { Name, Preset }
+
+// A phone's, a desktop's and the worksheet's.
+const sizes = [(380.0, 400.0, 40.0), (580.0, 500.0, 46.0), (680.0, 440.0, 46.0)]
+
+fn plot_for(system: System, size: Int) -> Plot {
+  (shape, (width, height, left)) = (system.diagram.shape, sizes[size])
+  Plot { shape, frame: Frame { width, height, left, floor: shape.floor, ceiling: shape.ceiling } }
+}
+
+// The pieces of a path that are drawn.
+fn strokes(path: Str) -> List<(Point, Point)> {
+  var found = List<(Point, Point)>(), pen = Point { x: 0.0, y: 0.0 }
+  for words in path.split(' ').list().chunks(3) {
+    [some(x), some(y)] = words[1..].map(word => word.to_float()) else panic("{path} isn't a path")
+    if words[0] == "L" { found.push((pen, Point { x, y })) }
+    pen = Point { x, y }
+  }
+
+  found
+}
+
+test "on each example, a name is in its region or points into it, and no line runs through writing" {
+  system = each(Preset.all).system()
+  plot = plot_for(system, each(0..sizes.size))
+  labels = place_names(system, plot)
+  writing = labels.map(label => label.rect)
+    + corner_values(plot).map(value => value.rect().grown(0.0, -3.0))
+  for label in labels {
+    point = label.points_to else label.rect.middle()
+    (share, temperature) = (plot.frame.share_at(point.x), plot.frame.temperature_at(point.y))
+    expect region_at(system.diagram, share, temperature) == label.region
+    expect not plot.cuts(label.rect)
+    dot = label.points_to else continue
+
+    // A name with liquid in it would mislead below the eutectic line, or in the other slush.
+    host: Region = if label.region is :slush(_) { :liquid } else { :two_solids }
+    expect plot.region_at(label.rect.middle()) == host
+    drawn = strokes(leader(plot, label.rect, dot))
+    expect drawn[0].0.distance(dot) < 0.1
+    expect drawn[drawn.size - 1].1.distance(label.rect.nearest(dot)) < 4.0
+    expect not drawn.any(((from, to)) => writing.any(rect => rect.is_crossed(from, to)))
+  }
+}
+
+type SizeIndex = Int where 0 <= it < 3
+
+test "on any diagram, each region has its own name, which is in it or points into it" (
+  dragged: Dragged,
+  size: SizeIndex,
+  is_long: Bool,
+) {
+  names: (Name, Name) = if is_long { ("WWWWWWWWWWWW", "MMMMMMMMMMMM") } else { ("Pb", "Sn") }
+  system = System { name_a: names.0, name_b: names.1, diagram: dragged.diagram() }
+  (plot, shape) = (plot_for(system, size), system.diagram.shape)
+  labels = place_names(system, plot)
+  for region in all_regions {
+    is_only_an_edge = region is :solid(side) and shape.flank(side).limit == 0
+    expect labels.count(label => label.region == region) == if is_only_an_edge { 0 } else { 1 }
+  }
+
+  for label in labels {
+    expect label.text == region_label(system, label.region)
+    expect plot.region_at(label.points_to else label.rect.middle()) == label.region
+    expect label.points_to is not none or not plot.cuts(label.rect)
+    expect plot.frame.left < label.rect.left and label.rect.right < plot.frame.right()
+    expect plot.frame.top() < label.rect.top and label.rect.bottom < plot.frame.bottom()
+  }
+}

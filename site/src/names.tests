@@ -1,0 +1,77 @@
+// These measure the writing as Chromium lays it out.
+import test_tabs { BoundingBox, BrowserTab, css, open_tab }
+import ./helpers { choose_example, enter }
+import ./rules/systems { Preset }
+
+with test_tabs
+
+type Medium = phone | desktop | paper
+
+// Gives the selector of the diagram that's then on show.
+fn show_on(tab: BrowserTab, medium: Medium) -> Text {
+  match medium {
+    :phone => tab.resize(390, 800)
+    :desktop => tab.resize(1280, 800)
+    :paper => tab.set_printing(true)
+  }
+
+  if medium == :paper { ".worksheet svg" } else { "#diagram" }
+}
+
+// Each piece of writing that runs into something, or out of the plot.
+fn clashes(tab: BrowserTab, chart: Str) -> List<Text> {
+  writing = css("{chart} :is(.value, .region-name)")
+  (texts, boxes) = (tab.texts(writing), tab.bounding_boxes(writing))
+  first_name = tab.count(css("{chart} .value"))
+  handles = if chart == "#diagram" { tab.bounding_boxes(css(".handle")) } else { [] }
+  outline = tab.bounding_box(css("{chart} .outline"))
+  var found = List<Text>()
+  for i, box in boxes {
+    for j, other in boxes[..i] {
+      // Two names on a line would read as one, unless there's a clear gap between them.
+      gap = if j >= first_name { 10.0 } else { 0.0 }
+      wider = BoundingBox { ..box, x: box.x - gap, width: box.width + 2.0 * gap }
+      if wider.overlaps(other) { found.push("{texts[i]} is against {texts[j]}") }
+    }
+
+    if i < first_name { continue }
+    if handles.any(handle => handle.overlaps(box)) { found.push("{texts[i]} is under a handle") }
+    if box.x < outline.x or box.x + box.width > outline.x + outline.width {
+      found.push("{texts[i]} is off the plot")
+    }
+  }
+
+  found
+}
+
+test "every example's names and numbers are clear of each other, wherever it's shown" {
+  set_time_limit(120s)
+  medium = each(Medium.all)
+  tab = open_tab("/")
+  var found = List<Text>()
+  for preset in Preset.all {
+    choose_example(tab, preset.label)
+    chart = show_on(tab, medium)
+    shape = preset.system().diagram.shape
+    expect tab.count(css("{chart} .region-name"))
+      == 4 + [shape.a, shape.b].count(it => it.limit > 0)
+    found.append(clashes(tab, chart).map(clash => "{preset.label}: {clash}"))
+    tab.set_printing(false)
+  }
+
+  expect found == []
+}
+
+test "the longest names fit too" {
+  (left, right) = each(("WWWWWWWWWWWW", "MMMMMMMMMMMM"), ("Naphthalene", "Benzoic acid"))
+  tab = open_tab("/")
+  choose_example(tab, "Benzene and naphthalene")
+  tab.click("Numbers")
+  enter(tab, "Left substance", left)
+  enter(tab, "Right substance", right)
+  for medium in Medium.all {
+    chart = show_on(tab, medium)
+    expect tab.count(css("{chart} .region-name")) == 4
+    expect clashes(tab, chart) == []
+  }
+}
