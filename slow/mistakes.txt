@@ -53,3 +53,115 @@ The eutectic doesn't fill the room between the grains
 views/microscope.stet is checked by sample.tests
 - @texture.grains + @texture.eutectic)
 + @texture.eutectic)
+
+# Things that are drawn in the wrong place.
+
+The worksheet prints the names when they're hidden
+views/worksheet.stet is checked by pictures.tests
+- shows_names={layout.shows_names}
++ shows_names={true}
+
+The worksheet's diagram is drawn to the wrong axis
+views/worksheet.stet is checked by pictures.tests
+- floor: @shape.floor,
++ floor: @shape.floor - 500,
+
+The two solids have one tint
+views/chart.stet is checked by pictures.tests
+- :solid(:a)  => "solid-a"
++ :solid(:a)  => "solid-b"
+
+A solid's area follows the other side's solvus
+drawing/plot.stet is checked by pictures.tests
+- @arc(:solvus, side).downward(),
++ @arc(:solvus, side.other()).downward(),
+
+The liquid's area follows a solidus
+drawing/plot.stet is checked by pictures.tests
+- @arc(:liquidus, :b).upward()
++ @arc(:solidus, :b).upward()
+
+The axis is titled with the wrong substance
+views/chart.stet is checked by pictures.tests
+- "% {system.name_b} by mass"
++ "% {system.name_a} by mass"
+
+The left end of the axis has the right substance's name
+views/chart.stet is checked by pictures.tests
+-   {system.name_a}
++   {system.name_b}
+
+A limit's number is printed at the foot of its solvus
+drawing/values.stet is checked by pictures.tests
+- beside(solvus.top, side, limit_drop(plot)
++ beside(solvus.bottom, side, limit_drop(plot) - 50.0
+
+A pointer's dot is drawn at its name
+views/chart.stet is checked by pictures.tests
+- cx={dot.x}
++ cx={@at.x}
+
+A handle is drawn beside its corner
+views/board.stet is checked by pictures.tests
+- cx={@at.x}
++ cx={@at.x + 3.0}
+
+The sample's dot is drawn at the wrong height
+views/marker.stet is checked by pictures.tests
+-   cy={@at.y}
++   cy={@at.y + 20.0}
+
+A tie line's ends are drawn at the top of the plot
+views/marker.stet is checked by pictures.tests
+- cy={@at.y} r="5"
++ cy={@frame.top()} r="5"
+
+The line that the sample cools along is at the edge
+views/marker.stet is checked by pictures.tests
+- d="M {@at.x} {@frame.top()} V
++ d="M {@frame.left} {@frame.top()} V
+
+The curve's dot doesn't keep time
+views/cooling_curve.stet is checked by pictures.tests
+- cx={@now.x} cy
++ cx={@frame.left} cy
+
+A bend is marked at the end of the curve
+views/cooling_curve.stet is checked by pictures.tests
+- <circle class="feature" cx={@from.x}
++ <circle class="feature" cx={layout.curve_frame.right()}
+
+The lever's weights stand at each other's ends
+views/lever.stet is checked by pictures.tests
+- x = x_of(entry.composition) +
++ x = x_of(@ends[@ends.size - 1 - i].composition) +
+
+A lever's end is labeled with its mass
+views/lever.stet is checked by pictures.tests
+- {share_text(entry.composition)}
++ {share_text(entry.mass)}
+
+The lever's pivot is labeled with the other substance's share
+views/lever.stet is checked by pictures.tests
+- {share_text(crucible.overall)}
++ {share_text(whole - crucible.overall)}
+
+The grains have the liquid's color
+views/microscope.stet is checked by pictures.tests
+- {tone(:solid(texture.side))}
++ {tone(:liquid)}
+
+The cooling curve's axis isn't the diagram's
+state/layout.stet is checked by pictures.tests
+- sized(270.0, 500.0, 10.0)
++ sized(270.0, 480.0, 10.0)
+
+The cooling curve cuts the corner at the end of a pause
+rules/timing.stet is checked by pictures.tests
+- if sample.pause() == to {
++ if sample.pause() == to and not sample.is_pure() {
+
+A name is drawn below the place that was found for it
+views/chart.stet is checked by names.tests
+- y={@at.y}
++ y={@at.y + 72.0}
