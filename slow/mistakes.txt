@@ -165,3 +165,70 @@ A name is drawn below the place that was found for it
 views/chart.stet is checked by names.tests
 - y={@at.y}
 + y={@at.y + 72.0}
+
+# Questions that are unfair, or wrongly marked.
+
+A temperature reading is marked ten times too kindly
+quiz/reading.stet is checked by quiz/fairness.tests
+- (shape.ceiling - shape.floor) * 10 /
++ (shape.ceiling - shape.floor) * 100 /
+
+A composition reading has to be exact
+quiz/reading.stet is checked by quiz/fairness.tests
+- tolerance: whole / reading_error
++ tolerance: 0
+
+A sum is marked right within 20%
+quiz/sums.stet is checked by quiz/fairness.tests
+- max(value / 50, 5)
++ max(value / 5, 5)
+
+The backward question is marked right within 20%
+quiz/sums.stet is checked by quiz/fairness.tests
+- max((high - low) / 50, 5)
++ max((high - low) / 5, 5)
+
+A short tie line's ends aren't given
+quiz/sums.stet is checked by quiz/fairness.tests
+- lever.length() < 15 * percent
++ lever.length() < 0
+
+The phase rule counts three phases every time
+quiz/reading.stet is checked by quiz/fairness.tests
+- phases = weigh(setup.sample.mixture(instant)).size
++ phases = max(weigh(setup.sample.mixture(instant)).size, 3)
+
+A question's point may be right on a boundary
+quiz/reading.stet is checked by quiz/fairness.tests
+- if is_clear and region != :liquid
++ if (is_clear or up > 0) and region != :liquid
+
+The first crystals are said to be the other solid
+quiz/reading.stet is checked by quiz/fairness.tests
+- :solid(setup.sample.side()))}.
++ :solid(setup.sample.side().other()))}.
+
+A question asks for the mass of the wrong solid
+quiz/sums.stet is checked by quiz/fairness.tests
+- total mass of {phase_name(system, :solid(side))}
++ total mass of {phase_name(system, :solid(side.other()))}
+
+The solvus question asks about the wrong solid
+quiz/sums.stet is checked by quiz/fairness.tests
+- turns into {phase_name(system, :solid(side.other()))}
++ turns into {phase_name(system, :solid(side))}
+
+The backward question names the wrong grains
+quiz/sums.stet is checked by quiz/fairness.tests
+- primary grains of {phase_name(system, :solid(side))}
++ primary grains of {phase_name(system, :solid(:a))}
+
+The backward question's working has the wrong sign
+quiz/sums.stet is checked by quiz/fairness.tests
+- (low + shift, "+")
++ (low + shift, "−")
+
+The worksheet's key has the prompts in place of the working
+views/worksheet.stet is checked by questions.tests
+- </strong>{question.working}
++ </strong>{question.prompt}

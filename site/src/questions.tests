@@ -88,4 +88,5 @@ test "a printout has the diagram, the questions and their answers, and no contro
   expect tab.texts(css(".worksheet .value")).last() == "60%, 400 °C"
   expect tab.texts(css(".asked li")) == prompts
   expect tab.texts(css(".key strong"))[5..8] == ["87.5 g.", "50%.", "235.71 g."]
+  expect tab.texts(css(".key li"))[5].ends_with("300 × (75 − 68) ÷ (92 − 68) = 87.5 g.")
 }

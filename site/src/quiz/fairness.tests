@@ -1,0 +1,108 @@
+// Whether a student who reads the diagram rightly is marked right, and one who doesn't isn't.
+import ../rules/cooling { Sample }
+import ../rules/drawn { Dragged }
+import ../rules/regions { region_at }
+import ../rules/systems { Preset, System }
+import ../rules/units { hundredths }
+import ../rules/wording { phase_name, region_label }
+import ./paper { SetNumber, write }
+import ./question { Question }
+
+fn on_plain(topic: Str) -> Question {
+  write(Preset.plain.system(), 1).first_where(it => it.topic == topic) else panic("no {topic}")
+}
+
+// The replies are in hundredths. A reading may be 2% of its axis out, and a sum 2% of its answer.
+test "the marking allows just the error that it promises to" {
+  (topic, lowest, highest) = each(
+    ("Liquidus", 45_500, 49_500),
+    ("Tie line", 6600, 7000),
+    ("Eutectic", 38_000, 42_000),
+    ("Structure", 4900, 5100),
+    ("Two solids", 23_100, 24_042),
+    ("Cooling curve", 14_700, 15_300),
+    ("Solvus", 834, 868),
+    // This may also be out by 1% in a line of 24%, which is 12.5 g of 300.
+    ("Lever rule", 7325, 10_175),
+    // This may be out by 2% of the line from 20% to 60%.
+    ("Working backward", 5320, 5480),
+  )
+  answer = on_plain(topic).answer
+  expect [lowest - 1, lowest, highest, highest + 1].map(reply => answer.mark(hundredths(reply)))
+    == [:wrong, :right, :right, :wrong]
+}
+
+fn number_of(question: Question) -> Int {
+  :quantity(quantity) = question.answer else panic("{question.topic} has no number")
+  quantity.value
+}
+
+test "each reading is what the diagram shows" (dragged: Dragged, number: SetNumber) {
+  system = System { name_a: "A", name_b: "B", diagram: dragged.diagram() }
+  (diagram, shape) = (system.diagram, system.diagram.shape)
+  for question in write(system, number) {
+    (overall, temperature) = (question.overall, question.instant.temperature)
+    region = region_at(diagram, overall, temperature)
+    match question.topic {
+      "Regions" => {
+        expect question.answer.mark(region_label(system, region)) == :right
+
+        // It can't be misread by 2% of both axes.
+        (right, up) = (200 * each(-1, 1), (shape.ceiling - shape.floor) / 50 * each(-1, 1))
+        expect region_at(diagram, overall + right, temperature + up + up.clamp(-1, 1)) == region
+      }
+      "Liquidus" => {
+        expect region_at(diagram, overall, number_of(question) / 10) == :liquid
+        expect region_at(diagram, overall, number_of(question) / 10 - 1) is :slush(_)
+      }
+      "Tie line" => {
+        liquid = number_of(question)
+        expect region_at(diagram, liquid, temperature) == :liquid and region is :slush(_)
+        expect region_at(diagram, liquid + (overall - liquid).clamp(-1, 1), temperature) == region
+      }
+      "Eutectic" => {
+        expect region_at(diagram, overall, number_of(question) / 10) is :slush(_)
+        expect region_at(diagram, overall, number_of(question) / 10 - 1) == :two_solids
+      }
+      "Phase rule" => {
+        is_before = question.prompt.contains("before it starts")
+        is_during = question.prompt.contains("during the pause")
+        expect question.answer.text() == if is_before { "2" } else if is_during { "0" } else { "1" }
+      }
+      else => {}
+    }
+  }
+}
+
+test "each question names the solid that it's about" (dragged: Dragged, number: SetNumber) {
+  system = System { name_a: "A", name_b: "B", diagram: dragged.diagram() }
+  for question in write(system, number) {
+    side = Sample { diagram: system.diagram, overall: question.overall }.side()
+    (first, second) = (phase_name(system, :solid(side)), phase_name(system, :solid(side.other())))
+    match question.topic {
+      "Liquidus" => expect question.working.ends_with("The crystals are {first}.")
+      "Lever rule" | "Two solids" => expect question.prompt.contains("mass of {first} ")
+      "Solvus" => {
+        expect question.prompt.starts_with("Some {first} that")
+        expect question.prompt.ends_with("turns into {second}?")
+      }
+      "Working backward" => {
+        expect question.prompt.contains("grains of {first},")
+        expect question.working.contains(if side == :a { " − 0." } else { " + 0." })
+      }
+      else => {}
+    }
+  }
+}
+
+test "a tie line that's too short to read has its ends given" (
+  dragged: Dragged,
+  number: SetNumber,
+) {
+  system = System { name_a: "A", name_b: "B", diagram: dragged.diagram() }
+  question = write(system, number).first_where(it => it.topic == "Lever rule") else return
+  sample = Sample { diagram: system.diagram, overall: question.overall }
+  mixture = sample.mixture(question.instant)
+  length = (mixture.liquid.composition - mixture.portion(:solid(sample.side())).composition).abs()
+  expect question.prompt.contains("The tie line runs") == (length < 1500)
+}
