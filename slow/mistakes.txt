@@ -232,3 +232,95 @@ The worksheet's key has the prompts in place of the working
 views/worksheet.stet is checked by questions.tests
 - </strong>{question.working}
 + </strong>{question.prompt}
+
+# The page's words and controls.
+
+The table's column is headed with the wrong substance
+views/readout.stet is checked by sample.tests
+- "composition", "% {bench.system.name_b}"
++ "composition", "% {bench.system.name_a}"
+
+The sentence under the table has the other substance's share
+views/readout.stet is checked by sample.tests
+- {brief(crucible.overall)} g
++ {brief(whole - crucible.overall)} g
+
+A slush is called two solids
+views/readout.stet is checked by sample.tests
+- [:liquid, _] => "Crystals in a liquid"
++ [:liquid, _] => "Two solids"
+
+A pause is still announced once it's over
+views/readout.stet is checked by sample.tests
+- crucible.is_pausing and crucible.mixture.has(:liquid)
++ crucible.is_pausing
+
+A pure sample is said to be the other substance
+rules/story.stet is checked by cooling.tests
+- Pure {system.name(sample.side())}
++ Pure {system.name(sample.side().other())}
+
+The story swaps the two solids at the eutectic
+rules/story.stet is checked by cooling.tests
+- [Phase.solid(:a), :solid(:b)]
++ [Phase.solid(:a), :solid(:a)]
+
+A pure solid's crystals are given a composition
+rules/story.stet is checked by cooling.tests
+- .limit == 0 { return "" }
++ .limit < 0 { return "" }
+
+Any number of curves can be kept
+state/comparing.stet is checked by cooling.tests
+- const most_kept = 4
++ const most_kept = 40
+
+Kept curves share a color
+state/comparing.stet is checked by cooling.tests
+- Kept { overall, color }
++ Kept { overall, color: color * 0 }
+
+A kept curve follows the sample
+views/cooling_curve.stet is checked by cooling.tests
+- overall: kept.overall }
++ overall: crucible.overall }
+
+A pointer's place isn't scaled to the picture
+state/dragging.stet is checked by dragging.tests
+- Point { x: event.x * scale, y: event.y * scale }
++ Point { x: event.x * scale, y: event.y + 0.0 * scale }
+
+The down arrow goes up
+state/dragging.stet is checked by keeping.tests
+- "ArrowDown" => (0, -size)
++ "ArrowDown" => (0, size)
+
+An arrow key's move isn't kept
+state/dragging.stet is checked by keeping.tests
+- bench.show_slide(grips.nudge(bench.diagram, grip, right, up))
++ if up < 99 { return bench.show_slide(grips.nudge(bench.diagram, grip, right, up)) }
+
+A drag goes on after the window changes size
+state/dragging.stet is checked by dragging.tests
+-  or held.plot.frame != layout.plot.frame
++ 
+
+Undo isn't saved
+state/bench.stet is checked by keeping.tests
+- if @history.undo(edit @kept) { @saved.set(@kept) }
++ _ = @history.undo(edit @kept)
+
+Redo isn't saved
+state/bench.stet is checked by keeping.tests
+- if @history.redo(edit @kept) { @saved.set(@kept) }
++ _ = @history.redo(edit @kept)
+
+A link leaves the old sample in place
+state/sharing.stet is checked by keeping.tests
+- crucible.refill()
++ _ = crucible.overall
+
+The Numbers tab shows the B side's cold limit as a depth
+views/numbers.stet is checked by numbers.tests
+- current = value_of(bench.shape, setting)
++ current = if setting == :cold_limit(:b) { Int(bench.shape.b.cold_limit) } else { value_of(bench.shape, setting) }

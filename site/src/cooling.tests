@@ -1,5 +1,5 @@
-import test_tabs { BrowserTab, becomes_true, css, wait }
-import ./helpers { enter, ledger, open_plain, place_sample }
+import test_tabs { BrowserTab, becomes_true, css, open_tab, wait }
+import ./helpers { choose_example, enter, ledger, open_plain, place_sample }
 
 with test_tabs
 
@@ -120,4 +120,30 @@ test "the slider doesn't stick where a nearly pure sample freezes" {
   expect tab.value("Time") == "22"
   tab.type("Time", "23")
   expect tab.value("Temperature") == "799.9"
+}
+
+test "the steps name a pure substance, and give no composition for its crystals" {
+  tab = open_tab("/")
+  choose_example(tab, "Bismuth and cadmium")
+  enter(tab, "Composition", "100")
+  expect steps(tab) == [
+    "321.1 °C | It all freezes | Pure Cd freezes at one temperature, so the cooling pauses.",
+    "50 °C | At the end | The solid is 100% solid Cd.",
+  ]
+  enter(tab, "Composition", "20")
+  expect steps(tab)[0].ends_with("Crystals of solid Bi form. Their heat slows the cooling.")
+}
+
+test "four curves can be kept, each in a color of its own" {
+  tab = open_plain()
+  for percent in ["10", "30", "50", "70"] {
+    enter(tab, "Composition", percent)
+    tab.click("Keep curve to compare")
+  }
+
+  enter(tab, "Composition", "90")
+  expect tab.is_disabled("Keep curve to compare")
+  tab.click("Remove the curve for 30% B")
+  tab.click("Keep curve to compare")
+  expect [0, 1, 2, 3].map(color => tab.count(css(".curve.kept-{color}"))) == [1, 1, 1, 1]
 }

@@ -110,3 +110,19 @@ test "dragging the eutectic straight down doesn't round its composition" {
   tab.point_at(css("#diagram"), 369.0, 275.7)
   expect setting(tab, "Eutectic point") == "61.9% Sn, 150 °C"
 }
+
+test "a drag ends if the window changes its layout" {
+  tab = open_plain()
+  pull(tab, (60.0, 400.0), (45.0, 300.0))
+  tab.resize(390, 800)
+  tab.point_at(css("#diagram"), 200.0, 200.0)
+  tab.pointer_up()
+  expect corners(tab) == plain_corners
+}
+
+test "a drag follows the pointer on a diagram that's drawn larger" {
+  tab = open_plain()
+  tab.resize(1560, 1000)
+  drag(tab, (60.0, 400.0), (45.0, 300.0))
+  expect setting(tab, "Eutectic point") == "45% B, 300 °C"
+}

@@ -66,3 +66,29 @@ test "a link that's cut short is refused" {
   expect student.has_text(css(".toast"), "doesn't hold a legal diagram")
   expect corners(student).ends_with("61.9%, 183 °C")
 }
+
+test "Undo and Redo are saved too" {
+  tab = open_plain()
+  tab.press_in("Eutectic point", "down")
+  tab.click("Undo")
+  expect corners(open_tab("/")) == plain_corners
+  tab.click("Redo")
+  expect corners(open_tab("/")).ends_with("60%, 399 °C")
+}
+
+test "a link comes with a sample that suits its diagram" {
+  coach = open_plain()
+  student = open_tab(copied_address(coach), browser: "student")
+  expect student.attribute("Sample point", "aria-valuetext") == "30% B, 533 °C"
+}
+
+test "a link whose lines cross is refused" {
+  address = copied_address(open_plain())
+  crossed = address.replace(
+    `"eutectic_share":6000`.percent_encode(),
+    `"eutectic_share":500`.percent_encode(),
+  )
+  student = open_tab(crossed, browser: "student")
+  expect student.has_text(css(".toast"), "doesn't hold a legal diagram")
+  expect corners(student).ends_with("61.9%, 183 °C")
+}

@@ -60,3 +60,22 @@ test "the lines can be straightened, and the regions' names hidden" {
   tab.click("Region names")
   expect tab.count(css("#diagram .region-name")) == 0
 }
+
+test "each field shows its own number, with every composition as a share of B" {
+  tab = open_plain()
+  tab.click("Numbers")
+  for (field, value) in [
+    ("Melting point of A", "800.0"),
+    ("Melting point of B", "600.0"),
+    ("Eutectic composition", "60.00"),
+    ("Eutectic temperature", "400.0"),
+    ("Solubility limit in A", "20.00"),
+    ("Solubility limit in B", "90.00"),
+    ("Cold solubility in A", "4.00"),
+    ("Cold solubility in B", "98.00"),
+    ("Bottom of the axis", "0.0"),
+    ("Top of the axis", "1000.0"),
+  ] {
+    expect tab.value(css(".numbers input[aria-label='{field}']")) == value
+  }
+}

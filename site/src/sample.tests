@@ -123,3 +123,26 @@ test "the layers and specks in the microscope are in proportion, and fill the re
   covered = [0, 1, 2, 3, 4].sum(turn => coverage(tab, ".eutectic[fill='url(#layers-{turn})']"))
   expect covered.to_fixed(2) == "1.00"
 }
+
+test "the readout says which substance it counts, and what state the sample is in" {
+  tab = open_plain()
+  place_sample(tab, "48", "900")
+  expect tab.texts(css(".ledger th")) == ["Phase", "Mass", "% B", "B in it"]
+  expect tab.texts(css(".balance"))[0].starts_with("The phases hold 48 g of B in every 100 g")
+  for (percent, celsius, words) in [
+    ("48", "900", "All liquid"),
+    ("48", "450", "Crystals in a liquid"),
+    ("48", "400", "Freezing without cooling"),
+    ("48", "300", "Two solids"),
+    ("5", "300", "One solid"),
+  ] {
+    place_sample(tab, percent, celsius)
+    expect tab.texts(css(".readout hgroup p")) == [words]
+  }
+
+  // The eutectic's pause is over at 0.78, before it has begun to cool again.
+  enter(tab, "Composition", "60")
+  tab.type("Time", "156")
+  expect tab.value("Temperature") == "400.0"
+  expect tab.texts(css(".readout hgroup p")) == ["Two solids"]
+}
