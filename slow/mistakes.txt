@@ -324,3 +324,35 @@ The Numbers tab shows the B side's cold limit as a depth
 views/numbers.stet is checked by numbers.tests
 - current = value_of(bench.shape, setting)
 + current = if setting == :cold_limit(:b) { Int(bench.shape.b.cold_limit) } else { value_of(bench.shape, setting) }
+
+# Slips in the rules that would leave the amounts adding up, and every diagram legal.
+
+The amounts are worked out from α at 0%
+rules/mixture.stet is checked by the prover
+- left = shape.solvus(:a).depth_down(temperature)
++ left = shape.solvus(:a).depth_down(temperature) * 0
+
+A pure substance's liquid goes slowly and then all at once
+rules/mixture.stet is checked by the prover
+- solid = Portion { parts: progress, composition: overall }
++ solid = Portion { parts: (progress + 1) / 2, composition: overall }
+
+Freezing is said to end a tenth of a degree early
+rules/cooling.stet is checked by the prover
+- found.push(Milestone { change: :ends_freezing, temperature: last_liquid - 1 })
++ found.push(Milestone { change: :ends_freezing, temperature: last_liquid })
+
+A reason names the other side
+rules/diagram.stet is checked by the prover
+- :limit_meets_eutectic(side) }
++ :limit_meets_eutectic(side.other()) }
+
+A typed melting point moves the bottom of the axis
+rules/editing.stet is checked by the prover
+- slide(diagram, :ceiling, as_temperature(value) + margin).diagram
++ slide(slide(diagram, :floor, coldest).diagram, :ceiling, as_temperature(value) + margin).diagram
+
+The eutectic is stopped sideways with no reason shown
+drawing/steering.stet is checked by the prover
+- { first.stopped_by } else
++ { none } else
