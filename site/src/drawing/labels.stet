@@ -40,6 +40,8 @@ pub fn place_names(system: System, plot: Plot) -> List<Label> {
     if region is :solid(side) and plot.shape.flank(side).limit == 0 { continue }
     room = Room { plot, values, handles, names: placed }
     label = room.find_place(region, region_label(system, region)) else continue
+
+    // The search only proposes. This is the check that the claims rest on.
     if room.is_free(label.rect) { placed.push(label) }
   }
 

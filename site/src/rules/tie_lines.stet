@@ -2,7 +2,7 @@
 // amounts the right ones.
 import ./curve { Curve }
 import ./diagram { Diagram, Side }
-import ./mixture { settle }
+import ./mixture { Mixture, settle }
 import ./regions { Phase, region_at }
 import ./units { Share, Temperature }
 
@@ -71,5 +71,23 @@ pub proof fn amounts_follow_the_lever_rule(
 
   claim if sample.has(phase) and sample.has(other) {
     near != far and sample.portion(phase).parts * (far - near) == sample.parts() * (far - overall)
+  }
+
+  if sample.has(phase) and sample.has(other) {
+    prove not (sample.has(:liquid) and sample.has(:solid(:a)) and sample.has(:solid(:b)))
+    two_phases_balance(sample, phase, other)
+  }
+}
+
+proof fn two_phases_balance(sample: Mixture, phase: Phase, other: Phase) {
+  spec near = sample.portion(phase)
+  spec far = sample.portion(other)
+
+  require phase != other, sample.parts() == near.parts + far.parts
+
+  claim near.parts * (far.composition - near.composition)
+      == sample.parts() * (far.composition - sample.overall) by {
+    cases phase
+    cases other
   }
 }
