@@ -83,6 +83,8 @@ pub proof fn never_doubles_back(curve: Curve, warmer: Temperature, colder: Tempe
 
   claim if curve.start >= curve.end { curve.depth_down(warmer) >= curve.depth_down(colder) }
 
+  // The bow never outweighs the straight line's slope, so the way travelled only grows. Rounding
+  // then keeps that order, whichever way the curve leans.
   slope =
     100 * (curve.top - curve.bottom) + curve.bow * (warmer + colder - curve.top - curve.bottom)
   prove slope >= 0

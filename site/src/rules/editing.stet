@@ -178,6 +178,8 @@ fn stop_short(diagram: Diagram, setting: Setting, wish: Wish, fault: Fault) -> S
   var reason = fault, refused = wish
   while (refused - allowed).abs() > 1 {
     invariant allowed == value_of(reached.shape, setting)
+
+    // Each try starts from the original, so a solvus is only pushed as far as the last one needs.
     invariant Proposal { diagram, setting, value: allowed }.is_met_by(reached)
     invariant refusal(diagram, setting, refused) == reason
     invariant start <= allowed < refused <= wish or wish <= refused < allowed <= start

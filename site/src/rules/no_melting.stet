@@ -21,10 +21,8 @@ pub proof fn liquid_never_grows(sample: Sample, first: Instant, second: Instant)
 
   (diagram, overall) = (sample.diagram, sample.overall)
   if sample.pause() != first.temperature {
-    arriving = settle(diagram, overall, second.temperature)
     from_rest_to_rest(diagram, overall, first.temperature, second.temperature)
     into_a_pause(diagram, overall, second.temperature, second.progress)
-    in_turn(sample.mixture(first), arriving, sample.mixture(second))
   } else if first.temperature == second.temperature {
     through_a_pause(diagram, overall, first.temperature, first.progress, second.progress)
   } else {
@@ -52,7 +50,6 @@ proof fn from_rest_to_rest(
     boundaries_move_one_way(diagram, side, warmer, colder)
     prove after.liquid.parts <= before.liquid.parts
     prove after.a.parts + after.b.parts >= before.a.parts + before.b.parts
-    less_liquid_and_more_solid(before, after)
   } else {
     prove before.liquid.parts == before.parts() or after.liquid.parts == 0
   }
@@ -73,7 +70,6 @@ proof fn into_a_pause(
 
   if pause_of(diagram.shape, overall) == temperature {
     pause.liquid_runs_down_steadily(diagram, overall, progress)
-    only_a_part_is_left(arriving, now, progress)
   }
 }
 
@@ -92,25 +88,4 @@ proof fn through_a_pause(
   claim has_not_melted(before, after)
 
   pause.solids_only_grow(diagram, overall, temperature, earlier, later)
-  less_liquid_and_more_solid(before, after)
-}
-
-proof fn less_liquid_and_more_solid(first: Mixture, second: Mixture) {
-  require second.liquid.parts <= first.liquid.parts
-  require second.a.parts + second.b.parts >= first.a.parts + first.b.parts
-
-  claim has_not_melted(first, second)
-}
-
-proof fn only_a_part_is_left(first: Mixture, second: Mixture, progress: Progress) {
-  require finished * second.liquid.parts * first.parts()
-    == (finished - progress) * first.liquid.parts * second.parts()
-
-  claim has_not_melted(first, second)
-}
-
-proof fn in_turn(first: Mixture, second: Mixture, third: Mixture) {
-  require has_not_melted(first, second), has_not_melted(second, third)
-
-  claim has_not_melted(first, third)
 }

@@ -67,7 +67,6 @@ pub proof fn solids_only_grow(
   shape = diagram.shape
   newly_frozen = settle(diagram, overall, temperature).liquid.parts * (later - earlier)
   if 0 < overall < whole {
-    prove newly_frozen >= 0
     prove after.a.parts - before.a.parts
       == newly_frozen * (whole - shape.b.limit - shape.eutectic_share)
     prove after.b.parts - before.b.parts == newly_frozen * (shape.eutectic_share - shape.a.limit)

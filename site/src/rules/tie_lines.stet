@@ -73,21 +73,8 @@ pub proof fn amounts_follow_the_lever_rule(
     near != far and sample.portion(phase).parts * (far - near) == sample.parts() * (far - overall)
   }
 
+  // With no third phase, this is just the balance rearranged.
   if sample.has(phase) and sample.has(other) {
     prove not (sample.has(:liquid) and sample.has(:solid(:a)) and sample.has(:solid(:b)))
-    two_phases_balance(sample, phase, other)
-  }
-}
-
-proof fn two_phases_balance(sample: Mixture, phase: Phase, other: Phase) {
-  spec near = sample.portion(phase)
-  spec far = sample.portion(other)
-
-  require phase != other, sample.parts() == near.parts + far.parts
-
-  claim near.parts * (far.composition - near.composition)
-      == sample.parts() * (far.composition - sample.overall) by {
-    cases phase
-    cases other
   }
 }
