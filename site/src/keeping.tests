@@ -92,3 +92,11 @@ test "a link whose lines cross is refused" {
   expect student.has_text(css(".toast"), "doesn't hold a legal diagram")
   expect corners(student).ends_with("61.9%, 183 °C")
 }
+
+test "a link's diagram outlasts a reload, after a look at another set of questions" {
+  student = open_tab(copied_address(open_plain()), browser: "student")
+  student.click("Questions")
+  student.click("Next set")
+  student.reload()
+  expect corners(student) == plain_corners
+}
