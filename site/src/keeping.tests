@@ -1,6 +1,6 @@
-import test_tabs { css, open_tab }
+import test_tabs { BrowserTab, css, open_tab }
 import ./helpers {
-  choose_example, copied_address, corners, drag, open_plain, plain_corners, point_at, pull,
+  choose_example, copied_address, corners, drag, enter, open_plain, plain_corners, point_at, pull,
 }
 
 with test_tabs
@@ -99,4 +99,29 @@ test "a link's diagram outlasts a reload, after a look at another set of questio
   student.click("Next set")
   student.reload()
   expect corners(student) == plain_corners
+}
+
+type Step = next_set | reply | nudge | undo | redo | same_example | other_example
+
+fn take_step(tab: BrowserTab, step: Step) {
+  match step {
+    :next_set => tab.click("Next set")
+    :reply => enter(tab, "Answer 2", "480")
+    :nudge => tab.press_in("Eutectic point", "up")
+    :undo => tab.press_in("Eutectic point", "ctrl+z")
+    :redo => tab.press_in("Eutectic point", "ctrl+shift+z")
+    :same_example => choose_example(tab, "A and B")
+    :other_example => choose_example(tab, "Silver and copper")
+  }
+}
+
+test "whatever is done after opening a link, a reload brings back the diagram that was on show" {
+  set_time_limit(120s)
+  student = open_tab(copied_address(open_plain()), browser: "student")
+  student.click("Questions")
+  take_step(student, each(Step.all))
+  take_step(student, each(Step.all))
+  on_show = corners(student)
+  student.reload()
+  expect corners(student) == on_show
 }
