@@ -101,12 +101,12 @@ test "a link's diagram outlasts a reload, after a look at another set of questio
   expect corners(student) == plain_corners
 }
 
-type Step = next_set | reply | nudge | undo | redo | same_example | other_example
+type Step = next_set | wrong_reply | nudge | undo | redo | same_example | other_example
 
 fn take_step(tab: BrowserTab, step: Step) {
   match step {
     :next_set => tab.click("Next set")
-    :reply => enter(tab, "Answer 2", "480")
+    :wrong_reply => enter(tab, "Answer 2", "1")
     :nudge => tab.press_in("Eutectic point", "up")
     :undo => tab.press_in("Eutectic point", "ctrl+z")
     :redo => tab.press_in("Eutectic point", "ctrl+shift+z")

@@ -12,10 +12,8 @@ import ./quiz
 data Shared { system: System, set_number: SetNumber }
 Shared is Json
 
-live current = Shared { system: bench.kept, set_number: quiz.set_number }
-
-// What the address holds, if it's a link that was opened.
-var opened: Shared? = none
+// The diagram that the address holds, if it's a link that was opened.
+var opened: System? = none
 
 task open_link {
   restart on router.fragment()
@@ -29,12 +27,13 @@ task open_link {
   bench.borrow(shared.system)
   crucible.refill()
   quiz.choose_set(shared.set_number)
-  @opened = shared
+  @opened = shared.system
 }
 
-// Once the diagram has been changed the link has to go, or a reload would undo the change.
+// Once the diagram has been changed the link has to go, or a reload would undo the change. Until
+// then it has to stay, since its diagram isn't saved anywhere else.
 task forget_link {
-  run while @opened is some(shared) and shared != @current
+  run while @opened is some(system) and system != bench.kept
 
   router.replace(Href.on_this_site(path()) else return)
   @opened = none
@@ -45,7 +44,8 @@ fn path() -> Text { router.url.cut('#').0 }
 pub action copy_link() {
   skip if running
 
-  link = "{window.origin}{path()}#{json.encode(@current).percent_encode()}"
+  shared = Shared { system: bench.kept, set_number: quiz.set_number }
+  link = "{window.origin}{path()}#{json.encode(shared).percent_encode()}"
   if await Clipboard.write(link) {
     toasts.show("Copied a link to this diagram and its questions.", kind: :success)
   } else {
