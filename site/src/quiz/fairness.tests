@@ -106,3 +106,19 @@ test "a tie line that's too short to read has its ends given" (
   length = (mixture.liquid.composition - mixture.portion(:solid(sample.side())).composition).abs()
   expect question.prompt.contains("The tie line runs") == (length < 1500)
 }
+
+test "the right number in the wrong unit, or as part of a sum, isn't marked right" {
+  (topic, reply) = each(
+    ("Tie line", "68% A"),
+    ("Liquidus", "475 K"),
+    ("Lever rule", "87.5 kg"),
+    ("Lever rule", "87.5 + 100"),
+    ("Lever rule", "87.5 or 212.5"),
+  )
+  expect on_plain(topic).answer.mark(reply) == :unreadable
+}
+
+test "a right answer may have a comma after its thousands" {
+  question = write(Preset.diopside_anorthite.system(), 1)[3]
+  expect question.answer.text() == "1274 °C" and question.answer.mark("1,274") == :right
+}
