@@ -3,10 +3,10 @@ import ../rules/cooling { Sample }
 import ../rules/drawn { Dragged }
 import ../rules/regions { region_at }
 import ../rules/systems { Preset, System }
-import ../rules/units { hundredths }
+import ../rules/units { brief, hundredths }
 import ../rules/wording { phase_name, region_label }
 import ./paper { SetNumber, write }
-import ./question { Question }
+import ./question { Answer, Quantity, Question }
 
 fn on_plain(topic: Str) -> Question {
   write(Preset.plain.system(), 1).first_where(it => it.topic == topic) else panic("no {topic}")
@@ -121,4 +121,44 @@ test "the right number in the wrong unit, or as part of a sum, isn't marked righ
 test "a right answer may have a comma after its thousands" {
   question = write(Preset.diopside_anorthite.system(), 1)[3]
   expect question.answer.text() == "1274 °C" and question.answer.mark("1,274") == :right
+}
+
+// The ways to write the unit that a question on the plain diagram asks for.
+table spellings(topic: Str) -> List<Text> {
+  "Liquidus" or "Eutectic"         => ["°C", "C", "° c", "ºC", "℃", "°", "degrees", "deg C", "Celsius"]
+  "Tie line" or "Working backward" => ["%", "% B", "%b", "wt% B", "percent", "per cent B"]
+  "Structure" or "Solvus"          => ["%", "wt%", "percent"]
+  "Lever rule" or "Two solids"     => ["g", "grams"]
+  "Cooling curve"                  => ["s", "sec", "seconds"]
+  else                             => []
+}
+
+test "the right number is right with its own unit after it, and with nothing else" (noise: Text) {
+  questions = write(Preset.plain.system(), 1)
+  endings = questions.flat_map(question => spellings(question.topic))
+    + ["K", "°F", "kg", "min", "% A", "- 1", "× 2", "to 900", "g + 1", "% or 50%", "{noise}?"]
+  for question in questions {
+    if question.answer is :choice(_, _) { continue }
+    number = hundredths(number_of(question))
+    for ending in endings {
+      is_its_unit = spellings(question.topic).has(ending)
+      expect question.answer.mark("{number} {ending}")
+        == if is_its_unit { :right } else { :unreadable }
+    }
+  }
+}
+
+type Hundredths = Int where -27_300 <= it <= 400_000
+
+test "a number is read with a point or a comma, and with its thousands marked or not" (
+  value: Hundredths,
+) {
+  answer = Answer.quantity(Quantity { value, tolerance: 0, unit: " °C" })
+  (plain, sign, size) = (brief(value), if value < 0 { "-" } else { "" }, value.abs())
+  grouped = "{sign}{(size / 100).with_commas()}.{(size % 100).zero_pad(2)}"
+  for reply in [plain, plain.replace(".", ","), "{hundredths(value).replace(".", ",")}0", grouped] {
+    expect answer.mark(reply) == :right
+  }
+
+  expect answer.mark(brief(value + 1)) == :wrong
 }
