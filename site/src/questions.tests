@@ -19,7 +19,7 @@ fn score(tab: BrowserTab) -> Text { tab.texts(css(".score")).join("") }
 test "a number is checked, and can be tried again until it's right" {
   tab = open_questions()
   enter(tab, "Answer 7", "")
-  expect feedback(tab, 7) == "Type one number, such as 42.5."
+  expect feedback(tab, 7) == "Type one number, such as 42.5, in the unit that's shown."
   enter(tab, "Answer 7", "78.6")
   expect feedback(tab, 7) == "Not quite. Try again." and score(tab) == "0 of 11 solved"
   tab.type("Answer 7", "50 %")

@@ -126,7 +126,7 @@ test "a right answer may have a comma after its thousands" {
 // The ways to write the unit that a question on the plain diagram asks for.
 table spellings(topic: Str) -> List<Text> {
   "Liquidus" or "Eutectic"         => ["°C", "C", "° c", "ºC", "℃", "°", "degrees", "deg C", "Celsius"]
-  "Tie line" or "Working backward" => ["%", "% B", "%b", "wt% B", "percent", "per cent B"]
+  "Tie line" or "Working backward" => ["%", "% B", "%b", "wt%", "wt% B", "percent", "per cent B"]
   "Structure" or "Solvus"          => ["%", "wt%", "percent"]
   "Lever rule" or "Two solids"     => ["g", "grams"]
   "Cooling curve"                  => ["s", "sec", "seconds"]
@@ -153,7 +153,7 @@ type Hundredths = Int where -27_300 <= it <= 400_000
 test "a number is read with a point or a comma, and with its thousands marked or not" (
   value: Hundredths,
 ) {
-  answer = Answer.quantity(Quantity { value, tolerance: 0, unit: " °C" })
+  answer = Answer.quantity(Quantity { value, tolerance: 0, unit: :celsius })
   (plain, sign, size) = (brief(value), if value < 0 { "-" } else { "" }, value.abs())
   grouped = "{sign}{(size / 100).with_commas()}.{(size % 100).zero_pad(2)}"
   for reply in [plain, plain.replace(".", ","), "{hundredths(value).replace(".", ",")}0", grouped] {

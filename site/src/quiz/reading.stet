@@ -15,7 +15,7 @@ const reading_error = 50
 fn temperature_reading(system: System, temperature: Int) -> Answer {
   shape = system.diagram.shape
   tolerance = (shape.ceiling - shape.floor) * 10 / reading_error
-  :quantity(Quantity { value: temperature * 10, tolerance, unit: " °C" })
+  :quantity(Quantity { value: temperature * 10, tolerance, unit: :celsius })
 }
 
 pub fn phases_present(system: System, edit rng: Rng) -> Question? {
@@ -81,7 +81,7 @@ pub fn liquid_left(setup: Setup) -> Question? {
     answer: :quantity(Quantity {
       value,
       tolerance: whole / reading_error,
-      unit: "% {system.name_b}",
+      unit: :percent_of(system.name_b),
     }),
     working: "Draw the tie line at {temperature_text(instant.temperature)}, and read where it meets the liquidus.",
     overall,

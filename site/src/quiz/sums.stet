@@ -8,6 +8,7 @@ import ../rules/systems { System }
 import ../rules/units { Share, brief, percent, share_text, temperature_text }
 import ../rules/wording { composition_text, phase_name }
 import ./question { Quantity, Question }
+import ./replies { Unit }
 import ./setup { Setup, readable_side, stretch }
 
 // A tie line, as seen from the phase that's asked about. `near` is that phase's end.
@@ -24,12 +25,12 @@ fn lever_of(mixture: Mixture, phase: Phase, other: Phase) -> Lever {
 fn Lever.length(self) -> Int { (@far - @near).abs() }
 
 // The phase's share of `total`, in hundredths. A reply may be 2% of that away.
-fn Lever.share_of(self, total: Int, unit: Str) -> Quantity {
+fn Lever.share_of(self, total: Int, unit: Unit) -> Quantity {
   value = (100 * total * (@far - @overall).abs() + @length() / 2) / @length()
   Quantity { value, tolerance: max(value / 50, 5), unit }
 }
 
-fn Lever.sum(self, total: Int, unit: Str) -> Text {
+fn Lever.sum(self, total: Int, unit: Unit) -> Text {
   "{total} × {difference(@far, @overall)} ÷ {difference(@far, @near)} = {@share_of(total, unit).text()}"
 }
 
@@ -53,7 +54,7 @@ pub fn crystal_mass(setup: Setup) -> Question? {
   instant = Instant { temperature: try setup.slushy }
   solid = Phase.solid(setup.sample.side())
   lever = lever_of(setup.sample.mixture(instant), solid, :liquid)
-  exact = lever.share_of(grams, " g")
+  exact = lever.share_of(grams, :grams)
 
   // A student reads the ends to about 1%, which is too rough for a short line. Those are given.
   is_given = lever.length() < 15 * percent
@@ -68,7 +69,7 @@ pub fn crystal_mass(setup: Setup) -> Question? {
     topic: "Lever rule",
     prompt: "What mass of {phase_name(system, solid)} is there in {grams} g of the {composition_text(system, overall)} sample at {temperature_text(instant.temperature)}?{given}",
     answer: :quantity(Quantity { ..exact, tolerance }),
-    working: "The tie line runs {lever.ends(system)}, and a phase's share is the opposite arm: {lever.sum(grams, " g")}.",
+    working: "The tie line runs {lever.ends(system)}, and a phase's share is the opposite arm: {lever.sum(grams, :grams)}.",
     overall,
     instant,
   }
@@ -79,8 +80,8 @@ pub fn eutectic_share(setup: Setup) -> Question {
   Question {
     topic: "Structure",
     prompt: "Once the {composition_text(system, lever.overall)} sample is solid, what percentage of it is layered eutectic?",
-    answer: :quantity(lever.share_of(100, "%")),
-    working: "The eutectic forms from the liquid that's left just above {temperature_text(arrival(system).temperature)}: {lever.sum(100, "%")}.",
+    answer: :quantity(lever.share_of(100, :percent)),
+    working: "The eutectic forms from the liquid that's left just above {temperature_text(arrival(system).temperature)}: {lever.sum(100, :percent)}.",
     overall: lever.overall,
     instant: arrival(system),
   }
@@ -93,8 +94,8 @@ pub fn total_solid(setup: Setup) -> Question {
   Question {
     topic: "Two solids",
     prompt: "What is the total mass of {phase_name(system, :solid(side))} in {grams} g of the {composition_text(system, lever.overall)} sample, just as it finishes freezing?",
-    answer: :quantity(lever.share_of(grams, " g")),
-    working: "It's in both the grains and the eutectic, so use the whole line, {lever.ends(system)}: {lever.sum(grams, " g")}.",
+    answer: :quantity(lever.share_of(grams, :grams)),
+    working: "It's in both the grains and the eutectic, so use the whole line, {lever.ends(system)}: {lever.sum(grams, :grams)}.",
     overall: lever.overall,
     instant,
   }
@@ -106,8 +107,8 @@ pub fn pause_length(setup: Setup, edit rng: Rng) -> Question {
   Question {
     topic: "Cooling curve",
     prompt: "The cooling curve of the eutectic mixture pauses for {seconds} s. How long is the pause for the same mass of {composition_text(system, lever.overall)}, losing heat at the same rate?",
-    answer: :quantity(lever.share_of(seconds, " s")),
-    working: "The pause is in proportion to the liquid that's left to freeze: {lever.sum(seconds, " s")}.",
+    answer: :quantity(lever.share_of(seconds, :seconds)),
+    working: "The pause is in proportion to the liquid that's left to freeze: {lever.sum(seconds, :seconds)}.",
     overall: lever.overall,
     instant: Instant { ..arrival(system), progress: finished / 2 },
   }
@@ -124,8 +125,8 @@ pub fn precipitate(system: System, preferred: Side) -> Question? {
   Question {
     topic: "Solvus",
     prompt: "Some {phase_name(system, :solid(side))} that is saturated at {temperature_text(shape.eutectic_temperature)} is cooled slowly to {temperature_text(shape.floor)}. What percentage of it turns into {phase_name(system, :solid(side.other()))}?",
-    answer: :quantity(lever.share_of(100, "%")),
-    working: "It has {composition_text(system, sample.overall)}, and the last tie line runs {lever.ends(system)}: {lever.sum(100, "%")}.",
+    answer: :quantity(lever.share_of(100, :percent)),
+    working: "It has {composition_text(system, sample.overall)}, and the last tie line runs {lever.ends(system)}: {lever.sum(100, :percent)}.",
     overall: sample.overall,
     instant: sample.end(),
   }
@@ -142,7 +143,7 @@ pub fn unknown_sample(setup: Setup, edit rng: Rng) -> Question {
   quantity = Quantity {
     value: overall,
     tolerance: max((high - low) / 50, 5),
-    unit: "% {system.name_b}",
+    unit: :percent_of(system.name_b),
   }
 
   Question {

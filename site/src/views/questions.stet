@@ -60,7 +60,7 @@ view Card(number: Int, question: Question) {
       :quantity(quantity) => <Entry
         label="Answer {number}"
         question={question}
-        unit={quantity.unit}
+        unit={quantity.unit.text()}
       />
     }
     <div role="status">
@@ -69,7 +69,7 @@ view Card(number: Int, question: Question) {
       } else {
         match @attempt.verdict {
           some(:wrong) => <p class="complaint">"Not quite. Try again."</p>
-          some(:unreadable) => <p class="complaint">"Type one number, such as 42.5."</p>
+          some(:unreadable) => <p class="complaint">"Type one number, such as 42.5, in the unit that's shown."</p>
           else => {}
         }
       }
