@@ -162,3 +162,10 @@ test "a number is read with a point or a comma, and with its thousands marked or
 
   expect answer.mark(brief(value + 1)) == :wrong
 }
+
+test "a reading that was marked right gives a mass that's marked right" {
+  expect on_plain("Tie line").answer.mark("66") == :right
+
+  // That's 300 × (75 − 66) ÷ (92 − 66).
+  expect on_plain("Lever rule").answer.mark("103.85") == :right
+}
