@@ -169,3 +169,26 @@ test "a reading that was marked right gives a mass that's marked right" {
   // That's 300 × (75 − 66) ÷ (92 − 66).
   expect on_plain("Lever rule").answer.mark("103.85") == :right
 }
+
+// How far out a composition can be read, and still be marked right.
+type Misreading = Int where -200 <= it <= 200
+
+test "the lever rule is marked right on any fair reading of its tie line" (
+  dragged: Dragged,
+  number: SetNumber,
+  errors: (Misreading, Misreading),
+) {
+  system = System { name_a: "A", name_b: "B", diagram: dragged.diagram() }
+  question = write(system, number).first_where(it => it.topic == "Lever rule") else return
+  if question.prompt.contains("The tie line runs") { return }
+  sample = Sample { diagram: system.diagram, overall: question.overall }
+  mixture = sample.mixture(question.instant)
+  liquid = mixture.liquid.composition + errors.0
+  solid = mixture.portion(:solid(sample.side())).composition + errors.1
+
+  // Nobody reads both ends on the same side of the sample.
+  if (liquid - question.overall) * (solid - question.overall) >= 0 { return }
+  grams = question.prompt.cut_text("there in ").1?.cut(' ').0.to_int() else panic("no mass")
+  mass = 100 * grams * (liquid - question.overall) / (liquid - solid)
+  expect question.answer.mark(hundredths(mass)) == :right
+}
