@@ -22,8 +22,8 @@ test "the marking allows just the error that it promises to" {
     ("Two solids", 23_100, 24_042),
     ("Cooling curve", 14_700, 15_300),
     ("Solvus", 834, 868),
-    // This may also be out by 1% in a line of 24%, which is 12.5 g of 300.
-    ("Lever rule", 7325, 10_175),
+    // This may also be out by 2% in a line of 24%, which is 25 g of 300.
+    ("Lever rule", 6075, 11_425),
     // This may be out by 2% of the line from 20% to 60%.
     ("Working backward", 5320, 5480),
   )

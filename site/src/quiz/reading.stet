@@ -4,13 +4,10 @@ import ../rules/cooling { Instant }
 import ../rules/ledger { weigh }
 import ../rules/regions { Region, all_regions, region_at }
 import ../rules/systems { System }
-import ../rules/units { Share, Temperature, percent, temperature_text, whole }
+import ../rules/units { Share, Temperature, percent, temperature_text }
 import ../rules/wording { composition_text, phase_name, region_label }
 import ./question { Answer, Quantity, Question }
-import ./setup { Setup, round_between }
-
-// A reading may be off by a fiftieth of its axis.
-const reading_error = 50
+import ./setup { Setup, reading_error, round_between, share_error }
 
 fn temperature_reading(system: System, temperature: Int) -> Answer {
   shape = system.diagram.shape
@@ -42,7 +39,7 @@ table whereabouts(region: Region) -> Str {
 // A point that has some solid, and is too far from any boundary to be misread.
 fn clear_point(system: System, edit rng: Rng) -> (Share, Temperature)? {
   (diagram, shape) = (system.diagram, system.diagram.shape)
-  (across, up) = (whole / reading_error, (shape.ceiling - shape.floor) / reading_error + 1)
+  (across, up) = (share_error, (shape.ceiling - shape.floor) / reading_error + 1)
   for _ in 0..40 {
     overall = 5 * percent * rng.between(1, 19)
     temperature = try round_between(shape.floor, shape.ceiling, edit rng)
@@ -78,11 +75,7 @@ pub fn liquid_left(setup: Setup) -> Question? {
   Question {
     topic: "Tie line",
     prompt: "The melt of {composition_text(system, overall)} has cooled to {temperature_text(instant.temperature)}. What is the composition of the liquid that's left?",
-    answer: :quantity(Quantity {
-      value,
-      tolerance: whole / reading_error,
-      unit: :percent_of(system.name_b),
-    }),
+    answer: :quantity(Quantity { value, tolerance: share_error, unit: :percent_of(system.name_b) }),
     working: "Draw the tie line at {temperature_text(instant.temperature)}, and read where it meets the liquidus.",
     overall,
     instant,

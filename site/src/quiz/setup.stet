@@ -3,7 +3,11 @@ import random { Rng }
 import ../rules/cooling { Sample, wider_side }
 import ../rules/diagram { Shape, Side }
 import ../rules/systems { System }
-import ../rules/units { Temperature, percent }
+import ../rules/units { Temperature, percent, whole }
+
+// A reading may be off by a fiftieth of its axis.
+pub const reading_error = 50
+pub const share_error = whole / reading_error
 
 // `sample` starts to freeze at `first_crystals`, and reaches the eutectic with some liquid left.
 // `slushy` is a temperature between the two, unless they're too close. `grams` is its mass.

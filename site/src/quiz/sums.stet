@@ -9,7 +9,7 @@ import ../rules/units { Share, brief, percent, share_text, temperature_text }
 import ../rules/wording { composition_text, phase_name }
 import ./question { Quantity, Question }
 import ./replies { Unit }
-import ./setup { Setup, readable_side, stretch }
+import ./setup { Setup, readable_side, share_error, stretch }
 
 // A tie line, as seen from the phase that's asked about. `near` is that phase's end.
 data Lever { near: Share, overall: Share, far: Share }
@@ -56,12 +56,12 @@ pub fn crystal_mass(setup: Setup) -> Question? {
   lever = lever_of(setup.sample.mixture(instant), solid, :liquid)
   exact = lever.share_of(grams, :grams)
 
-  // A student reads the ends to about 1%, which is too rough for a short line. Those are given.
+  // Each end may be misread, which would be too rough for a short line. Those are given.
   is_given = lever.length() < 15 * percent
   tolerance = if is_given {
     exact.tolerance
   } else {
-    exact.tolerance + 100 * grams * percent / lever.length()
+    exact.tolerance + 100 * grams * share_error / lever.length()
   }
 
   given = if is_given { " The tie line runs {lever.ends(system)}." } else { "" }
