@@ -1,6 +1,7 @@
 // Whether a student who reads the diagram rightly is marked right, and one who doesn't isn't.
 import ../rules/cooling { Sample }
-import ../rules/drawn { Dragged }
+import ../rules/drawn { Distance, Dragged }
+import ../rules/editing { Setting }
 import ../rules/regions { region_at }
 import ../rules/systems { Preset, System }
 import ../rules/units { brief, hundredths }
@@ -191,4 +192,25 @@ test "the lever rule is marked right on any fair reading of its tie line" (
   grams = question.prompt.cut_text("there in ").1?.cut(' ').0.to_int() else panic("no mass")
   mass = 100 * grams * (liquid - question.overall) / (liquid - solid)
   expect question.answer.mark(hundredths(mass)) == :right
+}
+
+test "the liquid that's left can't be answered with the sample's own composition" {
+  for question in write(Preset.plain.system(), 7) {
+    if question.topic == "Tie line" { expect question.answer.mark("70") == :wrong }
+  }
+}
+
+test "the questions keep off a liquidus that's nearly level, if the other one is clear" {
+  // A now melts just 10 °C above the eutectic, on an axis of 1000 °C.
+  diagram = Dragged { preset: :plain, moves: [(:melting_point(:a), -3900)] }.diagram()
+  questions = write(System { name_a: "A", name_b: "B", diagram }, each(1..=4))
+  expect questions[1].topic == "Liquidus" and questions[1].overall > 6000
+}
+
+test "a short tie line isn't asked for by one question and given by another" {
+  moves: List<(Setting, Distance)> = [(:limit(:a), 3000), (:limit(:b), -2000)]
+  diagram = Dragged { preset: :plain, moves }.diagram()
+  questions = write(System { name_a: "A", name_b: "B", diagram }, 1)
+  expect questions.any(question => question.prompt.contains("The tie line runs"))
+  expect not questions.any(question => question.topic == "Tie line")
 }
