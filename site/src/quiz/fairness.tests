@@ -214,3 +214,21 @@ test "a short tie line isn't asked for by one question and given by another" {
   expect questions.any(question => question.prompt.contains("The tie line runs"))
   expect not questions.any(question => question.topic == "Tie line")
 }
+
+test "a tie line is only asked for if it can be read, and has to be" (
+  dragged: Dragged,
+  number: SetNumber,
+) {
+  system = System { name_a: "A", name_b: "B", diagram: dragged.diagram() }
+  questions = write(system, number)
+  question = questions.first_where(it => it.topic == "Tie line") else return
+  expect question.answer.mark(hundredths(question.overall)) == :wrong
+  expect not questions.any(other => other.prompt.contains("The tie line runs"))
+
+  // A ruler that's most of a pixel too high or too low still gives a right answer.
+  (shape, side) =
+    (system.diagram.shape, Sample { diagram: system.diagram, overall: question.overall }.side())
+  ruler = question.instant.temperature + each(-1, 1) * ((shape.ceiling - shape.floor) / 600)
+  reading = side.depth(shape.liquidus(side).depth_up(ruler))
+  expect question.answer.mark(hundredths(reading)) == :right
+}
