@@ -6,7 +6,7 @@ import ../rules/regions { region_at }
 import ../rules/systems { Preset, System }
 import ../rules/units { brief, hundredths }
 import ../rules/wording { phase_name, region_label }
-import ./paper { SetNumber, write }
+import ./paper { SetNumber, last_set, write }
 import ./question { Answer, Quantity, Question }
 
 fn on_plain(topic: Str) -> Question {
@@ -101,11 +101,14 @@ test "a tie line that's too short to read has its ends given" (
   number: SetNumber,
 ) {
   system = System { name_a: "A", name_b: "B", diagram: dragged.diagram() }
-  question = write(system, number).first_where(it => it.topic == "Lever rule") else return
+  questions = write(system, number)
+  question = questions.first_where(it => it.topic == "Lever rule") else return
   sample = Sample { diagram: system.diagram, overall: question.overall }
   mixture = sample.mixture(question.instant)
   length = (mixture.liquid.composition - mixture.portion(:solid(sample.side())).composition).abs()
-  expect question.prompt.contains("The tie line runs") == (length < 1500)
+  is_given = question.prompt.contains("The tie line runs")
+  expect is_given or length >= 1500
+  expect is_given != questions.any(it => it.topic == "Tie line")
 }
 
 test "the right number in the wrong unit, or as part of a sum, isn't marked right" {
@@ -195,9 +198,9 @@ test "the lever rule is marked right on any fair reading of its tie line" (
 }
 
 test "the liquid that's left can't be answered with the sample's own composition" {
-  for question in write(Preset.plain.system(), 7) {
-    if question.topic == "Tie line" { expect question.answer.mark("70") == :wrong }
-  }
+  questions = write(Preset.plain.system(), 7)
+  expect questions[1].prompt.starts_with("A melt of 70% B")
+  expect not questions.any(it => it.topic == "Tie line" and it.answer.mark("70") == :right)
 }
 
 test "the questions keep off a liquidus that's nearly level, if the other one is clear" {
@@ -231,4 +234,11 @@ test "a tie line is only asked for if it can be read, and has to be" (
   ruler = question.instant.temperature + each(-1, 1) * ((shape.ceiling - shape.floor) / 600)
   reading = side.depth(shape.liquidus(side).depth_up(ruler))
   expect question.answer.mark(hundredths(reading)) == :right
+}
+
+test "the examples ask for a tie line in nearly every set" {
+  preset = each(Preset.all)
+  sets = List.filled_by(last_set, i => write(preset.system(), i + 1))
+  without = sets.count(questions => not questions.any(question => question.topic == "Tie line"))
+  expect without == if preset == :plain { 7 } else { 0 }
 }

@@ -71,6 +71,7 @@ pub fn freezing_point(setup: Setup) -> Question {
 pub fn liquid_left(setup: Setup) -> Question? {
   (system, overall) = (setup.system, setup.sample.overall)
   instant = Instant { temperature: try setup.slushy }
+  if not setup.can_read_tie_line(instant) { return none }
   value = setup.sample.mixture(instant).liquid.composition
   Question {
     topic: "Tie line",

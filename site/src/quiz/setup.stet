@@ -1,6 +1,6 @@
 // Chooses the numbers that a set of questions is about.
 import random { Rng }
-import ../rules/cooling { Sample, wider_side }
+import ../rules/cooling { Instant, Sample, wider_side }
 import ../rules/diagram { Shape, Side }
 import ../rules/systems { System }
 import ../rules/units { Temperature, percent, whole }
@@ -25,12 +25,32 @@ pub fn stretch(shape: Shape, side: Side) -> (Int, Int) {
   (min(limit, shape.eutectic_share), max(limit, shape.eutectic_share))
 }
 
+fn is_wide(shape: Shape, side: Side) -> Bool {
+  (low, high) = stretch(shape, side)
+  high - low >= 25 * percent
+}
+
+fn is_steep(shape: Shape, side: Side) -> Bool {
+  6 * (shape.flank(side).melts_at - shape.eutectic_temperature) >= shape.ceiling - shape.floor
+}
+
 // The side that's preferred, unless it's too narrow or too flat to read well.
 pub fn readable_side(shape: Shape, preferred: Side) -> Side {
-  (low, high) = stretch(shape, preferred)
-  rise = shape.flank(preferred).melts_at - shape.eutectic_temperature
-  is_clear = high - low >= 25 * percent and 6 * rise >= shape.ceiling - shape.floor
-  if is_clear { preferred } else { wider_side(shape) }
+  [preferred, preferred.other()].first_where(side => is_wide(shape, side) and is_steep(shape, side))
+    else wider_side(shape)
+}
+
+// Whether a student can be left to read the sample's tie line at an instant in its slush. They
+// can't if it's short, if the liquidus is nearly level, or if an end could be mistaken for the
+// sample.
+pub fn Setup.can_read_tie_line(self, instant: Instant) -> Bool {
+  (mixture, side) = (@sample.mixture(instant), @sample.side())
+  arms = [mixture.liquid, mixture.portion(:solid(side))].map(
+    end => (end.composition - @sample.overall).abs()
+  )
+  arms.sum() >= 15 * percent
+    and arms.all(arm => arm > share_error)
+    and is_steep(@sample.diagram.shape, side)
 }
 
 pub fn choose(system: System, edit rng: Rng) -> Setup {

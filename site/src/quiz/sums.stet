@@ -56,8 +56,8 @@ pub fn crystal_mass(setup: Setup) -> Question? {
   lever = lever_of(setup.sample.mixture(instant), solid, :liquid)
   exact = lever.share_of(grams, :grams)
 
-  // Each end may be misread, which would be too rough for a short line. Those are given.
-  is_given = lever.length() < 15 * percent
+  // Ends that have to be read may each be misread, so the sum is allowed that error too.
+  is_given = not setup.can_read_tie_line(instant)
   tolerance = if is_given {
     exact.tolerance
   } else {
