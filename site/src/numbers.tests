@@ -79,3 +79,16 @@ test "each field shows its own number, with every composition as a share of B" {
     expect tab.value(css(".numbers input[aria-label='{field}']")) == value
   }
 }
+
+test "a value that crosses nothing, but comes too near, is told how near it may come" {
+  (field, value, words) = each(
+    ("Eutectic temperature", "599.5", "at least 1 °C below the melting point of B."),
+    ("Eutectic composition", "20.7", "at least 1% short of the eutectic"),
+    ("Top of the axis", "800.5", "at least 1 °C below the top of the axis."),
+    ("Bottom of the axis", "399.5", "at least 1 °C above the bottom of the axis."),
+  )
+  tab = open_plain()
+  tab.click("Numbers")
+  enter(tab, field, value)
+  expect tab.has_text(css(".complaint"), words)
+}
