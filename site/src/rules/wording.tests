@@ -1,3 +1,5 @@
+import ./drawn { Distance, Dragged }
+import ./editing { Setting, slide, value_of }
 import ./systems { Preset }
 
 fn says(fault: Fault, words: Str) -> Bool {
@@ -18,4 +20,26 @@ test "the reasons that have no side say which range was left" {
   expect says(:doubles_back, "close to doubling back")
   expect says(:share_out_of_range, "between 0% and 100%")
   expect says(:temperature_out_of_range, "between −273 °C and 4000 °C")
+}
+
+test "a move that's stopped before two things meet is told the gap that's left" (
+  dragged: Dragged,
+  setting: Setting,
+  distance: Distance,
+) {
+  diagram = dragged.diagram()
+  stopped = slide(diagram, setting, value_of(diagram.shape, setting) + distance)
+  (shape, fault) = (stopped.diagram.shape, stopped.stopped_by else return)
+  gap = match fault {
+    :melts_below_eutectic(side) =>
+      temperature_text(shape.flank(side).melts_at - shape.eutectic_temperature)
+    :limit_meets_eutectic(side) =>
+      share_text(side.depth(shape.eutectic_share) - shape.flank(side).limit)
+    :above_ceiling(side) => temperature_text(shape.ceiling - shape.flank(side).melts_at)
+    :below_floor => temperature_text(shape.eutectic_temperature - shape.floor)
+    :solidus_crosses_liquidus(_) | :dissolves_more_when_cold(_) => return
+    :doubles_back | :share_out_of_range | :temperature_out_of_range => return
+  }
+
+  expect says(fault, "at least {gap} ")
 }
