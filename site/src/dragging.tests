@@ -32,11 +32,11 @@ test "a drag stops before boundaries cross, says why, and carries on if it comes
   tab = open_plain()
   pull(tab, (60.0, 400.0), (50.0, 700.0))
   expect setting(tab, "Eutectic point") == "50% B, 599 °C"
-  expect reason(tab).ends_with("it has to stay below the melting point of B.")
+  expect reason(tab).ends_with("it has to stay at least 1 °C below the melting point of B.")
   expect tab.count(css(".collision")) == 2
   point_at(tab, 5.0, 300.0)
   expect setting(tab, "Eutectic point") == "21% B, 300 °C"
-  expect reason(tab).starts_with("Stopped. The solidus would cross the liquidus.")
+  expect reason(tab).starts_with("Stopped. The solubility limit on the A side has to stay")
   point_at(tab, 50.0, 300.0)
   expect setting(tab, "Eutectic point") == "50% B, 300 °C" and reason(tab) == ""
 }
