@@ -42,3 +42,9 @@ test "a pure substance freezes at its melting point" {
 test "a sample at a solubility limit is solid by the eutectic temperature" {
   expect figures(2000, 4000, progress: 500) == [(:solid(:a), 10_000, 2000, 2000)]
 }
+
+test "a trace of α doesn't hold more tin than it weighs" {
+  // There's 0.009 g of α here, just after the eutectic starts to freeze.
+  entries = weigh(mixture_at(Preset.lead_tin.system().diagram, 9750, 1830, 24))
+  expect entries[1].phase == :solid(:a) and entries[1].mass_of_b <= entries[1].mass
+}
