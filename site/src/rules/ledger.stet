@@ -18,6 +18,9 @@ pub fn weigh(mixture: Mixture) -> List<Entry> {
 
   claim every entry in result { is_true_to(entry, mixture) }
 
+  // No phase holds more of B than it weighs.
+  claim every entry in result { entry.mass_of_b <= entry.mass }
+
   (liquid, a, b) = (mixture.liquid, mixture.a, mixture.b)
   masses = apportion(liquid.parts * whole, a.parts * whole, whole, mixture.parts())
   of_b = apportion(
