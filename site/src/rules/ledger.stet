@@ -22,10 +22,9 @@ pub fn weigh(mixture: Mixture) -> List<Entry> {
   claim every entry in result { entry.mass_of_b <= entry.mass }
 
   (liquid, a, b) = (mixture.liquid, mixture.a, mixture.b)
-  masses = apportion(liquid.parts * whole, a.parts * whole, whole, mixture.parts())
-  of_b = apportion(
-    liquid.parts * liquid.composition,
-    a.parts * a.composition,
+  (masses, of_b) = round_columns(
+    (liquid.parts * whole, a.parts * whole),
+    (liquid.parts * liquid.composition, a.parts * a.composition),
     mixture.overall,
     mixture.parts(),
   )
@@ -71,19 +70,59 @@ spec fn is_true_to(entry: Entry, mixture: Mixture) -> Bool {
     and (entry.mass_of_b * parts - portion.parts * portion.composition).abs() < parts
 }
 
+// Rounds the three masses, and the B in each. It's given the first two of each, times `divisor`.
+fn round_columns(
+  mass: (Int, Int),
+  b: (Int, Int),
+  overall: Share,
+  divisor: Int,
+) -> ((Int, Int, Int), (Int, Int, Int)) {
+  spec last_mass = whole * divisor - mass.0 - mass.1
+  spec last_b = overall * divisor - b.0 - b.1
+  proved require 0 < divisor <= most_parts
+  proved require 0 <= b.0 <= mass.0 and 0 <= b.1 <= mass.1 and 0 <= last_b <= last_mass
+
+  claim is_split(result.0, mass.0, mass.1, whole, divisor)
+  claim is_split(result.1, b.0, b.1, overall, divisor)
+  claim result.1.0 <= result.0.0 and result.1.1 <= result.0.1 and result.1.2 <= result.0.2
+
+  masses = apportion(mass.0, mass.1, whole, divisor)
+  (first, second, third) = apportion(b.0, b.1, overall, divisor)
+  if second <= masses.1 { return (masses, (first, second, third)) }
+
+  // The middle phase takes the rounding of both the others, so a trace of it can be left with too
+  // much B. Then both of them have room for that, and it goes to one whose B was rounded down.
+  if first * divisor < b.0 {
+    (masses, (first + 1, second - 1, third))
+  } else {
+    (masses, (first, second - 1, third + 1))
+  }
+}
+
 // Splits `total` into `first / divisor`, `second / divisor` and the rest. It rounds the running
 // totals and not the pieces, so that nothing is lost.
 fn apportion(first: Int, second: Int, total: Share, divisor: Int) -> (Int, Int, Int) {
   spec third = total * divisor - first - second
   proved require 0 < divisor <= most_parts and first >= 0 and second >= 0 and third >= 0
 
-  claim result.0 + result.1 + result.2 == total
-  claim is_near(result.0, first, divisor) and is_near(result.1, second, divisor)
-  claim is_near(result.2, third, divisor)
+  claim is_split(result, first, second, total, divisor)
 
   one = (first + divisor / 2) / divisor
   two = (first + second + divisor / 2) / divisor
   (one, two - one, total - two)
+}
+
+spec fn is_split(
+  pieces: (Int, Int, Int),
+  first: Int,
+  second: Int,
+  total: Int,
+  divisor: Int,
+) -> Bool {
+  pieces.0 + pieces.1 + pieces.2 == total
+    and is_near(pieces.0, first, divisor)
+    and is_near(pieces.1, second, divisor)
+    and is_near(pieces.2, total * divisor - first - second, divisor)
 }
 
 spec fn is_near(rounded: Int, exact: Int, divisor: Int) -> Bool {
