@@ -126,3 +126,13 @@ test "a drag follows the pointer on a diagram that's drawn larger" {
   drag(tab, (60.0, 400.0), (45.0, 300.0))
   expect setting(tab, "Eutectic point") == "45% B, 300 °C"
 }
+
+fn hint(tab: BrowserTab) -> Text { tab.texts(css(".notice .hint")).join("") }
+
+test "a handle that has the focus says what it is" {
+  tab = open_plain()
+  tab.focus("Solubility limit in A")
+  expect hint(tab) == "Solubility limit in A. The most B that solid A can dissolve."
+  tab.focus("Sample point")
+  expect hint(tab).starts_with("Drag a handle")
+}
