@@ -136,3 +136,24 @@ test "a handle that has the focus says what it is" {
   tab.focus("Sample point")
   expect hint(tab).starts_with("Drag a handle")
 }
+
+test "the Tab key learns all that the pointer does about each handle" {
+  tab = open_plain()
+  names = List.filled_by(tab.count(css(".handle")), i => {
+    tab.name_of(css(".handle:nth-child({i + 1} of .handle)"))
+  })
+
+  var by_keys = List<Text>()
+  tab.focus(names[0])
+  for _ in names {
+    by_keys.push(hint(tab))
+    tab.press("tab")
+  }
+
+  for i, name in names {
+    [some(x), some(y)] =
+      ["cx", "cy"].map(it => tab.attribute(name, it)?.to_float()) else panic("{name} has no place")
+    tab.point_at(css("#diagram"), x, y)
+    expect hint(tab) == by_keys[i] and hint(tab).starts_with("{name}. ")
+  }
+}
