@@ -20,6 +20,12 @@ var hold: Hold? = none
 // The grip that the pointer is over or holding.
 pub var active: Grip? = none
 
+// The handle that has the keyboard's focus.
+var focused: Grip? = none
+
+// The grip to explain. The pointer's comes first, since the focus stays where it was left.
+pub live explained = if @active is none { @focused } else { @active }
+
 // Where the pointer has dragged to, once it has left the place where it was pressed.
 pub var dragged_to: Point? = none
 
@@ -97,6 +103,8 @@ pub fn cancel() {
 pub fn leave() {
   if @hold is none { @active = none }
 }
+
+pub fn focus(grip: Grip?) { @focused = grip }
 
 fn let_go() {
   @hold = none

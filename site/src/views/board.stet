@@ -28,7 +28,7 @@ pub view Board() {
   >
     <Chart system={bench.system} plot={layout.plot} shows_names={layout.shows_names}/>
     if bench.stopped_by is some(fault) { <Collision fault={fault}/> }
-    for i, grip in grips.handles(layout.plot) key i { <Handle grip={grip}/> }
+    for grip in grips.handles(layout.plot) key grip { <Handle grip={grip}/> }
     <Marker/>
   </svg>
 }
@@ -55,6 +55,8 @@ view Handle(grip: Grip) {
     aria-label={grip_words.name(bench.system, grip)}
     aria-valuetext={grip_words.value(bench.system, grip)}
     on.keydown={dragging.nudge(grip, event)}
+    on.focus={dragging.focus(grip)}
+    on.blur={dragging.focus(none)}
   />
 }
 
@@ -83,7 +85,7 @@ pub view Notice() {
     </div>
     if bench.stopped_by is none {
       <p class="hint">
-        if dragging.active is some(grip) {
+        if dragging.explained is some(grip) {
           <span>
             <strong>"{grip_words.name(bench.system, grip)}. "</strong>
             {grip_words.meaning(bench.system, grip)}
