@@ -75,3 +75,12 @@ test "the longest names fit too" {
     expect clashes(tab, chart) == []
   }
 }
+
+test "a long name leaves room for the sample's composition" {
+  tab = open_tab("/")
+  tab.click("Numbers")
+  enter(tab, "Right substance", "Benzoic acid")
+  tab.click("Sample")
+  tab.resize(360, 740)
+  expect not tab.overflows_horizontally("Composition")
+}
