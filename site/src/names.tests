@@ -84,3 +84,31 @@ test "a long name leaves room for the sample's composition" {
   tab.resize(360, 740)
   expect not tab.overflows_horizontally("Composition")
 }
+
+test "whatever the names, each panel shows the whole of every number" {
+  set_time_limit(120s)
+  (left, right) = each(("WWWWWWWWWWWW", "MMMMMMMMMMMM"), ("Naphthalene", "Benzoic acid"))
+  tab = open_tab("/")
+  choose_example(tab, "Benzene and naphthalene")
+  tab.click("Numbers")
+  enter(tab, "Left substance", left)
+  enter(tab, "Right substance", right)
+  var cut_off = List<Text>()
+  for width in [360, 1280] {
+    tab.resize(width, 800)
+    for (pane, targets) in [
+      ("Numbers", ["Eutectic composition", "Solubility limit in {right}", "Top of the axis"]),
+      ("Sample", ["Composition", "Temperature", css(".ledger")]),
+    ] {
+      tab.click(pane)
+      cut_off.append(
+        targets
+          .filter(target => tab.overflows_horizontally(target))
+          .map(target => "{target} at {width}")
+      )
+      expect not tab.overflows_horizontally(css("html"))
+    }
+  }
+
+  expect cut_off == []
+}
