@@ -26,6 +26,11 @@
 .field-pair :is(label, .input, input) { min-width: 0 }
 .field-pair input { width: 100%; font-variant-numeric: tabular-nums }
 .unit { color: var(--muted-foreground); white-space: nowrap }
+
+/* A unit can have a long name in it, and then it's the unit that is cut short. */
+.field-pair .input { flex-wrap: nowrap }
+.field-pair .input input { flex: 1 0 8ch; width: 8ch }
+.field-pair .unit { flex: 0 1 auto; min-width: 0; overflow: hidden; text-overflow: ellipsis }
 .complaint { color: var(--alarm) }
 
 .microscope { margin: 0 }
@@ -51,6 +56,7 @@ svg .pivot-label { font-weight: 600 }
 }
 
 .ledger :is(td, th) { height: auto; padding: 5px 8px; white-space: nowrap }
+.ledger :is(th, td:first-child) { white-space: normal; overflow-wrap: anywhere }
 .ledger { margin-inline: 0; --row-background: var(--paper) }
 .ledger tr:last-child td { font-weight: 700 }
 .balance { color: var(--muted-foreground); font-size: 0.85rem }
