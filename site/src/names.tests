@@ -112,3 +112,12 @@ test "whatever the names, each panel shows the whole of every number" {
 
   expect cut_off == []
 }
+
+test "two limits that are near each other can both be read" {
+  tab = open_tab("/")
+  choose_example(tab, "A and B")
+  tab.click("Numbers")
+  enter(tab, "Solubility limit in A", "55")
+  enter(tab, "Solubility limit in B", "65")
+  for medium in Medium.all { expect clashes(tab, show_on(tab, medium)) == [] }
+}
