@@ -5,7 +5,7 @@ import ../rules/systems { Name, Preset }
 // A phone's, a desktop's and the worksheet's.
 const sizes = [(380.0, 400.0, 40.0), (580.0, 500.0, 46.0), (680.0, 440.0, 46.0)]
 
-fn plot_for(system: System, size: Int) -> Plot {
+pub fn plot_for(system: System, size: Int) -> Plot {
   (shape, (width, height, left)) = (system.diagram.shape, sizes[size])
   Plot { shape, frame: Frame { width, height, left, floor: shape.floor, ceiling: shape.ceiling } }
 }
@@ -45,7 +45,7 @@ test "on each example, a name is in its region or points into it, and no line ru
   }
 }
 
-type SizeIndex = Int where 0 <= it < 3
+pub type SizeIndex = Int where 0 <= it < 3
 
 test "on any diagram, each region has its own name, which is in it or points into it" (
   dragged: Dragged,
