@@ -24,6 +24,10 @@ pub fn Rect.is_clear_of(self, other: Rect) -> Bool {
   @right <= other.left or other.right <= @left or @bottom <= other.top or other.bottom <= @top
 }
 
+pub fn Rect.holds(self, other: Rect) -> Bool {
+  @left <= other.left and other.right <= @right and @top <= other.top and other.bottom <= @bottom
+}
+
 // The point of it that's nearest to another.
 pub fn Rect.nearest(self, point: Point) -> Point {
   Point { x: point.x.clamp(@left, @right), y: point.y.clamp(@top, @bottom) }

@@ -1,13 +1,18 @@
 // The numbers that a textbook prints at a diagram's corners, and where each one goes.
 import ../rules/diagram { Side }
 import ../rules/units { share_text, temperature_text }
-import ./frame { Point }
+import ./frame { Point, nearest }
+import ./grips
 import ./plot { Plot }
 import ./rect { Rect, text_width }
 
 const font_size = 12.0
+const row_height = 16.0
 
-// A corner's number starts at `at` and runs inward from its `side`. The eutectic's is centered.
+// How far a number may be moved from its best place, in steps of a row.
+const rings = 10
+
+// A number starts at `at` and runs away from the edge of its `side`. The eutectic's is centered.
 pub data Value { text: Text, at: Point, side: Side? }
 
 pub fn Value.rect(self) -> Rect {
@@ -16,29 +21,75 @@ pub fn Value.rect(self) -> Rect {
   Rect.around(Point { ..@at, x: @at.x + shift }, width, font_size + 6.0)
 }
 
-pub fn corner_values(plot: Plot) -> List<Value> {
+// The same without the space above and below, since one number may be right on top of another.
+fn Value.ink(self) -> Rect { @rect().grown(0.0, -2.0) }
+
+// A number that's yet to be placed. Its best place is `drop` below `at`.
+data Corner { text: Text, at: Point, side: Side?, drop: F64 }
+
+fn corners(plot: Plot) -> List<Corner> {
   shape = plot.shape
-  var values = List<Value>()
+  var found = List<Corner>()
   for side in Side.all {
     (flank, solvus) = (shape.flank(side), plot.arc(:solvus, side))
     peak = plot.arc(:liquidus, side).top
-    values.push(beside(peak, side, -11.0, temperature_text(flank.melts_at)))
+    found.push(Corner { text: temperature_text(flank.melts_at), at: peak, side, drop: -11.0 })
     if flank.limit > 0 {
-      values.push(beside(solvus.top, side, limit_drop(plot), share_text(side.depth(flank.limit))))
+      text = share_text(side.depth(flank.limit))
+      found.push(Corner { text, at: solvus.top, side, drop: limit_drop(plot) })
     }
 
     if flank.cold_limit > 0 {
-      values.push(beside(solvus.bottom, side, -11.0, share_text(side.depth(flank.cold_limit))))
+      text = share_text(side.depth(flank.cold_limit))
+      found.push(Corner { text, at: solvus.bottom, side, drop: -11.0 })
     }
   }
 
-  text = "{share_text(shape.eutectic_share)}, {temperature_text(shape.eutectic_temperature)}"
-  values.push(Value { text, at: eutectic_spot(plot), side: none })
+  found + [eutectic_corner(plot)]
+}
+
+pub fn corner_values(plot: Plot) -> List<Value> {
+  (frame, all) = (plot.frame, corners(plot))
+  picture = Rect { left: frame.left, top: 0.0, right: frame.width, bottom: frame.bottom() }
+  var taken = grips.handles(plot).map(grip => Rect.around(grip.position(plot), 13.0, 13.0))
+
+  // Each starts in its best place. The sums need them all, so one with nowhere to go stays there.
+  var values = all.map(corner => corner.on_either_hand(corner.at.y + corner.drop, 0.0)[0])
+
+  // The lowest go first, so that numbers which pile up are in the same order as their corners.
+  for i in List.filled_by(all.size, it => it).sorted_by(it => -nearest(all[it].at.y)) {
+    if all[i].free_place(picture, taken) is some(value) { values[i] = value }
+    taken.push(values[i].ink().grown(4.0, 0.0))
+  }
+
   values
 }
 
-fn beside(corner: Point, side: Side, drop: F64, text: Text) -> Value {
-  Value { text, at: Point { x: corner.x + inward(side) * 9.0, y: corner.y + drop }, side }
+// Each ring is a step further from the best place. On a ring, the places along the row come first.
+fn Corner.free_place(self, picture: Rect, taken: [Rect]) -> Value? {
+  for ring in 0..rings {
+    for row in 0..=ring {
+      drop = @drop + F64(row) * if @drop < 0.0 { -row_height } else { row_height }
+      for y in [@at.y + drop, @at.y - drop] {
+        for value in @on_either_hand(y, F64(ring - row) * row_height) {
+          ink = value.ink()
+          if picture.holds(ink) and taken.all(other => ink.is_clear_of(other)) { return value }
+        }
+      }
+    }
+  }
+
+  none
+}
+
+fn Corner.on_either_hand(self, y: F64, shift: F64) -> List<Value> {
+  first = @side else Side.a
+  gap = if @side is none { shift } else { shift + 9.0 }
+  [first, first.other()].map(hand => Value {
+    text: @text,
+    at: Point { x: @at.x + inward(hand) * gap, y },
+    side: @side.map(_ => hand),
+  })
 }
 
 // The direction from a side's edge toward the middle.
@@ -48,15 +99,21 @@ pub fn inward(side: Side) -> F64 {
 
 // How far below the eutectic line the limits are written. They go above if the axis is too near.
 fn limit_drop(plot: Plot) -> F64 {
-  if plot.frame.bottom() - plot.eutectic().y < 46.0 { -16.0 } else { 16.0 }
+  if plot.frame.bottom() - plot.eutectic().y < 46.0 { -row_height } else { row_height }
 }
 
-// Where the eutectic's own numbers go. They take a second row if a limit's are in the way.
-fn eutectic_spot(plot: Plot) -> Point {
-  x = plot.eutectic().x.clamp(plot.frame.left + 56.0, plot.frame.right() - 56.0)
+// The eutectic's own numbers take a second row if a limit's are near.
+fn eutectic_corner(plot: Plot) -> Corner {
+  (shape, eutectic) = (plot.shape, plot.eutectic())
+  x = eutectic.x.clamp(plot.frame.left + 56.0, plot.frame.right() - 56.0)
   is_crowded = Side.all.any(side => {
-    plot.shape.flank(side).limit > 0 and (plot.arc(:solvus, side).top.x - x).abs() < 100.0
+    shape.flank(side).limit > 0 and (plot.arc(:solvus, side).top.x - x).abs() < 100.0
   })
 
-  Point { x, y: plot.eutectic().y + limit_drop(plot) * if is_crowded { 2.0 } else { 1.1 } }
+  Corner {
+    text: "{share_text(shape.eutectic_share)}, {temperature_text(shape.eutectic_temperature)}",
+    at: Point { ..eutectic, x },
+    side: none,
+    drop: limit_drop(plot) * if is_crowded { 2.0 } else { 1.1 },
+  }
 }

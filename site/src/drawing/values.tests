@@ -29,7 +29,7 @@ test "on any diagram, each corner has its number near it, with nothing written o
   for i, rect in inked {
     expect inked[..i].all(other => rect.is_clear_of(other))
     expect dots.all(dot => rect.is_clear_of(dot))
-    expect rect.nearest(corners[i]).distance(corners[i]) < 80.0
+    expect rect.nearest(corners[i]).distance(corners[i]) < 120.0
 
     // The axes have their own numbers to the left and below.
     expect frame.left <= rect.left and rect.right <= frame.width
