@@ -121,3 +121,12 @@ test "two limits that are near each other can both be read" {
   enter(tab, "Solubility limit in B", "65")
   for medium in Medium.all { expect clashes(tab, show_on(tab, medium)) == [] }
 }
+
+test "a long name in the table's heading doesn't break its short words" {
+  tab = open_tab("/")
+  tab.click("Numbers")
+  enter(tab, "Right substance", "Benzoic acid")
+  tab.click("Sample")
+  tab.resize(360, 740)
+  expect tab.bounding_boxes(css(".ledger td")).all(cell => cell.height < 40.0)
+}

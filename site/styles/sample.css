@@ -57,6 +57,7 @@ svg .pivot-label { font-weight: 600 }
 
 .ledger :is(td, th) { height: auto; padding: 5px 8px; white-space: nowrap }
 .ledger :is(th, td:first-child) { white-space: normal; overflow-wrap: anywhere }
+.ledger :is(th, td):first-child { min-width: 4.5em }
 .ledger { margin-inline: 0; --row-background: var(--paper) }
 .ledger tr:last-child td { font-weight: 700 }
 .balance { color: var(--muted-foreground); font-size: 0.85rem }
