@@ -242,3 +242,10 @@ test "the examples ask for a tie line in nearly every set" {
   without = sets.count(questions => not questions.any(question => question.topic == "Tie line"))
   expect without == if preset == :plain { 7 } else { 0 }
 }
+
+test "a substance's name may be typed without its subscripts" {
+  question = write(Preset.benzene_naphthalene.system(), 1)[2]
+  number = hundredths(number_of(question))
+  expect question.answer.mark("{number}% C10H8") == :right
+  expect question.answer.mark("{number}% C6H6") == :unreadable
+}

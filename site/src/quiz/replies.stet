@@ -19,8 +19,7 @@ pub fn Unit.text(self) -> Text {
 fn Unit.spellings(self) -> List<Text> {
   percents: List<Text> = ["", "%", "wt%", "percent"]
   match self {
-    :celsius =>
-      ["", "°", "deg", "degrees"].flat_map(word => [word, "{word}c", "{word}celsius"]) + ["℃"]
+    :celsius => ["", "°", "deg", "degrees"].flat_map(word => [word, "{word}c", "{word}celsius"])
     :grams => ["", "g", "gram", "grams"]
     :seconds => ["", "s", "sec", "secs", "second", "seconds"]
     :percent => percents
@@ -28,10 +27,21 @@ fn Unit.spellings(self) -> List<Text> {
   }
 }
 
-// Text without the things that people differ over: capitals, spaces, points and which ring is used
-// for degrees.
+// Text without the things that people differ over: capitals, spaces, points, subscripts and which
+// ring is used for degrees.
 fn bare(text: Str) -> Text {
-  unicode.lower(text).replace(" ", "").replace(".", "").replace("º", "°").replace("˚", "°")
+  var kept = ""
+  for letter in unicode.lower(text).chars {
+    match letter {
+      ' ' | '.' => {}
+      'º' | '˚' => kept += "°"
+      '℃' => kept += "°c"
+      '₀'..='₉' => kept += "{Int(letter) - Int('₀')}"
+      else => kept.push_char(letter)
+    }
+  }
+
+  kept
 }
 
 const numeral = ascii_set("+-.,0123456789")
