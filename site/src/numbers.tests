@@ -1,5 +1,5 @@
 import test_tabs { css, open_tab }
-import ./helpers { corners, enter, open_plain, place_sample, plain_corners }
+import ./helpers { choose_example, corners, enter, open_plain, place_sample, plain_corners }
 
 with test_tabs
 
@@ -91,4 +91,12 @@ test "a value that crosses nothing, but comes too near, is told how near it may 
   tab.click("Numbers")
   enter(tab, field, value)
   expect tab.has_text(css(".complaint"), words)
+}
+
+test "a complaint about a name goes when another diagram is opened" {
+  tab = open_plain()
+  tab.click("Numbers")
+  enter(tab, "Left substance", "B")
+  choose_example(tab, "Silver and copper")
+  expect tab.texts(css(".complaint")) == []
 }
