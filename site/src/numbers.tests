@@ -100,3 +100,21 @@ test "a complaint about a name goes when another diagram is opened" {
   choose_example(tab, "Silver and copper")
   expect tab.texts(css(".complaint")) == []
 }
+
+test "no field's complaint outlasts the diagram that it was about" {
+  (pane, field, entry) = each(
+    ("Numbers", "Right substance", " "),
+    ("Numbers", "Melting point of A", "100"),
+    ("Numbers", "Eutectic composition", "5"),
+    ("Numbers", "Solubility limit in B", "5"),
+    ("Numbers", "Cold solubility in A", "50"),
+    ("Numbers", "Top of the axis", "100"),
+    ("Sample", "Temperature", "1200"),
+  )
+  tab = open_plain()
+  tab.click(pane)
+  enter(tab, field, entry)
+  expect tab.count(css(".complaint")) == 1
+  if each(true, false) { tab.click("Undo") } else { choose_example(tab, "Silver and copper") }
+  expect tab.texts(css(".complaint")) == []
+}
