@@ -79,6 +79,12 @@ view Pair(settings: [Setting]) {
 view Names() {
   var complaint = ""
 
+  task forget {
+    restart on bench.kept
+
+    @complaint = ""
+  }
+
   fn rename(side: Side, text: Str) {
     @complaint = ""
     name = Name.of(unicode.trim(text)) else {

@@ -34,11 +34,11 @@ fn situation() -> Str {
 }
 
 view SampleFields() {
-  // The last entry that was off the diagram, until the sample next moves.
+  // The last entry that was off the diagram, until the sample or the diagram next changes.
   var complaint = ""
 
   task forget {
-    restart on crucible.overall, crucible.instant
+    restart on crucible.overall, crucible.instant, bench.kept
 
     @complaint = ""
   }
