@@ -93,8 +93,8 @@ views/chart.stet is checked by pictures.tests
 
 A limit's number is printed at the foot of its solvus
 drawing/values.stet is checked by pictures.tests
-- beside(solvus.top, side, limit_drop(plot)
-+ beside(solvus.bottom, side, limit_drop(plot) - 50.0
+- at: solvus.top, side, drop: limit_drop(plot)
++ at: solvus.bottom, side, drop: limit_drop(plot) - 50.0
 
 A pointer's dot is drawn at its name
 views/chart.stet is checked by pictures.tests
@@ -175,7 +175,7 @@ quiz/reading.stet is checked by quiz/fairness.tests
 
 A composition reading has to be exact
 quiz/reading.stet is checked by quiz/fairness.tests
-- tolerance: whole / reading_error
+- tolerance: share_error
 + tolerance: 0
 
 A sum is marked right within 20%
@@ -189,9 +189,9 @@ quiz/sums.stet is checked by quiz/fairness.tests
 + max((high - low) / 5, 5)
 
 A short tie line's ends aren't given
-quiz/sums.stet is checked by quiz/fairness.tests
-- lever.length() < 15 * percent
-+ lever.length() < 0
+quiz/setup.stet is checked by quiz/fairness.tests
+- arms.sum() >= 15 * percent
++ arms.sum() >= 0
 
 The phase rule counts three phases every time
 quiz/reading.stet is checked by quiz/fairness.tests

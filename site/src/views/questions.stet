@@ -69,7 +69,9 @@ view Card(number: Int, question: Question) {
       } else {
         match @attempt.verdict {
           some(:wrong) => <p class="complaint">"Not quite. Try again."</p>
-          some(:unreadable) => <p class="complaint">"Type one number, such as 42.5, in the unit that's shown."</p>
+          some(:unreadable) => <p class="complaint">
+            "Type one number, such as 42.5, in the unit that's shown."
+          </p>
           else => {}
         }
       }
