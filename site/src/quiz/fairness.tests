@@ -249,3 +249,18 @@ test "a substance's name may be typed without its subscripts" {
   expect question.answer.mark("{number}% C10H8") == :right
   expect question.answer.mark("{number}% C6H6") == :unreadable
 }
+
+test "a tie line that's within a pixel of the eutectic line is given" {
+  moves: List<(Setting, Distance)> = [
+    (:melting_point(:a), -1173), (:eutectic_share, 5813), (:floor, -2493),
+    (:eutectic_temperature, -2911), (:limit(:a), 8244), (:ceiling, 7707),
+    (:solidus_bow(:a), -56), (:liquidus_bow(:a), -53),
+  ]
+  diagram = Dragged { preset: :bismuth_cadmium, moves }.diagram()
+  questions = write(System { name_a: "A", name_b: "B", diagram }, 98)
+  lever = questions.first_where(it => it.topic == "Lever rule") else panic("no lever rule")
+
+  // That's 2.1 °C, on an axis of 1320 °C.
+  expect lever.instant.temperature - diagram.shape.eutectic_temperature == 21
+  expect lever.prompt.contains("The tie line runs")
+}
