@@ -41,16 +41,17 @@ pub fn readable_side(shape: Shape, preferred: Side) -> Side {
 }
 
 // Whether a student can be left to read the sample's tie line at an instant in its slush. They
-// can't if it's short, if the liquidus is nearly level, or if an end could be mistaken for the
-// sample.
+// can't if it's short, if the liquidus is nearly level, if an end could be mistaken for the sample,
+// or if it's within a pixel or two of the eutectic line.
 pub fn Setup.can_read_tie_line(self, instant: Instant) -> Bool {
-  (mixture, side) = (@sample.mixture(instant), @sample.side())
+  (shape, mixture, side) = (@sample.diagram.shape, @sample.mixture(instant), @sample.side())
   arms = [mixture.liquid, mixture.portion(:solid(side))].map(
     end => (end.composition - @sample.overall).abs()
   )
   arms.sum() >= 15 * percent
     and arms.all(arm => arm > share_error)
-    and is_steep(@sample.diagram.shape, side)
+    and is_steep(shape, side)
+    and 200 * (instant.temperature - shape.eutectic_temperature) >= shape.ceiling - shape.floor
 }
 
 pub fn choose(system: System, edit rng: Rng) -> Setup {
