@@ -264,3 +264,11 @@ test "a tie line that's within a pixel of the eutectic line is given" {
   expect lever.instant.temperature - diagram.shape.eutectic_temperature == 21
   expect lever.prompt.contains("The tie line runs")
 }
+
+test "a tie line under 15% is given, however clear it is otherwise" {
+  // The A side is steep, and 14% wide at its widest.
+  moves: List<(Setting, Distance)> = [(:limit(:a), 2600), (:limit(:b), -2000)]
+  diagram = Dragged { preset: :plain, moves }.diagram()
+  questions = write(System { name_a: "A", name_b: "B", diagram }, each(1..=20))
+  expect questions.any(question => question.prompt.contains("The tie line runs"))
+}
