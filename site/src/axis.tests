@@ -1,6 +1,6 @@
 // The axis only says how much of the diagram is seen.
-import test_tabs { BrowserTab, css, open_tab }
-import ./helpers { enter, place_sample }
+import test_tabs { BrowserTab, css, open_blank_tab, open_tab }
+import ./helpers { corners, enter, ledger, open_plain, place_sample, plain_corners, second_solid }
 
 with test_tabs
 
@@ -8,6 +8,11 @@ fn set_number(tab: BrowserTab, field: Str, text: Str) {
   tab.click("Numbers")
   enter(tab, field, text)
   tab.click("Sample")
+}
+
+fn masses(tab: BrowserTab) -> List<Text> {
+  rows = tab.texts(css(".ledger td")).chunks(4).map(cells => "{cells[0]} {cells[1]}")
+  rows.filter(row => not row.starts_with("Total"))
 }
 
 test "lead and tin has the same amounts wherever its axis starts" {
@@ -18,13 +23,46 @@ test "lead and tin has the same amounts wherever its axis starts" {
   expect second_solid(tab) == "163.7 °C"
 }
 
-fn masses(tab: BrowserTab) -> List<Text> {
-  rows = tab.texts(css(".ledger td")).chunks(4).map(cells => "{cells[0]} {cells[1]}")
-  rows.filter(row => not row.starts_with("Total"))
+test "an axis that starts above the cold limits cuts each solvus off" {
+  tab = open_plain()
+  set_number(tab, "Bottom of the axis", "200")
+  place_sample(tab, "10", "200")
+  expect masses(tab) == ["α 100.00 g"] and second_solid(tab) is none
+  place_sample(tab, "50", "200")
+  expect ledger(tab)[..2] == ["α | 53.66 g | 12.00% | 6.44 g", "β | 46.34 g | 94.00% | 43.56 g"]
+  expect corners(tab) == "800 °C | 20% | 12% | 600 °C | 90% | 94% | 60%, 400 °C"
+  expect tab.attribute(css("#diagram .solvus.side-a"), "d")
+    == "M 150.0 347.0 Q 129.2 400.5 108.4 454.0"
+  expect not tab.is_visible("Cold solubility in A")
+  set_number(tab, "Bottom of the axis", "0")
+  expect corners(tab) == plain_corners and tab.is_visible("Cold solubility in A")
 }
 
-// The temperature of the step at which the second solid appears, if there's one.
-fn second_solid(tab: BrowserTab) -> Text? {
-  steps = tab.texts(css(".timeline li button > *")).chunks(3)
-  steps.first_where(parts => parts[1] == "A second solid appears").map(parts => parts[0])
+test "below the cold limits each solvus runs straight down" {
+  tab = open_plain()
+  set_number(tab, "Bottom of the axis", "-100")
+  place_sample(tab, "10", each("0", "-100"))
+  expect second_solid(tab) == "150 °C"
+  expect ledger(tab)[..2] == ["α | 93.62 g | 4.00% | 3.74 g", "β | 6.38 g | 98.00% | 6.26 g"]
+  expect corners(tab) == plain_corners
+  expect tab.attribute(css("#diagram .two-solids"), "d")
+    == "M 150.0 259.5 Q 108.4 337.3 66.8 415.1 L 66.8 454.0 L 555.6 454.0 L 555.6 415.1 Q 534.8 337.3 514.0 259.5 Z"
+}
+
+// A and B with its axis from 200 °C, as it was written before the cold limits had a temperature.
+const old_diagram = `{"name_a":"A","name_b":"B","diagram":{"a":{"melts_at":8000,"limit":2000,"cold_limit":400,"liquidus_bow":0,"solidus_bow":0,"solvus_bow":0},"b":{"melts_at":6000,"limit":1000,"cold_limit":200,"liquidus_bow":0,"solidus_bow":0,"solvus_bow":0},"eutectic_share":6000,"eutectic_temperature":4000,"floor":2000,"ceiling":10000}}`
+
+test "an old link or saved diagram has its cold limits at the bottom of its axis" {
+  tab = open_blank_tab()
+  if each(true, false) {
+    tab.visit("/#" + (`{"set_number":1,"system":` + old_diagram + `}`).percent_encode())
+  } else {
+    tab.store(:local, "diagram", old_diagram)
+    tab.visit("/")
+  }
+
+  enter(tab, "Composition", "10")
+  expect second_solid(tab) == "275 °C" and corners(tab) == plain_corners
+  set_number(tab, "Bottom of the axis", "0")
+  expect second_solid(tab) == "275 °C"
 }

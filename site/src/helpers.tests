@@ -52,6 +52,12 @@ pub fn ledger(tab: BrowserTab) -> List<Text> {
   tab.texts(css(".ledger td")).chunks(4).map(cells => cells.join(" | "))
 }
 
+// The temperature of the step at which the second solid appears, if there's one.
+pub fn second_solid(tab: BrowserTab) -> Text? {
+  steps = tab.texts(css(".timeline li button > *")).chunks(3)
+  steps.first_where(parts => parts[1] == "A second solid appears").map(parts => parts[0])
+}
+
 pub fn copied_address(tab: BrowserTab) -> Text {
   tab.click("Copy link")
   link = tab.copied() else panic("nothing was copied")

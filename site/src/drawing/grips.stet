@@ -24,11 +24,12 @@ const wobble = 1.5
 // A curve that's narrower than this can't be bent by enough to see.
 const bendable_width = 30.0
 
-// The grips that have a handle drawn on them.
+// The grips that have a handle drawn on them. A cold limit that's off the axis has none.
 pub fn handles(plot: Plot) -> List<Grip> {
   var found: List<Grip> = [:eutectic]
   for side in Side.all {
-    found.append([:melting_point(side), :limit(side), :cold_limit(side)])
+    found.append([:melting_point(side), :limit(side)])
+    if plot.shape.cold_temperature >= plot.shape.floor { found.push(:cold_limit(side)) }
   }
 
   for side in Side.all {
@@ -41,7 +42,7 @@ pub fn handles(plot: Plot) -> List<Grip> {
 }
 
 fn is_bendable(plot: Plot, boundary: Boundary, side: Side) -> Bool {
-  arc = plot.arc(boundary, side)
+  arc = plot.uncut_arc(boundary, side)
   (arc.bottom.x - arc.top.x).abs() >= bendable_width
 }
 
@@ -50,7 +51,7 @@ pub fn Grip.position(self, plot: Plot) -> Point {
     :melting_point(side) => plot.arc(:liquidus, side).top
     :eutectic | :eutectic_line => plot.eutectic()
     :limit(side) => plot.arc(:solvus, side).top
-    :cold_limit(side) => plot.arc(:solvus, side).bottom
+    :cold_limit(side) => plot.uncut_arc(:solvus, side).bottom
     :bend(boundary, side) => plot.arc(boundary, side).at(0.5)
   }
 }
@@ -128,7 +129,7 @@ fn aim_of_drag(plot: Plot, grip: Grip, from: Point, to: Point) -> Aim {
 // The bow that keeps a curve under the pointer. A curve's ends are fixed, so a pointer that's near
 // one of them only bends it gently.
 fn bow_through(plot: Plot, boundary: Boundary, side: Side, from: Point, to: Point) -> Int {
-  arc = plot.arc(boundary, side)
+  arc = plot.uncut_arc(boundary, side)
   pressed = arc.down_at(from.y).clamp(0.0, 1.0)
   down = arc.down_at(to.y).clamp(0.0, 1.0)
   moved = (to.x - arc.at(down).x) - (from.x - arc.at(pressed).x)

@@ -181,7 +181,10 @@ fn heart_of(plot: Plot, region: Region) -> Point {
       border = if down <= 0.75 { solvus.at(down) } else { plot.arc(:solidus, side).at(0.7) }
       border.toward(Point { ..border, x: frame.x(side.depth(0)) }, 0.5)
     }
-    :two_solids => plot.arc(:solvus, :a).at(0.55).toward(plot.arc(:solvus, :b).at(0.55), 0.5)
+    :two_solids => {
+      y = eutectic.y + 0.55 * (frame.bottom() - eutectic.y)
+      Point { x: (plot.arc(:solvus, :a).x_at(y) + plot.arc(:solvus, :b).x_at(y)) / 2.0, y }
+    }
   }
 }
 

@@ -1,4 +1,5 @@
-import ../rules/drawn { Dragged }
+import ../rules/drawn { Distance, Dragged }
+import ../rules/editing { Setting }
 import ../rules/regions { all_regions, region_at }
 import ../rules/systems { Name, Preset }
 
@@ -68,4 +69,13 @@ test "on any diagram, each region has its own name, which is in it or points int
     expect plot.frame.left < label.rect.left and label.rect.right < plot.frame.right()
     expect plot.frame.top() < label.rect.top and label.rect.bottom < plot.frame.bottom()
   }
+}
+
+test "a solid that has no width below its cold limit is pointed to where it has some" {
+  moves: List<(Setting, Distance)> = [(:floor, -3320), (:limit(:a), 1)]
+  diagram = Dragged { preset: :diopside_anorthite, moves }.diagram()
+  system = System { name_a: "Di", name_b: "An", diagram }
+  plot = plot_for(system, 0)
+  label = place_names(system, plot).first_where(it => it.region == :solid(:a))
+  expect label?.points_to.map(dot => plot.region_at(dot)) == :solid(:a)
 }

@@ -10,8 +10,12 @@ pub data Plot { shape: Shape, frame: Frame }
 
 pub type Boundary = liquidus | solidus | solvus
 
-// A quadratic Bézier curve whose control point is halfway down, which is just what a Curve is.
-pub data Arc { top: Point, control: Point, bottom: Point }
+// A quadratic Bézier curve whose control point is halfway down, which is just what a Curve is. It
+// goes on straight down from `bottom` for the length of its `tail`.
+pub data Arc { top: Point, control: Point, bottom: Point, tail: F64 = 0.0 }
+
+// Where its tail ends.
+pub fn Arc.foot(self) -> Point { Point { ..@bottom, y: @bottom.y + @tail } }
 
 // The point that's a fraction of the way down.
 pub fn Arc.at(self, down: F64) -> Point {
@@ -25,7 +29,14 @@ pub fn Arc.at(self, down: F64) -> Point {
 pub fn Arc.down_at(self, y: F64) -> F64 { (y - @top.y) / (@bottom.y - @top.y) }
 
 // Where it is at a height, or else its nearer end.
-fn Arc.x_at(self, y: F64) -> F64 { @at(@down_at(y).clamp(0.0, 1.0)).x }
+pub fn Arc.x_at(self, y: F64) -> F64 { @at(@down_at(y).clamp(0.0, 1.0)).x }
+
+// The same line, cut off at a height or else carried on down to it.
+fn Arc.ending_at(self, y: F64) -> Arc {
+  if y >= @bottom.y { return Arc { ..self, tail: y - @bottom.y } }
+  down = @down_at(y)
+  Arc { top: @top, control: @top.toward(@control, down), bottom: @at(down) }
+}
 
 // A curve never doubles back, so between two heights it stays between its places at those.
 fn Arc.crosses(self, rect: Rect) -> Bool {
@@ -34,20 +45,26 @@ fn Arc.crosses(self, rect: Rect) -> Bool {
     left: min(upper, lower),
     top: @top.y,
     right: max(upper, lower),
-    bottom: @bottom.y,
+    bottom: @foot().y,
   })
 }
 
-// How far a point is from the curve, to within a unit or two.
+// How far a point is from the part above its tail, to within a unit or two.
 pub fn Arc.distance(self, point: Point) -> F64 {
   var least = @top.distance(point)
   for step in 1..=200 { least = min(least, @at(F64(step) / 200.0).distance(point)) }
   least
 }
 
-fn Arc.downward(self) -> Text { "{@top.text()} Q {@control.text()} {@bottom.text()}" }
+fn Arc.downward(self) -> Text {
+  bend = "{@top.text()} Q {@control.text()} {@bottom.text()}"
+  if @tail > 0.0 { "{bend} L {@foot().text()}" } else { bend }
+}
 
-fn Arc.upward(self) -> Text { "{@bottom.text()} Q {@control.text()} {@top.text()}" }
+fn Arc.upward(self) -> Text {
+  bend = "{@bottom.text()} Q {@control.text()} {@top.text()}"
+  if @tail > 0.0 { "{@foot().text()} L {bend}" } else { bend }
+}
 
 pub fn Arc.path(self) -> Text { "M {@downward()}" }
 
@@ -59,7 +76,14 @@ pub fn Plot.curve(self, boundary: Boundary, side: Side) -> Curve {
   }
 }
 
+// A boundary as it's drawn. A solvus ends at the bottom of the axis, wherever its cold limit is.
 pub fn Plot.arc(self, boundary: Boundary, side: Side) -> Arc {
+  uncut = @uncut_arc(boundary, side)
+  if boundary == :solvus { uncut.ending_at(@frame.bottom()) } else { uncut }
+}
+
+// A boundary from one of its corners to the other, even if that's off the axis.
+pub fn Plot.uncut_arc(self, boundary: Boundary, side: Side) -> Arc {
   curve = @curve(boundary, side)
   top = @frame.point(side.depth(curve.start), curve.top)
   bottom = @frame.point(side.depth(curve.end), curve.bottom)
@@ -131,6 +155,7 @@ pub fn Plot.lines_in(self, fault: Fault) -> List<Text> {
     :dissolves_more_when_cold(side) => [@arc(:solvus, side).path()]
     :above_ceiling(_) => [@level(@shape.ceiling)]
     :below_floor => [@level(@shape.floor)]
+    :below_cold_limits => [@level(@shape.cold_temperature)]
     :doubles_back | :share_out_of_range | :temperature_out_of_range => []
   }
 }

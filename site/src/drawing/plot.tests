@@ -27,10 +27,12 @@ test "each boundary is drawn where the rules have it" (
 ) {
   plot = plot_of(dragged.diagram())
   curve = plot.curve(boundary, side)
-  temperature = curve.top - (curve.top - curve.bottom) * Int(step) / 255
-  drawn = plot.arc(boundary, side).at(F64(curve.top - temperature) / F64(curve.top - curve.bottom))
-  expect drawn.distance(plot.frame.point(side.depth(curve.depth_down(temperature)), temperature))
-    < 0.06
+  lowest = if boundary == :solvus { plot.shape.floor } else { curve.bottom }
+  temperature = curve.top - (curve.top - lowest) * Int(step) / 255
+  (arc, y) = (plot.arc(boundary, side), plot.frame.y(temperature))
+  expect (arc.x_at(y) - plot.frame.x(side.depth(curve.depth_down(temperature)))).abs() < 0.06
+  expect (arc.top.y - plot.frame.y(curve.top)).abs() < 1e-6
+  expect (arc.foot().y - plot.frame.y(lowest)).abs() < 1e-6
 }
 
 test "a point is drawn in the region that the rules give it" (

@@ -39,9 +39,11 @@ fn corners(plot: Plot) -> List<Corner> {
       found.push(Corner { text, at: solvus.top, side, drop: limit_drop(plot) })
     }
 
-    if flank.cold_limit > 0 {
-      text = share_text(side.depth(flank.cold_limit))
-      found.push(Corner { text, at: solvus.bottom, side, drop: -11.0 })
+    // This is only the cold limit if the axis goes down that far.
+    at_floor = shape.solvus(side).depth_down(shape.floor)
+    if at_floor > 0 {
+      text = share_text(side.depth(at_floor))
+      found.push(Corner { text, at: solvus.foot(), side, drop: -11.0 })
     }
   }
 

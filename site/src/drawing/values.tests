@@ -1,18 +1,23 @@
 import ../rules/drawn { Dragged }
+import ../rules/mixture { settle }
 import ../rules/systems { System }
+import ../rules/units { whole }
 import ./grips { Grip, handles }
 import ./labels { SizeIndex, plot_for }
 
-// The handle that each number belongs to, in the order that they're written.
-fn owners(plot: Plot) -> List<Grip> {
-  var found = List<Grip>()
+// The point that each number belongs to, in the order that they're written.
+fn owners(plot: Plot) -> List<Point> {
+  var found = List<Point>()
   for side in Side.all {
-    found.push(:melting_point(side))
-    if plot.shape.flank(side).limit > 0 { found.push(:limit(side)) }
-    if plot.shape.flank(side).cold_limit > 0 { found.push(:cold_limit(side)) }
+    found.push(Grip.melting_point(side).position(plot))
+    if plot.shape.flank(side).limit > 0 { found.push(Grip.limit(side).position(plot)) }
+    depth = plot.shape.solvus(side).depth_down(plot.shape.floor)
+    if depth > 0 {
+      found.push(plot.frame.point(side.depth(depth), plot.shape.floor))
+    }
   }
 
-  found + [:eutectic]
+  found + [plot.eutectic()]
 }
 
 test "on any diagram, each corner has its number near it, with nothing written or drawn over it" (
@@ -20,19 +25,28 @@ test "on any diagram, each corner has its number near it, with nothing written o
   size: SizeIndex,
 ) {
   plot = plot_for(System { name_a: "A", name_b: "B", diagram: dragged.diagram() }, size)
-  (frame, corners) = (plot.frame, owners(plot).map(grip => grip.position(plot)))
+  (frame, points) = (plot.frame, owners(plot))
 
   // A line of these figures is 14 high, and a handle is 13 across.
   inked = corner_values(plot).map(value => value.rect().grown(0.0, -2.0))
   dots = handles(plot).map(grip => Rect.around(grip.position(plot), 13.0, 13.0))
-  expect inked.size == corners.size
+  expect inked.size == points.size
   for i, rect in inked {
     expect inked[..i].all(other => rect.is_clear_of(other))
     expect dots.all(dot => rect.is_clear_of(dot))
-    expect rect.nearest(corners[i]).distance(corners[i]) < 120.0
+    expect rect.nearest(points[i]).distance(points[i]) < 120.0
 
     // The axes have their own numbers to the left and below.
     expect frame.left <= rect.left and rect.right <= frame.width
     expect 0.0 <= rect.top and rect.bottom <= frame.bottom()
   }
+}
+
+test "a number at the bottom of the axis is where the tie line there ends" (dragged: Dragged) {
+  diagram = dragged.diagram()
+  plot = plot_for(System { name_a: "A", name_b: "B", diagram }, 1)
+  coldest = settle(diagram, diagram.shape.eutectic_share, diagram.shape.floor)
+  ends = [coldest.a.composition, coldest.b.composition].filter(end => 0 < end < whole)
+  printed = corners(plot).filter(corner => (corner.at.y - plot.frame.bottom()).abs() < 1e-6)
+  expect printed.map(corner => corner.text) == ends.map(end => share_text(end))
 }

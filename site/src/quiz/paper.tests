@@ -1,5 +1,5 @@
 import ../rules/cooling { Instant, Sample }
-import ../rules/drawn { Dragged }
+import ../rules/drawn { Distance, Dragged }
 import ../rules/systems { Preset }
 import ../rules/texture { texture_at }
 import ../rules/timing { time_of }
@@ -35,6 +35,18 @@ test "the sums of that set, worked out by hand" {
 
   // Reading each end 1% out is forgiven, and taking the wrong arm isn't.
   expect questions[0].answer.mark("75") == :right and questions[0].answer.mark("212.5") == :wrong
+}
+
+fn on_solvus(floor: Distance) -> Question? {
+  diagram = Dragged { preset: :plain, moves: [(:floor, floor)] }.diagram()
+  write(System { name_a: "A", name_b: "B", diagram }, 1).first_where(it => it.topic == "Solvus")
+}
+
+test "the question on the solvus stops at the axis, and needs a solid that loses 1% by then" {
+  question = on_solvus(2000) else panic("no question")
+  expect question.prompt.contains("is cooled slowly to 200 °C.")
+  expect question.working.ends_with("100 × (94 − 90) ÷ (94 − 12) = 4.88%.")
+  expect on_solvus(3750) is not none and on_solvus(3760) is none
 }
 
 test "any diagram gets questions, each of which accepts its own answer" (

@@ -114,11 +114,11 @@ pub fn pause_length(setup: Setup, edit rng: Rng) -> Question {
   }
 }
 
-// This needs a solid that loses at least 1% of what it has dissolved as it cools.
+// This needs a solid that loses at least 1% of what it has dissolved as it cools down the axis.
 pub fn precipitate(system: System, preferred: Side) -> Question? {
   shape = system.diagram.shape
   side = try [preferred, preferred.other()].first_where(
-    it => shape.flank(it).limit - shape.flank(it).cold_limit >= percent
+    it => shape.flank(it).limit - shape.solvus(it).depth_down(shape.floor) >= percent
   )
   sample = Sample { diagram: system.diagram, overall: side.depth(shape.flank(side).limit) }
   lever = lever_of(sample.mixture(sample.end()), :solid(side.other()), :solid(side))

@@ -7,11 +7,12 @@ import ./units { Share, Temperature }
 pub const max_bow = 90
 pub type Bow = Int where -max_bow <= it <= max_bow
 
-// A parabola from the depth `start` at the temperature `top`, down to `end` at `bottom`.
+// A parabola from the depth `start` at the temperature `top`, down to `end` at `bottom`. Below that
+// it runs straight down, which only a solvus is followed far enough to do.
 pub data Curve { top: Temperature, bottom: Temperature, start: Share, end: Share, bow: Bow }
   where bottom < top
 
-pub fn Curve.spans(self, temperature: Int) -> Bool { @bottom <= temperature <= @top }
+pub fn Curve.spans(self, temperature: Int) -> Bool { temperature <= @top }
 
 // The exact depth at a temperature is the fraction `numerator(temperature) / denominator()`.
 pub fn Curve.denominator(self) -> Int { 100 * (@top - @bottom) * (@top - @bottom) }
@@ -21,9 +22,10 @@ pub fn Curve.numerator(self, temperature: Temperature) -> Int {
 
   // The curve never strays beyond its two ends.
   claim min(@start, @end) * @denominator() <= result <= max(@start, @end) * @denominator()
-  claim if temperature == @bottom { result == @end * @denominator() }
-  claim result == @depth_along(@top - temperature, @top - @bottom)
+  claim if temperature <= @bottom { result == @end * @denominator() }
+  claim if temperature >= @bottom { result == @depth_along(@top - temperature, @top - @bottom) }
 
+  if temperature < @bottom { return @end * @denominator() }
   (above, below) = (@top - temperature, temperature - @bottom)
   travelled = above * (100 * (above + below) + @bow * below)
 
@@ -39,7 +41,7 @@ pub fn Curve.depth_down(self, temperature: Temperature) -> Share {
   require @spans(temperature)
 
   claim min(@start, @end) <= result <= max(@start, @end)
-  claim if temperature == @bottom { result == @end }
+  claim if temperature <= @bottom { result == @end }
   claim result * @denominator() <= @numerator(temperature) < (result + 1) * @denominator()
 
   @numerator(temperature) / @denominator()
@@ -50,7 +52,7 @@ pub fn Curve.depth_up(self, temperature: Temperature) -> Share {
   require @spans(temperature)
 
   claim min(@start, @end) <= result <= max(@start, @end)
-  claim if temperature == @bottom { result == @end }
+  claim if temperature <= @bottom { result == @end }
   claim (result - 1) * @denominator() < @numerator(temperature) <= result * @denominator()
 
   @numerator(temperature).ceil_div(@denominator())

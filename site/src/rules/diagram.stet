@@ -15,7 +15,7 @@ pub fn Side.depth(self, composition: Share) -> Share {
 }
 
 // One side's melting point, and the shape of its three curves. `limit` is how much of the other
-// substance its solid can dissolve at the eutectic temperature, and `cold_limit` at the floor.
+// substance its solid can dissolve at the eutectic temperature, and `cold_limit` at the cold one.
 pub data Flank {
   melts_at: Temperature,
   limit: Share,
@@ -25,12 +25,14 @@ pub data Flank {
   solvus_bow: Bow = 0,
 }
 
-// The numbers of a diagram that may not be legal. It's drawn from `floor` up to `ceiling`.
+// The numbers of a diagram that may not be legal. Both cold limits are at `cold_temperature`. It's
+// drawn from `floor` up to `ceiling`, which only say how much of it is seen.
 pub data Shape {
   a: Flank,
   b: Flank,
   eutectic_share: Share,
   eutectic_temperature: Temperature,
+  cold_temperature: Temperature,
   floor: Temperature,
   ceiling: Temperature,
 }
@@ -57,12 +59,13 @@ pub fn Shape.solidus(self, side: Side) -> Curve {
   Curve { top, bottom, start: 0, end: flank.limit, bow: flank.solidus_bow }
 }
 
-// How much a solid can dissolve below the eutectic temperature.
+// How much a solid can dissolve below the eutectic temperature. Past the cold limit it runs
+// straight down.
 pub fn Shape.solvus(self, side: Side) -> Curve {
-  require @floor < @eutectic_temperature
+  require @cold_temperature < @eutectic_temperature
 
   flank = @flank(side)
-  (top, bottom) = (@eutectic_temperature, @floor)
+  (top, bottom) = (@eutectic_temperature, @cold_temperature)
   Curve { top, bottom, start: flank.limit, end: flank.cold_limit, bow: flank.solvus_bow }
 }
 
@@ -74,6 +77,7 @@ pub type Fault =
   | dissolves_more_when_cold(Side)
   | above_ceiling(Side)
   | below_floor
+  | below_cold_limits
   | doubles_back
   | share_out_of_range
   | temperature_out_of_range
@@ -93,6 +97,7 @@ pub fn Shape.fault(self) -> Fault? {
   if @flank_fault(:a) is some(fault) { return fault }
   if @flank_fault(:b) is some(fault) { return fault }
   if @eutectic_temperature < @floor + degree { return :below_floor }
+  if @eutectic_temperature < @cold_temperature + degree { return :below_cold_limits }
   none
 }
 
@@ -108,10 +113,28 @@ pub fn Diagram.new(shape: Shape) -> Diagram fails Fault {
   Diagram { shape }
 }
 
-pub Diagram is StandIn {
-  fn stand_in(self) -> Shape { @shape }
+// A shape as a link or a saved copy has it. Older ones have no `cold_temperature`, and their cold
+// limits are at the floor.
+pub data WrittenShape {
+  a: Flank,
+  b: Flank,
+  eutectic_share: Share,
+  eutectic_temperature: Temperature,
+  cold_temperature: Temperature? = none,
+  floor: Temperature,
+  ceiling: Temperature,
+}
 
-  fn from_stand_in(take shape: Shape) -> Diagram? {
+pub Diagram is StandIn {
+  fn stand_in(self) -> WrittenShape {
+    Shape { a, b, eutectic_share, eutectic_temperature, cold_temperature, floor, ceiling } = @shape
+    WrittenShape { a, b, eutectic_share, eutectic_temperature, cold_temperature, floor, ceiling }
+  }
+
+  fn from_stand_in(take written: WrittenShape) -> Diagram? {
+    WrittenShape { a, b, eutectic_share, eutectic_temperature, floor, ceiling, .. } = written
+    cold_temperature = written.cold_temperature else floor
+    shape = Shape { a, b, eutectic_share, eutectic_temperature, cold_temperature, floor, ceiling }
     Diagram(shape) catch _ { return none }
   }
 }
@@ -121,10 +144,11 @@ pub Diagram is StandIn {
 pub proof fn boundaries_never_cross(diagram: Diagram, side: Side, temperature: Temperature) {
   spec shape = diagram.shape
   spec is_freezing = shape.eutectic_temperature <= temperature < shape.flank(side).melts_at
-  spec is_frozen = shape.floor <= temperature <= shape.eutectic_temperature
+  spec is_frozen = temperature <= shape.eutectic_temperature
   spec eutectic = side.depth(shape.eutectic_share)
 
   claim shape.floor < shape.eutectic_temperature < shape.flank(side).melts_at < shape.ceiling
+  claim shape.cold_temperature < shape.eutectic_temperature
   claim if is_freezing {
     shape.solidus(side).numerator(temperature) < shape.liquidus(side).numerator(temperature)
       and shape.solidus(side).depth_down(temperature) < shape.liquidus(side).depth_up(temperature)
@@ -149,7 +173,12 @@ pub proof fn boundaries_join_the_corners(diagram: Diagram, side: Side) {
   claim passes(shape.solidus(side), 0, flank.melts_at)
   claim passes(shape.solidus(side), flank.limit, shape.eutectic_temperature)
   claim passes(shape.solvus(side), flank.limit, shape.eutectic_temperature)
-  claim passes(shape.solvus(side), flank.cold_limit, shape.floor)
+  claim passes(shape.solvus(side), flank.cold_limit, shape.cold_temperature)
+
+  // From there on down, the solvus stays at its cold limit.
+  claim every colder: Temperature {
+    if colder < shape.cold_temperature { passes(shape.solvus(side), flank.cold_limit, colder) }
+  }
 }
 
 spec fn passes(curve: Curve, depth: Share, temperature: Temperature) -> Bool {

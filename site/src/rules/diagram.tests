@@ -1,4 +1,5 @@
 import json
+import ./drawn { Dragged }
 import ./systems { Preset, System }
 
 const plain = Preset.plain.system().diagram.shape
@@ -8,10 +9,12 @@ test "every preset is legal, and reads back from JSON" {
   expect json.decode<System>(json.encode(system)) == system
 }
 
-test "the eutectic stays a degree below both melting points, and above the floor" {
+test "the eutectic stays a degree below both melting points, and above the floor and the cold limits" {
   expect Shape { ..plain, eutectic_temperature: 5990 }.fault() is none
   expect Shape { ..plain, eutectic_temperature: 5991 }.fault() == :melts_below_eutectic(:b)
   expect Shape { ..plain, eutectic_temperature: 9 }.fault() == :below_floor
+  expect Shape { ..plain, cold_temperature: 3990 }.fault() is none
+  expect Shape { ..plain, cold_temperature: 3991 }.fault() == :below_cold_limits
   expect Shape { ..plain, ceiling: 8009 }.fault() == :above_ceiling(:a)
 }
 
@@ -38,4 +41,9 @@ test "an illegal diagram can't be read from JSON" {
   text = json.encode(Preset.plain.system())
   crossed = text.replace(`"eutectic_share":6000`, `"eutectic_share":1000`)
   expect json.try_decode<System>(crossed) is none
+}
+
+test "any diagram reads back from JSON" (dragged: Dragged) {
+  system = System { name_a: "A", name_b: "B", diagram: dragged.diagram() }
+  expect json.decode<System>(json.encode(system)) == system
 }

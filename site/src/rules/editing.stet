@@ -14,6 +14,7 @@ pub type Setting =
   | solvus_bow(Side)
   | eutectic_share
   | eutectic_temperature
+  | cold_temperature
   | floor
   | ceiling
 
@@ -30,6 +31,7 @@ pub fn value_of(shape: Shape, setting: Setting) -> Wish {
     :solvus_bow(side) => shape.flank(side).solvus_bow
     :eutectic_share => shape.eutectic_share
     :eutectic_temperature => shape.eutectic_temperature
+    :cold_temperature => shape.cold_temperature
     :floor => shape.floor
     :ceiling => shape.ceiling
   }
@@ -83,6 +85,7 @@ pub fn changed(diagram: Diagram, setting: Setting, value: Wish) -> Diagram fails
     :solvus_bow(side) => shape.flank(side).solvus_bow = as_bow(value)
     :eutectic_share => shape.eutectic_share = as_share(value)
     :eutectic_temperature => shape.eutectic_temperature = as_temperature(value)
+    :cold_temperature => shape.cold_temperature = as_temperature(value)
     :floor => shape.floor = as_temperature(value)
     :ceiling => shape.ceiling = as_temperature(value)
   }
@@ -109,7 +112,7 @@ pub proof fn legal_moves_are_allowed(from: Diagram, to: Diagram, setting: Settin
     :liquidus_bow(:a), :liquidus_bow(:b),
     :solidus_bow(:a), :solidus_bow(:b),
     :solvus_bow(:a), :solvus_bow(:b),
-    :eutectic_share, :eutectic_temperature,
+    :eutectic_share, :eutectic_temperature, :cold_temperature,
     :floor, :ceiling,
   ]
   prove every other in named { other == setting or agree(from, to, other) }
@@ -197,7 +200,11 @@ fn stop_short(diagram: Diagram, setting: Setting, wish: Wish, fault: Fault) -> S
   Slide { diagram: reached, stopped_by: reason }
 }
 
-// Takes a typed value exactly or not at all. The axis grows if a temperature needs the room.
+// How far a number that's in the way of a typed temperature is moved beyond it.
+const margin = 50 * degree
+
+// Takes a typed value exactly or not at all. If a temperature needs the room, the axis grows and
+// the cold limits move down.
 pub fn typed(diagram: Diagram, setting: Setting, value: Wish) -> Diagram fails Fault {
   spec proposal = Proposal { diagram, setting, value }
 
@@ -208,7 +215,8 @@ pub fn typed(diagram: Diagram, setting: Setting, value: Wish) -> Diagram fails F
   // The other corners and the bows stay where they are.
   claim if succeeds {
     every other: Setting {
-      other is :floor | :ceiling or value_of(result.shape, other) == proposal.number(other)
+      other is :floor | :ceiling | :cold_temperature
+        or value_of(result.shape, other) == proposal.number(other)
     }
   }
 
@@ -225,21 +233,39 @@ pub fn typed(diagram: Diagram, setting: Setting, value: Wish) -> Diagram fails F
       and result.shape.floor < diagram.shape.floor
   }
 
-  // The axis only keeps out a corner when it can't grow any further.
+  // The cold limits only make way for the eutectic, and go 50 °C below it if they can.
+  claim if succeeds {
+    result.shape.cold_temperature
+      == if setting == :eutectic_temperature and proposal.has(:below_cold_limits) {
+        max(value - 50 * degree, coldest)
+      } else {
+        proposal.number(:cold_temperature)
+      }
+  }
+
+  // These only keep out a corner when they can't move any further.
   claim if fails :above_ceiling(_) { setting == :ceiling or value > hottest - degree }
   claim if fails :below_floor { setting == :floor or value < coldest + degree }
+  claim if fails :below_cold_limits { setting == :cold_temperature }
 
   shape = diagram.shape
-  margin = 50 * degree
   roomy = match setting {
     :melting_point(_) if value > shape.ceiling - degree =>
       slide(diagram, :ceiling, as_temperature(value) + margin).diagram
-    :eutectic_temperature if value < shape.floor + degree =>
-      slide(diagram, :floor, as_temperature(value) - margin).diagram
+    :eutectic_temperature => {
+      eutectic = as_temperature(value)
+      lowered(lowered(diagram, :floor, eutectic), :cold_temperature, eutectic)
+    }
     else => diagram
   }
 
   changed(roomy, setting, value)
+}
+
+// Moves a temperature that has to stay below the eutectic's, if it's in the way of a new one.
+fn lowered(diagram: Diagram, setting: Setting, eutectic: Temperature) -> Diagram {
+  if eutectic >= value_of(diagram.shape, setting) + degree { return diagram }
+  slide(diagram, setting, eutectic - margin).diagram
 }
 
 // The diagram with the same corners and straight lines between them.

@@ -92,5 +92,7 @@ pub proof fn boundaries_move_one_way(
     never_doubles_back(shape.solidus(side), warmer, colder)
   }
 
-  if is_cold { never_doubles_back(shape.solvus(side), warmer, colder) }
+  if is_cold and colder >= shape.cold_temperature {
+    never_doubles_back(shape.solvus(side), warmer, colder)
+  }
 }

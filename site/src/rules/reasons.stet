@@ -37,6 +37,7 @@ pub spec fn Proposal.has(self, fault: Fault) -> Bool {
     :dissolves_more_when_cold(side) => @depth(side, :cold_limit(side)) > @depth(side, :limit(side))
     :above_ceiling(side) => @number(:ceiling) - @number(:melting_point(side)) < degree
     :below_floor => @number(:eutectic_temperature) - @number(:floor) < degree
+    :below_cold_limits => @number(:eutectic_temperature) - @number(:cold_temperature) < degree
     :doubles_back => is_bow(@setting) and @value.abs() > max_bow
     :share_out_of_range => is_share(@setting) and not (0 <= @value <= whole)
     :temperature_out_of_range =>

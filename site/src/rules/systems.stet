@@ -39,6 +39,7 @@ pub fn Preset.system(self) -> System {
       b: Flank { melts_at: 2319, limit: 220, cold_limit: 0, liquidus_bow: -25, solvus_bow: 80 },
       eutectic_share: 6190,
       eutectic_temperature: 1830,
+      cold_temperature: 0,
       floor: 0,
       ceiling: 3600,
     })
@@ -54,6 +55,7 @@ pub fn Preset.system(self) -> System {
       },
       eutectic_share: 2810,
       eutectic_temperature: 7790,
+      cold_temperature: 3000,
       floor: 3000,
       ceiling: 11_500,
     })
@@ -62,6 +64,7 @@ pub fn Preset.system(self) -> System {
       b: Flank { melts_at: 14_140, limit: 0, cold_limit: 0, liquidus_bow: 40 },
       eutectic_share: 1260,
       eutectic_temperature: 5770,
+      cold_temperature: 3000,
       floor: 3000,
       ceiling: 15_000,
     })
@@ -70,6 +73,7 @@ pub fn Preset.system(self) -> System {
       b: Flank { melts_at: 3211, limit: 0, cold_limit: 0, liquidus_bow: 30 },
       eutectic_share: 4000,
       eutectic_temperature: 1460,
+      cold_temperature: 500,
       floor: 500,
       ceiling: 3500,
     })
@@ -78,6 +82,7 @@ pub fn Preset.system(self) -> System {
       b: Flank { melts_at: 15_530, limit: 0, cold_limit: 0, liquidus_bow: 35 },
       eutectic_share: 4200,
       eutectic_temperature: 12_740,
+      cold_temperature: 11_500,
       floor: 11_500,
       ceiling: 16_000,
     })
@@ -86,6 +91,7 @@ pub fn Preset.system(self) -> System {
       b: Flank { melts_at: 802, limit: 0, cold_limit: 0, liquidus_bow: 15 },
       eutectic_share: 2000,
       eutectic_temperature: -35,
+      cold_temperature: -300,
       floor: -300,
       ceiling: 900,
     })
@@ -94,6 +100,7 @@ pub fn Preset.system(self) -> System {
       b: Flank { melts_at: 6000, limit: 1000, cold_limit: 200 },
       eutectic_share: 6000,
       eutectic_temperature: 4000,
+      cold_temperature: 0,
       floor: 0,
       ceiling: 10_000,
     })

@@ -41,6 +41,7 @@ pub fn fault_text(system: System, fault: Fault) -> Text {
     :dissolves_more_when_cold(side) => "The solvus would lean past the solubility limit. Solid {system.name(side)} dissolves the most {system.name(side.other())} at the eutectic temperature, and no more as it cools."
     :above_ceiling(side) => "The melting point of {system.name(side)} has to stay at least 1 °C below the top of the axis."
     :below_floor => "The eutectic has to stay at least 1 °C above the bottom of the axis."
+    :below_cold_limits => "The cold limits have to stay at least 1 °C below the eutectic."
     :doubles_back =>
       "The boundary would be close to doubling back, so that a cooling sample crossed it twice."
     :share_out_of_range => "A composition has to stay between 0% and 100%."

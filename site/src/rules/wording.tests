@@ -23,6 +23,7 @@ test "a reason's words name the substance on its side" {
 
 test "the reasons that have no side say which range was left" {
   expect says(:below_floor, "The eutectic has to stay at least 1 °C above the bottom of the axis.")
+  expect says(:below_cold_limits, "The cold limits have to stay at least 1 °C below the eutectic.")
   expect says(:doubles_back, "close to doubling back")
   expect says(:share_out_of_range, "between 0% and 100%")
   expect says(:temperature_out_of_range, "between −273 °C and 4000 °C")
@@ -43,6 +44,7 @@ test "a move that's stopped before two things meet is told the gap that's left" 
       share_text(side.depth(shape.eutectic_share) - shape.flank(side).limit)
     :above_ceiling(side) => temperature_text(shape.ceiling - shape.flank(side).melts_at)
     :below_floor => temperature_text(shape.eutectic_temperature - shape.floor)
+    :below_cold_limits => temperature_text(shape.eutectic_temperature - shape.cold_temperature)
     :solidus_crosses_liquidus(_) | :dissolves_more_when_cold(_) => return
     :doubles_back | :share_out_of_range | :temperature_out_of_range => return
   }

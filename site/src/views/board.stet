@@ -78,7 +78,9 @@ pub view Notice() {
           <span>
             <strong>"Stopped. "</strong>
             {fault_text(bench.system, fault)}
-            if fault is :above_ceiling(_) | :below_floor { " The Numbers tab can make more room." }
+            if fault is :above_ceiling(_) | :below_floor | :below_cold_limits {
+              " The Numbers tab can make more room."
+            }
           </span>
         </p>
       }

@@ -25,8 +25,7 @@ pub fn meaning(system: System, grip: Grip) -> Text {
     :eutectic_line => "Any liquid that's left freezes here, into both solids at once."
     :limit(side) =>
       "The most {system.name(side.other())} that solid {system.name(side)} can dissolve."
-    :cold_limit(side) =>
-      "How much {system.name(side.other())} stays dissolved at the bottom of the axis."
+    :cold_limit(side) => "How much {system.name(side.other())} stays dissolved at {temperature_text(system.diagram.shape.cold_temperature)} and below."
     :bend(:liquidus, _) => "A cooling liquid starts to freeze on this line."
     :bend(:solidus, _) => "The composition of the crystals that the liquid is in balance with."
     :bend(:solvus, _) => "Past this line, one solid splits into two."

@@ -32,6 +32,7 @@ fn label(setting: Setting) -> Text {
     :cold_limit(side) => grip_words.name(bench.system, :cold_limit(side))
     :eutectic_share => "Eutectic composition"
     :eutectic_temperature => "Eutectic temperature"
+    :cold_temperature => "Temperature of the cold limits"
     :floor => "Bottom of the axis"
     :ceiling => "Top of the axis"
     :liquidus_bow(_) | :solidus_bow(_) | :solvus_bow(_) => panic("a bow has no field")
