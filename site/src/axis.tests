@@ -1,6 +1,9 @@
 // The axis only says how much of the diagram is seen.
 import test_tabs { BrowserTab, css, open_blank_tab, open_tab }
-import ./helpers { corners, enter, ledger, open_plain, place_sample, plain_corners, second_solid }
+import ./helpers {
+  copied_address, corners, drag, enter, ledger, open_plain, place_sample, plain_corners,
+  second_solid,
+}
 
 with test_tabs
 
@@ -65,4 +68,59 @@ test "an old link or saved diagram has its cold limits at the bottom of its axis
   expect second_solid(tab) == "275 °C" and corners(tab) == plain_corners
   set_number(tab, "Bottom of the axis", "0")
   expect second_solid(tab) == "275 °C"
+}
+
+const cold_field = "Cold limits' temperature"
+
+fn open_with_warm_limits() -> BrowserTab {
+  tab = open_plain()
+  set_number(tab, cold_field, "200")
+  tab
+}
+
+test "the cold limits can be given a temperature above the bottom of the axis" {
+  tab = open_with_warm_limits()
+  place_sample(tab, "10", "100")
+  expect second_solid(tab) == "275 °C" and masses(tab) == ["α 93.62 g", "β 6.38 g"]
+  tab.focus("Cold solubility in A")
+  expect tab.has_text(css(".hint"), "How much B stays dissolved at 200 °C and below.")
+}
+
+test "the cold limits stop a drag of the eutectic, but make way for a typed one" {
+  tab = open_with_warm_limits()
+  drag(tab, (60.0, 400.0), (60.0, 100.0))
+  expect tab.attribute("Eutectic point", "aria-valuetext") == "60% B, 201 °C"
+  expect tab.has_text(
+    css(".stopped"),
+    "The cold limits have to stay at least 1 °C below the eutectic.",
+  )
+  expect tab.attribute(css(".collision"), "d") == "M 46.0 368.4 L 566.0 368.4"
+  tab.click("Numbers")
+  enter(tab, cold_field, "200.1")
+  expect tab.count(css(".complaint")) == 1 and tab.value(cold_field) == "200.0"
+  enter(tab, "Eutectic temperature", "100")
+  expect corners(tab).ends_with("60%, 100 °C")
+  expect tab.value(cold_field) == "50.0" and tab.value("Bottom of the axis") == "0.0"
+}
+
+test "a cold limit is dragged by its handle, or by the straight line below that" {
+  tab = open_with_warm_limits()
+  drag(tab, (4.0, 200.0), (8.0, 200.0))
+  drag(tab, (98.0, 100.0), (95.0, 100.0))
+  expect corners(tab) == "800 °C | 20% | 8% | 600 °C | 90% | 95% | 60%, 400 °C"
+}
+
+fn cold_temperature(tab: BrowserTab) -> Text {
+  tab.click("Numbers")
+  tab.value(cold_field)
+}
+
+test "a link, a reload and Undo all carry the cold limits' temperature" {
+  tab = open_with_warm_limits()
+  expect cold_temperature(open_tab(copied_address(tab), browser: "student")) == "200.0"
+  tab.reload()
+  expect cold_temperature(tab) == "200.0"
+  enter(tab, "Eutectic temperature", "100")
+  tab.click("Undo")
+  expect cold_temperature(tab) == "200.0"
 }

@@ -73,10 +73,11 @@ test "each field shows its own number, with every composition as a share of B" {
     ("Solubility limit in B", "90.00"),
     ("Cold solubility in A", "4.00"),
     ("Cold solubility in B", "98.00"),
+    ("Cold limits' temperature", "0.0"),
     ("Bottom of the axis", "0.0"),
     ("Top of the axis", "1000.0"),
   ] {
-    expect tab.value(css(".numbers input[aria-label='{field}']")) == value
+    expect tab.value(css(".numbers input[aria-label=\"{field}\"]")) == value
   }
 }
 
@@ -85,6 +86,7 @@ test "a value that crosses nothing, but comes too near, is told how near it may 
     ("Eutectic temperature", "599.5", "at least 1 °C below the melting point of B."),
     ("Eutectic composition", "20.7", "at least 1% short of the eutectic"),
     ("Top of the axis", "800.5", "at least 1 °C below the top of the axis."),
+    ("Cold limits' temperature", "399.5", "at least 1 °C below the eutectic."),
     ("Bottom of the axis", "399.5", "at least 1 °C above the bottom of the axis."),
   )
   tab = open_plain()
@@ -108,6 +110,7 @@ test "no field's complaint outlasts the diagram that it was about" {
     ("Numbers", "Eutectic composition", "5"),
     ("Numbers", "Solubility limit in B", "5"),
     ("Numbers", "Cold solubility in A", "50"),
+    ("Numbers", "Cold limits' temperature", "500"),
     ("Numbers", "Top of the axis", "100"),
     ("Sample", "Temperature", "1200"),
   )

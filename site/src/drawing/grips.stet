@@ -81,7 +81,8 @@ pub fn handle_at(plot: Plot, point: Point, reach: F64) -> Grip? {
   if closest.position(plot).distance(point) <= reach { closest } else { none }
 }
 
-// What a press on a line takes hold of. A line that's too narrow to bend moves its end instead.
+// What a press on a line takes hold of. A line that's too narrow to bend moves its end instead, and
+// the straight part of a solvus moves its cold limit.
 pub fn line_at(plot: Plot, point: Point, reach: F64) -> Grip? {
   var found: Grip? = none, best = reach
   for side in Side.all {
@@ -91,6 +92,14 @@ pub fn line_at(plot: Plot, point: Point, reach: F64) -> Grip? {
       end: Grip = if boundary == :liquidus { :eutectic } else { :limit(side) }
       found = if is_bendable(plot, boundary, side) { :bend(boundary, side) } else { end }
       best = distance
+    }
+  }
+
+  for side in Side.all {
+    solvus = plot.arc(:solvus, side)
+    distance = (point.x - solvus.bottom.x).abs()
+    if solvus.bottom.y < point.y < solvus.foot().y and distance <= best {
+      (found, best) = (:cold_limit(side), distance)
     }
   }
 

@@ -45,6 +45,22 @@ test "a bent line passes under the pointer" {
   expect grip.position(plot_of(pull(diagram, plot, grip, from, to).diagram)).distance(to) < 0.4
 }
 
+test "a solvus that's cut off or carried on still bends under the pointer" {
+  diagram = Dragged { preset: :plain, moves: [(:floor, each(-1000, 1500))] }.diagram()
+  plot = plot_of(diagram)
+  grip = Grip.bend(:solvus, each(Side.all))
+  from = grip.position(plot)
+  to = Point { ..from, x: from.x + each(-4.0, 4.0) }
+  expect grip.position(plot_of(pull(diagram, plot, grip, from, to).diagram)).distance(to) < 0.4
+}
+
+test "every handle is on the axis" (dragged: Dragged) {
+  plot = plot_of(dragged.diagram())
+  for grip in handles(plot) {
+    expect plot.frame.top() <= grip.position(plot).y <= plot.frame.bottom()
+  }
+}
+
 test "an arrow key moves a handle its own way on the screen, or says why not" (
   dragged: Dragged,
   choice: u8,

@@ -33,6 +33,9 @@ test "a typed temperature makes room for itself, and an illegal value is refused
   expect typed(plain, :melting_point(:a), 15_380).shape.ceiling == 15_880
   expect typed(plain, :melting_point(:a), 9000).shape.ceiling == 10_000
   expect typed(plain, :eutectic_temperature, -2500).shape.floor == -2730
+  expect typed(plain, :eutectic_temperature, -2500).shape.cold_temperature == -2730
+  expect typed(plain, :eutectic_temperature, 10).shape.cold_temperature == 0
+  expect typed(plain, :eutectic_temperature, 9).shape.cold_temperature == -491
   expect typed(plain, :melting_point(:a), 3000) fails :melts_below_eutectic(:a)
   expect typed(plain, :eutectic_temperature, -3000) fails :temperature_out_of_range
 }

@@ -18,6 +18,7 @@ pub view Numbers() {
     <Pair settings={[:eutectic_share, :eutectic_temperature]}/>
     <Pair settings={[:limit(:a), :limit(:b)]}/>
     <Pair settings={[:cold_limit(:a), :cold_limit(:b)]}/>
+    <Pair settings={[:cold_temperature]}/>
     <Pair settings={[:floor, :ceiling]}/>
     <button disabled={straightened(bench.diagram) == bench.diagram} on.click={bench.straighten()}>
       "Straighten the lines"
@@ -32,7 +33,7 @@ fn label(setting: Setting) -> Text {
     :cold_limit(side) => grip_words.name(bench.system, :cold_limit(side))
     :eutectic_share => "Eutectic composition"
     :eutectic_temperature => "Eutectic temperature"
-    :cold_temperature => "Temperature of the cold limits"
+    :cold_temperature => "Cold limits' temperature"
     :floor => "Bottom of the axis"
     :ceiling => "Top of the axis"
     :liquidus_bow(_) | :solidus_bow(_) | :solvus_bow(_) => panic("a bow has no field")
