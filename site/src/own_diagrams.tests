@@ -1,6 +1,8 @@
 // No example, link or other tab costs a coach a diagram that they made.
+import json
 import test_tabs { BrowserTab, css, open_tab }
 import ./helpers { choose_example, copied_address, corners, enter, open_plain }
+import ./rules/systems { Preset }
 
 with test_tabs
 
@@ -60,4 +62,49 @@ test "a diagram that another tab's work replaces is listed" {
   second.close()
   tab = open_tab("/")
   expect corners(tab).ends_with("60%, 300 °C") and listed(tab) == [at_350]
+}
+
+// The diagram that's on show, as its entry would read.
+fn on_show(tab: BrowserTab) -> Text {
+  names = tab.texts(css("#diagram .substance")).join(" and ")
+  "{names}: {tab.texts(css("#diagram .value.centered")).join("")}"
+}
+
+type Deed = change | example | link | oldest_entry | reload
+type TabIndex = Int where 0 <= it < 2
+type Session = List<(TabIndex, Deed)> where it.size <= 8
+
+test "whatever is done in two tabs, a diagram that was made is still there next time" (
+  session: Session,
+) {
+  set_time_limit(120s)
+  link = `{"set_number":1,"system":` + json.encode(Preset.bismuth_cadmium.system()) + `}`
+  tabs = [open_tab("/"), open_tab("/")]
+
+  // A diagram is only given up by changing it in the tab that has it in hand.
+  var made = List<Text>(), in_hand: List<Text?> = [none, none]
+  for (i, deed) in [(TabIndex(0), Deed.change)][..] + session {
+    tab = tabs[i]
+    before = replace(edit in_hand[i], none)
+    match deed {
+      :change => {
+        tab.press_in("Eutectic point", "up")
+        made = made.filter(it => it != before) + [on_show(tab)]
+        in_hand[i] = on_show(tab)
+      }
+      :example => choose_example(tab, "A and B")
+      :link => tab.visit("/#{link.percent_encode()}")
+      :oldest_entry => choose_example(tab, listed(tab).last() else "Silver and copper")
+      :reload => {
+        tab.reload()
+        if not in_hand.has(on_show(tab)) { in_hand[i] = on_show(tab) }
+      }
+    }
+  }
+
+  for tab in tabs { tab.close() }
+  next_time = open_tab("/")
+  entries = listed(next_time)
+  expect made.filter(it => it != on_show(next_time) and not entries.has(it)) == []
+  expect Set.of(entries).size == entries.size
 }
