@@ -64,6 +64,84 @@ test "a diagram that another tab's work replaces is listed" {
   expect corners(tab).ends_with("60%, 300 °C") and listed(tab) == [at_350]
 }
 
+test "a tab that opens on a diagram is another tab for as long as the first is open" {
+  first = open_plain()
+  set_eutectic(first, "350")
+  if each(true, false) { first.reload() }
+  is_first_open = each(true, false)
+  if not is_first_open { first.close() }
+  second = open_tab("/")
+  set_eutectic(second, "300")
+  set_eutectic(second, "290")
+  expect listed(second) == if is_first_open { [at_350] } else { [] }
+}
+
+test "ordinary changes add nothing, through Undo and a reload, and while another tab looks on" {
+  tab = open_plain()
+  set_eutectic(tab, "360")
+  _ = open_tab("/")
+  set_eutectic(tab, "350")
+  tab.click("Undo")
+  tab.click("Redo")
+  tab.reload()
+  set_eutectic(tab, "340")
+  expect listed(tab) == []
+}
+
+test "the list has the newest first, and a change to an entry's diagram leaves the entry alone" {
+  tab = open_plain()
+  set_eutectic(tab, "350")
+  choose_example(tab, "Lead and tin")
+  set_eutectic(tab, "180.5")
+  choose_example(tab, at_350)
+  expect tab.attribute("Sample point", "aria-valuetext") == "30% B, 500 °C"
+  set_eutectic(tab, "340")
+  choose_example(tab, at_350)
+  expect listed(tab) == ["A and B: 60%, 340 °C", "Pb and Sn: 61.9%, 180.5 °C", at_350]
+  tab.click("Undo")
+  expect corners(tab).ends_with("60%, 340 °C")
+}
+
+test "an example whose axis was moved and put back isn't listed" {
+  tab = open_plain()
+  tab.click("Numbers")
+  enter(tab, "Bottom of the axis", "200")
+  enter(tab, "Bottom of the axis", "0")
+  choose_example(tab, "Lead and tin")
+  expect listed(tab) == []
+}
+
+test "a diagram is listed when Redo puts a link in its place, or a link to it is changed" {
+  tab = open_plain()
+  set_eutectic(tab, "350")
+  if each(true, false) {
+    tab.visit(link_to("Silver and copper"))
+    tab.click("Undo")
+    expect listed(tab) == []
+    tab.click("Redo")
+  } else {
+    tab.visit(copied_address(tab))
+    set_eutectic(tab, "340")
+  }
+
+  expect listed(tab) == [at_350]
+}
+
+test "a tab that slept through another's saves loses neither its diagram nor its list" {
+  other = open_tab("/", browser: "other")
+  set_eutectic(other, "180")
+  choose_example(other, "A and B")
+  set_eutectic(other, "350")
+  tab = open_tab("/")
+  for key in ["diagram", "shelf"] {
+    tab.store(:local, key, other.stored(:local, key), is_heard: false)
+  }
+
+  set_eutectic(tab, "170")
+  tab.reload()
+  expect listed(tab) == [at_350, "Pb and Sn: 61.9%, 180 °C"]
+}
+
 // The diagram that's on show, as its entry would read.
 fn on_show(tab: BrowserTab) -> Text {
   names = tab.texts(css("#diagram .substance")).join(" and ")

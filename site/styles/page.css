@@ -21,6 +21,14 @@ h2, h3 { font-family: var(--font-heading); font-weight: 700 }
 .presets [role="menuitem"] { height: auto; padding-block: 6px }
 .presets small { display: block; color: var(--muted-foreground) }
 
+#own-diagrams {
+  margin: 4px 0 0;
+  padding: 8px 8px 4px;
+  border-top: 1px solid var(--border);
+  color: var(--muted-foreground);
+  font-weight: 600;
+}
+
 .workbench {
   display: grid;
   grid-template-columns: minmax(0, 1fr) 370px;

@@ -1,4 +1,4 @@
-// What the page calls phases, regions and faults.
+// What the page calls phases, regions, diagrams and faults.
 import ./diagram { Fault, Side }
 import ./regions { Phase, Region }
 import ./systems { System }
@@ -31,6 +31,12 @@ pub fn region_label(system: System, region: Region) -> Text {
 
 pub fn composition_text(system: System, share: Int) -> Text {
   "{share_text(share)} {system.name_b}"
+}
+
+// What a diagram is called on the list of the coach's own.
+pub fn title(system: System) -> Text {
+  shape = system.diagram.shape
+  "{system.name_a} and {system.name_b}: {share_text(shape.eutectic_share)}, {temperature_text(shape.eutectic_temperature)}"
 }
 
 pub fn fault_text(system: System, fault: Fault) -> Text {

@@ -1,15 +1,16 @@
-// The diagram that's being worked on, with its history and its saved copy.
-import storage
+// The diagram that's being worked on, with its history.
 import extra/undo
 import ../rules/diagram { Fault, Side }
 import ../rules/editing { Setting, Slide, Wish, straightened, typed }
-import ../rules/systems { Name, Preset, System }
+import ../rules/systems { Name, System }
+import ./saving { Version }
 
 // Each tab works on a diagram of its own, and the one that was changed last is there next time.
-live saved = storage.slot("diagram", Preset.lead_tin.system())
+var current = saving.latest
+var diagrams_opened = 0
 
 // The diagram as the last finished change left it.
-pub var kept = @saved.value
+pub live kept = @current.system
 
 // What it looks like partway through a drag, which may yet be canceled.
 var preview: System? = none
@@ -17,7 +18,7 @@ var preview: System? = none
 // Why the latest change was stopped, if it was.
 pub var stopped_by: Fault? = none
 
-var history = undo.History<System>.new()
+var history = undo.History<Version>.new()
 
 pub live system = @preview else @kept
 pub live diagram = @system.diagram
@@ -40,9 +41,9 @@ pub fn drop_preview() {
   @stopped_by = none
 }
 
-pub fn load(preset: Preset) {
-  drop_preview()
-  keep(preset.system())
+pub fn load(other: System) {
+  borrow(other)
+  saving.save(@current)
 }
 
 pub fn enter(setting: Setting, value: Wish) fails Fault {
@@ -63,21 +64,24 @@ pub fn straighten() {
 // Shows someone else's diagram. It only replaces the saved one if it's then changed.
 pub fn borrow(other: System) {
   drop_preview()
-  @history.change(edit @kept, it => it = other)
+  if other != @kept { @history.record(@current) }
+  @diagrams_opened += 1
+  @current = Version { system: other, origin: @diagrams_opened }
 }
 
 fn keep(next: System) {
   if next == @kept { return }
-  @history.record(replace(edit @kept, next))
-  @saved.set(@kept)
+  @history.record(@current)
+  @current.system = next
+  saving.save(@current)
 }
 
 pub fn go_back() {
   drop_preview()
-  if @history.undo(edit @kept) { @saved.set(@kept) }
+  if @history.undo(edit @current) { saving.save(@current) }
 }
 
 pub fn go_forward() {
   drop_preview()
-  if @history.redo(edit @kept) { @saved.set(@kept) }
+  if @history.redo(edit @current) { saving.save(@current) }
 }

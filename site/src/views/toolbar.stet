@@ -1,10 +1,12 @@
 // The bar along the top of the page.
 import icons { Icon }
 import widgets/menus
-import ../rules/systems { Preset }
+import ../rules/systems { Preset, System }
+import ../rules/wording { title }
 import ../state/bench
 import ../state/crucible
 import ../state/layout
+import ../state/saving
 import ../state/sharing
 
 pub view Toolbar(on.help) {
@@ -40,8 +42,8 @@ pub view Toolbar(on.help) {
   </header>
 }
 
-fn load(preset: Preset) {
-  bench.load(preset)
+fn load(system: System) {
+  bench.load(system)
   crucible.refill()
 }
 
@@ -49,11 +51,21 @@ view PresetMenu() {
   <menus.Menu popup_class="presets">
     view label() { "Examples" <Icon name={icons.chevron_down}/> }
     for preset in Preset.all {
-      <menus.MenuItem aria-label={preset.label} on.click={load(preset)}>
+      <menus.MenuItem aria-label={preset.label} on.click={load(preset.system())}>
         <span>{preset.label}<small>{preset.note}</small></span>
       </menus.MenuItem>
     }
+    if not saving.own_diagrams.is_empty() { <OwnDiagrams/> }
   </menus.Menu>
+}
+
+view OwnDiagrams() {
+  <div role="group" aria-labelledby="own-diagrams">
+    <p id="own-diagrams">"Your diagrams"</p>
+    for system in saving.own_diagrams key system {
+      <menus.MenuItem class="own-diagram" on.click={load(system)}>{title(system)}</menus.MenuItem>
+    }
+  </div>
 }
 
 view Tool(label: Str, icon: icons.Drawing, ...button) {

@@ -1,0 +1,53 @@
+// What the browser keeps: the diagram that was changed or chosen last, and those that it replaced.
+import page
+import storage
+import ../rules/shelf { Shelf }
+import ../rules/systems { Preset, System }
+
+// A diagram at one step of a tab's history. Changes keep its `origin`, and opening another diagram
+// starts a new one.
+pub data Version { system: System, origin: Int = 0 }
+
+live saved = storage.slot("diagram", Preset.lead_tin.system())
+live shelved = storage.slot("shelf", Shelf {})
+
+pub live own_diagrams = @shelved.value.systems
+
+// What this tab saved last, or else what it found when it opened.
+pub var latest = Version { system: @saved.value }
+
+pub fn save(next: Version) {
+  // A tab that was asleep hasn't heard of the others' saves.
+  @saved.read_again()
+  replaced = @saved.value
+  if next.system != replaced {
+    is_ordinary_change =
+      replaced == @latest.system and next.origin == @latest.origin and not is_held_elsewhere()
+    if not is_ordinary_change { @shelved.change(it => it.add(replaced)) }
+    @saved.set(next.system)
+    hold()
+  }
+
+  @latest = next
+}
+
+// One open tab holds the saved diagram, so that a tab which opens on it later counts as another
+// tab, and a visit next week doesn't. A tab that's killed never lets go, which at worst lists a
+// diagram needlessly.
+const holder_key = "holder"
+var tab_id = page.uuid()
+
+fn holder() -> Text? { Storage.get(:local, holder_key) }
+
+fn is_held_elsewhere() -> Bool { holder() is some(id) and id != @tab_id }
+
+fn hold() { _ = Storage.set(:local, holder_key, @tab_id) }
+
+task hold_while_open {
+  loop {
+    if holder() is none { hold() }
+    await Window.wait_for(["pagehide"])
+    if holder() == @tab_id { _ = Storage.set(:local, holder_key, none) }
+    await Window.wait_for(["pageshow"])
+  }
+}
