@@ -142,6 +142,33 @@ test "a tab that slept through another's saves loses neither its diagram nor its
   expect listed(tab) == [at_350, "Pb and Sn: 61.9%, 180 °C"]
 }
 
+const save_failed = "Your changes couldn't be saved on this device."
+
+test "an ordinary change that can't be saved has a notice of its own" {
+  tab = open_plain()
+  tab.set_storage_full(true)
+  set_eutectic(tab, "350")
+  expect tab.is_visible(save_failed) and tab.count(css(".unsaved")) == 0
+}
+
+test "if the list can't be stored, the page says so, and the saved diagram isn't replaced" {
+  tab = open_plain()
+  set_eutectic(tab, "350")
+  tab.set_storage_full(true)
+  choose_example(tab, "Silver and copper")
+  expect corners(tab).ends_with("28.1%, 779 °C")
+  expect tab.has_text(css(".unsaved"), "This browser wouldn't store the list of your diagrams")
+
+  // A browser may have room for a diagram and not for the list, so it mustn't even try.
+  expect not tab.is_visible(save_failed)
+  tab.set_storage_full(false)
+  expect corners(open_tab("/")).ends_with("60%, 350 °C")
+  set_eutectic(tab, "770")
+  expect tab.count(css(".unsaved")) == 0
+  tab.reload()
+  expect corners(tab).ends_with("28.1%, 770 °C") and listed(tab) == [at_350]
+}
+
 // The diagram that's on show, as its entry would read.
 fn on_show(tab: BrowserTab) -> Text {
   names = tab.texts(css("#diagram .substance")).join(" and ")

@@ -18,6 +18,8 @@ h2, h3 { font-family: var(--font-heading); font-weight: 700 }
   .row { --gap: 4px }
 }
 
+.unsaved { margin: 0 0 12px }
+
 .presets [role="menuitem"] { height: auto; padding-block: 6px }
 .presets small { display: block; color: var(--muted-foreground) }
 

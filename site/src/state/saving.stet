@@ -1,7 +1,7 @@
 // What the browser keeps: the diagram that was changed or chosen last, and those that it replaced.
 import page
 import storage
-import ../rules/shelf { Shelf }
+import ../rules/shelf { Shelf, is_example }
 import ../rules/systems { Preset, System }
 
 // A diagram at one step of a tab's history. Changes keep its `origin`, and opening another diagram
@@ -9,26 +9,37 @@ import ../rules/systems { Preset, System }
 pub data Version { system: System, origin: Int = 0 }
 
 live saved = storage.slot("diagram", Preset.lead_tin.system())
-live shelved = storage.slot("shelf", Shelf {})
+live shelved = storage.slot("shelf", Shelf {}, shows_notice: false)
 
 pub live own_diagrams = @shelved.value.systems
 
 // What this tab saved last, or else what it found when it opened.
 pub var latest = Version { system: @saved.value }
 
+// The diagram on show isn't saved, because the one that it would replace couldn't be listed.
+var is_held_back = false
+
+pub live is_list_refused = @is_held_back or @shelved.has_failed
+
 pub fn save(next: Version) {
   // A tab that was asleep hasn't heard of the others' saves.
   @saved.read_again()
   replaced = @saved.value
-  if next.system != replaced {
-    is_ordinary_change =
-      replaced == @latest.system and next.origin == @latest.origin and not is_held_elsewhere()
-    if not is_ordinary_change { @shelved.change(it => it.add(replaced)) }
-    @saved.set(next.system)
-    hold()
-  }
-
+  is_ordinary_change =
+    replaced == @latest.system and next.origin == @latest.origin and not is_held_elsewhere()
+  @is_held_back = next.system != replaced and not is_ordinary_change and not put_away(replaced)
+  if @is_held_back { return }
   @latest = next
+  if next.system == replaced { return }
+  @saved.set(next.system)
+  hold()
+}
+
+// Returns whether the diagram can be had again after a reload.
+fn put_away(system: System) -> Bool {
+  if is_example(system) { return true }
+  @shelved.change(it => it.add(system))
+  not @shelved.has_failed
 }
 
 // One open tab holds the saved diagram, so that a tab which opens on it later counts as another

@@ -40,6 +40,13 @@ pub view Toolbar(on.help) {
       <Tool label="Help" icon={icons.circle_help} on.click={on.help()}/>
     </div>
   </header>
+  <div role="alert">
+    if saving.is_list_refused {
+      <p class="alert danger unsaved">
+        "This browser wouldn't store the list of your diagrams, so a reload may undo what you've just done. Copy a link to keep the diagram that's on show."
+      </p>
+    }
+  </div>
 }
 
 fn load(system: System) {
