@@ -1,8 +1,10 @@
 // No example, link or other tab costs a coach a diagram that they made.
 import json
-import test_tabs { BrowserTab, css, open_tab }
+import test_tabs { BrowserTab, css, open_blank_tab, open_tab, role, wait }
 import ./helpers { choose_example, copied_address, corners, enter, open_plain }
-import ./rules/systems { Preset }
+import ./rules/editing { slide }
+import ./rules/shelf { Shelf }
+import ./rules/systems { Name, Preset, System }
 
 with test_tabs
 
@@ -53,7 +55,7 @@ test "a diagram that a changed link replaces is listed" {
   expect corners(tab).ends_with("28.1%, 770 °C") and listed(tab) == [at_350]
 }
 
-test "a diagram that another tab's work replaces is listed" {
+test "a diagram that another tab's work replaces is listed, until it's removed" {
   first = open_plain()
   second = open_tab("/")
   set_eutectic(first, "350")
@@ -62,6 +64,11 @@ test "a diagram that another tab's work replaces is listed" {
   second.close()
   tab = open_tab("/")
   expect corners(tab).ends_with("60%, 300 °C") and listed(tab) == [at_350]
+  tab.click("Examples")
+  tab.click("Remove {at_350}")
+  tab.click("Remove")
+  tab.reload()
+  expect corners(tab).ends_with("60%, 300 °C") and listed(tab) == []
 }
 
 test "a tab that opens on a diagram is another tab for as long as the first is open" {
@@ -169,6 +176,60 @@ test "if the list can't be stored, the page says so, and the saved diagram isn't
   expect corners(tab).ends_with("28.1%, 770 °C") and listed(tab) == [at_350]
 }
 
+// Opens a page whose list has A and B, with its eutectic at 300 °C, 299 °C and so on.
+fn open_with_list(size: Int, name_a: Name = "A", name_b: Name = "B") -> BrowserTab {
+  systems = List.filled_by(size, i => {
+    diagram = slide(Preset.plain.system().diagram, :eutectic_temperature, 3000 - 10 * i).diagram
+    System { name_a, name_b, diagram }
+  })
+
+  tab = open_blank_tab()
+  tab.add_touch_screen()
+  tab.store(:local, "shelf", json.encode(Shelf { systems }))
+  tab.visit("/")
+  tab
+}
+
+test "the keyboard removes an entry, but not by one press too many" {
+  tab = open_with_list(2)
+  for answer in [["enter"][..], ["escape"], ["tab", "enter"]] {
+    expect listed(tab).size == 2
+    tab.press_in("Examples", "enter")
+    for key in ["end", "enter"][..] + answer { tab.press(key) }
+  }
+
+  expect listed(tab) == ["A and B: 60%, 300 °C"] and tab.is_focused("Examples")
+}
+
+test "an entry that's removed while another tab adds one takes nothing with it" {
+  tab = open_with_list(2)
+  tab.click("Examples")
+  tab.click("Remove A and B: 60%, 300 °C")
+  other = open_plain()
+  set_eutectic(other, "350")
+  choose_example(other, "Lead and tin")
+  tab.click("Remove")
+  expect listed(other) == [at_350, "A and B: 60%, 299 °C"]
+}
+
+test "on a phone, a finger can choose or remove the last of a long list" {
+  tab = open_with_list(60, name_a: "WWWWWWWWWWWW", name_b: "MMMMMMMMMMMM")
+  tab.resize(360, 640)
+  last = "WWWWWWWWWWWW and MMMMMMMMMMMM: 60%, 241 °C"
+  tab.tap("Examples")
+  menu = tab.bounding_box(role(:menu))
+  expect menu.x >= 0.0 and menu.x + menu.width <= 360.0
+  expect menu.y >= 0.0 and menu.y + menu.height <= 640.0
+  expect not tab.overflows_horizontally(role(:menu))
+  expect tab.bounding_boxes(css(".own-row > *")).all(box => min(box.width, box.height) >= 40.0)
+  tab.tap(last)
+  expect corners(tab).ends_with("60%, 241 °C")
+  tab.tap("Examples")
+  tab.tap("Remove {last}")
+  tab.tap("Remove")
+  expect listed(tab).size == 59 and not listed(tab).has(last)
+}
+
 // The diagram that's on show, as its entry would read.
 fn on_show(tab: BrowserTab) -> Text {
   names = tab.texts(css("#diagram .substance")).join(" and ")
@@ -212,4 +273,28 @@ test "whatever is done in two tabs, a diagram that was made is still there next 
   entries = listed(next_time)
   expect made.filter(it => it != on_show(next_time) and not entries.has(it)) == []
   expect Set.of(entries).size == entries.size
+}
+
+test "a double tap doesn't remove an entry, even if the question's button comes under the finger" {
+  tab = open_with_list(20)
+  tab.resize(360, 640)
+  bin = "Remove A and B: 60%, 295 °C"
+  tab.tap("Examples")
+  tab.tap(bin)
+  button = tab.bounding_box("Remove")
+  tab.tap("Cancel")
+  tab.tap("Examples")
+  tab.scroll_by(role(:menu), 0.0, tab.bounding_box(bin).y - button.y)
+  box = tab.bounding_box(bin)
+  expect box.overlaps(button)
+  (x, y) = (max(box.x, button.x) + 4.0, button.y + 20.0)
+  for (target, at) in [(bin, box), ("Remove", button)] {
+    tab.finger_down(target, x - at.x, y - at.y)
+    tab.finger_up()
+    wait(150ms)
+  }
+
+  expect tab.is_visible("Remove this diagram from your list?")
+  tab.tap("Cancel")
+  expect listed(tab).size == 20
 }

@@ -31,6 +31,10 @@ h2, h3 { font-family: var(--font-heading); font-weight: 700 }
   font-weight: 600;
 }
 
+.own-row { display: grid; grid-template-columns: minmax(0, 1fr) 44px }
+.own-row > :last-child { justify-content: center }
+.own-diagram { white-space: normal; overflow-wrap: anywhere }
+
 .workbench {
   display: grid;
   grid-template-columns: minmax(0, 1fr) 370px;

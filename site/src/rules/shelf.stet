@@ -22,6 +22,13 @@ pub fn Shelf.add(edit self, system: System) {
   if not is_example(system) and not @systems.has(system) { @systems.insert(0, system) }
 }
 
+pub fn Shelf.remove(edit self, system: System) {
+  claim not @systems.has(system)
+  claim @systems == (old @systems).filter(other => other != system)
+
+  @systems.retain(other => other != system)
+}
+
 test "an example is left off until any part of it has changed" {
   example = each(Preset.all).system()
   renamed = System { ..example, name_a: "X" }

@@ -1,8 +1,10 @@
 // What the browser keeps: the diagram that was changed or chosen last, and those that it replaced.
 import page
 import storage
+import widgets/dialog
 import ../rules/shelf { Shelf, is_example }
 import ../rules/systems { Preset, System }
+import ../rules/wording { title }
 
 // A diagram at one step of a tab's history. Changes keep its `origin`, and opening another diagram
 // starts a new one.
@@ -40,6 +42,19 @@ fn put_away(system: System) -> Bool {
   if is_example(system) { return true }
   @shelved.change(it => it.add(system))
   not @shelved.has_failed
+}
+
+pub action ask_to_remove(system: System) {
+  skip if running
+
+  is_sure = await dialog.confirm(
+    "Remove this diagram from your list?",
+    detail: "{title(system)}. This can't be undone.",
+    accept: "Remove",
+    is_destructive: true,
+  )
+
+  if is_sure { @shelved.change(it => it.remove(system)) }
 }
 
 // One open tab holds the saved diagram, so that a tab which opens on it later counts as another

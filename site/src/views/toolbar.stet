@@ -70,7 +70,12 @@ view OwnDiagrams() {
   <div role="group" aria-labelledby="own-diagrams">
     <p id="own-diagrams">"Your diagrams"</p>
     for system in saving.own_diagrams key system {
-      <menus.MenuItem class="own-diagram" on.click={load(system)}>{title(system)}</menus.MenuItem>
+      <div class="own-row">
+        <menus.MenuItem class="own-diagram" on.click={load(system)}>{title(system)}</menus.MenuItem>
+        <menus.MenuItem aria-label="Remove {title(system)}" on.click={saving.ask_to_remove(system)}>
+          <Icon name={icons.trash_2}/>
+        </menus.MenuItem>
+      </div>
     }
   </div>
 }
