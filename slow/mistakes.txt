@@ -307,13 +307,13 @@ state/dragging.stet is checked by dragging.tests
 
 Undo isn't saved
 state/bench.stet is checked by keeping.tests
-- if @history.undo(edit @kept) { @saved.set(@kept) }
-+ _ = @history.undo(edit @kept)
+- if @history.undo(edit @current) { saving.save(@current) }
++ _ = @history.undo(edit @current)
 
 Redo isn't saved
 state/bench.stet is checked by keeping.tests
-- if @history.redo(edit @kept) { @saved.set(@kept) }
-+ _ = @history.redo(edit @kept)
+- if @history.redo(edit @current) { saving.save(@current) }
++ _ = @history.redo(edit @current)
 
 A link leaves the old sample in place
 state/sharing.stet is checked by keeping.tests
@@ -324,6 +324,33 @@ The Numbers tab shows the B side's cold limit as a depth
 views/numbers.stet is checked by numbers.tests
 - current = value_of(bench.shape, setting)
 + current = if setting == :cold_limit(:b) { Int(bench.shape.b.cold_limit) } else { value_of(bench.shape, setting) }
+
+# The axis, and the coach's own diagrams.
+
+The cold limit is printed at the foot of a solvus that's cut off
+drawing/values.stet is checked by drawing/values.tests
+- share_text(side.depth(at_floor))
++ share_text(side.depth(flank.cold_limit))
+
+An old link's cold limits are at 0 °C
+rules/diagram.stet is checked by axis.tests
+- written.cold_temperature else floor
++ written.cold_temperature else min(floor, 0)
+
+A second tab saves over the diagram that the first one holds
+state/saving.stet is checked by own_diagrams.tests
+- id != @tab_id
++ id == ""
+
+A diagram that couldn't be listed is saved over
+state/saving.stet is checked by own_diagrams.tests
+- if @is_held_back { return }
++ if @is_held_back and next.origin < 0 { return }
+
+A tab that slept saves over another's diagram
+state/saving.stet is checked by own_diagrams.tests
+- @saved.read_again()
++ _ = @saved.value
 
 # Slips in the rules that would leave the amounts adding up, and every diagram legal.
 
