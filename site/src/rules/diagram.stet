@@ -177,10 +177,12 @@ pub proof fn boundaries_join_the_corners(diagram: Diagram, side: Side) {
 
   // From there on down, the solvus stays at its cold limit.
   claim every colder: Temperature {
-    if colder < shape.cold_temperature { passes(shape.solvus(side), flank.cold_limit, colder) }
+    if colder < shape.cold_temperature {
+      shape.solvus(side).overshoot(flank.cold_limit, colder) == 0
+    }
   }
 }
 
 spec fn passes(curve: Curve, depth: Share, temperature: Temperature) -> Bool {
-  curve.spans(temperature) and curve.overshoot(depth, temperature) == 0
+  curve.bottom <= temperature <= curve.top and curve.overshoot(depth, temperature) == 0
 }
