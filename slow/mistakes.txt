@@ -332,11 +332,6 @@ drawing/values.stet is checked by drawing/values.tests
 - share_text(side.depth(at_floor))
 + share_text(side.depth(flank.cold_limit))
 
-An old link's cold limits are at 0 °C
-rules/diagram.stet is checked by axis.tests
-- written.cold_temperature else floor
-+ written.cold_temperature else min(floor, 0)
-
 A second tab saves over the diagram that the first one holds
 state/saving.stet is checked by own_diagrams.tests
 - id != @tab_id
