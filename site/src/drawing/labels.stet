@@ -1,7 +1,7 @@
 // Finds a place for each region's name.
 import ../rules/regions { Region }
 import ../rules/systems { System }
-import ../rules/wording { region_label }
+import ../rules/wording { is_pure_solid, region_label }
 import ./frame { Frame, Point, nearest }
 import ./grips
 import ./plot { Plot }
@@ -19,7 +19,7 @@ fn are_apart(one: Rect, other: Rect) -> Bool { one.is_clear_of(other.grown(14.0,
 
 // The liquid goes last, since its short name can most easily make way for the others.
 const placing_order: List<Region> = [
-  :two_solids, :slush(:a), :slush(:b), :solid(:a), :solid(:b), :liquid,
+  :two_solids(:only), :slush(:a), :slush(:b), :solid(:a), :solid(:b), :liquid,
 ]
 
 // A solid that dissolves nothing gets no name, since its region is only the diagram's edge.
@@ -37,7 +37,7 @@ pub fn place_names(system: System, plot: Plot) -> List<Label> {
   handles = grips.handles(plot).map(grip => Rect.around(grip.position(plot), 15.0, 15.0))
   var placed = List<Label>()
   for region in placing_order {
-    if region is :solid(side) and plot.shape.flank(side).limit == 0 { continue }
+    if region is :solid(solid) and is_pure_solid(system, solid) { continue }
     room = Room { plot, values, handles, names: placed }
     label = room.find_place(region, region_label(system, region)) else continue
 
@@ -170,18 +170,20 @@ fn heart_of(plot: Plot, region: Region) -> Point {
       lowest_peak = max(plot.arc(:liquidus, :a).top.y, plot.arc(:liquidus, :b).top.y)
       Point { x: eutectic.x, y: (frame.top() + lowest_peak) / 2.0 }
     }
-    :slush(side) => {
+    :slush(slope) => {
+      side = slope.side
       (solidus, liquidus) = (plot.arc(:solidus, side), plot.arc(:liquidus, side))
       down = max(solidus.down_at(eutectic.y - 24.0), 0.76)
       solidus.at(down).toward(liquidus.at(down), 0.5)
     }
-    :solid(side) => {
+    :solid(solid) => {
+      side = solid.edge()
       solvus = plot.arc(:solvus, side)
       down = solvus.down_at(eutectic.y + 52.0)
       border = if down <= 0.75 { solvus.at(down) } else { plot.arc(:solidus, side).at(0.7) }
       border.toward(Point { ..border, x: frame.x(side.depth(0)) }, 0.5)
     }
-    :two_solids => {
+    :two_solids(_) => {
       y = eutectic.y + 0.55 * (frame.bottom() - eutectic.y)
       Point { x: (plot.arc(:solvus, :a).x_at(y) + plot.arc(:solvus, :b).x_at(y)) / 2.0, y }
     }
@@ -192,11 +194,13 @@ fn heart_of(plot: Plot, region: Region) -> Point {
 fn beside(plot: Plot, region: Region, heart: Point) -> (Point, Region) {
   match region {
     :liquid => (heart, :liquid)
-    :slush(side) => {
+    :slush(slope) => {
+      side = slope.side
       y = max(plot.arc(:liquidus, side).top.y - 46.0, heart.y - 76.0)
       (Point { x: heart.x + inward(side) * 54.0, y }, :liquid)
     }
-    :solid(side) => (Point { ..heart, x: heart.x + inward(side) * 36.0 }, :two_solids)
-    :two_solids => (Point { ..heart, y: plot.eutectic().y - 48.0 }, :liquid)
+    :solid(solid) =>
+      (Point { ..heart, x: heart.x + inward(solid.edge()) * 36.0 }, :two_solids(:only))
+    :two_solids(_) => (Point { ..heart, y: plot.eutectic().y - 48.0 }, :liquid)
   }
 }

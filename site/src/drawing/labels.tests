@@ -1,6 +1,6 @@
 import ../rules/drawn { Distance, Dragged }
 import ../rules/editing { Setting }
-import ../rules/regions { all_regions, region_at }
+import ../rules/regions { region_at, regions_of }
 import ../rules/systems { Name, Preset }
 
 // A phone's, a desktop's and the worksheet's.
@@ -37,7 +37,7 @@ test "on each example, a name is in its region or points into it, and no line ru
     dot = label.points_to else continue
 
     // A name with liquid in it would mislead below the eutectic line, or in the other slush.
-    host: Region = if label.region is :slush(_) { :liquid } else { :two_solids }
+    host: Region = if label.region is :slush(_) { :liquid } else { :two_solids(:only) }
     expect plot.region_at(label.rect.middle()) == host
     drawn = strokes(leader(plot, label.rect, dot))
     expect drawn[0].0.distance(dot) < 0.1
@@ -57,8 +57,8 @@ test "on any diagram, each region has its own name, which is in it or points int
   system = System { name_a: names.0, name_b: names.1, diagram: dragged.diagram() }
   (plot, shape) = (plot_for(system, size), system.diagram.shape)
   labels = place_names(system, plot)
-  for region in all_regions {
-    is_only_an_edge = region is :solid(side) and shape.flank(side).limit == 0
+  for region in regions_of(shape) {
+    is_only_an_edge = region is :solid(solid) and shape.flank(solid.edge()).limit == 0
     expect labels.count(label => label.region == region) == if is_only_an_edge { 0 } else { 1 }
   }
 

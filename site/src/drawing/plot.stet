@@ -70,9 +70,9 @@ pub fn Arc.path(self) -> Text { "M {@downward()}" }
 
 pub fn Plot.curve(self, boundary: Boundary, side: Side) -> Curve {
   match boundary {
-    :liquidus => @shape.liquidus(side)
-    :solidus => @shape.solidus(side)
-    :solvus => @shape.solvus(side)
+    :liquidus => @shape.liquidus(side.slope())
+    :solidus => @shape.solidus(side.slope())
+    :solvus => @shape.solvus(side.slope())
   }
 }
 
@@ -108,13 +108,14 @@ pub fn Plot.area(self, region: Region) -> Text {
       @arc(:liquidus, :b).upward(),
       @frame.point(whole, @shape.ceiling).text(),
     ].join(" L ")
-    :slush(side) => "{@arc(:liquidus, side).downward()} L {@arc(:solidus, side).upward()}"
-    :solid(side) => [
-      @arc(:solidus, side).downward(),
-      @arc(:solvus, side).downward(),
-      @frame.point(side.depth(0), @shape.floor).text(),
+    :slush(slope) =>
+      "{@arc(:liquidus, slope.side).downward()} L {@arc(:solidus, slope.side).upward()}"
+    :solid(solid) => [
+      @arc(:solidus, solid.edge()).downward(),
+      @arc(:solvus, solid.edge()).downward(),
+      @frame.point(@shape.pure(solid).share, @shape.floor).text(),
     ].join(" L ")
-    :two_solids => "{@arc(:solvus, :a).downward()} L {@arc(:solvus, :b).upward()}"
+    :two_solids(_) => "{@arc(:solvus, :a).downward()} L {@arc(:solvus, :b).upward()}"
   }
 
   "M {corners} Z"
@@ -125,11 +126,15 @@ pub fn Plot.area(self, region: Region) -> Text {
 pub fn Plot.region_at(self, point: Point) -> Region {
   side: Side = if point.x < @eutectic().x { :a } else { :b }
   if point.y > @eutectic().y {
-    return if @is_outside(point, :solvus, side) { :solid(side) } else { :two_solids }
+    return if @is_outside(point, :solvus, side) {
+      :solid(side.slope().solid)
+    } else {
+      :two_solids(:only)
+    }
   }
 
   if not @is_outside(point, :liquidus, side) { return :liquid }
-  if @is_outside(point, :solidus, side) { :solid(side) } else { :slush(side) }
+  if @is_outside(point, :solidus, side) { :solid(side.slope().solid) } else { :slush(side.slope()) }
 }
 
 // Whether a point is between a boundary and its side's edge.

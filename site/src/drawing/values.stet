@@ -40,7 +40,7 @@ fn corners(plot: Plot) -> List<Corner> {
     }
 
     // This is only the cold limit if the axis goes down that far.
-    at_floor = shape.solvus(side).depth_down(shape.floor)
+    at_floor = shape.solvus(side.slope()).depth_down(shape.floor)
     if at_floor > 0 {
       text = share_text(side.depth(at_floor))
       found.push(Corner { text, at: solvus.foot(), side, drop: -11.0 })

@@ -11,7 +11,7 @@ fn owners(plot: Plot) -> List<Point> {
   for side in Side.all {
     found.push(Grip.melting_point(side).position(plot))
     if plot.shape.flank(side).limit > 0 { found.push(Grip.limit(side).position(plot)) }
-    depth = plot.shape.solvus(side).depth_down(plot.shape.floor)
+    depth = plot.shape.solvus(side.slope()).depth_down(plot.shape.floor)
     if depth > 0 {
       found.push(plot.frame.point(side.depth(depth), plot.shape.floor))
     }
@@ -46,7 +46,7 @@ test "a number at the bottom of the axis is where the tie line there ends" (drag
   diagram = dragged.diagram()
   plot = plot_for(System { name_a: "A", name_b: "B", diagram }, 1)
   coldest = settle(diagram, diagram.shape.eutectic_share, diagram.shape.floor)
-  ends = [coldest.a.composition, coldest.b.composition].filter(end => 0 < end < whole)
+  ends = [coldest.left.composition, coldest.right.composition].filter(end => 0 < end < whole)
   printed = corners(plot).filter(corner => (corner.at.y - plot.frame.bottom()).abs() < 1e-6)
   expect printed.map(corner => corner.text) == ends.map(end => share_text(end))
 }

@@ -63,7 +63,7 @@ test "each reading is what the diagram shows" (dragged: Dragged, number: SetNumb
       }
       "Eutectic" => {
         expect region_at(diagram, overall, number_of(question) / 10) is :slush(_)
-        expect region_at(diagram, overall, number_of(question) / 10 - 1) == :two_solids
+        expect region_at(diagram, overall, number_of(question) / 10 - 1) is :two_solids(_)
       }
       "Phase rule" => {
         is_before = question.prompt.contains("before it starts")
@@ -78,8 +78,9 @@ test "each reading is what the diagram shows" (dragged: Dragged, number: SetNumb
 test "each question names the solid that it's about" (dragged: Dragged, number: SetNumber) {
   system = System { name_a: "A", name_b: "B", diagram: dragged.diagram() }
   for question in write(system, number) {
-    side = Sample { diagram: system.diagram, overall: question.overall }.side()
-    (first, second) = (phase_name(system, :solid(side)), phase_name(system, :solid(side.other())))
+    sample = Sample { diagram: system.diagram, overall: question.overall }
+    (first, second) =
+      (phase_name(system, sample.first_solid()), phase_name(system, sample.second_solid()))
     match question.topic {
       "Liquidus" => expect question.working.ends_with("The crystals are {first}.")
       "Lever rule" | "Two solids" => expect question.prompt.contains("mass of {first} ")
@@ -89,7 +90,7 @@ test "each question names the solid that it's about" (dragged: Dragged, number: 
       }
       "Working backward" => {
         expect question.prompt.contains("grains of {first},")
-        expect question.working.contains(if side == :a { " − 0." } else { " + 0." })
+        expect question.working.contains(if sample.slope().side == :a { " − 0." } else { " + 0." })
       }
       else => {}
     }
@@ -105,7 +106,7 @@ test "a tie line that's too short to read has its ends given" (
   question = questions.first_where(it => it.topic == "Lever rule") else return
   sample = Sample { diagram: system.diagram, overall: question.overall }
   mixture = sample.mixture(question.instant)
-  length = (mixture.liquid.composition - mixture.portion(:solid(sample.side())).composition).abs()
+  length = (mixture.liquid.composition - mixture.portion(sample.first_solid()).composition).abs()
   is_given = question.prompt.contains("The tie line runs")
   expect is_given or length >= 1500
   expect is_given != questions.any(it => it.topic == "Tie line")
@@ -188,7 +189,7 @@ test "the lever rule is marked right on any fair reading of its tie line" (
   sample = Sample { diagram: system.diagram, overall: question.overall }
   mixture = sample.mixture(question.instant)
   liquid = mixture.liquid.composition + errors.0
-  solid = mixture.portion(:solid(sample.side())).composition + errors.1
+  solid = mixture.portion(sample.first_solid()).composition + errors.1
 
   // Nobody reads both ends on the same side of the sample.
   if (liquid - question.overall) * (solid - question.overall) >= 0 { return }
@@ -229,10 +230,10 @@ test "a tie line is only asked for if it can be read, and has to be" (
   expect not questions.any(other => other.prompt.contains("The tie line runs"))
 
   // A ruler that's most of a pixel too high or too low still gives a right answer.
-  (shape, side) =
-    (system.diagram.shape, Sample { diagram: system.diagram, overall: question.overall }.side())
+  (shape, slope) =
+    (system.diagram.shape, Sample { diagram: system.diagram, overall: question.overall }.slope())
   ruler = question.instant.temperature + each(-1, 1) * ((shape.ceiling - shape.floor) / 600)
-  reading = side.depth(shape.liquidus(side).depth_up(ruler))
+  reading = slope.depth(shape.liquidus(slope).depth_up(ruler))
   expect question.answer.mark(hundredths(reading)) == :right
 }
 

@@ -27,7 +27,7 @@ pub fn write(system: System, number: SetNumber) -> List<Question> {
     sums.eutectic_share(chosen),
     sums.total_solid(chosen),
     sums.pause_length(chosen, edit rng),
-    sums.precipitate(system, chosen.sample.side()),
+    sums.precipitate(system, chosen.sample.slope().side),
     sums.unknown_sample(chosen, edit rng),
   ]
 

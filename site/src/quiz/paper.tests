@@ -79,10 +79,10 @@ fn observed(question: Question, sample: Sample) -> F64? {
   match question.topic {
     "Lever rule" => number_after(question, "there in ") * (1.0 - mixture.fraction(:liquid))
     "Structure" => 100.0 * texture_at(sample, sample.end()).eutectic
-    "Two solids" => number_after(question, " in ") * mixture.fraction(:solid(sample.side()))
+    "Two solids" => number_after(question, " in ") * mixture.fraction(sample.first_solid())
     "Solvus" => 100.0 * texture_at(sample, sample.end()).specks
     "Cooling curve" => {
-      eutectic = Sample { ..sample, overall: sample.diagram.shape.eutectic_share }
+      eutectic = Sample { ..sample, overall: sample.foot().share }
       number_after(question, "pauses for ") * pause(sample) / pause(eutectic)
     }
     else => none
@@ -90,7 +90,7 @@ fn observed(question: Question, sample: Sample) -> F64? {
 }
 
 fn pause(sample: Sample) -> F64 {
-  temperature = sample.diagram.shape.eutectic_temperature
+  temperature = sample.foot().temperature
   time_of(sample, Instant { temperature, progress: 1000 })
     - time_of(sample, Instant { temperature })
 }

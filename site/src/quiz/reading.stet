@@ -2,7 +2,7 @@
 import random { Rng }
 import ../rules/cooling { Instant }
 import ../rules/ledger { weigh }
-import ../rules/regions { Region, all_regions, region_at }
+import ../rules/regions { Region, region_at, regions_of }
 import ../rules/systems { System }
 import ../rules/units { Share, Temperature, percent, temperature_text }
 import ../rules/wording { composition_text, phase_name, region_label }
@@ -22,7 +22,10 @@ pub fn phases_present(system: System, edit rng: Rng) -> Question? {
   Question {
     topic: "Regions",
     prompt: "Which phases are present in a mixture of {composition_text(system, overall)} at {temperature_text(temperature)}?",
-    answer: :choice(all_regions.map(other => region_label(system, other)), right),
+    answer: :choice(
+      regions_of(system.diagram.shape).map(other => region_label(system, other)),
+      right,
+    ),
     working: "The point is {whereabouts(region)}.",
     overall,
     instant: Instant { temperature },
@@ -30,10 +33,10 @@ pub fn phases_present(system: System, edit rng: Rng) -> Question? {
 }
 
 table whereabouts(region: Region) -> Str {
-  :liquid     => "above the liquidus, so nothing has frozen"
-  :slush(_)   => "below the liquidus but above the solidus and the eutectic line, so it's partly frozen"
-  :solid(_)   => "between the diagram's edge and the solubility limit, so one solid holds it all"
-  :two_solids => "below the eutectic line and between the two solubility limits"
+  :liquid        => "above the liquidus, so nothing has frozen"
+  :slush(_)      => "below the liquidus but above the solidus and the eutectic line, so it's partly frozen"
+  :solid(_)      => "between the diagram's edge and the solubility limit, so one solid holds it all"
+  :two_solids(_) => "below the eutectic line and between the two solubility limits"
 }
 
 // A point that has some solid, and is too far from any boundary to be misread.
@@ -62,7 +65,7 @@ pub fn freezing_point(setup: Setup) -> Question {
     topic: "Liquidus",
     prompt: "A melt of {composition_text(system, overall)} is cooled slowly. At what temperature do the first crystals appear?",
     answer: temperature_reading(system, setup.first_crystals),
-    working: "Follow {composition_text(system, overall)} down to the liquidus. The crystals are {phase_name(system, :solid(setup.sample.side()))}.",
+    working: "Follow {composition_text(system, overall)} down to the liquidus. The crystals are {phase_name(system, setup.sample.first_solid())}.",
     overall,
     instant: Instant { temperature: setup.first_crystals },
   }
@@ -85,27 +88,25 @@ pub fn liquid_left(setup: Setup) -> Question? {
 
 pub fn last_liquid(setup: Setup) -> Question {
   (system, overall) = (setup.system, setup.sample.overall)
-  shape = system.diagram.shape
+  foot = setup.sample.foot()
   Question {
     topic: "Eutectic",
     prompt: "At what temperature does the last of the {composition_text(system, overall)} melt freeze?",
-    answer: temperature_reading(system, shape.eutectic_temperature),
-    working: "The liquid slides down the liquidus to the eutectic, at {composition_text(system, shape.eutectic_share)}, and finishes freezing there.",
+    answer: temperature_reading(system, foot.temperature),
+    working: "The liquid slides down the liquidus to the eutectic, at {composition_text(system, foot.share)}, and finishes freezing there.",
     overall,
-    instant: Instant { temperature: shape.eutectic_temperature },
+    instant: Instant { temperature: foot.temperature },
   }
 }
 
 pub fn phase_rule(setup: Setup, edit rng: Rng) -> Question {
-  (system, shape) = (setup.system, setup.system.diagram.shape)
+  (system, foot) = (setup.system, setup.sample.foot())
   (moment, instant) = match rng.below(3) {
     0 => ("before it starts to freeze", setup.sample.start())
     1 if setup.slushy is some(temperature) =>
       ("at {temperature_text(temperature)}", Instant { temperature })
-    else => (
-      "during the pause in its cooling",
-      Instant { temperature: shape.eutectic_temperature, progress: 500 },
-    )
+    else =>
+      ("during the pause in its cooling", Instant { temperature: foot.temperature, progress: 500 })
   }
 
   phases = weigh(setup.sample.mixture(instant)).size

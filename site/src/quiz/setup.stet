@@ -1,7 +1,7 @@
 // Chooses the numbers that a set of questions is about.
 import random { Rng }
-import ../rules/cooling { Instant, Sample, wider_side }
-import ../rules/diagram { Shape, Side }
+import ../rules/cooling { Instant, Sample, widest_slope, width }
+import ../rules/diagram { Shape, Slope }
 import ../rules/systems { System }
 import ../rules/units { Temperature, percent, whole }
 
@@ -19,48 +19,45 @@ pub data Setup {
   grams: Int,
 }
 
-// The stretch of the eutectic line on one side of the eutectic, from left to right.
-pub fn stretch(shape: Shape, side: Side) -> (Int, Int) {
-  limit = side.depth(shape.flank(side).limit)
-  (min(limit, shape.eutectic_share), max(limit, shape.eutectic_share))
+// The stretch of the eutectic line that's under a slope, from left to right.
+pub fn stretch(shape: Shape, slope: Slope) -> (Int, Int) {
+  (limit, eutectic) = (shape.limit(slope), shape.foot(slope).share)
+  (min(limit, eutectic), max(limit, eutectic))
 }
 
-fn is_wide(shape: Shape, side: Side) -> Bool {
-  (low, high) = stretch(shape, side)
-  high - low >= 25 * percent
+fn is_wide(shape: Shape, slope: Slope) -> Bool { width(shape, slope) >= 25 * percent }
+
+fn is_steep(shape: Shape, slope: Slope) -> Bool {
+  6 * (shape.top(slope).temperature - shape.foot(slope).temperature) >= shape.ceiling - shape.floor
 }
 
-fn is_steep(shape: Shape, side: Side) -> Bool {
-  6 * (shape.flank(side).melts_at - shape.eutectic_temperature) >= shape.ceiling - shape.floor
-}
-
-// The side that's preferred, unless it's too narrow or too flat to read well.
-pub fn readable_side(shape: Shape, preferred: Side) -> Side {
-  [preferred, preferred.other()].first_where(side => is_wide(shape, side) and is_steep(shape, side))
-    else wider_side(shape)
+// The slope that's preferred, unless it's too narrow or too flat to read well.
+pub fn readable_slope(shape: Shape, preferred: Slope) -> Slope {
+  [preferred, shape.facing(preferred)].first_where(it => is_wide(shape, it) and is_steep(shape, it))
+    else widest_slope(shape)
 }
 
 // Whether a student can be left to read the sample's tie line at an instant in its slush. They
 // can't if it's short, if the liquidus is nearly level, if an end could be mistaken for the sample,
 // or if it's within a pixel or two of the eutectic line.
 pub fn Setup.can_read_tie_line(self, instant: Instant) -> Bool {
-  (shape, mixture, side) = (@sample.diagram.shape, @sample.mixture(instant), @sample.side())
-  arms = [mixture.liquid, mixture.portion(:solid(side))].map(
+  (shape, mixture) = (@sample.diagram.shape, @sample.mixture(instant))
+  arms = [mixture.liquid, mixture.portion(@sample.first_solid())].map(
     end => (end.composition - @sample.overall).abs()
   )
   arms.sum() >= 15 * percent
     and arms.all(arm => arm > share_error)
-    and is_steep(shape, side)
-    and 200 * (instant.temperature - shape.eutectic_temperature) >= shape.ceiling - shape.floor
+    and is_steep(shape, @sample.slope())
+    and 200 * (instant.temperature - @sample.foot().temperature) >= shape.ceiling - shape.floor
 }
 
 pub fn choose(system: System, edit rng: Rng) -> Setup {
   shape = system.diagram.shape
-  (low, high) = stretch(shape, readable_side(shape, if rng.chance(0.5) { :a } else { :b }))
+  (low, high) = stretch(shape, readable_slope(shape, if rng.chance(0.5) { :a } else { :b }))
   overall = round_between(low, high, edit rng) else panic("a stretch is at least 1% wide")
   sample = Sample { diagram: system.diagram, overall }
   first_crystals = sample.milestones()[0].temperature
-  slushy = round_between(shape.eutectic_temperature, first_crystals, edit rng)
+  slushy = round_between(sample.foot().temperature, first_crystals, edit rng)
   Setup { system, sample, first_crystals, slushy, grams: 50 * rng.between(3, 10) }
 }
 

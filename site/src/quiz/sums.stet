@@ -9,7 +9,7 @@ import ../rules/units { Share, brief, percent, share_text, temperature_text }
 import ../rules/wording { composition_text, phase_name }
 import ./question { Quantity, Question }
 import ./replies { Unit }
-import ./setup { Setup, readable_side, share_error, stretch }
+import ./setup { Setup, readable_slope, share_error, stretch }
 
 // A tie line, as seen from the phase that's asked about. `near` is that phase's end.
 data Lever { near: Share, overall: Share, far: Share }
@@ -40,19 +40,17 @@ fn Lever.ends(self, system: System) -> Text {
   "from {share_text(min(@near, @far))} to {composition_text(system, max(@near, @far))}"
 }
 
-fn arrival(system: System) -> Instant {
-  Instant { temperature: system.diagram.shape.eutectic_temperature }
-}
+fn arrival(sample: Sample) -> Instant { Instant { temperature: sample.foot().temperature } }
 
 // The tie line at the moment when a sample's liquid reaches the eutectic.
 fn eutectic_lever(setup: Setup) -> Lever {
-  lever_of(setup.sample.mixture(arrival(setup.system)), :liquid, :solid(setup.sample.side()))
+  lever_of(setup.sample.mixture(arrival(setup.sample)), :liquid, setup.sample.first_solid())
 }
 
 pub fn crystal_mass(setup: Setup) -> Question? {
   (system, overall, grams) = (setup.system, setup.sample.overall, setup.grams)
   instant = Instant { temperature: try setup.slushy }
-  solid = Phase.solid(setup.sample.side())
+  solid = setup.sample.first_solid()
   lever = lever_of(setup.sample.mixture(instant), solid, :liquid)
   exact = lever.share_of(grams, :grams)
 
@@ -81,19 +79,19 @@ pub fn eutectic_share(setup: Setup) -> Question {
     topic: "Structure",
     prompt: "Once the {composition_text(system, lever.overall)} sample is solid, what percentage of it is layered eutectic?",
     answer: :quantity(lever.share_of(100, :percent)),
-    working: "The eutectic forms from the liquid that's left just above {temperature_text(arrival(system).temperature)}: {lever.sum(100, :percent)}.",
+    working: "The eutectic forms from the liquid that's left just above {temperature_text(arrival(setup.sample).temperature)}: {lever.sum(100, :percent)}.",
     overall: lever.overall,
-    instant: arrival(system),
+    instant: arrival(setup.sample),
   }
 }
 
 pub fn total_solid(setup: Setup) -> Question {
-  (system, side, grams) = (setup.system, setup.sample.side(), setup.grams)
-  instant = Instant { ..arrival(system), progress: finished }
-  lever = lever_of(setup.sample.mixture(instant), :solid(side), :solid(side.other()))
+  (system, solid, grams) = (setup.system, setup.sample.first_solid(), setup.grams)
+  instant = Instant { ..arrival(setup.sample), progress: finished }
+  lever = lever_of(setup.sample.mixture(instant), solid, setup.sample.second_solid())
   Question {
     topic: "Two solids",
-    prompt: "What is the total mass of {phase_name(system, :solid(side))} in {grams} g of the {composition_text(system, lever.overall)} sample, just as it finishes freezing?",
+    prompt: "What is the total mass of {phase_name(system, solid)} in {grams} g of the {composition_text(system, lever.overall)} sample, just as it finishes freezing?",
     answer: :quantity(lever.share_of(grams, :grams)),
     working: "It's in both the grains and the eutectic, so use the whole line, {lever.ends(system)}: {lever.sum(grams, :grams)}.",
     overall: lever.overall,
@@ -110,7 +108,7 @@ pub fn pause_length(setup: Setup, edit rng: Rng) -> Question {
     answer: :quantity(lever.share_of(seconds, :seconds)),
     working: "The pause is in proportion to the liquid that's left to freeze: {lever.sum(seconds, :seconds)}.",
     overall: lever.overall,
-    instant: Instant { ..arrival(system), progress: finished / 2 },
+    instant: Instant { ..arrival(setup.sample), progress: finished / 2 },
   }
 }
 
@@ -118,13 +116,14 @@ pub fn pause_length(setup: Setup, edit rng: Rng) -> Question {
 pub fn precipitate(system: System, preferred: Side) -> Question? {
   shape = system.diagram.shape
   side = try [preferred, preferred.other()].first_where(
-    it => shape.flank(it).limit - shape.solvus(it).depth_down(shape.floor) >= percent
+    it => shape.flank(it).limit - shape.solvus(it.slope()).depth_down(shape.floor) >= percent
   )
-  sample = Sample { diagram: system.diagram, overall: side.depth(shape.flank(side).limit) }
-  lever = lever_of(sample.mixture(sample.end()), :solid(side.other()), :solid(side))
+  sample = Sample { diagram: system.diagram, overall: shape.limit(side.slope()) }
+  (first, second) = (sample.first_solid(), sample.second_solid())
+  lever = lever_of(sample.mixture(sample.end()), second, first)
   Question {
     topic: "Solvus",
-    prompt: "Some {phase_name(system, :solid(side))} that is saturated at {temperature_text(shape.eutectic_temperature)} is cooled slowly to {temperature_text(shape.floor)}. What percentage of it turns into {phase_name(system, :solid(side.other()))}?",
+    prompt: "Some {phase_name(system, first)} that is saturated at {temperature_text(sample.foot().temperature)} is cooled slowly to {temperature_text(shape.floor)}. What percentage of it turns into {phase_name(system, second)}?",
     answer: :quantity(lever.share_of(100, :percent)),
     working: "It has {composition_text(system, sample.overall)}, and the last tie line runs {lever.ends(system)}: {lever.sum(100, :percent)}.",
     overall: sample.overall,
@@ -135,11 +134,11 @@ pub fn precipitate(system: System, preferred: Side) -> Question? {
 // The lever rule backward, on the other side of the eutectic if there's room.
 pub fn unknown_sample(setup: Setup, edit rng: Rng) -> Question {
   (system, shape) = (setup.system, setup.system.diagram.shape)
-  side = readable_side(shape, setup.sample.side().other())
-  (low, high) = stretch(shape, side)
+  slope = readable_slope(shape, shape.facing(setup.sample.slope()))
+  (low, high) = stretch(shape, slope)
   grains = 5 * rng.between(3, 8)
   shift = (grains * (high - low) + 50) / 100
-  (overall, sign) = if side == :a { (high - shift, "−") } else { (low + shift, "+") }
+  (overall, sign) = if slope.side == :a { (high - shift, "−") } else { (low + shift, "+") }
   quantity = Quantity {
     value: overall,
     tolerance: max((high - low) / 50, 5),
@@ -148,10 +147,10 @@ pub fn unknown_sample(setup: Setup, edit rng: Rng) -> Question {
 
   Question {
     topic: "Working backward",
-    prompt: "An unknown sample has just finished freezing. By mass it's {grains}% primary grains of {phase_name(system, :solid(side))}, and the rest is eutectic. What is its composition?",
+    prompt: "An unknown sample has just finished freezing. By mass it's {grains}% primary grains of {phase_name(system, :solid(slope.solid))}, and the rest is eutectic. What is its composition?",
     answer: :quantity(quantity),
-    working: "It lies {grains}% of the way from the eutectic to the grains' composition: {brief(shape.eutectic_share)} {sign} {brief(grains)} × {difference(low, high)} = {quantity.text()}.",
+    working: "It lies {grains}% of the way from the eutectic to the grains' composition: {brief(shape.foot(slope).share)} {sign} {brief(grains)} × {difference(low, high)} = {quantity.text()}.",
     overall,
-    instant: Instant { ..arrival(system), progress: finished },
+    instant: Instant { temperature: shape.foot(slope).temperature, progress: finished },
   }
 }

@@ -1,9 +1,9 @@
 // What happens to one mixture as it cools from the top of a diagram to the bottom.
-import ./diagram { Diagram, Shape, Side }
+import ./diagram { Diagram, Eutectic, Shape, Slope, Spot }
 import ./mixture { Mixture, Progress, finished, mixture_at, pause_of }
 import ./one_way { an_earlier_stage_is_warmer, regions_come_in_order }
-import ./regions { Region, region_at }
-import ./units { Share, Temperature, degree, percent, snap, whole }
+import ./regions { Phase, Region, region_at }
+import ./units { Share, Temperature, degree, percent, snap }
 
 pub data Sample { diagram: Diagram, overall: Share }
 
@@ -32,12 +32,18 @@ pub fn Sample.start(self) -> Instant { Instant { temperature: @diagram.shape.cei
 
 pub fn Sample.end(self) -> Instant { Instant { temperature: @diagram.shape.floor } }
 
-// The side of the eutectic that the sample is on, whose solid is the first to freeze.
-pub fn Sample.side(self) -> Side {
-  if @overall < @diagram.shape.eutectic_share { :a } else { :b }
-}
+pub fn Sample.slope(self) -> Slope { @diagram.shape.slope_at(@overall) }
 
-pub fn Sample.is_pure(self) -> Bool { @overall == 0 or @overall == whole }
+// The eutectic that its liquid heads for, and where that is.
+pub fn Sample.eutectic(self) -> Eutectic { @diagram.shape.eutectic_of(@slope()) }
+
+pub fn Sample.foot(self) -> Spot { @diagram.shape.foot(@slope()) }
+
+pub fn Sample.first_solid(self) -> Phase { :solid(@slope().solid) }
+
+pub fn Sample.second_solid(self) -> Phase { :solid(@diagram.shape.facing(@slope()).solid) }
+
+pub fn Sample.is_pure(self) -> Bool { @overall == @diagram.shape.top(@slope()).share }
 
 pub fn Sample.reaches_eutectic(self) -> Bool { @pause() is not none and not @is_pure() }
 
@@ -71,7 +77,7 @@ pub fn Sample.milestones(self) -> List<Milestone> {
   }
 
   var found = List<Milestone>()
-  if @overall != @diagram.shape.eutectic_share {
+  if @overall != @foot().share {
     found.push(Milestone { change: :starts_freezing, temperature: first_crystals })
   }
 
@@ -85,8 +91,8 @@ pub fn Sample.milestones(self) -> List<Milestone> {
   proof an_earlier_stage_is_warmer(@diagram, @overall, last_liquid, first_crystals - 1)
   proof an_earlier_stage_is_warmer(@diagram, @overall, first_crystals, last_liquid - 1)
   found.push(Milestone { change: :ends_freezing, temperature: last_liquid - 1 })
-  if @region(@diagram.shape.floor) == :two_solids {
-    saturated = @coldest_where(region => region != :two_solids)
+  if @region(@diagram.shape.floor) is :two_solids(_) {
+    saturated = @coldest_where(region => region is not :two_solids(_))
     prove @is_right_at(Milestone { change: :precipitates, temperature: saturated })
     proof an_earlier_stage_is_warmer(@diagram, @overall, last_liquid - 1, saturated - 1)
     found.push(Milestone { change: :precipitates, temperature: saturated })
@@ -98,27 +104,27 @@ pub fn Sample.milestones(self) -> List<Milestone> {
 // Where a sample is at the top of the axis, on reaching the eutectic line, and below that.
 proof fn outline_of_a_run(sample: Sample) {
   spec shape = sample.diagram.shape
-  spec arriving = sample.region(shape.eutectic_temperature)
+  spec arriving = sample.region(sample.foot().temperature)
 
   claim sample.region(shape.ceiling) == :liquid
-  claim sample.region(shape.floor) is :solid(_) | :two_solids
-  claim (arriving == :liquid) == (sample.overall == shape.eutectic_share)
+  claim sample.region(shape.floor) is :solid(_) | :two_solids(_)
+  claim (arriving == :liquid) == (sample.overall == sample.foot().share)
   claim (arriving is :liquid | :slush(_)) == sample.reaches_eutectic()
-  claim arriving != :two_solids
+  claim arriving is not :two_solids(_)
   claim if sample.reaches_eutectic() {
-    sample.region(shape.eutectic_temperature - 1) == :two_solids
+    sample.region(sample.foot().temperature - 1) is :two_solids(_)
   }
 }
 
 // Which changes a sample goes through, going by the regions that it passes.
 spec fn Sample.undergoes(self, change: Change) -> Bool {
-  arriving = @region(@diagram.shape.eutectic_temperature)
+  arriving = @region(@foot().temperature)
   match change {
     :pure_freezes => @is_pure()
     :starts_freezing => not @is_pure() and arriving != :liquid
     :eutectic_freezes => arriving.phases().has(:liquid)
     :ends_freezing => not @is_pure() and arriving is :solid(_)
-    :precipitates => arriving is :solid(_) and @region(@diagram.shape.floor) == :two_solids
+    :precipitates => arriving is :solid(_) and @region(@diagram.shape.floor) is :two_solids(_)
   }
 }
 
@@ -128,7 +134,7 @@ spec fn Sample.is_past(self, change: Change, temperature: Temperature) -> Bool {
   match change {
     :starts_freezing => phases != [:liquid]
     :ends_freezing | :pure_freezes | :eutectic_freezes => not phases.has(:liquid)
-    :precipitates => phases.has(:solid(:a)) and phases.has(:solid(:b))
+    :precipitates => phases.has(@first_solid()) and phases.has(@second_solid())
   }
 }
 
@@ -191,17 +197,21 @@ pub fn last_where(high: Int, low: Int, holds: fn(Int) -> Bool) -> Int {
   inside
 }
 
-// The side on which more mixtures pass through a slush on their way to the eutectic.
-pub fn wider_side(shape: Shape) -> Side {
-  if 2 * shape.eutectic_share >= shape.a.limit + (whole - shape.b.limit) { :a } else { :b }
+// How much of the eutectic line is under a slope.
+pub fn width(shape: Shape, slope: Slope) -> Int {
+  (shape.foot(slope).share - shape.limit(slope)).abs()
+}
+
+// The slope on which the most mixtures pass through a slush on their way to a eutectic.
+pub fn widest_slope(shape: Shape) -> Slope {
+  shape.slopes().min_by(slope => -width(shape, slope)) else panic("every shape has slopes")
 }
 
 // A sample that shows a diagram off, with both a bend and a pause, and an instant between the two.
 pub fn showcase(diagram: Diagram) -> (Sample, Instant) {
-  shape = diagram.shape
-  side = wider_side(shape)
-  overall = snap((3 * side.depth(shape.flank(side).limit) + shape.eutectic_share) / 4, percent)
+  (shape, slope) = (diagram.shape, widest_slope(diagram.shape))
+  overall = snap((3 * shape.limit(slope) + shape.foot(slope).share) / 4, percent)
   sample = Sample { diagram, overall }
-  slushy = (2 * sample.milestones()[0].temperature + shape.eutectic_temperature) / 3
-  (sample, Instant { temperature: max(snap(slushy, degree), shape.eutectic_temperature) })
+  slushy = (2 * sample.milestones()[0].temperature + sample.foot().temperature) / 3
+  (sample, Instant { temperature: max(snap(slushy, degree), sample.foot().temperature) })
 }

@@ -1,5 +1,6 @@
 import ./drawn { Choice, Dragged }
 import ./systems { Preset }
+import ./units { whole }
 
 fn story(overall: Share) -> List<(Change, Int)> {
   Sample { diagram: Preset.plain.system().diagram, overall }.milestones()
@@ -32,9 +33,9 @@ test "the milestones are just where the region changes" (dragged: Dragged, choic
     expect to <= from + 1
     from = to - 1
     expected = match milestone.change {
-      :starts_freezing => :slush(sample.side())
-      :ends_freezing | :pure_freezes => :solid(sample.side())
-      :eutectic_freezes | :precipitates => :two_solids
+      :starts_freezing => :slush(sample.slope())
+      :ends_freezing | :pure_freezes => :solid(sample.slope().solid)
+      :eutectic_freezes | :precipitates => :two_solids(sample.eutectic())
     }
   }
 

@@ -14,6 +14,34 @@ pub fn Side.depth(self, composition: Share) -> Share {
   if self == :a { composition } else { whole - composition }
 }
 
+pub type Solid = a | b
+
+// The edge of the diagram at which it's pure.
+pub fn Solid.edge(self) -> Side {
+  if self == :a { :a } else { :b }
+}
+
+// A line of the liquidus, with the solid that freezes under it. It's on one `side` of the eutectic
+// that it runs down to, and its curves' depths are from that side's edge of the diagram.
+pub table Slope | solid: Solid | side: Side {
+  a             | :a           | :a
+  b             | :b           | :b
+}
+
+pub fn Slope.depth(self, composition: Share) -> Share { @side.depth(composition) }
+
+// The slope that starts at this side's edge.
+pub fn Side.slope(self) -> Slope {
+  if self == :a { :a } else { :b }
+}
+
+pub type Eutectic = | only
+
+// The slope that comes down to it from one side.
+pub fn Eutectic.slope(self, side: Side) -> Slope { side.slope() }
+
+pub data Spot { share: Share, temperature: Temperature }
+
 // One side's melting point, and the shape of its three curves. `limit` is how much of the other
 // substance its solid can dissolve at the eutectic temperature, and `cold_limit` at the cold one.
 pub data Flank {
@@ -41,31 +69,70 @@ pub fn Shape.flank(self, side: Side) -> edit Flank {
   if side == :a { @a } else { @b }
 }
 
-// Where a liquid starts to freeze. It runs from the melting point down to the eutectic.
-pub fn Shape.liquidus(self, side: Side) -> Curve {
-  require @eutectic_temperature < @flank(side).melts_at
+// These two go from left to right.
+pub fn Shape.slopes(self) -> List<Slope> { [:a, :b] }
 
-  flank = @flank(side)
-  (top, bottom) = (flank.melts_at, @eutectic_temperature)
-  Curve { top, bottom, start: 0, end: side.depth(@eutectic_share), bow: flank.liquidus_bow }
+pub fn Shape.eutectics(self) -> List<Eutectic> { [:only] }
+
+pub fn Shape.eutectic(self, _: Eutectic) -> Spot {
+  Spot { share: @eutectic_share, temperature: @eutectic_temperature }
+}
+
+// A solid's composition when it's pure, and its melting point.
+pub fn Shape.pure(self, solid: Solid) -> Spot {
+  match solid {
+    :a => Spot { share: 0, temperature: @a.melts_at }
+    :b => Spot { share: whole, temperature: @b.melts_at }
+  }
+}
+
+// The slope that a composition cools through. A eutectic's own counts as the one to its right.
+pub fn Shape.slope_at(self, composition: Share) -> Slope {
+  if composition < @eutectic_share { :a } else { :b }
+}
+
+pub fn Shape.eutectic_of(self, _: Slope) -> Eutectic { :only }
+
+// The other slope that runs down to the same eutectic.
+pub fn Shape.facing(self, slope: Slope) -> Slope { @eutectic_of(slope).slope(slope.side.other()) }
+
+pub fn Shape.top(self, slope: Slope) -> Spot { @pure(slope.solid) }
+
+pub fn Shape.foot(self, slope: Slope) -> Spot { @eutectic(@eutectic_of(slope)) }
+
+fn Shape.flank_of(self, slope: Slope) -> Flank { @flank(slope.side) }
+
+// The composition of a slope's solid at the eutectic temperature.
+pub fn Shape.limit(self, slope: Slope) -> Share { slope.depth(@flank_of(slope).limit) }
+
+// Where a liquid starts to freeze. It runs from the melting point down to the eutectic.
+pub fn Shape.liquidus(self, slope: Slope) -> Curve {
+  require @foot(slope).temperature < @top(slope).temperature
+
+  @descent(slope, slope.depth(@foot(slope).share), @flank_of(slope).liquidus_bow)
 }
 
 // Where a solid starts to melt. It runs from the melting point down to the solubility limit.
-pub fn Shape.solidus(self, side: Side) -> Curve {
-  require @eutectic_temperature < @flank(side).melts_at
+pub fn Shape.solidus(self, slope: Slope) -> Curve {
+  require @foot(slope).temperature < @top(slope).temperature
 
-  flank = @flank(side)
-  (top, bottom) = (flank.melts_at, @eutectic_temperature)
-  Curve { top, bottom, start: 0, end: flank.limit, bow: flank.solidus_bow }
+  @descent(slope, @flank_of(slope).limit, @flank_of(slope).solidus_bow)
+}
+
+fn Shape.descent(self, slope: Slope, end: Share, bow: Bow) -> Curve {
+  require @foot(slope).temperature < @top(slope).temperature
+
+  (top, bottom) = (@top(slope).temperature, @foot(slope).temperature)
+  Curve { top, bottom, start: slope.depth(@top(slope).share), end, bow }
 }
 
 // How much a solid can dissolve below the eutectic temperature. Past the cold limit it runs
 // straight down.
-pub fn Shape.solvus(self, side: Side) -> Curve {
-  require @cold_temperature < @eutectic_temperature
+pub fn Shape.solvus(self, slope: Slope) -> Curve {
+  require @cold_temperature < @foot(slope).temperature
 
-  flank = @flank(side)
-  (top, bottom) = (@eutectic_temperature, @cold_temperature)
+  flank = @flank_of(slope)
+  (top, bottom) = (@foot(slope).temperature, @cold_temperature)
   Curve { top, bottom, start: flank.limit, end: flank.cold_limit, bow: flank.solvus_bow }
 }
 
@@ -84,10 +151,10 @@ pub type Fault =
 
 // Points that have to be in order stay 1 °C or 1% apart, so that no region shrinks to a line.
 fn Shape.flank_fault(self, side: Side) -> Fault? {
-  flank = @flank(side)
+  (flank, slope) = (@flank(side), side.slope())
   if flank.melts_at < @eutectic_temperature + degree { return :melts_below_eutectic(side) }
   if side.depth(@eutectic_share) < flank.limit + percent { return :limit_meets_eutectic(side) }
-  if @solidus(side).lean() >= @liquidus(side).lean() { return :solidus_crosses_liquidus(side) }
+  if @solidus(slope).lean() >= @liquidus(slope).lean() { return :solidus_crosses_liquidus(side) }
   if flank.cold_limit > flank.limit { return :dissolves_more_when_cold(side) }
   if @ceiling < flank.melts_at + degree { return :above_ceiling(side) }
   none
@@ -141,24 +208,26 @@ pub Diagram is StandIn {
 
 // This is what legal means for the picture, without the tests above. At every temperature, each
 // solidus is nearer to its edge than its liquidus, and the two sides meet only at the eutectic.
-pub proof fn boundaries_never_cross(diagram: Diagram, side: Side, temperature: Temperature) {
+pub proof fn boundaries_never_cross(diagram: Diagram, slope: Slope, temperature: Temperature) {
   spec shape = diagram.shape
-  spec is_freezing = shape.eutectic_temperature <= temperature < shape.flank(side).melts_at
-  spec is_frozen = temperature <= shape.eutectic_temperature
-  spec eutectic = side.depth(shape.eutectic_share)
+  spec top = shape.top(slope)
+  spec foot = shape.foot(slope)
+  spec is_freezing = foot.temperature <= temperature < top.temperature
+  spec is_frozen = temperature <= foot.temperature
+  spec eutectic = slope.depth(foot.share)
 
-  claim shape.floor < shape.eutectic_temperature < shape.flank(side).melts_at < shape.ceiling
-  claim shape.cold_temperature < shape.eutectic_temperature
+  claim shape.floor < foot.temperature < top.temperature < shape.ceiling
+  claim shape.cold_temperature < foot.temperature
   claim if is_freezing {
-    shape.solidus(side).numerator(temperature) < shape.liquidus(side).numerator(temperature)
-      and shape.solidus(side).depth_down(temperature) < shape.liquidus(side).depth_up(temperature)
-      and shape.liquidus(side).depth_up(temperature) <= eutectic
+    shape.solidus(slope).numerator(temperature) < shape.liquidus(slope).numerator(temperature)
+      and shape.solidus(slope).depth_down(temperature) < shape.liquidus(slope).depth_up(temperature)
+      and shape.liquidus(slope).depth_up(temperature) <= eutectic
   }
 
-  claim if is_frozen { shape.solvus(side).depth_down(temperature) < eutectic }
+  claim if is_frozen { shape.solvus(slope).depth_down(temperature) < eutectic }
 
   if is_freezing {
-    curve.nested_curves_never_cross(shape.solidus(side), shape.liquidus(side), temperature)
+    curve.nested_curves_never_cross(shape.solidus(slope), shape.liquidus(slope), temperature)
   }
 }
 
@@ -168,17 +237,17 @@ pub proof fn boundaries_join_the_corners(diagram: Diagram, side: Side) {
   spec flank = if side == :a { shape.a } else { shape.b }
   spec eutectic = if side == :a { shape.eutectic_share } else { whole - shape.eutectic_share }
 
-  claim passes(shape.liquidus(side), 0, flank.melts_at)
-  claim passes(shape.liquidus(side), eutectic, shape.eutectic_temperature)
-  claim passes(shape.solidus(side), 0, flank.melts_at)
-  claim passes(shape.solidus(side), flank.limit, shape.eutectic_temperature)
-  claim passes(shape.solvus(side), flank.limit, shape.eutectic_temperature)
-  claim passes(shape.solvus(side), flank.cold_limit, shape.cold_temperature)
+  claim passes(shape.liquidus(side.slope()), 0, flank.melts_at)
+  claim passes(shape.liquidus(side.slope()), eutectic, shape.eutectic_temperature)
+  claim passes(shape.solidus(side.slope()), 0, flank.melts_at)
+  claim passes(shape.solidus(side.slope()), flank.limit, shape.eutectic_temperature)
+  claim passes(shape.solvus(side.slope()), flank.limit, shape.eutectic_temperature)
+  claim passes(shape.solvus(side.slope()), flank.cold_limit, shape.cold_temperature)
 
   // From there on down, the solvus stays at its cold limit.
   claim every colder: Temperature {
     if colder < shape.cold_temperature {
-      shape.solvus(side).overshoot(flank.cold_limit, colder) == 0
+      shape.solvus(side.slope()).overshoot(flank.cold_limit, colder) == 0
     }
   }
 }

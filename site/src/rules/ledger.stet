@@ -21,10 +21,10 @@ pub fn weigh(mixture: Mixture) -> List<Entry> {
   // No phase holds more of B than it weighs.
   claim every entry in result { entry.mass_of_b <= entry.mass }
 
-  (liquid, a, b) = (mixture.liquid, mixture.a, mixture.b)
+  (liquid, left, right) = (mixture.liquid, mixture.left, mixture.right)
   (masses, of_b) = round_columns(
-    (liquid.parts * whole, a.parts * whole),
-    (liquid.parts * liquid.composition, a.parts * a.composition),
+    (liquid.parts * whole, left.parts * whole),
+    (liquid.parts * liquid.composition, left.parts * left.composition),
     mixture.overall,
     mixture.parts(),
   )
@@ -39,19 +39,19 @@ pub fn weigh(mixture: Mixture) -> List<Entry> {
     })
   }
 
-  if a.parts > 0 {
+  if left.parts > 0 {
     entries.push(Entry {
-      phase: :solid(:a),
-      composition: a.composition,
+      phase: :solid(mixture.eutectic.slope(:a).solid),
+      composition: left.composition,
       mass: masses.1,
       mass_of_b: of_b.1,
     })
   }
 
-  if b.parts > 0 {
+  if right.parts > 0 {
     entries.push(Entry {
-      phase: :solid(:b),
-      composition: b.composition,
+      phase: :solid(mixture.eutectic.slope(:b).solid),
+      composition: right.composition,
       mass: masses.2,
       mass_of_b: of_b.2,
     })

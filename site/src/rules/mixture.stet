@@ -1,5 +1,5 @@
 // How much of each phase a sample has, by the lever rule.
-import ./diagram { Diagram, Shape, Side }
+import ./diagram { Diagram, Eutectic, Shape, Side }
 import ./regions { Phase, region_at }
 import ./units { Share, Temperature, whole }
 
@@ -14,28 +14,33 @@ const absent = Portion { parts: 0, composition: 0 }
 
 pub const most_parts = finished * whole * whole
 
-// Amounts are kept as whole parts, so nothing has been rounded, and the balance is exact.
+// Amounts are kept as whole parts, so nothing has been rounded, and the balance is exact. A
+// sample can only have the two solids that are to the `left` and `right` of its `eutectic`.
 pub type Mixture {
   pub readonly overall: Share,
+  pub readonly eutectic: Eutectic,
   pub readonly liquid: Portion,
-  pub readonly a: Portion,
-  pub readonly b: Portion,
+  pub readonly left: Portion,
+  pub readonly right: Portion,
 }
-  claim 0 < @liquid.parts + @a.parts + @b.parts <= most_parts
+  claim 0 < @liquid.parts + @left.parts + @right.parts <= most_parts
 
   // The phases always add back to the sample's overall composition.
-  claim @liquid.parts * @liquid.composition + @a.parts * @a.composition + @b.parts * @b.composition
-    == (@liquid.parts + @a.parts + @b.parts) * @overall
+  claim @liquid.parts * @liquid.composition
+      + @left.parts * @left.composition
+      + @right.parts * @right.composition
+    == (@liquid.parts + @left.parts + @right.parts) * @overall
 
 pub fn Mixture.portion(self, phase: Phase) -> Portion {
   match phase {
     :liquid => @liquid
-    :solid(:a) => @a
-    :solid(:b) => @b
+    :solid(solid) if solid == @eutectic.slope(:a).solid => @left
+    :solid(solid) if solid == @eutectic.slope(:b).solid => @right
+    :solid(_) => absent
   }
 }
 
-pub fn Mixture.parts(self) -> Int { @liquid.parts + @a.parts + @b.parts }
+pub fn Mixture.parts(self) -> Int { @liquid.parts + @left.parts + @right.parts }
 
 pub fn Mixture.has(self, phase: Phase) -> Bool { @portion(phase).parts > 0 }
 
@@ -62,25 +67,28 @@ pub fn settle(diagram: Diagram, overall: Share, temperature: Temperature) -> Mix
   }
 
   shape = diagram.shape
+  slope = shape.slope_at(overall)
+  eutectic = shape.eutectic_of(slope)
   all = Portion { parts: 1, composition: overall }
-  match region_at(diagram, overall, temperature) {
-    :liquid => Mixture { overall, liquid: all, a: absent, b: absent }
-    :solid(:a) => Mixture { overall, liquid: absent, a: all, b: absent }
-    :solid(:b) => Mixture { overall, liquid: absent, a: absent, b: all }
-    :slush(:a) => {
-      left = shape.solidus(:a).depth_down(temperature)
-      (a, liquid) = lever(left, overall, shape.liquidus(:a).depth_up(temperature))
-      Mixture { overall, liquid, a, b: absent }
+  match (region_at(diagram, overall, temperature), slope.side) {
+    (:liquid, _) => Mixture { overall, eutectic, liquid: all, left: absent, right: absent }
+    (:solid(_), :a) => Mixture { overall, eutectic, liquid: absent, left: all, right: absent }
+    (:solid(_), :b) => Mixture { overall, eutectic, liquid: absent, left: absent, right: all }
+    (:slush(_), :a) => {
+      from = shape.solidus(slope).depth_down(temperature)
+      (left, liquid) = lever(from, overall, shape.liquidus(slope).depth_up(temperature))
+      Mixture { overall, eutectic, liquid, left, right: absent }
     }
-    :slush(:b) => {
-      left = whole - shape.liquidus(:b).depth_up(temperature)
-      (liquid, b) = lever(left, overall, whole - shape.solidus(:b).depth_down(temperature))
-      Mixture { overall, liquid, a: absent, b }
+    (:slush(_), :b) => {
+      from = whole - shape.liquidus(slope).depth_up(temperature)
+      (liquid, right) = lever(from, overall, whole - shape.solidus(slope).depth_down(temperature))
+      Mixture { overall, eutectic, liquid, left: absent, right }
     }
-    :two_solids => {
-      left = shape.solvus(:a).depth_down(temperature)
-      (a, b) = lever(left, overall, whole - shape.solvus(:b).depth_down(temperature))
-      Mixture { overall, liquid: absent, a, b }
+    (:two_solids(_), _) => {
+      from = shape.solvus(eutectic.slope(:a)).depth_down(temperature)
+      to = whole - shape.solvus(eutectic.slope(:b)).depth_down(temperature)
+      (left, right) = lever(from, overall, to)
+      Mixture { overall, eutectic, liquid: absent, left, right }
     }
   }
 }
@@ -98,9 +106,9 @@ fn lever(left: Share, overall: Share, right: Share) -> (Portion, Portion) {
 // The temperature at which a sample freezes without cooling, if there's one. That's the melting
 // point of a pure substance, or else the eutectic's if any liquid is left by then.
 pub fn pause_of(shape: Shape, overall: Share) -> Temperature? {
-  if overall == 0 { return shape.a.melts_at }
-  if overall == whole { return shape.b.melts_at }
-  if shape.a.limit < overall < whole - shape.b.limit { return shape.eutectic_temperature }
+  slope = shape.slope_at(overall)
+  if overall == shape.top(slope).share { return shape.top(slope).temperature }
+  if slope.depth(overall) > slope.depth(shape.limit(slope)) { return shape.foot(slope).temperature }
   none
 }
 
@@ -120,49 +128,58 @@ pub fn mixture_at(
   claim if is_pausing { result.has(:liquid) == (progress < finished) }
 
   // Three phases are only ever found together on the eutectic line.
-  claim if result.has(:liquid) and result.has(:solid(:a)) and result.has(:solid(:b)) {
-    temperature == diagram.shape.eutectic_temperature
+  claim if result.has(:liquid) and result.left.parts > 0 and result.right.parts > 0 {
+    temperature == diagram.shape.eutectic(result.eutectic).temperature
   }
 
   arriving = settle(diagram, overall, temperature)
   if pause_of(diagram.shape, overall) != temperature { return arriving }
-  if overall == 0 or overall == whole { return freeze_pure(overall, progress) }
+  slope = diagram.shape.slope_at(overall)
+  if overall == diagram.shape.top(slope).share {
+    return freeze_pure(arriving, slope.side, progress)
+  }
+
   freeze_eutectic(diagram, arriving, progress)
 }
 
-fn freeze_pure(overall: Share, progress: Progress) -> Mixture {
+fn freeze_pure(arriving: Mixture, side: Side, progress: Progress) -> Mixture {
+  (overall, eutectic) = (arriving.overall, arriving.eutectic)
   liquid = Portion { parts: finished - progress, composition: overall }
   solid = Portion { parts: progress, composition: overall }
-  if overall == 0 {
-    Mixture { overall, liquid, a: solid, b: absent }
+  if side == :a {
+    Mixture { overall, eutectic, liquid, left: solid, right: absent }
   } else {
-    Mixture { overall, liquid, a: absent, b: solid }
+    Mixture { overall, eutectic, liquid, left: absent, right: solid }
   }
 }
 
 // Turns some of the eutectic liquid into both solids, in the proportion that keeps its composition.
 fn freeze_eutectic(diagram: Diagram, arriving: Mixture, progress: Progress) -> Mixture {
-  spec ends = diagram.shape
-  proved require arriving.has(:liquid) and arriving.liquid.composition == ends.eutectic_share
-  proved require not arriving.has(:solid(:a)) or arriving.a.composition == ends.a.limit
-  proved require not arriving.has(:solid(:b)) or arriving.b.composition == whole - ends.b.limit
+  spec low = diagram.shape.limit(arriving.eutectic.slope(:a))
+  spec high = diagram.shape.limit(arriving.eutectic.slope(:b))
+  proved require arriving.has(:liquid)
+  proved require arriving.liquid.composition == diagram.shape.eutectic(arriving.eutectic).share
+  proved require arriving.left.parts == 0 or arriving.left.composition == low
+  proved require arriving.right.parts == 0 or arriving.right.composition == high
   proved require arriving.parts() <= whole
 
   claim result.overall == arriving.overall
   claim result.has(:liquid) == (progress < finished)
-  claim if progress > 0 { result.has(:solid(:a)) and result.has(:solid(:b)) }
-  claim result.parts() == arriving.parts() * finished * (whole - ends.b.limit - ends.a.limit)
+  claim if progress > 0 { result.left.parts > 0 and result.right.parts > 0 }
+  claim result.parts() == arriving.parts() * finished * (high - low)
 
-  shape = diagram.shape
-  (left, middle, right) = (shape.a.limit, shape.eutectic_share, whole - shape.b.limit)
-  (a, b) = lever(left, middle, right)
-  scale = finished * (right - left)
+  (shape, eutectic) = (diagram.shape, arriving.eutectic)
+  (from, to) = (shape.limit(eutectic.slope(:a)), shape.limit(eutectic.slope(:b)))
+  middle = shape.eutectic(eutectic).share
+  (left, right) = lever(from, middle, to)
+  scale = finished * (to - from)
   frozen = arriving.liquid.parts * progress
   unfrozen = arriving.liquid.parts * (finished - progress)
   Mixture {
     overall: arriving.overall,
-    liquid: Portion { parts: unfrozen * (right - left), composition: middle },
-    a: Portion { parts: arriving.a.parts * scale + frozen * a.parts, composition: left },
-    b: Portion { parts: arriving.b.parts * scale + frozen * b.parts, composition: right },
+    eutectic,
+    liquid: Portion { parts: unfrozen * (to - from), composition: middle },
+    left: Portion { parts: arriving.left.parts * scale + frozen * left.parts, composition: from },
+    right: Portion { parts: arriving.right.parts * scale + frozen * right.parts, composition: to },
   }
 }

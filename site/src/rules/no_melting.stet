@@ -1,6 +1,6 @@
 // Nothing melts while a sample cools, even though the ends of its tie lines are rounded.
 import ./cooling { Instant, Sample }
-import ./diagram { Diagram, Side }
+import ./diagram { Diagram }
 import ./mixture { Mixture, Progress, finished, mixture_at, pause_of, settle }
 import ./one_way { boundaries_move_one_way, regions_come_in_order }
 import ./pause
@@ -44,12 +44,12 @@ proof fn from_rest_to_rest(
   claim has_not_melted(before, after)
 
   regions_come_in_order(diagram, overall, warmer, colder)
-  if region_at(diagram, overall, warmer) is :slush(side)
-      and region_at(diagram, overall, colder) == :slush(side) {
+  if region_at(diagram, overall, warmer) is :slush(slope)
+      and region_at(diagram, overall, colder) == :slush(slope) {
     // The solid's end comes nearer to the sample, and the liquid's goes further off.
-    boundaries_move_one_way(diagram, side, warmer, colder)
+    boundaries_move_one_way(diagram, slope, warmer, colder)
     prove after.liquid.parts <= before.liquid.parts
-    prove after.a.parts + after.b.parts >= before.a.parts + before.b.parts
+    prove after.left.parts + after.right.parts >= before.left.parts + before.right.parts
   } else {
     prove before.liquid.parts == before.parts() or after.liquid.parts == 0
   }

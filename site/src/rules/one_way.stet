@@ -1,6 +1,6 @@
 // Cooling only goes one way. The searches for a sample's milestones rely on that.
 import ./curve { never_doubles_back }
-import ./diagram { Diagram, Side }
+import ./diagram { Diagram, Slope }
 import ./regions { Region, region_at }
 import ./units { Share, Temperature }
 
@@ -10,7 +10,7 @@ pub spec fn stage(region: Region) -> Int {
     :liquid => 0
     :slush(_) => 1
     :solid(_) => 2
-    :two_solids => 3
+    :two_solids(_) => 3
   }
 }
 
@@ -27,8 +27,7 @@ pub proof fn regions_come_in_order(
 
   claim before == after or stage(before) < stage(after)
 
-  boundaries_move_one_way(diagram, :a, warmer, colder)
-  boundaries_move_one_way(diagram, :b, warmer, colder)
+  boundaries_move_one_way(diagram, diagram.shape.slope_at(overall), warmer, colder)
 }
 
 pub proof fn an_earlier_stage_is_warmer(
@@ -68,31 +67,31 @@ pub proof fn no_region_is_entered_twice(
 // On the way down, a liquidus and a solidus leave their edge, and a solvus goes back toward it.
 pub proof fn boundaries_move_one_way(
   diagram: Diagram,
-  side: Side,
+  slope: Slope,
   warmer: Temperature,
   colder: Temperature,
 ) {
   require warmer >= colder >= diagram.shape.floor
 
   spec shape = diagram.shape
-  spec is_hot = shape.flank(side).melts_at >= warmer and colder >= shape.eutectic_temperature
-  spec is_cold = shape.eutectic_temperature >= warmer
+  spec is_hot = shape.top(slope).temperature >= warmer and colder >= shape.foot(slope).temperature
+  spec is_cold = shape.foot(slope).temperature >= warmer
 
   claim if is_hot {
-    shape.liquidus(side).depth_up(warmer) <= shape.liquidus(side).depth_up(colder)
-      and shape.solidus(side).depth_down(warmer) <= shape.solidus(side).depth_down(colder)
+    shape.liquidus(slope).depth_up(warmer) <= shape.liquidus(slope).depth_up(colder)
+      and shape.solidus(slope).depth_down(warmer) <= shape.solidus(slope).depth_down(colder)
   }
 
   claim if is_cold {
-    shape.solvus(side).depth_down(warmer) >= shape.solvus(side).depth_down(colder)
+    shape.solvus(slope).depth_down(warmer) >= shape.solvus(slope).depth_down(colder)
   }
 
   if is_hot {
-    never_doubles_back(shape.liquidus(side), warmer, colder)
-    never_doubles_back(shape.solidus(side), warmer, colder)
+    never_doubles_back(shape.liquidus(slope), warmer, colder)
+    never_doubles_back(shape.solidus(slope), warmer, colder)
   }
 
   if is_cold and colder >= shape.cold_temperature {
-    never_doubles_back(shape.solvus(side), warmer, colder)
+    never_doubles_back(shape.solvus(slope), warmer, colder)
   }
 }

@@ -1,41 +1,48 @@
 // What a sample holds while it freezes without cooling.
-import ./diagram { Diagram, Side }
+import ./diagram { Diagram, Solid }
 import ./mixture { Progress, finished, mixture_at, pause_of, settle }
-import ./units { Share, Temperature, whole }
+import ./units { Share, Temperature }
 
 // A mixture pauses just if it still has liquid at the eutectic temperature, and then it's there.
 pub proof fn only_leftover_liquid_pauses(diagram: Diagram, overall: Share) {
-  require 0 < overall < whole
-
   spec shape = diagram.shape
-  spec has_leftover = settle(diagram, overall, shape.eutectic_temperature).has(:liquid)
+  spec slope = shape.slope_at(overall)
 
-  claim if has_leftover { pause_of(shape, overall) == shape.eutectic_temperature }
+  require overall != shape.top(slope).share
+
+  spec has_leftover = settle(diagram, overall, shape.foot(slope).temperature).has(:liquid)
+
+  claim if has_leftover { pause_of(shape, overall) == shape.foot(slope).temperature }
   claim if not has_leftover { pause_of(shape, overall) is none }
 }
 
 // A pure substance pauses at its own melting point, where it turns into its own solid.
-pub proof fn a_pure_substance_stays_pure(diagram: Diagram, side: Side, progress: Progress) {
-  spec pure = side.depth(0)
-  spec melts_at = diagram.shape.flank(side).melts_at
-  spec now = mixture_at(diagram, pure, melts_at, progress)
+pub proof fn a_pure_substance_stays_pure(diagram: Diagram, solid: Solid, progress: Progress) {
+  spec pure = diagram.shape.pure(solid)
+  spec now = mixture_at(diagram, pure.share, pure.temperature, progress)
 
-  claim pause_of(diagram.shape, pure) == melts_at
-  claim not now.has(:solid(side.other()))
-  claim now.liquid.composition == pure and now.portion(:solid(side)).composition == pure
+  claim pause_of(diagram.shape, pure.share) == pure.temperature
+  claim every other: Solid { other == solid or not now.has(:solid(other)) }
+  claim now.liquid.composition == pure.share
+    and now.portion(:solid(solid)).composition == pure.share
 }
 
 // On the eutectic line, the liquid is the eutectic mixture, and each solid is at its limit.
 pub proof fn the_eutectic_fixes_each_phase(diagram: Diagram, overall: Share, progress: Progress) {
-  require pause_of(diagram.shape, overall) == diagram.shape.eutectic_temperature
-
   spec shape = diagram.shape
-  spec now = mixture_at(diagram, overall, shape.eutectic_temperature, progress)
+  spec slope = shape.slope_at(overall)
+  spec facing = shape.facing(slope)
 
-  claim now.liquid.composition == shape.eutectic_share
-  claim now.a.composition == shape.a.limit
-  claim now.b.composition == whole - shape.b.limit
-  claim if progress > 0 { now.has(:solid(:a)) and now.has(:solid(:b)) }
+  require pause_of(shape, overall) == shape.foot(slope).temperature
+
+  spec now = mixture_at(diagram, overall, shape.foot(slope).temperature, progress)
+
+  claim now.liquid.composition == shape.foot(slope).share
+  claim now.portion(:solid(slope.solid)).composition == shape.limit(slope)
+  claim now.portion(:solid(facing.solid)).composition == shape.limit(facing)
+  claim if progress > 0 {
+    now.has(:solid(slope.solid)) and now.has(:solid(facing.solid))
+  }
 }
 
 // A pause takes the sample as it arrives, and each thousandth freezes a thousandth of that liquid.
@@ -62,13 +69,15 @@ pub proof fn solids_only_grow(
   spec after = mixture_at(diagram, overall, temperature, later)
 
   claim after.parts() == before.parts()
-  claim after.a.parts >= before.a.parts and after.b.parts >= before.b.parts
+  claim after.left.parts >= before.left.parts and after.right.parts >= before.right.parts
 
-  shape = diagram.shape
+  (shape, eutectic) = (diagram.shape, before.eutectic)
   newly_frozen = settle(diagram, overall, temperature).liquid.parts * (later - earlier)
-  if 0 < overall < whole {
-    prove after.a.parts - before.a.parts
-      == newly_frozen * (whole - shape.b.limit - shape.eutectic_share)
-    prove after.b.parts - before.b.parts == newly_frozen * (shape.eutectic_share - shape.a.limit)
+  if temperature == shape.eutectic(eutectic).temperature {
+    middle = shape.eutectic(eutectic).share
+    prove after.left.parts - before.left.parts
+      == newly_frozen * (shape.limit(eutectic.slope(:b)) - middle)
+    prove after.right.parts - before.right.parts
+      == newly_frozen * (middle - shape.limit(eutectic.slope(:a)))
   }
 }

@@ -1,27 +1,28 @@
-// The six regions of a diagram, and the phases that each one holds.
+// The regions of a diagram, and the phases that each one holds.
 import ./curve { rounding_keeps_sides }
-import ./diagram { Diagram, Shape, Side, boundaries_never_cross }
+import ./diagram { Diagram, Eutectic, Shape, Slope, Solid, boundaries_never_cross }
 import ./units { Share, Temperature }
 
-pub type Phase = liquid | solid(Side)
+pub type Phase = liquid | solid(Solid)
 
-pub const all_phases: List<Phase> = [:liquid, :solid(:a), :solid(:b)]
+// A slush is liquid with crystals of one solid in it. Two solids are found below a eutectic's line.
+pub type Region = liquid | slush(Slope) | solid(Solid) | two_solids(Eutectic)
 
-// A slush is liquid with crystals of one solid in it.
-pub type Region = liquid | slush(Side) | solid(Side) | two_solids
-
-pub const all_regions: List<Region> = [
-  :liquid, :slush(:a), :slush(:b), :solid(:a), :solid(:b), :two_solids,
-]
+pub fn regions_of(shape: Shape) -> List<Region> {
+  var found: List<Region> = [:liquid]
+  found.append(shape.slopes().map(slope => Region.slush(slope)))
+  found.append([:solid(:a), :solid(:b)])
+  found + shape.eutectics().map(eutectic => Region.two_solids(eutectic))
+}
 
 pub fn Region.phases(self) -> List<Phase> {
   claim result.size == 1 or (result.size == 2 and result[0] != result[1])
 
   match self {
     :liquid => [:liquid]
-    :slush(side) => [:liquid, :solid(side)]
-    :solid(side) => [:solid(side)]
-    :two_solids => [:solid(:a), :solid(:b)]
+    :slush(slope) => [:liquid, :solid(slope.solid)]
+    :solid(solid) => [:solid(solid)]
+    :two_solids(eutectic) => [:solid(eutectic.slope(:a).solid), :solid(eutectic.slope(:b).solid)]
   }
 }
 
@@ -38,16 +39,16 @@ pub fn region_at(diagram: Diagram, composition: Share, temperature: Temperature)
   proof locate(diagram, :a, composition, temperature)
   proof locate(diagram, :b, composition, temperature)
   shape = diagram.shape
-  side: Side = if composition < shape.eutectic_share { :a } else { :b }
-  depth = side.depth(composition)
-  if temperature < shape.eutectic_temperature {
-    is_dissolved = depth <= shape.solvus(side).depth_down(temperature)
-    return if is_dissolved { :solid(side) } else { :two_solids }
+  slope = shape.slope_at(composition)
+  depth = slope.depth(composition)
+  if temperature < shape.foot(slope).temperature {
+    is_dissolved = depth <= shape.solvus(slope).depth_down(temperature)
+    return if is_dissolved { :solid(slope.solid) } else { :two_solids(shape.eutectic_of(slope)) }
   }
 
-  if temperature >= shape.flank(side).melts_at { return :liquid }
-  if depth <= shape.solidus(side).depth_down(temperature) { return :solid(side) }
-  if depth < shape.liquidus(side).depth_up(temperature) { :slush(side) } else { :liquid }
+  if temperature >= shape.top(slope).temperature { return :liquid }
+  if depth <= shape.solidus(slope).depth_down(temperature) { return :solid(slope.solid) }
+  if depth < shape.liquidus(slope).depth_up(temperature) { :slush(slope) } else { :liquid }
 }
 
 // Each region by its own boundaries, with no rounding, and no regard for the other regions.
@@ -57,62 +58,82 @@ spec fn lies_in(
   composition: Share,
   temperature: Temperature,
 ) -> Bool {
-  is_hot = temperature >= shape.eutectic_temperature
   match region {
-    :liquid => is_hot
+    :liquid => temperature >= shape.eutectic(:only).temperature
       and not is_under_liquidus(shape, :a, composition, temperature)
       and not is_under_liquidus(shape, :b, composition, temperature)
-    :slush(side) => is_hot
-      and is_under_liquidus(shape, side, composition, temperature)
-      and shape.solidus(side).overshoot(side.depth(composition), temperature) > 0
-    :solid(side) => if is_hot {
-      temperature < shape.flank(side).melts_at
-        and shape.solidus(side).overshoot(side.depth(composition), temperature) <= 0
-    } else {
-      shape.solvus(side).overshoot(side.depth(composition), temperature) <= 0
-    }
-    :two_solids => not is_hot
-      and shape.solvus(:a).overshoot(composition, temperature) > 0
-      and shape.solvus(:b).overshoot(Side.b.depth(composition), temperature) > 0
+    :slush(slope) => temperature >= shape.foot(slope).temperature
+      and is_under_liquidus(shape, slope, composition, temperature)
+      and shape.solidus(slope).overshoot(slope.depth(composition), temperature) > 0
+    :solid(:a) => is_dissolved_in(shape, :a, composition, temperature)
+    :solid(:b) => is_dissolved_in(shape, :b, composition, temperature)
+    :two_solids(eutectic) => temperature < shape.eutectic(eutectic).temperature
+      and is_past_solvus(shape, eutectic.slope(:a), composition, temperature)
+      and is_past_solvus(shape, eutectic.slope(:b), composition, temperature)
   }
 }
 
 spec fn is_under_liquidus(
   shape: Shape,
-  side: Side,
+  slope: Slope,
   composition: Share,
   temperature: Temperature,
 ) -> Bool {
-  temperature < shape.flank(side).melts_at
-    and shape.liquidus(side).overshoot(side.depth(composition), temperature) < 0
+  temperature < shape.top(slope).temperature
+    and shape.liquidus(slope).overshoot(slope.depth(composition), temperature) < 0
 }
 
-// Says where a point is against one side's exact curves, in terms of the rounded ones.
-proof fn locate(diagram: Diagram, side: Side, composition: Share, temperature: Temperature) {
-  spec shape = diagram.shape
-  spec depth = side.depth(composition)
-  spec eutectic = side.depth(shape.eutectic_share)
+spec fn is_past_solvus(
+  shape: Shape,
+  slope: Slope,
+  composition: Share,
+  temperature: Temperature,
+) -> Bool {
+  shape.solvus(slope).overshoot(slope.depth(composition), temperature) > 0
+}
 
-  claim if shape.eutectic_temperature <= temperature < shape.flank(side).melts_at {
-    (solidus, liquidus) = (shape.solidus(side), shape.liquidus(side))
+spec fn is_dissolved_in(
+  shape: Shape,
+  slope: Slope,
+  composition: Share,
+  temperature: Temperature,
+) -> Bool {
+  if temperature >= shape.foot(slope).temperature {
+    temperature < shape.top(slope).temperature
+      and shape.solidus(slope).overshoot(slope.depth(composition), temperature) <= 0
+  } else {
+    not is_past_solvus(shape, slope, composition, temperature)
+  }
+}
+
+// Says where a point is against one slope's exact curves, in terms of the rounded ones.
+proof fn locate(diagram: Diagram, slope: Slope, composition: Share, temperature: Temperature) {
+  spec shape = diagram.shape
+  spec depth = slope.depth(composition)
+  spec eutectic = slope.depth(shape.foot(slope).share)
+  spec is_freezing = shape.foot(slope).temperature <= temperature < shape.top(slope).temperature
+  spec is_frozen = temperature < shape.foot(slope).temperature
+
+  claim if is_freezing {
+    (solidus, liquidus) = (shape.solidus(slope), shape.liquidus(slope))
     (solidus.overshoot(depth, temperature) <= 0) == (depth <= solidus.depth_down(temperature))
       and (liquidus.overshoot(depth, temperature) < 0) == (depth < liquidus.depth_up(temperature))
       and solidus.depth_down(temperature) < liquidus.depth_up(temperature) <= eutectic
   }
 
-  claim if shape.floor <= temperature < shape.eutectic_temperature {
-    solvus = shape.solvus(side)
+  claim if is_frozen {
+    solvus = shape.solvus(slope)
     (solvus.overshoot(depth, temperature) <= 0) == (depth <= solvus.depth_down(temperature))
       and solvus.depth_down(temperature) < eutectic
   }
 
-  boundaries_never_cross(diagram, side, temperature)
-  if shape.eutectic_temperature <= temperature < shape.flank(side).melts_at {
-    rounding_keeps_sides(shape.solidus(side), depth, temperature)
-    rounding_keeps_sides(shape.liquidus(side), depth, temperature)
+  boundaries_never_cross(diagram, slope, temperature)
+  if is_freezing {
+    rounding_keeps_sides(shape.solidus(slope), depth, temperature)
+    rounding_keeps_sides(shape.liquidus(slope), depth, temperature)
   }
 
-  if shape.floor <= temperature < shape.eutectic_temperature {
-    rounding_keeps_sides(shape.solvus(side), depth, temperature)
+  if is_frozen {
+    rounding_keeps_sides(shape.solvus(slope), depth, temperature)
   }
 }

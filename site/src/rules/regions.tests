@@ -14,11 +14,11 @@ test "at 500 °C the boundaries are at 15, 45, 80 and 95%" {
 
 test "at 200 °C the boundaries are at 12 and 94%" {
   expect across(2000, [1200, 1201, 9399, 9400])
-    == [:solid(:a), :two_solids, :two_solids, :solid(:b)]
+    == [:solid(:a), :two_solids(:only), :two_solids(:only), :solid(:b)]
 }
 
 test "the eutectic is the last liquid, and a pure substance freezes at its melting point" {
   expect across(4000, [5999, 6000, 6001]) == [:slush(:a), :liquid, :slush(:b)]
-  expect across(3999, [6000]) == [:two_solids]
+  expect across(3999, [6000]) == [:two_solids(:only)]
   expect across(8000, [0]) == [:liquid] and across(7999, [0]) == [:solid(:a)]
 }

@@ -2,10 +2,10 @@
 import ./cooling { Change, Instant, Milestone, Sample }
 import ./ledger { share_of, weigh }
 import ./mixture { finished }
-import ./regions { Phase }
+import ./regions { Region }
 import ./systems { System }
 import ./units { Share, share_text }
-import ./wording { composition_text, phase_name }
+import ./wording { composition_text, is_pure_solid, phase_name }
 
 // What the cooling curve does at a chapter.
 pub type Mark = bend | pause | unmarked
@@ -41,14 +41,14 @@ table mark_of(change: Change) -> Mark {
 
 fn chapter(system: System, sample: Sample, milestone: Milestone) -> Chapter {
   instant = Instant { temperature: milestone.temperature }
-  first = phase_name(system, :solid(sample.side()))
-  second = phase_name(system, :solid(sample.side().other()))
+  first = phase_name(system, sample.first_solid())
+  second = phase_name(system, sample.second_solid())
   text = match milestone.change {
     :starts_freezing =>
       "Crystals of {first} form{crystals(system, sample, instant)}. Their heat slows the cooling."
     :ends_freezing => "The last liquid goes, leaving only {first}. The cooling speeds up."
     :pure_freezes =>
-      "Pure {system.name(sample.side())} freezes at one temperature, so the cooling pauses."
+      "Pure {system.name(sample.slope().side)} freezes at one temperature, so the cooling pauses."
     :eutectic_freezes => eutectic(system, sample, instant)
     :precipitates =>
       "The {first} is saturated, and {second} comes out of it. That gives too little heat to show."
@@ -58,16 +58,16 @@ fn chapter(system: System, sample: Sample, milestone: Milestone) -> Chapter {
 }
 
 fn crystals(system: System, sample: Sample, instant: Instant) -> Text {
-  side = sample.side()
-  if system.diagram.shape.flank(side).limit == 0 { return "" }
-  depth = system.diagram.shape.solidus(side).depth_down(instant.temperature)
-  ", with {composition_text(system, side.depth(depth))}"
+  slope = sample.slope()
+  if is_pure_solid(system, slope.solid) { return "" }
+  depth = system.diagram.shape.solidus(slope).depth_down(instant.temperature)
+  ", with {composition_text(system, slope.depth(depth))}"
 }
 
 fn eutectic(system: System, sample: Sample, instant: Instant) -> Text {
   before = sample.mixture(instant)
   after = sample.mixture(Instant { ..instant, progress: finished })
-  formed = [Phase.solid(:a), :solid(:b)].map(phase => {
+  formed = Region.two_solids(sample.eutectic()).phases().map(phase => {
     "{share_text(share_of(after, phase) - share_of(before, phase))} {phase_name(system, phase)}"
   })
 
@@ -84,8 +84,5 @@ fn ending(system: System, sample: Sample) -> Text {
 
 // The share of a sample that's still liquid at the eutectic temperature, and so freezes there.
 pub fn eutectic_amount(sample: Sample) -> Int {
-  share_of(
-    sample.mixture(Instant { temperature: sample.diagram.shape.eutectic_temperature }),
-    :liquid,
-  )
+  share_of(sample.mixture(Instant { temperature: sample.foot().temperature }), :liquid)
 }

@@ -9,9 +9,9 @@ test "the grains, specks and layers add up to each phase's amount" (
   sample = dragged.sample(choice)
   instant = instant_at(sample, F64(tick) / 255.0)
   texture = texture_at(sample, instant)
-  grains_of_a = if texture.side == :a { 1.0 - texture.specks } else { texture.specks }
-  of_a = texture.grains * grains_of_a + texture.eutectic * texture.layers_of_a
+  of_first = texture.grains * (1.0 - texture.specks) + texture.eutectic * texture.layers_of_first
+  of_second = texture.grains + texture.eutectic - of_first
   mixture = sample.mixture(instant)
-  expect (of_a - mixture.fraction(:solid(:a))).abs() < 1e-9
-  expect (texture.grains + texture.eutectic - of_a - mixture.fraction(:solid(:b))).abs() < 1e-9
+  expect (of_first - mixture.fraction(texture.first)).abs() < 1e-9
+  expect (of_second - mixture.fraction(texture.second)).abs() < 1e-9
 }

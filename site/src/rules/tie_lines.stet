@@ -1,7 +1,7 @@
 // Where a tie line ends. Any two ends would balance the sample, so it's these claims that make the
 // amounts the right ones.
 import ./curve { Curve }
-import ./diagram { Diagram, Side }
+import ./diagram { Diagram, Slope }
 import ./mixture { Mixture, settle }
 import ./regions { Phase, region_at }
 import ./units { Share, Temperature }
@@ -11,19 +11,21 @@ pub proof fn ends_are_on_their_boundaries(
   diagram: Diagram,
   overall: Share,
   temperature: Temperature,
-  side: Side,
+  slope: Slope,
 ) {
   require temperature >= diagram.shape.floor
 
   spec shape = diagram.shape
   spec region = region_at(diagram, overall, temperature)
   spec sample = settle(diagram, overall, temperature)
-  spec solid = side.depth(sample.portion(:solid(side)).composition)
-  spec liquid = side.depth(sample.liquid.composition)
+  spec solid = slope.depth(sample.portion(:solid(slope.solid)).composition)
+  spec liquid = slope.depth(sample.liquid.composition)
 
-  claim if region == :slush(side) { is_just_short_of(shape.solidus(side), solid, temperature) }
-  claim if region == :slush(side) { is_just_past(shape.liquidus(side), liquid, temperature) }
-  claim if region == :two_solids { is_just_short_of(shape.solvus(side), solid, temperature) }
+  claim if region == :slush(slope) { is_just_short_of(shape.solidus(slope), solid, temperature) }
+  claim if region == :slush(slope) { is_just_past(shape.liquidus(slope), liquid, temperature) }
+  claim if region == :two_solids(shape.eutectic_of(slope)) {
+    is_just_short_of(shape.solvus(slope), solid, temperature)
+  }
 }
 
 // The point is on the exact curve, or less than 0.01% nearer to the edge.
@@ -75,6 +77,6 @@ pub proof fn amounts_follow_the_lever_rule(
 
   // With no third phase, this is just the balance rearranged.
   if sample.has(phase) and sample.has(other) {
-    prove not (sample.has(:liquid) and sample.has(:solid(:a)) and sample.has(:solid(:b)))
+    prove not (sample.has(:liquid) and sample.left.parts > 0 and sample.right.parts > 0)
   }
 }

@@ -1,16 +1,28 @@
 // What the page calls phases, regions, diagrams and faults.
-import ./diagram { Fault, Side }
+import ./diagram { Fault, Solid }
 import ./regions { Phase, Region }
 import ./systems { System }
 import ./units { coldest, hottest, share_text, temperature_text }
 
 // A solid that dissolves nothing is just the pure substance, and goes by that name.
-fn is_pure_solid(system: System, side: Side) -> Bool { system.diagram.shape.flank(side).limit == 0 }
+pub fn is_pure_solid(system: System, solid: Solid) -> Bool {
+  match solid {
+    :a => system.diagram.shape.a.limit == 0
+    :b => system.diagram.shape.b.limit == 0
+  }
+}
+
+pub fn substance(system: System, solid: Solid) -> Text {
+  match solid {
+    :a => system.name_a
+    :b => system.name_b
+  }
+}
 
 pub fn symbol(system: System, phase: Phase) -> Text {
   match phase {
     :liquid => "L"
-    :solid(side) if is_pure_solid(system, side) => "{system.name(side)}(s)"
+    :solid(solid) if is_pure_solid(system, solid) => "{substance(system, solid)}(s)"
     :solid(:a) => "α"
     :solid(:b) => "β"
   }
@@ -20,7 +32,7 @@ pub fn symbol(system: System, phase: Phase) -> Text {
 pub fn phase_name(system: System, phase: Phase) -> Text {
   match phase {
     :liquid => "liquid"
-    :solid(side) if is_pure_solid(system, side) => "solid {system.name(side)}"
+    :solid(solid) if is_pure_solid(system, solid) => "solid {substance(system, solid)}"
     :solid(_) => symbol(system, phase)
   }
 }

@@ -1,3 +1,4 @@
+import ./diagram { Side }
 import ./drawn { Distance, Dragged }
 import ./editing { Setting, slide, value_of }
 import ./systems { Preset }

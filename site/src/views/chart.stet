@@ -4,7 +4,7 @@ import ../drawing/labels { Label, leader, place_names }
 import ../drawing/plot { Boundary, Plot }
 import ../drawing/values { Value, corner_values }
 import ../rules/diagram { Side }
-import ../rules/regions { Phase, Region, all_regions }
+import ../rules/regions { Phase, Region, regions_of }
 import ../rules/systems { System }
 import ../rules/units { degrees, percent }
 
@@ -16,16 +16,16 @@ pub table tone(phase: Phase) -> Literal {
 }
 
 table region_class(region: Region) -> Literal {
-  :liquid     => "liquid"
-  :slush(:a)  => "slush-a"
-  :slush(:b)  => "slush-b"
-  :solid(:a)  => "solid-a"
-  :solid(:b)  => "solid-b"
-  :two_solids => "two-solids"
+  :liquid        => "liquid"
+  :slush(:a)     => "slush-a"
+  :slush(:b)     => "slush-b"
+  :solid(:a)     => "solid-a"
+  :solid(:b)     => "solid-b"
+  :two_solids(_) => "two-solids"
 }
 
 pub view Chart(system: System, plot: Plot, shows_names: Bool) {
-  for i, region in all_regions key i {
+  for i, region in regions_of(plot.shape) key i {
     <path class="region {region_class(region)}" d={plot.area(region)}/>
   }
   <TemperatureAxis frame={plot.frame} has_numbers={true}/>
@@ -39,7 +39,7 @@ pub view Chart(system: System, plot: Plot, shows_names: Bool) {
   for i, value in corner_values(plot) key i { <CornerValue value={value}/> }
   if shows_names {
     labels = place_names(system, plot)
-    for i, region in all_regions key i {
+    for i, region in regions_of(plot.shape) key i {
       label = labels.first_where(placed => placed.region == region) else continue
       <RegionName plot={plot} label={label}/>
     }

@@ -55,8 +55,12 @@ view Patterns(texture: Texture) {
         patternUnits="userSpaceOnUse"
         patternTransform="rotate({angle})"
       >
-        <rect class="crystal tone-b" width={layer_pitch} height="400"/>
-        <rect class="crystal tone-a" width={layer_pitch * texture.layers_of_a} height="400"/>
+        <rect class="crystal {tone(texture.second)}" width={layer_pitch} height="400"/>
+        <rect
+          class="crystal {tone(texture.first)}"
+          width={layer_pitch * texture.layers_of_first}
+          height="400"
+        />
       </pattern>
     }
     <pattern
@@ -66,19 +70,15 @@ view Patterns(texture: Texture) {
       patternUnits="userSpaceOnUse"
       patternTransform="rotate(30)"
     >
-      <rect class="crystal {tone(:solid(texture.side))}" width={speck_pitch} height={speck_pitch}/>
-      <rect
-        class="crystal {tone(:solid(texture.side.other()))}"
-        width={@speck_size}
-        height={@speck_size}
-      />
+      <rect class="crystal {tone(texture.first)}" width={speck_pitch} height={speck_pitch}/>
+      <rect class="crystal {tone(texture.second)}" width={@speck_size} height={@speck_size}/>
     </pattern>
   </defs>
 }
 
 fn caption(texture: Texture) -> Text {
-  first = phase_name(bench.system, :solid(texture.side))
-  second = phase_name(bench.system, :solid(texture.side.other()))
+  first = phase_name(bench.system, texture.first)
+  second = phase_name(bench.system, texture.second)
   var parts = List<Text>()
   if texture.grains > 0.0 {
     parts.push(
