@@ -179,7 +179,8 @@ test "if the list can't be stored, the page says so, and the saved diagram isn't
 // Opens a page whose list has A and B, with its eutectic at 300 °C, 299 °C and so on.
 fn open_with_list(size: Int, name_a: Name = "A", name_b: Name = "B") -> BrowserTab {
   systems = List.filled_by(size, i => {
-    diagram = slide(Preset.plain.system().diagram, :eutectic_temperature, 3000 - 10 * i).diagram
+    diagram =
+      slide(Preset.plain.system().diagram, :eutectic_temperature(:only), 3000 - 10 * i).diagram
     System { name_a, name_b, diagram }
   })
 

@@ -1,5 +1,5 @@
 // The parts of a diagram that can be taken hold of, and what moving each one does.
-import ../rules/diagram { Diagram, Shape, Side }
+import ../rules/diagram { Diagram, Eutectic, Shape, Side, Slope }
 import ../rules/editing { Setting, Slide, value_of }
 import ../rules/units { degree, percent, snap }
 import ./frame { Point, nearest }
@@ -8,11 +8,11 @@ import ./steering { Aim, obeys, steer }
 
 pub type Grip =
   | melting_point(Side)
-  | eutectic
-  | eutectic_line
+  | eutectic(Eutectic)
+  | eutectic_line(Eutectic)
   | limit(Side)
   | cold_limit(Side)
-  | bend(Boundary, Side)
+  | bend(Boundary, Slope)
 
 // Dragged values land on round numbers, and an arrow key moves by the same steps.
 pub const share_step = percent / 2
@@ -26,52 +26,52 @@ const bendable_width = 30.0
 
 // The grips that have a handle drawn on them. A cold limit that's off the axis has none.
 pub fn handles(plot: Plot) -> List<Grip> {
-  var found: List<Grip> = [:eutectic]
+  var found = plot.shape.eutectics().map(eutectic => Grip.eutectic(eutectic))
   for side in Side.all {
     found.append([:melting_point(side), :limit(side)])
     if plot.shape.cold_temperature >= plot.shape.floor { found.push(:cold_limit(side)) }
   }
 
-  for side in Side.all {
+  for slope in plot.shape.slopes() {
     for boundary in Boundary.all {
-      if is_bendable(plot, boundary, side) { found.push(:bend(boundary, side)) }
+      if is_bendable(plot, boundary, slope) { found.push(:bend(boundary, slope)) }
     }
   }
 
   found
 }
 
-fn is_bendable(plot: Plot, boundary: Boundary, side: Side) -> Bool {
-  arc = plot.uncut_arc(boundary, side)
+fn is_bendable(plot: Plot, boundary: Boundary, slope: Slope) -> Bool {
+  arc = plot.uncut_arc(boundary, slope)
   (arc.bottom.x - arc.top.x).abs() >= bendable_width
 }
 
 pub fn Grip.position(self, plot: Plot) -> Point {
   match self {
-    :melting_point(side) => plot.arc(:liquidus, side).top
-    :eutectic | :eutectic_line => plot.eutectic()
-    :limit(side) => plot.arc(:solvus, side).top
-    :cold_limit(side) => plot.uncut_arc(:solvus, side).bottom
-    :bend(boundary, side) => plot.arc(boundary, side).at(0.5)
+    :melting_point(side) => plot.arc(:liquidus, side.slope()).top
+    :eutectic(eutectic) | :eutectic_line(eutectic) => plot.eutectic(eutectic)
+    :limit(side) => plot.arc(:solvus, side.slope()).top
+    :cold_limit(side) => plot.uncut_arc(:solvus, side.slope()).bottom
+    :bend(boundary, slope) => plot.arc(boundary, slope).at(0.5)
   }
 }
 
 // The number that moving sideways changes.
 pub table sideways(grip: Grip) -> Setting? {
-  :eutectic                           => :eutectic_share
-  :limit(side)                        => :limit(side)
-  :cold_limit(side)                   => :cold_limit(side)
-  :bend(:liquidus, side)              => :liquidus_bow(side)
-  :bend(:solidus, side)               => :solidus_bow(side)
-  :bend(:solvus, side)                => :solvus_bow(side)
-  :melting_point(_) or :eutectic_line => none
+  :eutectic(eutectic)                    => :eutectic_share(eutectic)
+  :limit(side)                           => :limit(side)
+  :cold_limit(side)                      => :cold_limit(side)
+  :bend(:liquidus, slope)                => :liquidus_bow(slope)
+  :bend(:solidus, slope)                 => :solidus_bow(slope.side)
+  :bend(:solvus, slope)                  => :solvus_bow(slope.side)
+  :melting_point(_) or :eutectic_line(_) => none
 }
 
 // The number that moving up or down changes.
 pub table upright(grip: Grip) -> Setting? {
-  :melting_point(side)        => :melting_point(side)
-  :eutectic or :eutectic_line => :eutectic_temperature
-  else                        => none
+  :melting_point(side) => :melting_point(side.slope().solid)
+  :eutectic(eutectic) or :eutectic_line(eutectic) => :eutectic_temperature(eutectic)
+  else                 => none
 }
 
 // The nearest handle, if it's within reach. Handles can overlap, so this doesn't go by what's on
@@ -85,26 +85,36 @@ pub fn handle_at(plot: Plot, point: Point, reach: F64) -> Grip? {
 // the straight part of a solvus moves its cold limit.
 pub fn line_at(plot: Plot, point: Point, reach: F64) -> Grip? {
   var found: Grip? = none, best = reach
-  for side in Side.all {
+  for slope in plot.shape.slopes() {
     for boundary in Boundary.all {
-      distance = plot.arc(boundary, side).distance(point)
+      distance = plot.arc(boundary, slope).distance(point)
       if distance > best { continue }
-      end: Grip = if boundary == :liquidus { :eutectic } else { :limit(side) }
-      found = if is_bendable(plot, boundary, side) { :bend(boundary, side) } else { end }
+      end: Grip = if boundary == :liquidus {
+        :eutectic(plot.shape.eutectic_of(slope))
+      } else {
+        :limit(slope.side)
+      }
+
+      found = if is_bendable(plot, boundary, slope) { :bend(boundary, slope) } else { end }
       best = distance
     }
   }
 
   for side in Side.all {
-    solvus = plot.arc(:solvus, side)
+    solvus = plot.arc(:solvus, side.slope())
     distance = (point.x - solvus.bottom.x).abs()
     if solvus.bottom.y < point.y < solvus.foot().y and distance <= best {
       (found, best) = (:cold_limit(side), distance)
     }
   }
 
-  is_between_limits = plot.arc(:solvus, :a).top.x <= point.x <= plot.arc(:solvus, :b).top.x
-  if is_between_limits and (point.y - plot.eutectic().y).abs() <= best { return :eutectic_line }
+  for eutectic in plot.shape.eutectics() {
+    (left, right) = plot.ends(eutectic)
+    if left.x <= point.x <= right.x and (point.y - left.y).abs() <= best {
+      return :eutectic_line(eutectic)
+    }
+  }
+
   found
 }
 
@@ -120,8 +130,8 @@ fn aim_of_drag(plot: Plot, grip: Grip, from: Point, to: Point) -> Aim {
   start = grip.position(plot)
   share = snap(plot.frame.share_at(start.x + to.x - from.x), share_step)
   temperature = snap(plot.frame.temperature_at(start.y + to.y - from.y), temperature_step)
-  across = if grip is :bend(boundary, side) {
-    bow_through(plot, boundary, side, from, to)
+  across = if grip is :bend(boundary, slope) {
+    bow_through(plot, boundary, slope, from, to)
   } else {
     share
   }
@@ -137,13 +147,13 @@ fn aim_of_drag(plot: Plot, grip: Grip, from: Point, to: Point) -> Aim {
 
 // The bow that keeps a curve under the pointer. A curve's ends are fixed, so a pointer that's near
 // one of them only bends it gently.
-fn bow_through(plot: Plot, boundary: Boundary, side: Side, from: Point, to: Point) -> Int {
-  arc = plot.uncut_arc(boundary, side)
+fn bow_through(plot: Plot, boundary: Boundary, slope: Slope, from: Point, to: Point) -> Int {
+  arc = plot.uncut_arc(boundary, slope)
   pressed = arc.down_at(from.y).clamp(0.0, 1.0)
   down = arc.down_at(to.y).clamp(0.0, 1.0)
   moved = (to.x - arc.at(down).x) - (from.x - arc.at(pressed).x)
   leverage = max(down * (1.0 - down), 0.16) * (arc.bottom.x - arc.top.x)
-  plot.curve(boundary, side).bow + nearest(100.0 * moved / leverage)
+  plot.curve(boundary, slope).bow + nearest(100.0 * moved / leverage)
 }
 
 // How far an arrow key goes. With Shift, it's ten steps.
@@ -177,10 +187,7 @@ fn aim_of_key(shape: Shape, grip: Grip, right: Steps, up: Steps) -> Aim {
 }
 
 // More bow pushes a curve the way that it's heading as it goes down.
-table step_right(grip: Grip) -> Int {
-  :bend(:solvus, :a) => -bow_step
-  :bend(:solvus, :b) => bow_step
-  :bend(_, :a)       => bow_step
-  :bend(_, :b)       => -bow_step
-  else               => share_step
+fn step_right(grip: Grip) -> Int {
+  :bend(boundary, slope) = grip else return share_step
+  if (boundary == :solvus) == (slope.side == :b) { bow_step } else { -bow_step }
 }

@@ -29,7 +29,7 @@ test "a corner that isn't stopped ends up under the pointer, to the nearest step
   // Half a step is 0.25% or 0.5 °C, and a drag of under 1.5 units doesn't count.
   end = grip.position(plot_of(moved.diagram))
   can_go_sideways = grip is not :melting_point(_)
-  can_go_up = grip is :melting_point(_) | :eutectic
+  can_go_up = grip is :melting_point(_) | :eutectic(_)
   half_a_degree = plot.frame.y(0) - plot.frame.y(5)
   expect (end.x - start.x - if can_go_sideways { F64(right) } else { 0.0 }).abs() <= 1.3
   expect (end.y - start.y - if can_go_up { F64(down) } else { 0.0 }).abs()
@@ -39,7 +39,7 @@ test "a corner that isn't stopped ends up under the pointer, to the nearest step
 test "a bent line passes under the pointer" {
   diagram = Preset.plain.system().diagram
   plot = plot_of(diagram)
-  grip = Grip.bend(each(Boundary.all), each(Side.all))
+  grip = Grip.bend(each(Boundary.all), each(Side.all).slope())
   from = grip.position(plot)
   to = Point { ..from, x: from.x + each(-4.0, 4.0) }
   expect grip.position(plot_of(pull(diagram, plot, grip, from, to).diagram)).distance(to) < 0.4
@@ -48,7 +48,7 @@ test "a bent line passes under the pointer" {
 test "a solvus that's cut off or carried on still bends under the pointer" {
   diagram = Dragged { preset: :plain, moves: [(:floor, each(-1000, 1500))] }.diagram()
   plot = plot_of(diagram)
-  grip = Grip.bend(:solvus, each(Side.all))
+  grip = Grip.bend(:solvus, each(Side.all).slope())
   from = grip.position(plot)
   to = Point { ..from, x: from.x + each(-4.0, 4.0) }
   expect grip.position(plot_of(pull(diagram, plot, grip, from, to).diagram)).distance(to) < 0.4
@@ -80,7 +80,7 @@ test "an arrow key moves a handle its own way on the screen, or says why not" (
 test "the eutectic is held on both counts when it's dragged past a corner" {
   diagram = Preset.plain.system().diagram
   plot = plot_of(diagram)
-  moved = pull(diagram, plot, :eutectic, plot.eutectic(), Point { x: 1e9, y: -1e9 })
+  moved = pull(diagram, plot, :eutectic(:only), plot.eutectic(:only), Point { x: 1e9, y: -1e9 })
   expect moved.diagram.shape
     == Shape { ..diagram.shape, eutectic_share: 8900, eutectic_temperature: 5990 }
   expect moved.stopped_by == :melts_below_eutectic(:b)

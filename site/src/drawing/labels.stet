@@ -164,28 +164,32 @@ fn nearest_rect(
 
 // A point of a region, where it has the most room for writing.
 fn heart_of(plot: Plot, region: Region) -> Point {
-  (frame, eutectic) = (plot.frame, plot.eutectic())
+  frame = plot.frame
   match region {
     :liquid => {
       lowest_peak = max(plot.arc(:liquidus, :a).top.y, plot.arc(:liquidus, :b).top.y)
-      Point { x: eutectic.x, y: (frame.top() + lowest_peak) / 2.0 }
+      Point { x: plot.eutectic(:only).x, y: (frame.top() + lowest_peak) / 2.0 }
     }
     :slush(slope) => {
-      side = slope.side
-      (solidus, liquidus) = (plot.arc(:solidus, side), plot.arc(:liquidus, side))
-      down = max(solidus.down_at(eutectic.y - 24.0), 0.76)
+      (solidus, liquidus) = (plot.arc(:solidus, slope), plot.arc(:liquidus, slope))
+      down = max(solidus.down_at(solidus.bottom.y - 24.0), 0.76)
       solidus.at(down).toward(liquidus.at(down), 0.5)
     }
     :solid(solid) => {
-      side = solid.edge()
-      solvus = plot.arc(:solvus, side)
-      down = solvus.down_at(eutectic.y + 52.0)
-      border = if down <= 0.75 { solvus.at(down) } else { plot.arc(:solidus, side).at(0.7) }
-      border.toward(Point { ..border, x: frame.x(side.depth(0)) }, 0.5)
+      solvus = plot.arc(:solvus, solid.slope())
+      down = solvus.down_at(solvus.top.y + 52.0)
+      border = if down <= 0.75 {
+        solvus.at(down)
+      } else {
+        plot.arc(:solidus, solid.slope()).at(0.7)
+      }
+
+      border.toward(Point { ..border, x: frame.x(plot.shape.pure(solid).share) }, 0.5)
     }
-    :two_solids(_) => {
-      y = eutectic.y + 0.55 * (frame.bottom() - eutectic.y)
-      Point { x: (plot.arc(:solvus, :a).x_at(y) + plot.arc(:solvus, :b).x_at(y)) / 2.0, y }
+    :two_solids(eutectic) => {
+      (left, right) = (plot.arc(:solvus, eutectic.slope(:a)), plot.arc(:solvus, eutectic.slope(:b)))
+      y = left.top.y + 0.55 * (frame.bottom() - left.top.y)
+      Point { x: (left.x_at(y) + right.x_at(y)) / 2.0, y }
     }
   }
 }
@@ -195,12 +199,13 @@ fn beside(plot: Plot, region: Region, heart: Point) -> (Point, Region) {
   match region {
     :liquid => (heart, :liquid)
     :slush(slope) => {
-      side = slope.side
-      y = max(plot.arc(:liquidus, side).top.y - 46.0, heart.y - 76.0)
-      (Point { x: heart.x + inward(side) * 54.0, y }, :liquid)
+      y = max(plot.arc(:liquidus, slope).top.y - 46.0, heart.y - 76.0)
+      (Point { x: heart.x + inward(slope.side) * 54.0, y }, :liquid)
     }
-    :solid(solid) =>
-      (Point { ..heart, x: heart.x + inward(solid.edge()) * 36.0 }, :two_solids(:only))
-    :two_solids(_) => (Point { ..heart, y: plot.eutectic().y - 48.0 }, :liquid)
+    :solid(solid) => (
+      Point { ..heart, x: heart.x + inward(solid.slope().side) * 36.0 },
+      :two_solids(plot.shape.eutectic_of(solid.slope())),
+    )
+    :two_solids(eutectic) => (Point { ..heart, y: plot.eutectic(eutectic).y - 48.0 }, :liquid)
   }
 }

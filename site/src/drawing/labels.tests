@@ -58,7 +58,7 @@ test "on any diagram, each region has its own name, which is in it or points int
   (plot, shape) = (plot_for(system, size), system.diagram.shape)
   labels = place_names(system, plot)
   for region in regions_of(shape) {
-    is_only_an_edge = region is :solid(solid) and shape.flank(solid.edge()).limit == 0
+    is_only_an_edge = region is :solid(solid) and shape.flank(solid.slope().side).limit == 0
     expect labels.count(label => label.region == region) == if is_only_an_edge { 0 } else { 1 }
   }
 

@@ -1,6 +1,6 @@
 // The lines and areas of a diagram, as SVG paths.
 import ../rules/curve { Curve }
-import ../rules/diagram { Fault, Shape, Side }
+import ../rules/diagram { Eutectic, Fault, Shape, Slope, Spot }
 import ../rules/regions { Region }
 import ../rules/units { whole }
 import ./frame { Frame, Point }
@@ -68,101 +68,119 @@ fn Arc.upward(self) -> Text {
 
 pub fn Arc.path(self) -> Text { "M {@downward()}" }
 
-pub fn Plot.curve(self, boundary: Boundary, side: Side) -> Curve {
+pub fn Plot.curve(self, boundary: Boundary, slope: Slope) -> Curve {
   match boundary {
-    :liquidus => @shape.liquidus(side.slope())
-    :solidus => @shape.solidus(side.slope())
-    :solvus => @shape.solvus(side.slope())
+    :liquidus => @shape.liquidus(slope)
+    :solidus => @shape.solidus(slope)
+    :solvus => @shape.solvus(slope)
   }
 }
 
 // A boundary as it's drawn. A solvus ends at the bottom of the axis, wherever its cold limit is.
-pub fn Plot.arc(self, boundary: Boundary, side: Side) -> Arc {
-  uncut = @uncut_arc(boundary, side)
+pub fn Plot.arc(self, boundary: Boundary, slope: Slope) -> Arc {
+  uncut = @uncut_arc(boundary, slope)
   if boundary == :solvus { uncut.ending_at(@frame.bottom()) } else { uncut }
 }
 
 // A boundary from one of its corners to the other, even if that's off the axis.
-pub fn Plot.uncut_arc(self, boundary: Boundary, side: Side) -> Arc {
-  curve = @curve(boundary, side)
-  top = @frame.point(side.depth(curve.start), curve.top)
-  bottom = @frame.point(side.depth(curve.end), curve.bottom)
+pub fn Plot.uncut_arc(self, boundary: Boundary, slope: Slope) -> Arc {
+  curve = @curve(boundary, slope)
+  top = @frame.point(slope.depth(curve.start), curve.top)
+  bottom = @frame.point(slope.depth(curve.end), curve.bottom)
   pull = (1.0 + F64(curve.bow) / 100.0) / 2.0
   control = Point { x: top.x + (bottom.x - top.x) * pull, y: (top.y + bottom.y) / 2.0 }
   Arc { top, control, bottom }
 }
 
-pub fn Plot.eutectic(self) -> Point {
-  @frame.point(@shape.eutectic_share, @shape.eutectic_temperature)
+pub fn Plot.at(self, spot: Spot) -> Point { @frame.point(spot.share, spot.temperature) }
+
+pub fn Plot.eutectic(self, eutectic: Eutectic) -> Point { @at(@shape.eutectic(eutectic)) }
+
+// The left and right ends of a eutectic's line.
+pub fn Plot.ends(self, eutectic: Eutectic) -> (Point, Point) {
+  (@arc(:solvus, eutectic.slope(:a)).top, @arc(:solvus, eutectic.slope(:b)).top)
 }
 
-pub fn Plot.eutectic_line(self) -> Text {
-  frame.polyline([@arc(:solvus, :a).top, @arc(:solvus, :b).top])
+pub fn Plot.eutectic_line(self, eutectic: Eutectic) -> Text {
+  frame.polyline([@ends(eutectic).0, @ends(eutectic).1])
 }
 
 pub fn Plot.area(self, region: Region) -> Text {
   corners = match region {
     :liquid => [
       @frame.point(0, @shape.ceiling).text(),
-      @arc(:liquidus, :a).downward(),
-      @arc(:liquidus, :b).upward(),
+      @shape.eutectics().map(eutectic => @between(:liquidus, eutectic)).join(" L "),
       @frame.point(whole, @shape.ceiling).text(),
     ].join(" L ")
-    :slush(slope) =>
-      "{@arc(:liquidus, slope.side).downward()} L {@arc(:solidus, slope.side).upward()}"
+    :slush(slope) => "{@arc(:liquidus, slope).downward()} L {@arc(:solidus, slope).upward()}"
     :solid(solid) => [
-      @arc(:solidus, solid.edge()).downward(),
-      @arc(:solvus, solid.edge()).downward(),
+      @arc(:solidus, solid.slope()).downward(),
+      @arc(:solvus, solid.slope()).downward(),
       @frame.point(@shape.pure(solid).share, @shape.floor).text(),
     ].join(" L ")
-    :two_solids(_) => "{@arc(:solvus, :a).downward()} L {@arc(:solvus, :b).upward()}"
+    :two_solids(eutectic) => @between(:solvus, eutectic)
   }
 
   "M {corners} Z"
 }
 
+// Goes down a boundary on the left of a eutectic, and up the same one on its right.
+fn Plot.between(self, boundary: Boundary, eutectic: Eutectic) -> Text {
+  "{@arc(boundary, eutectic.slope(:a)).downward()} L {@arc(boundary, eutectic.slope(:b)).upward()}"
+}
+
 // The region that's drawn at a point. A pixel can be finer than the rules count, so this goes by
 // the lines.
 pub fn Plot.region_at(self, point: Point) -> Region {
-  side: Side = if point.x < @eutectic().x { :a } else { :b }
-  if point.y > @eutectic().y {
-    return if @is_outside(point, :solvus, side) {
-      :solid(side.slope().solid)
+  slope = @shape.slopes().first_where(it => {
+    point.x < @frame.x(max(@shape.top(it).share, @shape.foot(it).share))
+  }) else Slope.b
+
+  eutectic = @shape.eutectic_of(slope)
+  if point.y > @eutectic(eutectic).y {
+    return if @is_outside(point, :solvus, slope) {
+      :solid(slope.solid)
     } else {
-      :two_solids(:only)
+      :two_solids(eutectic)
     }
   }
 
-  if not @is_outside(point, :liquidus, side) { return :liquid }
-  if @is_outside(point, :solidus, side) { :solid(side.slope().solid) } else { :slush(side.slope()) }
+  if not @is_outside(point, :liquidus, slope) { return :liquid }
+  if @is_outside(point, :solidus, slope) { :solid(slope.solid) } else { :slush(slope) }
 }
 
 // Whether a point is between a boundary and its side's edge.
-fn Plot.is_outside(self, point: Point, boundary: Boundary, side: Side) -> Bool {
-  x = @arc(boundary, side).x_at(point.y)
-  if side == :a { point.x < x } else { point.x > x }
+fn Plot.is_outside(self, point: Point, boundary: Boundary, slope: Slope) -> Bool {
+  x = @arc(boundary, slope).x_at(point.y)
+  if slope.side == :a { point.x < x } else { point.x > x }
 }
 
 // Whether any boundary runs through a rectangle.
 pub fn Plot.cuts(self, rect: Rect) -> Bool {
-  rect.is_crossed(@arc(:solvus, :a).top, @arc(:solvus, :b).top)
-    or Side.all.any(side => Boundary.all.any(boundary => @arc(boundary, side).crosses(rect)))
+  @shape.eutectics().any(eutectic => rect.is_crossed(@ends(eutectic).0, @ends(eutectic).1))
+    or @shape.slopes()
+      .any(slope => Boundary.all.any(boundary => @arc(boundary, slope).crosses(rect)))
 }
 
 // The lines that a fault is about.
 pub fn Plot.lines_in(self, fault: Fault) -> List<Text> {
   match fault {
-    :melts_below_eutectic(side) => [@arc(:liquidus, side).path(), @eutectic_line()]
-    :limit_meets_eutectic(side) | :solidus_crosses_liquidus(side) => [
-      @arc(:liquidus, side).path(),
-      @arc(:solidus, side).path(),
+    :melts_below_eutectic(slope) => [
+      @arc(:liquidus, slope).path(),
+      @eutectic_line(@shape.eutectic_of(slope)),
     ]
-    :dissolves_more_when_cold(side) => [@arc(:solvus, side).path()]
+    :limit_meets_eutectic(slope) => @slush_lines(slope)
+    :solidus_crosses_liquidus(side) => @slush_lines(side.slope())
+    :dissolves_more_when_cold(side) => [@arc(:solvus, side.slope()).path()]
     :above_ceiling(_) => [@level(@shape.ceiling)]
-    :below_floor => [@level(@shape.floor)]
-    :below_cold_limits => [@level(@shape.cold_temperature)]
+    :below_floor(_) => [@level(@shape.floor)]
+    :below_cold_limits(_) => [@level(@shape.cold_temperature)]
     :doubles_back | :share_out_of_range | :temperature_out_of_range => []
   }
+}
+
+fn Plot.slush_lines(self, slope: Slope) -> List<Text> {
+  [@arc(:liquidus, slope).path(), @arc(:solidus, slope).path()]
 }
 
 fn Plot.level(self, temperature: Int) -> Text {

@@ -22,15 +22,15 @@ pub fn plot_of(diagram: Diagram) -> Plot {
 test "each boundary is drawn where the rules have it" (
   dragged: Dragged,
   boundary: Boundary,
-  side: Side,
+  slope: Slope,
   step: u8,
 ) {
   plot = plot_of(dragged.diagram())
-  curve = plot.curve(boundary, side)
+  curve = plot.curve(boundary, slope)
   lowest = if boundary == :solvus { plot.shape.floor } else { curve.bottom }
   temperature = curve.top - (curve.top - lowest) * Int(step) / 255
-  (arc, y) = (plot.arc(boundary, side), plot.frame.y(temperature))
-  expect (arc.x_at(y) - plot.frame.x(side.depth(curve.depth_down(temperature)))).abs() < 0.06
+  (arc, y) = (plot.arc(boundary, slope), plot.frame.y(temperature))
+  expect (arc.x_at(y) - plot.frame.x(slope.depth(curve.depth_down(temperature)))).abs() < 0.06
   expect (arc.top.y - plot.frame.y(curve.top)).abs() < 1e-6
   expect (arc.foot().y - plot.frame.y(lowest)).abs() < 1e-6
 }
@@ -69,5 +69,5 @@ test "a stopped drag marks the lines that its reason is about" {
   expect plot.lines_in(:solidus_crosses_liquidus(:b)) == [liquidus, solidus]
   expect plot.lines_in(:dissolves_more_when_cold(:a)) == ["M 150.0 266.0 Q 110.0 346.0 70.0 426.0"]
   expect plot.lines_in(:above_ceiling(:a)) == ["M 50.0 26.0 L 550.0 26.0"]
-  expect plot.lines_in(:below_floor) == ["M 50.0 426.0 L 550.0 426.0"]
+  expect plot.lines_in(:below_floor(:only)) == ["M 50.0 426.0 L 550.0 426.0"]
 }

@@ -18,8 +18,10 @@ pub fn steer(diagram: Diagram, grip: Grip, aim: Aim) -> Slide {
   prove if first.stopped_by is some(fault) {
     is_held(second.diagram, sideways(grip), aim.across, fault)
   } by {
-    if grip == :eutectic and first.stopped_by is some(reason) {
-      reasons.heat_frees_no_composition(first.diagram, second.diagram, reason)
+    if sideways(grip) is some(across)
+        and upright(grip) is some(up)
+        and first.stopped_by is some(reason) {
+      reasons.heat_frees_no_composition(first.diagram, second.diagram, across, up, reason)
     }
   }
 

@@ -1,5 +1,5 @@
 // The numbers that a textbook prints at a diagram's corners, and where each one goes.
-import ../rules/diagram { Side }
+import ../rules/diagram { Eutectic, Side }
 import ../rules/units { share_text, temperature_text }
 import ./frame { Point, nearest }
 import ./grips
@@ -31,12 +31,12 @@ fn corners(plot: Plot) -> List<Corner> {
   shape = plot.shape
   var found = List<Corner>()
   for side in Side.all {
-    (flank, solvus) = (shape.flank(side), plot.arc(:solvus, side))
-    peak = plot.arc(:liquidus, side).top
+    (flank, solvus) = (shape.flank(side), plot.arc(:solvus, side.slope()))
+    peak = plot.arc(:liquidus, side.slope()).top
     found.push(Corner { text: temperature_text(flank.melts_at), at: peak, side, drop: -11.0 })
     if flank.limit > 0 {
       text = share_text(side.depth(flank.limit))
-      found.push(Corner { text, at: solvus.top, side, drop: limit_drop(plot) })
+      found.push(Corner { text, at: solvus.top, side, drop: limit_drop(plot, solvus.top) })
     }
 
     // This is only the cold limit if the axis goes down that far.
@@ -47,7 +47,7 @@ fn corners(plot: Plot) -> List<Corner> {
     }
   }
 
-  found + [eutectic_corner(plot)]
+  found + shape.eutectics().map(eutectic => eutectic_corner(plot, eutectic))
 }
 
 pub fn corner_values(plot: Plot) -> List<Value> {
@@ -99,23 +99,23 @@ pub fn inward(side: Side) -> F64 {
   if side == :a { 1.0 } else { -1.0 }
 }
 
-// How far below the eutectic line the limits are written. They go above if the axis is too near.
-fn limit_drop(plot: Plot) -> F64 {
-  if plot.frame.bottom() - plot.eutectic().y < 46.0 { -row_height } else { row_height }
+// How far below a eutectic line its numbers are written. They go above if the axis is too near.
+fn limit_drop(plot: Plot, on_line: Point) -> F64 {
+  if plot.frame.bottom() - on_line.y < 46.0 { -row_height } else { row_height }
 }
 
-// The eutectic's own numbers take a second row if a limit's are near.
-fn eutectic_corner(plot: Plot) -> Corner {
-  (shape, eutectic) = (plot.shape, plot.eutectic())
-  x = eutectic.x.clamp(plot.frame.left + 56.0, plot.frame.right() - 56.0)
+// A eutectic's own numbers take a second row if a limit's are near.
+fn eutectic_corner(plot: Plot, eutectic: Eutectic) -> Corner {
+  (shape, spot, at) = (plot.shape, plot.shape.eutectic(eutectic), plot.eutectic(eutectic))
+  x = at.x.clamp(plot.frame.left + 56.0, plot.frame.right() - 56.0)
   is_crowded = Side.all.any(side => {
-    shape.flank(side).limit > 0 and (plot.arc(:solvus, side).top.x - x).abs() < 100.0
+    shape.flank(side).limit > 0 and (plot.arc(:solvus, side.slope()).top.x - x).abs() < 100.0
   })
 
   Corner {
-    text: "{share_text(shape.eutectic_share)}, {temperature_text(shape.eutectic_temperature)}",
-    at: Point { ..eutectic, x },
+    text: "{share_text(spot.share)}, {temperature_text(spot.temperature)}",
+    at: Point { ..at, x },
     side: none,
-    drop: limit_drop(plot) * if is_crowded { 2.0 } else { 1.1 },
+    drop: limit_drop(plot, at) * if is_crowded { 2.0 } else { 1.1 },
   }
 }

@@ -17,7 +17,7 @@ fn owners(plot: Plot) -> List<Point> {
     }
   }
 
-  found + [plot.eutectic()]
+  found + [plot.eutectic(:only)]
 }
 
 test "on any diagram, each corner has its number near it, with nothing written or drawn over it" (

@@ -253,8 +253,8 @@ test "a substance's name may be typed without its subscripts" {
 
 test "a tie line that's within a pixel of the eutectic line is given" {
   moves: List<(Setting, Distance)> = [
-    (:melting_point(:a), -1173), (:eutectic_share, 5813), (:floor, -2493),
-    (:cold_temperature, -2493), (:eutectic_temperature, -2911), (:limit(:a), 8244),
+    (:melting_point(:a), -1173), (:eutectic_share(:only), 5813), (:floor, -2493),
+    (:cold_temperature, -2493), (:eutectic_temperature(:only), -2911), (:limit(:a), 8244),
     (:ceiling, 7707), (:solidus_bow(:a), -56), (:liquidus_bow(:a), -53),
   ]
   diagram = Dragged { preset: :bismuth_cadmium, moves }.diagram()

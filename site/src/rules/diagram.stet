@@ -16,8 +16,8 @@ pub fn Side.depth(self, composition: Share) -> Share {
 
 pub type Solid = a | b
 
-// The edge of the diagram at which it's pure.
-pub fn Solid.edge(self) -> Side {
+// A slope under which it freezes.
+pub fn Solid.slope(self) -> Slope {
   if self == :a { :a } else { :b }
 }
 
@@ -138,33 +138,42 @@ pub fn Shape.solvus(self, slope: Slope) -> Curve {
 
 // Why a shape, or a value for one of its numbers, isn't allowed.
 pub type Fault =
-  | melts_below_eutectic(Side)
-  | limit_meets_eutectic(Side)
+  | melts_below_eutectic(Slope)
+  | limit_meets_eutectic(Slope)
   | solidus_crosses_liquidus(Side)
   | dissolves_more_when_cold(Side)
-  | above_ceiling(Side)
-  | below_floor
-  | below_cold_limits
+  | above_ceiling(Solid)
+  | below_floor(Eutectic)
+  | below_cold_limits(Eutectic)
   | doubles_back
   | share_out_of_range
   | temperature_out_of_range
 
 // Points that have to be in order stay 1 °C or 1% apart, so that no region shrinks to a line.
-fn Shape.flank_fault(self, side: Side) -> Fault? {
-  (flank, slope) = (@flank(side), side.slope())
-  if flank.melts_at < @eutectic_temperature + degree { return :melts_below_eutectic(side) }
-  if side.depth(@eutectic_share) < flank.limit + percent { return :limit_meets_eutectic(side) }
-  if @solidus(slope).lean() >= @liquidus(slope).lean() { return :solidus_crosses_liquidus(side) }
-  if flank.cold_limit > flank.limit { return :dissolves_more_when_cold(side) }
-  if @ceiling < flank.melts_at + degree { return :above_ceiling(side) }
+fn Shape.slope_fault(self, slope: Slope) -> Fault? {
+  (top, foot) = (@top(slope), @foot(slope))
+  if top.temperature < foot.temperature + degree { return :melts_below_eutectic(slope) }
+  if slope.depth(foot.share) < @flank_of(slope).limit + percent {
+    return :limit_meets_eutectic(slope)
+  }
+
+  if @solidus(slope).lean() >= @liquidus(slope).lean() {
+    return :solidus_crosses_liquidus(slope.side)
+  }
+
+  if @flank_of(slope).cold_limit > @flank_of(slope).limit {
+    return :dissolves_more_when_cold(slope.side)
+  }
+
+  if @ceiling < top.temperature + degree { return :above_ceiling(slope.solid) }
   none
 }
 
 pub fn Shape.fault(self) -> Fault? {
-  if @flank_fault(:a) is some(fault) { return fault }
-  if @flank_fault(:b) is some(fault) { return fault }
-  if @eutectic_temperature < @floor + degree { return :below_floor }
-  if @eutectic_temperature < @cold_temperature + degree { return :below_cold_limits }
+  if @slope_fault(:a) is some(fault) { return fault }
+  if @slope_fault(:b) is some(fault) { return fault }
+  if @eutectic_temperature < @floor + degree { return :below_floor(:only) }
+  if @eutectic_temperature < @cold_temperature + degree { return :below_cold_limits(:only) }
   none
 }
 

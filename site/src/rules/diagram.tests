@@ -12,9 +12,9 @@ test "every preset is legal, and reads back from JSON" {
 test "the eutectic stays a degree below both melting points, and above the floor and the cold limits" {
   expect Shape { ..plain, eutectic_temperature: 5990 }.fault() is none
   expect Shape { ..plain, eutectic_temperature: 5991 }.fault() == :melts_below_eutectic(:b)
-  expect Shape { ..plain, eutectic_temperature: 9 }.fault() == :below_floor
+  expect Shape { ..plain, eutectic_temperature: 9 }.fault() == :below_floor(:only)
   expect Shape { ..plain, cold_temperature: 3990 }.fault() is none
-  expect Shape { ..plain, cold_temperature: 3991 }.fault() == :below_cold_limits
+  expect Shape { ..plain, cold_temperature: 3991 }.fault() == :below_cold_limits(:only)
   expect Shape { ..plain, ceiling: 8009 }.fault() == :above_ceiling(:a)
 }
 

@@ -1,19 +1,19 @@
 // Changing a diagram one number at a time, as a drag or a typed value does.
 import ./curve { Bow }
-import ./diagram { Diagram, Fault, Flank, Shape, Side }
+import ./diagram { Diagram, Eutectic, Fault, Flank, Shape, Side, Slope, Solid }
 import ./reasons { Proposal }
 import ./units { Share, Temperature, coldest, degree, hottest }
 
 // One of the numbers in a shape. The two limits are compositions here, as the diagram shows them.
 pub type Setting =
-  | melting_point(Side)
+  | melting_point(Solid)
   | limit(Side)
   | cold_limit(Side)
-  | liquidus_bow(Side)
+  | liquidus_bow(Slope)
   | solidus_bow(Side)
   | solvus_bow(Side)
-  | eutectic_share
-  | eutectic_temperature
+  | eutectic_share(Eutectic)
+  | eutectic_temperature(Eutectic)
   | cold_temperature
   | floor
   | ceiling
@@ -23,14 +23,14 @@ pub type Wish = Int where -1_000_000 <= it <= 1_000_000
 
 pub fn value_of(shape: Shape, setting: Setting) -> Wish {
   match setting {
-    :melting_point(side) => shape.flank(side).melts_at
+    :melting_point(solid) => shape.pure(solid).temperature
     :limit(side) => side.depth(shape.flank(side).limit)
     :cold_limit(side) => side.depth(shape.flank(side).cold_limit)
-    :liquidus_bow(side) => shape.flank(side).liquidus_bow
+    :liquidus_bow(slope) => shape.flank(slope.side).liquidus_bow
     :solidus_bow(side) => shape.flank(side).solidus_bow
     :solvus_bow(side) => shape.flank(side).solvus_bow
-    :eutectic_share => shape.eutectic_share
-    :eutectic_temperature => shape.eutectic_temperature
+    :eutectic_share(eutectic) => shape.eutectic(eutectic).share
+    :eutectic_temperature(eutectic) => shape.eutectic(eutectic).temperature
     :cold_temperature => shape.cold_temperature
     :floor => shape.floor
     :ceiling => shape.ceiling
@@ -71,7 +71,7 @@ pub fn changed(diagram: Diagram, setting: Setting, value: Wish) -> Diagram fails
 
   var shape = diagram.shape
   match setting {
-    :melting_point(side) => shape.flank(side).melts_at = as_temperature(value)
+    :melting_point(solid) => shape.flank(solid.slope().side).melts_at = as_temperature(value)
     :limit(side) => {
       edit flank = shape.flank(side)
       flank.limit = side.depth(as_share(value))
@@ -80,11 +80,11 @@ pub fn changed(diagram: Diagram, setting: Setting, value: Wish) -> Diagram fails
       flank.cold_limit = min(flank.cold_limit, flank.limit)
     }
     :cold_limit(side) => shape.flank(side).cold_limit = side.depth(as_share(value))
-    :liquidus_bow(side) => shape.flank(side).liquidus_bow = as_bow(value)
+    :liquidus_bow(slope) => shape.flank(slope.side).liquidus_bow = as_bow(value)
     :solidus_bow(side) => shape.flank(side).solidus_bow = as_bow(value)
     :solvus_bow(side) => shape.flank(side).solvus_bow = as_bow(value)
-    :eutectic_share => shape.eutectic_share = as_share(value)
-    :eutectic_temperature => shape.eutectic_temperature = as_temperature(value)
+    :eutectic_share(_) => shape.eutectic_share = as_share(value)
+    :eutectic_temperature(_) => shape.eutectic_temperature = as_temperature(value)
     :cold_temperature => shape.cold_temperature = as_temperature(value)
     :floor => shape.floor = as_temperature(value)
     :ceiling => shape.ceiling = as_temperature(value)
@@ -112,7 +112,7 @@ pub proof fn legal_moves_are_allowed(from: Diagram, to: Diagram, setting: Settin
     :liquidus_bow(:a), :liquidus_bow(:b),
     :solidus_bow(:a), :solidus_bow(:b),
     :solvus_bow(:a), :solvus_bow(:b),
-    :eutectic_share, :eutectic_temperature, :cold_temperature,
+    :eutectic_share(:only), :eutectic_temperature(:only), :cold_temperature,
     :floor, :ceiling,
   ]
   prove every other in named { other == setting or agree(from, to, other) }
@@ -222,37 +222,38 @@ pub fn typed(diagram: Diagram, setting: Setting, value: Wish) -> Diagram fails F
 
   // An end of the axis only moves outward, and only if it's in the way.
   claim if succeeds and result.shape.ceiling != proposal.number(:ceiling) {
-    setting is :melting_point(side)
-      and proposal.has(:above_ceiling(side))
+    setting is :melting_point(solid)
+      and proposal.has(:above_ceiling(solid))
       and result.shape.ceiling > diagram.shape.ceiling
   }
 
   claim if succeeds and result.shape.floor != proposal.number(:floor) {
-    setting == :eutectic_temperature
-      and proposal.has(:below_floor)
+    setting is :eutectic_temperature(eutectic)
+      and proposal.has(:below_floor(eutectic))
       and result.shape.floor < diagram.shape.floor
   }
 
   // The cold limits only make way for the eutectic, and go 50 °C below it if they can.
   claim if succeeds {
     result.shape.cold_temperature
-      == if setting == :eutectic_temperature and proposal.has(:below_cold_limits) {
-        max(value - 50 * degree, coldest)
-      } else {
-        proposal.number(:cold_temperature)
-      }
+      == if setting is :eutectic_temperature(eutectic)
+          and proposal.has(:below_cold_limits(eutectic)) {
+            max(value - 50 * degree, coldest)
+          } else {
+            proposal.number(:cold_temperature)
+          }
   }
 
   // These only keep out a corner when they can't move any further.
   claim if fails :above_ceiling(_) { setting == :ceiling or value > hottest - degree }
-  claim if fails :below_floor { setting == :floor or value < coldest + degree }
-  claim if fails :below_cold_limits { setting == :cold_temperature }
+  claim if fails :below_floor(_) { setting == :floor or value < coldest + degree }
+  claim if fails :below_cold_limits(_) { setting == :cold_temperature }
 
   shape = diagram.shape
   roomy = match setting {
     :melting_point(_) if value > shape.ceiling - degree =>
       slide(diagram, :ceiling, as_temperature(value) + margin).diagram
-    :eutectic_temperature => {
+    :eutectic_temperature(_) => {
       eutectic = as_temperature(value)
       lowered(lowered(diagram, :floor, eutectic), :cold_temperature, eutectic)
     }

@@ -8,13 +8,13 @@ fn outcome(setting: Setting, wish: Wish) -> (Int, Fault?) {
 }
 
 test "a legal move goes all the way, and changes nothing else" {
-  moved = slide(plain, :eutectic_share, 4500)
+  moved = slide(plain, :eutectic_share(:only), 4500)
   expect moved.stopped_by is none
   expect moved.diagram.shape == Shape { ..plain.shape, eutectic_share: 4500 }
 }
 
 test "an illegal move stops at the last legal value, for the first reason that it meets" {
-  expect outcome(:eutectic_temperature, 9000) == (5990, some(:melts_below_eutectic(:b)))
+  expect outcome(:eutectic_temperature(:only), 9000) == (5990, some(:melts_below_eutectic(:b)))
   expect outcome(:melting_point(:a), -9000) == (4010, some(:melts_below_eutectic(:a)))
   expect outcome(:melting_point(:b), 99_000) == (9990, some(:above_ceiling(:b)))
   expect outcome(:limit(:b), -500) == (6100, some(:limit_meets_eutectic(:b)))
@@ -32,10 +32,10 @@ test "a limit pushes the foot of its solvus toward the edge" {
 test "a typed temperature makes room for itself, and an illegal value is refused" {
   expect typed(plain, :melting_point(:a), 15_380).shape.ceiling == 15_880
   expect typed(plain, :melting_point(:a), 9000).shape.ceiling == 10_000
-  expect typed(plain, :eutectic_temperature, -2500).shape.floor == -2730
-  expect typed(plain, :eutectic_temperature, -2500).shape.cold_temperature == -2730
-  expect typed(plain, :eutectic_temperature, 10).shape.cold_temperature == 0
-  expect typed(plain, :eutectic_temperature, 9).shape.cold_temperature == -491
+  expect typed(plain, :eutectic_temperature(:only), -2500).shape.floor == -2730
+  expect typed(plain, :eutectic_temperature(:only), -2500).shape.cold_temperature == -2730
+  expect typed(plain, :eutectic_temperature(:only), 10).shape.cold_temperature == 0
+  expect typed(plain, :eutectic_temperature(:only), 9).shape.cold_temperature == -491
   expect typed(plain, :melting_point(:a), 3000) fails :melts_below_eutectic(:a)
-  expect typed(plain, :eutectic_temperature, -3000) fails :temperature_out_of_range
+  expect typed(plain, :eutectic_temperature(:only), -3000) fails :temperature_out_of_range
 }

@@ -1,7 +1,7 @@
 // What each reason for a refusal says about the numbers on the diagram. This is written apart from
 // the tests in diagram.stet, so that a slip in either one shows.
 import ./curve { max_bow }
-import ./diagram { Diagram, Fault, Side }
+import ./diagram { Diagram, Fault, Side, Slope }
 import ./editing { Setting, value_of }
 import ./units { coldest, degree, hottest, percent, whole }
 
@@ -22,22 +22,29 @@ spec fn Proposal.depth(self, side: Side, share: Setting) -> Int {
   if side == :a { @number(share) } else { whole - @number(share) }
 }
 
+// The composition of the eutectic that a slope runs down to, and its temperature.
+spec fn Proposal.foot(self, slope: Slope) -> (Setting, Setting) {
+  eutectic = @diagram.shape.eutectic_of(slope)
+  (:eutectic_share(eutectic), :eutectic_temperature(eutectic))
+}
+
 // Whether a reason is true of it.
 pub spec fn Proposal.has(self, fault: Fault) -> Bool {
   match fault {
-    :melts_below_eutectic(side) =>
-      @number(:melting_point(side)) - @number(:eutectic_temperature) < degree
-    :limit_meets_eutectic(side) =>
-      @depth(side, :eutectic_share) - @depth(side, :limit(side)) < percent
+    :melts_below_eutectic(slope) =>
+      @number(:melting_point(slope.solid)) - @number(@foot(slope).1) < degree
+    :limit_meets_eutectic(slope) =>
+      @depth(slope.side, @foot(slope).0) - @depth(slope.side, :limit(slope.side)) < percent
 
     // curve.stet proves that a solidus which starts out flatter than its liquidus does cross it.
     :solidus_crosses_liquidus(side) => @depth(side, :limit(side))
         * (100 + @number(:solidus_bow(side)))
-      >= @depth(side, :eutectic_share) * (100 + @number(:liquidus_bow(side)))
+      >= @depth(side, @foot(side.slope()).0) * (100 + @number(:liquidus_bow(side.slope())))
     :dissolves_more_when_cold(side) => @depth(side, :cold_limit(side)) > @depth(side, :limit(side))
-    :above_ceiling(side) => @number(:ceiling) - @number(:melting_point(side)) < degree
-    :below_floor => @number(:eutectic_temperature) - @number(:floor) < degree
-    :below_cold_limits => @number(:eutectic_temperature) - @number(:cold_temperature) < degree
+    :above_ceiling(solid) => @number(:ceiling) - @number(:melting_point(solid)) < degree
+    :below_floor(eutectic) => @number(:eutectic_temperature(eutectic)) - @number(:floor) < degree
+    :below_cold_limits(eutectic) =>
+      @number(:eutectic_temperature(eutectic)) - @number(:cold_temperature) < degree
     :doubles_back => is_bow(@setting) and @value.abs() > max_bow
     :share_out_of_range => is_share(@setting) and not (0 <= @value <= whole)
     :temperature_out_of_range =>
@@ -50,7 +57,7 @@ pub spec fn is_bow(setting: Setting) -> Bool {
 }
 
 spec fn is_share(setting: Setting) -> Bool {
-  setting is :eutectic_share | :limit(_) | :cold_limit(_)
+  setting is :eutectic_share(_) | :limit(_) | :cold_limit(_)
 }
 
 // Whether a diagram has just the proposed numbers.
@@ -94,16 +101,21 @@ proof fn keeps_order(x: Int, y: Int, z: Int, factor: Int) {
   claim if x >= y >= z { x * factor >= y * factor >= z * factor }
 }
 
-// What's wrong with a composition for the eutectic doesn't depend on its temperature.
-pub proof fn heat_frees_no_composition(before: Diagram, after: Diagram, fault: Fault) {
-  spec moved = value_of(after.shape, :eutectic_temperature)
-
-  require Proposal { diagram: before, setting: :eutectic_temperature, value: moved }.is_met_by(
+// What's wrong with a composition doesn't depend on any temperature.
+pub proof fn heat_frees_no_composition(
+  before: Diagram,
+  after: Diagram,
+  across: Setting,
+  up: Setting,
+  fault: Fault,
+) {
+  require is_share(across), not is_share(up) and not is_bow(up)
+  require Proposal { diagram: before, setting: up, value: value_of(after.shape, up) }.is_met_by(
     after
   )
 
   claim every value: Int {
-    Proposal { diagram: before, setting: :eutectic_share, value }.has(fault)
-      == Proposal { diagram: after, setting: :eutectic_share, value }.has(fault)
+    Proposal { diagram: before, setting: across, value }.has(fault)
+      == Proposal { diagram: after, setting: across, value }.has(fault)
   }
 }

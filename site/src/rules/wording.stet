@@ -53,13 +53,13 @@ pub fn title(system: System) -> Text {
 
 pub fn fault_text(system: System, fault: Fault) -> Text {
   match fault {
-    :melts_below_eutectic(side) => "The eutectic is the mixture that melts lowest, so it has to stay at least 1 °C below the melting point of {system.name(side)}."
-    :limit_meets_eutectic(side) => "The solubility limit on the {system.name(side)} side has to stay at least 1% short of the eutectic, to keep the solidus from crossing the liquidus."
+    :melts_below_eutectic(slope) => "The eutectic is the mixture that melts lowest, so it has to stay at least 1 °C below the melting point of {substance(system, slope.solid)}."
+    :limit_meets_eutectic(slope) => "The solubility limit on the {system.name(slope.side)} side has to stay at least 1% short of the eutectic, to keep the solidus from crossing the liquidus."
     :solidus_crosses_liquidus(side) => "The solidus would cross the liquidus on the {system.name(side)} side, so a mixture would finish freezing before it had started."
     :dissolves_more_when_cold(side) => "The solvus would lean past the solubility limit. Solid {system.name(side)} dissolves the most {system.name(side.other())} at the eutectic temperature, and no more as it cools."
-    :above_ceiling(side) => "The melting point of {system.name(side)} has to stay at least 1 °C below the top of the axis."
-    :below_floor => "The eutectic has to stay at least 1 °C above the bottom of the axis."
-    :below_cold_limits => "The cold limits have to stay at least 1 °C below the eutectic."
+    :above_ceiling(solid) => "The melting point of {substance(system, solid)} has to stay at least 1 °C below the top of the axis."
+    :below_floor(_) => "The eutectic has to stay at least 1 °C above the bottom of the axis."
+    :below_cold_limits(_) => "The cold limits have to stay at least 1 °C below the eutectic."
     :doubles_back =>
       "The boundary would be close to doubling back, so that a cooling sample crossed it twice."
     :share_out_of_range => "A composition has to stay between 0% and 100%."

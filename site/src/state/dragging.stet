@@ -53,7 +53,7 @@ pub fn press(event: PointerEvent) {
 
 // The sample lands on round numbers, or on the eutectic's own if it's near them.
 fn place_sample(point: Point) {
-  (plot, eutectic) = (layout.plot, layout.plot.eutectic())
+  (plot, eutectic) = (layout.plot, layout.plot.eutectic(:only))
   share = snap(plot.frame.share_at(point.x), grips.share_step)
   temperature = snap(plot.frame.temperature_at(point.y), grips.temperature_step)
   crucible.place(

@@ -35,7 +35,7 @@ pub view Board() {
 
 table cursor(grip: Grip?) -> Literal {
   none                                    => "aim"
-  some(:melting_point(_)) or some(:eutectic_line) => "upright"
+  some(:melting_point(_)) or some(:eutectic_line(_)) => "upright"
   some(:limit(_)) or some(:cold_limit(_)) => "sideways"
   else                                    => "free"
 }
@@ -78,7 +78,7 @@ pub view Notice() {
           <span>
             <strong>"Stopped. "</strong>
             {fault_text(bench.system, fault)}
-            if fault is :above_ceiling(_) | :below_floor | :below_cold_limits {
+            if fault is :above_ceiling(_) | :below_floor(_) | :below_cold_limits(_) {
               " The Numbers tab can make more room."
             }
           </span>

@@ -3,7 +3,6 @@ import ../drawing/frame { Frame }
 import ../drawing/labels { Label, leader, place_names }
 import ../drawing/plot { Boundary, Plot }
 import ../drawing/values { Value, corner_values }
-import ../rules/diagram { Side }
 import ../rules/regions { Phase, Region, regions_of }
 import ../rules/systems { System }
 import ../rules/units { degrees, percent }
@@ -30,12 +29,17 @@ pub view Chart(system: System, plot: Plot, shows_names: Bool) {
   }
   <TemperatureAxis frame={plot.frame} has_numbers={true}/>
   <CompositionAxis system={system} frame={plot.frame}/>
-  for side in Side.all {
+  for slope in plot.shape.slopes() {
     for boundary in Boundary.all {
-      <path class="boundary {boundary.name} side-{side.name}" d={plot.arc(boundary, side).path()}/>
+      <path
+        class="boundary {boundary.name} side-{slope.name}"
+        d={plot.arc(boundary, slope).path()}
+      />
     }
   }
-  <path class="boundary eutectic-line" d={plot.eutectic_line()}/>
+  for eutectic in plot.shape.eutectics() {
+    <path class="boundary eutectic-line" d={plot.eutectic_line(eutectic)}/>
+  }
   for i, value in corner_values(plot) key i { <CornerValue value={value}/> }
   if shows_names {
     labels = place_names(system, plot)

@@ -8,21 +8,21 @@ import ../rules/wording { composition_text }
 pub fn name(system: System, grip: Grip) -> Text {
   match grip {
     :melting_point(side) => "Melting point of {system.name(side)}"
-    :eutectic => "Eutectic point"
-    :eutectic_line => "Eutectic line"
+    :eutectic(_) => "Eutectic point"
+    :eutectic_line(_) => "Eutectic line"
     :limit(side) => "Solubility limit in {system.name(side)}"
     :cold_limit(side) => "Cold solubility in {system.name(side)}"
-    :bend(:liquidus, side) => "Liquidus on the {system.name(side)} side"
-    :bend(:solidus, side) => "Solidus on the {system.name(side)} side"
-    :bend(:solvus, side) => "Solvus on the {system.name(side)} side"
+    :bend(:liquidus, slope) => "Liquidus on the {system.name(slope.side)} side"
+    :bend(:solidus, slope) => "Solidus on the {system.name(slope.side)} side"
+    :bend(:solvus, slope) => "Solvus on the {system.name(slope.side)} side"
   }
 }
 
 pub fn meaning(system: System, grip: Grip) -> Text {
   match grip {
     :melting_point(side) => "Pure {system.name(side)} freezes here, all at one temperature."
-    :eutectic => "The mixture that melts at the lowest temperature."
-    :eutectic_line => "Any liquid that's left freezes here, into both solids at once."
+    :eutectic(_) => "The mixture that melts at the lowest temperature."
+    :eutectic_line(_) => "Any liquid that's left freezes here, into both solids at once."
     :limit(side) =>
       "The most {system.name(side.other())} that solid {system.name(side)} can dissolve."
     :cold_limit(side) => "How much {system.name(side.other())} stays dissolved at {temperature_text(system.diagram.shape.cold_temperature)} and below."

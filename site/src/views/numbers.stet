@@ -3,7 +3,7 @@ import unicode
 import ../rules/diagram { Side }
 import ../rules/editing { Setting, Wish, straightened, value_of }
 import ../rules/systems { Name, max_name_length }
-import ../rules/wording { fault_text }
+import ../rules/wording { fault_text, substance }
 import ../state/bench
 import ./entry_fields { ShareField, TemperatureField }
 import ./grip_words
@@ -15,7 +15,7 @@ pub view Numbers() {
     </p>
     <Names/>
     <Pair settings={[:melting_point(:a), :melting_point(:b)]}/>
-    <Pair settings={[:eutectic_share, :eutectic_temperature]}/>
+    <Pair settings={[:eutectic_share(:only), :eutectic_temperature(:only)]}/>
     <Pair settings={[:limit(:a), :limit(:b)]}/>
     <Pair settings={[:cold_limit(:a), :cold_limit(:b)]}/>
     <Pair settings={[:cold_temperature]}/>
@@ -28,11 +28,11 @@ pub view Numbers() {
 
 fn label(setting: Setting) -> Text {
   match setting {
-    :melting_point(side) => grip_words.name(bench.system, :melting_point(side))
+    :melting_point(solid) => "Melting point of {substance(bench.system, solid)}"
     :limit(side) => grip_words.name(bench.system, :limit(side))
     :cold_limit(side) => grip_words.name(bench.system, :cold_limit(side))
-    :eutectic_share => "Eutectic composition"
-    :eutectic_temperature => "Eutectic temperature"
+    :eutectic_share(_) => "Eutectic composition"
+    :eutectic_temperature(_) => "Eutectic temperature"
     :cold_temperature => "Cold limits' temperature"
     :floor => "Bottom of the axis"
     :ceiling => "Top of the axis"
@@ -59,7 +59,7 @@ view Pair(settings: [Setting]) {
   <div class="field-pair">
     for i, setting in settings key i {
       current = value_of(bench.shape, setting)
-      if setting is :eutectic_share | :limit(_) | :cold_limit(_) {
+      if setting is :eutectic_share(_) | :limit(_) | :cold_limit(_) {
         <ShareField
           label={label(setting)}
           unit="% {bench.system.name_b}"
