@@ -1,3 +1,4 @@
+import ../rules/diagram { Spot }
 import ../rules/drawn { Dragged }
 import ../rules/systems { Preset }
 import ./plot { plot_of }
@@ -82,6 +83,6 @@ test "the eutectic is held on both counts when it's dragged past a corner" {
   plot = plot_of(diagram)
   moved = pull(diagram, plot, :eutectic(:only), plot.eutectic(:only), Point { x: 1e9, y: -1e9 })
   expect moved.diagram.shape
-    == Shape { ..diagram.shape, eutectic_share: 8900, eutectic_temperature: 5990 }
+    == Shape { ..diagram.shape, middle: :eutectic(Spot { share: 8900, temperature: 5990 }) }
   expect moved.stopped_by == :melts_below_eutectic(:b)
 }

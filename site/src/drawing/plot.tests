@@ -22,10 +22,12 @@ pub fn plot_of(diagram: Diagram) -> Plot {
 test "each boundary is drawn where the rules have it" (
   dragged: Dragged,
   boundary: Boundary,
-  slope: Slope,
+  choice: u8,
   step: u8,
 ) {
   plot = plot_of(dragged.diagram())
+  slopes = plot.shape.slopes()
+  slope = slopes[Int(choice) % slopes.size]
   curve = plot.curve(boundary, slope)
   lowest = if boundary == :solvus { plot.shape.floor } else { curve.bottom }
   temperature = curve.top - (curve.top - lowest) * Int(step) / 255

@@ -45,7 +45,7 @@ test "on any diagram, each corner has its number near it, with nothing written o
 test "a number at the bottom of the axis is where the tie line there ends" (dragged: Dragged) {
   diagram = dragged.diagram()
   plot = plot_for(System { name_a: "A", name_b: "B", diagram }, 1)
-  coldest = settle(diagram, diagram.shape.eutectic_share, diagram.shape.floor)
+  coldest = settle(diagram, diagram.shape.eutectic(:only).share, diagram.shape.floor)
   ends = [coldest.left.composition, coldest.right.composition].filter(end => 0 < end < whole)
   printed = corners(plot).filter(corner => (corner.at.y - plot.frame.bottom()).abs() < 1e-6)
   expect printed.map(corner => corner.text) == ends.map(end => share_text(end))

@@ -262,7 +262,7 @@ test "a tie line that's within a pixel of the eutectic line is given" {
   lever = questions.first_where(it => it.topic == "Lever rule") else panic("no lever rule")
 
   // That's 2.1 °C, on an axis of 1320 °C.
-  expect lever.instant.temperature - diagram.shape.eutectic_temperature == 21
+  expect lever.instant.temperature - diagram.shape.eutectic(:only).temperature == 21
   expect lever.prompt.contains("The tie line runs")
 }
 

@@ -4,24 +4,28 @@ import ./systems { Preset, System }
 
 const plain = Preset.plain.system().diagram.shape
 
+fn with_eutectic(share: Share, temperature: Temperature) -> Shape {
+  Shape { ..plain, middle: :eutectic(Spot { share, temperature }) }
+}
+
 test "every preset is legal, and reads back from JSON" {
   system = each(Preset.all).system()
   expect json.decode<System>(json.encode(system)) == system
 }
 
 test "the eutectic stays a degree below both melting points, and above the floor and the cold limits" {
-  expect Shape { ..plain, eutectic_temperature: 5990 }.fault() is none
-  expect Shape { ..plain, eutectic_temperature: 5991 }.fault() == :melts_below_eutectic(:b)
-  expect Shape { ..plain, eutectic_temperature: 9 }.fault() == :below_floor(:only)
+  expect with_eutectic(6000, 5990).fault() is none
+  expect with_eutectic(6000, 5991).fault() == :melts_below_eutectic(:b)
+  expect with_eutectic(6000, 9).fault() == :below_floor(:only)
   expect Shape { ..plain, cold_temperature: 3990 }.fault() is none
   expect Shape { ..plain, cold_temperature: 3991 }.fault() == :below_cold_limits(:only)
   expect Shape { ..plain, ceiling: 8009 }.fault() == :above_ceiling(:a)
 }
 
 test "the eutectic stays between the two solubility limits" {
-  expect Shape { ..plain, eutectic_share: 2100 }.fault() is none
-  expect Shape { ..plain, eutectic_share: 2099 }.fault() == :limit_meets_eutectic(:a)
-  expect Shape { ..plain, eutectic_share: 8901 }.fault() == :limit_meets_eutectic(:b)
+  expect with_eutectic(2100, 4000).fault() is none
+  expect with_eutectic(2099, 4000).fault() == :limit_meets_eutectic(:a)
+  expect with_eutectic(8901, 4000).fault() == :limit_meets_eutectic(:b)
 }
 
 test "bent curves may not cross, even though their ends are in order" {

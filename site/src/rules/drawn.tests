@@ -12,6 +12,7 @@ pub data Dragged { preset: Preset, moves: List<(Setting, Distance)> }
 pub fn Dragged.diagram(self) -> Diagram {
   var diagram = @preset.system().diagram
   for (setting, distance) in @moves {
+    if not setting.is_on(diagram.shape) { continue }
     diagram = slide(diagram, setting, value_of(diagram.shape, setting) + distance).diagram
   }
 
@@ -25,7 +26,7 @@ pub fn Dragged.sample(self, choice: Choice) -> Sample {
   diagram = @diagram()
   overall = match choice {
     :anywhere(share) => share
-    :eutectic => diagram.shape.eutectic_share
+    :eutectic => diagram.shape.foot(:a).share
     :limit_a => diagram.shape.a.limit
     :limit_b => whole - diagram.shape.b.limit
   }

@@ -12,23 +12,38 @@ pub type Setting =
   | liquidus_bow(Slope)
   | solidus_bow(Side)
   | solvus_bow(Side)
+  | compound_share
   | eutectic_share(Eutectic)
   | eutectic_temperature(Eutectic)
   | cold_temperature
   | floor
   | ceiling
 
+// Whether a shape has this number at all.
+pub fn Setting.is_on(self, shape: Shape) -> Bool {
+  match self {
+    :melting_point(solid) => solid.is_on(shape)
+    :liquidus_bow(slope) => slope.is_on(shape)
+    :compound_share => shape.has_compound()
+    :eutectic_share(eutectic) | :eutectic_temperature(eutectic) => eutectic.is_on(shape)
+    else => true
+  }
+}
+
 // Any value that can be asked for, which reaches far beyond the legal ones.
 pub type Wish = Int where -1_000_000 <= it <= 1_000_000
 
 pub fn value_of(shape: Shape, setting: Setting) -> Wish {
+  require setting.is_on(shape)
+
   match setting {
     :melting_point(solid) => shape.pure(solid).temperature
     :limit(side) => side.depth(shape.flank(side).limit)
     :cold_limit(side) => side.depth(shape.flank(side).cold_limit)
-    :liquidus_bow(slope) => shape.flank(slope.side).liquidus_bow
+    :liquidus_bow(slope) => shape.liquidus_bow(slope)
     :solidus_bow(side) => shape.flank(side).solidus_bow
     :solvus_bow(side) => shape.flank(side).solvus_bow
+    :compound_share => shape.compound().peak.share
     :eutectic_share(eutectic) => shape.eutectic(eutectic).share
     :eutectic_temperature(eutectic) => shape.eutectic(eutectic).temperature
     :cold_temperature => shape.cold_temperature
@@ -47,15 +62,19 @@ fn as_temperature(value: Int) -> Temperature {
 
 // The diagram with one number changed, if that's legal.
 pub fn changed(diagram: Diagram, setting: Setting, value: Wish) -> Diagram fails Fault {
+  require setting.is_on(diagram.shape)
+
   spec proposal = Proposal { diagram, setting, value }
 
   claim never panics
+  claim if succeeds { result.shape.has_compound() == diagram.shape.has_compound() }
   claim if succeeds { value_of(result.shape, setting) == value }
 
   // Nothing else moves, except the foot of a solvus whose limit is moved.
   claim if succeeds {
     every other: Setting {
-      value_of(result.shape, other) == value_of(diagram.shape, other)
+      not other.is_on(diagram.shape)
+        or value_of(result.shape, other) == value_of(diagram.shape, other)
         or other == setting
         or (setting is :limit(side) and other == :cold_limit(side))
     }
@@ -71,6 +90,7 @@ pub fn changed(diagram: Diagram, setting: Setting, value: Wish) -> Diagram fails
 
   var shape = diagram.shape
   match setting {
+    :melting_point(:compound) => shape.compound().peak.temperature = as_temperature(value)
     :melting_point(solid) => shape.flank(solid.slope().side).melts_at = as_temperature(value)
     :limit(side) => {
       edit flank = shape.flank(side)
@@ -80,11 +100,12 @@ pub fn changed(diagram: Diagram, setting: Setting, value: Wish) -> Diagram fails
       flank.cold_limit = min(flank.cold_limit, flank.limit)
     }
     :cold_limit(side) => shape.flank(side).cold_limit = side.depth(as_share(value))
-    :liquidus_bow(slope) => shape.flank(slope.side).liquidus_bow = as_bow(value)
+    :liquidus_bow(slope) => shape.liquidus_bow(slope) = as_bow(value)
     :solidus_bow(side) => shape.flank(side).solidus_bow = as_bow(value)
     :solvus_bow(side) => shape.flank(side).solvus_bow = as_bow(value)
-    :eutectic_share(_) => shape.eutectic_share = as_share(value)
-    :eutectic_temperature(_) => shape.eutectic_temperature = as_temperature(value)
+    :compound_share => shape.compound().peak.share = as_share(value)
+    :eutectic_share(eutectic) => shape.eutectic(eutectic).share = as_share(value)
+    :eutectic_temperature(eutectic) => shape.eutectic(eutectic).temperature = as_temperature(value)
     :cold_temperature => shape.cold_temperature = as_temperature(value)
     :floor => shape.floor = as_temperature(value)
     :ceiling => shape.ceiling = as_temperature(value)
@@ -100,26 +121,29 @@ spec fn refusal(diagram: Diagram, setting: Setting, value: Wish) -> Fault? {
 
 // A move is never refused if there's a legal diagram that differs in just that number.
 pub proof fn legal_moves_are_allowed(from: Diagram, to: Diagram, setting: Setting) {
+  require from.shape.has_compound() == to.shape.has_compound(), setting.is_on(from.shape)
   require every other: Setting { other == setting or agree(from, to, other) }
 
   claim refusal(from, setting, value_of(to.shape, setting)) is none
 
   // The prover only tries the settings that are named.
   named: [Setting] = [
-    :melting_point(:a), :melting_point(:b),
+    :melting_point(:a), :melting_point(:b), :melting_point(:compound), :compound_share,
     :limit(:a), :limit(:b),
     :cold_limit(:a), :cold_limit(:b),
     :liquidus_bow(:a), :liquidus_bow(:b),
+    :liquidus_bow(:left_of_peak), :liquidus_bow(:right_of_peak),
     :solidus_bow(:a), :solidus_bow(:b),
     :solvus_bow(:a), :solvus_bow(:b),
-    :eutectic_share(:only), :eutectic_temperature(:only), :cold_temperature,
-    :floor, :ceiling,
+    :eutectic_share(:only), :eutectic_share(:left), :eutectic_share(:right),
+    :eutectic_temperature(:only), :eutectic_temperature(:left), :eutectic_temperature(:right),
+    :cold_temperature, :floor, :ceiling,
   ]
   prove every other in named { other == setting or agree(from, to, other) }
 }
 
 spec fn agree(from: Diagram, to: Diagram, setting: Setting) -> Bool {
-  value_of(from.shape, setting) == value_of(to.shape, setting)
+  not setting.is_on(from.shape) or value_of(from.shape, setting) == value_of(to.shape, setting)
 }
 
 // Where a drag ended up, and the reason if that's short of where it was heading.
@@ -127,6 +151,8 @@ pub data Slide { diagram: Diagram, stopped_by: Fault? }
 
 // Moves one number toward `wish`, as far as it can legally go.
 pub fn slide(diagram: Diagram, setting: Setting, wish: Wish) -> Slide {
+  require setting.is_on(diagram.shape)
+
   spec start = value_of(diagram.shape, setting)
   spec end = value_of(result.diagram.shape, setting)
 
@@ -167,6 +193,7 @@ pub spec fn is_blocked(
 
 // Halves the gap between a value that's allowed and one that's refused, until they're neighbors.
 fn stop_short(diagram: Diagram, setting: Setting, wish: Wish, fault: Fault) -> Slide {
+  proved require setting.is_on(diagram.shape)
   spec start = value_of(diagram.shape, setting)
   spec end = value_of(result.diagram.shape, setting)
   proved require refusal(diagram, setting, wish) == fault and wish != start
@@ -206,9 +233,12 @@ const margin = 50 * degree
 // Takes a typed value exactly or not at all. If a temperature needs the room, the axis grows and
 // the cold limits move down.
 pub fn typed(diagram: Diagram, setting: Setting, value: Wish) -> Diagram fails Fault {
+  require setting.is_on(diagram.shape)
+
   spec proposal = Proposal { diagram, setting, value }
 
   claim never panics
+  claim if succeeds { result.shape.has_compound() == diagram.shape.has_compound() }
   claim if succeeds { value_of(result.shape, setting) == value }
   claim if fails Fault(fault) { proposal.has(fault) }
 
@@ -216,6 +246,7 @@ pub fn typed(diagram: Diagram, setting: Setting, value: Wish) -> Diagram fails F
   claim if succeeds {
     every other: Setting {
       other is :floor | :ceiling | :cold_temperature
+        or not other.is_on(diagram.shape)
         or value_of(result.shape, other) == proposal.number(other)
     }
   }
@@ -272,12 +303,16 @@ fn lowered(diagram: Diagram, setting: Setting, eutectic: Temperature) -> Diagram
 // The diagram with the same corners and straight lines between them.
 pub fn straightened(diagram: Diagram) -> Diagram {
   claim never panics
+  claim result.shape.has_compound() == diagram.shape.has_compound()
   claim every setting: Setting {
-    value_of(result.shape, setting)
-      == if reasons.is_bow(setting) { 0 } else { value_of(diagram.shape, setting) }
+    if setting.is_on(diagram.shape) {
+      value_of(result.shape, setting)
+        == if reasons.is_bow(setting) { 0 } else { value_of(diagram.shape, setting) }
+    }
   }
 
-  shape = Shape { ..diagram.shape, a: unbent(diagram.shape.a), b: unbent(diagram.shape.b) }
+  var shape = Shape { ..diagram.shape, a: unbent(diagram.shape.a), b: unbent(diagram.shape.b) }
+  if edit shape.middle is :compound(compound) { (compound.left_bow, compound.right_bow) = (0, 0) }
   Diagram(shape) catch _ { panic("straight lines between legal corners can't cross") }
 }
 

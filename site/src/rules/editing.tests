@@ -1,3 +1,4 @@
+import ./diagram { Spot }
 import ./systems { Preset }
 
 const plain = Preset.plain.system().diagram
@@ -10,7 +11,8 @@ fn outcome(setting: Setting, wish: Wish) -> (Int, Fault?) {
 test "a legal move goes all the way, and changes nothing else" {
   moved = slide(plain, :eutectic_share(:only), 4500)
   expect moved.stopped_by is none
-  expect moved.diagram.shape == Shape { ..plain.shape, eutectic_share: 4500 }
+  expect moved.diagram.shape
+    == Shape { ..plain.shape, middle: :eutectic(Spot { share: 4500, temperature: 4000 }) }
 }
 
 test "an illegal move stops at the last legal value, for the first reason that it meets" {

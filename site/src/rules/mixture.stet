@@ -53,6 +53,7 @@ pub fn settle(diagram: Diagram, overall: Share, temperature: Temperature) -> Mix
 
   claim never panics
   claim result.overall == overall and result.parts() <= whole
+  claim result.eutectic == diagram.shape.eutectic_of(diagram.shape.slope_at(overall))
 
   // It has all of the phases that its region is named for, and no others.
   claim every phase: Phase {
@@ -104,7 +105,7 @@ fn lever(left: Share, overall: Share, right: Share) -> (Portion, Portion) {
 }
 
 // The temperature at which a sample freezes without cooling, if there's one. That's the melting
-// point of a pure substance, or else the eutectic's if any liquid is left by then.
+// point of a pure substance or the compound, or else its eutectic's if any liquid is left by then.
 pub fn pause_of(shape: Shape, overall: Share) -> Temperature? {
   slope = shape.slope_at(overall)
   if overall == shape.top(slope).share { return shape.top(slope).temperature }
@@ -157,7 +158,7 @@ fn freeze_pure(arriving: Mixture, side: Side, progress: Progress) -> Mixture {
 fn freeze_eutectic(diagram: Diagram, arriving: Mixture, progress: Progress) -> Mixture {
   spec low = diagram.shape.limit(arriving.eutectic.slope(:a))
   spec high = diagram.shape.limit(arriving.eutectic.slope(:b))
-  proved require arriving.has(:liquid)
+  proved require arriving.eutectic.is_on(diagram.shape) and arriving.has(:liquid)
   proved require arriving.liquid.composition == diagram.shape.eutectic(arriving.eutectic).share
   proved require arriving.left.parts == 0 or arriving.left.composition == low
   proved require arriving.right.parts == 0 or arriving.right.composition == high

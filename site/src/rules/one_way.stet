@@ -71,7 +71,7 @@ pub proof fn boundaries_move_one_way(
   warmer: Temperature,
   colder: Temperature,
 ) {
-  require warmer >= colder >= diagram.shape.floor
+  require warmer >= colder >= diagram.shape.floor, slope.is_on(diagram.shape)
 
   spec shape = diagram.shape
   spec is_hot = shape.top(slope).temperature >= warmer and colder >= shape.foot(slope).temperature

@@ -16,8 +16,10 @@ pub proof fn only_leftover_liquid_pauses(diagram: Diagram, overall: Share) {
   claim if not has_leftover { pause_of(shape, overall) is none }
 }
 
-// A pure substance pauses at its own melting point, where it turns into its own solid.
+// A pure substance or the compound pauses at its own melting point, and turns into its own solid.
 pub proof fn a_pure_substance_stays_pure(diagram: Diagram, solid: Solid, progress: Progress) {
+  require solid.is_on(diagram.shape)
+
   spec pure = diagram.shape.pure(solid)
   spec now = mixture_at(diagram, pure.share, pure.temperature, progress)
 

@@ -28,23 +28,30 @@ spec fn Proposal.foot(self, slope: Slope) -> (Setting, Setting) {
   (:eutectic_share(eutectic), :eutectic_temperature(eutectic))
 }
 
-// Whether a reason is true of it.
+// The composition of a slope's solid on its eutectic line.
+spec fn limit_of(slope: Slope) -> Setting {
+  if slope.solid == :compound { :compound_share } else { :limit(slope.side) }
+}
+
+// Whether a reason is true of it. None is true of a point that the diagram doesn't have.
 pub spec fn Proposal.has(self, fault: Fault) -> Bool {
   match fault {
-    :melts_below_eutectic(slope) =>
-      @number(:melting_point(slope.solid)) - @number(@foot(slope).1) < degree
-    :limit_meets_eutectic(slope) =>
-      @depth(slope.side, @foot(slope).0) - @depth(slope.side, :limit(slope.side)) < percent
+    :melts_below_eutectic(slope) => slope.is_on(@diagram.shape)
+      and @number(:melting_point(slope.solid)) - @number(@foot(slope).1) < degree
+    :limit_meets_eutectic(slope) => slope.is_on(@diagram.shape)
+      and @depth(slope.side, @foot(slope).0) - @depth(slope.side, limit_of(slope)) < percent
 
     // curve.stet proves that a solidus which starts out flatter than its liquidus does cross it.
     :solidus_crosses_liquidus(side) => @depth(side, :limit(side))
         * (100 + @number(:solidus_bow(side)))
       >= @depth(side, @foot(side.slope()).0) * (100 + @number(:liquidus_bow(side.slope())))
     :dissolves_more_when_cold(side) => @depth(side, :cold_limit(side)) > @depth(side, :limit(side))
-    :above_ceiling(solid) => @number(:ceiling) - @number(:melting_point(solid)) < degree
-    :below_floor(eutectic) => @number(:eutectic_temperature(eutectic)) - @number(:floor) < degree
-    :below_cold_limits(eutectic) =>
-      @number(:eutectic_temperature(eutectic)) - @number(:cold_temperature) < degree
+    :above_ceiling(solid) =>
+      solid.is_on(@diagram.shape) and @number(:ceiling) - @number(:melting_point(solid)) < degree
+    :below_floor(eutectic) => eutectic.is_on(@diagram.shape)
+      and @number(:eutectic_temperature(eutectic)) - @number(:floor) < degree
+    :below_cold_limits(eutectic) => eutectic.is_on(@diagram.shape)
+      and @number(:eutectic_temperature(eutectic)) - @number(:cold_temperature) < degree
     :doubles_back => is_bow(@setting) and @value.abs() > max_bow
     :share_out_of_range => is_share(@setting) and not (0 <= @value <= whole)
     :temperature_out_of_range =>
@@ -57,12 +64,14 @@ pub spec fn is_bow(setting: Setting) -> Bool {
 }
 
 spec fn is_share(setting: Setting) -> Bool {
-  setting is :eutectic_share(_) | :limit(_) | :cold_limit(_)
+  setting is :compound_share | :eutectic_share(_) | :limit(_) | :cold_limit(_)
 }
 
 // Whether a diagram has just the proposed numbers.
 pub spec fn Proposal.is_met_by(self, diagram: Diagram) -> Bool {
-  every other: Setting { value_of(diagram.shape, other) == @number(other) }
+  diagram.shape.has_compound() == @diagram.shape.has_compound() and every other: Setting {
+    not other.is_on(diagram.shape) or value_of(diagram.shape, other) == @number(other)
+  }
 }
 
 // A reason that's true of one value is true of any that's further from where the number is now.
@@ -73,6 +82,8 @@ pub proof fn further_is_no_better(
   nearer: Int,
   further: Int,
 ) {
+  require setting.is_on(diagram.shape)
+
   spec start = value_of(diagram.shape, setting)
   spec is_further = start <= nearer <= further or further <= nearer <= start
 
@@ -109,6 +120,7 @@ pub proof fn heat_frees_no_composition(
   up: Setting,
   fault: Fault,
 ) {
+  require across.is_on(before.shape) and up.is_on(before.shape) and up.is_on(after.shape)
   require is_share(across), not is_share(up) and not is_bow(up)
   require Proposal { diagram: before, setting: up, value: value_of(after.shape, up) }.is_met_by(
     after

@@ -8,6 +8,7 @@ pub type Phase = liquid | solid(Solid)
 // A slush is liquid with crystals of one solid in it. Two solids are found below a eutectic's line.
 pub type Region = liquid | slush(Slope) | solid(Solid) | two_solids(Eutectic)
 
+// The compound is left out, since it's only a line.
 pub fn regions_of(shape: Shape) -> List<Region> {
   var found: List<Region> = [:liquid]
   found.append(shape.slopes().map(slope => Region.slush(slope)))
@@ -38,6 +39,11 @@ pub fn region_at(diagram: Diagram, composition: Share, temperature: Temperature)
 
   proof locate(diagram, :a, composition, temperature)
   proof locate(diagram, :b, composition, temperature)
+  if diagram.shape.has_compound() {
+    proof locate(diagram, :left_of_peak, composition, temperature)
+    proof locate(diagram, :right_of_peak, composition, temperature)
+  }
+
   shape = diagram.shape
   slope = shape.slope_at(composition)
   depth = slope.depth(composition)
@@ -59,15 +65,20 @@ spec fn lies_in(
   temperature: Temperature,
 ) -> Bool {
   match region {
-    :liquid => temperature >= shape.eutectic(:only).temperature
-      and not is_under_liquidus(shape, :a, composition, temperature)
+    :liquid => not is_under_liquidus(shape, :a, composition, temperature)
+      and not is_under_liquidus(shape, :left_of_peak, composition, temperature)
+      and not is_under_liquidus(shape, :right_of_peak, composition, temperature)
       and not is_under_liquidus(shape, :b, composition, temperature)
-    :slush(slope) => temperature >= shape.foot(slope).temperature
-      and is_under_liquidus(shape, slope, composition, temperature)
+    :slush(slope) => is_under_liquidus(shape, slope, composition, temperature)
+      and temperature >= shape.foot(slope).temperature
       and shape.solidus(slope).overshoot(slope.depth(composition), temperature) > 0
     :solid(:a) => is_dissolved_in(shape, :a, composition, temperature)
     :solid(:b) => is_dissolved_in(shape, :b, composition, temperature)
-    :two_solids(eutectic) => temperature < shape.eutectic(eutectic).temperature
+    :solid(:compound) => shape.middle is :compound(compound)
+      and composition == compound.peak.share
+      and temperature < compound.peak.temperature
+    :two_solids(eutectic) => eutectic.is_on(shape)
+      and temperature < shape.eutectic(eutectic).temperature
       and is_past_solvus(shape, eutectic.slope(:a), composition, temperature)
       and is_past_solvus(shape, eutectic.slope(:b), composition, temperature)
   }
@@ -79,8 +90,11 @@ spec fn is_under_liquidus(
   composition: Share,
   temperature: Temperature,
 ) -> Bool {
-  temperature < shape.top(slope).temperature
-    and shape.liquidus(slope).overshoot(slope.depth(composition), temperature) < 0
+  if not slope.is_on(shape) { return false }
+  (top, foot, depth) = (shape.top(slope), shape.foot(slope), slope.depth(composition))
+  slope.depth(top.share) <= depth <= slope.depth(foot.share)
+    and temperature < top.temperature
+    and (temperature < foot.temperature or shape.liquidus(slope).overshoot(depth, temperature) < 0)
 }
 
 spec fn is_past_solvus(
@@ -108,7 +122,10 @@ spec fn is_dissolved_in(
 
 // Says where a point is against one slope's exact curves, in terms of the rounded ones.
 proof fn locate(diagram: Diagram, slope: Slope, composition: Share, temperature: Temperature) {
+  require slope.is_on(diagram.shape)
+
   spec shape = diagram.shape
+  spec start = slope.depth(shape.top(slope).share)
   spec depth = slope.depth(composition)
   spec eutectic = slope.depth(shape.foot(slope).share)
   spec is_freezing = shape.foot(slope).temperature <= temperature < shape.top(slope).temperature
@@ -118,13 +135,13 @@ proof fn locate(diagram: Diagram, slope: Slope, composition: Share, temperature:
     (solidus, liquidus) = (shape.solidus(slope), shape.liquidus(slope))
     (solidus.overshoot(depth, temperature) <= 0) == (depth <= solidus.depth_down(temperature))
       and (liquidus.overshoot(depth, temperature) < 0) == (depth < liquidus.depth_up(temperature))
-      and solidus.depth_down(temperature) < liquidus.depth_up(temperature) <= eutectic
+      and start <= solidus.depth_down(temperature) < liquidus.depth_up(temperature) <= eutectic
   }
 
   claim if is_frozen {
     solvus = shape.solvus(slope)
     (solvus.overshoot(depth, temperature) <= 0) == (depth <= solvus.depth_down(temperature))
-      and solvus.depth_down(temperature) < eutectic
+      and start <= solvus.depth_down(temperature) < eutectic
   }
 
   boundaries_never_cross(diagram, slope, temperature)

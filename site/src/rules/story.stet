@@ -1,11 +1,12 @@
 // Tells in words what freezes, when and in what amounts.
 import ./cooling { Change, Instant, Milestone, Sample }
+import ./diagram { Eutectic }
 import ./ledger { share_of, weigh }
 import ./mixture { finished }
 import ./regions { Region }
 import ./systems { System }
 import ./units { Share, share_text }
-import ./wording { composition_text, is_pure_solid, phase_name }
+import ./wording { composition_text, eutectic_name, is_pure_solid, phase_name }
 
 // What the cooling curve does at a chapter.
 pub type Mark = bend | pause | unmarked
@@ -25,12 +26,12 @@ pub fn chapters(system: System, overall: Share) -> List<Chapter> {
   told
 }
 
-table heading(change: Change) -> Str {
-  :starts_freezing  => "Freezing starts"
-  :ends_freezing    => "Freezing ends"
-  :pure_freezes     => "It all freezes"
-  :eutectic_freezes => "The eutectic freezes"
-  :precipitates     => "A second solid appears"
+table heading(change: Change, of: Eutectic) -> Text {
+  :starts_freezing  | _ => "Freezing starts"
+  :ends_freezing    | _ => "Freezing ends"
+  :pure_freezes     | _ => "It all freezes"
+  :eutectic_freezes | _ => "The {eutectic_name(of)} freezes"
+  :precipitates     | _ => "A second solid appears"
 }
 
 table mark_of(change: Change) -> Mark {
@@ -47,6 +48,7 @@ fn chapter(system: System, sample: Sample, milestone: Milestone) -> Chapter {
     :starts_freezing =>
       "Crystals of {first} form{crystals(system, sample, instant)}. Their heat slows the cooling."
     :ends_freezing => "The last liquid goes, leaving only {first}. The cooling speeds up."
+    :pure_freezes if sample.slope().solid == :compound => "The compound, {first}, freezes at one temperature like a pure substance, so the cooling pauses."
     :pure_freezes =>
       "Pure {system.name(sample.slope().side)} freezes at one temperature, so the cooling pauses."
     :eutectic_freezes => eutectic(system, sample, instant)
@@ -54,7 +56,12 @@ fn chapter(system: System, sample: Sample, milestone: Milestone) -> Chapter {
       "The {first} is saturated, and {second} comes out of it. That gives too little heat to show."
   }
 
-  Chapter { title: heading(milestone.change), instant, mark: mark_of(milestone.change), text }
+  Chapter {
+    title: heading(milestone.change, sample.eutectic()),
+    instant,
+    mark: mark_of(milestone.change),
+    text,
+  }
 }
 
 fn crystals(system: System, sample: Sample, instant: Instant) -> Text {

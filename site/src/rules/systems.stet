@@ -1,6 +1,6 @@
 // A diagram together with the names of its substances, and some well-known ones to start from.
 import json { Json }
-import ./diagram { Diagram, Flank, Shape, Side }
+import ./diagram { Diagram, Flank, Shape, Side, Spot }
 
 pub const max_name_length = 12
 
@@ -37,8 +37,7 @@ pub fn Preset.system(self) -> System {
         solvus_bow: 90,
       },
       b: Flank { melts_at: 2319, limit: 220, cold_limit: 0, liquidus_bow: -25, solvus_bow: 80 },
-      eutectic_share: 6190,
-      eutectic_temperature: 1830,
+      middle: :eutectic(Spot { share: 6190, temperature: 1830 }),
       cold_temperature: 0,
       floor: 0,
       ceiling: 3600,
@@ -53,8 +52,7 @@ pub fn Preset.system(self) -> System {
         solidus_bow: 60,
         solvus_bow: 90,
       },
-      eutectic_share: 2810,
-      eutectic_temperature: 7790,
+      middle: :eutectic(Spot { share: 2810, temperature: 7790 }),
       cold_temperature: 3000,
       floor: 3000,
       ceiling: 11_500,
@@ -62,8 +60,7 @@ pub fn Preset.system(self) -> System {
     :aluminium_silicon => build("Al", "Si", Shape {
       a: Flank { melts_at: 6603, limit: 165, cold_limit: 10, solvus_bow: 70 },
       b: Flank { melts_at: 14_140, limit: 0, cold_limit: 0, liquidus_bow: 40 },
-      eutectic_share: 1260,
-      eutectic_temperature: 5770,
+      middle: :eutectic(Spot { share: 1260, temperature: 5770 }),
       cold_temperature: 3000,
       floor: 3000,
       ceiling: 15_000,
@@ -71,8 +68,7 @@ pub fn Preset.system(self) -> System {
     :bismuth_cadmium => build("Bi", "Cd", Shape {
       a: Flank { melts_at: 2714, limit: 0, cold_limit: 0, liquidus_bow: -10 },
       b: Flank { melts_at: 3211, limit: 0, cold_limit: 0, liquidus_bow: 30 },
-      eutectic_share: 4000,
-      eutectic_temperature: 1460,
+      middle: :eutectic(Spot { share: 4000, temperature: 1460 }),
       cold_temperature: 500,
       floor: 500,
       ceiling: 3500,
@@ -80,8 +76,7 @@ pub fn Preset.system(self) -> System {
     :diopside_anorthite => build("Di", "An", Shape {
       a: Flank { melts_at: 13_920, limit: 0, cold_limit: 0, liquidus_bow: 25 },
       b: Flank { melts_at: 15_530, limit: 0, cold_limit: 0, liquidus_bow: 35 },
-      eutectic_share: 4200,
-      eutectic_temperature: 12_740,
+      middle: :eutectic(Spot { share: 4200, temperature: 12_740 }),
       cold_temperature: 11_500,
       floor: 11_500,
       ceiling: 16_000,
@@ -89,8 +84,7 @@ pub fn Preset.system(self) -> System {
     :benzene_naphthalene => build("C₆H₆", "C₁₀H₈", Shape {
       a: Flank { melts_at: 55, limit: 0, cold_limit: 0, liquidus_bow: 10 },
       b: Flank { melts_at: 802, limit: 0, cold_limit: 0, liquidus_bow: 15 },
-      eutectic_share: 2000,
-      eutectic_temperature: -35,
+      middle: :eutectic(Spot { share: 2000, temperature: -35 }),
       cold_temperature: -300,
       floor: -300,
       ceiling: 900,
@@ -98,8 +92,7 @@ pub fn Preset.system(self) -> System {
     :plain => build("A", "B", Shape {
       a: Flank { melts_at: 8000, limit: 2000, cold_limit: 400 },
       b: Flank { melts_at: 6000, limit: 1000, cold_limit: 200 },
-      eutectic_share: 6000,
-      eutectic_temperature: 4000,
+      middle: :eutectic(Spot { share: 6000, temperature: 4000 }),
       cold_temperature: 0,
       floor: 0,
       ceiling: 10_000,

@@ -13,7 +13,7 @@ pub proof fn ends_are_on_their_boundaries(
   temperature: Temperature,
   slope: Slope,
 ) {
-  require temperature >= diagram.shape.floor
+  require temperature >= diagram.shape.floor, slope.is_on(diagram.shape)
 
   spec shape = diagram.shape
   spec region = region_at(diagram, overall, temperature)

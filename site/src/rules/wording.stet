@@ -1,5 +1,5 @@
 // What the page calls phases, regions, diagrams and faults.
-import ./diagram { Fault, Solid }
+import ./diagram { Eutectic, Fault, Solid, Spot }
 import ./regions { Phase, Region }
 import ./systems { System }
 import ./units { coldest, hottest, share_text, temperature_text }
@@ -9,6 +9,7 @@ pub fn is_pure_solid(system: System, solid: Solid) -> Bool {
   match solid {
     :a => system.diagram.shape.a.limit == 0
     :b => system.diagram.shape.b.limit == 0
+    :compound => false
   }
 }
 
@@ -16,6 +17,7 @@ pub fn substance(system: System, solid: Solid) -> Text {
   match solid {
     :a => system.name_a
     :b => system.name_b
+    :compound => "the compound"
   }
 }
 
@@ -25,6 +27,7 @@ pub fn symbol(system: System, phase: Phase) -> Text {
     :solid(solid) if is_pure_solid(system, solid) => "{substance(system, solid)}(s)"
     :solid(:a) => "α"
     :solid(:b) => "β"
+    :solid(:compound) => "γ"
   }
 }
 
@@ -37,6 +40,12 @@ pub fn phase_name(system: System, phase: Phase) -> Text {
   }
 }
 
+pub table eutectic_name(eutectic: Eutectic) -> Str {
+  :only  => "eutectic"
+  :left  => "left eutectic"
+  :right => "right eutectic"
+}
+
 pub fn region_label(system: System, region: Region) -> Text {
   region.phases().map(phase => symbol(system, phase)).join(" + ")
 }
@@ -45,21 +54,31 @@ pub fn composition_text(system: System, share: Int) -> Text {
   "{share_text(share)} {system.name_b}"
 }
 
+pub fn spot_text(spot: Spot) -> Text {
+  "{share_text(spot.share)}, {temperature_text(spot.temperature)}"
+}
+
 // What a diagram is called on the list of the coach's own.
 pub fn title(system: System) -> Text {
   shape = system.diagram.shape
-  "{system.name_a} and {system.name_b}: {share_text(shape.eutectic_share)}, {temperature_text(shape.eutectic_temperature)}"
+  spots = shape.eutectics().map(eutectic => spot_text(shape.eutectic(eutectic)))
+  "{system.name_a} and {system.name_b}: {spots.join(" and ")}"
 }
 
 pub fn fault_text(system: System, fault: Fault) -> Text {
+  shape = system.diagram.shape
   match fault {
+    :melts_below_eutectic(slope) if shape.has_compound() => "The {eutectic_name(shape.eutectic_of(slope))} is the mixture that melts lowest on its side, so it has to stay at least 1 °C below the melting point of {substance(system, slope.solid)}."
     :melts_below_eutectic(slope) => "The eutectic is the mixture that melts lowest, so it has to stay at least 1 °C below the melting point of {substance(system, slope.solid)}."
-    :limit_meets_eutectic(slope) => "The solubility limit on the {system.name(slope.side)} side has to stay at least 1% short of the eutectic, to keep the solidus from crossing the liquidus."
+    :limit_meets_eutectic(slope) if slope.solid == :compound => "The compound and the {eutectic_name(shape.eutectic_of(slope))} have to stay at least 1% apart, with the compound between the two eutectics."
+    :limit_meets_eutectic(slope) => "The solubility limit on the {system.name(slope.side)} side has to stay at least 1% short of the {eutectic_name(shape.eutectic_of(slope))}, to keep the solidus from crossing the liquidus."
     :solidus_crosses_liquidus(side) => "The solidus would cross the liquidus on the {system.name(side)} side, so a mixture would finish freezing before it had started."
-    :dissolves_more_when_cold(side) => "The solvus would lean past the solubility limit. Solid {system.name(side)} dissolves the most {system.name(side.other())} at the eutectic temperature, and no more as it cools."
+    :dissolves_more_when_cold(side) => "The solvus would lean past the solubility limit. Solid {system.name(side)} dissolves the most {system.name(side.other())} at the {eutectic_name(shape.eutectic_of(side.slope()))} temperature, and no more as it cools."
     :above_ceiling(solid) => "The melting point of {substance(system, solid)} has to stay at least 1 °C below the top of the axis."
-    :below_floor(_) => "The eutectic has to stay at least 1 °C above the bottom of the axis."
-    :below_cold_limits(_) => "The cold limits have to stay at least 1 °C below the eutectic."
+    :below_floor(eutectic) =>
+      "The {eutectic_name(eutectic)} has to stay at least 1 °C above the bottom of the axis."
+    :below_cold_limits(eutectic) =>
+      "The cold limits have to stay at least 1 °C below the {eutectic_name(eutectic)}."
     :doubles_back =>
       "The boundary would be close to doubling back, so that a cooling sample crossed it twice."
     :share_out_of_range => "A composition has to stay between 0% and 100%."

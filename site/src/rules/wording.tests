@@ -45,6 +45,7 @@ test "a move that's stopped before two things meet is told the gap that's left" 
   distance: Distance,
 ) {
   diagram = dragged.diagram()
+  if not setting.is_on(diagram.shape) { return }
   stopped = slide(diagram, setting, value_of(diagram.shape, setting) + distance)
   (shape, fault) = (stopped.diagram.shape, stopped.stopped_by else return)
   gap = match fault {

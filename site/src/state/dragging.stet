@@ -57,9 +57,9 @@ fn place_sample(point: Point) {
   share = snap(plot.frame.share_at(point.x), grips.share_step)
   temperature = snap(plot.frame.temperature_at(point.y), grips.temperature_step)
   crucible.place(
-    if (point.x - eutectic.x).abs() < slack { plot.shape.eutectic_share } else { share },
+    if (point.x - eutectic.x).abs() < slack { plot.shape.eutectic(:only).share } else { share },
     if (point.y - eutectic.y).abs() < slack {
-      plot.shape.eutectic_temperature
+      plot.shape.eutectic(:only).temperature
     } else {
       temperature
     },

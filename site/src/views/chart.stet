@@ -9,18 +9,23 @@ import ../rules/units { degrees, percent }
 
 // The class that gives an element a phase's color.
 pub table tone(phase: Phase) -> Literal {
-  :liquid    => "tone-liquid"
-  :solid(:a) => "tone-a"
-  :solid(:b) => "tone-b"
+  :liquid           => "tone-liquid"
+  :solid(:a)        => "tone-a"
+  :solid(:b)        => "tone-b"
+  :solid(:compound) => "tone-compound"
 }
 
 table region_class(region: Region) -> Literal {
-  :liquid        => "liquid"
-  :slush(:a)     => "slush-a"
-  :slush(:b)     => "slush-b"
-  :solid(:a)     => "solid-a"
-  :solid(:b)     => "solid-b"
-  :two_solids(_) => "two-solids"
+  :liquid             => "liquid"
+  :slush(:a)          => "slush-a"
+  :slush(:b)          => "slush-b"
+  :slush(_)           => "slush-compound"
+  :solid(:a)          => "solid-a"
+  :solid(:b)          => "solid-b"
+  :solid(:compound)   => "solid-compound"
+  :two_solids(:only)  => "two-solids"
+  :two_solids(:left)  => "left-solids"
+  :two_solids(:right) => "right-solids"
 }
 
 pub view Chart(system: System, plot: Plot, shows_names: Bool) {

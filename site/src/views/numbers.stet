@@ -31,6 +31,7 @@ fn label(setting: Setting) -> Text {
     :melting_point(solid) => "Melting point of {substance(bench.system, solid)}"
     :limit(side) => grip_words.name(bench.system, :limit(side))
     :cold_limit(side) => grip_words.name(bench.system, :cold_limit(side))
+    :compound_share => "Compound composition"
     :eutectic_share(_) => "Eutectic composition"
     :eutectic_temperature(_) => "Eutectic temperature"
     :cold_temperature => "Cold limits' temperature"
