@@ -21,8 +21,10 @@
   --liquid: light-dark(#f5a83a, #ff9c2a);
   --solid-a: light-dark(#2b87b8, #4aa8d8);
   --solid-b: light-dark(#b5478f, #d870b4);
+  --compound: light-dark(#6a9a23, #93c44b);
 }
 
 .tone-liquid { --tone: var(--liquid); --tone-text: light-dark(#925600, #ffc670) }
 .tone-a { --tone: var(--solid-a); --tone-text: light-dark(#14628c, #8fd0f2) }
 .tone-b { --tone: var(--solid-b); --tone-text: light-dark(#932a70, #f2a5d8) }
+.tone-compound { --tone: var(--compound); --tone-text: light-dark(#456b0c, #bbe283) }

@@ -1,11 +1,7 @@
-import test_tabs { BrowserTab, becomes_true, css, open_tab, wait }
-import ./helpers { choose_example, enter, ledger, open_plain, place_sample }
+import test_tabs { becomes_true, css, open_tab, wait }
+import ./helpers { choose_example, enter, ledger, open_plain, place_sample, steps }
 
 with test_tabs
-
-fn steps(tab: BrowserTab) -> List<Text> {
-  tab.texts(css(".timeline li button > *")).chunks(3).map(parts => parts.join(" | "))
-}
 
 test "a sample that reaches the eutectic has a bend and a pause" {
   tab = open_plain()

@@ -15,7 +15,18 @@ pub fn open_plain() -> BrowserTab {
   tab
 }
 
-// Points at a percentage of B and a temperature, on the diagram that `open_plain` shows.
+// Opens the one with a compound, which has the same axis. The compound is at 60% and melts at 700
+// °C, and the eutectics are at 40% and 500 °C, and at 80% and 400 °C.
+pub fn open_compound() -> BrowserTab {
+  tab = open_tab("/")
+  choose_example(tab, "A, B and a compound")
+  tab
+}
+
+pub const compound_corners =
+  "800 °C | 10% | 2% | 600 °C | 95% | 99% | γ: 60%, 700 °C | 40%, 500 °C | 80%, 400 °C"
+
+// Points at a percentage of B and a temperature, on either of those diagrams.
 pub fn point_at(tab: BrowserTab, percent: F64, celsius: F64) {
   tab.point_at(css("#diagram"), 46.0 + 5.2 * percent, 454.0 - 0.428 * celsius)
 }
@@ -52,10 +63,14 @@ pub fn ledger(tab: BrowserTab) -> List<Text> {
   tab.texts(css(".ledger td")).chunks(4).map(cells => cells.join(" | "))
 }
 
+pub fn steps(tab: BrowserTab) -> List<Text> {
+  tab.texts(css(".timeline li button > *")).chunks(3).map(parts => parts.join(" | "))
+}
+
 // The temperature of the step at which the second solid appears, if there's one.
 pub fn second_solid(tab: BrowserTab) -> Text? {
-  steps = tab.texts(css(".timeline li button > *")).chunks(3)
-  steps.first_where(parts => parts[1] == "A second solid appears").map(parts => parts[0])
+  rows = tab.texts(css(".timeline li button > *")).chunks(3)
+  rows.first_where(parts => parts[1] == "A second solid appears").map(parts => parts[0])
 }
 
 pub fn copied_address(tab: BrowserTab) -> Text {

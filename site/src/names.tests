@@ -54,7 +54,7 @@ test "every example's names and numbers are clear of each other, wherever it's s
     chart = show_on(tab, medium)
     shape = preset.system().diagram.shape
     expect tab.count(css("{chart} .region-name"))
-      == 4 + [shape.a, shape.b].count(it => it.limit > 0)
+      == (if shape.has_compound() { 7 } else { 4 }) + [shape.a, shape.b].count(it => it.limit > 0)
     found.append(clashes(tab, chart).map(clash => "{preset.label}: {clash}"))
     tab.set_printing(false)
   }

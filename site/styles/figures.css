@@ -21,10 +21,14 @@
 .region.slush-a { --tint: color-mix(in oklab, var(--solid-a) 68%, var(--liquid)); --strength: 22% }
 .region.slush-b { --tint: color-mix(in oklab, var(--solid-b) 62%, var(--liquid)); --strength: 24% }
 .region.two-solids { --tint: color-mix(in oklab, var(--solid-a), var(--solid-b)); --strength: 20% }
+.region.slush-compound { --tint: color-mix(in oklab, var(--compound) 80%, var(--liquid)); --strength: 24% }
+.region.left-solids { --tint: color-mix(in oklab, var(--solid-a), var(--compound)); --strength: 26% }
+.region.right-solids { --tint: color-mix(in oklab, var(--solid-b) 65%, var(--compound)); --strength: 24% }
 
 .grid { stroke: var(--ink); stroke-opacity: 0.07 }
 .outline { fill: none; stroke: var(--ink); stroke-opacity: 0.55 }
 .boundary { fill: none; stroke: var(--ink); stroke-width: 2; stroke-linecap: round }
+.compound-line { stroke-width: 3; stroke-linecap: butt }
 .leader { fill: none; stroke: var(--ink); stroke-width: 0.9 }
 .leader-end { fill: var(--ink) }
 

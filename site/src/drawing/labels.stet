@@ -1,5 +1,6 @@
 // Finds a place for each region's name.
-import ../rules/regions { Region }
+import ../rules/cooling { widest_slope }
+import ../rules/regions { Region, regions_of }
 import ../rules/systems { System }
 import ../rules/wording { is_pure_solid, region_label }
 import ./frame { Frame, Point, nearest }
@@ -18,9 +19,12 @@ pub data Label { region: Region, text: Text, rect: Rect, is_squeezed: Bool, poin
 fn are_apart(one: Rect, other: Rect) -> Bool { one.is_clear_of(other.grown(14.0, 3.0)) }
 
 // The liquid goes last, since its short name can most easily make way for the others.
-const placing_order: List<Region> = [
-  :two_solids(:only), :slush(:a), :slush(:b), :solid(:a), :solid(:b), :liquid,
-]
+table turn_of(region: Region) -> Int {
+  :two_solids(_) => 0
+  :slush(_)      => 1
+  :solid(_)      => 2
+  :liquid        => 3
+}
 
 // A solid that dissolves nothing gets no name, since its region is only the diagram's edge.
 pub fn place_names(system: System, plot: Plot) -> List<Label> {
@@ -36,7 +40,7 @@ pub fn place_names(system: System, plot: Plot) -> List<Label> {
   values = corner_values(plot).map(value => value.rect())
   handles = grips.handles(plot).map(grip => Rect.around(grip.position(plot), 15.0, 15.0))
   var placed = List<Label>()
-  for region in placing_order {
+  for region in regions_of(plot.shape).sorted_by(turn_of) {
     if region is :solid(solid) and is_pure_solid(system, solid) { continue }
     room = Room { plot, values, handles, names: placed }
     label = room.find_place(region, region_label(system, region)) else continue
@@ -167,8 +171,10 @@ fn heart_of(plot: Plot, region: Region) -> Point {
   frame = plot.frame
   match region {
     :liquid => {
-      lowest_peak = max(plot.arc(:liquidus, :a).top.y, plot.arc(:liquidus, :b).top.y)
-      Point { x: plot.eutectic(:only).x, y: (frame.top() + lowest_peak) / 2.0 }
+      slope = widest_slope(plot.shape)
+      lowest_peak =
+        max(plot.arc(:liquidus, slope).top.y, plot.arc(:liquidus, plot.shape.facing(slope)).top.y)
+      Point { x: plot.arc(:liquidus, slope).bottom.x, y: (frame.top() + lowest_peak) / 2.0 }
     }
     :slush(slope) => {
       (solidus, liquidus) = (plot.arc(:solidus, slope), plot.arc(:liquidus, slope))

@@ -37,8 +37,8 @@ test "on each example, a name is in its region or points into it, and no line ru
     dot = label.points_to else continue
 
     // A name with liquid in it would mislead below the eutectic line, or in the other slush.
-    host: Region = if label.region is :slush(_) { :liquid } else { :two_solids(:only) }
-    expect plot.region_at(label.rect.middle()) == host
+    host = plot.region_at(label.rect.middle())
+    expect if label.region is :slush(_) { host == :liquid } else { host is :two_solids(_) }
     drawn = strokes(leader(plot, label.rect, dot))
     expect drawn[0].0.distance(dot) < 0.1
     expect drawn[drawn.size - 1].1.distance(label.rect.nearest(dot)) < 4.0

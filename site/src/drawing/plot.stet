@@ -105,6 +105,12 @@ pub fn Plot.eutectic_line(self, eutectic: Eutectic) -> Text {
   frame.polyline([@ends(eutectic).0, @ends(eutectic).1])
 }
 
+// The compound's line, from its peak to the bottom of the axis.
+pub fn Plot.compound_line(self) -> Text {
+  peak = @shape.compound().peak
+  frame.polyline([@at(peak), @frame.point(peak.share, @shape.floor)])
+}
+
 pub fn Plot.area(self, region: Region) -> Text {
   corners = match region {
     :liquid => [

@@ -61,7 +61,7 @@ fn ems(letter: Char) -> F64 {
     '(' | ')' | '°' | '₀'..='₉' => 0.45
     'M' | 'W' | 'm' | 'w' | '%' | '&' | '@' => 1.05
     'A'..='Z' => 0.78
-    '!'..='~' | 'α' | 'β' | '−' => 0.6
+    '!'..='~' | 'α' | 'β' | 'γ' | '−' => 0.6
     else => 1.25
   }
 }

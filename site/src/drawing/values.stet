@@ -1,6 +1,7 @@
 // The numbers that a textbook prints at a diagram's corners, and where each one goes.
 import ../rules/diagram { Eutectic, Side }
 import ../rules/units { share_text, temperature_text }
+import ../rules/wording { spot_text }
 import ./frame { Point, nearest }
 import ./grips
 import ./plot { Plot }
@@ -12,7 +13,8 @@ const row_height = 16.0
 // How far a number may be moved from its best place, in steps of a row.
 const rings = 10
 
-// A number starts at `at` and runs away from the edge of its `side`. The eutectic's is centered.
+// A number starts at `at` and runs away from the edge of its `side`. A eutectic's or the peak's is
+// centered.
 pub data Value { text: Text, at: Point, side: Side? }
 
 pub fn Value.rect(self) -> Rect {
@@ -45,6 +47,11 @@ fn corners(plot: Plot) -> List<Corner> {
       text = share_text(side.depth(at_floor))
       found.push(Corner { text, at: solvus.foot(), side, drop: -11.0 })
     }
+  }
+
+  if shape.middle is :compound(compound) {
+    at = away_from_edges(plot, plot.at(compound.peak))
+    found.push(Corner { text: "γ: {spot_text(compound.peak)}", at, side: none, drop: -row_height })
   }
 
   found + shape.eutectics().map(eutectic => eutectic_corner(plot, eutectic))
@@ -104,18 +111,20 @@ fn limit_drop(plot: Plot, on_line: Point) -> F64 {
   if plot.frame.bottom() - on_line.y < 46.0 { -row_height } else { row_height }
 }
 
-// A eutectic's own numbers take a second row if a limit's are near.
+// Where two numbers can be centered, as near to their point as the plot's edges allow.
+fn away_from_edges(plot: Plot, point: Point) -> Point {
+  Point { ..point, x: point.x.clamp(plot.frame.left + 56.0, plot.frame.right() - 56.0) }
+}
+
+// A eutectic's own numbers take a second row if a limit's on its line are near.
 fn eutectic_corner(plot: Plot, eutectic: Eutectic) -> Corner {
-  (shape, spot, at) = (plot.shape, plot.shape.eutectic(eutectic), plot.eutectic(eutectic))
-  x = at.x.clamp(plot.frame.left + 56.0, plot.frame.right() - 56.0)
+  (shape, at) = (plot.shape, away_from_edges(plot, plot.eutectic(eutectic)))
   is_crowded = Side.all.any(side => {
-    shape.flank(side).limit > 0 and (plot.arc(:solvus, side.slope()).top.x - x).abs() < 100.0
+    shape.eutectic_of(side.slope()) == eutectic
+      and shape.flank(side).limit > 0
+      and (plot.arc(:solvus, side.slope()).top.x - at.x).abs() < 100.0
   })
 
-  Corner {
-    text: "{share_text(spot.share)}, {temperature_text(spot.temperature)}",
-    at: Point { ..at, x },
-    side: none,
-    drop: limit_drop(plot, at) * if is_crowded { 2.0 } else { 1.1 },
-  }
+  drop = limit_drop(plot, at) * if is_crowded { 2.0 } else { 1.1 }
+  Corner { text: spot_text(shape.eutectic(eutectic)), at, side: none, drop }
 }

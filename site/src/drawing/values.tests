@@ -17,7 +17,8 @@ fn owners(plot: Plot) -> List<Point> {
     }
   }
 
-  found + [plot.eutectic(:only)]
+  if plot.shape.has_compound() { found.push(plot.at(plot.shape.compound().peak)) }
+  found + plot.shape.eutectics().map(eutectic => plot.eutectic(eutectic))
 }
 
 test "on any diagram, each corner has its number near it, with nothing written or drawn over it" (
@@ -45,8 +46,10 @@ test "on any diagram, each corner has its number near it, with nothing written o
 test "a number at the bottom of the axis is where the tie line there ends" (dragged: Dragged) {
   diagram = dragged.diagram()
   plot = plot_for(System { name_a: "A", name_b: "B", diagram }, 1)
-  coldest = settle(diagram, diagram.shape.eutectic(:only).share, diagram.shape.floor)
-  ends = [coldest.left.composition, coldest.right.composition].filter(end => 0 < end < whole)
+  coldest = Side.all.map(
+    side => settle(diagram, diagram.shape.foot(side.slope()).share, diagram.shape.floor)
+  )
+  ends = [coldest[0].left.composition, coldest[1].right.composition].filter(end => 0 < end < whole)
   printed = corners(plot).filter(corner => (corner.at.y - plot.frame.bottom()).abs() < 1e-6)
   expect printed.map(corner => corner.text) == ends.map(end => share_text(end))
 }

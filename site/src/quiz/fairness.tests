@@ -237,8 +237,8 @@ test "a tie line is only asked for if it can be read, and has to be" (
   expect question.answer.mark(hundredths(reading)) == :right
 }
 
-test "the examples ask for a tie line in nearly every set" {
-  preset = each(Preset.all)
+test "the examples with one eutectic ask for a tie line in nearly every set" {
+  preset = each(Preset.all[..7])
   sets = List.filled_by(last_set, i => write(preset.system(), i + 1))
   without = sets.count(questions => not questions.any(question => question.topic == "Tie line"))
   expect without == if preset == :plain { 7 } else { 0 }

@@ -19,13 +19,15 @@ pub fn phases_present(system: System, edit rng: Rng) -> Question? {
   (overall, temperature) = try clear_point(system, edit rng)
   region = region_at(system.diagram, overall, temperature)
   right = region_label(system, region)
+
+  // L + γ is on both sides of a compound, and is only offered once.
+  options = regions_of(system.diagram.shape)
+    .filter(other => other != :slush(:right_of_peak))
+    .map(other => region_label(system, other))
   Question {
     topic: "Regions",
     prompt: "Which phases are present in a mixture of {composition_text(system, overall)} at {temperature_text(temperature)}?",
-    answer: :choice(
-      regions_of(system.diagram.shape).map(other => region_label(system, other)),
-      right,
-    ),
+    answer: :choice(options, right),
     working: "The point is {whereabouts(region)}.",
     overall,
     instant: Instant { temperature },

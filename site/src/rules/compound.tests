@@ -1,27 +1,14 @@
 import json
 import ./cooling { Change, Instant, Sample }
-import ./diagram { Compound, Diagram, Fault, Flank, Shape, Spot }
+import ./diagram { Fault }
 import ./editing { Setting, Wish, slide, straightened, typed, value_of }
 import ./ledger { weigh }
 import ./mixture { Progress }
 import ./regions { Phase, region_at }
-import ./systems { System }
+import ./systems { Preset, System }
 import ./units { Share, Temperature }
 
-const example = Diagram(Shape {
-  a: Flank { melts_at: 8000, limit: 1000, cold_limit: 200 },
-  b: Flank { melts_at: 6000, limit: 500, cold_limit: 100 },
-  middle: :compound(Compound {
-    peak: Spot { share: 6000, temperature: 7000 },
-    left: Spot { share: 4000, temperature: 5000 },
-    right: Spot { share: 8000, temperature: 4000 },
-  }),
-  cold_temperature: 0,
-  floor: 0,
-  ceiling: 10_000,
-}) catch _ {
-  panic("the example is illegal")
-}
+const example = Preset.plain_compound.system().diagram
 
 const alpha = Phase.solid(:a)
 const beta = Phase.solid(:b)

@@ -1,6 +1,6 @@
 // Makes varied diagrams for generated tests, by dragging a preset about as a person might.
 import ./cooling { Sample }
-import ./diagram { Diagram }
+import ./diagram { Diagram, Side }
 import ./editing { Setting, slide, value_of }
 import ./systems { Preset }
 import ./units { Share, whole }
@@ -20,15 +20,16 @@ pub fn Dragged.diagram(self) -> Diagram {
 }
 
 // The compositions at which the cooling changes its kind are rare, so they have cases of their own.
-pub type Choice = anywhere(Share) | eutectic | limit_a | limit_b
+pub type Choice = anywhere(Share) | eutectic(Side) | limit_a | limit_b | compound
 
 pub fn Dragged.sample(self, choice: Choice) -> Sample {
   diagram = @diagram()
   overall = match choice {
     :anywhere(share) => share
-    :eutectic => diagram.shape.foot(:a).share
+    :eutectic(side) => diagram.shape.foot(side.slope()).share
     :limit_a => diagram.shape.a.limit
     :limit_b => whole - diagram.shape.b.limit
+    :compound => diagram.shape.top(diagram.shape.facing(:a)).share
   }
 
   Sample { diagram, overall }

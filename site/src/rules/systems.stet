@@ -1,6 +1,6 @@
 // A diagram together with the names of its substances, and some well-known ones to start from.
 import json { Json }
-import ./diagram { Diagram, Flank, Shape, Side, Spot }
+import ./diagram { Compound, Diagram, Flank, Shape, Side, Spot }
 
 pub const max_name_length = 12
 
@@ -21,6 +21,8 @@ pub table Preset      | label: Str                | note: Str {
   diopside_anorthite  | "Diopside and anorthite"  | "A basalt magma in miniature"
   benzene_naphthalene | "Benzene and naphthalene" | "Freezing-point depression"
   plain               | "A and B"                 | "Round numbers and straight lines"
+  plain_compound      | "A, B and a compound"     | "Two eutectics, with round numbers"
+  magnesium_lead      | "Magnesium and lead"      | "A compound whose formula can be found"
 }
 
 // The melting points, eutectics and limits are the usual textbook figures, by mass. The bows are
@@ -96,6 +98,39 @@ pub fn Preset.system(self) -> System {
       cold_temperature: 0,
       floor: 0,
       ceiling: 10_000,
+    })
+    :plain_compound => build("A", "B", Shape {
+      a: Flank { melts_at: 8000, limit: 1000, cold_limit: 200 },
+      b: Flank { melts_at: 6000, limit: 500, cold_limit: 100 },
+      middle: :compound(Compound {
+        peak: Spot { share: 6000, temperature: 7000 },
+        left: Spot { share: 4000, temperature: 5000 },
+        right: Spot { share: 8000, temperature: 4000 },
+      }),
+      cold_temperature: 0,
+      floor: 0,
+      ceiling: 10_000,
+    })
+    :magnesium_lead => build("Mg", "Pb", Shape {
+      a: Flank {
+        melts_at: 6500,
+        limit: 4170,
+        cold_limit: 200,
+        liquidus_bow: 45,
+        solidus_bow: 10,
+        solvus_bow: 75,
+      },
+      b: Flank { melts_at: 3275, limit: 70, cold_limit: 0, solvus_bow: 60 },
+      middle: :compound(Compound {
+        peak: Spot { share: 8100, temperature: 5500 },
+        left: Spot { share: 6680, temperature: 4660 },
+        right: Spot { share: 9780, temperature: 2490 },
+        left_bow: 75,
+        right_bow: 80,
+      }),
+      cold_temperature: 0,
+      floor: 0,
+      ceiling: 7000,
     })
   }
 }

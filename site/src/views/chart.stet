@@ -36,11 +36,15 @@ pub view Chart(system: System, plot: Plot, shows_names: Bool) {
   <CompositionAxis system={system} frame={plot.frame}/>
   for slope in plot.shape.slopes() {
     for boundary in Boundary.all {
+      if slope.solid == :compound and boundary != :liquidus { continue }
       <path
         class="boundary {boundary.name} side-{slope.name}"
         d={plot.arc(boundary, slope).path()}
       />
     }
+  }
+  if plot.shape.has_compound() {
+    <path class="boundary compound-line" d={plot.compound_line()}/>
   }
   for eutectic in plot.shape.eutectics() {
     <path class="boundary eutectic-line" d={plot.eutectic_line(eutectic)}/>

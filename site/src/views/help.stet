@@ -19,6 +19,10 @@ pub view Help(on.close, children: view()) {
       </dd>
       <dt>"Solvus"</dt>
       <dd>"A solid can hold no more of the other substance, so a second solid appears."</dd>
+      <dt>"Compound"</dt>
+      <dd>
+        "γ is a solid of one fixed composition, drawn as an upright line. It melts at a peak, and each side of it has a eutectic of its own."
+      </dd>
       <dt>"Tie line"</dt>
       <dd>
         "The level line through a sample. Its ends are the phases' compositions, and there's more of the nearer one."
