@@ -41,6 +41,10 @@ test "20% B cools through the left side" {
 
 test "70% B cools through the right side, wherever the left eutectic is" {
   tab = open_compound()
+  tab.click("Numbers")
+  enter(tab, "Left eutectic temperature", each("500", "300"))
+  expect tab.count(css(".complaint")) == 0
+  tab.click("Sample")
   place_sample(tab, "70", "475")
   expect ledger(tab)[..2]
     == ["liquid | 66.67 g | 75.00% | 50.00 g", "γ | 33.33 g | 60.00% | 20.00 g"]
@@ -53,10 +57,13 @@ test "70% B cools through the right side, wherever the left eutectic is" {
   expect ledger(tab)[..2] == ["γ | 72.97 g | 60.00% | 43.78 g", "β | 27.03 g | 97.00% | 26.22 g"]
   expect tab.texts(css("figcaption")) == ["Sketch: grains of γ, layered eutectic."]
   expect ["compound", "b", "a"].map(tone => tab.count(css("#layers-0 .tone-{tone}"))) == [1, 1, 0]
-  for (percent, region) in [("59", "α + γ"), ("61", "L + γ")] {
-    place_sample(tab, percent, "450")
-    expect tab.texts(css(".readout h2")) == [region]
-  }
+}
+
+test "at one temperature, one side of the compound is solid and the other isn't" {
+  (percent, region) = each(("59", "α + γ"), ("61", "L + γ"))
+  tab = open_compound()
+  place_sample(tab, percent, "450")
+  expect tab.texts(css(".readout h2")) == [region]
 }
 
 test "the compound's own composition pauses at the peak, and is then all γ" {

@@ -1,11 +1,9 @@
 import test_tabs { BrowserTab, css, open_tab, role }
-import ./helpers { choose_example, corners, drag, open_plain, plain_corners, point_at, pull }
+import ./helpers {
+  choose_example, corners, drag, open_plain, plain_corners, point_at, pull, reason, setting,
+}
 
 with test_tabs
-
-fn reason(tab: BrowserTab) -> Text { tab.texts(css(".notice .stopped")).join("") }
-
-fn setting(tab: BrowserTab, handle: Str) -> Text? { tab.attribute(handle, "aria-valuetext") }
 
 test "each corner moves only in the ways that it can" {
   tab = open_plain()

@@ -43,6 +43,10 @@ pub fn drag(tab: BrowserTab, from: (F64, F64), to: (F64, F64)) {
   tab.pointer_up()
 }
 
+pub fn reason(tab: BrowserTab) -> Text { tab.texts(css(".notice .stopped")).join("") }
+
+pub fn setting(tab: BrowserTab, handle: Str) -> Text? { tab.attribute(handle, "aria-valuetext") }
+
 // The numbers that are printed on the diagram.
 pub fn corners(tab: BrowserTab) -> Text { tab.texts(css("#diagram .value")).join(" | ") }
 

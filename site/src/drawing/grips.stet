@@ -8,11 +8,19 @@ import ./steering { Aim, obeys, steer }
 
 pub type Grip =
   | melting_point(Side)
+  | peak
+  | compound_line
   | eutectic(Eutectic)
   | eutectic_line(Eutectic)
   | limit(Side)
   | cold_limit(Side)
   | bend(Boundary, Slope)
+
+// Whether a shape has the numbers that it moves.
+pub fn Grip.is_on(self, shape: Shape) -> Bool {
+  (sideways(self).map(it => it.is_on(shape)) else true)
+    and (upright(self).map(it => it.is_on(shape)) else true)
+}
 
 // Dragged values land on round numbers, and an arrow key moves by the same steps.
 pub const share_step = percent / 2
@@ -27,6 +35,7 @@ const bendable_width = 30.0
 // The grips that have a handle drawn on them. A cold limit that's off the axis has none.
 pub fn handles(plot: Plot) -> List<Grip> {
   var found = plot.shape.eutectics().map(eutectic => Grip.eutectic(eutectic))
+  if plot.shape.has_compound() { found.insert(1, :peak) }
   for side in Side.all {
     found.append([:melting_point(side), :limit(side)])
     if plot.shape.cold_temperature >= plot.shape.floor { found.push(:cold_limit(side)) }
@@ -49,6 +58,7 @@ fn is_bendable(plot: Plot, boundary: Boundary, slope: Slope) -> Bool {
 pub fn Grip.position(self, plot: Plot) -> Point {
   match self {
     :melting_point(side) => plot.arc(:liquidus, side.slope()).top
+    :peak | :compound_line => plot.at(plot.shape.compound().peak)
     :eutectic(eutectic) | :eutectic_line(eutectic) => plot.eutectic(eutectic)
     :limit(side) => plot.arc(:solvus, side.slope()).top
     :cold_limit(side) => plot.uncut_arc(:solvus, side.slope()).bottom
@@ -58,6 +68,7 @@ pub fn Grip.position(self, plot: Plot) -> Point {
 
 // The number that moving sideways changes.
 pub table sideways(grip: Grip) -> Setting? {
+  :peak or :compound_line                => :compound_share
   :eutectic(eutectic)                    => :eutectic_share(eutectic)
   :limit(side)                           => :limit(side)
   :cold_limit(side)                      => :cold_limit(side)
@@ -69,6 +80,7 @@ pub table sideways(grip: Grip) -> Setting? {
 
 // The number that moving up or down changes.
 pub table upright(grip: Grip) -> Setting? {
+  :peak                => :melting_point(:compound)
   :melting_point(side) => :melting_point(side.slope().solid)
   :eutectic(eutectic) or :eutectic_line(eutectic) => :eutectic_temperature(eutectic)
   else                 => none
@@ -87,6 +99,7 @@ pub fn line_at(plot: Plot, point: Point, reach: F64) -> Grip? {
   var found: Grip? = none, best = reach
   for slope in plot.shape.slopes() {
     for boundary in Boundary.all {
+      if slope.solid == :compound and boundary != :liquidus { continue }
       distance = plot.arc(boundary, slope).distance(point)
       if distance > best { continue }
       end: Grip = if boundary == :liquidus {
@@ -108,6 +121,14 @@ pub fn line_at(plot: Plot, point: Point, reach: F64) -> Grip? {
     }
   }
 
+  if plot.shape.has_compound() {
+    peak = Grip.peak.position(plot)
+    distance = (point.x - peak.x).abs()
+    if peak.y < point.y < plot.frame.bottom() and distance <= best {
+      (found, best) = (:compound_line, distance)
+    }
+  }
+
   for eutectic in plot.shape.eutectics() {
     (left, right) = plot.ends(eutectic)
     if left.x <= point.x <= right.x and (point.y - left.y).abs() <= best {
@@ -121,6 +142,8 @@ pub fn line_at(plot: Plot, point: Point, reach: F64) -> Grip? {
 // Drags a grip from one point to another. `plot` and `diagram` are as they were when it was
 // pressed.
 pub fn pull(diagram: Diagram, plot: Plot, grip: Grip, from: Point, to: Point) -> Slide {
+  require grip.is_on(diagram.shape)
+
   claim obeys(diagram, grip, aim_of_drag(plot, grip, from, to), result)
 
   steer(diagram, grip, aim_of_drag(plot, grip, from, to))
@@ -161,6 +184,8 @@ pub type Steps = Int where -10 <= it <= 10
 
 // Moves a grip by some steps to the right, or else by some steps up.
 pub fn nudge(diagram: Diagram, grip: Grip, right: Steps, up: Steps) -> Slide {
+  require grip.is_on(diagram.shape)
+
   claim never panics
   claim obeys(diagram, grip, aim_of_key(diagram.shape, grip, right, up), result)
 
@@ -168,6 +193,8 @@ pub fn nudge(diagram: Diagram, grip: Grip, right: Steps, up: Steps) -> Slide {
 }
 
 fn aim_of_key(shape: Shape, grip: Grip, right: Steps, up: Steps) -> Aim {
+  require grip.is_on(shape)
+
   // A step is 1 °C or 0.5%, in the direction of the key.
   claim if right == 0 and upright(grip) is some(setting) {
     result == Aim { up: value_of(shape, setting) + up * degree }

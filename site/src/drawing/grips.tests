@@ -30,7 +30,7 @@ test "a corner that isn't stopped ends up under the pointer, to the nearest step
   // Half a step is 0.25% or 0.5 °C, and a drag of under 1.5 units doesn't count.
   end = grip.position(plot_of(moved.diagram))
   can_go_sideways = grip is not :melting_point(_)
-  can_go_up = grip is :melting_point(_) | :eutectic(_)
+  can_go_up = grip is :melting_point(_) | :eutectic(_) | :peak
   half_a_degree = plot.frame.y(0) - plot.frame.y(5)
   expect (end.x - start.x - if can_go_sideways { F64(right) } else { 0.0 }).abs() <= 1.3
   expect (end.y - start.y - if can_go_up { F64(down) } else { 0.0 }).abs()

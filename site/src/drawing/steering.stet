@@ -8,13 +8,15 @@ import ./grips { Grip, sideways, upright }
 pub data Aim { across: Wish? = none, up: Wish? = none }
 
 pub fn steer(diagram: Diagram, grip: Grip, aim: Aim) -> Slide {
+  require grip.is_on(diagram.shape)
+
   claim never panics
   claim obeys(diagram, grip, aim, result)
 
   first = slide_if(diagram, sideways(grip), aim.across)
   second = slide_if(first.diagram, upright(grip), aim.up)
 
-  // Only the eutectic has two numbers, and moving it up or down doesn't free it sideways.
+  // Only a eutectic or the peak has two numbers, and moving it up or down doesn't free it sideways.
   prove if first.stopped_by is some(fault) {
     is_held(second.diagram, sideways(grip), aim.across, fault)
   } by {
@@ -35,6 +37,8 @@ pub fn steer(diagram: Diagram, grip: Grip, aim: Aim) -> Slide {
 }
 
 fn slide_if(diagram: Diagram, setting: Setting?, wish: Wish?) -> Slide {
+  require setting.map(it => it.is_on(diagram.shape)) else true
+
   claim if result.stopped_by is some(fault) { is_held(result.diagram, setting, wish, fault) }
 
   if setting is some(moving) and wish is some(value) { return slide(diagram, moving, value) }
@@ -71,14 +75,17 @@ spec fn goes_as_far_as_it_can(
 
 // No other number changes, but for the foot of a solvus that its limit pushes.
 spec fn leaves_the_rest(before: Diagram, grip: Grip, after: Diagram) -> Bool {
+  if after.shape.has_compound() != before.shape.has_compound() { return false }
   every other: Setting {
-    expected = match sideways(grip) {
-      some(setting) =>
-        Proposal { diagram: before, setting, value: value_of(after.shape, setting) }.number(other)
-      none => value_of(before.shape, other)
-    }
+    if other.is_on(before.shape) {
+      expected = match sideways(grip) {
+        some(setting) =>
+          Proposal { diagram: before, setting, value: value_of(after.shape, setting) }.number(other)
+        none => value_of(before.shape, other)
+      }
 
-    other == upright(grip) or value_of(after.shape, other) == expected
+      other == upright(grip) or value_of(after.shape, other) == expected
+    }
   }
 }
 

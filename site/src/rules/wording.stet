@@ -46,6 +46,13 @@ pub table eutectic_name(eutectic: Eutectic) -> Str {
   :right => "right eutectic"
 }
 
+// The same, to start a label with.
+pub table eutectic_label(eutectic: Eutectic) -> Str {
+  :only  => "Eutectic"
+  :left  => "Left eutectic"
+  :right => "Right eutectic"
+}
+
 pub fn region_label(system: System, region: Region) -> Text {
   region.phases().map(phase => symbol(system, phase)).join(" + ")
 }
@@ -68,7 +75,7 @@ pub fn title(system: System) -> Text {
 pub fn fault_text(system: System, fault: Fault) -> Text {
   shape = system.diagram.shape
   match fault {
-    :melts_below_eutectic(slope) if shape.has_compound() => "The {eutectic_name(shape.eutectic_of(slope))} is the mixture that melts lowest on its side, so it has to stay at least 1 °C below the melting point of {substance(system, slope.solid)}."
+    :melts_below_eutectic(slope) if shape.has_compound() => "The {eutectic_name(shape.eutectic_of(slope))} has to stay at least 1 °C below the melting point of {substance(system, slope.solid)}."
     :melts_below_eutectic(slope) => "The eutectic is the mixture that melts lowest, so it has to stay at least 1 °C below the melting point of {substance(system, slope.solid)}."
     :limit_meets_eutectic(slope) if slope.solid == :compound => "The compound and the {eutectic_name(shape.eutectic_of(slope))} have to stay at least 1% apart, with the compound between the two eutectics."
     :limit_meets_eutectic(slope) => "The solubility limit on the {system.name(slope.side)} side has to stay at least 1% short of the {eutectic_name(shape.eutectic_of(slope))}, to keep the solidus from crossing the liquidus."

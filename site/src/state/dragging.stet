@@ -1,9 +1,9 @@
 // What the pointer and the arrow keys do on the diagram.
-import ../drawing/frame { Point }
+import ../drawing/frame { Point, nearest }
 import ../drawing/grips { Grip, Steps }
 import ../drawing/plot { Plot }
 import ../rules/systems { System }
-import ../rules/units { snap }
+import ../rules/units { snap, whole }
 import ./bench
 import ./crucible
 import ./layout
@@ -20,11 +20,12 @@ var hold: Hold? = none
 // The grip that the pointer is over or holding.
 pub var active: Grip? = none
 
-// The handle that has the keyboard's focus.
+// The handle that has the keyboard's focus, or had it when it was taken off the diagram.
 var focused: Grip? = none
 
 // The grip to explain. The pointer's comes first, since the focus stays where it was left.
-pub live explained = if @active is none { @focused } else { @active }
+pub live explained =
+  [@active, @focused].filter_map(it => it).first_where(grip => grip.is_on(bench.shape))
 
 // Where the pointer has dragged to, once it has left the place where it was pressed.
 pub var dragged_to: Point? = none
@@ -51,17 +52,24 @@ pub fn press(event: PointerEvent) {
   if @active is none { place_sample(from) }
 }
 
-// The sample lands on round numbers, or on the eutectic's own if it's near them.
+// The sample lands on round numbers, or on a eutectic's or the compound's own if it's near them.
 fn place_sample(point: Point) {
-  (plot, eutectic) = (layout.plot, layout.plot.eutectic(:only))
-  share = snap(plot.frame.share_at(point.x), grips.share_step)
-  temperature = snap(plot.frame.temperature_at(point.y), grips.temperature_step)
+  (frame, shape) = (layout.plot.frame, layout.plot.shape)
+  var spots = shape.eutectics().map(eutectic => shape.eutectic(eutectic))
+  if shape.middle is :compound(compound) { spots.push(compound.peak) }
+  spot = spots.min_by(it => nearest(100.0 * (point.x - frame.x(it.share)).abs()))
+    else panic("there's a eutectic")
+  is_on_spot = (point.x - frame.x(spot.share)).abs() < slack
+  share = if is_on_spot { Int(spot.share) } else { snap(frame.share_at(point.x), grips.share_step) }
+
+  // The other side's eutectic temperature means nothing to it.
+  level = if is_on_spot { spot } else { shape.foot(shape.slope_at(share.clamp(0, whole))) }
   crucible.place(
-    if (point.x - eutectic.x).abs() < slack { plot.shape.eutectic(:only).share } else { share },
-    if (point.y - eutectic.y).abs() < slack {
-      plot.shape.eutectic(:only).temperature
+    share,
+    if (point.y - frame.y(level.temperature)).abs() < slack {
+      level.temperature
     } else {
-      temperature
+      snap(frame.temperature_at(point.y), grips.temperature_step)
     },
   )
 }

@@ -34,10 +34,10 @@ pub view Board() {
 }
 
 table cursor(grip: Grip?) -> Literal {
-  none                                    => "aim"
+  none => "aim"
   some(:melting_point(_)) or some(:eutectic_line(_)) => "upright"
-  some(:limit(_)) or some(:cold_limit(_)) => "sideways"
-  else                                    => "free"
+  some(:limit(_)) or some(:cold_limit(_)) or some(:compound_line) => "sideways"
+  else => "free"
 }
 
 view Handle(grip: Grip) {

@@ -3,15 +3,19 @@ import ../drawing/grips { Grip, sideways }
 import ../rules/editing { value_of }
 import ../rules/systems { System }
 import ../rules/units { temperature_text }
-import ../rules/wording { composition_text }
+import ../rules/wording { composition_text, eutectic_label }
 
 pub fn name(system: System, grip: Grip) -> Text {
   match grip {
     :melting_point(side) => "Melting point of {system.name(side)}"
-    :eutectic(_) => "Eutectic point"
-    :eutectic_line(_) => "Eutectic line"
+    :peak => "Compound's peak"
+    :compound_line => "Compound's line"
+    :eutectic(eutectic) => "{eutectic_label(eutectic)} point"
+    :eutectic_line(eutectic) => "{eutectic_label(eutectic)} line"
     :limit(side) => "Solubility limit in {system.name(side)}"
     :cold_limit(side) => "Cold solubility in {system.name(side)}"
+    :bend(:liquidus, :left_of_peak) => "Liquidus left of the peak"
+    :bend(:liquidus, :right_of_peak) => "Liquidus right of the peak"
     :bend(:liquidus, slope) => "Liquidus on the {system.name(slope.side)} side"
     :bend(:solidus, slope) => "Solidus on the {system.name(slope.side)} side"
     :bend(:solvus, slope) => "Solvus on the {system.name(slope.side)} side"
@@ -21,7 +25,10 @@ pub fn name(system: System, grip: Grip) -> Text {
 pub fn meaning(system: System, grip: Grip) -> Text {
   match grip {
     :melting_point(side) => "Pure {system.name(side)} freezes here, all at one temperature."
-    :eutectic(_) => "The mixture that melts at the lowest temperature."
+    :peak => "The compound, γ, freezes here, all at one temperature."
+    :compound_line => "γ dissolves nothing, so it only has this one composition."
+    :eutectic(:only) => "The mixture that melts at the lowest temperature."
+    :eutectic(_) => "The mixture that melts lowest on this side of the compound."
     :eutectic_line(_) => "Any liquid that's left freezes here, into both solids at once."
     :limit(side) =>
       "The most {system.name(side.other())} that solid {system.name(side)} can dissolve."

@@ -3,7 +3,7 @@ import unicode
 import ../rules/diagram { Side }
 import ../rules/editing { Setting, Wish, straightened, value_of }
 import ../rules/systems { Name, max_name_length }
-import ../rules/wording { fault_text, substance }
+import ../rules/wording { eutectic_label, fault_text, substance }
 import ../state/bench
 import ./entry_fields { ShareField, TemperatureField }
 import ./grip_words
@@ -15,7 +15,12 @@ pub view Numbers() {
     </p>
     <Names/>
     <Pair settings={[:melting_point(:a), :melting_point(:b)]}/>
-    <Pair settings={[:eutectic_share(:only), :eutectic_temperature(:only)]}/>
+    if bench.shape.has_compound() {
+      <Pair settings={[:compound_share, :melting_point(:compound)]}/>
+    }
+    for eutectic in bench.shape.eutectics() {
+      <Pair settings={[:eutectic_share(eutectic), :eutectic_temperature(eutectic)]}/>
+    }
     <Pair settings={[:limit(:a), :limit(:b)]}/>
     <Pair settings={[:cold_limit(:a), :cold_limit(:b)]}/>
     <Pair settings={[:cold_temperature]}/>
@@ -32,8 +37,8 @@ fn label(setting: Setting) -> Text {
     :limit(side) => grip_words.name(bench.system, :limit(side))
     :cold_limit(side) => grip_words.name(bench.system, :cold_limit(side))
     :compound_share => "Compound composition"
-    :eutectic_share(_) => "Eutectic composition"
-    :eutectic_temperature(_) => "Eutectic temperature"
+    :eutectic_share(eutectic) => "{eutectic_label(eutectic)} composition"
+    :eutectic_temperature(eutectic) => "{eutectic_label(eutectic)} temperature"
     :cold_temperature => "Cold limits' temperature"
     :floor => "Bottom of the axis"
     :ceiling => "Top of the axis"
@@ -60,7 +65,7 @@ view Pair(settings: [Setting]) {
   <div class="field-pair">
     for i, setting in settings key i {
       current = value_of(bench.shape, setting)
-      if setting is :eutectic_share(_) | :limit(_) | :cold_limit(_) {
+      if setting is :compound_share | :eutectic_share(_) | :limit(_) | :cold_limit(_) {
         <ShareField
           label={label(setting)}
           unit="% {bench.system.name_b}"
