@@ -1,8 +1,9 @@
 // Changing a diagram that has a compound, by the pointer, the keys and the Numbers tab.
-import test_tabs { BrowserTab, css }
+import test_tabs { BrowserTab, css, open_tab }
 import ./helpers {
   choose_example, compound_corners, corners, drag, enter, open_compound, point_at, reason, setting,
 }
+import ./rules/systems { Preset }
 
 with test_tabs
 
@@ -182,4 +183,45 @@ test "a click puts the sample exactly on the compound, or on its own side's eute
     tab.pointer_up()
     expect setting(tab, "Sample point") == place
   }
+}
+
+test "each of the examples with one eutectic takes a compound, and Undo gives it back" {
+  preset = each(Preset.all[..7])
+  tab = open_tab("/")
+  choose_example(tab, preset.label)
+  (before, names) = (corners(tab), tab.texts(css("#diagram .substance")))
+  tab.click("Numbers")
+  tab.click("Add a compound")
+  expect tab.is_visible("Remove the compound") and tab.count(css("#diagram .eutectic-line")) == 2
+  expect corners(tab).cut_text("γ").0 == before.cut_last('|').0 + "| "
+  expect tab.texts(css("#diagram .substance")) == names
+  tab.click("Undo")
+  expect corners(tab) == before and tab.is_visible("Add a compound")
+}
+
+test "removing the compound keeps the melting points and one eutectic, and can be undone" {
+  tab = open_numbers()
+  enter(tab, "Melting point of the compound", "750")
+  tab.click("Remove the compound")
+  expect corners(tab) == "800 °C | 10% | 2% | 600 °C | 95% | 99% | 80%, 400 °C"
+  expect tab.is_focused("Add a compound") and not tab.is_visible(peak)
+  tab.click("Undo")
+  expect corners(tab) == compound_corners.replace("700", "750")
+}
+
+test "if the limits leave no room for a compound, the page says so" {
+  tab = open_tab("/")
+  choose_example(tab, "A and B")
+  tab.click("Numbers")
+  enter(tab, "Solubility limit in A", "58.5")
+  enter(tab, "Solubility limit in B", "62")
+  tab.click("Add a compound")
+  expect tab.has_text(
+    css(".complaint"),
+    "no room. The two solubility limits have to be at least 4% apart",
+  )
+  enter(tab, "Solubility limit in B", "62.5")
+  expect tab.count(css(".complaint")) == 0
+  tab.click("Add a compound")
+  expect corners(tab).ends_with("γ: 60.5%, 700 °C | 59.5%, 400 °C | 61.5%, 400 °C")
 }

@@ -6,7 +6,7 @@ import ./ledger { weigh }
 import ./mixture { Progress }
 import ./regions { Phase, region_at }
 import ./systems { Preset, System }
-import ./units { Share, Temperature }
+import ./units { Temperature }
 
 const example = Preset.plain_compound.system().diagram
 
@@ -106,4 +106,33 @@ test "a compound reads back from JSON, unless it's out of order or has a third e
   expect json.try_decode<System>(text.replace(`"share":6000`, `"share":8500`)) is none
   third = `"eutectic_share":5000,"eutectic_temperature":3000,"compound"`
   expect json.try_decode<System>(text.replace(`"compound"`, third)) is none
+}
+
+test "a new compound and its eutectics are evenly spaced between the limits" {
+  plain = Preset.plain.system().diagram
+  middle = Compound {
+    left: Spot { share: 3800, temperature: 4000 },
+    peak: Spot { share: 5500, temperature: 7000 },
+    right: Spot { share: 7300, temperature: 4000 },
+  }
+
+  expect with_compound(plain).shape == Shape { ..plain.shape, middle: :compound(middle) }
+}
+
+test "a compound needs 4% between the limits" {
+  narrowed = typed(Preset.plain.system().diagram, :limit(:a), 5850)
+  expect with_compound(typed(narrowed, :limit(:b), 6250)).shape.compound().peak.share == 6050
+  expect with_compound(typed(narrowed, :limit(:b), 6249)) fails NoRoom {}
+}
+
+test "a new compound only straightens the lines that would cross" {
+  bent = typed(typed(Preset.plain.system().diagram, :liquidus_bow(:a), -60), :liquidus_bow(:b), 30)
+  shape = with_compound(bent).shape
+  expect (shape.a.liquidus_bow, shape.b.liquidus_bow) == (0, 30)
+}
+
+test "the colder eutectic outlasts the compound" {
+  expect without_compound(example).shape.eutectic(:only) == Spot { share: 8000, temperature: 4000 }
+  colder = typed(example, :eutectic_temperature(:left), 3000)
+  expect without_compound(colder).shape.eutectic(:only) == Spot { share: 4000, temperature: 3000 }
 }

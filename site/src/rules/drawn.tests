@@ -1,4 +1,5 @@
 // Makes varied diagrams for generated tests, by dragging a preset about as a person might.
+import ./compound { with_compound }
 import ./cooling { Sample }
 import ./diagram { Diagram, Side }
 import ./editing { Setting, slide, value_of }
@@ -7,10 +8,15 @@ import ./units { Share, whole }
 
 pub type Distance = Int where -12_000 <= it <= 12_000
 
-pub data Dragged { preset: Preset, moves: List<(Setting, Distance)> }
+// If it `gains_compound`, the preset is given one first, unless it has one.
+pub data Dragged { preset: Preset, gains_compound: Bool = false, moves: List<(Setting, Distance)> }
 
 pub fn Dragged.diagram(self) -> Diagram {
   var diagram = @preset.system().diagram
+  if @gains_compound and not diagram.shape.has_compound() {
+    diagram = with_compound(diagram) catch _ { panic("every preset has room for a compound") }
+  }
+
   for (setting, distance) in @moves {
     if not setting.is_on(diagram.shape) { continue }
     diagram = slide(diagram, setting, value_of(diagram.shape, setting) + distance).diagram

@@ -1,5 +1,6 @@
 // The diagram that's being worked on, with its history.
 import extra/undo
+import ../rules/compound { NoRoom, with_compound, without_compound }
 import ../rules/diagram { Fault, Side }
 import ../rules/editing { Setting, Slide, Wish, straightened, typed }
 import ../rules/systems { Name, System }
@@ -59,6 +60,16 @@ pub fn rename(side: Side, name: Name) {
 pub fn straighten() {
   drop_preview()
   keep(System { ..@kept, diagram: straightened(@kept.diagram) })
+}
+
+pub fn add_compound() fails NoRoom {
+  drop_preview()
+  keep(System { ..@kept, diagram: with_compound(@kept.diagram) })
+}
+
+pub fn remove_compound() {
+  drop_preview()
+  keep(System { ..@kept, diagram: without_compound(@kept.diagram) })
 }
 
 // Shows someone else's diagram. It only replaces the saved one if it's then changed.

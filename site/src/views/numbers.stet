@@ -1,8 +1,10 @@
 // The diagram's numbers as fields, for copying one from a book or a past paper.
 import unicode
+import ../rules/compound { room_needed }
 import ../rules/diagram { Side }
 import ../rules/editing { Setting, Wish, straightened, value_of }
 import ../rules/systems { Name, max_name_length }
+import ../rules/units { share_text }
 import ../rules/wording { eutectic_label, fault_text, substance }
 import ../state/bench
 import ./entry_fields { ShareField, TemperatureField }
@@ -15,6 +17,7 @@ pub view Numbers() {
     </p>
     <Names/>
     <Pair settings={[:melting_point(:a), :melting_point(:b)]}/>
+    <CompoundButton/>
     if bench.shape.has_compound() {
       <Pair settings={[:compound_share, :melting_point(:compound)]}/>
     }
@@ -82,6 +85,30 @@ view Pair(settings: [Setting]) {
     }
   </div>
   if not @complaint.is_empty() { <p class="complaint" role="alert">{@complaint}</p> }
+}
+
+view CompoundButton() {
+  var is_refused = false
+
+  task forget {
+    restart on bench.kept
+
+    @is_refused = false
+  }
+
+  fn toggle() {
+    if bench.shape.has_compound() { return bench.remove_compound() }
+    bench.add_compound() catch _ { @is_refused = true }
+  }
+
+  <button on.click={toggle()}>
+    if bench.shape.has_compound() { "Remove the compound" } else { "Add a compound" }
+  </button>
+  if @is_refused {
+    <p class="complaint" role="alert">
+      "There's no room. The two solubility limits have to be at least {share_text(room_needed)} apart, to fit a compound and its two eutectics between them."
+    </p>
+  }
 }
 
 view Names() {
