@@ -68,6 +68,8 @@ h2, h3 { font-family: var(--font-heading); font-weight: 700 }
 .numbers { display: grid; gap: 12px; justify-items: stretch }
 .numbers p { margin: 0 }
 .numbers > button { justify-self: start }
+.formula { padding: 8px 10px; border-radius: 8px; background: var(--desk); overflow-wrap: anywhere }
+.formula strong { font-size: 1.1rem }
 
 dialog.help { width: min(38rem, 100vw - 24px); max-width: none }
 .help > dl:not(.shortcuts) { display: grid; grid-template-columns: auto 1fr; gap: 6px 16px }

@@ -1,16 +1,36 @@
 // A diagram together with the names of its substances, and some well-known ones to start from.
 import json { Json }
 import ./diagram { Compound, Diagram, Flank, Shape, Side, Spot }
+import ./formula { Analysis }
+import ./units { MolarMass }
 
 pub const max_name_length = 12
 
 pub type Name = Text where not it.is_blank() and it.char_count() <= max_name_length
 
-pub data System { name_a: Name, name_b: Name, diagram: Diagram } where name_a != name_b
+// The molar masses aren't a part of the diagram, so no amount can depend on them.
+pub data System {
+  name_a: Name,
+  name_b: Name,
+  diagram: Diagram,
+  molar_mass_a: MolarMass? = none,
+  molar_mass_b: MolarMass? = none,
+} where name_a != name_b
+
 pub System is Json
 
 pub fn System.name(self, side: Side) -> Text {
   if side == :a { @name_a } else { @name_b }
+}
+
+pub fn System.molar_mass(self, side: Side) -> MolarMass? {
+  if side == :a { @molar_mass_a } else { @molar_mass_b }
+}
+
+// This takes a compound and both molar masses.
+pub fn System.analysis(self) -> Analysis? {
+  :compound(compound) = @diagram.shape.middle else return none
+  Analysis { share: compound.peak.share, mass_a: try @molar_mass_a, mass_b: try @molar_mass_b }
 }
 
 pub table Preset      | label: Str                | note: Str {
@@ -110,7 +130,7 @@ pub fn Preset.system(self) -> System {
       cold_temperature: 0,
       floor: 0,
       ceiling: 10_000,
-    })
+    }).weighing(2000, 6000)
     :magnesium_lead => build("Mg", "Pb", Shape {
       a: Flank {
         melts_at: 6500,
@@ -131,10 +151,14 @@ pub fn Preset.system(self) -> System {
       cold_temperature: 0,
       floor: 0,
       ceiling: 7000,
-    })
+    }).weighing(2431, 20_720)
   }
 }
 
 fn build(name_a: Name, name_b: Name, shape: Shape) -> System {
   System { name_a, name_b, diagram: Diagram(shape) catch _ { panic("a preset is illegal") } }
+}
+
+fn System.weighing(self, molar_mass_a: MolarMass, molar_mass_b: MolarMass) -> System {
+  System { ..self, molar_mass_a, molar_mass_b }
 }

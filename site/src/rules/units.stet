@@ -12,6 +12,11 @@ pub const coldest = -273 * degree
 pub const hottest = 4000 * degree
 pub type Temperature = Int where coldest <= it <= hottest
 
+// Molar masses are in hundredths of a gram per mole.
+pub const lightest = 100
+pub const heaviest = 200_000
+pub type MolarMass = Int where lightest <= it <= heaviest
+
 // Writes a count of hundredths with both decimals, for a column of figures.
 pub fn hundredths(count: Int) -> Text {
   sign = if count < 0 { "−" } else { "" }

@@ -1,5 +1,6 @@
 // What the page calls phases, regions, diagrams and faults.
 import ./diagram { Eutectic, Fault, Solid, Spot }
+import ./formula { Count, Formula }
 import ./regions { Phase, Region }
 import ./systems { System }
 import ./units { coldest, hottest, share_text, temperature_text }
@@ -59,6 +60,31 @@ pub fn region_label(system: System, region: Region) -> Text {
 
 pub fn composition_text(system: System, share: Int) -> Text {
   "{share_text(share)} {system.name_b}"
+}
+
+pub fn formula_text(system: System, formula: Formula) -> Text {
+  with_subscripts(system, subscript(formula.m), subscript(formula.n))
+}
+
+table subscript(count: Count) -> Str {
+  1    => ""
+  2    => "₂"
+  3    => "₃"
+  4    => "₄"
+  5    => "₅"
+  else => "₆"
+}
+
+pub fn with_subscripts(system: System, of_a: Str, of_b: Str) -> Text {
+  "{bracketed(system.name_a)}{of_a}{bracketed(system.name_b)}{of_b}"
+}
+
+// Two parts of C₆H₆ would read as C₆H₆₂, so only a name that's like an element's symbol goes bare.
+fn bracketed(name: Str) -> Text {
+  match name.bytes {
+    ['A'..='Z'] | ['A'..='Z', 'a'..='z'] => name
+    else => "({name})"
+  }
 }
 
 pub fn spot_text(spot: Spot) -> Text {

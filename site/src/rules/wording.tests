@@ -63,3 +63,10 @@ test "a move that's stopped before two things meet is told the gap that's left" 
 
   expect says(fault, "at least {gap} ")
 }
+
+test "a formula leaves out a 1, and brackets a name that isn't like an element's symbol" {
+  expect formula_text(Preset.lead_tin.system(), Formula { m: 1, n: 6 }) == "PbSn₆"
+  expect formula_text(Preset.plain.system(), Formula { m: 5, n: 4 }) == "A₅B₄"
+  expect formula_text(Preset.benzene_naphthalene.system(), Formula { m: 3, n: 1 })
+    == "(C₆H₆)₃(C₁₀H₈)"
+}

@@ -4,6 +4,7 @@ import ../rules/compound { NoRoom, with_compound, without_compound }
 import ../rules/diagram { Fault, Side }
 import ../rules/editing { Setting, Slide, Wish, straightened, typed }
 import ../rules/systems { Name, System }
+import ../rules/units { MolarMass }
 import ./saving { Version }
 
 // Each tab works on a diagram of its own, and the one that was changed last is there next time.
@@ -67,9 +68,22 @@ pub fn add_compound() fails NoRoom {
   keep(System { ..@kept, diagram: with_compound(@kept.diagram) })
 }
 
+// The molar masses go too, since they could no longer be seen or changed.
 pub fn remove_compound() {
   drop_preview()
-  keep(System { ..@kept, diagram: without_compound(@kept.diagram) })
+  plain = without_compound(@kept.diagram)
+  keep(System { ..@kept, diagram: plain, molar_mass_a: none, molar_mass_b: none })
+}
+
+pub fn set_molar_mass(side: Side, mass: MolarMass?) {
+  drop_preview()
+  keep(
+    if side == :a {
+      System { ..@kept, molar_mass_a: mass }
+    } else {
+      System { ..@kept, molar_mass_b: mass }
+    }
+  )
 }
 
 // Shows someone else's diagram. It only replaces the saved one if it's then changed.

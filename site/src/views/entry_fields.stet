@@ -1,9 +1,10 @@
-// Fields for a composition and a temperature. Each reports its value once Enter is pressed or the
-// focus leaves, in the units that the rules count in.
+// Fields for a composition, a temperature and a molar mass. Each reports its value once Enter is
+// pressed or the focus leaves, in the units that the rules count in.
 import ../rules/editing { Wish }
 
 type Percent = Decimal(2)
 type Celsius = Decimal(1)
+type GramsPerMole = Decimal(2)
 
 pub view ShareField(label: Str, unit: Str, share: Int, on.enter: Wish) {
   <Labeled label={label} unit={unit}>
@@ -23,6 +24,18 @@ pub view TemperatureField(label: Str, temperature: Int, on.enter: Wish) {
       aria-label={label}
       value={Celsius.units(temperature)}
       on.change={on.enter(within_reach(value.units))}
+    />
+  </Labeled>
+}
+
+// This one may be left empty.
+pub view MolarMassField(label: Str, mass: Int?, on.enter: Int?) {
+  <Labeled label={label} unit="g/mol">
+    <input
+      aria-label={label}
+      inputmode="decimal"
+      value={mass.map(it => GramsPerMole.units(it))}
+      on.change={on.enter(value.map(it => it.units))}
     />
   </Labeled>
 }

@@ -9,6 +9,7 @@ import ../rules/wording { eutectic_label, fault_text, substance }
 import ../state/bench
 import ./entry_fields { ShareField, TemperatureField }
 import ./grip_words
+import ./molar_masses { MolarMasses }
 
 pub view Numbers() {
   <div class="numbers">
@@ -24,6 +25,7 @@ pub view Numbers() {
     for eutectic in bench.shape.eutectics() {
       <Pair settings={[:eutectic_share(eutectic), :eutectic_temperature(eutectic)]}/>
     }
+    if bench.shape.has_compound() { <MolarMasses/> }
     <Pair settings={[:limit(:a), :limit(:b)]}/>
     <Pair settings={[:cold_limit(:a), :cold_limit(:b)]}/>
     <Pair settings={[:cold_temperature]}/>

@@ -1,0 +1,81 @@
+// The molar masses, and the formula that they give.
+import test_tabs { BrowserTab, css, open_tab }
+import ./helpers {
+  choose_example, compound_corners, copied_address, corners, enter, ledger, open_compound,
+}
+
+with test_tabs
+
+const needs_masses = "Give both molar masses to find the formula."
+
+fn formula(tab: BrowserTab) -> Text {
+  tab.click("Numbers")
+  tab.texts(css(".formula")).join("")
+}
+
+fn masses(tab: BrowserTab) -> List<Text> {
+  tab.click("Numbers")
+  ["A", "B"].map(name => tab.value("Molar mass of {name}"))
+}
+
+test "the formula follows the compound's composition" {
+  tab = open_compound()
+  expect formula(tab) == "Formula: A₂B"
+  for (percent, words) in [
+    ("60.5", "Formula: A₂B"),
+    ("60.51", "No simple formula fits this composition."),
+    ("75", "Formula: AB"),
+  ] {
+    enter(tab, "Compound composition", percent)
+    expect formula(tab) == words
+  }
+
+  choose_example(tab, "Magnesium and lead")
+  expect formula(tab) == "Formula: Mg₂Pb"
+}
+
+test "a molar mass may be left empty, and changes no amounts" {
+  tab = open_compound()
+  before = ledger(tab)
+  tab.click("Numbers")
+  enter(tab, "Molar mass of A", "")
+  expect formula(tab) == needs_masses and masses(tab) == ["", "60.00"]
+  enter(tab, "Molar mass of A", "40.25")
+  expect formula(tab) == "Formula: AB" and masses(tab) == ["40.25", "60.00"]
+  tab.click("Sample")
+  expect ledger(tab) == before
+}
+
+test "a molar mass is from 1 to 2000 g/mol" {
+  tab = open_compound()
+  tab.click("Numbers")
+  for entry in ["0", "0.99", "2000.01", "-20", "99999999999"] {
+    enter(tab, "Molar mass of B", entry)
+    expect tab.has_text(css(".complaint"), "from 1 to 2000 g/mol")
+      and masses(tab) == ["20.00", "60.00"]
+  }
+
+  enter(tab, "Molar mass of A", "1.00")
+  enter(tab, "Molar mass of B", "2000.00")
+  expect tab.count(css(".complaint")) == 0 and masses(tab) == ["1.00", "2000.00"]
+}
+
+test "a link, a reload and Undo all carry the compound and the molar masses" {
+  tab = open_compound()
+  tab.click("Numbers")
+  enter(tab, "Melting point of the compound", "750")
+  enter(tab, "Molar mass of B", "60.01")
+  student = open_tab(copied_address(tab), browser: "student")
+  tab.reload()
+  tab.click("Numbers")
+  tab.click("Remove the compound")
+  expect not tab.is_visible("Molar mass of A")
+  tab.click("Add a compound")
+  expect formula(tab) == needs_masses and masses(tab) == ["", ""]
+  tab.click("Undo")
+  tab.click("Undo")
+  for each_tab in [tab, student] {
+    expect corners(each_tab) == compound_corners.replace("700", "750")
+    expect masses(each_tab) == ["20.00", "60.01"]
+  }
+}
