@@ -273,3 +273,15 @@ test "a tie line under 15% is given, however clear it is otherwise" {
   questions = write(System { name_a: "A", name_b: "B", diagram }, each(1..=20))
   expect questions.any(question => question.prompt.contains("The tie line runs"))
 }
+
+test "with a compound, a question that speaks of a eutectic says that it's its own sample's" (
+  dragged: Dragged,
+  number: SetNumber,
+) {
+  diagram = Dragged { ..dragged, gains_compound: true }.diagram()
+  for question in write(System { name_a: "A", name_b: "B", diagram }, number) {
+    own = if question.overall < diagram.shape.compound().peak.share { "left" } else { "right" }
+    expect not "{question.prompt} {question.working}".replace("{own} eutectic", "")
+      .contains("eutectic")
+  }
+}

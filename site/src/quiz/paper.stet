@@ -13,7 +13,7 @@ pub type SetNumber = Int where 1 <= it <= last_set
 // no room for it.
 pub fn write(system: System, number: SetNumber) -> List<Question> {
   var rng = random.new(number)
-  chosen = choose(system, edit rng)
+  chosen = choose(system, number, edit rng)
 
   // The first question may take many draws, so it has a stream of its own.
   var points = random.stream(number, 1)
@@ -27,7 +27,7 @@ pub fn write(system: System, number: SetNumber) -> List<Question> {
     sums.eutectic_share(chosen),
     sums.total_solid(chosen),
     sums.pause_length(chosen, edit rng),
-    sums.precipitate(system, chosen.sample.slope().side),
+    sums.precipitate(chosen),
     sums.unknown_sample(chosen, edit rng),
   ]
 

@@ -114,3 +114,71 @@ test "each sum agrees with cooling the sample that it's about" (
     }
   }
 }
+
+test "a set on the right side of a compound, worked out by hand" {
+  questions = write(Preset.plain_compound.system(), 2)
+  expect questions[0].prompt.ends_with("55% B at 250 °C?")
+  expect questions[4].prompt.starts_with(
+    "What mass of γ is there in 200 g of the 65% B sample at 550 °C?"
+  )
+  expect questions[7].prompt.contains("the right eutectic mixture pauses for 480 s")
+  expect questions[8].prompt.starts_with("Some β that is saturated at 400 °C")
+  expect questions[9].prompt.contains("20% primary grains of γ, and the rest is the left eutectic.")
+  expect answers(questions[..10]) == [
+    "Regions: α + γ",
+    "Liquidus: 625 °C",
+    "Eutectic: 400 °C",
+    "Phase rule: 0",
+    "Lever rule: 100 g",
+    "Structure: 25%",
+    "Two solids: 171.43 g",
+    "Cooling curve: 120 s",
+    "Solvus: 10.26%",
+    "Working backward: 44% B",
+  ]
+  expect questions[0].answer is :choice(options, _)
+    and options == ["L", "L + α", "L + γ", "L + β", "α", "β", "α + γ", "γ + β"]
+}
+
+// The sample that most of a set is about.
+fn main_sample(system: System, number: SetNumber) -> Sample {
+  question =
+    write(system, number).first_where(it => it.topic == "Liquidus") else panic("no liquidus")
+  Sample { diagram: system.diagram, overall: question.overall }
+}
+
+test "on any compound, the first two sets use both sides, and both γ and an end solid" (
+  dragged: Dragged,
+) {
+  system = System {
+    name_a: "A",
+    name_b: "B",
+    diagram: Dragged { ..dragged, gains_compound: true }.diagram(),
+  }
+
+  samples = [main_sample(system, 1), main_sample(system, 2)]
+  expect samples.count(sample => sample.overall < system.diagram.shape.compound().peak.share) == 1
+  expect samples.count(sample => sample.first_solid() == :solid(:compound)) == 1
+}
+
+test "the sets take each slope in turn, but for those that are too narrow or too flat" {
+  slopes = [Preset.plain_compound, :magnesium_lead].map(preset => {
+    List.filled_by(5, i => main_sample(preset.system(), i + 1).slope())
+  })
+
+  expect slopes[0] == [:a, :right_of_peak, :left_of_peak, :b, :a]
+  expect slopes[1] == [:a, :right_of_peak, :a, :right_of_peak, :a]
+}
+
+test "on each example with a compound, every kind of question is asked on both sides" {
+  system = each(Preset.plain_compound, Preset.magnesium_lead).system()
+  asked = List.filled_by(last_set, i => write(system, i + 1)).flat_map(questions => questions)
+  peak = system.diagram.shape.compound().peak.share
+  for topic in write(Preset.plain.system(), 1).map(question => question.topic) {
+    expect asked.any(it => it.topic == topic and it.overall < peak)
+
+    // Solid lead dissolves under 1% of magnesium, which is too little to ask about.
+    expect asked.any(it => it.topic == topic and it.overall > peak)
+      == (topic != "Solvus" or system.name_b == "B")
+  }
+}

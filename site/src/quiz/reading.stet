@@ -1,11 +1,12 @@
 // Questions that are answered by reading the diagram.
 import random { Rng }
 import ../rules/cooling { Instant }
+import ../rules/diagram { Shape }
 import ../rules/ledger { weigh }
 import ../rules/regions { Region, region_at, regions_of }
 import ../rules/systems { System }
 import ../rules/units { Share, Temperature, percent, temperature_text }
-import ../rules/wording { composition_text, phase_name, region_label }
+import ../rules/wording { composition_text, eutectic_name, phase_name, region_label }
 import ./question { Answer, Quantity, Question }
 import ./setup { Setup, reading_error, round_between, share_error }
 
@@ -28,17 +29,22 @@ pub fn phases_present(system: System, edit rng: Rng) -> Question? {
     topic: "Regions",
     prompt: "Which phases are present in a mixture of {composition_text(system, overall)} at {temperature_text(temperature)}?",
     answer: :choice(options, right),
-    working: "The point is {whereabouts(region)}.",
+    working: "The point is {whereabouts(system.diagram.shape, region)}.",
     overall,
     instant: Instant { temperature },
   }
 }
 
-table whereabouts(region: Region) -> Str {
-  :liquid        => "above the liquidus, so nothing has frozen"
-  :slush(_)      => "below the liquidus but above the solidus and the eutectic line, so it's partly frozen"
-  :solid(_)      => "between the diagram's edge and the solubility limit, so one solid holds it all"
-  :two_solids(_) => "below the eutectic line and between the two solubility limits"
+fn whereabouts(shape: Shape, region: Region) -> Text {
+  match region {
+    :liquid => "above the liquidus, so nothing has frozen"
+    :slush(slope) if slope.solid == :compound => "below the compound's liquidus but above the {eutectic_name(shape.eutectic_of(slope))} line, so it's partly frozen"
+    :slush(slope) => "below the liquidus but above the solidus and the {eutectic_name(shape.eutectic_of(slope))} line, so it's partly frozen"
+    :solid(:compound) => "on the compound's line"
+    :solid(_) => "between the diagram's edge and the solubility limit, so one solid holds it all"
+    :two_solids(:only) => "below the eutectic line and between the two solubility limits"
+    :two_solids(eutectic) => "below the {eutectic_name(eutectic)} line, and between the solubility limit and the compound"
+  }
 }
 
 // A point that has some solid, and is too far from any boundary to be misread.
@@ -95,7 +101,7 @@ pub fn last_liquid(setup: Setup) -> Question {
     topic: "Eutectic",
     prompt: "At what temperature does the last of the {composition_text(system, overall)} melt freeze?",
     answer: temperature_reading(system, foot.temperature),
-    working: "The liquid slides down the liquidus to the eutectic, at {composition_text(system, foot.share)}, and finishes freezing there.",
+    working: "The liquid slides down the liquidus to the {eutectic_name(setup.sample.eutectic())}, at {composition_text(system, foot.share)}, and finishes freezing there.",
     overall,
     instant: Instant { temperature: foot.temperature },
   }

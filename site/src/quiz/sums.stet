@@ -1,15 +1,15 @@
 // Questions that take a calculation with the lever rule.
 import random { Rng }
 import ../rules/cooling { Instant, Sample }
-import ../rules/diagram { Side }
+import ../rules/diagram { Eutectic, Side }
 import ../rules/mixture { Mixture, finished }
 import ../rules/regions { Phase }
 import ../rules/systems { System }
 import ../rules/units { Share, brief, percent, share_text, temperature_text }
-import ../rules/wording { composition_text, phase_name }
+import ../rules/wording { composition_text, eutectic_name, phase_name }
 import ./question { Quantity, Question }
 import ./replies { Unit }
-import ./setup { Setup, readable_slope, share_error, stretch }
+import ./setup { Setup, share_error, stretch }
 
 // A tie line, as seen from the phase that's asked about. `near` is that phase's end.
 data Lever { near: Share, overall: Share, far: Share }
@@ -47,6 +47,11 @@ fn eutectic_lever(setup: Setup) -> Lever {
   lever_of(setup.sample.mixture(arrival(setup.sample)), :liquid, setup.sample.first_solid())
 }
 
+// A sample is part "eutectic" if there's only one, and otherwise part "the left eutectic".
+fn article(eutectic: Eutectic) -> Str {
+  if eutectic == :only { "" } else { "the " }
+}
+
 pub fn crystal_mass(setup: Setup) -> Question? {
   (system, overall, grams) = (setup.system, setup.sample.overall, setup.grams)
   instant = Instant { temperature: try setup.slushy }
@@ -74,12 +79,12 @@ pub fn crystal_mass(setup: Setup) -> Question? {
 }
 
 pub fn eutectic_share(setup: Setup) -> Question {
-  (system, lever) = (setup.system, eutectic_lever(setup))
+  (system, lever, eutectic) = (setup.system, eutectic_lever(setup), setup.sample.eutectic())
   Question {
     topic: "Structure",
-    prompt: "Once the {composition_text(system, lever.overall)} sample is solid, what percentage of it is layered eutectic?",
+    prompt: "Once the {composition_text(system, lever.overall)} sample is solid, what percentage of it is {article(eutectic)}layered {eutectic_name(eutectic)}?",
     answer: :quantity(lever.share_of(100, :percent)),
-    working: "The eutectic forms from the liquid that's left just above {temperature_text(arrival(setup.sample).temperature)}: {lever.sum(100, :percent)}.",
+    working: "The {eutectic_name(eutectic)} forms from the liquid that's left just above {temperature_text(arrival(setup.sample).temperature)}: {lever.sum(100, :percent)}.",
     overall: lever.overall,
     instant: arrival(setup.sample),
   }
@@ -93,18 +98,18 @@ pub fn total_solid(setup: Setup) -> Question {
     topic: "Two solids",
     prompt: "What is the total mass of {phase_name(system, solid)} in {grams} g of the {composition_text(system, lever.overall)} sample, just as it finishes freezing?",
     answer: :quantity(lever.share_of(grams, :grams)),
-    working: "It's in both the grains and the eutectic, so use the whole line, {lever.ends(system)}: {lever.sum(grams, :grams)}.",
+    working: "It's in both the grains and the {eutectic_name(setup.sample.eutectic())}, so use the whole line, {lever.ends(system)}: {lever.sum(grams, :grams)}.",
     overall: lever.overall,
     instant,
   }
 }
 
 pub fn pause_length(setup: Setup, edit rng: Rng) -> Question {
-  (system, lever) = (setup.system, eutectic_lever(setup))
+  (system, lever, eutectic) = (setup.system, eutectic_lever(setup), setup.sample.eutectic())
   seconds = 60 * rng.between(4, 10)
   Question {
     topic: "Cooling curve",
-    prompt: "The cooling curve of the eutectic mixture pauses for {seconds} s. How long is the pause for the same mass of {composition_text(system, lever.overall)}, losing heat at the same rate?",
+    prompt: "The cooling curve of the {eutectic_name(eutectic)} mixture pauses for {seconds} s. How long is the pause for the same mass of {composition_text(system, lever.overall)}, losing heat at the same rate?",
     answer: :quantity(lever.share_of(seconds, :seconds)),
     working: "The pause is in proportion to the liquid that's left to freeze: {lever.sum(seconds, :seconds)}.",
     overall: lever.overall,
@@ -113,8 +118,14 @@ pub fn pause_length(setup: Setup, edit rng: Rng) -> Question {
 }
 
 // This needs a solid that loses at least 1% of what it has dissolved as it cools down the axis.
-pub fn precipitate(system: System, preferred: Side) -> Question? {
-  shape = system.diagram.shape
+pub fn precipitate(setup: Setup) -> Question? {
+  (system, shape) = (setup.system, setup.system.diagram.shape)
+  preferred: Side = match setup.sample.eutectic() {
+    :only => setup.sample.slope().side
+    :left => :a
+    :right => :b
+  }
+
   side = try [preferred, preferred.other()].first_where(
     it => shape.flank(it).limit - shape.solvus(it.slope()).depth_down(shape.floor) >= percent
   )
@@ -131,10 +142,10 @@ pub fn precipitate(system: System, preferred: Side) -> Question? {
   }
 }
 
-// The lever rule backward, on the other side of the eutectic if there's room.
+// The lever rule backward, under another slope if there's room.
 pub fn unknown_sample(setup: Setup, edit rng: Rng) -> Question {
   (system, shape) = (setup.system, setup.system.diagram.shape)
-  slope = readable_slope(shape, shape.facing(setup.sample.slope()))
+  (slope, eutectic) = (setup.second_slope, shape.eutectic_of(setup.second_slope))
   (low, high) = stretch(shape, slope)
   grains = 5 * rng.between(3, 8)
   shift = (grains * (high - low) + 50) / 100
@@ -147,9 +158,9 @@ pub fn unknown_sample(setup: Setup, edit rng: Rng) -> Question {
 
   Question {
     topic: "Working backward",
-    prompt: "An unknown sample has just finished freezing. By mass it's {grains}% primary grains of {phase_name(system, :solid(slope.solid))}, and the rest is eutectic. What is its composition?",
+    prompt: "An unknown sample has just finished freezing. By mass it's {grains}% primary grains of {phase_name(system, :solid(slope.solid))}, and the rest is {article(eutectic)}{eutectic_name(eutectic)}. What is its composition?",
     answer: :quantity(quantity),
-    working: "It lies {grains}% of the way from the eutectic to the grains' composition: {brief(shape.foot(slope).share)} {sign} {brief(grains)} × {difference(low, high)} = {quantity.text()}.",
+    working: "It lies {grains}% of the way from the {eutectic_name(eutectic)} to the grains' composition: {brief(shape.foot(slope).share)} {sign} {brief(grains)} × {difference(low, high)} = {quantity.text()}.",
     overall,
     instant: Instant { temperature: shape.foot(slope).temperature, progress: finished },
   }
