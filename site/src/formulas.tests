@@ -79,3 +79,41 @@ test "a link, a reload and Undo all carry the compound and the molar masses" {
     expect masses(each_tab) == ["20.00", "60.01"]
   }
 }
+
+test "the sets only ask for a formula if there's one" {
+  (field, entry, count) = each(
+    ("Compound composition", "60.5", 1),
+    ("Compound composition", "60.51", 0),
+    ("Molar mass of B", "", 0),
+  )
+  tab = open_compound()
+  tab.click("Numbers")
+  enter(tab, field, entry)
+  tab.click("Questions")
+  expect tab.texts(css(".question h3")).count(heading => heading.ends_with("Formula")) == count
+}
+
+fn feedback(tab: BrowserTab, reply: Str) -> Text {
+  enter(tab, "Answer 12", reply)
+  tab.texts(css("#question-12 [role=status] p")).join("")
+}
+
+test "a ratio is checked, and a lone number is handed back" {
+  tab = open_compound()
+  tab.click("Questions")
+  expect feedback(tab, "2") == "Type a ratio: two numbers with a colon between them, such as 7:8."
+  expect feedback(tab, "1:2") == "Not quite. Try again."
+  expect not tab.has_text(css(".workbench"), "A₂B")
+  solution = feedback(tab, "4:2")
+  expect solution.starts_with("Right: 2:1. ") and solution.ends_with("so γ is A₂B.")
+}
+
+test "the worksheet has the compound and the molar masses, and only its key has the formula" {
+  tab = open_compound()
+  tab.set_printing(true)
+  expect tab.texts(css(".worksheet .value")).join(" | ") == compound_corners
+  expect tab.is_visible("Molar masses: A, 20 g/mol; B, 60 g/mol.")
+  expect tab.texts(css(".asked li"))[11].ends_with("What is the ratio m : n?")
+  expect tab.screen().split_text("A₂B").list().size == 2
+    and tab.has_text(css(".key"), "so γ is A₂B.")
+}

@@ -1,7 +1,7 @@
 // No example, link or other tab costs a coach a diagram that they made.
 import json
 import test_tabs { BrowserTab, css, open_blank_tab, open_tab, role, wait }
-import ./helpers { choose_example, copied_address, corners, enter, open_plain }
+import ./helpers { choose_example, copied_address, corners, enter, open_compound, open_plain }
 import ./rules/editing { slide }
 import ./rules/shelf { Shelf }
 import ./rules/systems { Name, Preset, System }
@@ -43,6 +43,41 @@ test "a diagram that an example replaces is listed once, and can be chosen again
   expect corners(tab).ends_with("60%, 350 °C")
   choose_example(tab, "Lead and tin")
   expect listed(tab) == [at_350]
+}
+
+test "an entry gives both eutectics of a compound, and brings the compound back" {
+  tab = open_compound()
+  tab.click("Numbers")
+  enter(tab, "Melting point of the compound", "750")
+  tab.click("Remove the compound")
+  tab.click("Undo")
+  choose_example(tab, "Lead and tin")
+  tab.reload()
+  expect listed(tab) == ["A and B: 40%, 500 °C and 80%, 400 °C"]
+  choose_example(tab, listed(tab)[0])
+  tab.click("Numbers")
+  expect corners(tab).contains("γ: 60%, 750 °C") and tab.is_visible("A₂B")
+}
+
+test "two diagrams that differ only in a melting point read differently, until one is removed" {
+  tab = open_plain()
+  tab.click("Numbers")
+  enter(tab, "Melting point of A", "900")
+  choose_example(tab, "A and B")
+  enter(tab, "Melting point of B", "700")
+  choose_example(tab, "Lead and tin")
+  entries = listed(tab)
+  expect entries == [
+    "A and B: 60%, 400 °C; melting points 800 °C and 700 °C",
+    "A and B: 60%, 400 °C; melting points 900 °C and 600 °C",
+  ]
+  tab.click("Examples")
+  tab.click("Remove {entries[0]}")
+  expect tab.is_visible("{entries[0]}. This can't be undone.")
+  tab.click("Remove")
+  expect listed(tab) == ["A and B: 60%, 400 °C"]
+  choose_example(tab, listed(tab)[0])
+  expect corners(tab).starts_with("900 °C")
 }
 
 test "a diagram that a changed link replaces is listed" {

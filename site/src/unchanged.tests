@@ -22,6 +22,7 @@ fn questions(system: System, number: SetNumber) -> List<Text> {
     marking = match it.answer {
       :quantity(quantity) => "{quantity.tolerance}"
       :choice(options, _) => options.join(" | ")
+      :ratio(_) => panic("only a compound has a formula")
     }
 
     "{it.prompt} {it.answer.text()} {marking} {it.working} {it.overall} {it.instant.temperature}"

@@ -16,6 +16,7 @@
     header p { width: 6cm; margin: 0; border-bottom: 1px solid }
     h1, h2 { margin: 0 0 0.5em; font-size: 14pt }
     svg { display: block; width: 100%; max-width: 17cm; margin: 0.5em auto; overflow: visible }
+    .masses { margin: 0 0 1em; text-align: center }
     .grid { stroke-opacity: 0.2 }
     .region { fill-opacity: 0.55 }
     li { break-inside: avoid; margin-bottom: 0.7em }

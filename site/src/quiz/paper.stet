@@ -2,6 +2,7 @@
 import random
 import ../rules/systems { System }
 import ./question { Question }
+import ./ratio
 import ./reading
 import ./setup { choose }
 import ./sums
@@ -29,6 +30,7 @@ pub fn write(system: System, number: SetNumber) -> List<Question> {
     sums.pause_length(chosen, edit rng),
     sums.precipitate(chosen),
     sums.unknown_sample(chosen, edit rng),
+    ratio.formula_ratio(system),
   ]
 
   drafts.filter_map(draft => draft)

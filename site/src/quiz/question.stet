@@ -1,12 +1,13 @@
 // A question with its answer, and how a reply to it is marked.
 import ../rules/cooling { Instant }
+import ../rules/formula { Formula }
 import ../rules/units { Share, brief }
-import ./replies { Unit, numbers_in }
+import ./replies { Unit, numbers_in, ratio_in }
 
 // `value` and `tolerance` are in hundredths of the unit.
 pub data Quantity { value: Int, tolerance: Int, unit: Unit }
 
-pub type Answer = quantity(Quantity) | choice(options: List<Text>, right: Text)
+pub type Answer = quantity(Quantity) | choice(options: List<Text>, right: Text) | ratio(Formula)
 
 // `overall` and `instant` are where to put the sample to see the answer.
 pub data Question {
@@ -24,6 +25,7 @@ pub fn Answer.text(self) -> Text {
   match self {
     :quantity(quantity) => quantity.text()
     :choice(_, right) => right
+    :ratio(formula) => "{formula.m}:{formula.n}"
   }
 }
 
@@ -32,6 +34,10 @@ pub type Verdict = right | wrong | unreadable
 pub fn Answer.mark(self, reply: Str) -> Verdict {
   match self {
     :choice(_, right) => if reply == right { :right } else { :wrong }
+    :ratio(formula) => {
+      (m, n) = ratio_in(reply) else return :unreadable
+      if i128(m) * formula.n == i128(n) * formula.m { :right } else { :wrong }
+    }
     :quantity(quantity) => {
       misses = numbers_in(reply, quantity.unit)
         .map(number => ((number * 100.0).round() - F64(quantity.value)).abs())

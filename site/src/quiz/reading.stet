@@ -43,7 +43,8 @@ fn whereabouts(shape: Shape, region: Region) -> Text {
     :solid(:compound) => "on the compound's line"
     :solid(_) => "between the diagram's edge and the solubility limit, so one solid holds it all"
     :two_solids(:only) => "below the eutectic line and between the two solubility limits"
-    :two_solids(eutectic) => "below the {eutectic_name(eutectic)} line, and between the solubility limit and the compound"
+    :two_solids(eutectic) =>
+      "below the {eutectic_name(eutectic)} line, and between the solubility limit and the compound"
   }
 }
 

@@ -1,4 +1,4 @@
-// Reads a number and its unit as a student might write them.
+// Reads a number and its unit, or a ratio, as a student might write them.
 import unicode
 
 // `percent_of` is a composition, and names the substance that it counts.
@@ -62,4 +62,20 @@ pub fn numbers_in(reply: Str, unit: Unit) -> List<F64> {
   }
 
   forms.filter_map(form => "{sign}{form}".to_float())
+}
+
+type Term = Decimal(6)
+
+// The two sides of a ratio, in millionths.
+pub fn ratio_in(reply: Str) -> (Int, Int)? {
+  (left, some(right)) = reply.replace("：", ":").replace("∶", ":").cut(':') else return none
+  (try term_in(left), try term_in(right))
+}
+
+// It has to be above 0, or 0:0 would equal any ratio.
+fn term_in(text: Str) -> Int? {
+  digits = unicode.trim(text)
+  if digits.bytes.skip(0, numeral) < digits.size { return none }
+  term = try Term.read(digits.replace(",", "."))
+  if term.units > 0 { term.units } else { none }
 }

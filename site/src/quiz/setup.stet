@@ -28,23 +28,29 @@ pub fn stretch(shape: Shape, slope: Slope) -> (Int, Int) {
 }
 
 // With a compound there are twice as many slopes to share the axis.
-fn is_wide(shape: Shape, slope: Slope) -> Bool { width(shape, slope) * shape.slopes().size >= whole / 2 }
+fn is_wide(shape: Shape, slope: Slope) -> Bool {
+  width(shape, slope) * shape.slopes().size >= whole / 2
+}
 
 fn is_steep(shape: Shape, slope: Slope) -> Bool {
   6 * (shape.top(slope).temperature - shape.foot(slope).temperature) >= shape.ceiling - shape.floor
 }
 
-fn is_readable(shape: Shape, slope: Slope) -> Bool { is_wide(shape, slope) and is_steep(shape, slope) }
+fn is_readable(shape: Shape, slope: Slope) -> Bool {
+  is_wide(shape, slope) and is_steep(shape, slope)
+}
 
 // The slope that's preferred, unless it's too narrow or too flat to read well.
 fn readable_slope(shape: Shape, preferred: Slope) -> Slope {
-  [preferred, shape.facing(preferred)].first_where(it => is_readable(shape, it)) else widest_slope(shape)
+  [preferred, shape.facing(preferred)].first_where(it => is_readable(shape, it))
+    else widest_slope(shape)
 }
 
 // Either pair has both sides of a compound, and both γ and an end solid.
 const pairs: List<List<Slope>> = [[:a, :right_of_peak], [:left_of_peak, :b]]
 
-// The slopes that the sets on a compound take in turn: the better pair, and any others that read well.
+// The slopes that the sets on a compound take in turn: the better pair, and any others that read
+// well.
 fn rota(shape: Shape) -> List<Slope> {
   ranked = pairs.sorted_by(pair => {
     (-pair.count(it => is_readable(shape, it)), -min(width(shape, pair[0]), width(shape, pair[1])))

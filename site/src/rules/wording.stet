@@ -91,13 +91,6 @@ pub fn spot_text(spot: Spot) -> Text {
   "{share_text(spot.share)}, {temperature_text(spot.temperature)}"
 }
 
-// What a diagram is called on the list of the coach's own.
-pub fn title(system: System) -> Text {
-  shape = system.diagram.shape
-  spots = shape.eutectics().map(eutectic => spot_text(shape.eutectic(eutectic)))
-  "{system.name_a} and {system.name_b}: {spots.join(" and ")}"
-}
-
 pub fn fault_text(system: System, fault: Fault) -> Text {
   shape = system.diagram.shape
   match fault {

@@ -4,7 +4,7 @@ import storage
 import widgets/dialog
 import ../rules/shelf { Shelf, is_example }
 import ../rules/systems { Preset, System }
-import ../rules/wording { title }
+import ../rules/titles { titles }
 
 // A diagram at one step of a tab's history. Changes keep its `origin`, and opening another diagram
 // starts a new one.
@@ -14,6 +14,7 @@ live saved = storage.slot("diagram", Preset.lead_tin.system())
 live shelved = storage.slot("shelf", Shelf {}, shows_notice: false)
 
 pub live own_diagrams = @shelved.value.systems
+pub live own_titles = titles(@own_diagrams)
 
 // What this tab saved last, or else what it found when it opened.
 pub var latest = Version { system: @saved.value }
@@ -44,12 +45,12 @@ fn put_away(system: System) -> Bool {
   not @shelved.has_failed
 }
 
-pub action ask_to_remove(system: System) {
+pub action ask_to_remove(system: System, title: Text) {
   skip if running
 
   is_sure = await dialog.confirm(
     "Remove this diagram from your list?",
-    detail: "{title(system)}. This can't be undone.",
+    detail: "{title}. This can't be undone.",
     accept: "Remove",
     is_destructive: true,
   )

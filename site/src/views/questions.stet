@@ -62,6 +62,7 @@ view Card(number: Int, question: Question) {
         question={question}
         unit={quantity.unit.text()}
       />
+      :ratio(_) => <Entry label="Answer {number}" question={question} unit="m : n"/>
     }
     <div role="status">
       if @attempt.is_over() {
@@ -69,6 +70,11 @@ view Card(number: Int, question: Question) {
       } else {
         match @attempt.verdict {
           some(:wrong) => <p class="complaint">"Not quite. Try again."</p>
+
+          // No formula has this ratio, so the example gives nothing away.
+          some(:unreadable) if question.answer is :ratio(_) => <p class="complaint">
+            "Type a ratio: two numbers with a colon between them, such as 7:8."
+          </p>
           some(:unreadable) => <p class="complaint">
             "Type one number, such as 42.5, in the unit that's shown."
           </p>

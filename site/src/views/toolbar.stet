@@ -2,7 +2,6 @@
 import icons { Icon }
 import widgets/menus
 import ../rules/systems { Preset, System }
-import ../rules/wording { title }
 import ../state/bench
 import ../state/crucible
 import ../state/layout
@@ -69,10 +68,11 @@ view PresetMenu() {
 view OwnDiagrams() {
   <div role="group" aria-labelledby="own-diagrams">
     <p id="own-diagrams">"Your diagrams"</p>
-    for system in saving.own_diagrams key system {
+    for i, system in saving.own_diagrams key system {
+      title = saving.own_titles[i]
       <div class="own-row">
-        <menus.MenuItem class="own-diagram" on.click={load(system)}>{title(system)}</menus.MenuItem>
-        <menus.MenuItem aria-label="Remove {title(system)}" on.click={saving.ask_to_remove(system)}>
+        <menus.MenuItem class="own-diagram" on.click={load(system)}>{title}</menus.MenuItem>
+        <menus.MenuItem aria-label="Remove {title}" on.click={saving.ask_to_remove(system, title)}>
           <Icon name={icons.trash_2}/>
         </menus.MenuItem>
       </div>

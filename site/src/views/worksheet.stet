@@ -1,6 +1,8 @@
 // What's printed in place of the page: the diagram and its questions, and then the answers.
 import ../drawing/frame { Frame }
 import ../drawing/plot { Plot }
+import ../rules/diagram { Side }
+import ../rules/units { brief }
 import ../state/bench
 import ../state/layout
 import ../state/quiz
@@ -18,6 +20,9 @@ pub view Worksheet() {
   }
 
   live title = "{@system.name_a}–{@system.name_b} melting diagram, set {quiz.set_number}"
+  live masses = Side.all.filter_map(side => {
+    @system.molar_mass(side).map(mass => "{@system.name(side)}, {brief(mass)} g/mol")
+  })
 
   <article class="worksheet light">
     <header><h1>{@title}</h1><p>"Name:"</p></header>
@@ -28,6 +33,7 @@ pub view Worksheet() {
         shows_names={layout.shows_names}
       />
     </svg>
+    if not @masses.is_empty() { <p class="masses">"Molar masses: {@masses.join("; ")}."</p> }
     <ol class="asked">
       for question in quiz.questions key question.topic { <li>{question.prompt}</li> }
     </ol>
