@@ -25,6 +25,17 @@ fn clashes(tab: BrowserTab, chart: Str) -> List<Text> {
   first_name = tab.count(css("{chart} .value"))
   handles = if chart == "#diagram" { tab.bounding_boxes(css(".handle")) } else { [] }
   outline = tab.bounding_box(css("{chart} .outline"))
+
+  // A line's box may have no thickness, but it's drawn 2 wide.
+  lines = tab.bounding_boxes(css("{chart} :is(.eutectic-line, .compound-line)")).map(line => {
+    BoundingBox {
+      x: line.x - 1.0,
+      y: line.y - 1.0,
+      width: line.width + 2.0,
+      height: line.height + 2.0,
+    }
+  })
+
   var found = List<Text>()
   for i, box in boxes {
     for j, other in boxes[..i] {
@@ -36,6 +47,7 @@ fn clashes(tab: BrowserTab, chart: Str) -> List<Text> {
 
     if i < first_name { continue }
     if handles.any(handle => handle.overlaps(box)) { found.push("{texts[i]} is under a handle") }
+    if lines.any(line => line.overlaps(box)) { found.push("{texts[i]} touches a straight line") }
     if box.x < outline.x or box.x + box.width > outline.x + outline.width {
       found.push("{texts[i]} is off the plot")
     }

@@ -38,3 +38,4 @@ svg .substance { fill: var(--tone-text); font-size: 15px; font-weight: 700 }
 svg .centered { text-anchor: middle }
 svg .from-right, svg .tick.temperature { text-anchor: end }
 svg .region-name { font: 700 18px var(--font-heading); text-anchor: middle }
+svg .region-name.cramped { font-size: 14px }

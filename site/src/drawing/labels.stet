@@ -1,5 +1,6 @@
 // Finds a place for each region's name.
 import ../rules/cooling { widest_slope }
+import ../rules/diagram { Solid }
 import ../rules/regions { Region, regions_of }
 import ../rules/systems { System }
 import ../rules/wording { is_pure_solid, region_label }
@@ -9,11 +10,21 @@ import ./plot { Plot }
 import ./rect { Rect, text_width }
 import ./values { corner_values, inward }
 
-const font_size = 18.0
+fn font_size(is_small: Bool) -> F64 {
+  if is_small { 14.0 } else { 18.0 }
+}
 
 // A name is written in `rect`. If that isn't in its region, a line joins it to `points_to`, which
-// is. A name that would be wider than the plot `is_squeezed` to fit.
-pub data Label { region: Region, text: Text, rect: Rect, is_squeezed: Bool, points_to: Point? }
+// is. A name that would be wider than the plot `is_squeezed` to fit, and one that's short of
+// room `is_small`.
+pub data Label {
+  region: Region,
+  text: Text,
+  rect: Rect,
+  is_small: Bool,
+  is_squeezed: Bool,
+  points_to: Point?,
+}
 
 // Two names that were side by side would read as one, so they keep well apart.
 fn are_apart(one: Rect, other: Rect) -> Bool { one.is_clear_of(other.grown(14.0, 3.0)) }
@@ -38,7 +49,11 @@ pub fn place_names(system: System, plot: Plot) -> List<Label> {
   }
 
   values = corner_values(plot).map(value => value.rect())
-  handles = grips.handles(plot).map(grip => Rect.around(grip.position(plot), 15.0, 15.0))
+  handles = grips.handles(plot).map(grip => {
+    size = if grip is :bend(_, _) { 11.0 } else { 15.0 }
+    Rect.around(grip.position(plot), size, size)
+  })
+
   var placed = List<Label>()
   for region in regions_of(plot.shape).sorted_by(turn_of) {
     if region is :solid(solid) and is_pure_solid(system, solid) { continue }
@@ -61,64 +76,84 @@ fn Room.is_free(self, rect: Rect) -> Bool {
     and @handles.all(handle => rect.is_clear_of(handle))
 }
 
-// It's free, and no boundary or pointer runs through it either.
+// It's free, and no boundary or pointer runs through it either. A β or a γ hangs below its row, and
+// a boundary is thick, so those have to keep a little way off.
 fn Room.is_blank(self, rect: Rect) -> Bool {
   @is_free(rect)
-    and not @plot.cuts(rect)
+    and not @plot.cuts(rect.grown(2.0, 4.0))
     and not @names.any(name => name.points_to is some(dot) and is_in_the_way(rect, name.rect, dot))
 }
 
 fn is_in_the_way(rect: Rect, name: Rect, dot: Point) -> Bool {
-  rect.grown(2.0, 1.0).is_crossed(name.nearest(dot), dot)
+  rect.grown(2.0, 1.0).is_crossed(name.edge_toward(dot), dot)
+}
+
+// A name in one size, before it has a place.
+fn draft(frame: Frame, region: Region, text: Text, is_small: Bool) -> Label {
+  (wanted, widest) = (text_width(text, font_size(is_small)), frame.right() - frame.left - 24.0)
+  rect = Rect { left: 0.0, top: 0.0, right: min(wanted, widest), bottom: font_size(is_small) }
+  Label { region, text, rect, is_small, is_squeezed: wanted > widest, points_to: none }
 }
 
 // The best place is in the region, and the next best is in a roomy neighbor, with a clear line to
 // it. Failing those, any free place will do.
 fn Room.find_place(self, region: Region, text: Text) -> Label? {
   (frame, heart) = (@plot.frame, heart_of(@plot, region))
-  (wanted, widest) = (text_width(text, font_size), frame.right() - frame.left - 24.0)
-  (width, is_squeezed) = (min(wanted, widest), wanted > widest)
+  drafts = [false, true].map(is_small => draft(frame, region, text, is_small))
 
   // Other names are written in the liquid too, and its own mustn't look like a part of those.
   (elbow, reach) = if region == :liquid { (12.0, 96.0) } else { (0.0, 40.0) }
-  inside = nearest_rect(frame, heart, width, reach, rect => {
-    @is_blank(rect.grown(elbow, elbow)) and @plot.region_at(rect.middle()) == region
-  })
-
-  if inside is some(rect) {
-    return Label { region, text, rect, is_squeezed, points_to: none }
-  }
-
-  (start, host) = beside(@plot, region, heart)
-  for may_pass_numbers in [false, true] {
-    rect = nearest_rect(frame, start, width, 64.0, spot => {
-      @is_blank(spot)
-        and @plot.region_at(spot.middle()) == host
-        and @can_point(spot, heart, may_pass_numbers)
+  for label in drafts {
+    rect = nearest_rect(frame, heart, label.rect, reach, spot => {
+      @plot.region_at(spot.middle()) == region and @is_blank(spot.grown(elbow, elbow))
     }) else continue
 
-    return Label { region, text, rect, is_squeezed, points_to: heart }
+    return Label { ..label, rect }
   }
 
-  rect = try nearest_rect(frame, start, width, frame.width, spot => {
-    @is_free(spot) and has_room_to_point(spot, heart)
+  for (label, may_pass_behind) in [(drafts[0], false), (drafts[1], false), (drafts[1], true)] {
+    if @place_beside(label, may_pass_behind) is some(placed) { return placed }
+  }
+
+  rect = try nearest_rect(
+    frame,
+    beside(@plot, region, heart).0,
+    drafts[1].rect,
+    frame.width,
+    spot => { @is_free(spot) and has_room_to_point(spot, heart) },
+  )
+
+  Label { ..drafts[1], rect, points_to: heart }
+}
+
+// The name's line never crosses another name. Unless it `may_pass_behind` them, it's also clear of
+// the numbers and the handles.
+fn Room.place_beside(self, label: Label, may_pass_behind: Bool) -> Label? {
+  obstacles = @names.map(name => name.rect)
+    + if may_pass_behind { [] } else { @values + @handles.map(handle => handle.grown(-2.0, -1.0)) }
+  dots = dots_in(@plot, label.region)
+  (start, host) = beside(@plot, label.region, dots[0])
+  rect = try nearest_rect(@plot.frame, start, label.rect, 64.0, spot => {
+    @plot.region_at(spot.middle()) == host
+      and @is_blank(spot)
+      and clear_dot(spot, dots, obstacles) is not none
   })
 
-  Label { region, text, rect, is_squeezed, points_to: heart }
+  Label { ..label, rect, points_to: clear_dot(rect, dots, obstacles) }
+}
+
+fn clear_dot(name: Rect, dots: [Point], obstacles: [Rect]) -> Point? {
+  dots.first_where(
+    dot => has_room_to_point(name, dot) and not obstacles.any(it => is_in_the_way(it, name, dot))
+  )
 }
 
 fn has_room_to_point(name: Rect, dot: Point) -> Bool { name.nearest(dot).distance(dot) >= 12.0 }
 
-fn Room.can_point(self, name: Rect, dot: Point, may_pass_numbers: Bool) -> Bool {
-  has_room_to_point(name, dot)
-    and (may_pass_numbers or not @values.any(value => is_in_the_way(value, name, dot)))
-    and not @names.any(other => is_in_the_way(other.rect, name, dot))
-}
-
 // The line from a dot to its name, as an SVG path. It's broken where it passes a number.
 pub fn leader(plot: Plot, name: Rect, dot: Point) -> Text {
   numbers = corner_values(plot).map(value => value.rect().grown(0.0, -2.0))
-  end = name.nearest(dot)
+  end = name.edge_toward(dot)
   pieces = nearest(end.distance(dot) / 3.0)
   var path = "M {dot.text()}"
   for piece in 1..pieces {
@@ -133,15 +168,17 @@ pub fn leader(plot: Plot, name: Rect, dot: Point) -> Text {
 
 const search_step = 4.0
 
-// Looks outward from `start` in square rings, for a line of writing that's on the plot and suits.
+// Looks outward from `start` in square rings, for a place the size of `like` that's on the plot and
+// suits.
 fn nearest_rect(
   frame: Frame,
   start: Point,
-  width: F64,
+  like: Rect,
   reach: F64,
   suits: fn(Rect) -> Bool,
 ) -> Rect? {
-  (half_across, half_up) = (width / 2.0 + 2.0, font_size / 2.0 + 2.0)
+  (width, height) = (like.right - like.left, like.bottom - like.top)
+  (half_across, half_up) = (width / 2.0 + 2.0, height / 2.0 + 2.0)
   middles = Rect {
     left: frame.left + half_across,
     top: frame.top() + half_up,
@@ -156,7 +193,7 @@ fn nearest_rect(
       for (right, down) in [(ring, along), (along, ring)] {
         for (x, y) in [(right, down), (-right, down), (right, -down), (-right, -down)] {
           middle = Point { x: center.x + search_step * F64(x), y: center.y + search_step * F64(y) }
-          rect = Rect.around(middle, width, font_size)
+          rect = Rect.around(middle, width, height)
           if middles.nearest(middle) == middle and suits(rect) { return rect }
         }
       }
@@ -190,7 +227,7 @@ fn heart_of(plot: Plot, region: Region) -> Point {
         plot.arc(:solidus, solid.slope()).at(0.7)
       }
 
-      border.toward(Point { ..border, x: frame.x(plot.shape.pure(solid).share) }, 0.5)
+      inside_of(plot, solid, border)
     }
     :two_solids(eutectic) => {
       (left, right) = (plot.arc(:solvus, eutectic.slope(:a)), plot.arc(:solvus, eutectic.slope(:b)))
@@ -198,6 +235,28 @@ fn heart_of(plot: Plot, region: Region) -> Point {
       Point { x: (left.x_at(y) + right.x_at(y)) / 2.0, y }
     }
   }
+}
+
+// The points of a region that a line may end at, from the best.
+fn dots_in(plot: Plot, region: Region) -> List<Point> {
+  var dots: List<Point> = [heart_of(plot, region)]
+  if region is :slush(slope) {
+    (solidus, liquidus) = (plot.arc(:solidus, slope), plot.arc(:liquidus, slope))
+    for (down, across) in [(0.85, 0.7), (0.55, 0.5)] {
+      dots.push(solidus.at(down).toward(liquidus.at(down), across))
+    }
+  }
+
+  if region is :solid(solid) {
+    dots.push(inside_of(plot, solid, plot.arc(:solvus, solid.slope()).at(0.75)))
+  }
+
+  dots
+}
+
+// Halfway from a point on a solid's border to the diagram's edge.
+fn inside_of(plot: Plot, solid: Solid, border: Point) -> Point {
+  border.toward(Point { ..border, x: plot.frame.x(plot.shape.pure(solid).share) }, 0.5)
 }
 
 // Where to start looking for a place near a cramped region, and the region that it should be in.

@@ -23,7 +23,7 @@ fn strokes(path: Str) -> List<(Point, Point)> {
   found
 }
 
-test "on each example, a name is in its region or points into it, and no line runs through writing" {
+test "on each example, a name is in its region or points into it, and no line comes near writing" {
   system = each(Preset.all).system()
   plot = plot_for(system, each(0..sizes.size))
   labels = place_names(system, plot)
@@ -33,7 +33,7 @@ test "on each example, a name is in its region or points into it, and no line ru
     point = label.points_to else label.rect.middle()
     (share, temperature) = (plot.frame.share_at(point.x), plot.frame.temperature_at(point.y))
     expect region_at(system.diagram, share, temperature) == label.region
-    expect not plot.cuts(label.rect)
+    expect not plot.cuts(label.rect.grown(2.0, 4.0))
     dot = label.points_to else continue
 
     // A name with liquid in it would mislead below the eutectic line, or in the other slush.
@@ -41,8 +41,15 @@ test "on each example, a name is in its region or points into it, and no line ru
     expect if label.region is :slush(_) { host == :liquid } else { host is :two_solids(_) }
     drawn = strokes(leader(plot, label.rect, dot))
     expect drawn[0].0.distance(dot) < 0.1
-    expect drawn[drawn.size - 1].1.distance(label.rect.nearest(dot)) < 4.0
-    expect not drawn.any(((from, to)) => writing.any(rect => rect.is_crossed(from, to)))
+    end = drawn[drawn.size - 1].1
+    expect end.distance(label.rect.nearest(end)) < 4.0
+
+    // The line is unbroken, and passes behind no writing and no handle.
+    expect not writing.any(rect => rect.is_crossed(dot, end))
+    for grip in grips.handles(plot) {
+      radius = if grip is :bend(_, _) { 4.65 } else { 7.0 }
+      expect drawn.all(((from, _)) => from.distance(grip.position(plot)) > radius)
+    }
   }
 }
 

@@ -33,6 +33,14 @@ pub fn Rect.nearest(self, point: Point) -> Point {
   Point { x: point.x.clamp(@left, @right), y: point.y.clamp(@top, @bottom) }
 }
 
+// Where a line from its middle to a point outside leaves it.
+pub fn Rect.edge_toward(self, point: Point) -> Point {
+  middle = @middle()
+  across = (point.x - middle.x).abs() / (@right - middle.x)
+  up = (point.y - middle.y).abs() / (@bottom - middle.y)
+  middle.toward(point, 1.0 / max(max(across, up), 1.0))
+}
+
 // Whether a straight line between two points passes through it.
 pub fn Rect.is_crossed(self, from: Point, to: Point) -> Bool {
   (left, right) = (min(from.x, to.x), max(from.x, to.x))

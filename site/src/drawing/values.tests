@@ -1,6 +1,6 @@
 import ../rules/drawn { Dragged }
 import ../rules/mixture { settle }
-import ../rules/systems { System }
+import ../rules/systems { Preset, System }
 import ../rules/units { whole }
 import ./grips { Grip, handles }
 import ./labels { SizeIndex, plot_for }
@@ -52,4 +52,15 @@ test "a number at the bottom of the axis is where the tie line there ends" (drag
   ends = [coldest[0].left.composition, coldest[1].right.composition].filter(end => 0 < end < whole)
   printed = corners(plot).filter(corner => (corner.at.y - plot.frame.bottom()).abs() < 1e-6)
   expect printed.map(corner => corner.text) == ends.map(end => share_text(end))
+}
+
+test "on each example, no boundary runs through a number, and each is on its own side of the compound" {
+  plot = plot_for(each(Preset.all).system(), each(0..3))
+  for i, value in corner_values(plot) {
+    expect not plot.cuts(value.rect().grown(0.0, -2.0))
+    if plot.shape.has_compound() {
+      line = Grip.peak.position(plot).x
+      expect (value.at.x - line) * (owners(plot)[i].x - line) >= 0.0
+    }
+  }
 }

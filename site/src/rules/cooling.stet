@@ -209,7 +209,18 @@ pub fn widest_slope(shape: Shape) -> Slope {
 
 // A sample that shows a diagram off, with both a bend and a pause, and an instant between the two.
 pub fn showcase(diagram: Diagram) -> (Sample, Instant) {
-  (shape, slope) = (diagram.shape, widest_slope(diagram.shape))
+  shape = diagram.shape
+
+  // With a compound it freezes γ first, on the side where that has longer to grow.
+  slope: Slope = match shape.middle {
+    :eutectic(_) => widest_slope(shape)
+    :compound(compound) => if compound.colder_eutectic() == :left {
+      :left_of_peak
+    } else {
+      :right_of_peak
+    }
+  }
+
   overall = snap((3 * shape.limit(slope) + shape.foot(slope).share) / 4, percent)
   sample = Sample { diagram, overall }
   slushy = (2 * sample.milestones()[0].temperature + sample.foot().temperature) / 3

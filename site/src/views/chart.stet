@@ -102,8 +102,14 @@ view CornerValue(value: Value) {
     class.centered={value.side is none}
     x={value.at.x}
     y={value.at.y}
+    transform={if value.form == :upward { some("rotate(-90 {value.at.text()})") } else { none }}
   >
-    {value.text}
+    if value.form == :stacked {
+      <tspan x={value.at.x} dy="-7">{value.rows().0}</tspan>
+      <tspan x={value.at.x} dy="14">{value.rows().1}</tspan>
+    } else {
+      {value.text}
+    }
   </text>
 }
 
@@ -116,6 +122,7 @@ view RegionName(plot: Plot, label: Label) {
   }
   <text
     class="region-name"
+    class.cramped={label.is_small}
     x={@at.x}
     y={@at.y}
     textLength={if label.is_squeezed { some(label.rect.right - label.rect.left) } else { none }}
