@@ -93,6 +93,8 @@ pub fn Slope.is_on(self, shape: Shape) -> Bool { @solid.is_on(shape) }
 pub fn Eutectic.is_on(self, shape: Shape) -> Bool { (self != :only) == shape.has_compound() }
 
 pub fn Shape.compound(self) -> edit Compound {
+  require @has_compound()
+
   match edit @middle {
     :compound(compound) => compound
     :eutectic(_) => panic("this diagram has no compound")
@@ -123,6 +125,10 @@ pub fn Shape.eutectic(self, eutectic: Eutectic) -> edit Spot {
 
 // A solid's composition when it's pure, and its melting point.
 pub fn Shape.pure(self, solid: Solid) -> Spot {
+  require solid.is_on(self)
+
+  claim never panics
+
   match solid {
     :a => Spot { share: 0, temperature: @a.melts_at }
     :b => Spot { share: whole, temperature: @b.melts_at }
@@ -174,7 +180,13 @@ fn Shape.flank_of(self, slope: Slope) -> Flank {
 }
 
 // The composition of a slope's solid at the eutectic temperature.
-pub fn Shape.limit(self, slope: Slope) -> Share { slope.depth(@flank_of(slope).limit) }
+pub fn Shape.limit(self, slope: Slope) -> Share {
+  require slope.is_on(self)
+
+  claim never panics
+
+  slope.depth(@flank_of(slope).limit)
+}
 
 // Where a liquid starts to freeze. It runs from the melting point down to the eutectic.
 pub fn Shape.liquidus(self, slope: Slope) -> Curve {
@@ -222,6 +234,10 @@ pub type Fault =
 
 // Points that have to be in order stay 1 °C or 1% apart, so that no region shrinks to a line.
 fn Shape.slope_fault(self, slope: Slope) -> Fault? {
+  require slope.is_on(self)
+
+  claim never panics
+
   (top, foot) = (@top(slope), @foot(slope))
   if top.temperature < foot.temperature + degree { return :melts_below_eutectic(slope) }
   if slope.depth(foot.share) < @flank_of(slope).limit + percent {
@@ -241,6 +257,8 @@ fn Shape.slope_fault(self, slope: Slope) -> Fault? {
 }
 
 pub fn Shape.fault(self) -> Fault? {
+  claim never panics
+
   if @slope_fault(:a) is some(fault) { return fault }
   if @slope_fault(:b) is some(fault) { return fault }
   var lowest = Eutectic.only

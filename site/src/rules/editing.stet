@@ -251,6 +251,12 @@ pub fn typed(diagram: Diagram, setting: Setting, value: Wish) -> Diagram fails F
     }
   }
 
+  // An end of the axis takes nothing with it.
+  claim if succeeds and setting is :floor | :ceiling {
+    result.shape
+      == Shape { ..diagram.shape, floor: result.shape.floor, ceiling: result.shape.ceiling }
+  }
+
   // An end of the axis only moves outward, and only if it's in the way.
   claim if succeeds and result.shape.ceiling != proposal.number(:ceiling) {
     setting is :melting_point(solid)

@@ -1,6 +1,6 @@
 // How much of each phase a sample has, by the lever rule.
 import ./diagram { Diagram, Eutectic, Shape, Side }
-import ./regions { Phase, region_at }
+import ./regions { Phase, boundaries_have_one_phase, region_at }
 import ./units { Share, Temperature, whole }
 
 // How far a pause in the cooling has got, in thousandths.
@@ -70,8 +70,16 @@ pub fn settle(diagram: Diagram, overall: Share, temperature: Temperature) -> Mix
   shape = diagram.shape
   slope = shape.slope_at(overall)
   eutectic = shape.eutectic_of(slope)
+  proof boundaries_have_one_phase(diagram, eutectic.slope(:a), temperature)
+  proof boundaries_have_one_phase(diagram, eutectic.slope(:b), temperature)
+  region = region_at(diagram, overall, temperature)
+  prove eutectic.slope(slope.side) == slope
+  prove region == :liquid
+    or region == :solid(slope.solid)
+    or region == :slush(slope)
+    or region == :two_solids(eutectic)
   all = Portion { parts: 1, composition: overall }
-  match (region_at(diagram, overall, temperature), slope.side) {
+  match (region, slope.side) {
     (:liquid, _) => Mixture { overall, eutectic, liquid: all, left: absent, right: absent }
     (:solid(_), :a) => Mixture { overall, eutectic, liquid: absent, left: all, right: absent }
     (:solid(_), :b) => Mixture { overall, eutectic, liquid: absent, left: absent, right: all }
@@ -128,6 +136,18 @@ pub fn mixture_at(
   claim if not is_pausing { result == settle(diagram, overall, temperature) }
   claim if is_pausing { result.has(:liquid) == (progress < finished) }
 
+  claim result.eutectic == diagram.shape.eutectic_of(diagram.shape.slope_at(overall))
+  claim if is_pausing and temperature == diagram.shape.eutectic(result.eutectic).temperature {
+    result.liquid.composition == diagram.shape.eutectic(result.eutectic).share
+      and result.left.composition == diagram.shape.limit(result.eutectic.slope(:a))
+      and result.right.composition == diagram.shape.limit(result.eutectic.slope(:b))
+      and (progress == 0 or (result.left.parts > 0 and result.right.parts > 0))
+  }
+
+  claim if is_pausing {
+    has_frozen(settle(diagram, overall, temperature), result, progress)
+  }
+
   // Three phases are only ever found together on the eutectic line.
   claim if result.has(:liquid) and result.left.parts > 0 and result.right.parts > 0 {
     temperature == diagram.shape.eutectic(result.eutectic).temperature
@@ -143,7 +163,15 @@ pub fn mixture_at(
   freeze_eutectic(diagram, arriving, progress)
 }
 
+// Whether just so many thousandths of the liquid that a sample arrived with have gone.
+pub spec fn has_frozen(arriving: Mixture, now: Mixture, progress: Progress) -> Bool {
+  finished * now.liquid.parts * arriving.parts()
+    == (finished - progress) * arriving.liquid.parts * now.parts()
+}
+
 fn freeze_pure(arriving: Mixture, side: Side, progress: Progress) -> Mixture {
+  claim if arriving.liquid.parts == arriving.parts() { has_frozen(arriving, result, progress) }
+
   (overall, eutectic) = (arriving.overall, arriving.eutectic)
   liquid = Portion { parts: finished - progress, composition: overall }
   solid = Portion { parts: progress, composition: overall }
@@ -168,6 +196,8 @@ fn freeze_eutectic(diagram: Diagram, arriving: Mixture, progress: Progress) -> M
   claim result.has(:liquid) == (progress < finished)
   claim if progress > 0 { result.left.parts > 0 and result.right.parts > 0 }
   claim result.parts() == arriving.parts() * finished * (high - low)
+  claim result.liquid.parts == arriving.liquid.parts * (finished - progress) * (high - low)
+  claim has_frozen(arriving, result, progress)
 
   (shape, eutectic) = (diagram.shape, arriving.eutectic)
   (from, to) = (shape.limit(eutectic.slope(:a)), shape.limit(eutectic.slope(:b)))
@@ -176,6 +206,11 @@ fn freeze_eutectic(diagram: Diagram, arriving: Mixture, progress: Progress) -> M
   scale = finished * (to - from)
   frozen = arriving.liquid.parts * progress
   unfrozen = arriving.liquid.parts * (finished - progress)
+  prove arriving.left.parts * scale >= 0 and arriving.right.parts * scale >= 0
+  prove if progress > 0 {
+    frozen > 0 and frozen * left.parts > 0 and frozen * right.parts > 0
+  }
+
   Mixture {
     overall: arriving.overall,
     eutectic,

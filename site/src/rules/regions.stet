@@ -120,6 +120,27 @@ spec fn is_dissolved_in(
   }
 }
 
+// The rounded points of a slope's boundaries are in the regions that have one phase.
+pub proof fn boundaries_have_one_phase(diagram: Diagram, slope: Slope, temperature: Temperature) {
+  require temperature >= diagram.shape.floor, slope.is_on(diagram.shape)
+
+  spec shape = diagram.shape
+
+  claim if shape.foot(slope).temperature <= temperature < shape.top(slope).temperature {
+    solid = slope.depth(shape.solidus(slope).depth_down(temperature))
+    liquid = slope.depth(shape.liquidus(slope).depth_up(temperature))
+    region_at(diagram, solid, temperature) == :solid(slope.solid)
+      and region_at(diagram, liquid, temperature) == :liquid
+  }
+
+  claim if temperature < shape.foot(slope).temperature {
+    solid = slope.depth(shape.solvus(slope).depth_down(temperature))
+    region_at(diagram, solid, temperature) == :solid(slope.solid)
+  }
+
+  boundaries_never_cross(diagram, slope, temperature)
+}
+
 // Says where a point is against one slope's exact curves, in terms of the rounded ones.
 proof fn locate(diagram: Diagram, slope: Slope, composition: Share, temperature: Temperature) {
   require slope.is_on(diagram.shape)

@@ -1,7 +1,7 @@
 // Where a tie line ends. Any two ends would balance the sample, so it's these claims that make the
 // amounts the right ones.
 import ./curve { Curve }
-import ./diagram { Diagram, Slope }
+import ./diagram { Diagram, Slope, boundaries_never_cross }
 import ./mixture { Mixture, settle }
 import ./regions { Phase, region_at }
 import ./units { Share, Temperature }
@@ -26,6 +26,49 @@ pub proof fn ends_are_on_their_boundaries(
   claim if region == :two_solids(shape.eutectic_of(slope)) {
     is_just_short_of(shape.solvus(slope), solid, temperature)
   }
+
+  ends_are_rounded_outward(diagram, overall, temperature, slope)
+  if region == :slush(slope) {
+    rounding_is_slight(shape.solidus(slope), temperature)
+    rounding_is_slight(shape.liquidus(slope), temperature)
+  }
+
+  if region == :two_solids(shape.eutectic_of(slope)) {
+    rounding_is_slight(shape.solvus(slope), temperature)
+  }
+}
+
+// Which of the rounded depths each end is.
+proof fn ends_are_rounded_outward(
+  diagram: Diagram,
+  overall: Share,
+  temperature: Temperature,
+  slope: Slope,
+) {
+  require temperature >= diagram.shape.floor, slope.is_on(diagram.shape)
+
+  spec shape = diagram.shape
+  spec region = region_at(diagram, overall, temperature)
+  spec sample = settle(diagram, overall, temperature)
+  spec solid = slope.depth(sample.portion(:solid(slope.solid)).composition)
+
+  claim if region == :slush(slope) {
+    shape.foot(slope).temperature <= temperature < shape.top(slope).temperature
+      and solid == shape.solidus(slope).depth_down(temperature)
+      and slope.depth(sample.liquid.composition) == shape.liquidus(slope).depth_up(temperature)
+  }
+
+  claim if region == :two_solids(shape.eutectic_of(slope)) {
+    temperature < shape.foot(slope).temperature
+      and solid == shape.solvus(slope).depth_down(temperature)
+  }
+}
+
+proof fn rounding_is_slight(curve: Curve, temperature: Temperature) {
+  require curve.spans(temperature)
+
+  claim is_just_short_of(curve, curve.depth_down(temperature), temperature)
+  claim is_just_past(curve, curve.depth_up(temperature), temperature)
 }
 
 // The point is on the exact curve, or less than 0.01% nearer to the edge.
@@ -55,6 +98,13 @@ pub proof fn a_tie_line_spans_its_region(
     (region_at(diagram, point, temperature) == region)
       == (min(ends.0, ends.1) < point < max(ends.0, ends.1))
   }
+
+  slope = diagram.shape.slope_at(overall)
+  facing = diagram.shape.facing(slope)
+  ends_are_rounded_outward(diagram, overall, temperature, slope)
+  ends_are_rounded_outward(diagram, overall, temperature, facing)
+  boundaries_never_cross(diagram, slope, temperature)
+  boundaries_never_cross(diagram, facing, temperature)
 }
 
 // A phase's share of the mass is the opposite arm's share of the tie line.
