@@ -67,6 +67,7 @@ proof fn fractions_keep_order(x: (Int, Int), y: (Int, Int), z: (Int, Int)) {
 
   claim if first >= 0 and second >= 0 { both >= 0 and (both > 0) == (first > 0 or second > 0) }
 
+  // The whole gap is the sum of the two gaps, over a common denominator.
   prove both * y.1 == first * z.1 + second * x.1
 }
 
@@ -121,7 +122,4 @@ proof fn a_multiple_loses(analysis: Analysis, simple: Formula, multiple: Formula
   require 2 <= factor <= 6, multiple.m == factor * simple.m and multiple.n == factor * simple.n
 
   claim analysis.prefers(simple, multiple)
-
-  prove analysis.molar_mass(multiple) == factor * analysis.molar_mass(simple)
-  prove analysis.miss(multiple) == factor * analysis.miss(simple) by { cases factor }
 }

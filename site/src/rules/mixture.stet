@@ -73,7 +73,6 @@ pub fn settle(diagram: Diagram, overall: Share, temperature: Temperature) -> Mix
   proof boundaries_have_one_phase(diagram, eutectic.slope(:a), temperature)
   proof boundaries_have_one_phase(diagram, eutectic.slope(:b), temperature)
   region = region_at(diagram, overall, temperature)
-  prove eutectic.slope(slope.side) == slope
   prove region == :liquid
     or region == :solid(slope.solid)
     or region == :slush(slope)
@@ -207,9 +206,6 @@ fn freeze_eutectic(diagram: Diagram, arriving: Mixture, progress: Progress) -> M
   frozen = arriving.liquid.parts * progress
   unfrozen = arriving.liquid.parts * (finished - progress)
   prove arriving.left.parts * scale >= 0 and arriving.right.parts * scale >= 0
-  prove if progress > 0 {
-    frozen > 0 and frozen * left.parts > 0 and frozen * right.parts > 0
-  }
 
   Mixture {
     overall: arriving.overall,

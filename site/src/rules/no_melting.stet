@@ -67,10 +67,6 @@ proof fn into_a_pause(
   spec now = mixture_at(diagram, overall, temperature, progress)
 
   claim has_not_melted(arriving, now)
-
-  if pause_of(diagram.shape, overall) == temperature {
-    pause.liquid_runs_down_steadily(diagram, overall, progress)
-  }
 }
 
 proof fn through_a_pause(

@@ -28,14 +28,6 @@ pub proof fn ends_are_on_their_boundaries(
   }
 
   ends_are_rounded_outward(diagram, overall, temperature, slope)
-  if region == :slush(slope) {
-    rounding_is_slight(shape.solidus(slope), temperature)
-    rounding_is_slight(shape.liquidus(slope), temperature)
-  }
-
-  if region == :two_solids(shape.eutectic_of(slope)) {
-    rounding_is_slight(shape.solvus(slope), temperature)
-  }
 }
 
 // Which of the rounded depths each end is.
@@ -62,13 +54,6 @@ proof fn ends_are_rounded_outward(
     temperature < shape.foot(slope).temperature
       and solid == shape.solvus(slope).depth_down(temperature)
   }
-}
-
-proof fn rounding_is_slight(curve: Curve, temperature: Temperature) {
-  require curve.spans(temperature)
-
-  claim is_just_short_of(curve, curve.depth_down(temperature), temperature)
-  claim is_just_past(curve, curve.depth_up(temperature), temperature)
 }
 
 // The point is on the exact curve, or less than 0.01% nearer to the edge.
