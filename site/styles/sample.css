@@ -39,6 +39,7 @@
 .melt { fill: color-mix(in oklab, var(--liquid) 75%, var(--paper)) }
 .crystal { fill: var(--tone) }
 .crystal.tone-a { fill: color-mix(in oklab, var(--tone) 55%, white) }
+.crystal.tone-compound { fill: color-mix(in oklab, var(--tone) 62%, black) }
 .edged { stroke: var(--ink); stroke-opacity: 0.5; stroke-width: 0.6; stroke-linejoin: round }
 
 .lever { display: block; width: 100%; max-width: 380px; margin-inline: auto; overflow: visible }

@@ -127,25 +127,43 @@ fn Room.find_place(self, region: Region, text: Text) -> Label? {
 }
 
 // The name's line never crosses another name. Unless it `may_pass_behind` them, it's also clear of
-// the numbers and the handles.
+// the numbers, the handles and the other names' lines.
 fn Room.place_beside(self, label: Label, may_pass_behind: Bool) -> Label? {
   obstacles = @names.map(name => name.rect)
     + if may_pass_behind { [] } else { @values + @handles.map(handle => handle.grown(-2.0, -1.0)) }
+  leaders = if may_pass_behind {
+    []
+  } else {
+    @names.filter_map(name => name.points_to.map(dot => (name.rect.middle(), dot)))
+  }
+
   dots = dots_in(@plot, label.region)
   (start, host) = beside(@plot, label.region, dots[0])
   rect = try nearest_rect(@plot.frame, start, label.rect, 64.0, spot => {
     @plot.region_at(spot.middle()) == host
       and @is_blank(spot)
-      and clear_dot(spot, dots, obstacles) is not none
+      and clear_dot(spot, dots, obstacles, leaders) is not none
   })
 
-  Label { ..label, rect, points_to: clear_dot(rect, dots, obstacles) }
+  Label { ..label, rect, points_to: clear_dot(rect, dots, obstacles, leaders) }
 }
 
-fn clear_dot(name: Rect, dots: [Point], obstacles: [Rect]) -> Point? {
-  dots.first_where(
-    dot => has_room_to_point(name, dot) and not obstacles.any(it => is_in_the_way(it, name, dot))
+fn clear_dot(name: Rect, dots: [Point], obstacles: [Rect], leaders: [(Point, Point)]) -> Point? {
+  dots.first_where(dot => {
+    line = (name.middle(), dot)
+    has_room_to_point(name, dot)
+      and not obstacles.any(it => is_in_the_way(it, name, dot))
+      and not leaders.any(other => straddles(line, other) and straddles(other, line))
+  })
+}
+
+// Whether a line's ends are on opposite sides of another, however far that's carried on.
+fn straddles(line: (Point, Point), other: (Point, Point)) -> Bool {
+  (from, to) = other
+  sides = [line.0, line.1].map(
+    end => (to.x - from.x) * (end.y - from.y) - (to.y - from.y) * (end.x - from.x)
   )
+  sides[0] * sides[1] < 0.0
 }
 
 fn has_room_to_point(name: Rect, dot: Point) -> Bool { name.nearest(dot).distance(dot) >= 12.0 }

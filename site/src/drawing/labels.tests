@@ -53,6 +53,25 @@ test "on each example, a name is in its region or points into it, and no line co
   }
 }
 
+test "on an example that's given a compound, no two names' lines cross" {
+  preset = each(Preset.all)
+  system = System {
+    ..preset.system(),
+    diagram: Dragged { preset, gains_compound: true, moves: [] }.diagram(),
+  }
+
+  lines = place_names(system, plot_for(system, each(0..sizes.size))).filter_map(label => {
+    label.points_to.map(dot => (label.rect.edge_toward(dot), dot))
+  })
+
+  for i, (from, to) in lines {
+    for step in 0..=50 {
+      spot = Rect.around(from.toward(to, F64(step) / 50.0), 3.0, 3.0)
+      expect not lines[..i].any(other => spot.is_crossed(other.0, other.1))
+    }
+  }
+}
+
 pub type SizeIndex = Int where 0 <= it < 3
 
 test "on any diagram, each region has its own name, which is in it or points into it" (
