@@ -31,8 +31,8 @@ state/crucible.stet is checked by cooling.tests
 
 A line that's too narrow to bend moves the wrong end
 drawing/grips.stet is checked by dragging.tests
-- if boundary == :liquidus { :eutectic }
-+ if boundary != :liquidus { :eutectic }
+- end: Grip = if boundary == :liquidus {
++ end: Grip = if boundary != :liquidus {
 
 Both ends of a tie line have one phase's color
 views/marker.stet is checked by sample.tests
@@ -41,8 +41,8 @@ views/marker.stet is checked by sample.tests
 
 The eutectic's layers are in the opposite proportion
 views/microscope.stet is checked by sample.tests
-- layer_pitch * texture.layers_of_a
-+ layer_pitch * (1.0 - texture.layers_of_a)
+- layer_pitch * texture.layers_of_first
++ layer_pitch * (1.0 - texture.layers_of_first)
 
 A speck's side is in proportion to its mass, and not its area
 views/microscope.stet is checked by sample.tests
@@ -68,18 +68,18 @@ views/worksheet.stet is checked by pictures.tests
 
 The two solids have one tint
 views/chart.stet is checked by pictures.tests
-- :solid(:a)  => "solid-a"
-+ :solid(:a)  => "solid-b"
+- :solid(:a)          => "solid-a"
++ :solid(:a)          => "solid-b"
 
 A solid's area follows the other side's solvus
 drawing/plot.stet is checked by pictures.tests
-- @arc(:solvus, side).downward(),
-+ @arc(:solvus, side.other()).downward(),
+- @arc(:solvus, solid.slope()).downward(),
++ @arc(:solvus, @shape.facing(solid.slope())).downward(),
 
 The liquid's area follows a solidus
 drawing/plot.stet is checked by pictures.tests
-- @arc(:liquidus, :b).upward()
-+ @arc(:solidus, :b).upward()
+- @between(:liquidus, eutectic)
++ @between(:solidus, eutectic)
 
 The axis is titled with the wrong substance
 views/chart.stet is checked by pictures.tests
@@ -93,8 +93,8 @@ views/chart.stet is checked by pictures.tests
 
 A limit's number is printed at the foot of its solvus
 drawing/values.stet is checked by pictures.tests
-- at: solvus.top, side, drop: limit_drop(plot)
-+ at: solvus.bottom, side, drop: limit_drop(plot) - 50.0
+- at: solvus.top, side, drop: limit_drop(plot, solvus.top)
++ at: solvus.bottom, side, drop: limit_drop(plot, solvus.top) - 50.0
 
 A pointer's dot is drawn at its name
 views/chart.stet is checked by pictures.tests
@@ -148,8 +148,8 @@ views/lever.stet is checked by pictures.tests
 
 The grains have the liquid's color
 views/microscope.stet is checked by pictures.tests
-- {tone(:solid(texture.side))}
-+ {tone(:liquid)}
+- {tone(texture.first)}" width={speck_pitch}
++ {tone(:liquid)}" width={speck_pitch}
 
 The cooling curve's axis isn't the diagram's
 state/layout.stet is checked by pictures.tests
@@ -205,22 +205,22 @@ quiz/reading.stet is checked by quiz/fairness.tests
 
 The first crystals are said to be the other solid
 quiz/reading.stet is checked by quiz/fairness.tests
-- :solid(setup.sample.side()))}.
-+ :solid(setup.sample.side().other()))}.
+- setup.sample.first_solid())}.
++ setup.sample.second_solid())}.
 
 A question asks for the mass of the wrong solid
 quiz/sums.stet is checked by quiz/fairness.tests
-- total mass of {phase_name(system, :solid(side))}
-+ total mass of {phase_name(system, :solid(side.other()))}
+- total mass of {phase_name(system, solid)}
++ total mass of {phase_name(system, setup.sample.second_solid())}
 
 The solvus question asks about the wrong solid
 quiz/sums.stet is checked by quiz/fairness.tests
-- turns into {phase_name(system, :solid(side.other()))}
-+ turns into {phase_name(system, :solid(side))}
+- turns into {phase_name(system, second)}
++ turns into {phase_name(system, first)}
 
 The backward question names the wrong grains
 quiz/sums.stet is checked by quiz/fairness.tests
-- primary grains of {phase_name(system, :solid(side))}
+- primary grains of {phase_name(system, :solid(slope.solid))}
 + primary grains of {phase_name(system, :solid(:a))}
 
 The backward question's working has the wrong sign
@@ -257,18 +257,18 @@ views/readout.stet is checked by sample.tests
 
 A pure sample is said to be the other substance
 rules/story.stet is checked by cooling.tests
-- Pure {system.name(sample.side())}
-+ Pure {system.name(sample.side().other())}
+- Pure {system.name(sample.slope().side)}
++ Pure {system.name(sample.slope().side.other())}
 
-The story swaps the two solids at the eutectic
+The story names the wrong phases at the eutectic
 rules/story.stet is checked by cooling.tests
-- [Phase.solid(:a), :solid(:b)]
-+ [Phase.solid(:a), :solid(:a)]
+- Region.two_solids(sample.eutectic())
++ Region.slush(sample.slope())
 
 A pure solid's crystals are given a composition
 rules/story.stet is checked by cooling.tests
-- .limit == 0 { return "" }
-+ .limit < 0 { return "" }
+- slope.solid) { return "" }
++ slope.solid) and sample.overall < 0 { return "" }
 
 Any number of curves can be kept
 state/comparing.stet is checked by cooling.tests
@@ -351,8 +351,8 @@ state/saving.stet is checked by own_diagrams.tests
 
 The amounts are worked out from α at 0%
 rules/mixture.stet is checked by the prover
-- left = shape.solvus(:a).depth_down(temperature)
-+ left = shape.solvus(:a).depth_down(temperature) * 0
+- from = shape.solvus(eutectic.slope(:a)).depth_down(temperature)
++ from = shape.solvus(eutectic.slope(:a)).depth_down(temperature) * 0
 
 A pure substance's liquid goes slowly and then all at once
 rules/mixture.stet is checked by the prover
@@ -366,8 +366,8 @@ rules/cooling.stet is checked by the prover
 
 A reason names the other side
 rules/diagram.stet is checked by the prover
-- :limit_meets_eutectic(side) }
-+ :limit_meets_eutectic(side.other()) }
+- return :limit_meets_eutectic(slope)
++ return :limit_meets_eutectic(slope.side.other().slope())
 
 A typed melting point moves the bottom of the axis
 rules/editing.stet is checked by the prover
@@ -378,3 +378,45 @@ The eutectic is stopped sideways with no reason shown
 drawing/steering.stet is checked by the prover
 - { first.stopped_by } else
 + { none } else
+
+# The compound.
+
+A sample on the right pauses at the left eutectic's temperature
+rules/mixture.stet is checked by the prover
+- return shape.foot(slope).temperature
++ return shape.foot(:a).temperature
+
+The compound doesn't pause at its peak
+rules/mixture.stet is checked by the prover
+- if overall == shape.top(slope).share {
++ if overall == shape.top(slope).share and slope.solid != :compound {
+
+The hotter eutectic outlasts the compound
+rules/compound.stet is checked by the prover
+- shape.compound().colder_eutectic()
++ :left
+
+A formula fits from a whole percentage point away
+rules/formula.stet is checked by the prover
+- percent / 2 * @molar_mass(best)
++ percent * @molar_mass(best)
+
+The formula question takes the ratio upside down
+quiz/question.stet is checked by quiz/ratio.tests
+- i128(m) * formula.n == i128(n) * formula.m
++ i128(m) * formula.m == i128(n) * formula.n
+
+The sets on a compound all take one slope
+quiz/setup.stet is checked by quiz/paper.tests
+- slopes[(set_number - 1) % slopes.size]
++ slopes[0]
+
+Entries that differ in their axis alone are only counted
+rules/titles.stet is checked by rules/titles.tests
+- {temperature_text(shape.floor)} to
++ up to
+
+A name may touch a line
+drawing/labels.stet is checked by drawing/labels.tests
+- rect.grown(2.0, 4.0)
++ rect
