@@ -75,7 +75,7 @@ proof fn fractions_keep_order(x: (Int, Int), y: (Int, Int), z: (Int, Int)) {
 pub fn Analysis.formula(self) -> Formula? {
   claim never panics
   claim if result is some(found) {
-    @fits(found) and every other: Formula { not @prefers(other, found) }
+    @fits(found) and every other: Formula { @is_as_good(found, other) }
   }
 
   // It never says that none fits when one does, and never gives A₄B₂ for A₂B.
@@ -105,6 +105,15 @@ pub fn Analysis.formula(self) -> Formula? {
 spec fn Analysis.fits(self, formula: Formula) -> Bool {
   (of_a, of_b) = (formula.m * @mass_a, formula.n * @mass_b)
   (@share - 50) * (of_a + of_b) <= 10_000 * of_b <= (@share + 50) * (of_a + of_b)
+}
+
+// It's at least as near to the compound, and if it's no nearer it has no more parts.
+spec fn Analysis.is_as_good(self, one: Formula, other: Formula) -> Bool {
+  (its_b, others_b) = (one.n * @mass_b, other.n * @mass_b)
+  (its_all, others_all) = (one.m * @mass_a + its_b, other.m * @mass_a + others_b)
+  its_gap = (@share * its_all - 10_000 * its_b).abs() * others_all
+  others_gap = (@share * others_all - 10_000 * others_b).abs() * its_all
+  its_gap <= others_gap and (its_gap < others_gap or one.m + one.n <= other.m + other.n)
 }
 
 proof fn the_nearer_fits_too(analysis: Analysis, nearer: Formula, other: Formula) {
