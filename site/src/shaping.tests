@@ -225,3 +225,10 @@ test "if the limits leave no room for a compound, the page says so" {
   tab.click("Add a compound")
   expect corners(tab).ends_with("γ: 60.5%, 700 °C | 59.5%, 400 °C | 61.5%, 400 °C")
 }
+
+test "nothing breaks when a diagram with a compound is used at random" {
+  set_time_limit(120s)
+  tab = open_numbers()
+  tab.set_frame_rate(4)
+  tab.run_random_steps(100)
+}
