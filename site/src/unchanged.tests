@@ -1,5 +1,6 @@
 // A diagram with one eutectic gives the amounts, steps, questions and answers that it gave before
-// there were compounds. Each fingerprint here was taken from the page as it was then.
+// there were compounds, and 100 g of a sample has the table that it had before its mass could be
+// chosen. Each fingerprint here was taken from the page as it was then.
 import json
 import random { Rng }
 import ./quiz/paper { SetNumber, last_set, write }
@@ -98,4 +99,33 @@ test "varied links and saved diagrams are as they were, and are written back as 
   }
 
   expect prints.size == 193 and fingerprint(prints) == 414694169
+}
+
+// These go through each pause too, where there are three phases to round.
+fn tables(system: System) -> List<Text> {
+  shape = system.diagram.shape
+  var lines = List<Text>()
+  for overall in 0..=whole by 125 {
+    sample = Sample { diagram: system.diagram, overall }
+    tenths = List.filled_by(10, i => shape.floor + (shape.ceiling - shape.floor) * i / 10)
+    var instants = tenths.map(temperature => Instant { temperature })
+    if sample.pause() is some(temperature) {
+      for progress in 0..=1000 by 8 { instants.push(Instant { temperature, progress }) }
+    }
+
+    for instant in instants {
+      for entry in weigh(sample.mixture(instant)) {
+        lines.push("{entry.mass} {entry.composition} {entry.mass_of_b}")
+      }
+    }
+  }
+
+  lines
+}
+
+test "at 100 g, every example's tables are as they were" {
+  expect Preset.all.map(preset => fingerprint(tables(preset.system()))) == [
+    37857991, 379698209, 942650044, 808181601, 678862901, 669925469, 477672706, 925706094,
+    828969849,
+  ]
 }
