@@ -1,32 +1,38 @@
-// A mixture weighed out as a sample of 100 g. These are the figures that the page shows, so they're
-// rounded in a way that still adds up.
+// A mixture weighed out as a sample. These are the figures that the page shows, so they're rounded
+// in a way that still adds up.
 import ./mixture { Mixture, most_parts }
 import ./regions { Phase }
-import ./units { Share, whole }
+import ./units { Mass, Share, hundred_grams, most_mass, whole }
 
 // Masses are in hundredths of a gram, which in 100 g is the same as hundredths of a percent.
 pub data Entry { phase: Phase, composition: Share, mass: Int, mass_of_b: Int }
 
 // Has an entry for each phase that's present.
-pub fn weigh(mixture: Mixture) -> List<Entry> {
+pub fn weigh(mixture: Mixture, mass: Mass = hundred_grams) -> List<Entry> {
   claim never panics
-  claim result.sum(entry => entry.mass) == whole
-  claim result.sum(entry => entry.mass_of_b) == mixture.overall
+  claim result.sum(entry => entry.mass) == mass
+
+  // The B adds up to the sample's own, to the nearest 0.01 g, however far it has cooled.
+  claim result.sum(entry => entry.mass_of_b) == (mass * mixture.overall + whole / 2) / whole
   claim every phase: Phase {
     mixture.has(phase) == result.any(entry => entry.phase == phase)
   }
 
-  claim every entry in result { is_true_to(entry, mixture) }
+  claim every entry in result { is_true_to(entry, mixture, mass) }
 
-  // No phase holds more of B than it weighs.
+  // No phase holds more of B than it weighs, and pure B holds nothing else.
   claim every entry in result { entry.mass_of_b <= entry.mass }
+  claim every entry in result {
+    if mixture.overall == whole or (entry.phase == :solid(:b) and entry.composition == whole) {
+      entry.mass_of_b == entry.mass
+    }
+  }
 
   (liquid, left, right) = (mixture.liquid, mixture.left, mixture.right)
   (masses, of_b) = round_columns(
-    (liquid.parts * whole, left.parts * whole),
-    (liquid.parts * liquid.composition, left.parts * left.composition),
-    mixture.overall,
-    mixture.parts(),
+    column(mixture, mass, (whole, whole, whole)),
+    column(mixture, mass, (liquid.composition, left.composition, right.composition)),
+    mixture.parts() * whole,
   )
 
   var entries = List<Entry>()
@@ -34,8 +40,8 @@ pub fn weigh(mixture: Mixture) -> List<Entry> {
     entries.push(Entry {
       phase: :liquid,
       composition: liquid.composition,
-      mass: masses.0,
-      mass_of_b: of_b.0,
+      mass: masses[0],
+      mass_of_b: of_b[0],
     })
   }
 
@@ -43,8 +49,8 @@ pub fn weigh(mixture: Mixture) -> List<Entry> {
     entries.push(Entry {
       phase: :solid(mixture.eutectic.slope(:a).solid),
       composition: left.composition,
-      mass: masses.1,
-      mass_of_b: of_b.1,
+      mass: masses[1],
+      mass_of_b: of_b[1],
     })
   }
 
@@ -52,8 +58,8 @@ pub fn weigh(mixture: Mixture) -> List<Entry> {
     entries.push(Entry {
       phase: :solid(mixture.eutectic.slope(:b).solid),
       composition: right.composition,
-      mass: masses.2,
-      mass_of_b: of_b.2,
+      mass: masses[2],
+      mass_of_b: of_b[2],
     })
   }
 
@@ -61,68 +67,111 @@ pub fn weigh(mixture: Mixture) -> List<Entry> {
 }
 
 // Neither mass is negative, or as much as 0.01 g from its exact value.
-spec fn is_true_to(entry: Entry, mixture: Mixture) -> Bool {
+spec fn is_true_to(entry: Entry, mixture: Mixture, mass: Mass) -> Bool {
   (portion, parts) = (mixture.portion(entry.phase), mixture.parts())
   entry.composition == portion.composition
     and entry.mass >= 0
     and entry.mass_of_b >= 0
-    and (entry.mass * parts - portion.parts * whole).abs() < parts
-    and (entry.mass_of_b * parts - portion.parts * portion.composition).abs() < parts
+    and (entry.mass * parts - portion.parts * mass).abs() < parts
+    and (entry.mass_of_b * parts * whole - portion.parts * mass * portion.composition).abs()
+      < parts * whole
 }
 
-// Rounds the three masses, and the B in each. It's given the first two of each, times `divisor`.
-fn round_columns(
-  mass: (Int, Int),
-  b: (Int, Int),
-  overall: Share,
-  divisor: Int,
-) -> ((Int, Int, Int), (Int, Int, Int)) {
-  spec last_mass = whole * divisor - mass.0 - mass.1
-  spec last_b = overall * divisor - b.0 - b.1
-  proved require 0 < divisor <= most_parts
-  proved require 0 <= b.0 <= mass.0 and 0 <= b.1 <= mass.1 and 0 <= last_b <= last_mass
+// An exact mass for the liquid, the left solid and the right solid, each times a divisor. In a
+// large sample that's partway through a pause, they're too large for an Int.
+type Column = (i128, i128, i128)
 
-  claim is_split(result.0, mass.0, mass.1, whole, divisor)
-  claim is_split(result.1, b.0, b.1, overall, divisor)
-  claim result.1.0 <= result.0.0 and result.1.1 <= result.0.1 and result.1.2 <= result.0.2
+// The mass of some share of each phase. The divisor is the mixture's parts times `whole`.
+fn column(mixture: Mixture, mass: Mass, shares: (Share, Share, Share)) -> Column {
+  (
+    i128(mixture.liquid.parts) * mass * shares.0,
+    i128(mixture.left.parts) * mass * shares.1,
+    i128(mixture.right.parts) * mass * shares.2,
+  )
+}
 
-  masses = apportion(mass.0, mass.1, whole, divisor)
-  (first, second, third) = apportion(b.0, b.1, overall, divisor)
-  if second <= masses.1 { return (masses, (first, second, third)) }
+// Rounds the three masses, and the B in each.
+fn round_columns(mass: Column, b: Column, divisor: Int) -> ([Int; 3], [Int; 3]) {
+  proved require 0 < divisor <= most_parts * whole
+  proved require 0 <= b.0 <= mass.0 and 0 <= b.1 <= mass.1 and 0 <= b.2 <= mass.2
+  proved require mass.0 + mass.1 + mass.2 <= most_mass * divisor
+  proved require (mass.0 + mass.1 + mass.2) % divisor == 0
 
-  // The middle phase takes the rounding of both the others, so a trace of it can be left with too
-  // much B. Then both of them have room for that, and it goes to one whose B was rounded down.
-  if first * divisor < b.0 {
-    (masses, (first + 1, second - 1, third))
-  } else {
-    (masses, (first, second - 1, third + 1))
+  claim never panics
+  claim is_split(result.0, mass, divisor) and is_split(result.1, b, divisor)
+  claim every i in 0..3 { result.1[i] <= result.0[i] }
+  claim if b.2 == mass.2 { result.1[2] == result.0[2] }
+
+  var masses = apportion(mass, divisor), of_b = apportion(b, divisor)
+  total = of_b[0] + of_b[1] + of_b[2]
+
+  // The columns were rounded apart, so either solid can have more B than it weighs, and pure B
+  // less.
+  of_b[1] = min(of_b[1], masses[1])
+  of_b[2] = if b.2 == mass.2 { masses[2] } else { min(of_b[2], masses[2]) }
+
+  // That can leave the total 0.01 g out. A phase whose B was rounded the same way makes up for it.
+  excess = of_b[0] + of_b[1] + of_b[2] - total
+  b_errors = errors(of_b, b, divisor)
+  if excess > 0 {
+    of_b[if b_errors[1] > 0 { 1 } else { 0 }] -= 1
   }
+
+  if excess >= 0 { return (masses, of_b) }
+  if first_phase(i => b_errors[i] < 0 and of_b[i] < masses[i]) is some(taker) {
+    of_b[taker] += 1
+    return (masses, of_b)
+  }
+
+  // None of those has room for more B, so one of them takes it with 0.01 g of another's mass.
+  mass_errors = errors(masses, mass, divisor)
+  taker = first_phase(i => b_errors[i] < 0) else panic("some B was rounded down")
+  giver = first_phase(i => mass_errors[i] > 0 and of_b[i] < masses[i])
+    else panic("some mass was rounded up")
+  masses[giver] -= 1
+  masses[taker] += 1
+  of_b[taker] += 1
+  (masses, of_b)
 }
 
-// Splits `total` into `first / divisor`, `second / divisor` and the rest. It rounds the running
-// totals and not the pieces, so that nothing is lost.
-fn apportion(first: Int, second: Int, total: Share, divisor: Int) -> (Int, Int, Int) {
-  spec third = total * divisor - first - second
-  proved require 0 < divisor <= most_parts and first >= 0 and second >= 0 and third >= 0
-
-  claim is_split(result, first, second, total, divisor)
-
-  one = (first + divisor / 2) / divisor
-  two = (first + second + divisor / 2) / divisor
-  (one, two - one, total - two)
+fn first_phase(suits: fn(Int) -> Bool) -> Int? {
+  if suits(0) { 0 } else if suits(1) { 1 } else if suits(2) { 2 } else { none }
 }
 
-spec fn is_split(
-  pieces: (Int, Int, Int),
-  first: Int,
-  second: Int,
-  total: Int,
-  divisor: Int,
-) -> Bool {
-  pieces.0 + pieces.1 + pieces.2 == total
-    and is_near(pieces.0, first, divisor)
-    and is_near(pieces.1, second, divisor)
-    and is_near(pieces.2, total * divisor - first - second, divisor)
+// How far each figure has been rounded up, times `divisor`.
+fn errors(rounded: [Int; 3], exact: Column, divisor: Int) -> [i128; 3] {
+  [
+    i128(rounded[0]) * divisor - exact.0,
+    i128(rounded[1]) * divisor - exact.1,
+    i128(rounded[2]) * divisor - exact.2,
+  ]
+}
+
+// Rounds the running totals and not the pieces, so that nothing is lost.
+fn apportion(exact: Column, divisor: Int) -> [Int; 3] {
+  one = nearest(exact.0, divisor)
+  two = nearest(exact.0 + exact.1, divisor)
+  [one, two - one, nearest(exact.0 + exact.1 + exact.2, divisor) - two]
+}
+
+// A half goes up.
+fn nearest(exact: i128, divisor: Int) -> Int {
+  proved require 0 < divisor <= most_parts * whole and 0 <= exact <= most_mass * divisor
+
+  claim 0 <= result <= most_mass and is_nearest(result, exact, divisor)
+
+  Int((exact + divisor / 2) / divisor)
+}
+
+spec fn is_split(pieces: [Int; 3], exact: Column, divisor: Int) -> Bool {
+  is_nearest(pieces[0] + pieces[1] + pieces[2], exact.0 + exact.1 + exact.2, divisor)
+    and is_near(pieces[0], exact.0, divisor)
+    and is_near(pieces[1], exact.1, divisor)
+    and is_near(pieces[2], exact.2, divisor)
+}
+
+spec fn is_nearest(rounded: Int, exact: Int, divisor: Int) -> Bool {
+  -divisor < 2 * (rounded * divisor - exact) <= divisor
 }
 
 spec fn is_near(rounded: Int, exact: Int, divisor: Int) -> Bool {

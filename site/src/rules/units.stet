@@ -12,6 +12,15 @@ pub const coldest = -273 * degree
 pub const hottest = 4000 * degree
 pub type Temperature = Int where coldest <= it <= hottest
 
+// A sample's mass is in hundredths of a gram.
+pub const gram = 100
+pub const least_mass = gram / 10
+pub const most_mass = 10_000 * gram
+pub type Mass = Int where least_mass <= it <= most_mass
+
+// In this much, a phase's mass is also its share in hundredths of a percent.
+pub const hundred_grams = 100 * gram
+
 // Molar masses are in hundredths of a gram per mole.
 pub const lightest = 100
 pub const heaviest = 200_000
