@@ -242,8 +242,8 @@ views/readout.stet is checked by sample.tests
 
 The sentence under the table has the other substance's share
 views/readout.stet is checked by sample.tests
-- {brief(crucible.overall)} g
-+ {brief(whole - crucible.overall)} g
+- {brief(@mass_of_b)} g
++ {brief(crucible.mass - @mass_of_b)} g
 
 A slush is called two solids
 views/readout.stet is checked by sample.tests

@@ -31,6 +31,13 @@
 .field-pair .input { flex-wrap: nowrap }
 .field-pair .input input { flex: 1 0 8ch; width: 8ch }
 .field-pair .unit { flex: 0 1 auto; min-width: 0; overflow: hidden; text-overflow: ellipsis }
+
+/* The sample's three fields share a row, unless a long name needs the room. */
+.sample-fields { display: flex; flex-wrap: wrap; gap: 10px 6px }
+.sample-fields label { flex: 1 1 auto }
+.sample-fields .input { gap: 0 }
+.sample-fields .input input { flex-basis: 7ch; width: 7ch }
+.sample-fields label:last-child input { flex-basis: 8ch; width: 8ch }
 .complaint { color: var(--alarm) }
 
 .microscope { margin: 0 }
@@ -56,7 +63,7 @@ svg .pivot-label { font-weight: 600 }
   font-variant-numeric: tabular-nums;
 }
 
-.ledger :is(td, th) { height: auto; padding: 5px 8px; white-space: nowrap }
+.ledger :is(td, th) { height: auto; padding: 5px 6px; white-space: nowrap }
 .ledger :is(th, td:first-child) { white-space: normal; overflow-wrap: anywhere }
 .ledger :is(th, td):first-child { min-width: 4.5em }
 .ledger { margin-inline: 0; --row-background: var(--paper) }

@@ -26,6 +26,17 @@ pub const lightest = 100
 pub const heaviest = 200_000
 pub type MolarMass = Int where lightest <= it <= heaviest
 
+type Grams = Decimal(2)
+
+// Reads a mass in grams, with a point or a comma before any decimals. A third decimal is refused
+// even if it's 0, since "1,000" and "1.000" are how many people write a thousand.
+pub fn read_mass(entry: Str) -> Mass? {
+  text = entry.trim().replace(",", ".")
+  decimals = text.cut('.').1 else ""
+  if decimals.size > 2 or not text.bytes.all(byte => byte is '0'..='9' | '.') { return none }
+  Mass.of((try Grams.read(text)).units)
+}
+
 // Writes a count of hundredths with both decimals, for a column of figures.
 pub fn hundredths(count: Int) -> Text {
   sign = if count < 0 { "−" } else { "" }
@@ -55,3 +66,19 @@ expect hundredths(4000) == "40.00" and hundredths(5) == "0.05"
 expect [0, 5, 150, 1831, 10_000].map(share_text) == ["0%", "0.05%", "1.5%", "18.31%", "100%"]
 expect [3275, 1000, -5].map(temperature_text) == ["327.5 °C", "100 °C", "−0.5 °C"]
 expect [24, 25, -24, -26].map(value => snap(value, 50)) == [0, 50, 0, -50]
+
+test "a mass is from 0.1 to 10000 g, with up to two decimals" {
+  expect ["0.1", ".25", " 12.8 ", "12,85", "350", "10000.00"].filter_map(read_mass)
+    == [10, 25, 1280, 1285, 35_000, 1_000_000]
+  for entry in [
+    "0.09", "10000.01", "-5", "1.234", "1,000", "1.000", "1e3", "1.2.", ".", "", "5 kg",
+  ] {
+    expect read_mass(entry) is none
+  }
+
+  expect read_mass("9".repeat(40)) is none
+}
+
+test "every mass reads back as it's written" (mass: Mass) {
+  expect read_mass(brief(mass)) == mass and read_mass(hundredths(mass)) == mass
+}

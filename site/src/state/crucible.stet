@@ -3,7 +3,7 @@ import ../rules/cooling { Instant, Sample, showcase }
 import ../rules/ledger { weigh }
 import ../rules/story
 import ../rules/timing
-import ../rules/units { Share, whole }
+import ../rules/units { Mass, Share, hundred_grams, whole }
 import ./bench
 
 // How long a whole run takes to play.
@@ -13,6 +13,7 @@ pub var is_cooling = false
 var runs = 0
 pub var overall: Share = showcase(bench.diagram).0.overall
 var placed = showcase(bench.diagram).1
+pub var mass: Mass = hundred_grams
 
 pub live sample = Sample { diagram: bench.diagram, overall: @overall }
 
@@ -25,10 +26,15 @@ pub live instant = Instant {
 pub live milestones = @sample.milestones()
 pub live chapters = story.chapters(bench.system, @overall)
 pub live mixture = @sample.mixture(@instant)
-pub live entries = weigh(@mixture)
 pub live time = timing.time_of(@sample, @instant)
 pub live is_cold = @instant.temperature == bench.shape.floor
 pub live is_pausing = @sample.pause() == @instant.temperature
+
+// The phases in 100 g, which gives their percentages, and in the sample's own mass.
+pub live entries = weigh(@mixture)
+pub live amounts = weigh(@mixture, @mass)
+
+pub fn set_mass(chosen: Mass) { @mass = chosen }
 
 // A place that's off the diagram is taken as the nearest one on it.
 pub fn place(composition: Int, temperature: Int) {

@@ -1,6 +1,7 @@
-// Fields for a composition, a temperature and a molar mass. Each reports its value once Enter is
-// pressed or the focus leaves, in the units that the rules count in.
+// Fields for a composition, a temperature, a mass and a molar mass. Each reports its value once
+// Enter is pressed or the focus leaves, in the units that the rules count in.
 import ../rules/editing { Wish }
+import ../rules/units { Mass, brief, read_mass }
 
 type Percent = Decimal(2)
 type Celsius = Decimal(1)
@@ -24,6 +25,18 @@ pub view TemperatureField(label: Str, temperature: Int, on.enter: Wish) {
       aria-label={label}
       value={Celsius.units(temperature)}
       on.change={on.enter(within_reach(value.units))}
+    />
+  </Labeled>
+}
+
+// This reads its own text, so that it can report none for anything that isn't a mass.
+pub view MassField(label: Str, mass: Mass, on.enter: Mass?) {
+  <Labeled label={label} unit="g">
+    <input
+      aria-label={label}
+      inputmode="decimal"
+      value={brief(mass)}
+      on.change={on.enter(read_mass(value))}
     />
   </Labeled>
 }

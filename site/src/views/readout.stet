@@ -2,11 +2,13 @@
 import fields
 import extra/data_table
 import ../rules/ledger { Entry }
-import ../rules/units { brief, hundredths, temperature_text, whole }
+import ../rules/units {
+  Mass, brief, hundred_grams, hundredths, least_mass, most_mass, temperature_text, whole,
+}
 import ../rules/wording { phase_name, symbol }
 import ../state/bench
 import ../state/crucible
-import ./entry_fields { ShareField, TemperatureField }
+import ./entry_fields { MassField, ShareField, TemperatureField }
 import ./lever { Lever }
 import ./microscope { Microscope }
 
@@ -37,6 +39,9 @@ view SampleFields() {
   // The last entry that was off the diagram, until the sample or the diagram next changes.
   var complaint = ""
 
+  // This lasts until the next entry, so that it can be read while the sample cools.
+  var is_mass_refused = false
+
   task forget {
     restart on crucible.overall, crucible.instant, bench.kept
 
@@ -44,6 +49,7 @@ view SampleFields() {
   }
 
   fn place(composition: Int, temperature: Int) {
+    @is_mass_refused = false
     (floor, ceiling) = (bench.shape.floor, bench.shape.ceiling)
     @complaint = if not (0 <= composition <= whole) {
       "A composition is between 0% and 100%."
@@ -55,7 +61,13 @@ view SampleFields() {
     }
   }
 
-  <div class="field-pair">
+  fn enter_mass(entry: Mass?) {
+    @complaint = ""
+    @is_mass_refused = entry is none
+    if entry is some(mass) { crucible.set_mass(mass) }
+  }
+
+  <div class="field-pair sample-fields">
     <ShareField
       label="Composition"
       unit="% {bench.system.name_b}"
@@ -67,8 +79,14 @@ view SampleFields() {
       temperature={crucible.instant.temperature}
       on.enter={place(crucible.overall, value)}
     />
+    <MassField label="Mass" mass={crucible.mass} on.enter={enter_mass(value)}/>
   </div>
   if not @complaint.is_empty() { <p class="complaint" role="alert">{@complaint}</p> }
+  if @is_mass_refused {
+    <p class="complaint" role="alert">
+      "Not changed. A mass has to be a number from {brief(least_mass)} to {brief(most_mass)} g, with up to two decimals."
+    </p>
+  }
 }
 
 data Line { phase: Text, mass: Text, composition: Text, mass_of_b: Text }
@@ -89,7 +107,7 @@ fn lines_of(entries: [Entry]) -> List<Line> {
   })
 
   (mass, mass_of_b) = (entries.sum(entry => entry.mass), entries.sum(entry => entry.mass_of_b))
-  lines.push(line("Total", mass, mass_of_b * whole / mass, mass_of_b))
+  lines.push(line("Total", mass, crucible.overall, mass_of_b))
   lines
 }
 
@@ -101,15 +119,18 @@ view Ledger() {
     data_table.column("mass_of_b", "{bench.system.name_b} in it", sortable: false, numeric: true),
   ]
 
-  live table = data_table.table(lines_of(crucible.entries), row => row.phase, @columns)
+  live table = data_table.table(lines_of(crucible.amounts), row => row.phase, @columns)
+  live mass_of_b = crucible.amounts.sum(entry => entry.mass_of_b)
+  live grams = "{brief(crucible.mass)} g"
+  live basis = if crucible.mass == hundred_grams { "every {@grams}" } else { @grams }
 
   <data_table.Table
     table={@table}
-    label="Amounts in 100 g of the sample"
+    label="Amounts in {@grams} of the sample"
     class="ledger"
     cards={false}
   />
   <p class="balance">
-    "The phases hold {brief(crucible.overall)} g of {bench.system.name_b} in every 100 g, just as the whole sample does."
+    "The phases hold {brief(@mass_of_b)} g of {bench.system.name_b} in {@basis}, just as the whole sample does."
   </p>
 }
