@@ -44,7 +44,31 @@ test "an answer that was shown doesn't count, and the diagram bears it out" {
   expect feedback(tab, 6).starts_with("Answer: 87.5 g. ") and score(tab) == "0 of 11 solved"
   tab.click("Show it on the diagram")
   tab.click("Sample")
-  expect ledger(tab)[1] == "β | 29.17 g | 92.00% | 26.83 g"
+  expect tab.value("Mass") == "300"
+  expect ledger(tab) == [
+    "liquid | 212.50 g | 68.00% | 144.50 g",
+    "β | 87.50 g | 92.00% | 80.50 g",
+    "Total | 300.00 g | 75.00% | 225.00 g",
+  ]
+}
+
+// Gives the sample's mass once a question has been shown on the diagram.
+fn mass_after_showing(tab: BrowserTab, number: Int) -> Text {
+  tab.click("Questions")
+  tab.click(css("#question-{number} .link", text: "Show the answer"))
+  tab.click(css("#question-{number} .link", text: "Show it on the diagram"))
+  tab.click("Sample")
+  tab.value("Mass")
+}
+
+test "only a question that gives a mass in grams sets the sample's" {
+  tab = open_plain()
+  expect mass_after_showing(tab, 6) == "300" and mass_after_showing(tab, 2) == "300"
+  enter(tab, "Mass", "12.8")
+
+  // The pause's question has "the same mass", and a time of 300 s.
+  expect mass_after_showing(tab, 9) == "12.8" and mass_after_showing(tab, 8) == "300"
+  expect ledger(tab)[1].starts_with("β | 235.71 g")
 }
 
 test "replies outlast a look at another panel or set, until Start over" {

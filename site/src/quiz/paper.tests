@@ -1,8 +1,10 @@
 import ../rules/cooling { Instant, Sample }
 import ../rules/drawn { Distance, Dragged }
+import ../rules/ledger { weigh }
 import ../rules/systems { Preset }
 import ../rules/texture { texture_at }
 import ../rules/timing { time_of }
+import ../rules/units { brief }
 
 fn answers(questions: [Question]) -> List<Text> {
   questions.map(question => "{question.topic}: {question.answer.text()}")
@@ -181,4 +183,30 @@ test "on each example with a compound, every kind of question is asked on both s
     expect asked.any(it => it.topic == topic and it.overall > peak)
       == (topic != "Solvus" or system.name_b == "B")
   }
+}
+
+test "a question has a mass just if its prompt gives one, and the table for that bears it out" (
+  dragged: Dragged,
+  number: SetNumber,
+) {
+  diagram = dragged.diagram()
+  for question in write(System { name_a: "A", name_b: "B", diagram }, number) {
+    expect question.prompt.contains(" g of ") == (question.mass is not none)
+    mass = question.mass else continue
+    expect question.prompt.contains(" in {brief(mass)} g of ")
+    :quantity(answer) = question.answer else panic("its answer is a mass")
+    sample = Sample { diagram, overall: question.overall }
+    amounts = weigh(sample.mixture(question.instant), mass)
+    solid = amounts.first_where(entry => entry.phase == sample.first_solid()) else panic("no solid")
+
+    // If both phases end in half of 0.01 g, the table can only round one of them up.
+    is_tie = (2 * mass * sample.mixture(question.instant).portion(solid.phase).parts)
+      == (2 * answer.value - 1) * sample.mixture(question.instant).parts()
+    expect solid.mass == answer.value or (is_tie and solid.mass == answer.value - 1)
+  }
+}
+
+test "the formula's question gives molar masses, which aren't the sample's" {
+  formula = write(Preset.magnesium_lead.system(), 1).last() else panic("no questions")
+  expect formula.topic == "Formula" and formula.mass is none
 }

@@ -1,7 +1,7 @@
 // A question with its answer, and how a reply to it is marked.
 import ../rules/cooling { Instant }
 import ../rules/formula { Formula }
-import ../rules/units { Share, brief }
+import ../rules/units { Mass, Share, brief }
 import ./replies { Unit, numbers_in, ratio_in }
 
 // `value` and `tolerance` are in hundredths of the unit.
@@ -9,7 +9,8 @@ pub data Quantity { value: Int, tolerance: Int, unit: Unit }
 
 pub type Answer = quantity(Quantity) | choice(options: List<Text>, right: Text) | ratio(Formula)
 
-// `overall` and `instant` are where to put the sample to see the answer.
+// `overall` and `instant` are where to put the sample to see the answer. It has a `mass` if the
+// prompt gives one in grams.
 pub data Question {
   topic: Text,
   prompt: Text,
@@ -17,6 +18,7 @@ pub data Question {
   working: Text,
   overall: Share,
   instant: Instant,
+  mass: Mass? = none,
 }
 
 pub fn Quantity.text(self) -> Text { "{brief(@value)}{@unit.text()}" }

@@ -5,7 +5,7 @@ import ../rules/diagram { Eutectic, Side }
 import ../rules/mixture { Mixture, finished }
 import ../rules/regions { Phase }
 import ../rules/systems { System }
-import ../rules/units { Share, brief, percent, share_text, temperature_text }
+import ../rules/units { Share, brief, gram, percent, share_text, temperature_text }
 import ../rules/wording { composition_text, eutectic_name, phase_name }
 import ./question { Quantity, Question }
 import ./replies { Unit }
@@ -75,6 +75,7 @@ pub fn crystal_mass(setup: Setup) -> Question? {
     working: "The tie line runs {lever.ends(system)}, and a phase's share is the opposite arm: {lever.sum(grams, :grams)}.",
     overall,
     instant,
+    mass: grams * gram,
   }
 }
 
@@ -101,6 +102,7 @@ pub fn total_solid(setup: Setup) -> Question {
     working: "It's in both the grains and the {eutectic_name(setup.sample.eutectic())}, so use the whole line, {lever.ends(system)}: {lever.sum(grams, :grams)}.",
     overall: lever.overall,
     instant,
+    mass: grams * gram,
   }
 }
 

@@ -92,6 +92,7 @@ view Card(number: Int, question: Question) {
 
 fn show_on_diagram(question: Question) {
   crucible.show(question.overall, question.instant)
+  if question.mass is some(mass) { crucible.set_mass(mass) }
   Window.scroll_into_view("diagram")
 }
 
