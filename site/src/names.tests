@@ -1,6 +1,6 @@
 // These measure the writing as Chromium lays it out.
 import test_tabs { BoundingBox, BrowserTab, css, open_tab }
-import ./helpers { choose_example, enter }
+import ./helpers { choose_example, enter, open_compound, place_sample }
 import ./rules/systems { Preset }
 
 with test_tabs
@@ -18,12 +18,20 @@ fn show_on(tab: BrowserTab, medium: Medium) -> Text {
   if medium == :paper { ".worksheet svg" } else { "#diagram" }
 }
 
+// The sample's dot and tie line, with the thickness of their strokes.
+fn marker_boxes(tab: BrowserTab) -> List<BoundingBox> {
+  tab.bounding_boxes(css("#diagram :is(.sample, .tie-line, .tie-end)")).map(part => {
+    BoundingBox { ..part, y: part.y - 1.5, height: part.height + 3.0 }
+  })
+}
+
 // Each piece of writing that runs into something, or out of the plot.
 fn clashes(tab: BrowserTab, chart: Str) -> List<Text> {
   writing = css("{chart} :is(.value, .region-name)")
   (texts, boxes) = (tab.texts(writing), tab.bounding_boxes(writing))
   first_name = tab.count(css("{chart} .value"))
   handles = if chart == "#diagram" { tab.bounding_boxes(css(".handle")) } else { [] }
+  marker = if chart == "#diagram" { marker_boxes(tab) } else { [] }
   outline = tab.bounding_box(css("{chart} .outline"))
 
   // A line's box may have no thickness, but it's drawn 2 wide.
@@ -47,6 +55,7 @@ fn clashes(tab: BrowserTab, chart: Str) -> List<Text> {
 
     if i < first_name { continue }
     if handles.any(handle => handle.overlaps(box)) { found.push("{texts[i]} is under a handle") }
+    if marker.any(part => part.overlaps(box)) { found.push("{texts[i]} is under the sample") }
     if lines.any(line => line.overlaps(box)) { found.push("{texts[i]} touches a straight line") }
     if box.x < outline.x or box.x + box.width > outline.x + outline.width {
       found.push("{texts[i]} is off the plot")
@@ -141,4 +150,32 @@ test "a long name in the table's heading doesn't break its short words" {
   tab.click("Sample")
   tab.resize(360, 740)
   expect tab.bounding_boxes(css(".ledger td")).all(cell => cell.height < 40.0)
+}
+
+test "a name moves out from under the sample and back, and stays put on the worksheet" {
+  set_time_limit(120s)
+  tab = open_compound()
+  tab.resize(each(1400, 390), 900)
+  names = css("#diagram .region-name")
+  printed = css(".worksheet .region-name")
+  place_sample(tab, "70", "950")
+  usual = tab.bounding_boxes(names).map(box => box.x)
+  tab.set_printing(true)
+  on_paper = tab.bounding_boxes(printed).map(box => box.x)
+  tab.set_printing(false)
+
+  // The dot is on the right-hand L + γ, and then only the tie line is on α + γ.
+  for (percent, celsius) in [("70", "450"), ("55", "225")] {
+    place_sample(tab, percent, celsius)
+    expect tab.count(names) == 9 and tab.count(css("#diagram .region-name", text: "L + γ")) == 2
+    expect clashes(tab, "#diagram") == []
+  }
+
+  place_sample(tab, "70", "450")
+  expect tab.bounding_boxes(names).map(box => box.x) != usual
+  tab.set_printing(true)
+  expect tab.bounding_boxes(printed).map(box => box.x) == on_paper
+  tab.set_printing(false)
+  place_sample(tab, "70", "950")
+  expect tab.bounding_boxes(names).map(box => box.x) == usual
 }

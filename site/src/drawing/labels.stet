@@ -37,8 +37,37 @@ table turn_of(region: Region) -> Int {
   :liquid        => 3
 }
 
-// A solid that dissolves nothing gets no name, since its region is only the diagram's edge.
-pub fn place_names(system: System, plot: Plot) -> List<Label> {
+// The room that the sample's dot takes up, with the tie line between `ends` if there are two.
+pub fn marker_at(dot: Point, ends: [Point]) -> List<Rect> {
+  var marker: List<Rect> = [Rect.around(dot, 20.0, 20.0)]
+  if ends is [left, .., right] {
+    marker.push(Rect.around(left.toward(right, 0.5), left.distance(right), 10.0))
+    for end in ends { marker.push(Rect.around(end, 15.0, 16.0)) }
+  }
+
+  marker
+}
+
+// Moves those of the `usual` names that the sample's `marker` would cover.
+pub fn make_way(system: System, plot: Plot, usual: [Label], marker: [Rect]) -> List<Label> {
+  claim every label in result {
+    every part in marker { label.rect.is_clear_of(part) }
+  }
+
+  if usual.all(label => marker.all(part => label.rect.is_clear_of(part))) { return usual }
+
+  // Those with lines are placed afresh, so that a name that joins them needn't cross one.
+  place_names(system, plot, usual: usual.filter(label => label.points_to is none), marker: marker)
+}
+
+// A name keeps its `usual` place if that's free. A solid that dissolves nothing gets no name, since
+// its region is only the diagram's edge.
+pub fn place_names(
+  system: System,
+  plot: Plot,
+  usual: [Label] = [],
+  marker: [Rect] = [],
+) -> List<Label> {
   // No name runs into another, or into one of the numbers.
   claim every later in 0..result.size {
     every earlier in 0..later { are_apart(result[later].rect, result[earlier].rect) }
@@ -48,6 +77,11 @@ pub fn place_names(system: System, plot: Plot) -> List<Label> {
     every value in corner_values(plot) { label.rect.is_clear_of(value.rect()) }
   }
 
+  // Nor is one under the sample's dot or tie line.
+  claim every label in result {
+    every part in marker { label.rect.is_clear_of(part) }
+  }
+
   values = corner_values(plot).map(value => value.rect())
   handles = grips.handles(plot).map(grip => {
     size = if grip is :bend(_, _) { 11.0 } else { 15.0 }
@@ -55,9 +89,15 @@ pub fn place_names(system: System, plot: Plot) -> List<Label> {
   })
 
   var placed = List<Label>()
+  for label in usual {
+    room = Room { plot, values, handles, marker, names: placed }
+    if room.is_free(label.rect) { placed.push(label) }
+  }
+
   for region in regions_of(plot.shape).sorted_by(turn_of) {
+    if placed.any(label => label.region == region) { continue }
     if region is :solid(solid) and is_pure_solid(system, solid) { continue }
-    room = Room { plot, values, handles, names: placed }
+    room = Room { plot, values, handles, marker, names: placed }
     label = room.find_place(region, region_label(system, region)) else continue
 
     // The search only proposes. This is the check that the claims rest on.
@@ -68,12 +108,13 @@ pub fn place_names(system: System, plot: Plot) -> List<Label> {
 }
 
 // A plot, and what's on it so far.
-data Room { plot: Plot, values: [Rect], handles: [Rect], names: [Label] }
+data Room { plot: Plot, values: [Rect], handles: [Rect], marker: [Rect], names: [Label] }
 
 fn Room.is_free(self, rect: Rect) -> Bool {
   @names.all(name => are_apart(rect, name.rect))
     and @values.all(value => rect.is_clear_of(value))
     and @handles.all(handle => rect.is_clear_of(handle))
+    and @marker.all(part => rect.is_clear_of(part))
 }
 
 // It's free, and no boundary or pointer runs through it either. A β or a γ hangs below its row, and
@@ -127,10 +168,15 @@ fn Room.find_place(self, region: Region, text: Text) -> Label? {
 }
 
 // The name's line never crosses another name. Unless it `may_pass_behind` them, it's also clear of
-// the numbers, the handles and the other names' lines.
+// the numbers, the handles, the sample and the other names' lines.
 fn Room.place_beside(self, label: Label, may_pass_behind: Bool) -> Label? {
   obstacles = @names.map(name => name.rect)
-    + if may_pass_behind { [] } else { @values + @handles.map(handle => handle.grown(-2.0, -1.0)) }
+    + if may_pass_behind {
+      []
+    } else {
+      @values + (@handles + @marker).map(it => it.grown(-2.0, -1.0))
+    }
+
   leaders = if may_pass_behind {
     []
   } else {
@@ -139,11 +185,22 @@ fn Room.place_beside(self, label: Label, may_pass_behind: Bool) -> Label? {
 
   dots = dots_in(@plot, label.region)
   (start, host) = beside(@plot, label.region, dots[0])
-  rect = try nearest_rect(@plot.frame, start, label.rect, 64.0, spot => {
-    @plot.region_at(spot.middle()) == host
-      and @is_blank(spot)
-      and clear_dot(spot, dots, obstacles, leaders) is not none
-  })
+
+  // The sample may be in the only place nearby. One that's further off, or past the compound's
+  // line, is better than one on a boundary.
+  may_roam = may_pass_behind and not @marker.is_empty()
+  rect = try nearest_rect(
+    @plot.frame,
+    start,
+    label.rect,
+    if may_roam { 128.0 } else { 64.0 },
+    spot => {
+      under = @plot.region_at(spot.middle())
+      (under == host or (may_roam and under is :two_solids(_) and host is :two_solids(_)))
+        and @is_blank(spot)
+        and clear_dot(spot, dots, obstacles, leaders) is not none
+    },
+  )
 
   Label { ..label, rect, points_to: clear_dot(rect, dots, obstacles, leaders) }
 }

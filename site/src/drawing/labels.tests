@@ -1,3 +1,6 @@
+import ../rules/cooling { Instant, Sample }
+import ../rules/ledger { weigh }
+import ../rules/units { Temperature, whole }
 import ../rules/drawn { Distance, Dragged }
 import ../rules/editing { Setting }
 import ../rules/regions { region_at, regions_of }
@@ -104,4 +107,73 @@ test "a solid that has no width below its cold limit is pointed to where it has 
   plot = plot_for(system, 0)
   label = place_names(system, plot).first_where(it => it.region == :solid(:a))
   expect label?.points_to.map(dot => plot.region_at(dot)) == :solid(:a)
+}
+
+fn marker_for(plot: Plot, sample: Sample, temperature: Temperature) -> List<Rect> {
+  ends = weigh(sample.mixture(Instant { temperature })).map(entry => entry.composition).sorted()
+  marker_at(
+    plot.frame.point(sample.overall, temperature),
+    ends.map(end => plot.frame.point(end, temperature)),
+  )
+}
+
+// Each region keeps its name, which is off the marker, and is in the region or points into it.
+fn expect_way_made(plot: Plot, usual: [Label], labels: [Label], marker: [Rect]) {
+  expect labels.size == usual.size
+  for before in usual {
+    label = labels.first_where(it => it.region == before.region) else panic("a name has gone")
+    expect label.text == before.text and marker.all(part => part.is_clear_of(label.rect))
+    expect plot.region_at(label.points_to else label.rect.middle()) == label.region
+    if before.points_to is none and marker.all(part => part.is_clear_of(before.rect)) {
+      expect label == before
+    }
+  }
+}
+
+test "wherever the sample is on an example, the names make way, and keep off the boundaries" {
+  set_time_limit(120s)
+  system = each(Preset.all).system()
+  (plot, shape) = (plot_for(system, each(0, 1)), system.diagram.shape)
+  usual = place_names(system, plot)
+  var moves = 0
+  for overall in 0..=whole by 500 {
+    for step in 0..=50 {
+      temperature = shape.floor + (shape.ceiling - shape.floor) * step / 50
+      marker = marker_for(plot, Sample { diagram: system.diagram, overall }, temperature)
+      labels = make_way(system, plot, usual, marker)
+      expect_way_made(plot, usual, labels, marker)
+      if labels == usual { continue }
+      moves += 1
+      lines = labels.filter_map(it => it.points_to.map(dot => (it.rect.edge_toward(dot), dot)))
+      for i, line in lines {
+        expect not lines[..i].any(other => straddles(line, other) and straddles(other, line))
+      }
+
+      for label in labels {
+        expect not plot.cuts(label.rect.grown(2.0, 4.0))
+        if label.region is :slush(_) and label.points_to is not none {
+          expect plot.region_at(label.rect.middle()) == :liquid
+        }
+      }
+    }
+  }
+
+  expect moves > 50
+}
+
+test "on any diagram, a name that the sample is put on finds another place" (
+  dragged: Dragged,
+  size: SizeIndex,
+  is_long: Bool,
+  pick: u8,
+) {
+  set_time_limit(120s)
+  names: (Name, Name) = if is_long { ("WWWWWWWWWWWW", "MMMMMMMMMMMM") } else { ("Pb", "Sn") }
+  system = System { name_a: names.0, name_b: names.1, diagram: dragged.diagram() }
+  plot = plot_for(system, size)
+  usual = place_names(system, plot)
+  at = usual[pick % usual.size].rect.middle()
+  sample = Sample { diagram: system.diagram, overall: plot.frame.share_at(at.x) }
+  marker = marker_for(plot, sample, plot.frame.temperature_at(at.y))
+  expect_way_made(plot, usual, make_way(system, plot, usual, marker), marker)
 }

@@ -7,9 +7,9 @@ import ../rules/wording { fault_text }
 import ../state/bench
 import ../state/dragging
 import ../state/layout
-import ./chart { Chart }
+import ./chart { Chart, RegionNames }
 import ./grip_words
-import ./marker { Marker }
+import ./marker { Marker, marker_room }
 
 pub view Board() {
   live frame = layout.plot.frame
@@ -26,7 +26,10 @@ pub view Board() {
     on.pointercancel={dragging.cancel()}
     on.pointerleave={dragging.leave()}
   >
-    <Chart system={bench.system} plot={layout.plot} shows_names={layout.shows_names}/>
+    <Chart system={bench.system} plot={layout.plot}/>
+    if layout.shows_names {
+      <RegionNames system={bench.system} plot={layout.plot} marker={marker_room()}/>
+    }
     if bench.stopped_by is some(fault) { <Collision fault={fault}/> }
     for grip in grips.handles(layout.plot) key grip { <Handle grip={grip}/> }
     <Marker/>

@@ -1,7 +1,8 @@
 // The diagram itself, without anything that moves on it. The page and the worksheet both draw this.
 import ../drawing/frame { Frame }
-import ../drawing/labels { Label, leader, place_names }
+import ../drawing/labels { Label, leader, make_way, place_names }
 import ../drawing/plot { Boundary, Plot }
+import ../drawing/rect { Rect }
 import ../drawing/values { Value, corner_values }
 import ../rules/regions { Phase, Region, regions_of }
 import ../rules/systems { System }
@@ -28,7 +29,7 @@ table region_class(region: Region) -> Literal {
   :two_solids(:right) => "right-solids"
 }
 
-pub view Chart(system: System, plot: Plot, shows_names: Bool) {
+pub view Chart(system: System, plot: Plot) {
   for i, region in regions_of(plot.shape) key i {
     <path class="region {region_class(region)}" d={plot.area(region)}/>
   }
@@ -50,12 +51,16 @@ pub view Chart(system: System, plot: Plot, shows_names: Bool) {
     <path class="boundary eutectic-line" d={plot.eutectic_line(eutectic)}/>
   }
   for i, value in corner_values(plot) key i { <CornerValue value={value}/> }
-  if shows_names {
-    labels = place_names(system, plot)
-    for i, region in regions_of(plot.shape) key i {
-      label = labels.first_where(placed => placed.region == region) else continue
-      <RegionName plot={plot} label={label}/>
-    }
+}
+
+// These are apart from the chart, since they make way for the sample's `marker` as it moves.
+pub view RegionNames(system: System, plot: Plot, marker: [Rect]) {
+  live usual = place_names(system, plot)
+  live labels = make_way(system, plot, @usual, marker)
+
+  for i, region in regions_of(plot.shape) key i {
+    label = @labels.first_where(placed => placed.region == region) else continue
+    <RegionName plot={plot} label={label}/>
   }
 }
 

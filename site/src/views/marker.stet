@@ -1,5 +1,7 @@
 // The sample on the diagram, with the line that it cools along and its tie line.
 import ../drawing/frame { polyline }
+import ../drawing/labels { marker_at }
+import ../drawing/rect { Rect }
 import ../rules/units { temperature_text }
 import ../rules/wording { composition_text }
 import ../state/bench
@@ -7,6 +9,16 @@ import ../state/crucible
 import ../state/dragging
 import ../state/layout
 import ./chart { tone }
+
+// What the regions' names have to keep clear of.
+pub fn marker_room() -> List<Rect> {
+  (frame, temperature) = (layout.plot.frame, crucible.instant.temperature)
+  ends = crucible.entries.map(entry => entry.composition).sorted()
+  marker_at(
+    frame.point(crucible.overall, temperature),
+    ends.map(end => frame.point(end, temperature)),
+  )
+}
 
 pub view Marker() {
   live frame = layout.plot.frame

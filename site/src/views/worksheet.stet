@@ -6,7 +6,7 @@ import ../rules/units { brief }
 import ../state/bench
 import ../state/layout
 import ../state/quiz
-import ./chart { Chart }
+import ./chart { Chart, RegionNames }
 
 pub view Worksheet() {
   live system = bench.kept
@@ -19,6 +19,7 @@ pub view Worksheet() {
     ceiling: @shape.ceiling,
   }
 
+  live plot = Plot { shape: @shape, frame: @frame }
   live title = "{@system.name_a}–{@system.name_b} melting diagram, set {quiz.set_number}"
   live masses = Side.all.filter_map(side => {
     @system.molar_mass(side).map(mass => "{@system.name(side)}, {brief(mass)} g/mol")
@@ -27,11 +28,10 @@ pub view Worksheet() {
   <article class="worksheet light">
     <header><h1>{@title}</h1><p>"Name:"</p></header>
     <svg viewBox="0 0 {@frame.width} {@frame.height}" role="img" aria-label="Printed diagram">
-      <Chart
-        system={@system}
-        plot={Plot { shape: @shape, frame: @frame }}
-        shows_names={layout.shows_names}
-      />
+      <Chart system={@system} plot={@plot}/>
+      if layout.shows_names {
+        <RegionNames system={@system} plot={@plot} marker={[]}/>
+      }
     </svg>
     if not @masses.is_empty() { <p class="masses">"Molar masses: {@masses.join("; ")}."</p> }
     <ol class="asked">
