@@ -29,10 +29,15 @@ pub fn weigh(mixture: Mixture, mass: Mass = hundred_grams) -> List<Entry> {
   }
 
   (liquid, left, right) = (mixture.liquid, mixture.left, mixture.right)
-  (masses, of_b) = round_columns(
-    column(mixture, mass, (whole, whole, whole)),
-    column(mixture, mass, (liquid.composition, left.composition, right.composition)),
-    mixture.parts() * whole,
+  exact = column(mixture, mass, (whole, whole, whole))
+  exact_b = column(mixture, mass, (liquid.composition, left.composition, right.composition))
+  (masses, of_b) = round_columns(exact, exact_b, mixture.parts() * whole)
+  prove exact_b.0 + exact_b.1 + exact_b.2 == mass * mixture.overall * mixture.parts()
+  proof common_factor_cancels(
+    of_b[0] + of_b[1] + of_b[2],
+    mass * mixture.overall,
+    whole,
+    mixture.parts(),
   )
 
   var entries = List<Entry>()
@@ -102,6 +107,19 @@ fn round_columns(mass: Column, b: Column, divisor: Int) -> ([Int; 3], [Int; 3]) 
   claim every i in 0..3 { result.1[i] <= result.0[i] }
   claim if b.2 == mass.2 { result.1[2] == result.0[2] }
 
+  // If the B comes to a whole number, only the left solid's is ever mended.
+  spec rough = apportion(mass, divisor)
+  spec rough_b = apportion(b, divisor)
+  spec spare = if rough_b[1] > rough[1] { 1 } else { 0 }
+  spec to_liquid = if rough_b[0] * divisor < b.0 { spare } else { 0 }
+  claim if (b.0 + b.1 + b.2) % divisor == 0 {
+    result.0[0] == rough[0]
+      and result.0[1] == rough[1]
+      and result.0[2] == rough[2]
+      and result.1[0] == rough_b[0] + to_liquid
+      and result.1[1] == rough_b[1] - spare
+  }
+
   var masses = apportion(mass, divisor), of_b = apportion(b, divisor)
   total = of_b[0] + of_b[1] + of_b[2]
 
@@ -149,6 +167,10 @@ fn errors(rounded: [Int; 3], exact: Column, divisor: Int) -> [i128; 3] {
 
 // Rounds the running totals and not the pieces, so that nothing is lost.
 fn apportion(exact: Column, divisor: Int) -> [Int; 3] {
+  proved require 0 < divisor <= most_parts * whole
+  proved require exact.0 >= 0 and exact.1 >= 0 and exact.2 >= 0
+  proved require exact.0 + exact.1 + exact.2 <= most_mass * divisor
+
   one = nearest(exact.0, divisor)
   two = nearest(exact.0 + exact.1, divisor)
   [one, two - one, nearest(exact.0 + exact.1 + exact.2, divisor) - two]
@@ -174,6 +196,15 @@ spec fn is_nearest(rounded: Int, exact: Int, divisor: Int) -> Bool {
   -divisor < 2 * (rounded * divisor - exact) <= divisor
 }
 
+proof fn common_factor_cancels(rounded: Int, exact: Int, divisor: Int, factor: Int) {
+  require exact >= 0 and divisor > 0 and factor > 0
+  require is_nearest(rounded, exact * factor, divisor * factor)
+
+  claim rounded == (exact + divisor / 2) / divisor
+
+  prove is_nearest(rounded, exact, divisor)
+}
+
 spec fn is_near(rounded: Int, exact: Int, divisor: Int) -> Bool {
   rounded >= 0 and (rounded * divisor - exact).abs() < divisor and (exact > 0 or rounded == 0)
 }
@@ -181,4 +212,43 @@ spec fn is_near(rounded: Int, exact: Int, divisor: Int) -> Bool {
 // A phase's share of the mass, as the ledger shows it.
 pub fn share_of(mixture: Mixture, phase: Phase) -> Int {
   weigh(mixture).filter(entry => entry.phase == phase).sum(entry => entry.mass)
+}
+
+// 100 g is rounded just as it was before there was a choice of mass. The running totals are
+// rounded, and if the left solid then has more B than it weighs, 0.01 g goes to the liquid if
+// that's short of it, or else to the right solid.
+pub proof fn hundred_grams_are_as_before(mixture: Mixture) {
+  spec liquid = mixture.liquid
+  spec left = mixture.left
+  spec parts = mixture.parts()
+  spec liquid_b = liquid.parts * liquid.composition
+  spec mass_one = (liquid.parts * whole + parts / 2) / parts
+  spec mass_two = ((liquid.parts + left.parts) * whole + parts / 2) / parts
+  spec b_one = (liquid_b + parts / 2) / parts
+  spec b_two = (liquid_b + left.parts * left.composition + parts / 2) / parts
+  spec spare = if b_two - b_one > mass_two - mass_one { 1 } else { 0 }
+  spec to_liquid = if b_one * parts < liquid_b { spare } else { 0 }
+  spec exact = column(mixture, hundred_grams, (whole, whole, whole))
+  spec exact_b = column(
+    mixture,
+    hundred_grams,
+    (liquid.composition, left.composition, mixture.right.composition),
+  )
+  spec rounded = round_columns(exact, exact_b, parts * whole)
+  claim rounded.0[0] == mass_one and rounded.0[1] == mass_two - mass_one
+  claim rounded.1[0] == b_one + to_liquid and rounded.1[1] == b_two - b_one - spare
+
+  (rough, rough_b) = (apportion(exact, parts * whole), apportion(exact_b, parts * whole))
+  prove exact_b.0 + exact_b.1 + exact_b.2 == mixture.overall * (parts * whole)
+  prove (exact_b.0 + exact_b.1 + exact_b.2) % (parts * whole) == 0
+  common_factor_cancels(rough[0], liquid.parts * whole, parts, whole)
+  common_factor_cancels(rough[0] + rough[1], (liquid.parts + left.parts) * whole, parts, whole)
+  common_factor_cancels(rough_b[0], liquid_b, parts, whole)
+  common_factor_cancels(
+    rough_b[0] + rough_b[1],
+    liquid_b + left.parts * left.composition,
+    parts,
+    whole,
+  )
+  prove (rough_b[0] * (parts * whole) < exact_b.0) == (b_one * parts < liquid_b)
 }
