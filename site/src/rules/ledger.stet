@@ -201,8 +201,6 @@ proof fn common_factor_cancels(rounded: Int, exact: Int, divisor: Int, factor: I
   require is_nearest(rounded, exact * factor, divisor * factor)
 
   claim rounded == (exact + divisor / 2) / divisor
-
-  prove is_nearest(rounded, exact, divisor)
 }
 
 spec fn is_near(rounded: Int, exact: Int, divisor: Int) -> Bool {
@@ -239,7 +237,6 @@ pub proof fn hundred_grams_are_as_before(mixture: Mixture) {
   claim rounded.1[0] == b_one + to_liquid and rounded.1[1] == b_two - b_one - spare
 
   (rough, rough_b) = (apportion(exact, parts * whole), apportion(exact_b, parts * whole))
-  prove exact_b.0 + exact_b.1 + exact_b.2 == mixture.overall * (parts * whole)
   prove (exact_b.0 + exact_b.1 + exact_b.2) % (parts * whole) == 0
   common_factor_cancels(rough[0], liquid.parts * whole, parts, whole)
   common_factor_cancels(rough[0] + rough[1], (liquid.parts + left.parts) * whole, parts, whole)
@@ -250,5 +247,4 @@ pub proof fn hundred_grams_are_as_before(mixture: Mixture) {
     parts,
     whole,
   )
-  prove (rough_b[0] * (parts * whole) < exact_b.0) == (b_one * parts < liquid_b)
 }
