@@ -109,12 +109,13 @@ test "a solid that has no width below its cold limit is pointed to where it has 
   expect label?.points_to.map(dot => plot.region_at(dot)) == :solid(:a)
 }
 
-fn marker_for(plot: Plot, sample: Sample, temperature: Temperature) -> List<Rect> {
+fn tie_ends(plot: Plot, sample: Sample, temperature: Temperature) -> List<Point> {
   ends = weigh(sample.mixture(Instant { temperature })).map(entry => entry.composition).sorted()
-  marker_at(
-    plot.frame.point(sample.overall, temperature),
-    ends.map(end => plot.frame.point(end, temperature)),
-  )
+  ends.map(end => plot.frame.point(end, temperature))
+}
+
+fn marker_for(plot: Plot, sample: Sample, temperature: Temperature) -> List<Rect> {
+  marker_at(plot.frame.point(sample.overall, temperature), tie_ends(plot, sample, temperature))
 }
 
 // Each region keeps its name, which is off the marker, and is in the region or points into it.
@@ -139,12 +140,22 @@ test "wherever the sample is on an example, the names make way, and keep off the
   for overall in 0..=whole by 500 {
     for step in 0..=50 {
       temperature = shape.floor + (shape.ceiling - shape.floor) * step / 50
-      marker = marker_for(plot, Sample { diagram: system.diagram, overall }, temperature)
+      sample = Sample { diagram: system.diagram, overall }
+      marker = marker_for(plot, sample, temperature)
       labels = make_way(system, plot, usual, marker)
       expect_way_made(plot, usual, labels, marker)
+
+      // This goes by what's drawn, and not by the room that's kept for it.
+      (dot, ends) = (plot.frame.point(overall, temperature), tie_ends(plot, sample, temperature))
+      for label in labels {
+        expect label.rect.nearest(dot).distance(dot) >= 7.5
+        expect ends.all(end => label.rect.nearest(end).distance(end) >= 5.6)
+        expect not label.rect.grown(1.5, 1.5).is_crossed(ends[0], ends[ends.size - 1])
+      }
+
       if labels == usual { continue }
       moves += 1
-      lines = labels.filter_map(it => it.points_to.map(dot => (it.rect.edge_toward(dot), dot)))
+      lines = labels.filter_map(it => it.points_to.map(to => (it.rect.edge_toward(to), to)))
       for i, line in lines {
         expect not lines[..i].any(other => straddles(line, other) and straddles(other, line))
       }
