@@ -58,8 +58,8 @@ views/microscope.stet is checked by sample.tests
 
 The worksheet prints the names when they're hidden
 views/worksheet.stet is checked by pictures.tests
-- shows_names={layout.shows_names}
-+ shows_names={true}
+- if layout.shows_names {
++ if layout.shows_names or layout.pane == :sample {
 
 The worksheet's diagram is drawn to the wrong axis
 views/worksheet.stet is checked by pictures.tests
@@ -420,3 +420,50 @@ A name may touch a line
 drawing/labels.stet is checked by drawing/labels.tests
 - rect.grown(2.0, 4.0)
 + rect
+
+# The sample's mass, and the names that make way for it.
+
+The table is for 100 g whatever the mass
+state/crucible.stet is checked by mass.tests
+- weigh(@mixture, @mass)
++ weigh(@mixture)
+
+The lever's working is in grams
+views/lever.stet is checked by mass.tests
+- crucible.entries.sorted_by
++ crucible.amounts.sorted_by
+
+The total's composition is worked out from its rounded masses
+views/readout.stet is checked by mass.tests
+- mass, crucible.overall, mass_of_b
++ mass, mass_of_b * whole / mass, mass_of_b
+
+A new diagram puts the mass back to 100 g
+state/crucible.stet is checked by mass.tests
+- show(fresh.overall, at)
++ show(fresh.overall, at); @mass = hundred_grams
+
+"10,000" is taken as 10 g
+rules/units.stet is checked by mass.tests
+- decimals.size > 2
++ decimals.size > 3
+
+Pure B can hold less B than it weighs
+rules/ledger.stet is checked by rules/ledger.tests
+- of_b[2] = if b.2 == mass.2 {
++ of_b[2] = if b.2 > mass.2 {
+
+The odd 0.01 g of B goes to another phase than it did at 100 g
+rules/ledger.stet is checked by the prover
+- if suits(0) { 0 } else if suits(1) { 1 } else if suits(2) { 2 }
++ if suits(2) { 2 } else if suits(1) { 1 } else if suits(0) { 0 }
+
+A question with no mass puts it back to 100 g
+views/questions.stet is checked by questions.tests
+- if question.mass is some(mass) { crucible.set_mass(mass) }
++ crucible.set_mass(question.mass else 10_000)
+
+The names make way for the dot, but not the tie line
+drawing/labels.stet is checked by drawing/labels.tests
+- left.distance(right), 10.0)
++ 1.0, 10.0)
