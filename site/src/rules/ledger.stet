@@ -171,6 +171,8 @@ fn apportion(exact: Column, divisor: Int) -> [Int; 3] {
   proved require exact.0 >= 0 and exact.1 >= 0 and exact.2 >= 0
   proved require exact.0 + exact.1 + exact.2 <= most_mass * divisor
 
+  claim is_split(result, exact, divisor)
+
   one = nearest(exact.0, divisor)
   two = nearest(exact.0 + exact.1, divisor)
   [one, two - one, nearest(exact.0 + exact.1 + exact.2, divisor) - two]
