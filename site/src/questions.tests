@@ -1,5 +1,5 @@
 import test_tabs { BrowserTab, css, open_tab }
-import ./helpers { copied_address, enter, ledger, open_plain }
+import ./helpers { choose_example, copied_address, enter, ledger, open_plain }
 
 with test_tabs
 
@@ -26,6 +26,34 @@ test "a number is checked, and can be tried again until it's right" {
   expect feedback(tab, 7) == ""
   tab.press_in("Answer 7", "enter")
   expect feedback(tab, 7).starts_with("Right: 50%. ") and score(tab) == "1 of 11 solved"
+}
+
+test "a mass that's far off, but could come from a misread tie line, isn't solved yet" {
+  tab = open_tab("/")
+  choose_example(tab, "Magnesium and lead")
+  tab.click("Questions")
+  for reply in ["10", "35.8", "42", "66"] {
+    enter(tab, "Answer 6", reply)
+    expect feedback(tab, 6)
+      == "Not yet. Check your reading: the tie line runs from 37.78% to 62.69% Pb."
+    expect score(tab) == "0 of 12 solved"
+  }
+
+  enter(tab, "Answer 6", "70")
+  expect feedback(tab, 6) == "Not quite. Try again."
+  enter(tab, "Answer 6", "42")
+  enter(tab, "Answer 6", each("36", "37.8", "39.6"))
+  expect feedback(tab, 6).starts_with("Right: 37.8 g. ") and score(tab) == "1 of 12 solved"
+}
+
+test "the wrong arm of the lever isn't right, though it's within a reading's error" {
+  tab = open_tab("/")
+  tab.click("Questions")
+  for _ in 1..9 { tab.click("Next set") }
+  enter(tab, "Answer 6", "188.78")
+  expect feedback(tab, 6) == "Not yet. Check your reading: the tie line runs from 17% to 55.14% Sn."
+  enter(tab, "Answer 6", "210")
+  expect feedback(tab, 6).starts_with("Right: 211.22 g. ")
 }
 
 test "a choice is checked as it's made" {
