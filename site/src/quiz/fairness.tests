@@ -38,6 +38,25 @@ fn number_of(question: Question) -> Int {
   quantity.value
 }
 
+test "no mass, time or percentage is marked right from more than 5% away" (
+  dragged: Dragged,
+  number: SetNumber,
+  further: u16,
+) {
+  system = System { name_a: "A", name_b: "B", diagram: dragged.diagram() }
+  for question in write(system, number) {
+    :quantity(quantity) = question.answer else continue
+    if quantity.unit is not :grams | :seconds | :percent { continue }
+
+    // A tiny answer may always be 0.05 out.
+    limit = max(quantity.value * 5 / 100, 5)
+    for miss in [limit + 1, limit + 1 + further] {
+      expect question.answer.mark(hundredths(quantity.value - miss)) != :right
+      expect question.answer.mark(hundredths(quantity.value + miss)) != :right
+    }
+  }
+}
+
 test "each reading is what the diagram shows" (dragged: Dragged, number: SetNumber) {
   system = System { name_a: "A", name_b: "B", diagram: dragged.diagram() }
   (diagram, shape) = (system.diagram, system.diagram.shape)
