@@ -23,14 +23,49 @@ test "the marking allows just the error that it promises to" {
     ("Two solids", 23_100, 24_042),
     ("Cooling curve", 14_700, 15_300),
     ("Solvus", 834, 868),
-    // This may also be out by 2% in a line of 24%, which is 25 g of 300.
-    ("Lever rule", 6075, 11_425),
     // This may be out by 2% of the line from 20% to 60%.
     ("Working backward", 5320, 5480),
   )
   answer = on_plain(topic).answer
   expect [lowest - 1, lowest, highest, highest + 1].map(reply => answer.mark(hundredths(reply)))
     == [:wrong, :right, :right, :wrong]
+}
+
+// The answer is 87.5 g, so 5% is 4.375 g. A reading that's out by 2% in a line of 24% is 25 g of
+// 300, and the sum may be out by 1.75 g more.
+test "a mass from a tie line that's read is right within 5%, and then not yet right" {
+  answer = on_plain("Lever rule").answer
+  expect ["60.74", "60.75", "83.12", "83.13"].map(reply => answer.mark(reply))
+    == [:wrong, :not_yet, :not_yet, :right]
+  expect ["91.87", "91.88", "114.25", "114.26"].map(reply => answer.mark(reply))
+    == [:right, :not_yet, :not_yet, :wrong]
+
+  // Each of these could be in thousands too.
+  expect ["87,500", "75,000", "0,075"].map(reply => answer.mark(reply))
+    == [:right, :not_yet, :not_yet]
+}
+
+test "a mass that's exactly 5% out is right" {
+  answer = Answer.quantity(Quantity { value: 2000, tolerance: 500, unit: :grams, ends: "" })
+  expect ["18.99", "19", "21", "21.01"].map(reply => answer.mark(reply))
+    == [:not_yet, :right, :right, :not_yet]
+}
+
+test "only a tie line that's left to be read gets a second look, and only within the tolerance" (
+  dragged: Dragged,
+  number: SetNumber,
+) {
+  system = System { name_a: "A", name_b: "B", diagram: dragged.diagram() }
+  for question in write(system, number) {
+    :quantity(quantity) = question.answer else continue
+    is_read = question.topic == "Lever rule" and not question.prompt.contains("The tie line runs")
+    expect (quantity.ends is not none) == is_read
+    if quantity.ends is some(ends) { expect question.working.contains("runs {ends}, and") }
+    (value, tolerance) = (quantity.value, quantity.tolerance)
+    expect question.answer.mark(hundredths(value + tolerance + 1)) == :wrong
+    expect question.answer.mark(hundredths(value + tolerance))
+      == if is_read and 20 * tolerance > value { :not_yet } else { :right }
+  }
 }
 
 fn number_of(question: Question) -> Int {
@@ -187,17 +222,17 @@ test "a number is read with a point or a comma, and with its thousands marked or
   expect answer.mark(brief(value + 1)) == :wrong
 }
 
-test "a reading that was marked right gives a mass that's marked right" {
+test "a reading that was marked right gives a mass that isn't marked wrong" {
   expect on_plain("Tie line").answer.mark("66") == :right
 
   // That's 300 × (75 − 66) ÷ (92 − 66).
-  expect on_plain("Lever rule").answer.mark("103.85") == :right
+  expect on_plain("Lever rule").answer.mark("103.85") == :not_yet
 }
 
 // How far out a composition can be read, and still be marked right.
 type Misreading = Int where -200 <= it <= 200
 
-test "the lever rule is marked right on any fair reading of its tie line" (
+test "the lever rule is never marked wrong on a fair reading of its tie line" (
   dragged: Dragged,
   number: SetNumber,
   errors: (Misreading, Misreading),
@@ -214,7 +249,8 @@ test "the lever rule is marked right on any fair reading of its tie line" (
   if (liquid - question.overall) * (solid - question.overall) >= 0 { return }
   grams = question.prompt.cut_text("there in ").1?.cut(' ').0.to_int() else panic("no mass")
   mass = 100 * grams * (liquid - question.overall) / (liquid - solid)
-  expect question.answer.mark(hundredths(mass)) == :right
+  is_near = 20 * (mass - number_of(question)).abs() <= number_of(question)
+  expect question.answer.mark(hundredths(mass)) == if is_near { :right } else { :not_yet }
 }
 
 test "the liquid that's left can't be answered with the sample's own composition" {

@@ -35,8 +35,8 @@ test "the sums of that set, worked out by hand" {
     "Working backward: 54% B",
   ]
 
-  // Reading each end 1% out is forgiven, and taking the wrong arm isn't.
-  expect questions[0].answer.mark("75") == :right and questions[0].answer.mark("212.5") == :wrong
+  // Reading each end 1% out is sent back to be read again, and taking the wrong arm is wrong.
+  expect questions[0].answer.mark("75") == :not_yet and questions[0].answer.mark("212.5") == :wrong
 }
 
 fn on_solvus(floor: Distance) -> Question? {

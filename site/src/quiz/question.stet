@@ -4,8 +4,9 @@ import ../rules/formula { Formula }
 import ../rules/units { Mass, Share, brief }
 import ./replies { Unit, numbers_in, ratio_in }
 
-// `value` and `tolerance` are in hundredths of the unit.
-pub data Quantity { value: Int, tolerance: Int, unit: Unit }
+// `value` and `tolerance` are in hundredths of the unit. A sum whose tie line is left to be read
+// has its `ends`, in words, and a tolerance that allows for misreading them.
+pub data Quantity { value: Int, tolerance: Int, unit: Unit, ends: Text? = none }
 
 pub type Answer = quantity(Quantity) | choice(options: List<Text>, right: Text) | ratio(Formula)
 
@@ -31,7 +32,11 @@ pub fn Answer.text(self) -> Text {
   }
 }
 
-pub type Verdict = right | wrong | unreadable
+// A reply is `not_yet` right if it could come from a misread tie line, but is too far off to tell
+// that from a wrong method.
+pub type Verdict = right | not_yet | wrong | unreadable
+
+const near_percent = 5.0
 
 pub fn Answer.mark(self, reply: Str) -> Verdict {
   match self {
@@ -44,7 +49,9 @@ pub fn Answer.mark(self, reply: Str) -> Verdict {
       misses = numbers_in(reply, quantity.unit)
         .map(number => ((number * 100.0).round() - F64(quantity.value)).abs())
       if misses.is_empty() { return :unreadable }
-      if misses.any(miss => miss <= F64(quantity.tolerance)) { :right } else { :wrong }
+      if misses.all(miss => miss > F64(quantity.tolerance)) { return :wrong }
+      is_near = misses.any(miss => 100.0 * miss <= near_percent * F64(quantity.value))
+      if is_near or quantity.ends is none { :right } else { :not_yet }
     }
   }
 }

@@ -61,17 +61,18 @@ pub fn crystal_mass(setup: Setup) -> Question? {
 
   // Ends that have to be read may each be misread, so the sum is allowed that error too.
   is_given = not setup.can_read_tie_line(instant)
-  tolerance = if is_given {
-    exact.tolerance
+  quantity = if is_given {
+    exact
   } else {
-    exact.tolerance + 100 * grams * share_error / lever.length()
+    tolerance = exact.tolerance + 100 * grams * share_error / lever.length()
+    Quantity { ..exact, tolerance, ends: lever.ends(system) }
   }
 
   given = if is_given { " The tie line runs {lever.ends(system)}." } else { "" }
   Question {
     topic: "Lever rule",
     prompt: "What mass of {phase_name(system, solid)} is there in {grams} g of the {composition_text(system, overall)} sample at {temperature_text(instant.temperature)}?{given}",
-    answer: :quantity(Quantity { ..exact, tolerance }),
+    answer: :quantity(quantity),
     working: "The tie line runs {lever.ends(system)}, and a phase's share is the opposite arm: {lever.sum(grams, :grams)}.",
     overall,
     instant,
