@@ -1,0 +1,77 @@
+// What a finger does on a phone, where the page is several screens long.
+import test_tabs { BrowserTab, css, open_blank_tab }
+import ./drawing/frame { Point }
+import ./helpers { choose_example, corners, enter, place_sample, plain_corners, setting }
+
+with test_tabs
+
+// Opens "A and B" at the top of the page, with 30% B at 500 °C.
+fn open_phone(a_melts_at: Str = "800") -> BrowserTab {
+  tab = open_blank_tab()
+  tab.add_touch_screen()
+  tab.resize(390, 844)
+  tab.visit("/")
+  choose_example(tab, "A and B")
+  tab.click("Numbers")
+  enter(tab, "Melting point of A", a_melts_at)
+  tab.click("Sample")
+  place_sample(tab, "30", "500")
+  scroll_to_top(tab)
+  tab
+}
+
+fn scrolled(tab: BrowserTab) -> F64 { -tab.bounding_box(css(".page")).y }
+
+fn scroll_to_top(tab: BrowserTab) {
+  tab.scroll_by(css("#diagram"), 0.0, -5000.0)
+  expect scrolled(tab) == 0.0
+}
+
+// A percentage of B and a temperature, in the diagram's own units.
+fn spot(percent: F64, celsius: F64) -> Point {
+  Point { x: 40.0 + 3.26 * percent, y: 354.0 - 0.328 * celsius }
+}
+
+// Touches a picture, moves by each of the `legs` in turn, and lets go.
+fn swipe(tab: BrowserTab, picture: Str, from: Point, legs: [(F64, F64)]) {
+  tab.finger_down(css(picture), from.x, from.y)
+  var at = from
+  for (right, down) in legs {
+    at = Point { x: at.x + right, y: at.y + down }
+    tab.finger_move(css(picture), at.x, at.y)
+  }
+
+  tab.finger_up()
+}
+
+fn sample(tab: BrowserTab) -> Text? { setting(tab, "Sample point") }
+
+test "a swipe from a line or a region of the diagram scrolls, and changes nothing" {
+  tab = open_phone(a_melts_at: "900")
+  own_corners = plain_corners.replace("800", "900")
+  for from in [spot(40.0, 400.0), spot(75.0, 850.0)] {
+    swipe(tab, "#diagram", from, [(0.0, -160.0)])
+    expect corners(tab) == own_corners and sample(tab) == "30% B, 500 °C"
+    expect scrolled(tab) > 100.0
+    scroll_to_top(tab)
+  }
+
+  tab.reload()
+  expect corners(tab) == own_corners
+}
+
+test "a finger drags a handle or the sample's dot, and the page stays still" {
+  tab = open_phone()
+  swipe(tab, "#diagram", spot(60.0, 400.0), [(0.0, -49.2)])
+  expect setting(tab, "Eutectic point") == "60% B, 550 °C" and scrolled(tab) == 0.0
+  swipe(tab, "#diagram", spot(30.0, 500.0), [(0.0, -131.2)])
+  expect sample(tab) == "30% B, 900 °C" and scrolled(tab) == 0.0
+}
+
+test "a tap places the sample, even on a line or a handle" {
+  tab = open_phone()
+  for (percent, celsius) in [(75, 850), (40, 400), (60, 400)] {
+    swipe(tab, "#diagram", spot(F64(percent), F64(celsius)), [])
+    expect sample(tab) == "{percent}% B, {celsius} °C" and corners(tab) == plain_corners
+  }
+}
