@@ -1,4 +1,5 @@
 // What a finger does on a phone, where the page is several screens long.
+import random { Rng }
 import test_tabs { BrowserTab, css, open_blank_tab }
 import ./drawing/frame { Point }
 import ./helpers { choose_example, corners, enter, place_sample, plain_corners, setting }
@@ -74,4 +75,53 @@ test "a tap places the sample, even on a line or a handle" {
     swipe(tab, "#diagram", spot(F64(percent), F64(celsius)), [])
     expect sample(tab) == "{percent}% B, {celsius} °C" and corners(tab) == plain_corners
   }
+}
+
+// The middles of the handles and the sample's dot, in the diagram's own units.
+fn grabbable(tab: BrowserTab) -> List<Point> {
+  board = tab.bounding_box(css("#diagram"))
+  scale = 380.0 / board.width
+  tab.bounding_boxes(css("#diagram [role=slider]")).map(box => Point {
+    x: ((box.x + box.width / 2.0 - board.x) * scale).round(),
+    y: ((box.y + box.height / 2.0 - board.y) * scale).round(),
+  })
+}
+
+// All that says what the diagram and the sample are. Only the handles show the bends.
+fn state(tab: BrowserTab) -> (Text, Text?, List<Point>) {
+  (corners(tab), sample(tab), grabbable(tab))
+}
+
+// A finger that wobbles a little, and then goes off up or to one side.
+fn any_legs(edit rng: Rng) -> List<(F64, F64)> {
+  wobble = (F64(rng.between(-6, 6)), F64(rng.between(-6, 6)))
+  [wobble, (F64(rng.between(-90, 90)), F64(rng.between(-150, -30)))]
+}
+
+test "a finger drags without scrolling from a handle or the dot, and changes nothing from elsewhere" {
+  set_time_limit(120s)
+  tab = open_phone()
+  choose_example(tab, each("Lead and tin", "A, B and a compound"))
+  var rng = random.new(1), scrolls = 0, drags = 0
+  for _ in 0..30 {
+    from = Point { x: F64(rng.between(5, 375)), y: F64(rng.between(5, 395)) }
+    legs = any_legs(edit rng)
+    before = state(tab)
+    distance = before.2.map(it => it.distance(from)).min() else panic("there are handles")
+    swipe(tab, "#diagram", from, legs)
+    if distance < 19.0 {
+      expect scrolled(tab) == 0.0
+      drags += 1
+    } else if distance > 21.0 {
+      expect state(tab) == before
+      if -legs[1].1 > 2.0 * legs[1].0.abs() + 20.0 {
+        expect scrolled(tab) > 0.0
+        scrolls += 1
+      }
+    }
+
+    scroll_to_top(tab)
+  }
+
+  expect scrolls > 0 and drags > 0
 }
