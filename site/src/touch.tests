@@ -1,6 +1,6 @@
 // What a finger does on a phone, where the page is several screens long.
 import random { Rng }
-import test_tabs { BrowserTab, css, open_blank_tab }
+import test_tabs { BrowserTab, css, open_blank_tab, open_tab, wait }
 import ./drawing/frame { Point }
 import ./helpers { choose_example, corners, enter, place_sample, plain_corners, setting }
 
@@ -33,12 +33,12 @@ fn spot(percent: F64, celsius: F64) -> Point {
   Point { x: 40.0 + 3.26 * percent, y: 354.0 - 0.328 * celsius }
 }
 
-// Touches a picture, moves by each of the `legs` in turn, and lets go.
+// Touches a picture, moves by each of the `legs` in turn as far as the screen goes, and lets go.
 fn swipe(tab: BrowserTab, picture: Str, from: Point, legs: [(F64, F64)]) {
   tab.finger_down(css(picture), from.x, from.y)
   var at = from
   for (right, down) in legs {
-    at = Point { x: at.x + right, y: at.y + down }
+    at = Point { x: (at.x + right).clamp(0.0, 380.0), y: at.y + down }
     tab.finger_move(css(picture), at.x, at.y)
   }
 
@@ -75,6 +75,51 @@ test "a tap places the sample, even on a line or a handle" {
     swipe(tab, "#diagram", spot(F64(percent), F64(celsius)), [])
     expect sample(tab) == "{percent}% B, {celsius} °C" and corners(tab) == plain_corners
   }
+}
+
+test "a finger that slips a little still taps, and one that goes sideways does nothing" {
+  tab = open_phone()
+  swipe(tab, "#diagram", spot(40.0, 400.0), [(60.0, 0.0), (-60.0, 0.0)])
+  expect sample(tab) == "30% B, 500 °C" and corners(tab) == plain_corners
+  swipe(tab, "#diagram", spot(75.0, 850.0), [(4.0, -7.0)])
+  expect sample(tab) == "75% B, 850 °C"
+}
+
+test "a finger takes the dot that's beside a handle, and the handle that's under the dot" {
+  tab = open_phone()
+  place_sample(tab, "64", "400")
+  scroll_to_top(tab)
+  swipe(tab, "#diagram", spot(64.0, 400.0), [(0.0, -131.2)])
+  expect sample(tab) == "64% B, 800 °C" and corners(tab) == plain_corners
+  swipe(tab, "#diagram", spot(61.0, 400.0), [])
+  swipe(tab, "#diagram", spot(61.0, 400.0), [(0.0, -32.8)])
+  expect setting(tab, "Eutectic point") == "60% B, 500 °C" and sample(tab) == "61% B, 400 °C"
+}
+
+test "the dot can be dragged from the end of its tie line, which the drag takes away" {
+  tab = open_phone()
+  place_sample(tab, "22", "500")
+  scroll_to_top(tab)
+  swipe(tab, "#diagram", spot(16.0, 500.0), [(0.0, -8.2), (0.0, -123.0)])
+  expect sample(tab) == "16% B, 900 °C" and scrolled(tab) == 0.0
+}
+
+test "if the browser takes a touch from the dot, the sample goes back and cools on" {
+  tab = open_phone()
+  tab.set_frame_rate(4)
+  tab.tap("Go on cooling")
+  tab.finger_down(css("#diagram"), spot(30.0, 500.0).x, spot(30.0, 500.0).y)
+  tab.finger_move(css("#diagram"), spot(70.0, 900.0).x, spot(70.0, 900.0).y)
+  expect sample(tab) == "70% B, 900 °C" and tab.is_visible("Go on cooling")
+  tab.cancel_touch()
+  expect sample(tab) == "30% B, 500 °C"
+  wait(40s)
+  expect sample(tab) == "30% B, 0 °C"
+}
+
+test "the hint only offers the lines to a mouse" {
+  expect open_phone().has_text(css(".hint"), "Drag a handle to reshape it.")
+  expect open_tab("/", browser: "desk").has_text(css(".hint"), "Drag a handle or a line to reshape")
 }
 
 // The middles of the handles and the sample's dot, in the diagram's own units.

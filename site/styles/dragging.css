@@ -1,5 +1,14 @@
 /* The handles, and what shows when a drag is stopped. */
-.board { touch-action: none }
+
+/* A finger scrolls, unless the board's touchmove handler stops it. A touch's moves go to the element
+   that it started on, so that mustn't be one that a drag can take away, such as a tie line's end. */
+.board { touch-action: pan-y }
+.board > :not([role="slider"]) { pointer-events: none }
+
+@media (pointer: coarse) {
+  .mouse-only { display: none }
+}
+
 .cursor-aim { cursor: crosshair }
 .cursor-upright { cursor: ns-resize }
 .cursor-sideways { cursor: ew-resize }

@@ -48,6 +48,15 @@ pub fn show(composition: Share, at: Instant) {
   @placed = at
 }
 
+pub data Standing { overall: Share, at: Instant, is_cooling: Bool }
+
+pub fn standing() -> Standing { Standing { overall: @overall, at: @placed, is_cooling: @is_cooling } }
+
+pub fn go_back_to(earlier: Standing) {
+  show(earlier.overall, earlier.at)
+  @is_cooling = earlier.is_cooling
+}
+
 // For a diagram that has just been opened, where the old sample would mean nothing.
 pub fn refill() {
   (fresh, at) = showcase(bench.diagram)

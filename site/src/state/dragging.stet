@@ -5,17 +5,28 @@ import ../drawing/plot { Plot }
 import ../rules/systems { System }
 import ../rules/units { snap, whole }
 import ./bench
-import ./crucible
+import ./crucible { Standing }
+import ./fingers { can_scroll }
 import ./layout
 
-// A press that hasn't been let go, with the diagram as it was then. With no grip, it holds the
-// sample.
-data Hold { pointer: Int, grip: Grip?, from: Point, system: System, plot: Plot }
+// A press that hasn't been let go, with the diagram and the sample as they were then. With no grip,
+// it holds the sample.
+data Hold { pointer: Int, grip: Grip?, from: Point, system: System, plot: Plot, sample: Standing }
+
+// A finger that has nothing to drag. It changes nothing until it's lifted, since it may yet scroll.
+data Tap { pointer: Int, from: Point }
 
 // A press has to move this far to be a drag, so that a click doesn't disturb a value.
 const slack = 3.0
 
+// A finger only takes the sample's dot if that's nearer than a handle by this much. So a handle can
+// still be dragged after a tap has put the dot on it.
+const handle_lead = 6.0
+
 var hold: Hold? = none
+var tap: Tap? = none
+
+pub live is_holding = @hold is not none
 
 // The grip that the pointer is over or holding.
 pub var active: Grip? = none
@@ -35,21 +46,37 @@ fn point_of(event: PointerEvent) -> Point {
   Point { x: event.x * scale, y: event.y * scale }
 }
 
+fn reach_of(event: PointerEvent) -> F64 { if event.touch { 20.0 } else { 11.0 } }
+
+fn distance_to_sample(point: Point) -> F64 {
+  layout.plot.frame.point(crucible.overall, crucible.instant.temperature).distance(point)
+}
+
 fn grip_under(event: PointerEvent) -> Grip? {
-  (point, reach) = (point_of(event), if event.touch { 20.0 } else { 11.0 })
+  (point, reach) = (point_of(event), reach_of(event))
+  if can_scroll(event) {
+    return grips.handle_at(layout.plot, point, min(reach, distance_to_sample(point) + handle_lead))
+  }
+
   if grips.handle_at(layout.plot, point, reach) is some(grip) { return grip }
-  at_sample = layout.plot.frame.point(crucible.overall, crucible.instant.temperature)
-  if at_sample.distance(point) <= reach { return none }
+  if distance_to_sample(point) <= reach { return none }
   grips.line_at(layout.plot, point, reach / 2.0)
 }
 
 pub fn press(event: PointerEvent) {
   if event.button != 0 or @hold is not none { return }
+  (pointer, grip, from) = (event.id, grip_under(event), point_of(event))
+  if can_scroll(event) and grip is none and distance_to_sample(from) > reach_of(event) {
+    @tap = Tap { pointer, from }
+    return
+  }
+
   bench.drop_preview()
-  @active = grip_under(event)
-  from = point_of(event)
-  @hold = Hold { pointer: event.id, grip: @active, from, system: bench.kept, plot: layout.plot }
-  if @active is none { place_sample(from) }
+  @tap = none
+  @active = grip
+  @hold =
+    Hold { pointer, grip, from, system: bench.kept, plot: layout.plot, sample: crucible.standing() }
+  if grip is none { place_sample(from) }
 }
 
 // The sample lands on round numbers, or on a eutectic's or the compound's own if it's near them.
@@ -74,9 +101,15 @@ fn place_sample(point: Point) {
   )
 }
 
+// Where this pointer came down, if it may still be a tap.
+fn tap_by(event: PointerEvent) -> Point? {
+  if @tap is some(tap) and tap.pointer == event.id { tap.from } else { none }
+}
+
 pub fn move(event: PointerEvent) {
+  if tap_by(event) is some(from) and point_of(event).distance(from) > fingers.slack { @tap = none }
   held = @hold else {
-    @active = grip_under(event)
+    if not event.touch { @active = grip_under(event) }
     return
   }
 
@@ -93,6 +126,12 @@ pub fn move(event: PointerEvent) {
 }
 
 pub fn release(event: PointerEvent) {
+  if tap_by(event) is some(from) {
+    @tap = none
+    bench.drop_preview()
+    return place_sample(from)
+  }
+
   held = @hold else return
   if event.id != held.pointer { return }
 
@@ -106,6 +145,15 @@ pub fn release(event: PointerEvent) {
 pub fn cancel() {
   bench.drop_preview()
   let_go()
+}
+
+// The browser has taken the touch. It can take even a drag, if the page was still gliding from the
+// last scroll, so all that the touch did is put back.
+pub fn interrupt() {
+  @tap = none
+  held = @hold else return
+  if held.grip is none { crucible.go_back_to(held.sample) }
+  cancel()
 }
 
 pub fn leave() {

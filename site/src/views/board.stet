@@ -23,8 +23,9 @@ pub view Board() {
     on.pointerdown={dragging.press(event)}
     on.pointermove={dragging.move(event)}
     on.pointerup={dragging.release(event)}
-    on.pointercancel={dragging.cancel()}
+    on.pointercancel={dragging.interrupt()}
     on.pointerleave={dragging.leave()}
+    on.touchmove={if dragging.is_holding { event.prevent_default() }}
   >
     <Chart system={bench.system} plot={layout.plot}/>
     if layout.shows_names {
@@ -96,7 +97,10 @@ pub view Notice() {
             {grip_words.meaning(bench.system, grip)}
           </span>
         } else {
-          "Drag a handle or a line to reshape it. Press anywhere else to place the sample."
+          <span>
+            "Drag a handle" <span class="mouse-only">" or a line"</span>
+            " to reshape it. Press anywhere else to place the sample."
+          </span>
         }
       </p>
     }
