@@ -2,7 +2,7 @@
 import random { Rng }
 import test_tabs { BrowserTab, css, open_blank_tab, open_tab, wait }
 import ./drawing/frame { Point }
-import ./helpers { choose_example, corners, enter, place_sample, plain_corners, setting }
+import ./helpers { choose_example, corners, enter, ledger, place_sample, plain_corners, setting }
 
 with test_tabs
 
@@ -120,6 +120,53 @@ test "if the browser takes a touch from the dot, the sample goes back and cools 
 test "the hint only offers the lines to a mouse" {
   expect open_phone().has_text(css(".hint"), "Drag a handle to reshape it.")
   expect open_tab("/", browser: "desk").has_text(css(".hint"), "Drag a handle or a line to reshape")
+}
+
+// A step would otherwise scroll to bring all of the curve into view, and pass for a swipe that did.
+fn scroll_to_curve(tab: BrowserTab) {
+  scroll_to_top(tab)
+  tab.scroll_by(css("#diagram"), 0.0, 200.0)
+}
+
+// The point of the cooling curve that's this many pixels from the screen's left edge.
+fn on_curve(tab: BrowserTab, pixels: F64) -> Point {
+  curve = tab.bounding_box(css("#curve"))
+  Point { x: (pixels - curve.x) * 380.0 / curve.width, y: 80.0 }
+}
+
+test "a swipe up from the cooling curve scrolls, and leaves the sample alone" {
+  tab = open_phone()
+  for pixels in [300.0, 100.0] {
+    scroll_to_curve(tab)
+    swipe(tab, "#curve", on_curve(tab, pixels), [(0.0, -160.0)])
+    expect ledger(tab)[..2]
+      == ["liquid | 50.00 g | 45.00% | 22.50 g", "α | 50.00 g | 15.00% | 7.50 g"]
+    expect scrolled(tab) > 300.0
+  }
+}
+
+test "a swipe up from the cooling curve lets the cooling go on" {
+  tab = open_phone()
+  tab.set_frame_rate(4)
+  tab.tap("Cool it")
+  swipe(tab, "#curve", on_curve(tab, 300.0), [(0.0, -160.0)])
+  expect tab.is_visible("Pause") and tab.texts(css(".readout h2")) == ["L"]
+  wait(40s)
+  expect sample(tab) == "30% B, 0 °C"
+}
+
+// The curve's time runs from 40 to 366, and the slider's from 0 to 200.
+test "a tap or a sideways drag on the cooling curve goes to that time" {
+  tab = open_phone()
+  scroll_to_curve(tab)
+  swipe(tab, "#curve", Point { x: 72.6, y: 80.0 }, [])
+  expect tab.value("Time") == "20"
+  tab.finger_down(css("#curve"), 300.0, 80.0)
+  tab.finger_move(css("#curve"), 203.0, 70.0)
+  expect tab.value("Time") == "100"
+  tab.finger_move(css("#curve"), 300.8, -60.0)
+  tab.finger_up()
+  expect tab.value("Time") == "160" and scrolled(tab) == 200.0
 }
 
 // The middles of the handles and the sample's dot, in the diagram's own units.
