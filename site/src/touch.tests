@@ -217,3 +217,34 @@ test "a finger drags without scrolling from a handle or the dot, and changes not
 
   expect scrolls > 0 and drags > 0
 }
+
+const touchable = "main :is(svg:not(button *), button, input, table, h2)"
+
+test "a touch that scrolls the page changes nothing, whatever it starts on" {
+  set_time_limit(120s)
+  tab = open_phone()
+  choose_example(tab, "A, B and a compound")
+  tab.click(each("Sample", "Numbers"))
+  scroll_to_top(tab)
+  boxes = tab.bounding_boxes(css(touchable))
+  var rng = random.new(1), scrolls = 0
+  for box in boxes {
+    from = Point { x: box.x + box.width * rng.float(), y: box.y + box.height * rng.float() }
+    before = state(tab)
+    tab.finger_down(css(".page"), from.x, from.y)
+    start = scrolled(tab)
+
+    // It goes whichever way there's room to scroll, and not quite straight.
+    down = if start > 200.0 { 1.0 } else { -1.0 }
+    tab.finger_move(css(".page"), from.x + F64(rng.between(-8, 8)), from.y)
+    tab.finger_move(css(".page"), from.x, from.y + 60.0 * down)
+    tab.finger_up()
+    if scrolled(tab) != start {
+      expect state(tab) == before
+      scrolls += 1
+    }
+  }
+
+  // Only a handle or the dot may keep the page still.
+  expect boxes.size > 15 and scrolls >= boxes.size - 1
+}
