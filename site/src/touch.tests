@@ -169,6 +169,30 @@ test "a tap or a sideways drag on the cooling curve goes to that time" {
   expect tab.value("Time") == "160" and scrolled(tab) == 200.0
 }
 
+test "a scroll from the Time slider leaves it alone, however slanted, and it works afterward" {
+  tab = open_phone()
+  time = tab.value("Time")
+  tab.finger_down("Time", 20.0, 8.0)
+  tab.finger_move("Time", each(20.0, 120.0), -92.0)
+  tab.finger_up()
+  expect sample(tab) == "30% B, 500 °C" and tab.value("Time") == time and scrolled(tab) > 50.0
+  tab.press_in("Time", "end")
+  expect sample(tab) == "30% B, 0 °C"
+}
+
+test "a tap or a sideways drag on the Time slider goes to that time" {
+  tab = open_phone()
+  tab.finger_down("Time", 100.0, 8.0)
+  tab.finger_move("Time", 0.0, 8.0)
+  expect sample(tab) == "30% B, 1000 °C"
+  tab.finger_up()
+  expect sample(tab) == "30% B, 1000 °C"
+
+  // At 500 °C it's half cooled and half frozen.
+  tab.tap("Time")
+  expect tab.value("Time") == "100" and sample(tab) == "30% B, 500 °C"
+}
+
 // The middles of the handles and the sample's dot, in the diagram's own units.
 fn grabbable(tab: BrowserTab) -> List<Point> {
   board = tab.bounding_box(css("#diagram"))
@@ -231,6 +255,8 @@ test "a touch that scrolls the page changes nothing, whatever it starts on" {
   for box in boxes {
     from = Point { x: box.x + box.width * rng.float(), y: box.y + box.height * rng.float() }
     before = state(tab)
+    scroll_to_top(tab)
+    if from.y > 600.0 { tab.scroll_by(css("#diagram"), 0.0, from.y - 400.0) }
     tab.finger_down(css(".page"), from.x, from.y)
     start = scrolled(tab)
 

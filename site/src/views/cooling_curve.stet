@@ -9,6 +9,7 @@ import ../rules/units { temperature_text }
 import ../state/bench
 import ../state/comparing
 import ../state/crucible
+import ../state/fingers { Press }
 import ../state/layout
 import ./chart { TemperatureAxis }
 
@@ -22,15 +23,25 @@ fn points_of(sample: Sample) -> List<Point> {
 }
 
 pub view CoolingCurve() {
-  var is_held = false
+  var press: Press? = none
 
   live frame = layout.curve_frame
   live points = points_of(crucible.sample)
   live now = point_of(crucible.sample, crucible.instant)
 
+  fn seek(event: PointerEvent) {
+    crucible.seek(@frame.fraction_at(event.x * @frame.width / event.width))
+  }
+
   fn follow(event: PointerEvent) {
-    if @is_held {
-      crucible.seek(@frame.fraction_at(event.x * @frame.width / event.width))
+    if edit @press is some(press) { press.follow(event) }
+    if @press is some(press) and press.pointer == event.id and press.is_drag { seek(event) }
+  }
+
+  fn lift(event: PointerEvent) {
+    if @press is some(press) and press.pointer == event.id {
+      if not press.is_drag { seek(event) }
+      @press = none
     }
   }
 
@@ -40,12 +51,12 @@ pub view CoolingCurve() {
     role="img"
     aria-label="Cooling curve"
     on.pointerdown={
-      @is_held = event.button == 0
+      @press = if event.button == 0 { Press(event) } else { none }
       follow(event)
     }
     on.pointermove={follow(event)}
-    on.pointerup={@is_held = false}
-    on.pointercancel={@is_held = false}
+    on.pointerup={lift(event)}
+    on.pointercancel={@press = none}
   >
     <TemperatureAxis frame={@frame} has_numbers={layout.is_narrow}/>
     <text class="figure-title" x={@frame.across(0.5)} y={@frame.top() - 12.0}>"Cooling curve"</text>
@@ -98,7 +109,26 @@ view Feature(chapter: Chapter) {
 const slider_steps = 200
 
 pub view Player() {
-  <div class="player">
+  // The browser moves the slider as soon as a finger lands on it, and may go on moving it during a
+  // scroll. So its step is held back until the touch turns out to be a drag or a tap.
+  var press: Press? = none
+  var held_step: Int? = none
+
+  fn slide(step: Int) {
+    @held_step = step
+    if @press?.is_drag != false { take_step() }
+  }
+
+  fn take_step() {
+    if @held_step.take() is some(step) { crucible.scrub(F64(step) / F64(slider_steps)) }
+  }
+
+  fn let_go() {
+    @press = none
+    @held_step = none
+  }
+
+  <div class="player" on.pointermove={if edit @press is some(press) { press.follow(event) }}>
     <button class="primary" on.click={crucible.cool_from_top()}>
       <Icon name={icons.snowflake}/>"Cool it"
     </button>
@@ -116,7 +146,14 @@ pub view Player() {
       min="0"
       max={slider_steps}
       value={nearest(crucible.time * F64(slider_steps))}
-      on.input={crucible.scrub(F64(value) / F64(slider_steps))}
+      on.input={slide(value)}
+      on.pointerdown={@press = Press(event)}
+      on.pointerup={
+        take_step()
+        let_go()
+      }
+      on.touchend={let_go()}
+      on.touchcancel={let_go()}
     />
   </div>
 }
