@@ -1,5 +1,5 @@
 // Changing a diagram that has a compound, by the pointer, the keys and the Numbers tab.
-import test_tabs { BrowserTab, css, open_tab }
+import test_tabs { BrowserTab, css, open_tab, wait }
 import ./helpers {
   choose_example, compound_corners, corners, drag, enter, open_compound, point_at, reason, setting,
 }
@@ -207,6 +207,34 @@ test "removing the compound keeps the melting points and one eutectic, and can b
   expect tab.is_focused("Add a compound") and not tab.is_visible(peak)
   tab.click("Undo")
   expect corners(tab) == compound_corners.replace("700", "750")
+}
+
+test "a double click adds a compound, and leaves it there" {
+  tab = open_tab("/")
+  tab.click("Numbers")
+  tab.double_click("Add a compound")
+  expect corners(tab).ends_with("γ: 58%, 280 °C | 38%, 183 °C | 78%, 183 °C")
+  tab.click("Undo")
+  expect corners(tab).ends_with("97.8% | 61.9%, 183 °C")
+}
+
+test "a double click removes the compound, and doesn't add another" {
+  tab = open_tab("/")
+  choose_example(tab, "Magnesium and lead")
+  tab.click("Numbers")
+  tab.double_click("Remove the compound")
+  expect corners(tab).ends_with("99.3% | 97.8%, 249 °C")
+  tab.click("Undo")
+  expect corners(tab).contains("γ: 81%, 550 °C") and tab.is_visible("Mg₂Pb")
+}
+
+test "two presses a second apart add a compound and remove it" {
+  tab = open_tab("/")
+  tab.click("Numbers")
+  tab.click("Add a compound")
+  wait(1s)
+  tab.click("Remove the compound")
+  expect corners(tab).ends_with("97.8% | 38%, 183 °C")
 }
 
 test "if the limits leave no room for a compound, the page says so" {
