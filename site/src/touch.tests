@@ -3,6 +3,7 @@ import random { Rng }
 import test_tabs { BrowserTab, css, open_blank_tab, open_tab, wait }
 import ./drawing/frame { Point }
 import ./helpers { choose_example, corners, enter, ledger, place_sample, plain_corners, setting }
+import ./rules/systems { Preset }
 
 with test_tabs
 
@@ -273,4 +274,42 @@ test "a touch that scrolls the page changes nothing, whatever it starts on" {
 
   // Only a handle or the dot may keep the page still.
   expect boxes.size > 15 and scrolls >= boxes.size - 1
+}
+
+// Presses one place on the screen, with a finger or the mouse, whatever has come to be there.
+fn press_screen(tab: BrowserTab, at: Point, is_finger: Bool) {
+  if is_finger {
+    return swipe(tab, ".page", Point { ..at, y: at.y + scrolled(tab) }, [])
+  }
+
+  tab.point_at(css(".page"), at.x, at.y + scrolled(tab))
+  tab.pointer_down()
+  tab.pointer_up()
+}
+
+test "a double tap or click on any button that changes the diagram does just what one press does" {
+  set_time_limit(120s)
+  is_finger = each(true, false)
+  tab = open_phone()
+  tab.click("Numbers")
+  for preset in [Preset.lead_tin, :magnesium_lead] {
+    choose_example(tab, preset.label)
+    for button in tab.texts(css(".numbers button")) {
+      var results = List<(Text, Text?, List<Point>)>()
+      for (presses, gap) in [(1, 0ms), (2, 100ms), (2, 400ms), (3, 150ms)] {
+        choose_example(tab, preset.label)
+        wait(1s)
+        tab.focus(button)
+        box = tab.bounding_box(button)
+        at = Point { x: box.x + box.width / 2.0, y: box.y + box.height / 2.0 }
+        for _ in 0..presses {
+          press_screen(tab, at, is_finger)
+          wait(gap)
+        }
+
+        results.push(state(tab))
+        expect results.last() == results.first()
+      }
+    }
+  }
 }
