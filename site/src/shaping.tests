@@ -231,10 +231,25 @@ test "a double click removes the compound, and doesn't add another" {
 test "two presses a second apart add a compound and remove it" {
   tab = open_tab("/")
   tab.click("Numbers")
-  tab.click("Add a compound")
-  wait(1s)
-  tab.click("Remove the compound")
+  is_finger = each(false, true)
+  for button in ["Add a compound", "Remove the compound"] {
+    if is_finger { tab.tap(button) } else { tab.click(button) }
+    wait(1s)
+  }
+
   expect corners(tab).ends_with("97.8% | 38%, 183 °C")
+}
+
+test "Enter that's held down adds a compound once, and the button keeps the focus" {
+  tab = open_tab("/")
+  tab.click("Numbers")
+  tab.focus("Add a compound")
+  tab.key_down("enter")
+  tab.key_repeat("enter")
+  tab.key_up("enter")
+  expect tab.is_focused("Remove the compound")
+  tab.press("ctrl+z")
+  expect tab.is_focused("Add a compound")
 }
 
 test "if the limits leave no room for a compound, the page says so" {

@@ -3,7 +3,6 @@ import random { Rng }
 import test_tabs { BrowserTab, css, open_blank_tab, open_tab, wait }
 import ./drawing/frame { Point }
 import ./helpers { choose_example, corners, enter, ledger, place_sample, plain_corners, setting }
-import ./rules/systems { Preset }
 
 with test_tabs
 
@@ -276,40 +275,35 @@ test "a touch that scrolls the page changes nothing, whatever it starts on" {
   expect boxes.size > 15 and scrolls >= boxes.size - 1
 }
 
-// Presses one place on the screen, with a finger or the mouse, whatever has come to be there.
-fn press_screen(tab: BrowserTab, at: Point, is_finger: Bool) {
-  if is_finger {
-    return swipe(tab, ".page", Point { ..at, y: at.y + scrolled(tab) }, [])
+// Taps one place on the screen, whatever has come to be there since the first tap.
+fn tap_quickly(tab: BrowserTab, button: Str, taps: Int, gap: Duration) {
+  tab.focus(button)
+  box = tab.bounding_box(button)
+  for _ in 0..taps {
+    at = Point { x: box.x + box.width / 2.0, y: box.y + box.height / 2.0 + scrolled(tab) }
+    swipe(tab, ".page", at, [])
+    wait(gap)
   }
-
-  tab.point_at(css(".page"), at.x, at.y + scrolled(tab))
-  tab.pointer_down()
-  tab.pointer_up()
 }
 
 test "a double tap or click on any button that changes the diagram does just what one press does" {
   set_time_limit(120s)
-  is_finger = each(true, false)
   tab = open_phone()
   tab.click("Numbers")
-  for preset in [Preset.lead_tin, :magnesium_lead] {
-    choose_example(tab, preset.label)
-    for button in tab.texts(css(".numbers button")) {
-      var results = List<(Text, Text?, List<Point>)>()
-      for (presses, gap) in [(1, 0ms), (2, 100ms), (2, 400ms), (3, 150ms)] {
-        choose_example(tab, preset.label)
-        wait(1s)
-        tab.focus(button)
-        box = tab.bounding_box(button)
-        at = Point { x: box.x + box.width / 2.0, y: box.y + box.height / 2.0 }
-        for _ in 0..presses {
-          press_screen(tab, at, is_finger)
-          wait(gap)
-        }
-
-        results.push(state(tab))
-        expect results.last() == results.first()
-      }
+  example = each("Lead and tin", "Magnesium and lead")
+  choose_example(tab, example)
+  for button in tab.texts(css(".numbers button")) {
+    tab.click(button)
+    once = state(tab)
+    for (taps, gap) in [(2, 100ms), (2, 400ms), (3, 150ms)] {
+      choose_example(tab, example)
+      tap_quickly(tab, button, taps, gap)
+      expect state(tab) == once
     }
+
+    choose_example(tab, example)
+    tab.double_click(button)
+    expect state(tab) == once
+    choose_example(tab, example)
   }
 }

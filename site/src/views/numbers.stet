@@ -91,6 +91,7 @@ view Pair(settings: [Setting]) {
 
 view CompoundButton() {
   var is_refused = false
+  var presses = 0
 
   task forget {
     restart on bench.kept
@@ -99,11 +100,19 @@ view CompoundButton() {
   }
 
   fn toggle() {
-    if bench.shape.has_compound() { return bench.remove_compound() }
-    bench.add_compound() catch _ { @is_refused = true }
+    if bench.shape.has_compound() {
+      bench.remove_compound()
+    } else {
+      bench.add_compound() catch _ { @is_refused = true }
+    }
+
+    @presses += 1
+    Window.focus("compound-button")
   }
 
-  <button on.click={toggle()}>
+  // Stet drops the second half of a double click or tap if it lands on another control. The key
+  // makes this a new button after each press, and so it has to be given the focus again.
+  <button id="compound-button" key={@presses} on.click={toggle()}>
     if bench.shape.has_compound() { "Remove the compound" } else { "Add a compound" }
   </button>
   if @is_refused {
