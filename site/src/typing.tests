@@ -1,5 +1,6 @@
 // How the number fields on the Sample and Numbers tabs read what's typed.
-import test_tabs { BrowserTab, css, open_blank_tab }
+import random
+import test_tabs { BrowserTab, css, open_blank_tab, wait }
 import ./helpers { choose_example, corners, enter, ledger, place_sample, plain_corners }
 
 with test_tabs
@@ -55,4 +56,65 @@ test "a temperature takes one decimal, and either minus sign" {
     enter(tab, "Bottom of the axis", entry)
     expect tab.value("Bottom of the axis") == "-50.0"
   }
+}
+
+// The name of each field that has a unit, and how many decimals that unit takes.
+fn number_fields(tab: BrowserTab) -> List<(Text, Int)> {
+  var fields = List<(Text, Int)>()
+  for i, unit in tab.texts(css(".panel label .unit")) {
+    label = tab.texts(css(".panel label:has(.unit) > :first-child"))[i]
+    fields.push((label, if unit == "°C" { 1 } else { 2 }))
+  }
+
+  fields
+}
+
+test "every number field takes a number exactly, or says what it allows, in any language" {
+  set_time_limit(120s)
+  tab = open_in(each("en-US", "de", "fr"), "A, B and a compound")
+  (pane, count) = each(("Sample", 3), ("Numbers", 17))
+  tab.click(pane)
+  fields = number_fields(tab)
+  expect fields.size == count
+  var rng = random.new(1)
+  for (label, places) in fields {
+    field = css(".panel input[aria-label=\"{label}\"]")
+    units = tab.value(field).cut('.').0
+    allowed = if places == 1 { "up to one decimal" } else { "up to two decimals" }
+    for mark in [".", ","] {
+      decimals = List.filled_by(places, _ => "{rng.between(1, 9)}").join("")
+      enter(tab, field, "{units}{mark}{decimals}")
+      expect tab.value(field) == "{units}.{decimals}" and complaint(tab) == ""
+      for entry in ["{units}{mark}{decimals}0", "1{mark}000", "1 000", "{units}e0", "{units}x"] {
+        enter(tab, field, entry)
+        expect tab.value(field) == "{units}.{decimals}" and complaint(tab).contains(allowed)
+      }
+    }
+
+    // A number that's only too large isn't told about its decimals, unless with its range.
+    enter(tab, field, "9".repeat(40))
+    expect ["100%", "1000 °C", "4000 °C", "10000 g", "2000 g/mol"].any(
+      limit => complaint(tab).contains(limit)
+    )
+    enter(tab, field, units)
+    expect complaint(tab) == ""
+  }
+}
+
+test "the reason for refusing a number can be read while the sample cools" {
+  (field, entry) = each(
+    ("Composition", "30.125"),
+    ("Composition", "101"),
+    ("Temperature", "500.25"),
+    ("Temperature", "1200"),
+  )
+  tab = open_in("en-US", "A and B")
+  tab.set_frame_rate(4)
+  tab.click("Cool it")
+  enter(tab, field, entry)
+  reason = complaint(tab)
+  wait(2s)
+  expect reason != "" and complaint(tab) == reason and tab.is_visible("Pause")
+  tab.click("Cool it")
+  expect complaint(tab) == ""
 }
