@@ -22,7 +22,7 @@ test "a molar mass takes two decimals, after a point or a comma" {
     enter(tab, "Molar mass of A", entry)
     expect tab.value("Molar mass of A") == "20.00" and tab.is_visible("A₂B")
     expect complaint(tab)
-      == "Not changed. A molar mass has to be a number with up to two decimals, and no mark for thousands."
+      == "Not changed. A molar mass has to be in plain digits, with up to two decimals and no mark for thousands."
   }
 
   enter(tab, "Molar mass of A", "40,1")
@@ -35,7 +35,8 @@ test "the sample's composition takes two decimals" {
   amounts: List<Text> = ["liquid | 75.00 g | 45.00% | 33.75 g", "α | 25.00 g | 15.00% | 3.75 g"]
   expect ledger(tab)[..2] == amounts
   enter(tab, "Composition", "30.125")
-  expect complaint(tab) == "Not changed. A composition has to be a number with up to two decimals."
+  expect complaint(tab)
+    == "Not changed. A composition has to be in plain digits, with up to two decimals and no mark for thousands."
   expect ledger(tab)[..2] == amounts and tab.value("Composition") == "37.50"
 }
 
@@ -48,7 +49,7 @@ test "a temperature takes one decimal, and either minus sign" {
     expect corners(tab) == plain_corners.replace("600", "627.5")
     expect tab.value("Melting point of A") == "800.0"
     expect complaint(tab)
-      == "Not changed. A temperature has to be a number with up to one decimal, and no mark for thousands."
+      == "Not changed. A temperature has to be in plain digits, with up to one decimal and no mark for thousands."
   }
 
   for entry in ["−50", "-50"] {
@@ -115,6 +116,12 @@ test "the reason for refusing a number can be read while the sample cools" {
   reason = complaint(tab)
   wait(2s)
   expect reason != "" and complaint(tab) == reason and tab.is_visible("Pause")
-  tab.click("Cool it")
+  tab.press_in("Sample point", "left")
   expect complaint(tab) == ""
+
+  // An entry is also refused when it's left by pressing Cool it.
+  tab.type(field, entry)
+  tab.click("Cool it")
+  wait(2s)
+  expect complaint(tab) == reason
 }

@@ -1,5 +1,6 @@
 // The rules count in whole numbers, so that a point is exactly on one side of a boundary, and
 // amounts add up exactly.
+import unicode
 
 // A share of the whole by mass, in hundredths of a percent.
 pub const whole = 10_000
@@ -26,16 +27,24 @@ pub const lightest = 100
 pub const heaviest = 200_000
 pub type MolarMass = Int where lightest <= it <= heaviest
 
-type Grams = Decimal(2)
+pub type Places = Int where 1 <= it <= 2
 
-// Reads a mass in grams, with a point or a comma before any decimals. A third decimal is refused
-// even if it's 0, since "1,000" and "1.000" are how many people write a thousand.
-pub fn read_mass(entry: Str) -> Mass? {
-  text = entry.trim().replace(",", ".")
-  decimals = text.cut('.').1 else ""
-  if decimals.size > 2 or not text.bytes.all(byte => byte is '0'..='9' | '.') { return none }
-  Mass.of((try Grams.read(text)).units)
+const minus_signs: List<Text> = ["-", "−", "－"]
+
+// Reads a typed number as a count of tenths or hundredths, with a point or a comma before any
+// decimals. A decimal too many is refused even if it's 0, since "1,000" and "1.000" are how many
+// people write a thousand. A number that's too long to count comes out beyond every range.
+pub fn read_number(entry: Str, places: Places) -> Int? {
+  text = unicode.trim(entry).replace(",", ".")
+  sign = minus_signs.first_where(it => text.starts_with(it)) else ""
+  (units, rest) = (text.strip_prefix(sign) else panic("the sign is its start")).cut('.')
+  decimals = rest else ""
+  if decimals.size > places or (units.is_empty() and decimals.is_empty()) { return none }
+  count: Int = try "{units}{decimals.pad_end(places, fill: '0')}".bytes.parse_size_clamped()
+  if sign.is_empty() { count } else { -count }
 }
+
+pub fn read_mass(entry: Str) -> Mass? { Mass.of(try read_number(entry, 2)) }
 
 // Writes a count of hundredths with both decimals, for a column of figures.
 pub fn hundredths(count: Int) -> Text {
@@ -66,6 +75,39 @@ expect hundredths(4000) == "40.00" and hundredths(5) == "0.05"
 expect [0, 5, 150, 1831, 10_000].map(share_text) == ["0%", "0.05%", "1.5%", "18.31%", "100%"]
 expect [3275, 1000, -5].map(temperature_text) == ["327.5 °C", "100 °C", "−0.5 °C"]
 expect [24, 25, -24, -26].map(value => snap(value, 50)) == [0, 50, 0, -50]
+
+test read_number {
+  "627,5", 1   => 6275
+  " −50 ", 1   => -500
+  "－.5", 1    => -5
+  "007.", 2    => 700
+  "24,3", 2    => 2430
+  "10.50", 1   => none
+  "1,008", 2   => none
+  "1,064.5", 1 => none
+  "1.2,", 2    => none
+  "1.-2", 2    => none
+  "--5", 1     => none
+  "- 5", 1     => none
+  "+5", 1      => none
+  "-", 1       => none
+  "-,", 1      => none
+  "", 2        => none
+}
+
+type Digit = Int where 0 <= it <= 9
+
+test "a number is read exactly, unless it has too many decimals" (
+  units: u32,
+  decimals: List<Digit>,
+  places: Places,
+) {
+  (sign, mark) = (each("", "-", "−"), each(".", ","))
+  var count = Int(units)
+  for place in 0..places { count = 10 * count + (decimals.get(place) else 0) }
+  read = read_number("{sign}{units}{mark}{decimals.map(digit => "{digit}").join("")}", places)
+  expect read == if decimals.size > places { none } else if sign == "" { count } else { -count }
+}
 
 test "a mass is from 0.1 to 10000 g, with up to two decimals" {
   expect ["0.1", ".25", " 12.8 ", "12,85", "350", "10000.00"].filter_map(read_mass)

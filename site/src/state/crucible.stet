@@ -15,6 +15,9 @@ pub var overall: Share = showcase(bench.diagram).0.overall
 var placed = showcase(bench.diagram).1
 pub var mass: Mass = hundred_grams
 
+// How many times the sample has been put somewhere, other than by cooling.
+pub var placings = 0
+
 pub live sample = Sample { diagram: bench.diagram, overall: @overall }
 
 // The axis may have shrunk since the sample was placed.
@@ -46,6 +49,7 @@ pub fn show(composition: Share, at: Instant) {
   @is_cooling = false
   @overall = composition
   @placed = at
+  @placings += 1
 }
 
 pub data Standing { overall: Share, at: Instant, is_cooling: Bool }

@@ -6,18 +6,22 @@ import ../state/bench
 import ./entry_fields { MolarMassField }
 
 pub view MolarMasses() {
-  var is_refused = false
+  var complaint = ""
 
   task forget {
     restart on bench.kept
 
-    @is_refused = false
+    @complaint = ""
   }
 
   fn enter(side: Side, entry: Int?) {
     mass = if entry is some(hundredths) { MolarMass.of(hundredths) } else { none }
-    @is_refused = entry is not none and mass is none
-    if not @is_refused { bench.set_molar_mass(side, mass) }
+    @complaint = if entry is not none and mass is none {
+      "Not changed. A molar mass has to be from {brief(lightest)} to {brief(heaviest)} g/mol, or left empty."
+    } else {
+      bench.set_molar_mass(side, mass)
+      ""
+    }
   }
 
   <div class="field-pair">
@@ -26,14 +30,11 @@ pub view MolarMasses() {
         label="Molar mass of {bench.system.name(side)}"
         mass={bench.system.molar_mass(side).map(it => Int(it))}
         on.enter={enter(side, value)}
+        on.refuse={@complaint = value}
       />
     }
   </div>
-  if @is_refused {
-    <p class="complaint" role="alert">
-      "Not changed. A molar mass has to be from {brief(lightest)} to {brief(heaviest)} g/mol, or left empty."
-    </p>
-  }
+  if not @complaint.is_empty() { <p class="complaint" role="alert">{@complaint}</p> }
   <p class="formula" role="status">
     if bench.system.analysis() is some(analysis) {
       if analysis.formula() is some(formula) {

@@ -76,12 +76,14 @@ view Pair(settings: [Setting]) {
           unit="% {bench.system.name_b}"
           share={current}
           on.enter={enter(setting, value)}
+          on.refuse={@complaint = value}
         />
       } else {
         <TemperatureField
           label={label(setting)}
           temperature={current}
           on.enter={enter(setting, value)}
+          on.refuse={@complaint = value}
         />
       }
     }

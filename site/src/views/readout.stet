@@ -36,14 +36,15 @@ fn situation() -> Str {
 }
 
 view SampleFields() {
-  // The last entry that was off the diagram, until the sample or the diagram next changes.
+  // Why a composition or a temperature was refused, until the sample is next placed or the diagram
+  // changes. It outlasts the cooling, which would otherwise clear it before it could be read.
   var complaint = ""
 
-  // This lasts until the next entry, so that it can be read while the sample cools.
+  // This lasts until the next entry.
   var is_mass_refused = false
 
   task forget {
-    restart on crucible.overall, crucible.instant, bench.kept
+    restart on crucible.placings, bench.kept
 
     @complaint = ""
   }
@@ -61,6 +62,11 @@ view SampleFields() {
     }
   }
 
+  fn refuse(reason: Str) {
+    @is_mass_refused = false
+    @complaint = reason
+  }
+
   fn enter_mass(entry: Mass?) {
     @complaint = ""
     @is_mass_refused = entry is none
@@ -73,11 +79,13 @@ view SampleFields() {
       unit="% {bench.system.name_b}"
       share={crucible.overall}
       on.enter={place(value, crucible.instant.temperature)}
+      on.refuse={refuse(value)}
     />
     <TemperatureField
       label="Temperature"
       temperature={crucible.instant.temperature}
       on.enter={place(crucible.overall, value)}
+      on.refuse={refuse(value)}
     />
     <MassField label="Mass" mass={crucible.mass} on.enter={enter_mass(value)}/>
   </div>
