@@ -54,7 +54,9 @@ pub fn show(composition: Share, at: Instant) {
 
 pub data Standing { overall: Share, at: Instant, is_cooling: Bool }
 
-pub fn standing() -> Standing { Standing { overall: @overall, at: @placed, is_cooling: @is_cooling } }
+pub fn standing() -> Standing {
+  Standing { overall: @overall, at: @placed, is_cooling: @is_cooling }
+}
 
 pub fn go_back_to(earlier: Standing) {
   show(earlier.overall, earlier.at)

@@ -46,7 +46,9 @@ fn point_of(event: PointerEvent) -> Point {
   Point { x: event.x * scale, y: event.y * scale }
 }
 
-fn reach_of(event: PointerEvent) -> F64 { if event.touch { 20.0 } else { 11.0 } }
+fn reach_of(event: PointerEvent) -> F64 {
+  if event.touch { 20.0 } else { 11.0 }
+}
 
 fn distance_to_sample(point: Point) -> F64 {
   layout.plot.frame.point(crucible.overall, crucible.instant.temperature).distance(point)
@@ -74,8 +76,15 @@ pub fn press(event: PointerEvent) {
   bench.drop_preview()
   @tap = none
   @active = grip
-  @hold =
-    Hold { pointer, grip, from, system: bench.kept, plot: layout.plot, sample: crucible.standing() }
+  @hold = Hold {
+    pointer,
+    grip,
+    from,
+    system: bench.kept,
+    plot: layout.plot,
+    sample: crucible.standing(),
+  }
+
   if grip is none { place_sample(from) }
 }
 

@@ -1,7 +1,8 @@
 // Fields for a composition, a temperature, a mass and a molar mass. Each reports its value once
 // Enter is pressed or the focus leaves, in the units that the rules count in. They're tied to text
-// and read it by `read_number`, since a field that's tied to a number goes by the browser's language.
-// Text that isn't a number is refused with the reason, and the field goes back to its value.
+// and read it by `read_number`, since a field that's tied to a number goes by the browser's
+// language. Text that isn't a number is refused with the reason, and the field goes back to its
+// value.
 import unicode
 import ../rules/editing { Wish }
 import ../rules/units { Mass, brief, hundredths, read_mass, read_number }
@@ -32,11 +33,7 @@ pub view TemperatureField(label: Str, temperature: Int, on.enter: Wish, on.refus
   }
 
   <Labeled label={label} unit="°C">
-    <input
-      aria-label={label}
-      value={Celsius.units(temperature).text()}
-      on.change={enter(value)}
-    />
+    <input aria-label={label} value={Celsius.units(temperature).text()} on.change={enter(value)}/>
   </Labeled>
 }
 
