@@ -467,3 +467,35 @@ The names make way for the dot, but not the tie line
 drawing/labels.stet is checked by drawing/labels.tests
 - left.distance(right), 10.0)
 + 1.0, 10.0)
+
+# Far-off replies, fingers, double clicks and typed numbers.
+
+A mass that's 6% out is right
+quiz/question.stet is checked by quiz/fairness.tests
+- near_percent = 5.0
++ near_percent = 6.0
+
+A finger on a handle scrolls the page
+views/board.stet is checked by touch.tests
+- if dragging.is_holding {
++ if dragging.is_holding and bench.stopped_by is not none {
+
+A swipe sideways on the diagram counts as a tap
+state/dragging.stet is checked by touch.tests
+- .distance(from) > fingers.slack
++ .distance(from) > 100.0 * fingers.slack
+
+A slanted scroll counts as a sideways drag
+state/fingers.stet is checked by touch.tests
+- across > max(down, slack)
++ across > min(down, slack)
+
+A double click on the compound's button does both
+views/numbers.stet is checked by shaping.tests
+- @presses += 1
++ @presses += 0
+
+A temperature is read in hundredths
+views/entry_fields.stet is checked by typing.tests
+- read_number(entry, 1)
++ read_number(entry, 2)
