@@ -56,6 +56,31 @@ test "the wrong arm of the lever isn't right, though it's within a reading's err
   expect feedback(tab, 6).starts_with("Right: 211.22 g. ")
 }
 
+test "a reply that isn't right yet keeps its message through another set, until the answer is shown" {
+  tab = open_questions()
+  enter(tab, "Answer 6", "75")
+  not_yet = "Not yet. Check your reading: the tie line runs from 68% to 92% B."
+  expect feedback(tab, 6) == not_yet
+  tab.click("Next set")
+  tab.click("Previous set")
+  expect tab.value("Answer 6") == "75" and feedback(tab, 6) == not_yet
+  tab.click(css("#question-6 .link", text: "Show the answer"))
+  expect feedback(tab, 6).starts_with("Answer: 87.5 g. ") and score(tab) == "0 of 11 solved"
+}
+
+test "a reply that isn't right yet is told the ends of the tie line that's now on show" {
+  tab = open_questions()
+  enter(tab, "Answer 6", "75")
+
+  // Both arms shrink by 8%, which leaves the question and its answer the same.
+  tab.click("Numbers")
+  enter(tab, "Eutectic composition", "60.7")
+  enter(tab, "Solubility limit in B", "88.3")
+  tab.click("Questions")
+  expect feedback(tab, 6)
+    == "Not yet. Check your reading: the tie line runs from 68.56% to 90.64% B."
+}
+
 test "a choice is checked as it's made" {
   tab = open_questions()
   tab.click(css("#question-1 button", text: "β"))

@@ -1,5 +1,7 @@
 import test_tabs { BrowserTab, css, open_tab }
-import ./helpers { corners, drag, enter, ledger, open_plain, place_sample, plain_corners, point_at }
+import ./helpers {
+  corners, drag, enter, ledger, open_plain, place_sample, plain_corners, point_at, pull,
+}
 
 with test_tabs
 
@@ -145,4 +147,22 @@ test "the readout says which substance it counts, and what state the sample is i
   tab.type("Time", "156")
   expect tab.value("Temperature") == "400.0"
   expect tab.texts(css(".readout hgroup p")) == ["Two solids"]
+}
+
+test "a right click on the diagram or the cooling curve leaves the sample alone" {
+  tab = open_plain()
+  place_sample(tab, "30", "500")
+  tab.right_click(css(each("#diagram", "#curve")))
+  expect place(tab) == "30% B, 500 °C"
+}
+
+test "Escape ends a drag of the sample, and leaves it where it has got to" {
+  tab = open_plain()
+  place_sample(tab, "30", "500")
+  pull(tab, (30.0, 500.0), (70.0, 900.0))
+  tab.press("escape")
+  point_at(tab, 40.0, 200.0)
+  expect place(tab) == "70% B, 900 °C"
+  tab.pointer_up()
+  expect place(tab) == "70% B, 900 °C"
 }

@@ -117,6 +117,24 @@ test "if the browser takes a touch from the dot, the sample goes back and cools 
   expect sample(tab) == "30% B, 0 °C"
 }
 
+test "the cooling goes on through a scroll and under a finger, until the finger is lifted" {
+  tab = open_phone()
+  tab.set_frame_rate(4)
+  tab.tap("Cool it")
+  scroll_to_top(tab)
+  pixel = 380.0 / tab.bounding_box(css("#diagram")).width
+  swipe(tab, "#diagram", spot(40.0, 400.0), [(0.0, -150.0 * pixel)])
+  expect scrolled(tab) > 100.0 and corners(tab) == plain_corners and tab.is_visible("Pause")
+  scroll_to_top(tab)
+  tab.finger_down(css("#diagram"), spot(75.0, 850.0).x, spot(75.0, 850.0).y)
+  before = sample(tab)
+  wait(300ms)
+  expect sample(tab) != before and tab.value("Composition") == "30.00" and tab.is_visible("Pause")
+  tab.finger_up()
+  wait(1s)
+  expect sample(tab) == "75% B, 850 °C" and tab.is_visible("Go on cooling")
+}
+
 test "the hint only offers the lines to a mouse" {
   expect open_phone().has_text(css(".hint"), "Drag a handle to reshape it.")
   expect open_tab("/", browser: "desk").has_text(css(".hint"), "Drag a handle or a line to reshape")

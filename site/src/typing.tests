@@ -125,3 +125,63 @@ test "the reason for refusing a number can be read while the sample cools" {
   wait(2s)
   expect complaint(tab) == reason
 }
+
+const composition_refusal = "Not changed. A composition has to be in plain digits, with up to two decimals and no mark for thousands."
+const temperature_refusal = "Not changed. A temperature has to be in plain digits, with up to one decimal and no mark for thousands."
+
+const mass_refusal =
+  "Not changed. A mass has to be a number from 0.1 to 10000 g, with up to two decimals."
+
+test "the Sample tab shows one message, and the mass's lasts until the next entry" {
+  tab = open_in("en-US", "A and B")
+  enter(tab, "Mass", "abc")
+  for handle in ["Sample point", "Eutectic point"] {
+    tab.press_in(handle, "up")
+    expect complaint(tab) == mass_refusal
+  }
+
+  enter(tab, "Composition", "30.125")
+  expect complaint(tab) == composition_refusal
+  enter(tab, "Mass", "0")
+  expect complaint(tab) == mass_refusal
+  enter(tab, "Mass", "250")
+  expect complaint(tab) == ""
+}
+
+test "each row of the Numbers tab keeps its message until its next entry, or a change to the diagram" {
+  tab = open_in("en-US", "A, B and a compound")
+  tab.click("Numbers")
+  enter(tab, "Left substance", "B")
+  enter(tab, "Melting point of A", "800.25")
+  enter(tab, "Molar mass of B", "0.5")
+  name = "The two substances need different names."
+  molar_mass = "Not changed. A molar mass has to be from 1 to 2000 g/mol, or left empty."
+  expect complaint(tab) == "{name} | {temperature_refusal} | {molar_mass}"
+  tab.press_in("Sample point", "up")
+  expect complaint(tab) == "{name} | {temperature_refusal} | {molar_mass}"
+  enter(tab, "Melting point of B", "600")
+  expect complaint(tab) == "{name} | {molar_mass}"
+  enter(tab, "Top of the axis", "1100")
+  expect complaint(tab) == ""
+}
+
+test "a message doesn't come back with its tab, or with its diagram" {
+  (pane, field) = each(("Sample", "Temperature"), ("Numbers", "Melting point of A"))
+  tab = open_in("en-US", "A and B")
+  tab.click(pane)
+  for clicks in [["Questions", pane], ["Undo", "Redo"]] {
+    enter(tab, field, "abc")
+    expect complaint(tab) == temperature_refusal
+    for button in clicks { tab.click(button) }
+    expect complaint(tab) == ""
+  }
+}
+
+test "a temperature can't have a plus sign or a unit, though a reply can" {
+  tab = open_in("en-US", "A and B")
+  enter(tab, "Temperature", each("+475", "475 °C"))
+  expect complaint(tab) == temperature_refusal
+  tab.click("Questions")
+  enter(tab, "Answer 2", "+475.125 °C")
+  expect tab.has_text(css("#question-2 .solution"), "Right: 475 °C.")
+}
