@@ -322,8 +322,8 @@ state/sharing.stet is checked by keeping.tests
 
 The Numbers tab shows the B side's cold limit as a depth
 views/numbers.stet is checked by numbers.tests
-- current = value_of(bench.shape, setting)
-+ current = if setting == :cold_limit(:b) { Int(bench.shape.b.cold_limit) } else { value_of(bench.shape, setting) }
+- count={value_of(bench.shape, setting)}
++ count={if setting == :cold_limit(:b) { Int(bench.shape.b.cold_limit) } else { value_of(bench.shape, setting) }}
 
 # The axis, and the coach's own diagrams.
 
@@ -497,5 +497,5 @@ views/numbers.stet is checked by shaping.tests
 
 A temperature is read in hundredths
 views/entry_fields.stet is checked by typing.tests
-- read_number(entry, 1)
-+ read_number(entry, 2)
+- "temperature" | 1
++ "temperature" | 2

@@ -1,40 +1,27 @@
 // The two molar masses, and the formula that they give the compound.
 import ../rules/diagram { Side }
-import ../rules/units { MolarMass, brief, heaviest, lightest }
 import ../rules/wording { formula_text }
 import ../state/bench
-import ./entry_fields { MolarMassField }
+import ./entry_fields { NumberField, molar_mass_in }
+import ./refusals { Complaint, complaint }
 
 pub view MolarMasses() {
-  var complaint = ""
-
-  task forget {
-    restart on bench.kept
-
-    @complaint = ""
-  }
-
-  fn enter(side: Side, entry: Int?) {
-    mass = if entry is some(hundredths) { MolarMass.of(hundredths) } else { none }
-    @complaint = if entry is not none and mass is none {
-      "Not changed. A molar mass has to be from {brief(lightest)} to {brief(heaviest)} g/mol, or left empty."
-    } else {
-      bench.set_molar_mass(side, mass)
-      ""
-    }
-  }
+  live refused = complaint()
 
   <div class="field-pair">
     for side in Side.all {
-      <MolarMassField
+      <NumberField
         label="Molar mass of {bench.system.name(side)}"
-        mass={bench.system.molar_mass(side).map(it => Int(it))}
-        on.enter={enter(side, value)}
-        on.refuse={@complaint = value}
+        measure={:molar_mass}
+        count={bench.system.molar_mass(side).map(it => Int(it))}
+        on.enter={@refused.attempt(
+          :diagram,
+          () => bench.set_molar_mass(side, molar_mass_in(value)),
+        )}
       />
     }
   </div>
-  if not @complaint.is_empty() { <p class="complaint" role="alert">{@complaint}</p> }
+  <Complaint of={@refused}/>
   <p class="formula" role="status">
     if bench.system.analysis() is some(analysis) {
       if analysis.formula() is some(formula) {

@@ -2,14 +2,15 @@
 import unicode
 import ../rules/compound { room_needed }
 import ../rules/diagram { Side }
-import ../rules/editing { Setting, Wish, straightened, value_of }
+import ../rules/editing { Setting, straightened, value_of }
 import ../rules/systems { Name, max_name_length }
 import ../rules/units { share_text }
 import ../rules/wording { eutectic_label, fault_text, substance }
 import ../state/bench
-import ./entry_fields { ShareField, TemperatureField }
+import ./entry_fields { Measure, NumberField, number_in }
 import ./grip_words
 import ./molar_masses { MolarMasses }
+import ./refusals { Complaint, Refusal, complaint }
 
 pub view Numbers() {
   <div class="numbers">
@@ -51,109 +52,85 @@ fn label(setting: Setting) -> Text {
   }
 }
 
+table measure_of(setting: Setting) -> Measure {
+  :compound_share or :eutectic_share(_) or :limit(_) or :cold_limit(_) => :composition
+  else => :temperature
+}
+
+fn enter(setting: Setting, entry: Str) fails Refusal {
+  wish = number_in(entry, measure_of(setting))
+  bench.enter(setting, wish) catch fault {
+    fail Refusal { reason: "Not changed. {fault_text(bench.system, fault)}" }
+  }
+}
+
 view Pair(settings: [Setting]) {
-  var complaint = ""
-
-  task forget {
-    restart on bench.kept
-
-    @complaint = ""
-  }
-
-  fn enter(setting: Setting, wish: Wish) {
-    @complaint = ""
-    bench.enter(setting, wish) catch fault {
-      @complaint = "Not changed. {fault_text(bench.system, fault)}"
-    }
-  }
+  live refused = complaint()
 
   <div class="field-pair">
     for i, setting in settings key i {
-      current = value_of(bench.shape, setting)
-      if setting is :compound_share | :eutectic_share(_) | :limit(_) | :cold_limit(_) {
-        <ShareField
-          label={label(setting)}
-          unit="% {bench.system.name_b}"
-          share={current}
-          on.enter={enter(setting, value)}
-          on.refuse={@complaint = value}
-        />
-      } else {
-        <TemperatureField
-          label={label(setting)}
-          temperature={current}
-          on.enter={enter(setting, value)}
-          on.refuse={@complaint = value}
-        />
-      }
+      <NumberField
+        label={label(setting)}
+        measure={measure_of(setting)}
+        count={value_of(bench.shape, setting)}
+        on.enter={@refused.attempt(:diagram, () => enter(setting, value))}
+      />
     }
   </div>
-  if not @complaint.is_empty() { <p class="complaint" role="alert">{@complaint}</p> }
+  <Complaint of={@refused}/>
+}
+
+fn toggle_compound() fails Refusal {
+  if bench.shape.has_compound() { return bench.remove_compound() }
+  bench.add_compound() catch _ {
+    fail Refusal {
+      reason: "There's no room. The two solubility limits have to be at least {share_text(room_needed)} apart, to fit a compound and its two eutectics between them.",
+    }
+  }
 }
 
 view CompoundButton() {
-  var is_refused = false
   var presses = 0
 
-  task forget {
-    restart on bench.kept
+  live refused = complaint()
 
-    @is_refused = false
-  }
-
-  fn toggle() {
-    if bench.shape.has_compound() {
-      bench.remove_compound()
-    } else {
-      bench.add_compound() catch _ { @is_refused = true }
-    }
-
+  fn press() {
+    @refused.attempt(:diagram, toggle_compound)
     @presses += 1
     Window.focus("compound-button")
   }
 
   // Stet drops the second half of a double click or tap if it lands on another control. The key
   // makes this a new button after each press, and so it has to be given the focus again.
-  <button id="compound-button" key={@presses} on.click={toggle()}>
+  <button id="compound-button" key={@presses} on.click={press()}>
     if bench.shape.has_compound() { "Remove the compound" } else { "Add a compound" }
   </button>
-  if @is_refused {
-    <p class="complaint" role="alert">
-      "There's no room. The two solubility limits have to be at least {share_text(room_needed)} apart, to fit a compound and its two eutectics between them."
-    </p>
+  <Complaint of={@refused}/>
+}
+
+fn rename(side: Side, entry: Str) fails Refusal {
+  name = Name.of(unicode.trim(entry))
+    else fail Refusal { reason: "A name needs 1 to {max_name_length} characters." }
+  if name == bench.system.name(side.other()) {
+    fail Refusal { reason: "The two substances need different names." }
   }
+
+  bench.rename(side, name)
 }
 
 view Names() {
-  var complaint = ""
-
-  task forget {
-    restart on bench.kept
-
-    @complaint = ""
-  }
-
-  fn rename(side: Side, text: Str) {
-    @complaint = ""
-    name = Name.of(unicode.trim(text)) else {
-      @complaint = "A name needs 1 to {max_name_length} characters."
-      return
-    }
-
-    if name == bench.system.name(side.other()) {
-      @complaint = "The two substances need different names."
-    } else {
-      bench.rename(side, name)
-    }
-  }
+  live refused = complaint()
 
   <div class="field-pair">
     for side in Side.all {
       <label>
         if side == :a { "Left substance" } else { "Right substance" }
-        <input value={bench.system.name(side)} on.change={rename(side, value)}/>
+        <input
+          value={bench.system.name(side)}
+          on.change={@refused.attempt(:diagram, () => rename(side, value))}
+        />
       </label>
     }
   </div>
-  if not @complaint.is_empty() { <p class="complaint" role="alert">{@complaint}</p> }
+  <Complaint of={@refused}/>
 }

@@ -2,15 +2,14 @@
 import fields
 import extra/data_table
 import ../rules/ledger { Entry }
-import ../rules/units {
-  Mass, brief, hundred_grams, hundredths, least_mass, most_mass, temperature_text, whole,
-}
+import ../rules/units { brief, hundred_grams, hundredths, temperature_text, whole }
 import ../rules/wording { phase_name, symbol }
 import ../state/bench
 import ../state/crucible
-import ./entry_fields { MassField, ShareField, TemperatureField }
+import ./entry_fields { NumberField, mass_in, number_in }
 import ./lever { Lever }
 import ./microscope { Microscope }
+import ./refusals { Complaint, Refusal, complaint }
 
 pub view Readout() {
   <div class="readout">
@@ -35,66 +34,51 @@ fn situation() -> Str {
   }
 }
 
-view SampleFields() {
-  // Why a composition or a temperature was refused, until the sample is next placed or the diagram
-  // changes. It outlasts the cooling, which would otherwise clear it before it could be read.
-  var complaint = ""
-
-  // This lasts until the next entry.
-  var is_mass_refused = false
-
-  task forget {
-    restart on crucible.placings, bench.kept
-
-    @complaint = ""
+fn enter_composition(entry: Str) fails Refusal {
+  composition = number_in(entry, :composition)
+  if not (0 <= composition <= whole) {
+    fail Refusal { reason: "A composition is between 0% and 100%." }
   }
 
-  fn place(composition: Int, temperature: Int) {
-    @is_mass_refused = false
-    (floor, ceiling) = (bench.shape.floor, bench.shape.ceiling)
-    @complaint = if not (0 <= composition <= whole) {
-      "A composition is between 0% and 100%."
-    } else if not (floor <= temperature <= ceiling) {
-      "This diagram runs from {temperature_text(floor)} to {temperature_text(ceiling)}."
-    } else {
-      crucible.place(composition, temperature)
-      ""
+  crucible.place(composition, crucible.instant.temperature)
+}
+
+fn enter_temperature(entry: Str) fails Refusal {
+  temperature = number_in(entry, :temperature)
+  (floor, ceiling) = (bench.shape.floor, bench.shape.ceiling)
+  if not (floor <= temperature <= ceiling) {
+    fail Refusal {
+      reason: "This diagram runs from {temperature_text(floor)} to {temperature_text(ceiling)}.",
     }
   }
 
-  fn refuse(reason: Str) {
-    @is_mass_refused = false
-    @complaint = reason
-  }
+  crucible.place(crucible.overall, temperature)
+}
 
-  fn enter_mass(entry: Mass?) {
-    @complaint = ""
-    @is_mass_refused = entry is none
-    if entry is some(mass) { crucible.set_mass(mass) }
-  }
+view SampleFields() {
+  live refused = complaint()
 
   <div class="field-pair sample-fields">
-    <ShareField
+    <NumberField
       label="Composition"
-      unit="% {bench.system.name_b}"
-      share={crucible.overall}
-      on.enter={place(value, crucible.instant.temperature)}
-      on.refuse={refuse(value)}
+      measure={:composition}
+      count={crucible.overall}
+      on.enter={@refused.attempt(:sample_place, () => enter_composition(value))}
     />
-    <TemperatureField
+    <NumberField
       label="Temperature"
-      temperature={crucible.instant.temperature}
-      on.enter={place(crucible.overall, value)}
-      on.refuse={refuse(value)}
+      measure={:temperature}
+      count={crucible.instant.temperature}
+      on.enter={@refused.attempt(:sample_place, () => enter_temperature(value))}
     />
-    <MassField label="Mass" mass={crucible.mass} on.enter={enter_mass(value)}/>
+    <NumberField
+      label="Mass"
+      measure={:mass}
+      count={crucible.mass}
+      on.enter={@refused.attempt(:sample_mass, () => crucible.set_mass(mass_in(value)))}
+    />
   </div>
-  if not @complaint.is_empty() { <p class="complaint" role="alert">{@complaint}</p> }
-  if @is_mass_refused {
-    <p class="complaint" role="alert">
-      "Not changed. A mass has to be a number from {brief(least_mass)} to {brief(most_mass)} g, with up to two decimals."
-    </p>
-  }
+  <Complaint of={@refused}/>
 }
 
 data Line { phase: Text, mass: Text, composition: Text, mass_of_b: Text }
