@@ -286,17 +286,17 @@ views/cooling_curve.stet is checked by cooling.tests
 + overall: crucible.overall }
 
 A pointer's place isn't scaled to the picture
-state/dragging.stet is checked by dragging.tests
+state/presses.stet is checked by dragging.tests
 - Point { x: event.x * scale, y: event.y * scale }
 + Point { x: event.x * scale, y: event.y + 0.0 * scale }
 
 The down arrow goes up
-state/dragging.stet is checked by keeping.tests
+state/keyboard.stet is checked by keeping.tests
 - "ArrowDown" => (0, -size)
 + "ArrowDown" => (0, size)
 
 An arrow key's move isn't kept
-state/dragging.stet is checked by keeping.tests
+state/keyboard.stet is checked by keeping.tests
 - bench.show_slide(grips.nudge(bench.diagram, grip, right, up))
 + if up < 99 { return bench.show_slide(grips.nudge(bench.diagram, grip, right, up)) }
 
@@ -481,14 +481,14 @@ views/board.stet is checked by touch.tests
 + if dragging.is_holding and bench.stopped_by is not none {
 
 A swipe sideways on the diagram counts as a tap
-state/dragging.stet is checked by touch.tests
-- .distance(from) > fingers.slack
-+ .distance(from) > 100.0 * fingers.slack
+state/presses.stet is checked by touch.tests
+- > tap_slip_units
++ > 100.0 * tap_slip_units
 
 A slanted scroll counts as a sideways drag
-state/fingers.stet is checked by touch.tests
-- across > max(down, slack)
-+ across > min(down, slack)
+state/presses.stet is checked by touch.tests
+- across > max(down, scroll_start_pixels)
++ across > min(down, scroll_start_pixels)
 
 A double click on the compound's button does both
 views/numbers.stet is checked by shaping.tests

@@ -69,15 +69,18 @@ pub fn refill() {
   show(fresh.overall, at)
 }
 
-// Goes to a time from 0 to 1. The last instant by then may be no later than this one, since a
-// nearly pure sample takes a while over a tenth of a degree. So a move forward takes the next.
-pub fn scrub(wanted: F64) {
+// Goes to the last instant that the sample has reached by a time from 0 to 1. This suits the curve,
+// where pointing at one place always has to give the same instant.
+pub fn go_to_time(wanted: F64) { show(@overall, timing.instant_at(@sample, wanted)) }
+
+// The same, but a move forward goes at least one instant. The slider needs that, since it's put
+// back to the sample's time after each step, and a nearly pure sample can take longer than a step
+// over a tenth of a degree.
+pub fn step_to_time(wanted: F64) {
   found = timing.instant_at(@sample, wanted)
   is_stuck = wanted > @time and timing.time_of(@sample, found) <= @time
   show(@overall, if is_stuck { timing.after(@sample, @instant) } else { found })
 }
-
-pub fn seek(wanted: F64) { show(@overall, timing.instant_at(@sample, wanted)) }
 
 pub fn cool_from_top() {
   @placed = @sample.start()

@@ -6,6 +6,7 @@ import ../rules/diagram { Fault }
 import ../rules/wording { fault_text }
 import ../state/bench
 import ../state/dragging
+import ../state/keyboard
 import ../state/layout
 import ./chart { Chart, RegionNames }
 import ./grip_words
@@ -58,9 +59,9 @@ view Handle(grip: Grip) {
     role="slider"
     aria-label={grip_words.name(bench.system, grip)}
     aria-valuetext={grip_words.value(bench.system, grip)}
-    on.keydown={dragging.nudge(grip, event)}
-    on.focus={dragging.focus(grip)}
-    on.blur={dragging.focus(none)}
+    on.keydown={keyboard.nudge(grip, event)}
+    on.focus={keyboard.focus(grip)}
+    on.blur={keyboard.focus(none)}
   />
 }
 
@@ -74,6 +75,11 @@ view Collision(fault: Fault) {
 
 // The line above the diagram, which says what can be done, or why a drag was stopped.
 pub view Notice() {
+  // The pointer's grip comes first, since the focus stays where it was left.
+  live explained = [dragging.active, keyboard.focused]
+    .filter_map(it => it)
+    .first_where(grip => grip.is_on(bench.shape))
+
   <div class="notice">
     <div role="alert">
       if bench.stopped_by is some(fault) {
@@ -91,7 +97,7 @@ pub view Notice() {
     </div>
     if bench.stopped_by is none {
       <p class="hint">
-        if dragging.explained is some(grip) {
+        if @explained is some(grip) {
           <span>
             <strong>"{grip_words.name(bench.system, grip)}. "</strong>
             {grip_words.meaning(bench.system, grip)}

@@ -9,8 +9,8 @@ import ../rules/units { temperature_text }
 import ../state/bench
 import ../state/comparing
 import ../state/crucible
-import ../state/fingers { Press }
 import ../state/layout
+import ../state/presses { time_press }
 import ./chart { TemperatureAxis }
 
 fn point_of(sample: Sample, instant: Instant) -> Point {
@@ -22,27 +22,27 @@ fn points_of(sample: Sample) -> List<Point> {
   outline(sample).map(instant => point_of(sample, instant))
 }
 
-pub view CoolingCurve() {
-  var press: Press? = none
+fn time_under(event: PointerEvent) -> F64 {
+  frame = layout.curve_frame
+  frame.fraction_at(event.x * frame.width / event.width)
+}
 
+pub view CoolingCurve() {
   live frame = layout.curve_frame
   live points = points_of(crucible.sample)
   live now = point_of(crucible.sample, crucible.instant)
-
-  fn seek(event: PointerEvent) {
-    crucible.seek(@frame.fraction_at(event.x * @frame.width / event.width))
-  }
+  live press = time_press(on.choose: crucible.go_to_time(value))
 
   fn follow(event: PointerEvent) {
-    if edit @press is some(press) { press.follow(event) }
-    if @press is some(press) and press.pointer == event.id and press.is_drag { seek(event) }
+    if not @press.is_by(event) { return }
+    @press.follow(event)
+    @press.offer(time_under(event))
   }
 
   fn lift(event: PointerEvent) {
-    if @press is some(press) and press.pointer == event.id {
-      if not press.is_drag { seek(event) }
-      @press = none
-    }
+    if not @press.is_by(event) { return }
+    if @press.is_tap { @press.offer(time_under(event)) }
+    @press.lift()
   }
 
   <svg
@@ -51,12 +51,12 @@ pub view CoolingCurve() {
     role="img"
     aria-label="Cooling curve"
     on.pointerdown={
-      @press = if event.button == 0 { Press(event) } else { none }
+      if event.button == 0 { @press.begin(event) } else { @press.abandon() }
       follow(event)
     }
     on.pointermove={follow(event)}
     on.pointerup={lift(event)}
-    on.pointercancel={@press = none}
+    on.pointercancel={@press.abandon()}
   >
     <TemperatureAxis frame={@frame} has_numbers={layout.is_narrow}/>
     <text class="figure-title" x={@frame.across(0.5)} y={@frame.top() - 12.0}>"Cooling curve"</text>
@@ -109,26 +109,11 @@ view Feature(chapter: Chapter) {
 const slider_steps = 200
 
 pub view Player() {
-  // The browser moves the slider as soon as a finger lands on it, and may go on moving it during a
-  // scroll. So its step is held back until the touch turns out to be a drag or a tap.
-  var press: Press? = none
-  var held_step: Int? = none
+  // The browser moves the slider as soon as a finger lands on it, and may go on moving it after a
+  // scroll has canceled the pointer. So this press is only abandoned when the touch ends.
+  live press = time_press(on.choose: crucible.step_to_time(value))
 
-  fn slide(step: Int) {
-    @held_step = step
-    if @press?.is_drag != false { take_step() }
-  }
-
-  fn take_step() {
-    if @held_step.take() is some(step) { crucible.scrub(F64(step) / F64(slider_steps)) }
-  }
-
-  fn let_go() {
-    @press = none
-    @held_step = none
-  }
-
-  <div class="player" on.pointermove={if edit @press is some(press) { press.follow(event) }}>
+  <div class="player" on.pointermove={@press.follow(event)}>
     <button class="primary" on.click={crucible.cool_from_top()}>
       <Icon name={icons.snowflake}/>"Cool it"
     </button>
@@ -146,14 +131,11 @@ pub view Player() {
       min="0"
       max={slider_steps}
       value={nearest(crucible.time * F64(slider_steps))}
-      on.input={slide(value)}
-      on.pointerdown={@press = Press(event)}
-      on.pointerup={
-        take_step()
-        let_go()
-      }
-      on.touchend={let_go()}
-      on.touchcancel={let_go()}
+      on.input={@press.offer(F64(value) / F64(slider_steps))}
+      on.pointerdown={@press.begin(event)}
+      on.pointerup={@press.lift()}
+      on.touchend={@press.abandon()}
+      on.touchcancel={@press.abandon()}
     />
   </div>
 }

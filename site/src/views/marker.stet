@@ -6,7 +6,7 @@ import ../rules/units { temperature_text }
 import ../rules/wording { composition_text }
 import ../state/bench
 import ../state/crucible
-import ../state/dragging
+import ../state/keyboard
 import ../state/layout
 import ./chart { tone }
 
@@ -53,6 +53,6 @@ pub view Marker() {
     role="slider"
     aria-label="Sample point"
     aria-valuetext="{composition_text(bench.system, crucible.overall)}, {temperature_text(crucible.instant.temperature)}"
-    on.keydown={dragging.nudge_sample(event)}
+    on.keydown={keyboard.nudge_sample(event)}
   />
 }
