@@ -417,7 +417,7 @@ rules/titles.stet is checked by rules/titles.tests
 + up to
 
 A name may touch a line
-drawing/labels.stet is checked by drawing/labels.tests
+drawing/room.stet is checked by drawing/labels.tests
 - rect.grown(2.0, 4.0)
 + rect
 

@@ -5,6 +5,9 @@ import ../rules/drawn { Distance, Dragged }
 import ../rules/editing { Setting }
 import ../rules/regions { region_at, regions_of }
 import ../rules/systems { Name, Preset }
+import ./frame { Frame }
+import ./leaders { leader }
+import ./line { Line }
 
 // A phone's, a desktop's and the worksheet's.
 const sizes = [(380.0, 400.0, 40.0), (580.0, 500.0, 46.0), (680.0, 440.0, 46.0)]
@@ -155,10 +158,9 @@ test "wherever the sample is on an example, the names make way, and keep off the
 
       if labels == usual { continue }
       moves += 1
-      lines = labels.filter_map(it => it.points_to.map(to => (it.rect.edge_toward(to), to)))
-      for i, line in lines {
-        expect not lines[..i].any(other => straddles(line, other) and straddles(other, line))
-      }
+      lines =
+        labels.filter_map(it => it.points_to.map(to => Line { from: it.rect.edge_toward(to), to }))
+      for i, line in lines { expect not lines[..i].any(other => line.crosses(other)) }
 
       for label in labels {
         expect not plot.cuts(label.rect.grown(2.0, 4.0))

@@ -1,5 +1,6 @@
 // The room that a piece of writing takes up in a picture.
 import ./frame { Point }
+import ./line { Line }
 
 pub data Rect { left: F64, top: F64, right: F64, bottom: F64 }
 
@@ -49,11 +50,14 @@ pub fn Rect.is_crossed(self, from: Point, to: Point) -> Bool {
   }
 
   // It's missed if all four corners are on one side of the line.
-  sides = [(@left, @top), (@right, @top), (@left, @bottom), (@right, @bottom)].map(
-    ((x, y)) => (to.x - from.x) * (y - from.y) - (to.y - from.y) * (x - from.x)
-  )
+  corners = [
+    Point { x: @left, y: @top },
+    Point { x: @right, y: @top },
+    Point { x: @left, y: @bottom },
+    Point { x: @right, y: @bottom },
+  ]
 
-  sides.any(side => side > 0.0) and sides.any(side => side < 0.0)
+  Line { from, to }.separates(corners)
 }
 
 // The font is whichever the device has, so this errs on the wide side.

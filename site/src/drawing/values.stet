@@ -44,7 +44,7 @@ pub fn Value.rect(self) -> Rect {
 }
 
 // The same without the space above and below, since one number may be right on top of another.
-fn Value.ink(self) -> Rect { @rect().grown(0.0, -2.0) }
+pub fn Value.ink(self) -> Rect { @rect().grown(0.0, -2.0) }
 
 // A number that's yet to be placed. Its best place is `drop` below `at`.
 data Corner { text: Text, at: Point, side: Side?, drop: F64, form: Form = :level }

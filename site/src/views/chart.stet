@@ -1,6 +1,7 @@
 // The diagram itself, without anything that moves on it. The page and the worksheet both draw this.
 import ../drawing/frame { Frame }
-import ../drawing/labels { Label, leader, make_way, place_names }
+import ../drawing/labels { Label, make_way, place_names }
+import ../drawing/leaders { leader }
 import ../drawing/plot { Boundary, Plot }
 import ../drawing/rect { Rect }
 import ../drawing/values { Value, corner_values }
