@@ -169,24 +169,24 @@ views/chart.stet is checked by names.tests
 # Questions that are unfair, or wrongly marked.
 
 A temperature reading is marked ten times too kindly
-quiz/reading.stet is checked by quiz/fairness.tests
-- (shape.ceiling - shape.floor) * 10 /
-+ (shape.ceiling - shape.floor) * 100 /
+quiz/marking.stet is checked by quiz/fairness.tests
+- reading_error(10 *
++ reading_error(100 *
 
 A composition reading has to be exact
-quiz/reading.stet is checked by quiz/fairness.tests
+quiz/marking.stet is checked by quiz/fairness.tests
 - tolerance: share_error
 + tolerance: 0
 
 A sum is marked right within 20%
-quiz/sums.stet is checked by quiz/fairness.tests
-- max(value / 50, 5)
-+ max(value / 5, 5)
+quiz/marking.stet is checked by quiz/fairness.tests
+- tolerance: sum_error(value)
++ tolerance: sum_error(10 * value)
 
 The backward question is marked right within 20%
-quiz/sums.stet is checked by quiz/fairness.tests
-- max((high - low) / 50, 5)
-+ max((high - low) / 5, 5)
+quiz/marking.stet is checked by quiz/fairness.tests
+- sum_error(length)
++ sum_error(10 * length)
 
 A short tie line's ends aren't given
 quiz/setup.stet is checked by quiz/fairness.tests
@@ -402,7 +402,7 @@ rules/formula.stet is checked by the prover
 + percent * @molar_mass(best)
 
 The formula question takes the ratio upside down
-quiz/question.stet is checked by quiz/ratio.tests
+quiz/marking.stet is checked by quiz/ratio.tests
 - i128(m) * formula.n == i128(n) * formula.m
 + i128(m) * formula.m == i128(n) * formula.n
 
@@ -471,9 +471,9 @@ drawing/labels.stet is checked by drawing/labels.tests
 # Far-off replies, fingers, double clicks and typed numbers.
 
 A mass that's 6% out is right
-quiz/question.stet is checked by quiz/fairness.tests
-- near_percent = 5.0
-+ near_percent = 6.0
+quiz/marking.stet is checked by quiz/fairness.tests
+- near_percent = 5
++ near_percent = 6
 
 A finger on a handle scrolls the page
 views/board.stet is checked by touch.tests

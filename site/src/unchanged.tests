@@ -3,6 +3,7 @@
 // chosen. Each fingerprint here was taken from the page as it was then.
 import json
 import random { Rng }
+import ./quiz/marking { widest_tolerance }
 import ./quiz/paper { SetNumber, last_set, write }
 import ./rules/cooling { Instant, Sample, showcase }
 import ./rules/ledger { weigh }
@@ -21,7 +22,7 @@ fn fingerprint(lines: [Text]) -> Int {
 fn questions(system: System, number: SetNumber) -> List<Text> {
   write(system, number).map(it => {
     marking = match it.answer {
-      :quantity(quantity) => "{quantity.tolerance}"
+      :quantity(quantity) => "{widest_tolerance(quantity)}"
       :choice(options, _) => options.join(" | ")
       :ratio(_) => panic("only a compound has a formula")
     }

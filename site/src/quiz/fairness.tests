@@ -6,8 +6,9 @@ import ../rules/regions { region_at }
 import ../rules/systems { Preset, System }
 import ../rules/units { brief, hundredths }
 import ../rules/wording { phase_name, region_label }
+import ./marking { Answer, Quantity, Verdict, mass_from_reading, widest_tolerance }
 import ./paper { SetNumber, last_set, write }
-import ./question { Answer, Quantity, Question }
+import ./question { Question }
 
 fn on_plain(topic: Str) -> Question {
   write(Preset.plain.system(), 1).first_where(it => it.topic == topic) else panic("no {topic}")
@@ -31,24 +32,31 @@ test "the marking allows just the error that it promises to" {
     == [:wrong, :right, :right, :wrong]
 }
 
+const plain_not_yet = Verdict.not_yet("from 68% to 92% B")
+
 // The answer is 87.5 g, so 5% is 4.375 g. A reading that's out by 2% in a line of 24% is 25 g of
 // 300, and the sum may be out by 1.75 g more.
 test "a mass from a tie line that's read is right within 5%, and then not yet right" {
   answer = on_plain("Lever rule").answer
   expect ["60.74", "60.75", "83.12", "83.13"].map(reply => answer.mark(reply))
-    == [:wrong, :not_yet, :not_yet, :right]
+    == [:wrong, plain_not_yet, plain_not_yet, :right]
   expect ["91.87", "91.88", "114.25", "114.26"].map(reply => answer.mark(reply))
-    == [:right, :not_yet, :not_yet, :wrong]
+    == [:right, plain_not_yet, plain_not_yet, :wrong]
 
   // Each of these could be in thousands too.
   expect ["87,500", "75,000", "0,075"].map(reply => answer.mark(reply))
-    == [:right, :not_yet, :not_yet]
+    == [:right, plain_not_yet, plain_not_yet]
 }
 
 test "a mass that's exactly 5% out is right" {
-  answer = Answer.quantity(Quantity { value: 2000, tolerance: 500, unit: :grams, ends: "" })
+  answer = Answer.quantity(mass_from_reading(2000, 50, 2000, "the ends"))
   expect ["18.99", "19", "21", "21.01"].map(reply => answer.mark(reply))
-    == [:not_yet, :right, :right, :not_yet]
+    == [:not_yet("the ends"), :right, :right, :not_yet("the ends")]
+}
+
+fn ends_in_working(question: Question) -> Text {
+  rest = question.working.cut_text("runs ").1 else panic("the working has no tie line")
+  rest.cut_text(", and").0
 }
 
 test "only a tie line that's left to be read gets a second look, and only within the tolerance" (
@@ -59,12 +67,15 @@ test "only a tie line that's left to be read gets a second look, and only within
   for question in write(system, number) {
     :quantity(quantity) = question.answer else continue
     is_read = question.topic == "Lever rule" and not question.prompt.contains("The tie line runs")
-    expect (quantity.ends is not none) == is_read
-    if quantity.ends is some(ends) { expect question.working.contains("runs {ends}, and") }
-    (value, tolerance) = (quantity.value, quantity.tolerance)
+    expect quantity.second_look?.ends == if is_read { ends_in_working(question) } else { none }
+    (value, tolerance) = (quantity.value, widest_tolerance(quantity))
     expect question.answer.mark(hundredths(value + tolerance + 1)) == :wrong
     expect question.answer.mark(hundredths(value + tolerance))
-      == if is_read and 20 * tolerance > value { :not_yet } else { :right }
+      == if is_read and 20 * tolerance > value {
+        :not_yet(ends_in_working(question))
+      } else {
+        :right
+      }
   }
 }
 
@@ -226,7 +237,7 @@ test "a reading that was marked right gives a mass that isn't marked wrong" {
   expect on_plain("Tie line").answer.mark("66") == :right
 
   // That's 300 × (75 − 66) ÷ (92 − 66).
-  expect on_plain("Lever rule").answer.mark("103.85") == :not_yet
+  expect on_plain("Lever rule").answer.mark("103.85") == plain_not_yet
 }
 
 // How far out a composition can be read, and still be marked right.
@@ -250,7 +261,8 @@ test "the lever rule is never marked wrong on a fair reading of its tie line" (
   grams = question.prompt.cut_text("there in ").1?.cut(' ').0.to_int() else panic("no mass")
   mass = 100 * grams * (liquid - question.overall) / (liquid - solid)
   is_near = 20 * (mass - number_of(question)).abs() <= number_of(question)
-  expect question.answer.mark(hundredths(mass)) == if is_near { :right } else { :not_yet }
+  expect question.answer.mark(hundredths(mass))
+    == if is_near { :right } else { :not_yet(ends_in_working(question)) }
 }
 
 test "the liquid that's left can't be answered with the sample's own composition" {

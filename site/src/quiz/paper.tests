@@ -36,7 +36,8 @@ test "the sums of that set, worked out by hand" {
   ]
 
   // Reading each end 1% out is sent back to be read again, and taking the wrong arm is wrong.
-  expect questions[0].answer.mark("75") == :not_yet and questions[0].answer.mark("212.5") == :wrong
+  expect questions[0].answer.mark("75") is :not_yet(_)
+    and questions[0].answer.mark("212.5") == :wrong
 }
 
 fn on_solvus(floor: Distance) -> Question? {

@@ -3,7 +3,8 @@ import ../rules/cooling { Instant }
 import ../rules/systems { System }
 import ../rules/units { MolarMass, brief, whole }
 import ../rules/wording { composition_text, formula_text, with_subscripts }
-import ./question { Answer, Question }
+import ./marking { Answer }
+import ./question { Question }
 
 pub fn formula_ratio(system: System) -> Question? {
   analysis = try system.analysis()

@@ -7,14 +7,9 @@ import ../rules/regions { Region, region_at, regions_of }
 import ../rules/systems { System }
 import ../rules/units { Share, Temperature, percent, temperature_text }
 import ../rules/wording { composition_text, eutectic_name, phase_name, region_label }
-import ./question { Answer, Quantity, Question }
-import ./setup { Setup, reading_error, round_between, share_error }
-
-fn temperature_reading(system: System, temperature: Int) -> Answer {
-  shape = system.diagram.shape
-  tolerance = (shape.ceiling - shape.floor) * 10 / reading_error
-  :quantity(Quantity { value: temperature * 10, tolerance, unit: :celsius })
-}
+import ./marking { composition_reading, reading_error, share_error, temperature_reading }
+import ./question { Question }
+import ./setup { Setup, round_between }
 
 pub fn phases_present(system: System, edit rng: Rng) -> Question? {
   (overall, temperature) = try clear_point(system, edit rng)
@@ -51,7 +46,7 @@ fn whereabouts(shape: Shape, region: Region) -> Text {
 // A point that has some solid, and is too far from any boundary to be misread.
 fn clear_point(system: System, edit rng: Rng) -> (Share, Temperature)? {
   (diagram, shape) = (system.diagram, system.diagram.shape)
-  (across, up) = (share_error, (shape.ceiling - shape.floor) / reading_error + 1)
+  (across, up) = (share_error, reading_error(shape.ceiling - shape.floor) + 1)
   for _ in 0..40 {
     overall = 5 * percent * rng.between(1, 19)
     temperature = try round_between(shape.floor, shape.ceiling, edit rng)
@@ -73,7 +68,7 @@ pub fn freezing_point(setup: Setup) -> Question {
   Question {
     topic: "Liquidus",
     prompt: "A melt of {composition_text(system, overall)} is cooled slowly. At what temperature do the first crystals appear?",
-    answer: temperature_reading(system, setup.first_crystals),
+    answer: :quantity(temperature_reading(system.diagram.shape, setup.first_crystals)),
     working: "Follow {composition_text(system, overall)} down to the liquidus. The crystals are {phase_name(system, setup.sample.first_solid())}.",
     overall,
     instant: Instant { temperature: setup.first_crystals },
@@ -84,11 +79,11 @@ pub fn liquid_left(setup: Setup) -> Question? {
   (system, overall) = (setup.system, setup.sample.overall)
   instant = Instant { temperature: try setup.slushy }
   if not setup.can_read_tie_line(instant) { return none }
-  value = setup.sample.mixture(instant).liquid.composition
+  liquid = setup.sample.mixture(instant).liquid.composition
   Question {
     topic: "Tie line",
     prompt: "The melt of {composition_text(system, overall)} has cooled to {temperature_text(instant.temperature)}. What is the composition of the liquid that's left?",
-    answer: :quantity(Quantity { value, tolerance: share_error, unit: :percent_of(system.name_b) }),
+    answer: :quantity(composition_reading(liquid, system.name_b)),
     working: "Draw the tie line at {temperature_text(instant.temperature)}, and read where it meets the liquidus.",
     overall,
     instant,
@@ -101,7 +96,7 @@ pub fn last_liquid(setup: Setup) -> Question {
   Question {
     topic: "Eutectic",
     prompt: "At what temperature does the last of the {composition_text(system, overall)} melt freeze?",
-    answer: temperature_reading(system, foot.temperature),
+    answer: :quantity(temperature_reading(system.diagram.shape, foot.temperature)),
     working: "The liquid slides down the liquidus to the {eutectic_name(setup.sample.eutectic())}, at {composition_text(system, foot.share)}, and finishes freezing there.",
     overall,
     instant: Instant { temperature: foot.temperature },

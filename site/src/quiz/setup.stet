@@ -4,10 +4,7 @@ import ../rules/cooling { Instant, Sample, widest_slope, width }
 import ../rules/diagram { Shape, Slope }
 import ../rules/systems { System }
 import ../rules/units { Temperature, percent, whole }
-
-// A reading may be off by a fiftieth of its axis.
-pub const reading_error = 50
-pub const share_error = whole / reading_error
+import ./marking { share_error }
 
 // `sample` starts to freeze at `first_crystals`, and reaches the eutectic with some liquid left.
 // `slushy` is a temperature between the two, unless they're too close. `grams` is its mass.

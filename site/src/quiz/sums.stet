@@ -7,9 +7,10 @@ import ../rules/regions { Phase }
 import ../rules/systems { System }
 import ../rules/units { Share, brief, gram, percent, share_text, temperature_text }
 import ../rules/wording { composition_text, eutectic_name, phase_name }
-import ./question { Quantity, Question }
+import ./marking { Quantity, amount_sum, composition_sum, mass_from_reading }
+import ./question { Question }
 import ./replies { Unit }
-import ./setup { Setup, share_error, stretch }
+import ./setup { Setup, stretch }
 
 // A tie line, as seen from the phase that's asked about. `near` is that phase's end.
 data Lever { near: Share, overall: Share, far: Share }
@@ -24,10 +25,9 @@ fn lever_of(mixture: Mixture, phase: Phase, other: Phase) -> Lever {
 
 fn Lever.length(self) -> Int { (@far - @near).abs() }
 
-// The phase's share of `total`, in hundredths. A reply may be 2% of that away.
+// The phase's share of `total`, to the nearest hundredth.
 fn Lever.share_of(self, total: Int, unit: Unit) -> Quantity {
-  value = (100 * total * (@far - @overall).abs() + @length() / 2) / @length()
-  Quantity { value, tolerance: max(value / 50, 5), unit }
+  amount_sum((100 * total * (@far - @overall).abs() + @length() / 2) / @length(), unit)
 }
 
 fn Lever.sum(self, total: Int, unit: Unit) -> Text {
@@ -58,14 +58,11 @@ pub fn crystal_mass(setup: Setup) -> Question? {
   solid = setup.sample.first_solid()
   lever = lever_of(setup.sample.mixture(instant), solid, :liquid)
   exact = lever.share_of(grams, :grams)
-
-  // Ends that have to be read may each be misread, so the sum is allowed that error too.
   is_given = not setup.can_read_tie_line(instant)
   quantity = if is_given {
     exact
   } else {
-    tolerance = exact.tolerance + 100 * grams * share_error / lever.length()
-    Quantity { ..exact, tolerance, ends: lever.ends(system) }
+    mass_from_reading(exact.value, grams, lever.length(), lever.ends(system))
   }
 
   given = if is_given { " The tie line runs {lever.ends(system)}." } else { "" }
@@ -153,12 +150,7 @@ pub fn unknown_sample(setup: Setup, edit rng: Rng) -> Question {
   grains = 5 * rng.between(3, 8)
   shift = (grains * (high - low) + 50) / 100
   (overall, sign) = if slope.side == :a { (high - shift, "−") } else { (low + shift, "+") }
-  quantity = Quantity {
-    value: overall,
-    tolerance: max((high - low) / 50, 5),
-    unit: :percent_of(system.name_b),
-  }
-
+  quantity = composition_sum(overall, high - low, system.name_b)
   Question {
     topic: "Working backward",
     prompt: "An unknown sample has just finished freezing. By mass it's {grains}% primary grains of {phase_name(system, :solid(slope.solid))}, and the rest is {article(eutectic)}{eutectic_name(eutectic)}. What is its composition?",

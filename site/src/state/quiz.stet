@@ -1,6 +1,7 @@
 // The set of questions, and what has been replied to them.
+import ../quiz/marking { Verdict }
 import ../quiz/paper { SetNumber }
-import ../quiz/question { Question, Verdict }
+import ../quiz/question { Question }
 import ./bench
 
 pub data Attempt { reply: Text = "", verdict: Verdict? = none, is_revealed: Bool = false }
@@ -21,7 +22,8 @@ pub live is_started = @questions.any(question => attempt_at(question) != Attempt
 fn file_name(question: Question) -> Text { "{question.prompt} {question.answer.text()}" }
 
 pub fn attempt_at(question: Question) -> Attempt {
-  @attempts.get(file_name(question)) else Attempt {}
+  filed = @attempts.get(file_name(question)) else return Attempt {}
+  Attempt { ..filed, verdict: filed.verdict.map(verdict => question.answer.restate(verdict)) }
 }
 
 pub fn choose_set(number: SetNumber) { @set_number = number }

@@ -70,11 +70,9 @@ view Card(number: Int, question: Question) {
       } else {
         match @attempt.verdict {
           some(:wrong) => <p class="complaint">"Not quite. Try again."</p>
-          some(:not_yet)
-            if question.answer is :quantity(quantity)
-              and quantity.ends is some(ends) => <p class="complaint">
-                "Not yet. Check your reading: the tie line runs {ends}."
-              </p>
+          some(:not_yet(ends)) => <p class="complaint">
+            "Not yet. Check your reading: the tie line runs {ends}."
+          </p>
 
           // No formula has this ratio, so the example gives nothing away.
           some(:unreadable) if question.answer is :ratio(_) => <p class="complaint">
