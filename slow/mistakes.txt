@@ -1,8 +1,7 @@
 # Mistakes for plant_mistakes.py. Each has a title, a file in site/src with what should catch it,
 # some text that's in that file once, and what to put in its place.
 
-# The first build's mistakes weren't written down. These are the slips that the tests added for them
-# were aimed at.
+# Things that are drawn in the wrong place, size or color.
 
 The temperature axis is numbered 10 °C too high up
 views/chart.stet is checked by app.tests
@@ -24,16 +23,6 @@ views/marker.stet is checked by cooling.tests
 - {@frame.y(milestone.temperature)} H
 + {@frame.y(milestone.temperature * 0 + crucible.instant.temperature)} H
 
-The slider sticks where a nearly pure sample freezes
-state/crucible.stet is checked by cooling.tests
-- is_stuck = wanted > @time and
-+ is_stuck = wanted > @time + 1.0 and
-
-A line that's too narrow to bend moves the wrong end
-drawing/grips.stet is checked by dragging.tests
-- end: Grip = if boundary == :liquidus {
-+ end: Grip = if boundary != :liquidus {
-
 Both ends of a tie line have one phase's color
 views/marker.stet is checked by sample.tests
 - tone(end.phase)
@@ -53,13 +42,6 @@ The eutectic doesn't fill the room between the grains
 views/microscope.stet is checked by sample.tests
 - @texture.grains + @texture.eutectic)
 + @texture.eutectic)
-
-# Things that are drawn in the wrong place.
-
-The worksheet prints the names when they're hidden
-views/worksheet.stet is checked by pictures.tests
-- if layout.shows_names {
-+ if layout.shows_names or layout.pane == :sample {
 
 The worksheet's diagram is drawn to the wrong axis
 views/worksheet.stet is checked by pictures.tests
@@ -95,11 +77,6 @@ A limit's number is printed at the foot of its solvus
 drawing/values.stet is checked by pictures.tests
 - at: solvus.top, side, drop: limit_drop(plot, solvus.top)
 + at: solvus.bottom, side, drop: limit_drop(plot, solvus.top) - 50.0
-
-A pointer's dot is drawn at its name
-views/chart.stet is checked by pictures.tests
-- cx={dot.x}
-+ cx={@at.x}
 
 A handle is drawn beside its corner
 views/board.stet is checked by pictures.tests
@@ -161,32 +138,39 @@ rules/timing.stet is checked by pictures.tests
 - if sample.pause() == to {
 + if sample.pause() == to and not sample.is_pure() {
 
+The cold limit is printed at the foot of a solvus that's cut off
+drawing/values.stet is checked by drawing/values.tests
+- share_text(side.depth(at_floor))
++ share_text(side.depth(flank.cold_limit))
+
+# The regions' names.
+
+The worksheet prints the names when they're hidden
+views/worksheet.stet is checked by pictures.tests
+- if layout.shows_names {
++ if layout.shows_names or layout.pane == :sample {
+
+A pointer's dot is drawn at its name
+views/chart.stet is checked by pictures.tests
+- cx={dot.x}
++ cx={@at.x}
+
 A name is drawn below the place that was found for it
 views/chart.stet is checked by names.tests
 - y={@at.y}
 + y={@at.y + 72.0}
 
-# Questions that are unfair, or wrongly marked.
+A name may touch a line
+drawing/room.stet is checked by drawing/labels.tests
+- rect.grown(2.0, 4.0)
++ rect
 
-A temperature reading is marked ten times too kindly
-quiz/marking.stet is checked by quiz/fairness.tests
-- reading_error(10 *
-+ reading_error(100 *
+The names make way for the dot, but not the tie line
+drawing/labels.stet is checked by drawing/labels.tests
+- left.distance(right), 10.0)
++ 1.0, 10.0)
 
-A composition reading has to be exact
-quiz/marking.stet is checked by quiz/fairness.tests
-- tolerance: share_error
-+ tolerance: 0
-
-A sum is marked right within 20%
-quiz/marking.stet is checked by quiz/fairness.tests
-- tolerance: sum_error(value)
-+ tolerance: sum_error(10 * value)
-
-The backward question is marked right within 20%
-quiz/marking.stet is checked by quiz/fairness.tests
-- sum_error(length)
-+ sum_error(10 * length)
+# Questions that are unfair or wrongly worded.
 
 A short tie line's ends aren't given
 quiz/setup.stet is checked by quiz/fairness.tests
@@ -233,7 +217,44 @@ views/worksheet.stet is checked by questions.tests
 - </strong>{question.working}
 + </strong>{question.prompt}
 
-# The page's words and controls.
+The sets on a compound all take one slope
+quiz/setup.stet is checked by quiz/paper.tests
+- slopes[(set_number - 1) % slopes.size]
++ slopes[0]
+
+# Replies that are wrongly marked.
+
+A temperature reading is marked ten times too kindly
+quiz/marking.stet is checked by quiz/fairness.tests
+- reading_error(10 *
++ reading_error(100 *
+
+A composition reading has to be exact
+quiz/marking.stet is checked by quiz/fairness.tests
+- tolerance: share_error
++ tolerance: 0
+
+A sum is marked right within 20%
+quiz/marking.stet is checked by quiz/fairness.tests
+- tolerance: sum_error(value)
++ tolerance: sum_error(10 * value)
+
+The backward question is marked right within 20%
+quiz/marking.stet is checked by quiz/fairness.tests
+- sum_error(length)
++ sum_error(10 * length)
+
+The formula question takes the ratio upside down
+quiz/marking.stet is checked by quiz/ratio.tests
+- i128(m) * formula.n == i128(n) * formula.m
++ i128(m) * formula.m == i128(n) * formula.n
+
+A mass that's 6% out is right
+quiz/marking.stet is checked by quiz/fairness.tests
+- near_percent = 5
++ near_percent = 6
+
+# The sample's table, its mass and its steps.
 
 The table's column is headed with the wrong substance
 views/readout.stet is checked by sample.tests
@@ -270,6 +291,43 @@ rules/story.stet is checked by cooling.tests
 - slope.solid) { return "" }
 + slope.solid) and sample.overall < 0 { return "" }
 
+The table is for 100 g whatever the mass
+state/crucible.stet is checked by mass.tests
+- weigh(@mixture, @mass)
++ weigh(@mixture)
+
+The lever's working is in grams
+views/lever.stet is checked by mass.tests
+- crucible.in_percent.sorted_by
++ crucible.in_grams.sorted_by
+
+The total's composition is worked out from its rounded masses
+views/readout.stet is checked by mass.tests
+- mass, crucible.overall, mass_of_b
++ mass, mass_of_b * whole / mass, mass_of_b
+
+A new diagram puts the mass back to 100 g
+state/crucible.stet is checked by mass.tests
+- show(fresh.overall, at)
++ show(fresh.overall, at); @mass = hundred_grams
+
+"10,000" is taken as 10 g
+rules/units.stet is checked by mass.tests
+- text = unicode.trim(entry).replace(",", ".")
++ text = unicode.trim(entry).replace(",000", "").replace(",", ".")
+
+A question with no mass puts it back to 100 g
+views/questions.stet is checked by questions.tests
+- if question.mass is some(mass) { crucible.set_mass(mass) }
++ crucible.set_mass(question.mass else 10_000)
+
+# The slider, and the curves that are kept.
+
+The slider sticks where a nearly pure sample freezes
+state/crucible.stet is checked by cooling.tests
+- is_stuck = wanted > @time and
++ is_stuck = wanted > @time + 1.0 and
+
 Any number of curves can be kept
 state/comparing.stet is checked by cooling.tests
 - const most_kept = 4
@@ -284,6 +342,13 @@ A kept curve follows the sample
 views/cooling_curve.stet is checked by cooling.tests
 - overall: kept.overall }
 + overall: crucible.overall }
+
+# The mouse, fingers and keys.
+
+A line that's too narrow to bend moves the wrong end
+drawing/grips.stet is checked by dragging.tests
+- end: Grip = if boundary == :liquidus {
++ end: Grip = if boundary != :liquidus {
 
 A pointer's place isn't scaled to the picture
 state/presses.stet is checked by dragging.tests
@@ -305,6 +370,40 @@ state/dragging.stet is checked by dragging.tests
 -  or held.plot.frame != layout.plot.frame
 + 
 
+A finger on a handle scrolls the page
+views/board.stet is checked by touch.tests
+- if dragging.is_holding {
++ if dragging.is_holding and bench.stopped_by is not none {
+
+A swipe sideways on the diagram counts as a tap
+state/presses.stet is checked by touch.tests
+- > tap_slip_units
++ > 100.0 * tap_slip_units
+
+A slanted scroll counts as a sideways drag
+state/presses.stet is checked by touch.tests
+- across > max(down, scroll_start_pixels)
++ across > min(down, scroll_start_pixels)
+
+A double click on the compound's button does both
+views/numbers.stet is checked by shaping.tests
+- @presses += 1
++ @presses += 0
+
+# Typed numbers.
+
+The Numbers tab shows the B side's cold limit as a depth
+views/numbers.stet is checked by numbers.tests
+- count={value_of(bench.shape, setting)}
++ count={if setting == :cold_limit(:b) { Int(bench.shape.b.cold_limit) } else { value_of(bench.shape, setting) }}
+
+A temperature is read in hundredths
+views/entry_fields.stet is checked by typing.tests
+- "temperature" | 1
++ "temperature" | 2
+
+# Undo, saving, links and the coach's own diagrams.
+
 Undo isn't saved
 state/bench.stet is checked by keeping.tests
 - if @history.undo(edit @current) { saving.save(@current) }
@@ -320,18 +419,6 @@ state/sharing.stet is checked by keeping.tests
 - crucible.refill()
 + _ = crucible.overall
 
-The Numbers tab shows the B side's cold limit as a depth
-views/numbers.stet is checked by numbers.tests
-- count={value_of(bench.shape, setting)}
-+ count={if setting == :cold_limit(:b) { Int(bench.shape.b.cold_limit) } else { value_of(bench.shape, setting) }}
-
-# The axis, and the coach's own diagrams.
-
-The cold limit is printed at the foot of a solvus that's cut off
-drawing/values.stet is checked by drawing/values.tests
-- share_text(side.depth(at_floor))
-+ share_text(side.depth(flank.cold_limit))
-
 A second tab saves over the diagram that the first one holds
 state/saving.stet is checked by own_diagrams.tests
 - id != @tab_id
@@ -346,6 +433,11 @@ A tab that slept saves over another's diagram
 state/saving.stet is checked by own_diagrams.tests
 - @saved.read_again()
 + _ = @saved.value
+
+Entries that differ in their axis alone are only counted
+rules/titles.stet is checked by rules/titles.tests
+- {temperature_text(shape.floor)} to
++ up to
 
 # Slips in the rules that would leave the amounts adding up, and every diagram legal.
 
@@ -379,8 +471,6 @@ drawing/steering.stet is checked by the prover
 - { first.stopped_by } else
 + { none } else
 
-# The compound.
-
 A sample on the right pauses at the left eutectic's temperature
 rules/mixture.stet is checked by the prover
 - return shape.foot(slope).temperature
@@ -401,101 +491,12 @@ rules/formula.stet is checked by the prover
 - percent / 2 * @molar_mass(best)
 + percent * @molar_mass(best)
 
-The formula question takes the ratio upside down
-quiz/marking.stet is checked by quiz/ratio.tests
-- i128(m) * formula.n == i128(n) * formula.m
-+ i128(m) * formula.m == i128(n) * formula.n
-
-The sets on a compound all take one slope
-quiz/setup.stet is checked by quiz/paper.tests
-- slopes[(set_number - 1) % slopes.size]
-+ slopes[0]
-
-Entries that differ in their axis alone are only counted
-rules/titles.stet is checked by rules/titles.tests
-- {temperature_text(shape.floor)} to
-+ up to
-
-A name may touch a line
-drawing/room.stet is checked by drawing/labels.tests
-- rect.grown(2.0, 4.0)
-+ rect
-
-# The sample's mass, and the names that make way for it.
-
-The table is for 100 g whatever the mass
-state/crucible.stet is checked by mass.tests
-- weigh(@mixture, @mass)
-+ weigh(@mixture)
-
-The lever's working is in grams
-views/lever.stet is checked by mass.tests
-- crucible.entries.sorted_by
-+ crucible.amounts.sorted_by
-
-The total's composition is worked out from its rounded masses
-views/readout.stet is checked by mass.tests
-- mass, crucible.overall, mass_of_b
-+ mass, mass_of_b * whole / mass, mass_of_b
-
-A new diagram puts the mass back to 100 g
-state/crucible.stet is checked by mass.tests
-- show(fresh.overall, at)
-+ show(fresh.overall, at); @mass = hundred_grams
-
-"10,000" is taken as 10 g
-rules/units.stet is checked by mass.tests
-- text = unicode.trim(entry).replace(",", ".")
-+ text = unicode.trim(entry).replace(",000", "").replace(",", ".")
-
 Pure B can hold less B than it weighs
 rules/ledger.stet is checked by rules/ledger.tests
 - of_b[2] = if b.2 == mass.2 {
 + of_b[2] = if b.2 > mass.2 {
 
-The odd 0.01 g of B goes to another phase than it did at 100 g
+The odd 0.01 g of B goes to the last phase that has room, and not the first
 rules/ledger.stet is checked by the prover
 - if suits(0) { 0 } else if suits(1) { 1 } else if suits(2) { 2 }
 + if suits(2) { 2 } else if suits(1) { 1 } else if suits(0) { 0 }
-
-A question with no mass puts it back to 100 g
-views/questions.stet is checked by questions.tests
-- if question.mass is some(mass) { crucible.set_mass(mass) }
-+ crucible.set_mass(question.mass else 10_000)
-
-The names make way for the dot, but not the tie line
-drawing/labels.stet is checked by drawing/labels.tests
-- left.distance(right), 10.0)
-+ 1.0, 10.0)
-
-# Far-off replies, fingers, double clicks and typed numbers.
-
-A mass that's 6% out is right
-quiz/marking.stet is checked by quiz/fairness.tests
-- near_percent = 5
-+ near_percent = 6
-
-A finger on a handle scrolls the page
-views/board.stet is checked by touch.tests
-- if dragging.is_holding {
-+ if dragging.is_holding and bench.stopped_by is not none {
-
-A swipe sideways on the diagram counts as a tap
-state/presses.stet is checked by touch.tests
-- > tap_slip_units
-+ > 100.0 * tap_slip_units
-
-A slanted scroll counts as a sideways drag
-state/presses.stet is checked by touch.tests
-- across > max(down, scroll_start_pixels)
-+ across > min(down, scroll_start_pixels)
-
-A double click on the compound's button does both
-views/numbers.stet is checked by shaping.tests
-- @presses += 1
-+ @presses += 0
-
-A temperature is read in hundredths
-views/entry_fields.stet is checked by typing.tests
-- "temperature" | 1
-+ "temperature" | 2

@@ -52,15 +52,15 @@ test "below the cold limits each solvus runs straight down" {
     == "M 150.0 259.5 Q 108.4 337.3 66.8 415.1 L 66.8 454.0 L 555.6 454.0 L 555.6 415.1 Q 534.8 337.3 514.0 259.5 Z"
 }
 
-// A and B with its axis from 200 °C, as it was written before the cold limits had a temperature.
-const old_diagram = `{"name_a":"A","name_b":"B","diagram":{"a":{"melts_at":8000,"limit":2000,"cold_limit":400,"liquidus_bow":0,"solidus_bow":0,"solvus_bow":0},"b":{"melts_at":6000,"limit":1000,"cold_limit":200,"liquidus_bow":0,"solidus_bow":0,"solvus_bow":0},"eutectic_share":6000,"eutectic_temperature":4000,"floor":2000,"ceiling":10000}}`
+// A and B with its axis from 200 °C, written with no temperature for the cold limits.
+const no_cold_temperature = `{"name_a":"A","name_b":"B","diagram":{"a":{"melts_at":8000,"limit":2000,"cold_limit":400,"liquidus_bow":0,"solidus_bow":0,"solvus_bow":0},"b":{"melts_at":6000,"limit":1000,"cold_limit":200,"liquidus_bow":0,"solidus_bow":0,"solvus_bow":0},"eutectic_share":6000,"eutectic_temperature":4000,"floor":2000,"ceiling":10000}}`
 
-test "an old link or saved diagram has its cold limits at the bottom of its axis" {
+test "a link or saved diagram that gives its cold limits no temperature has them at the bottom of its axis" {
   tab = open_blank_tab()
   if each(true, false) {
-    tab.visit("/#" + (`{"set_number":1,"system":` + old_diagram + `}`).percent_encode())
+    tab.visit("/#" + (`{"set_number":1,"system":` + no_cold_temperature + `}`).percent_encode())
   } else {
-    tab.store(:local, "diagram", old_diagram)
+    tab.store(:local, "diagram", no_cold_temperature)
     tab.visit("/")
   }
 

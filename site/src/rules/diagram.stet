@@ -286,7 +286,7 @@ pub fn Diagram.new(shape: Shape) -> Diagram fails Fault {
   Diagram { shape }
 }
 
-// A shape as a link or a saved copy has it. Older ones have no `cold_temperature`, and their cold
+// A shape as a link or a saved copy has it. If it has no `cold_temperature`, its cold
 // limits are at the floor. It has either a `compound` or both of the eutectic's numbers.
 pub data WrittenShape {
   a: Flank,

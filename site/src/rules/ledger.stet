@@ -214,10 +214,10 @@ pub fn share_of(mixture: Mixture, phase: Phase) -> Int {
   weigh(mixture).filter(entry => entry.phase == phase).sum(entry => entry.mass)
 }
 
-// 100 g is rounded just as it was before there was a choice of mass. The running totals are
-// rounded, and if the left solid then has more B than it weighs, 0.01 g goes to the liquid if
-// that's short of it, or else to the right solid.
-pub proof fn hundred_grams_are_as_before(mixture: Mixture) {
+// In 100 g, whose masses are also the percentages, the figures come from rounding the running
+// totals. If the left solid then has more B than it weighs, 0.01 g goes to the liquid if that's
+// short of it, or else to the right solid.
+pub proof fn hundred_grams_round_by_running_totals(mixture: Mixture) {
   spec liquid = mixture.liquid
   spec left = mixture.left
   spec parts = mixture.parts()

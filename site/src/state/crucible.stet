@@ -33,9 +33,9 @@ pub live time = timing.time_of(@sample, @instant)
 pub live is_cold = @instant.temperature == bench.shape.floor
 pub live is_pausing = @sample.pause() == @instant.temperature
 
-// The phases in 100 g, which gives their percentages, and in the sample's own mass.
-pub live entries = weigh(@mixture)
-pub live amounts = weigh(@mixture, @mass)
+// The phases, with their masses as percentages of the sample, and in grams of it.
+pub live in_percent = weigh(@mixture, hundred_grams)
+pub live in_grams = weigh(@mixture, @mass)
 
 pub fn set_mass(chosen: Mass) { @mass = chosen }
 

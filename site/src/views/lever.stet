@@ -15,7 +15,7 @@ const beam_y = 62.0
 const full_size = 52.0
 
 pub view Lever() {
-  live ends = crucible.entries.sorted_by(entry => entry.composition)
+  live ends = crucible.in_percent.sorted_by(entry => entry.composition)
 
   fn x_of(composition: Share) -> F64 {
     (low, high) = (@ends[0].composition, @ends[@ends.size - 1].composition)

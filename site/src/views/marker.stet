@@ -13,7 +13,7 @@ import ./chart { tone }
 // What the regions' names have to keep clear of.
 pub fn marker_room() -> List<Rect> {
   (frame, temperature) = (layout.plot.frame, crucible.instant.temperature)
-  ends = crucible.entries.map(entry => entry.composition).sorted()
+  ends = crucible.in_percent.map(entry => entry.composition).sorted()
   marker_at(
     frame.point(crucible.overall, temperature),
     ends.map(end => frame.point(end, temperature)),
@@ -23,7 +23,7 @@ pub fn marker_room() -> List<Rect> {
 pub view Marker() {
   live frame = layout.plot.frame
   live at = @frame.point(crucible.overall, crucible.instant.temperature)
-  live ends = crucible.entries.sorted_by(entry => entry.composition)
+  live ends = crucible.in_percent.sorted_by(entry => entry.composition)
 
   <path class="isopleth" d="M {@at.x} {@frame.top()} V {@frame.bottom()}"/>
   if not layout.is_narrow {

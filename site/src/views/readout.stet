@@ -15,7 +15,7 @@ pub view Readout() {
   <div class="readout">
     <SampleFields/>
     <hgroup>
-      <h2>{crucible.entries.map(entry => symbol(bench.system, entry.phase)).join(" + ")}</h2>
+      <h2>{crucible.in_percent.map(entry => symbol(bench.system, entry.phase)).join(" + ")}</h2>
       <p>{situation()}</p>
     </hgroup>
     <Microscope/>
@@ -26,7 +26,7 @@ pub view Readout() {
 
 fn situation() -> Str {
   if crucible.is_pausing and crucible.mixture.has(:liquid) { return "Freezing without cooling" }
-  match crucible.entries.map(entry => entry.phase) {
+  match crucible.in_percent.map(entry => entry.phase) {
     [:liquid] => "All liquid"
     [:liquid, _] => "Crystals in a liquid"
     [_] => "One solid"
@@ -111,8 +111,8 @@ view Ledger() {
     data_table.column("mass_of_b", "{bench.system.name_b} in it", sortable: false, numeric: true),
   ]
 
-  live table = data_table.table(lines_of(crucible.amounts), row => row.phase, @columns)
-  live mass_of_b = crucible.amounts.sum(entry => entry.mass_of_b)
+  live table = data_table.table(lines_of(crucible.in_grams), row => row.phase, @columns)
+  live mass_of_b = crucible.in_grams.sum(entry => entry.mass_of_b)
   live grams = "{brief(crucible.mass)} g"
   live basis = if crucible.mass == hundred_grams { "every {@grams}" } else { @grams }
 

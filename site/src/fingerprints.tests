@@ -1,6 +1,6 @@
-// A diagram with one eutectic gives the amounts, steps, questions and answers that it gave before
-// there were compounds, and 100 g of a sample has the table that it had before its mass could be
-// chosen. Each fingerprint here was taken from the page as it was then.
+// Worksheets get printed and links get shared, so a diagram has to go on giving the same amounts,
+// steps, questions and answers. These tests hold them to fixed fingerprints. If one fails,
+// something that a user sees has changed, so only replace a fingerprint if that was the aim.
 import json
 import random { Rng }
 import ./quiz/marking { widest_tolerance }
@@ -53,7 +53,7 @@ fn coolings(system: System) -> List<Text> {
   lines
 }
 
-test "the seven examples that have one eutectic are as they were, in every set" {
+test "each example with one eutectic keeps its coolings, and every one of its sets of questions" {
   prints = Preset.all[..7].map(preset => {
     system = preset.system()
     sets = List.filled_by(last_set, i => fingerprint(questions(system, i + 1)))
@@ -76,7 +76,7 @@ fn written_flank(edit rng: Rng) -> Text {
   )
 }
 
-// A diagram as a link or a saved copy had it. Not all of them are legal.
+// A diagram as a link or a saved copy has it. Not all of them are legal.
 fn written(edit rng: Rng) -> Text {
   flanks = `"a":` + written_flank(edit rng) + `,"b":` + written_flank(edit rng)
   diagram = json.fill(
@@ -91,7 +91,7 @@ fn written(edit rng: Rng) -> Text {
   `{"name_a":"A","name_b":"B","diagram":` + diagram.replace(`}`, ",{flanks}\}") + `}`
 }
 
-test "varied links and saved diagrams are as they were, and are written back as they were" {
+test "varied links and saved diagrams keep their coolings, their questions and their written form" {
   var rng = random.new(1), prints = List<Text>()
   for i in 0..400 {
     system = json.try_decode<System>(written(edit rng)) else continue
@@ -124,7 +124,7 @@ fn tables(system: System) -> List<Text> {
   lines
 }
 
-test "at 100 g, every example's tables are as they were" {
+test "every example keeps its tables for 100 g" {
   expect Preset.all.map(preset => fingerprint(tables(preset.system()))) == [
     37857991, 379698209, 942650044, 808181601, 678862901, 669925469, 477672706, 925706094,
     828969849,
