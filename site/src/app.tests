@@ -1,6 +1,5 @@
-import json
 import test_tabs { css, open_tab }
-import ./helpers { choose_example, enter, ledger, open_plain }
+import ./helpers { address_of, choose_example, enter, ledger, open_plain, path, setting }
 import ./rules/drawn { Choice, Dragged }
 import ./rules/systems { System }
 import ./rules/units { hundredths }
@@ -23,10 +22,9 @@ test "solids that dissolve nothing go by their own names, and have no region" {
 // The plot runs from 46 to 566 across, and from 454 up to 26.
 test "the boundaries and regions are drawn through the diagram's points" {
   tab = open_plain()
-  expect tab.attribute(css("#diagram .liquidus.side-b"), "d")
-    == "M 566.0 197.2 Q 462.0 240.0 358.0 282.8"
-  expect tab.attribute(css("#diagram .eutectic-line"), "d") == "M 150.0 282.8 L 514.0 282.8"
-  expect tab.attribute(css("#diagram .slush-a"), "d")
+  expect path(tab, "#diagram .liquidus.side-b") == "M 566.0 197.2 Q 462.0 240.0 358.0 282.8"
+  expect path(tab, "#diagram .eutectic-line") == "M 150.0 282.8 L 514.0 282.8"
+  expect path(tab, "#diagram .slush-a")
     == "M 46.0 111.6 Q 202.0 197.2 358.0 282.8 L 150.0 282.8 Q 98.0 197.2 46.0 111.6 Z"
 }
 
@@ -52,7 +50,7 @@ test "the page fits a phone, where the diagram can still be dragged" {
   tab.finger_down(css("#diagram"), 235.6, 222.8)
   tab.finger_move(css("#diagram"), 203.0, 255.6)
   tab.finger_up()
-  expect tab.attribute("Eutectic point", "aria-valuetext") == "50% B, 300 °C"
+  expect setting(tab, "Eutectic point") == "50% B, 300 °C"
 }
 
 test "on any diagram, the table adds back to the sample" (
@@ -62,8 +60,7 @@ test "on any diagram, the table adds back to the sample" (
 ) {
   set_time_limit(120s)
   sample = dragged.sample(choice)
-  link = json.encode(System { name_a: "A", name_b: "L + A", diagram: sample.diagram })
-  tab = open_tab("/#" + `{"set_number":1,"system":`.percent_encode() + "{link}\}".percent_encode())
+  tab = open_tab(address_of(System { name_a: "A", name_b: "L + A", diagram: sample.diagram }))
   overall = hundredths(sample.overall)
   enter(tab, "Composition", overall)
   tab.type("Time", "{Int(tick) * 200 / 255}")

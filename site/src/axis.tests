@@ -1,8 +1,8 @@
 // The axis only says how much of the diagram is seen.
 import test_tabs { BrowserTab, css, open_blank_tab, open_tab }
 import ./helpers {
-  copied_address, corners, drag, enter, ledger, open_plain, place_sample, plain_corners,
-  second_solid,
+  address_of_written, copied_address, corners, drag, enter, ledger, open_plain, path, place_sample,
+  plain_corners, second_solid, setting,
 }
 
 with test_tabs
@@ -34,8 +34,7 @@ test "an axis that starts above the cold limits cuts each solvus off" {
   place_sample(tab, "50", "200")
   expect ledger(tab)[..2] == ["α | 53.66 g | 12.00% | 6.44 g", "β | 46.34 g | 94.00% | 43.56 g"]
   expect corners(tab) == "800 °C | 20% | 12% | 600 °C | 90% | 94% | 60%, 400 °C"
-  expect tab.attribute(css("#diagram .solvus.side-a"), "d")
-    == "M 150.0 347.0 Q 129.2 400.5 108.4 454.0"
+  expect path(tab, "#diagram .solvus.side-a") == "M 150.0 347.0 Q 129.2 400.5 108.4 454.0"
   expect not tab.is_visible("Cold solubility in A")
   set_number(tab, "Bottom of the axis", "0")
   expect corners(tab) == plain_corners and tab.is_visible("Cold solubility in A")
@@ -48,7 +47,7 @@ test "below the cold limits each solvus runs straight down" {
   expect second_solid(tab) == "150 °C"
   expect ledger(tab)[..2] == ["α | 93.62 g | 4.00% | 3.74 g", "β | 6.38 g | 98.00% | 6.26 g"]
   expect corners(tab) == plain_corners
-  expect tab.attribute(css("#diagram .two-solids"), "d")
+  expect path(tab, "#diagram .two-solids")
     == "M 150.0 259.5 Q 108.4 337.3 66.8 415.1 L 66.8 454.0 L 555.6 454.0 L 555.6 415.1 Q 534.8 337.3 514.0 259.5 Z"
 }
 
@@ -58,7 +57,7 @@ const no_cold_temperature = `{"name_a":"A","name_b":"B","diagram":{"a":{"melts_a
 test "a link or saved diagram that gives its cold limits no temperature has them at the bottom of its axis" {
   tab = open_blank_tab()
   if each(true, false) {
-    tab.visit("/#" + (`{"set_number":1,"system":` + no_cold_temperature + `}`).percent_encode())
+    tab.visit(address_of_written(no_cold_temperature))
   } else {
     tab.store(:local, "diagram", no_cold_temperature)
     tab.visit("/")
@@ -89,12 +88,12 @@ test "the cold limits can be given a temperature above the bottom of the axis" {
 test "the cold limits stop a drag of the eutectic, but make way for a typed one" {
   tab = open_with_warm_limits()
   drag(tab, (60.0, 400.0), (60.0, 100.0))
-  expect tab.attribute("Eutectic point", "aria-valuetext") == "60% B, 201 °C"
+  expect setting(tab, "Eutectic point") == "60% B, 201 °C"
   expect tab.has_text(
     css(".stopped"),
     "The cold limits have to stay at least 1 °C below the eutectic.",
   )
-  expect tab.attribute(css(".collision"), "d") == "M 46.0 368.4 L 566.0 368.4"
+  expect path(tab, ".collision") == "M 46.0 368.4 L 566.0 368.4"
   tab.click("Numbers")
   enter(tab, cold_field, "200.1")
   expect tab.count(css(".complaint")) == 1 and tab.value(cold_field) == "200.0"

@@ -1,12 +1,11 @@
 // A diagram with a compound, as the page draws it and cools samples through it.
-import test_tabs { BrowserTab, css, open_tab }
+import test_tabs { css, open_tab }
 import ./helpers {
-  choose_example, compound_corners, corners, enter, ledger, open_compound, place_sample, steps,
+  choose_example, compound_corners, corners, enter, ledger, open_compound, path, place_sample,
+  steps,
 }
 
 with test_tabs
-
-fn path(tab: BrowserTab, selector: Str) -> Text? { tab.attribute(css("#diagram {selector}"), "d") }
 
 test "the compound is an upright line under a peak, with a eutectic line on each side" {
   tab = open_compound()
@@ -15,12 +14,14 @@ test "the compound is an upright line under a peak, with a eutectic line on each
     == ["L", "L + α", "L + γ", "L + γ", "L + β", "α", "β", "α + γ", "γ + β"]
 
   // A composition is at 46 + 5.2 × its percentage, and a temperature at 454 − 0.428 × its degrees.
-  expect path(tab, ".compound-line") == "M 358.0 154.4 L 358.0 454.0"
-  expect path(tab, ".compound-line + .eutectic-line") == "M 98.0 240.0 L 358.0 240.0"
-  expect path(tab, ".eutectic-line + .eutectic-line") == "M 358.0 282.8 L 540.0 282.8"
-  expect path(tab, ".liquidus.side-left_of_peak") == "M 358.0 154.4 Q 306.0 197.2 254.0 240.0"
-  expect path(tab, ".liquidus.side-right_of_peak") == "M 358.0 154.4 Q 410.0 218.6 462.0 282.8"
-  expect path(tab, ".right-solids")
+  expect path(tab, "#diagram .compound-line") == "M 358.0 154.4 L 358.0 454.0"
+  expect path(tab, "#diagram .compound-line + .eutectic-line") == "M 98.0 240.0 L 358.0 240.0"
+  expect path(tab, "#diagram .eutectic-line + .eutectic-line") == "M 358.0 282.8 L 540.0 282.8"
+  expect path(tab, "#diagram .liquidus.side-left_of_peak")
+    == "M 358.0 154.4 Q 306.0 197.2 254.0 240.0"
+  expect path(tab, "#diagram .liquidus.side-right_of_peak")
+    == "M 358.0 154.4 Q 410.0 218.6 462.0 282.8"
+  expect path(tab, "#diagram .right-solids")
     == "M 358.0 282.8 Q 358.0 368.4 358.0 454.0 L 560.8 454.0 Q 550.4 368.4 540.0 282.8 Z"
 }
 

@@ -1,5 +1,5 @@
 import test_tabs { becomes_true, css, open_tab, wait }
-import ./helpers { choose_example, enter, ledger, open_plain, place_sample, steps }
+import ./helpers { choose_example, enter, ledger, open_plain, path, place_sample, steps }
 
 with test_tabs
 
@@ -15,8 +15,8 @@ test "a sample that reaches the eutectic has a bend and a pause" {
 
   // The time runs from 10 to 256. The pause starts at 0.55 × 0.6 + 0.45 × 0.3, and lasts 0.45 ×
   // 0.7.
-  expect tab.attribute(css(".pause"), "d") == "M 124.4 282.8 L 201.9 282.8"
-  curve = tab.attribute(css(".curve.ahead"), "d") else ""
+  expect path(tab, ".pause") == "M 124.4 282.8 L 201.9 282.8"
+  curve = path(tab, ".curve.ahead") else ""
   expect curve.starts_with("M 10.0 26.0 ") and curve.ends_with(" L 256.0 454.0")
   expect curve.contains(" L 80.4 248.6 ") and curve.contains(" L 124.4 282.8 L 201.9 282.8 ")
 }
@@ -90,24 +90,24 @@ test "the slider and the curve both go to a time" {
 test "a kept curve stays while the sample changes, and follows the diagram" {
   tab = open_plain()
   enter(tab, "Composition", "48")
-  curve = tab.attribute(css(".curve.ahead"), "d")
+  curve = path(tab, ".curve.ahead")
   tab.click("Keep curve to compare")
   expect tab.is_disabled("Keep curve to compare")
   enter(tab, "Composition", "60")
   tab.click("Keep curve to compare")
-  expect tab.attribute(css(".curve.kept-0"), "d") == curve
+  expect path(tab, ".curve.kept-0") == curve
   tab.click("Remove the curve for 48% B")
   tab.press_in("Eutectic point", "shift+up")
   expect tab.count(css(".curve.kept")) == 1
-  expect tab.attribute(css(".curve.kept-1"), "d") == tab.attribute(css(".curve.ahead"), "d")
+  expect path(tab, ".curve.kept-1") == path(tab, ".curve.ahead")
 }
 
 test "the curve is dark as far as the sample has come, and its guides start on the diagram" {
   tab = open_plain()
   place_sample(tab, "50", "500")
-  behind = tab.attribute(css(".curve.behind"), "d") else ""
+  behind = path(tab, ".curve.behind") else ""
   expect behind.starts_with("M 10.0 26.0 ") and behind.ends_with(" L 77.7 240.0")
-  expect tab.attribute(css("#diagram .guide + .guide"), "d")?.starts_with("M 306 282.") == true
+  expect path(tab, "#diagram .guide + .guide")?.starts_with("M 306 282.") == true
 }
 
 test "the slider doesn't stick where a nearly pure sample freezes" {

@@ -6,6 +6,7 @@ import random { Rng }
 import ./quiz/marking { widest_tolerance }
 import ./quiz/paper { SetNumber, last_set, write }
 import ./rules/cooling { Instant, Sample, showcase }
+import ./rules/drawn { one_eutectic_examples }
 import ./rules/ledger { weigh }
 import ./rules/story { chapters }
 import ./rules/systems { Preset, System }
@@ -54,7 +55,7 @@ fn coolings(system: System) -> List<Text> {
 }
 
 test "each example with one eutectic keeps its coolings, and every one of its sets of questions" {
-  prints = Preset.all[..7].map(preset => {
+  prints = one_eutectic_examples.map(preset => {
     system = preset.system()
     sets = List.filled_by(last_set, i => fingerprint(questions(system, i + 1)))
     fingerprint(coolings(system) + sets.map(print => "{print}"))

@@ -1,7 +1,7 @@
 // The molar masses, and the formula that they give.
 import test_tabs { BrowserTab, css, open_tab }
 import ./helpers {
-  choose_example, compound_corners, copied_address, corners, enter, ledger, open_compound,
+  choose_example, compound_corners, copied_address, corners, enter, feedback, ledger, open_compound,
 }
 
 with test_tabs
@@ -13,7 +13,7 @@ fn formula(tab: BrowserTab) -> Text {
   tab.texts(css(".formula")).join("")
 }
 
-fn masses(tab: BrowserTab) -> List<Text> {
+fn molar_masses(tab: BrowserTab) -> List<Text> {
   tab.click("Numbers")
   ["A", "B"].map(name => tab.value("Molar mass of {name}"))
 }
@@ -39,9 +39,9 @@ test "a molar mass may be left empty, and changes no amounts" {
   before = ledger(tab)
   tab.click("Numbers")
   enter(tab, "Molar mass of A", "")
-  expect formula(tab) == needs_masses and masses(tab) == ["", "60.00"]
+  expect formula(tab) == needs_masses and molar_masses(tab) == ["", "60.00"]
   enter(tab, "Molar mass of A", "40.25")
-  expect formula(tab) == "Formula: AB" and masses(tab) == ["40.25", "60.00"]
+  expect formula(tab) == "Formula: AB" and molar_masses(tab) == ["40.25", "60.00"]
   tab.click("Sample")
   expect ledger(tab) == before
 }
@@ -52,12 +52,12 @@ test "a molar mass is from 1 to 2000 g/mol" {
   for entry in ["0", "0.99", "2000.01", "-20", "99999999999"] {
     enter(tab, "Molar mass of B", entry)
     expect tab.has_text(css(".complaint"), "from 1 to 2000 g/mol")
-      and masses(tab) == ["20.00", "60.00"]
+      and molar_masses(tab) == ["20.00", "60.00"]
   }
 
   enter(tab, "Molar mass of A", "1.00")
   enter(tab, "Molar mass of B", "2000.00")
-  expect tab.count(css(".complaint")) == 0 and masses(tab) == ["1.00", "2000.00"]
+  expect tab.count(css(".complaint")) == 0 and molar_masses(tab) == ["1.00", "2000.00"]
 }
 
 test "a link, a reload and Undo all carry the compound and the molar masses" {
@@ -71,12 +71,12 @@ test "a link, a reload and Undo all carry the compound and the molar masses" {
   tab.click("Remove the compound")
   expect not tab.is_visible("Molar mass of A")
   tab.click("Add a compound")
-  expect formula(tab) == needs_masses and masses(tab) == ["", ""]
+  expect formula(tab) == needs_masses and molar_masses(tab) == ["", ""]
   tab.click("Undo")
   tab.click("Undo")
   for each_tab in [tab, student] {
     expect corners(each_tab) == compound_corners.replace("700", "750")
-    expect masses(each_tab) == ["20.00", "60.01"]
+    expect molar_masses(each_tab) == ["20.00", "60.01"]
   }
 }
 
@@ -93,18 +93,16 @@ test "the sets only ask for a formula if there's one" {
   expect tab.texts(css(".question h3")).count(heading => heading.ends_with("Formula")) == count
 }
 
-fn feedback(tab: BrowserTab, reply: Str) -> Text {
-  enter(tab, "Answer 12", reply)
-  tab.texts(css("#question-12 [role=status] p")).join("")
-}
-
 test "a ratio is checked, and a lone number is handed back" {
   tab = open_compound()
   tab.click("Questions")
-  expect feedback(tab, "2") == "Type a ratio: two numbers with a colon between them, such as 7:8."
-  expect feedback(tab, "1:2") == "Not quite. Try again."
+  enter(tab, "Answer 12", "2")
+  expect feedback(tab, 12) == "Type a ratio: two numbers with a colon between them, such as 7:8."
+  enter(tab, "Answer 12", "1:2")
+  expect feedback(tab, 12) == "Not quite. Try again."
   expect not tab.has_text(css(".workbench"), "A₂B")
-  solution = feedback(tab, "4:2")
+  enter(tab, "Answer 12", "4:2")
+  solution = feedback(tab, 12)
   expect solution.starts_with("Right: 2:1. ") and solution.ends_with("so γ is A₂B.")
 }
 

@@ -1,5 +1,7 @@
-// Steps that the page tests share.
+// The steps and readings that the page tests share.
+import json
 import test_tabs { BrowserTab, css, open_tab }
+import ./rules/systems { System }
 
 pub fn choose_example(tab: BrowserTab, label: Str) {
   tab.click("Examples")
@@ -43,9 +45,26 @@ pub fn drag(tab: BrowserTab, from: (F64, F64), to: (F64, F64)) {
   tab.pointer_up()
 }
 
+pub fn click_at(tab: BrowserTab, percent: F64, celsius: F64) {
+  point_at(tab, percent, celsius)
+  tab.pointer_down()
+  tab.pointer_up()
+}
+
+// Why a drag was stopped.
 pub fn reason(tab: BrowserTab) -> Text { tab.texts(css(".notice .stopped")).join("") }
 
 pub fn setting(tab: BrowserTab, handle: Str) -> Text? { tab.attribute(handle, "aria-valuetext") }
+
+// The sample's composition and temperature.
+pub fn sample_point(tab: BrowserTab) -> Text? { setting(tab, "Sample point") }
+
+pub fn path(tab: BrowserTab, selector: Str) -> Text? { tab.attribute(css(selector), "d") }
+
+pub fn number(tab: BrowserTab, target: Str, attribute: Str) -> F64 {
+  tab.attribute(target, attribute)?.to_float()
+    else panic("{target} has no number as its {attribute}")
+}
 
 // The numbers that are printed on the diagram.
 pub fn corners(tab: BrowserTab) -> Text { tab.texts(css("#diagram .value")).join(" | ") }
@@ -75,6 +94,19 @@ pub fn steps(tab: BrowserTab) -> List<Text> {
 pub fn second_solid(tab: BrowserTab) -> Text? {
   rows = tab.texts(css(".timeline li button > *")).chunks(3)
   rows.first_where(parts => parts[1] == "A second solid appears").map(parts => parts[0])
+}
+
+// What a question says of the reply that it was given.
+pub fn feedback(tab: BrowserTab, question: Int) -> Text {
+  tab.texts(css("#question-{question} [role=status] p")).join("")
+}
+
+// The address of a link to set 1 on a diagram.
+pub fn address_of(system: System) -> Text { address_of_written(json.encode(system)) }
+
+// The same for a diagram that's given as JSON.
+pub fn address_of_written(system: Str) -> Text {
+  "/#" + (`{"set_number":1,"system":` + system + `}`).percent_encode()
 }
 
 pub fn copied_address(tab: BrowserTab) -> Text {

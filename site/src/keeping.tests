@@ -1,6 +1,7 @@
 import test_tabs { BrowserTab, css, open_tab }
 import ./helpers {
   choose_example, copied_address, corners, drag, enter, open_plain, plain_corners, point_at, pull,
+  sample_point,
 }
 
 with test_tabs
@@ -79,7 +80,7 @@ test "Undo and Redo are saved too" {
 test "a link comes with a sample that suits its diagram" {
   coach = open_plain()
   student = open_tab(copied_address(coach), browser: "student")
-  expect student.attribute("Sample point", "aria-valuetext") == "30% B, 533 °C"
+  expect sample_point(student) == "30% B, 533 °C"
 }
 
 test "a link whose lines cross is refused" {

@@ -1,7 +1,7 @@
 // The sample's mass, and the table that's given for it.
 import test_tabs { BrowserTab, css, open_tab, wait }
 import ./helpers {
-  choose_example, copied_address, corners, drag, enter, ledger, open_plain, place_sample,
+  choose_example, copied_address, corners, drag, enter, ledger, open_plain, path, place_sample,
   plain_corners, steps,
 }
 import ./rules/systems { Preset }
@@ -119,7 +119,7 @@ test "the mass isn't undone, put in a link or saved" {
 fn all_but_masses(tab: BrowserTab) -> List<Text?> {
   shown = tab.texts(css(".stage, .readout hgroup, .microscope, .lever, .working"))
     + tab.texts(css(".ledger td:nth-child(odd)"))
-  drawn = [".curve.ahead", ".tie-line", ".grains"].map(path => tab.attribute(css(path), "d"))
+  drawn = [".curve.ahead", ".tie-line", ".grains"].map(it => path(tab, it))
   weight = tab.attribute(css(".tone-liquid .weight"), "width")
   tab.click("Questions")
   asked = tab.texts(css(".question"))

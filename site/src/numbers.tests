@@ -1,5 +1,7 @@
 import test_tabs { css, open_tab }
-import ./helpers { choose_example, corners, enter, open_plain, place_sample, plain_corners }
+import ./helpers {
+  choose_example, corners, enter, open_plain, place_sample, plain_corners, sample_point, setting,
+}
 
 with test_tabs
 
@@ -48,14 +50,14 @@ test "the sample stays on an axis that shrinks" {
   place_sample(tab, "30", "50")
   tab.click("Numbers")
   enter(tab, "Bottom of the axis", "200")
-  expect tab.attribute("Sample point", "aria-valuetext") == "30% B, 200 °C"
+  expect sample_point(tab) == "30% B, 200 °C"
 }
 
 test "the lines can be straightened, and the regions' names hidden" {
   tab = open_tab("/")
   tab.click("Numbers")
   tab.click("Straighten the lines")
-  expect tab.attribute("Solvus on the Pb side", "aria-valuetext") == "bend 0"
+  expect setting(tab, "Solvus on the Pb side") == "bend 0"
   expect tab.is_disabled("Straighten the lines") and tab.count(css("#diagram .region-name")) == 6
   tab.click("Region names")
   expect tab.count(css("#diagram .region-name")) == 0

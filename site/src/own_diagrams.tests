@@ -1,7 +1,10 @@
 // No example, link or other tab costs a coach a diagram that they made.
 import json
 import test_tabs { BrowserTab, css, open_blank_tab, open_tab, role, wait }
-import ./helpers { choose_example, copied_address, corners, enter, open_compound, open_plain }
+import ./helpers {
+  address_of, choose_example, copied_address, corners, enter, open_compound, open_plain,
+  sample_point,
+}
 import ./rules/editing { slide }
 import ./rules/shelf { Shelf }
 import ./rules/systems { Name, Preset, System }
@@ -136,7 +139,7 @@ test "the list has the newest first, and a change to an entry's diagram leaves t
   choose_example(tab, "Lead and tin")
   set_eutectic(tab, "180.5")
   choose_example(tab, at_350)
-  expect tab.attribute("Sample point", "aria-valuetext") == "30% B, 500 °C"
+  expect sample_point(tab) == "30% B, 500 °C"
   set_eutectic(tab, "340")
   choose_example(tab, at_350)
   expect listed(tab) == ["A and B: 60%, 340 °C", "Pb and Sn: 61.9%, 180.5 °C", at_350]
@@ -280,7 +283,6 @@ test "whatever is done in two tabs, a diagram that was made is still there next 
   session: Session,
 ) {
   set_time_limit(120s)
-  link = `{"set_number":1,"system":` + json.encode(Preset.bismuth_cadmium.system()) + `}`
   tabs = [open_tab("/"), open_tab("/")]
 
   // A diagram is only given up by changing it in the tab that has it in hand.
@@ -295,7 +297,7 @@ test "whatever is done in two tabs, a diagram that was made is still there next 
         in_hand[i] = on_show(tab)
       }
       :example => choose_example(tab, "A and B")
-      :link => tab.visit("/#{link.percent_encode()}")
+      :link => tab.visit(address_of(Preset.bismuth_cadmium.system()))
       :oldest_entry => choose_example(tab, listed(tab).last() else "Silver and copper")
       :reload => {
         tab.reload()

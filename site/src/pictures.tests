@@ -1,20 +1,13 @@
 // Reads back where things are drawn. On the diagram that `open_plain` shows, a composition is at 46
 // + 5.2 × its percentage, and a temperature is at 454 − 0.428 × its degrees.
 import test_tabs { BrowserTab, css, open_tab }
-import ./helpers { open_plain, place_sample }
+import ./helpers { number, open_plain, path, place_sample }
 
 with test_tabs
-
-fn number(tab: BrowserTab, target: Str, attribute: Str) -> F64 {
-  tab.attribute(target, attribute)?.to_float()
-    else panic("{target} has no number as its {attribute}")
-}
 
 fn center(tab: BrowserTab, circle: Str) -> Text {
   "{number(tab, circle, "cx").to_fixed(1)} {number(tab, circle, "cy").to_fixed(1)}"
 }
-
-fn path(tab: BrowserTab, selector: Str) -> Text? { tab.attribute(css(selector), "d") }
 
 test "each region's tint fills just what its boundaries enclose" {
   tab = open_plain()

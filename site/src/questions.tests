@@ -1,5 +1,5 @@
 import test_tabs { BrowserTab, css, open_tab }
-import ./helpers { choose_example, copied_address, enter, ledger, open_plain }
+import ./helpers { choose_example, copied_address, enter, feedback, ledger, open_plain }
 
 with test_tabs
 
@@ -8,10 +8,6 @@ fn open_questions() -> BrowserTab {
   tab = open_plain()
   tab.click("Questions")
   tab
-}
-
-fn feedback(tab: BrowserTab, number: Int) -> Text {
-  tab.texts(css("#question-{number} [role=status] p")).join("")
 }
 
 fn score(tab: BrowserTab) -> Text { tab.texts(css(".score")).join("") }

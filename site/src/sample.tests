@@ -1,11 +1,10 @@
 import test_tabs { BrowserTab, css, open_tab }
 import ./helpers {
-  corners, drag, enter, ledger, open_plain, place_sample, plain_corners, point_at, pull,
+  click_at, corners, drag, enter, ledger, number, open_plain, path, place_sample, plain_corners,
+  point_at, pull, sample_point,
 }
 
 with test_tabs
-
-fn place(tab: BrowserTab) -> Text? { tab.attribute("Sample point", "aria-valuetext") }
 
 test "a sample in two phases shows its tie line, its lever and its amounts" {
   tab = open_plain()
@@ -17,10 +16,10 @@ test "a sample in two phases shows its tie line, its lever and its amounts" {
     "Total | 100.00 g | 21.00% | 21.00 g",
   ]
   expect tab.texts(css(".working")) == ["Share of α = (45 − 21) ÷ (45 − 15) = 80%"]
-  expect tab.attribute(css(".tie-line"), "d") == "M 124.0 240.0 L 280.0 240.0"
+  expect path(tab, ".tie-line") == "M 124.0 240.0 L 280.0 240.0"
 
   // The pivot is a fifth of the way along, and the weight that's nearer has twice the side.
-  expect tab.attribute(css(".pivot"), "d")?.starts_with("M 94.4 ") == true
+  expect path(tab, ".pivot")?.starts_with("M 94.4 ") == true
   expect tab.attribute(css(".tone-a .weight"), "width")?.starts_with("46.5") == true
   expect tab.attribute(css(".tone-liquid .weight"), "width")?.starts_with("23.25") == true
 }
@@ -41,20 +40,18 @@ test "lead and tin give the textbook's amounts just above the eutectic" {
 test "the sample follows the pointer, stays on the diagram, and leaves the lines alone" {
   tab = open_plain()
   drag(tab, (70.0, 900.0), (32.5, 200.0))
-  expect place(tab) == "32.5% B, 200 °C"
+  expect sample_point(tab) == "32.5% B, 200 °C"
   expect ledger(tab)[0] == "α | 75.00 g | 12.00% | 9.00 g"
   drag(tab, (70.0, 900.0), (102.0, 1040.0))
-  expect place(tab) == "100% B, 1000 °C"
+  expect sample_point(tab) == "100% B, 1000 °C"
   tab.press_in("Sample point", "shift+left")
-  expect place(tab) == "95% B, 1000 °C" and corners(tab) == plain_corners
+  expect sample_point(tab) == "95% B, 1000 °C" and corners(tab) == plain_corners
 }
 
 test "a click on the eutectic puts the sample exactly there" {
   tab = open_plain()
-  point_at(tab, 60.4, 403.0)
-  tab.pointer_down()
-  tab.pointer_up()
-  expect place(tab) == "60% B, 400 °C" and corners(tab) == plain_corners
+  click_at(tab, 60.4, 403.0)
+  expect sample_point(tab) == "60% B, 400 °C" and corners(tab) == plain_corners
 }
 
 test "the amounts follow a boundary as it moves" {
@@ -77,9 +74,9 @@ test "a sample that's off the diagram is refused" {
 }
 
 // The share of the microscope's picture that the polygons of a path cover.
-fn coverage(tab: BrowserTab, path: Str) -> F64 {
+fn coverage(tab: BrowserTab, selector: Str) -> F64 {
   var area = 0.0
-  for polygon in (tab.attribute(css(path), "d") else "").split('Z') {
+  for polygon in (path(tab, selector) else "").split('Z') {
     corners = polygon.split(' ').list().filter_map(word => word.to_float())
     for i in 0..corners.size by 2 {
       next = (i + 2) % corners.size
@@ -102,16 +99,11 @@ test "the grains in the microscope cover their share of the picture" {
   expect tab.texts(css("figcaption")) == ["Sketch: grains of β with specks of α, layered eutectic."]
 }
 
-fn number_in(tab: BrowserTab, selector: Str, attribute: Str) -> Text {
-  text = tab.attribute(css(selector), attribute) else panic("{selector} has no {attribute}")
-  (text.to_float() else panic("{text} isn't a number")).to_fixed(2)
-}
-
 test "each end of a tie line has its own phase's color" {
   tab = open_plain()
   place_sample(tab, "85", "500")
-  expect number_in(tab, ".tie-end.tone-liquid", "cx") == "462.00"
-  expect number_in(tab, ".tie-end.tone-b", "cx") == "540.00"
+  expect number(tab, css(".tie-end.tone-liquid"), "cx").to_fixed(2) == "462.00"
+  expect number(tab, css(".tie-end.tone-b"), "cx").to_fixed(2) == "540.00"
 }
 
 test "the layers and specks in the microscope are in proportion, and fill the rest" {
@@ -120,8 +112,8 @@ test "the layers and specks in the microscope are in proportion, and fill the re
 
   // The tie line runs from 12% to 94%. So 34 parts in 82 of the eutectic are α, which is 2.49 of a
   // pitch of 6. And 8 parts in 82 of the grains are β, which is a square of 2.81 in one of 9.
-  expect number_in(tab, "#layers-0 .tone-a", "width") == "2.49"
-  expect number_in(tab, "#grain .tone-b", "width") == "2.81"
+  expect number(tab, css("#layers-0 .tone-a"), "width").to_fixed(2) == "2.49"
+  expect number(tab, css("#grain .tone-b"), "width").to_fixed(2) == "2.81"
   covered = [0, 1, 2, 3, 4].sum(turn => coverage(tab, ".eutectic[fill='url(#layers-{turn})']"))
   expect covered.to_fixed(2) == "1.00"
 }
@@ -153,7 +145,7 @@ test "a right click on the diagram or the cooling curve leaves the sample alone"
   tab = open_plain()
   place_sample(tab, "30", "500")
   tab.right_click(css(each("#diagram", "#curve")))
-  expect place(tab) == "30% B, 500 °C"
+  expect sample_point(tab) == "30% B, 500 °C"
 }
 
 test "Escape ends a drag of the sample, and leaves it where it has got to" {
@@ -162,7 +154,7 @@ test "Escape ends a drag of the sample, and leaves it where it has got to" {
   pull(tab, (30.0, 500.0), (70.0, 900.0))
   tab.press("escape")
   point_at(tab, 40.0, 200.0)
-  expect place(tab) == "70% B, 900 °C"
+  expect sample_point(tab) == "70% B, 900 °C"
   tab.pointer_up()
-  expect place(tab) == "70% B, 900 °C"
+  expect sample_point(tab) == "70% B, 900 °C"
 }

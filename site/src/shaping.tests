@@ -1,9 +1,9 @@
 // Changing a diagram that has a compound, by the pointer, the keys and the Numbers tab.
 import test_tabs { BrowserTab, css, open_tab, wait }
 import ./helpers {
-  choose_example, compound_corners, corners, drag, enter, open_compound, point_at, reason, setting,
+  choose_example, click_at, compound_corners, corners, drag, enter, open_compound, reason, setting,
 }
-import ./rules/systems { Preset }
+import ./rules/drawn { one_eutectic_examples }
 
 with test_tabs
 
@@ -178,15 +178,13 @@ test "a click puts the sample exactly on the compound, or on its own side's eute
     (30.0, 503.0, "30% B, 500 °C"),
     (70.0, 503.0, "70% B, 503 °C"),
   ] {
-    point_at(tab, percent, celsius)
-    tab.pointer_down()
-    tab.pointer_up()
+    click_at(tab, percent, celsius)
     expect setting(tab, "Sample point") == place
   }
 }
 
 test "each of the examples with one eutectic takes a compound, and Undo gives it back" {
-  preset = each(Preset.all[..7])
+  preset = each(one_eutectic_examples)
   tab = open_tab("/")
   choose_example(tab, preset.label)
   (before, names) = (corners(tab), tab.texts(css("#diagram .substance")))

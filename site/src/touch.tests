@@ -2,7 +2,9 @@
 import random { Rng }
 import test_tabs { BrowserTab, css, open_blank_tab, open_tab, wait }
 import ./drawing/frame { Point }
-import ./helpers { choose_example, corners, enter, ledger, place_sample, plain_corners, setting }
+import ./helpers {
+  choose_example, corners, enter, ledger, place_sample, plain_corners, sample_point, setting,
+}
 
 with test_tabs
 
@@ -45,14 +47,12 @@ fn swipe(tab: BrowserTab, picture: Str, from: Point, legs: [(F64, F64)]) {
   tab.finger_up()
 }
 
-fn sample(tab: BrowserTab) -> Text? { setting(tab, "Sample point") }
-
 test "a swipe from a line or a region of the diagram scrolls, and changes nothing" {
   tab = open_phone(a_melts_at: "900")
   own_corners = plain_corners.replace("800", "900")
   for from in [spot(40.0, 400.0), spot(75.0, 850.0)] {
     swipe(tab, "#diagram", from, [(0.0, -160.0)])
-    expect corners(tab) == own_corners and sample(tab) == "30% B, 500 °C"
+    expect corners(tab) == own_corners and sample_point(tab) == "30% B, 500 °C"
     expect scrolled(tab) > 100.0
     scroll_to_top(tab)
   }
@@ -66,23 +66,23 @@ test "a finger drags a handle or the sample's dot, and the page stays still" {
   swipe(tab, "#diagram", spot(60.0, 400.0), [(0.0, -49.2)])
   expect setting(tab, "Eutectic point") == "60% B, 550 °C" and scrolled(tab) == 0.0
   swipe(tab, "#diagram", spot(30.0, 500.0), [(0.0, -131.2)])
-  expect sample(tab) == "30% B, 900 °C" and scrolled(tab) == 0.0
+  expect sample_point(tab) == "30% B, 900 °C" and scrolled(tab) == 0.0
 }
 
 test "a tap places the sample, even on a line or a handle" {
   tab = open_phone()
   for (percent, celsius) in [(75, 850), (40, 400), (60, 400)] {
     swipe(tab, "#diagram", spot(F64(percent), F64(celsius)), [])
-    expect sample(tab) == "{percent}% B, {celsius} °C" and corners(tab) == plain_corners
+    expect sample_point(tab) == "{percent}% B, {celsius} °C" and corners(tab) == plain_corners
   }
 }
 
 test "a finger that slips a little still taps, and one that goes sideways does nothing" {
   tab = open_phone()
   swipe(tab, "#diagram", spot(40.0, 400.0), [(60.0, 0.0), (-60.0, 0.0)])
-  expect sample(tab) == "30% B, 500 °C" and corners(tab) == plain_corners
+  expect sample_point(tab) == "30% B, 500 °C" and corners(tab) == plain_corners
   swipe(tab, "#diagram", spot(75.0, 850.0), [(4.0, -7.0)])
-  expect sample(tab) == "75% B, 850 °C"
+  expect sample_point(tab) == "75% B, 850 °C"
 }
 
 test "a finger takes the dot that's beside a handle, and the handle that's under the dot" {
@@ -90,10 +90,10 @@ test "a finger takes the dot that's beside a handle, and the handle that's under
   place_sample(tab, "64", "400")
   scroll_to_top(tab)
   swipe(tab, "#diagram", spot(64.0, 400.0), [(0.0, -131.2)])
-  expect sample(tab) == "64% B, 800 °C" and corners(tab) == plain_corners
+  expect sample_point(tab) == "64% B, 800 °C" and corners(tab) == plain_corners
   swipe(tab, "#diagram", spot(61.0, 400.0), [])
   swipe(tab, "#diagram", spot(61.0, 400.0), [(0.0, -32.8)])
-  expect setting(tab, "Eutectic point") == "60% B, 500 °C" and sample(tab) == "61% B, 400 °C"
+  expect setting(tab, "Eutectic point") == "60% B, 500 °C" and sample_point(tab) == "61% B, 400 °C"
 }
 
 test "the dot can be dragged from the end of its tie line, which the drag takes away" {
@@ -101,7 +101,7 @@ test "the dot can be dragged from the end of its tie line, which the drag takes 
   place_sample(tab, "22", "500")
   scroll_to_top(tab)
   swipe(tab, "#diagram", spot(16.0, 500.0), [(0.0, -8.2), (0.0, -123.0)])
-  expect sample(tab) == "16% B, 900 °C" and scrolled(tab) == 0.0
+  expect sample_point(tab) == "16% B, 900 °C" and scrolled(tab) == 0.0
 }
 
 test "if the browser takes a touch from the dot, the sample goes back and cools on" {
@@ -110,11 +110,11 @@ test "if the browser takes a touch from the dot, the sample goes back and cools 
   tab.tap("Go on cooling")
   tab.finger_down(css("#diagram"), spot(30.0, 500.0).x, spot(30.0, 500.0).y)
   tab.finger_move(css("#diagram"), spot(70.0, 900.0).x, spot(70.0, 900.0).y)
-  expect sample(tab) == "70% B, 900 °C" and tab.is_visible("Go on cooling")
+  expect sample_point(tab) == "70% B, 900 °C" and tab.is_visible("Go on cooling")
   tab.cancel_touch()
-  expect sample(tab) == "30% B, 500 °C"
+  expect sample_point(tab) == "30% B, 500 °C"
   wait(40s)
-  expect sample(tab) == "30% B, 0 °C"
+  expect sample_point(tab) == "30% B, 0 °C"
 }
 
 test "the cooling goes on through a scroll and under a finger, until the finger is lifted" {
@@ -127,12 +127,14 @@ test "the cooling goes on through a scroll and under a finger, until the finger 
   expect scrolled(tab) > 100.0 and corners(tab) == plain_corners and tab.is_visible("Pause")
   scroll_to_top(tab)
   tab.finger_down(css("#diagram"), spot(75.0, 850.0).x, spot(75.0, 850.0).y)
-  before = sample(tab)
+  before = sample_point(tab)
   wait(300ms)
-  expect sample(tab) != before and tab.value("Composition") == "30.00" and tab.is_visible("Pause")
+  expect sample_point(tab) != before
+    and tab.value("Composition") == "30.00"
+    and tab.is_visible("Pause")
   tab.finger_up()
   wait(1s)
-  expect sample(tab) == "75% B, 850 °C" and tab.is_visible("Go on cooling")
+  expect sample_point(tab) == "75% B, 850 °C" and tab.is_visible("Go on cooling")
 }
 
 test "the hint only offers the lines to a mouse" {
@@ -170,7 +172,7 @@ test "a swipe up from the cooling curve lets the cooling go on" {
   swipe(tab, "#curve", on_curve(tab, 300.0), [(0.0, -160.0)])
   expect tab.is_visible("Pause") and tab.texts(css(".readout h2")) == ["L"]
   wait(40s)
-  expect sample(tab) == "30% B, 0 °C"
+  expect sample_point(tab) == "30% B, 0 °C"
 }
 
 // The curve's time runs from 40 to 366, and the slider's from 0 to 200.
@@ -193,22 +195,22 @@ test "a scroll from the Time slider leaves it alone, however slanted, and it wor
   tab.finger_down("Time", 20.0, 8.0)
   tab.finger_move("Time", each(20.0, 120.0), -92.0)
   tab.finger_up()
-  expect sample(tab) == "30% B, 500 °C" and tab.value("Time") == time and scrolled(tab) > 50.0
+  expect sample_point(tab) == "30% B, 500 °C" and tab.value("Time") == time and scrolled(tab) > 50.0
   tab.press_in("Time", "end")
-  expect sample(tab) == "30% B, 0 °C"
+  expect sample_point(tab) == "30% B, 0 °C"
 }
 
 test "a tap or a sideways drag on the Time slider goes to that time" {
   tab = open_phone()
   tab.finger_down("Time", 100.0, 8.0)
   tab.finger_move("Time", 0.0, 8.0)
-  expect sample(tab) == "30% B, 1000 °C"
+  expect sample_point(tab) == "30% B, 1000 °C"
   tab.finger_up()
-  expect sample(tab) == "30% B, 1000 °C"
+  expect sample_point(tab) == "30% B, 1000 °C"
 
   // At 500 °C it's half cooled and half frozen.
   tab.tap("Time")
-  expect tab.value("Time") == "100" and sample(tab) == "30% B, 500 °C"
+  expect tab.value("Time") == "100" and sample_point(tab) == "30% B, 500 °C"
 }
 
 // The middles of the handles and the sample's dot, in the diagram's own units.
@@ -223,7 +225,7 @@ fn grabbable(tab: BrowserTab) -> List<Point> {
 
 // All that says what the diagram and the sample are. Only the handles show the bends.
 fn state(tab: BrowserTab) -> (Text, Text?, List<Point>) {
-  (corners(tab), sample(tab), grabbable(tab))
+  (corners(tab), sample_point(tab), grabbable(tab))
 }
 
 // A finger that wobbles a little, and then goes off up or to one side.

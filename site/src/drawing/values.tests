@@ -1,6 +1,6 @@
-import ../rules/drawn { Dragged }
+import ../rules/drawn { Dragged, system_of }
 import ../rules/mixture { settle }
-import ../rules/systems { Preset, System }
+import ../rules/systems { Preset }
 import ../rules/units { whole }
 import ./grips { Grip, handles }
 import ./labels { SizeIndex, plot_for }
@@ -25,7 +25,7 @@ test "on any diagram, each corner has its number near it, with nothing written o
   dragged: Dragged,
   size: SizeIndex,
 ) {
-  plot = plot_for(System { name_a: "A", name_b: "B", diagram: dragged.diagram() }, size)
+  plot = plot_for(dragged.system(), size)
   (frame, points) = (plot.frame, owners(plot))
 
   // A line of these figures is 14 high, and a handle is 13 across.
@@ -45,7 +45,7 @@ test "on any diagram, each corner has its number near it, with nothing written o
 
 test "a number at the bottom of the axis is where the tie line there ends" (dragged: Dragged) {
   diagram = dragged.diagram()
-  plot = plot_for(System { name_a: "A", name_b: "B", diagram }, 1)
+  plot = plot_for(system_of(diagram), 1)
   coldest = Side.all.map(
     side => settle(diagram, diagram.shape.foot(side.slope()).share, diagram.shape.floor)
   )

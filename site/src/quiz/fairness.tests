@@ -1,9 +1,9 @@
 // Whether a student who reads the diagram rightly is marked right, and one who doesn't isn't.
 import ../rules/cooling { Sample }
-import ../rules/drawn { Distance, Dragged }
+import ../rules/drawn { Distance, Dragged, one_eutectic_examples, system_of }
 import ../rules/editing { Setting }
 import ../rules/regions { region_at }
-import ../rules/systems { Preset, System }
+import ../rules/systems { Preset }
 import ../rules/units { brief, hundredths }
 import ../rules/wording { phase_name, region_label }
 import ./marking { Answer, Quantity, Verdict, mass_from_reading, widest_tolerance }
@@ -63,7 +63,7 @@ test "only a tie line that's left to be read gets a second look, and only within
   dragged: Dragged,
   number: SetNumber,
 ) {
-  system = System { name_a: "A", name_b: "B", diagram: dragged.diagram() }
+  system = dragged.system()
   for question in write(system, number) {
     :quantity(quantity) = question.answer else continue
     is_read = question.topic == "Lever rule" and not question.prompt.contains("The tie line runs")
@@ -89,7 +89,7 @@ test "no mass, time or percentage is marked right from more than 5% away" (
   number: SetNumber,
   further: u16,
 ) {
-  system = System { name_a: "A", name_b: "B", diagram: dragged.diagram() }
+  system = dragged.system()
   for question in write(system, number) {
     :quantity(quantity) = question.answer else continue
     if quantity.unit is not :grams | :seconds | :percent { continue }
@@ -104,7 +104,7 @@ test "no mass, time or percentage is marked right from more than 5% away" (
 }
 
 test "each reading is what the diagram shows" (dragged: Dragged, number: SetNumber) {
-  system = System { name_a: "A", name_b: "B", diagram: dragged.diagram() }
+  system = dragged.system()
   (diagram, shape) = (system.diagram, system.diagram.shape)
   for question in write(system, number) {
     (overall, temperature) = (question.overall, question.instant.temperature)
@@ -141,7 +141,7 @@ test "each reading is what the diagram shows" (dragged: Dragged, number: SetNumb
 }
 
 test "each question names the solid that it's about" (dragged: Dragged, number: SetNumber) {
-  system = System { name_a: "A", name_b: "B", diagram: dragged.diagram() }
+  system = dragged.system()
   for question in write(system, number) {
     sample = Sample { diagram: system.diagram, overall: question.overall }
     (first, second) =
@@ -166,7 +166,7 @@ test "a tie line that's too short to read has its ends given" (
   dragged: Dragged,
   number: SetNumber,
 ) {
-  system = System { name_a: "A", name_b: "B", diagram: dragged.diagram() }
+  system = dragged.system()
   questions = write(system, number)
   question = questions.first_where(it => it.topic == "Lever rule") else return
   sample = Sample { diagram: system.diagram, overall: question.overall }
@@ -248,7 +248,7 @@ test "the lever rule is never marked wrong on a fair reading of its tie line" (
   number: SetNumber,
   errors: (Misreading, Misreading),
 ) {
-  system = System { name_a: "A", name_b: "B", diagram: dragged.diagram() }
+  system = dragged.system()
   question = write(system, number).first_where(it => it.topic == "Lever rule") else return
   if question.prompt.contains("The tie line runs") { return }
   sample = Sample { diagram: system.diagram, overall: question.overall }
@@ -274,14 +274,14 @@ test "the liquid that's left can't be answered with the sample's own composition
 test "the questions keep off a liquidus that's nearly level, if the other one is clear" {
   // A now melts just 10 °C above the eutectic, on an axis of 1000 °C.
   diagram = Dragged { preset: :plain, moves: [(:melting_point(:a), -3900)] }.diagram()
-  questions = write(System { name_a: "A", name_b: "B", diagram }, each(1..=4))
+  questions = write(system_of(diagram), each(1..=4))
   expect questions[1].topic == "Liquidus" and questions[1].overall > 6000
 }
 
 test "a short tie line isn't asked for by one question and given by another" {
   moves: List<(Setting, Distance)> = [(:limit(:a), 3000), (:limit(:b), -2000)]
   diagram = Dragged { preset: :plain, moves }.diagram()
-  questions = write(System { name_a: "A", name_b: "B", diagram }, 1)
+  questions = write(system_of(diagram), 1)
   expect questions.any(question => question.prompt.contains("The tie line runs"))
   expect not questions.any(question => question.topic == "Tie line")
 }
@@ -290,7 +290,7 @@ test "a tie line is only asked for if it can be read, and has to be" (
   dragged: Dragged,
   number: SetNumber,
 ) {
-  system = System { name_a: "A", name_b: "B", diagram: dragged.diagram() }
+  system = dragged.system()
   questions = write(system, number)
   question = questions.first_where(it => it.topic == "Tie line") else return
   expect question.answer.mark(hundredths(question.overall)) == :wrong
@@ -305,7 +305,7 @@ test "a tie line is only asked for if it can be read, and has to be" (
 }
 
 test "the examples with one eutectic ask for a tie line in nearly every set" {
-  preset = each(Preset.all[..7])
+  preset = each(one_eutectic_examples)
   sets = List.filled_by(last_set, i => write(preset.system(), i + 1))
   without = sets.count(questions => not questions.any(question => question.topic == "Tie line"))
   expect without == if preset == :plain { 7 } else { 0 }
@@ -325,7 +325,7 @@ test "a tie line that's within a pixel of the eutectic line is given" {
     (:ceiling, 7707), (:solidus_bow(:a), -56), (:liquidus_bow(:a), -53),
   ]
   diagram = Dragged { preset: :bismuth_cadmium, moves }.diagram()
-  questions = write(System { name_a: "A", name_b: "B", diagram }, 98)
+  questions = write(system_of(diagram), 98)
   lever = questions.first_where(it => it.topic == "Lever rule") else panic("no lever rule")
 
   // That's 2.1 °C, on an axis of 1320 °C.
@@ -337,7 +337,7 @@ test "a tie line under 15% is given, however clear it is otherwise" {
   // The A side is steep, and 14% wide at its widest.
   moves: List<(Setting, Distance)> = [(:limit(:a), 2600), (:limit(:b), -2000)]
   diagram = Dragged { preset: :plain, moves }.diagram()
-  questions = write(System { name_a: "A", name_b: "B", diagram }, each(1..=20))
+  questions = write(system_of(diagram), each(1..=20))
   expect questions.any(question => question.prompt.contains("The tie line runs"))
 }
 
@@ -346,7 +346,7 @@ test "with a compound, a question that speaks of a eutectic says that it's its o
   number: SetNumber,
 ) {
   diagram = Dragged { ..dragged, gains_compound: true }.diagram()
-  for question in write(System { name_a: "A", name_b: "B", diagram }, number) {
+  for question in write(system_of(diagram), number) {
     own = if question.overall < diagram.shape.compound().peak.share { "left" } else { "right" }
     expect not "{question.prompt} {question.working}".replace("{own} eutectic", "")
       .contains("eutectic")

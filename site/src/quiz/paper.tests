@@ -1,5 +1,5 @@
 import ../rules/cooling { Instant, Sample }
-import ../rules/drawn { Distance, Dragged }
+import ../rules/drawn { Distance, Dragged, system_of }
 import ../rules/ledger { weigh }
 import ../rules/systems { Preset }
 import ../rules/texture { texture_at }
@@ -42,7 +42,7 @@ test "the sums of that set, worked out by hand" {
 
 fn on_solvus(floor: Distance) -> Question? {
   diagram = Dragged { preset: :plain, moves: [(:floor, floor)] }.diagram()
-  write(System { name_a: "A", name_b: "B", diagram }, 1).first_where(it => it.topic == "Solvus")
+  write(system_of(diagram), 1).first_where(it => it.topic == "Solvus")
 }
 
 test "the question on the solvus stops at the axis, and needs a solid that loses 1% by then" {
@@ -56,7 +56,7 @@ test "any diagram gets questions, each of which accepts its own answer" (
   dragged: Dragged,
   number: SetNumber,
 ) {
-  system = System { name_a: "A", name_b: "B", diagram: dragged.diagram() }
+  system = dragged.system()
   questions = write(system, number)
   expect questions.size >= 7
   for question in questions {
@@ -102,7 +102,7 @@ test "each sum agrees with cooling the sample that it's about" (
   dragged: Dragged,
   number: SetNumber,
 ) {
-  system = System { name_a: "A", name_b: "B", diagram: dragged.diagram() }
+  system = dragged.system()
   for question in write(system, number) {
     :quantity(quantity) = question.answer else continue
     sample = Sample { diagram: system.diagram, overall: question.overall }
@@ -153,12 +153,7 @@ fn main_sample(system: System, number: SetNumber) -> Sample {
 test "on any compound, the first two sets use both sides, and both γ and an end solid" (
   dragged: Dragged,
 ) {
-  system = System {
-    name_a: "A",
-    name_b: "B",
-    diagram: Dragged { ..dragged, gains_compound: true }.diagram(),
-  }
-
+  system = Dragged { ..dragged, gains_compound: true }.system()
   samples = [main_sample(system, 1), main_sample(system, 2)]
   expect samples.count(sample => sample.overall < system.diagram.shape.compound().peak.share) == 1
   expect samples.count(sample => sample.first_solid() == :solid(:compound)) == 1
@@ -191,7 +186,7 @@ test "a question has a mass just if its prompt gives one, and the table for that
   number: SetNumber,
 ) {
   diagram = dragged.diagram()
-  for question in write(System { name_a: "A", name_b: "B", diagram }, number) {
+  for question in write(system_of(diagram), number) {
     expect question.prompt.contains(" g of ") == (question.mass is not none)
     mass = question.mass else continue
     expect question.prompt.contains(" in {brief(mass)} g of ")

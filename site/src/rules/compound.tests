@@ -1,7 +1,7 @@
 import json
-import ./cooling { Change, Instant, Sample }
-import ./diagram { Fault }
-import ./editing { Setting, Wish, slide, straightened, typed, value_of }
+import ./cooling { Instant, Sample, story }
+import ./drawn { system_of }
+import ./editing { outcome, slide, straightened, typed }
 import ./ledger { weigh }
 import ./mixture { Progress }
 import ./regions { Phase, region_at }
@@ -24,12 +24,8 @@ fn amounts(
     .map(entry => (entry.phase, entry.mass, Int(entry.composition)))
 }
 
-fn story(overall: Share) -> List<(Change, Int)> {
-  Sample { diagram: example, overall }.milestones().map(it => (it.change, Int(it.temperature)))
-}
-
 test "a sample left of the compound cools through the left eutectic" {
-  expect story(2000) == [(:starts_freezing, 6500), (:eutectic_freezes, 5000)]
+  expect story(example, 2000) == [(:starts_freezing, 6500), (:eutectic_freezes, 5000)]
   expect amounts(2000, 5750) == [(:liquid, 5556, 3000), (alpha, 4444, 750)]
   expect amounts(2000, 5000) == [(:liquid, 3333, 4000), (alpha, 6667, 1000)]
   expect amounts(2000, 5000, progress: 1000) == [(alpha, 8000, 1000), (gamma, 2000, 6000)]
@@ -37,7 +33,7 @@ test "a sample left of the compound cools through the left eutectic" {
 }
 
 test "a sample right of the compound cools through the right eutectic" {
-  expect story(7000) == [(:starts_freezing, 5500), (:eutectic_freezes, 4000)]
+  expect story(example, 7000) == [(:starts_freezing, 5500), (:eutectic_freezes, 4000)]
   expect amounts(7000, 4750) == [(:liquid, 6667, 7500), (gamma, 3333, 6000)]
   expect amounts(7000, 4000) == [(:liquid, 5000, 8000), (gamma, 5000, 6000)]
   expect amounts(7000, 2000) == [(gamma, 7297, 6000), (beta, 2703, 9700)]
@@ -46,45 +42,48 @@ test "a sample right of the compound cools through the right eutectic" {
 }
 
 test "the compound freezes like a pure substance, and its neighbors don't" {
-  expect story(6000) == [(:pure_freezes, 7000)]
+  expect story(example, 6000) == [(:pure_freezes, 7000)]
   expect amounts(6000, 7000, progress: 500) == [(:liquid, 5000, 6000), (gamma, 5000, 6000)]
   expect amounts(6000, each(5000, 4000, 3000), progress: 500) == [(gamma, 10_000, 6000)]
-  expect story(5999) == [(:starts_freezing, 6999), (:eutectic_freezes, 5000)]
+  expect story(example, 5999) == [(:starts_freezing, 6999), (:eutectic_freezes, 5000)]
   expect amounts(5999, 5000) == [(:liquid, 5, 4000), (gamma, 9995, 6000)]
 }
 
 test "each eutectic mixture only pauses, and at its own temperature" {
-  expect story(4000) == [(:eutectic_freezes, 5000)] and story(8000) == [(:eutectic_freezes, 4000)]
+  expect story(example, 4000) == [(:eutectic_freezes, 5000)]
+    and story(example, 8000) == [(:eutectic_freezes, 4000)]
   expect amounts(8000, 4000, progress: 1000) == [(gamma, 4286, 6000), (beta, 5714, 9500)]
 }
 
 test "the solid that comes out of an end solid is the compound" {
-  expect story(600) == [(:starts_freezing, 7550), (:ends_freezing, 6200), (:precipitates, 2500)]
+  expect story(example, 600)
+    == [(:starts_freezing, 7550), (:ends_freezing, 6200), (:precipitates, 2500)]
   expect amounts(600, 0) == [(alpha, 9310, 200), (gamma, 690, 6000)]
 }
 
-fn outcome(setting: Setting, wish: Wish) -> (Int, Fault?) {
-  moved = slide(example, setting, wish)
-  (value_of(moved.diagram.shape, setting), moved.stopped_by)
-}
-
 test "each point stops short of the one that's in its way" {
-  expect outcome(:compound_share, 9900) == (7900, some(:limit_meets_eutectic(:right_of_peak)))
-  expect outcome(:compound_share, 100) == (4100, some(:limit_meets_eutectic(:left_of_peak)))
-  expect outcome(:melting_point(:compound), 0) == (5010, some(:melts_below_eutectic(:left_of_peak)))
-  expect outcome(:melting_point(:compound), 20_000) == (9990, some(:above_ceiling(:compound)))
-  expect outcome(:eutectic_temperature(:left), 9000)
+  expect outcome(example, :compound_share, 9900)
+    == (7900, some(:limit_meets_eutectic(:right_of_peak)))
+  expect outcome(example, :compound_share, 100)
+    == (4100, some(:limit_meets_eutectic(:left_of_peak)))
+  expect outcome(example, :melting_point(:compound), 0)
+    == (5010, some(:melts_below_eutectic(:left_of_peak)))
+  expect outcome(example, :melting_point(:compound), 20_000)
+    == (9990, some(:above_ceiling(:compound)))
+  expect outcome(example, :eutectic_temperature(:left), 9000)
     == (6990, some(:melts_below_eutectic(:left_of_peak)))
-  expect outcome(:eutectic_temperature(:right), 9000) == (5990, some(:melts_below_eutectic(:b)))
-  expect outcome(:eutectic_temperature(:left), -500) == (10, some(:below_floor(:left)))
-  expect outcome(:eutectic_share(:left), 0) == (1100, some(:limit_meets_eutectic(:a)))
-  expect outcome(:eutectic_share(:right), 0) == (6100, some(:limit_meets_eutectic(:right_of_peak)))
-  expect outcome(:limit(:b), 0) == (8100, some(:limit_meets_eutectic(:b)))
-  expect outcome(:floor, 9000) == (3990, some(:below_floor(:right)))
+  expect outcome(example, :eutectic_temperature(:right), 9000)
+    == (5990, some(:melts_below_eutectic(:b)))
+  expect outcome(example, :eutectic_temperature(:left), -500) == (10, some(:below_floor(:left)))
+  expect outcome(example, :eutectic_share(:left), 0) == (1100, some(:limit_meets_eutectic(:a)))
+  expect outcome(example, :eutectic_share(:right), 0)
+    == (6100, some(:limit_meets_eutectic(:right_of_peak)))
+  expect outcome(example, :limit(:b), 0) == (8100, some(:limit_meets_eutectic(:b)))
+  expect outcome(example, :floor, 9000) == (3990, some(:below_floor(:right)))
 }
 
 test "an end of the diagram may melt below the eutectic on the far side of the compound" {
-  expect outcome(:melting_point(:b), 0) == (4010, some(:melts_below_eutectic(:b)))
+  expect outcome(example, :melting_point(:b), 0) == (4010, some(:melts_below_eutectic(:b)))
 }
 
 test "a typed peak or eutectic makes room for itself, and the colder eutectic holds the cold limits" {
@@ -100,7 +99,7 @@ test "the compound's lines are straightened with the others" {
 }
 
 test "a compound reads back from JSON, unless it's out of order or has a third eutectic" {
-  system = System { name_a: "A", name_b: "B", diagram: example }
+  system = system_of(example)
   text = json.encode(system)
   expect json.try_decode<System>(text) == system
   expect json.try_decode<System>(text.replace(`"share":6000`, `"share":8500`)) is none

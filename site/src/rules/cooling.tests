@@ -2,25 +2,30 @@ import ./drawn { Choice, Dragged }
 import ./systems { Preset }
 import ./units { whole }
 
-fn story(overall: Share) -> List<(Change, Int)> {
-  Sample { diagram: Preset.plain.system().diagram, overall }.milestones()
-    .map(milestone => (milestone.change, Int(milestone.temperature)))
+const plain = Preset.plain.system().diagram
+
+// Each change that a sample goes through, with its temperature.
+pub fn story(diagram: Diagram, overall: Share) -> List<(Change, Int)> {
+  Sample { diagram, overall }.milestones().map(it => (it.change, Int(it.temperature)))
 }
 
 test "a sample between the limits finishes freezing at the eutectic" {
-  expect story(3000) == [(:starts_freezing, 6000), (:eutectic_freezes, 4000)]
-  expect story(7000) == [(:starts_freezing, 4500), (:eutectic_freezes, 4000)]
-  expect story(6000) == [(:eutectic_freezes, 4000)]
+  expect story(plain, 3000) == [(:starts_freezing, 6000), (:eutectic_freezes, 4000)]
+  expect story(plain, 7000) == [(:starts_freezing, 4500), (:eutectic_freezes, 4000)]
+  expect story(plain, 6000) == [(:eutectic_freezes, 4000)]
 }
 
 test "a sample outside the limits freezes as one solid, which may split later" {
-  expect story(1200) == [(:starts_freezing, 7200), (:ends_freezing, 5600), (:precipitates, 2000)]
-  expect story(300) == [(:starts_freezing, 7800), (:ends_freezing, 7400)]
-  expect story(9000) == [(:starts_freezing, 5500), (:ends_freezing, 4000), (:precipitates, 4000)]
+  expect story(plain, 1200)
+    == [(:starts_freezing, 7200), (:ends_freezing, 5600), (:precipitates, 2000)]
+  expect story(plain, 300) == [(:starts_freezing, 7800), (:ends_freezing, 7400)]
+  expect story(plain, 9000)
+    == [(:starts_freezing, 5500), (:ends_freezing, 4000), (:precipitates, 4000)]
 }
 
 test "a pure substance only pauses at its melting point" {
-  expect story(0) == [(:pure_freezes, 8000)] and story(whole) == [(:pure_freezes, 6000)]
+  expect story(plain, 0) == [(:pure_freezes, 8000)]
+    and story(plain, whole) == [(:pure_freezes, 6000)]
 }
 
 test "the milestones are just where the region changes" (dragged: Dragged, choice: Choice) {

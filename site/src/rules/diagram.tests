@@ -48,6 +48,6 @@ test "an illegal diagram can't be read from JSON" {
 }
 
 test "any diagram reads back from JSON" (dragged: Dragged) {
-  system = System { name_a: "A", name_b: "B", diagram: dragged.diagram() }
+  system = dragged.system()
   expect json.decode<System>(json.encode(system)) == system
 }

@@ -1,10 +1,18 @@
-// Makes varied diagrams for generated tests, by dragging a preset about as a person might.
+// The diagrams that tests share. Varied ones are made by dragging a preset about as a person might.
 import ./compound { with_compound }
 import ./cooling { Sample }
 import ./diagram { Diagram, Side }
 import ./editing { Setting, slide, value_of }
-import ./systems { Preset }
+import ./systems { Preset, System }
 import ./units { Share, whole }
+
+pub const one_eutectic_examples =
+  Preset.all.filter(preset => not preset.system().diagram.shape.has_compound())
+
+expect one_eutectic_examples.size == 7
+
+// For a test in which the substances' names don't matter.
+pub fn system_of(diagram: Diagram) -> System { System { name_a: "A", name_b: "B", diagram } }
 
 pub type Distance = Int where -12_000 <= it <= 12_000
 
@@ -24,6 +32,8 @@ pub fn Dragged.diagram(self) -> Diagram {
 
   diagram
 }
+
+pub fn Dragged.system(self) -> System { system_of(@diagram()) }
 
 // The compositions at which the cooling changes its kind are rare, so they have cases of their own.
 pub type Choice = anywhere(Share) | eutectic(Side) | limit_a | limit_b | compound

@@ -3,8 +3,9 @@ import ./systems { Preset }
 
 const plain = Preset.plain.system().diagram
 
-fn outcome(setting: Setting, wish: Wish) -> (Int, Fault?) {
-  moved = slide(plain, setting, wish)
+// Where a number gets to when it slides toward a wish, and what stopped it.
+pub fn outcome(diagram: Diagram, setting: Setting, wish: Wish) -> (Int, Fault?) {
+  moved = slide(diagram, setting, wish)
   (value_of(moved.diagram.shape, setting), moved.stopped_by)
 }
 
@@ -16,14 +17,15 @@ test "a legal move goes all the way, and changes nothing else" {
 }
 
 test "an illegal move stops at the last legal value, for the first reason that it meets" {
-  expect outcome(:eutectic_temperature(:only), 9000) == (5990, some(:melts_below_eutectic(:b)))
-  expect outcome(:melting_point(:a), -9000) == (4010, some(:melts_below_eutectic(:a)))
-  expect outcome(:melting_point(:b), 99_000) == (9990, some(:above_ceiling(:b)))
-  expect outcome(:limit(:b), -500) == (6100, some(:limit_meets_eutectic(:b)))
-  expect outcome(:limit(:b), 10_500) == (10_000, some(:share_out_of_range))
-  expect outcome(:cold_limit(:a), 5000) == (2000, some(:dissolves_more_when_cold(:a)))
-  expect outcome(:liquidus_bow(:a), -200) == (-66, some(:solidus_crosses_liquidus(:a)))
-  expect outcome(:solvus_bow(:a), 200) == (90, some(:doubles_back))
+  expect outcome(plain, :eutectic_temperature(:only), 9000)
+    == (5990, some(:melts_below_eutectic(:b)))
+  expect outcome(plain, :melting_point(:a), -9000) == (4010, some(:melts_below_eutectic(:a)))
+  expect outcome(plain, :melting_point(:b), 99_000) == (9990, some(:above_ceiling(:b)))
+  expect outcome(plain, :limit(:b), -500) == (6100, some(:limit_meets_eutectic(:b)))
+  expect outcome(plain, :limit(:b), 10_500) == (10_000, some(:share_out_of_range))
+  expect outcome(plain, :cold_limit(:a), 5000) == (2000, some(:dissolves_more_when_cold(:a)))
+  expect outcome(plain, :liquidus_bow(:a), -200) == (-66, some(:solidus_crosses_liquidus(:a)))
+  expect outcome(plain, :solvus_bow(:a), 200) == (90, some(:doubles_back))
 }
 
 test "a limit pushes the foot of its solvus toward the edge" {

@@ -41,7 +41,7 @@ test "any one number tells two diagrams apart, with no need for a count" (
   distance: Distance,
 ) {
   after = Dragged { ..dragged, moves: dragged.moves + [(setting, distance)] }
-  systems = [dragged, after].map(it => System { name_a: "A", name_b: "B", diagram: it.diagram() })
+  systems = [dragged, after].map(it => it.system())
   expect titles(systems)[1].ends_with("(2)") == (systems[0] == systems[1])
 }
 
