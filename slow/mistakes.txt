@@ -4,12 +4,12 @@
 # Things that are drawn in the wrong place, size or color.
 
 The temperature axis is numbered 10 °C too high up
-views/chart.stet is checked by app.tests
+views/chart.stet is checked by pictures.tests
 - y={frame.y(tick)}>
 + y={frame.y(tick + 100)}>
 
 The composition axis is numbered too closely
-views/chart.stet is checked by app.tests
+views/chart.stet is checked by pictures.tests
 - frame.x(tenth * 10 * percent)
 + frame.x(tenth * 9 * percent)
 
@@ -156,7 +156,7 @@ views/chart.stet is checked by pictures.tests
 + cx={@at.x}
 
 A name is drawn below the place that was found for it
-views/chart.stet is checked by names.tests
+views/chart.stet is checked by legibility.tests
 - y={@at.y}
 + y={@at.y + 72.0}
 
@@ -312,7 +312,7 @@ state/crucible.stet is checked by mass.tests
 + show(fresh.overall, at); @mass = hundred_grams
 
 "10,000" is taken as 10 g
-rules/units.stet is checked by mass.tests
+rules/units.stet is checked by refusals.tests
 - text = unicode.trim(entry).replace(",", ".")
 + text = unicode.trim(entry).replace(",000", "").replace(",", ".")
 
@@ -356,12 +356,12 @@ state/presses.stet is checked by dragging.tests
 + Point { x: event.x * scale, y: event.y + 0.0 * scale }
 
 The down arrow goes up
-state/keyboard.stet is checked by keeping.tests
+state/keyboard.stet is checked by undo.tests
 - "ArrowDown" => (0, -size)
 + "ArrowDown" => (0, size)
 
 An arrow key's move isn't kept
-state/keyboard.stet is checked by keeping.tests
+state/keyboard.stet is checked by undo.tests
 - bench.show_slide(grips.nudge(bench.diagram, grip, right, up))
 + if up < 99 { return bench.show_slide(grips.nudge(bench.diagram, grip, right, up)) }
 
@@ -386,7 +386,7 @@ state/presses.stet is checked by touch.tests
 + across > min(down, scroll_start_pixels)
 
 A double click on the compound's button does both
-views/numbers.stet is checked by shaping.tests
+views/numbers.stet is checked by compound_shaping.tests
 - @presses += 1
 + @presses += 0
 
@@ -398,24 +398,24 @@ views/numbers.stet is checked by numbers.tests
 + count={if setting == :cold_limit(:b) { Int(bench.shape.b.cold_limit) } else { value_of(bench.shape, setting) }}
 
 A temperature is read in hundredths
-views/entry_fields.stet is checked by typing.tests
+views/entry_fields.stet is checked by refusals.tests
 - "temperature" | 1
 + "temperature" | 2
 
 # Undo, saving, links and the coach's own diagrams.
 
 Undo isn't saved
-state/bench.stet is checked by keeping.tests
+state/bench.stet is checked by undo.tests
 - if @history.undo(edit @current) { saving.save(@current) }
 + _ = @history.undo(edit @current)
 
 Redo isn't saved
-state/bench.stet is checked by keeping.tests
+state/bench.stet is checked by undo.tests
 - if @history.redo(edit @current) { saving.save(@current) }
 + _ = @history.redo(edit @current)
 
 A link leaves the old sample in place
-state/sharing.stet is checked by keeping.tests
+state/sharing.stet is checked by links.tests
 - crucible.refill()
 + _ = crucible.overall
 

@@ -1,5 +1,6 @@
+// The page as a whole: its first screen, its help, and using it at random.
 import test_tabs { css, open_tab }
-import ./helpers { address_of, choose_example, enter, ledger, open_plain, path, setting }
+import ./helpers { address_of, choose_example, enter, ledger, open_plain }
 import ./rules/drawn { Choice, Dragged }
 import ./rules/systems { System }
 import ./rules/units { hundredths }
@@ -19,15 +20,6 @@ test "solids that dissolve nothing go by their own names, and have no region" {
   expect tab.texts(css("#diagram .region-name")) == ["L", "L + Bi(s)", "L + Cd(s)", "Bi(s) + Cd(s)"]
 }
 
-// The plot runs from 46 to 566 across, and from 454 up to 26.
-test "the boundaries and regions are drawn through the diagram's points" {
-  tab = open_plain()
-  expect path(tab, "#diagram .liquidus.side-b") == "M 566.0 197.2 Q 462.0 240.0 358.0 282.8"
-  expect path(tab, "#diagram .eutectic-line") == "M 150.0 282.8 L 514.0 282.8"
-  expect path(tab, "#diagram .slush-a")
-    == "M 46.0 111.6 Q 202.0 197.2 358.0 282.8 L 150.0 282.8 Q 98.0 197.2 46.0 111.6 Z"
-}
-
 test "the help opens by its button or its key, and closes" {
   tab = open_tab("/")
   tab.click("Help")
@@ -38,19 +30,13 @@ test "the help opens by its button or its key, and closes" {
   expect tab.is_visible("Tie line")
 }
 
-test "the page fits a phone, where the diagram can still be dragged" {
+test "the page fits a phone" {
   tab = open_plain()
   tab.resize(360, 740)
   for pane in ["Numbers", "Questions", "Sample"] {
     tab.click(pane)
     expect not tab.overflows_horizontally(css("html"))
   }
-
-  // On a phone the plot runs from 40 to 366 across, and from 354 up to 26.
-  tab.finger_down(css("#diagram"), 235.6, 222.8)
-  tab.finger_move(css("#diagram"), 203.0, 255.6)
-  tab.finger_up()
-  expect setting(tab, "Eutectic point") == "50% B, 300 °C"
 }
 
 test "on any diagram, the table adds back to the sample" (
@@ -75,10 +61,4 @@ test "nothing breaks when the page is used at random" {
   tab = open_tab("/")
   tab.set_frame_rate(4)
   tab.run_random_steps(150)
-}
-
-test "the axes are numbered where their values are" {
-  tab = open_plain()
-  expect tab.attribute(css("#diagram .tick", text: "400"), "y")?.starts_with("282.") == true
-  expect tab.attribute(css("#diagram .tick", text: "50"), "x") == "306"
 }

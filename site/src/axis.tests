@@ -2,7 +2,7 @@
 import test_tabs { BrowserTab, css, open_blank_tab, open_tab }
 import ./helpers {
   address_of_written, copied_address, corners, drag, enter, ledger, open_plain, path, place_sample,
-  plain_corners, second_solid, setting,
+  plain_corners, sample_point, second_solid, setting,
 }
 
 with test_tabs
@@ -122,4 +122,12 @@ test "a link, a reload and Undo all carry the cold limits' temperature" {
   enter(tab, "Eutectic temperature", "100")
   tab.click("Undo")
   expect cold_temperature(tab) == "200.0"
+}
+
+test "the sample stays on an axis that shrinks" {
+  tab = open_plain()
+  place_sample(tab, "30", "50")
+  tab.click("Numbers")
+  enter(tab, "Bottom of the axis", "200")
+  expect sample_point(tab) == "30% B, 200 °C"
 }

@@ -1,3 +1,4 @@
+// The steps, the cooling curve, and the controls that play it.
 import test_tabs { becomes_true, css, open_tab, wait }
 import ./helpers { choose_example, enter, ledger, open_plain, path, place_sample, steps }
 

@@ -1,3 +1,4 @@
+// Changing a diagram that has one eutectic, by the mouse and the keys.
 import test_tabs { BrowserTab, css, open_tab, role }
 import ./helpers {
   choose_example, corners, drag, open_plain, plain_corners, point_at, pull, reason, setting,
@@ -57,29 +58,13 @@ test "a limit that's dragged to the edge and back leaves its solvus alone" {
   expect corners(tab) == plain_corners
 }
 
-test "Escape or an interrupted touch puts the diagram back" {
+test "Escape puts the diagram back" {
   tab = open_plain()
   pull(tab, (60.0, 400.0), (45.0, 300.0))
   tab.press("escape")
   point_at(tab, 40.0, 200.0)
   tab.pointer_up()
   expect corners(tab) == plain_corners
-  tab.finger_down(css("#diagram"), 358.0, 283.0)
-  tab.finger_move(css("#diagram"), 300.0, 350.0)
-  expect corners(tab) != plain_corners
-  tab.cancel_touch()
-  expect corners(tab) == plain_corners
-}
-
-test "a second finger doesn't take over a drag" {
-  tab = open_plain()
-  tab.finger_down(css("#diagram"), 358.0, 282.8)
-  tab.finger_down(css("#diagram"), 46.0, 111.6, finger: 2)
-  tab.finger_move(css("#diagram"), 46.0, 60.0, finger: 2)
-  tab.finger_up(finger: 2)
-  tab.finger_move(css("#diagram"), 306.0, 282.8)
-  tab.finger_up()
-  expect corners(tab) == plain_corners.replace("60%", "50%")
 }
 
 test "the arrow keys move a handle, and are stopped in the same way" {

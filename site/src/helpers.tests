@@ -114,3 +114,9 @@ pub fn copied_address(tab: BrowserTab) -> Text {
   link = tab.copied() else panic("nothing was copied")
   "/#{link.cut('#').1 else ""}"
 }
+
+// What the fields for the molar masses of A and B show.
+pub fn molar_masses(tab: BrowserTab) -> List<Text> {
+  tab.click("Numbers")
+  ["A", "B"].map(name => tab.value("Molar mass of {name}"))
+}

@@ -1,5 +1,5 @@
 // The sample's mass, and the table that's given for it.
-import test_tabs { BrowserTab, css, open_tab, wait }
+import test_tabs { BrowserTab, css, open_tab }
 import ./helpers {
   choose_example, copied_address, corners, drag, enter, ledger, open_plain, path, place_sample,
   plain_corners, steps,
@@ -7,9 +7,6 @@ import ./helpers {
 import ./rules/systems { Preset }
 
 with test_tabs
-
-const refusal =
-  "Not changed. A mass has to be a number from 0.1 to 10000 g, with up to two decimals."
 
 fn working(tab: BrowserTab) -> Text { tab.texts(css(".working")).join("") }
 
@@ -56,48 +53,12 @@ test "the mass stays when the diagram is replaced" {
   expect working(tab).ends_with("= 44.44%")
 }
 
-test "a mass is from 0.1 to 10000 g, and anything else is refused with what's allowed" {
-  tab = open_plain()
-  place_sample(tab, "40", "900")
-  enter(tab, "Mass", "0.1")
-  expect ledger(tab)[0] == "liquid | 0.10 g | 40.00% | 0.04 g"
-  for entry in ["0", "−5", "-5", "0.09", "10000.01", "1.234", "abc", "", "10,000"] {
-    enter(tab, "Mass", "10000.00")
-    expect tab.count(css(".complaint")) == 0
-    enter(tab, "Mass", entry)
-    expect tab.texts(css(".complaint")) == [refusal] and tab.value("Mass") == "10000"
-    expect ledger(tab)
-      == ["liquid | 10000.00 g | 40.00% | 4000.00 g", "Total | 10000.00 g | 40.00% | 4000.00 g"]
-  }
-
-  enter(tab, "Composition", "50")
-  expect tab.count(css(".complaint")) == 0
-}
-
 test "the total has the sample's own composition, however its B was rounded" {
   tab = open_plain()
   place_sample(tab, "33.33", "900")
   enter(tab, "Mass", "0.1")
   expect ledger(tab).last() == "Total | 0.10 g | 33.33% | 0.03 g"
   expect tab.texts(css(".balance"))[0].starts_with("The phases hold 0.03 g of B in 0.1 g,")
-}
-
-test "a mass can be typed or refused while the sample cools, and lasts to the end" {
-  tab = open_plain()
-  tab.set_frame_rate(4)
-  enter(tab, "Composition", "51")
-  tab.click("Cool it")
-  wait(2s)
-  enter(tab, "Mass", "12,8")
-  enter(tab, "Mass", "abc")
-  wait(2s)
-  expect tab.texts(css(".complaint")) == [refusal]
-  wait(40s)
-  expect ledger(tab) == [
-    "α | 6.40 g | 4.00% | 0.26 g",
-    "β | 6.40 g | 98.00% | 6.27 g",
-    "Total | 12.80 g | 51.00% | 6.53 g",
-  ]
 }
 
 test "the mass isn't undone, put in a link or saved" {

@@ -9,6 +9,20 @@ fn center(tab: BrowserTab, circle: Str) -> Text {
   "{number(tab, circle, "cx").to_fixed(1)} {number(tab, circle, "cy").to_fixed(1)}"
 }
 
+test "the axes are numbered where their values are" {
+  tab = open_plain()
+  expect tab.attribute(css("#diagram .tick", text: "400"), "y")?.starts_with("282.") == true
+  expect tab.attribute(css("#diagram .tick", text: "50"), "x") == "306"
+}
+
+test "the boundaries and regions are drawn through the diagram's points" {
+  tab = open_plain()
+  expect path(tab, "#diagram .liquidus.side-b") == "M 566.0 197.2 Q 462.0 240.0 358.0 282.8"
+  expect path(tab, "#diagram .eutectic-line") == "M 150.0 282.8 L 514.0 282.8"
+  expect path(tab, "#diagram .slush-a")
+    == "M 46.0 111.6 Q 202.0 197.2 358.0 282.8 L 150.0 282.8 Q 98.0 197.2 46.0 111.6 Z"
+}
+
 test "each region's tint fills just what its boundaries enclose" {
   tab = open_plain()
   expect path(tab, "#diagram .region.liquid")

@@ -1,3 +1,4 @@
+// The Questions tab and the worksheet.
 import test_tabs { BrowserTab, css, open_tab }
 import ./helpers { choose_example, copied_address, enter, feedback, ledger, open_plain }
 

@@ -1,3 +1,4 @@
+// Placing the sample, and what the Sample tab shows of it.
 import test_tabs { BrowserTab, css, open_tab }
 import ./helpers {
   click_at, corners, drag, enter, ledger, number, open_plain, path, place_sample, plain_corners,
@@ -60,17 +61,6 @@ test "the amounts follow a boundary as it moves" {
   expect ledger(tab)[0] == "liquid | 25.00 g | 60.00% | 15.00 g"
   drag(tab, (60.0, 400.0), (45.0, 400.0))
   expect ledger(tab)[0] == "liquid | 40.00 g | 45.00% | 18.00 g"
-}
-
-test "a sample that's off the diagram is refused" {
-  tab = open_plain()
-  place_sample(tab, "30", "1200")
-  expect tab.texts(css(".complaint")) == ["This diagram runs from 0 °C to 1000 °C."]
-  enter(tab, "Composition", "101")
-  expect tab.texts(css(".complaint")) == ["A composition is between 0% and 100%."]
-  expect tab.value("Composition") == "30.00"
-  tab.press_in("Sample point", "up")
-  expect tab.count(css(".complaint")) == 0
 }
 
 // The share of the microscope's picture that the polygons of a path cover.

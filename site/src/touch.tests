@@ -1,9 +1,11 @@
-// What a finger does on a phone, where the page is several screens long.
+// What a finger does, mostly on a phone, where the page is several screens long. Tapping the list
+// of "Your diagrams" is in own_diagrams.tests.
 import random { Rng }
 import test_tabs { BrowserTab, css, open_blank_tab, open_tab, wait }
 import ./drawing/frame { Point }
 import ./helpers {
-  choose_example, corners, enter, ledger, place_sample, plain_corners, sample_point, setting,
+  choose_example, corners, enter, ledger, open_plain, place_sample, plain_corners, sample_point,
+  setting,
 }
 
 with test_tabs
@@ -67,6 +69,37 @@ test "a finger drags a handle or the sample's dot, and the page stays still" {
   expect setting(tab, "Eutectic point") == "60% B, 550 °C" and scrolled(tab) == 0.0
   swipe(tab, "#diagram", spot(30.0, 500.0), [(0.0, -131.2)])
   expect sample_point(tab) == "30% B, 900 °C" and scrolled(tab) == 0.0
+}
+
+test "a finger drags a handle on a small phone too" {
+  tab = open_plain()
+  tab.resize(360, 740)
+
+  // On a phone the plot runs from 40 to 366 across, and from 354 up to 26.
+  tab.finger_down(css("#diagram"), 235.6, 222.8)
+  tab.finger_move(css("#diagram"), 203.0, 255.6)
+  tab.finger_up()
+  expect setting(tab, "Eutectic point") == "50% B, 300 °C"
+}
+
+test "an interrupted touch puts the diagram back" {
+  tab = open_plain()
+  tab.finger_down(css("#diagram"), 358.0, 283.0)
+  tab.finger_move(css("#diagram"), 300.0, 350.0)
+  expect corners(tab) != plain_corners
+  tab.cancel_touch()
+  expect corners(tab) == plain_corners
+}
+
+test "a second finger doesn't take over a drag" {
+  tab = open_plain()
+  tab.finger_down(css("#diagram"), 358.0, 282.8)
+  tab.finger_down(css("#diagram"), 46.0, 111.6, finger: 2)
+  tab.finger_move(css("#diagram"), 46.0, 60.0, finger: 2)
+  tab.finger_up(finger: 2)
+  tab.finger_move(css("#diagram"), 306.0, 282.8)
+  tab.finger_up()
+  expect corners(tab) == plain_corners.replace("60%", "50%")
 }
 
 test "a tap places the sample, even on a line or a handle" {

@@ -1,4 +1,4 @@
-// These measure the writing as Chromium lays it out.
+// No writing is covered or cut off. These measure it as Chromium lays it out.
 import test_tabs { BoundingBox, BrowserTab, css, open_tab }
 import ./helpers { choose_example, enter, open_compound, place_sample }
 import ./rules/systems { Preset }

@@ -150,24 +150,6 @@ test "the peak and both eutectics can be typed" {
   expect tab.value("Eutectic temperature") == "400.0" and not tab.is_visible("Compound composition")
 }
 
-test "a typed value is refused because of the point that's in its way" {
-  (field, value, words) = each(
-    ("Cold limits' temperature", "450", "at least 1 °C below the right eutectic."),
-    ("Bottom of the axis", "450", "The right eutectic has to stay at least 1 °C above"),
-    ("Compound composition", "79.01", "The compound and the right eutectic"),
-    ("Left eutectic composition", "70", "The compound and the left eutectic"),
-    ("Solubility limit in A", "39.5", "1% short of the left eutectic"),
-    (
-      "Melting point of A",
-      "500.5",
-      "The left eutectic has to stay at least 1 °C below the melting point of A.",
-    ),
-  )
-  tab = open_numbers()
-  enter(tab, field, value)
-  expect tab.has_text(css(".complaint"), words) and corners(tab) == compound_corners
-}
-
 test "a click puts the sample exactly on the compound, or on its own side's eutectic line" {
   tab = open_numbers()
   enter(tab, "Compound composition", "60.33")
@@ -248,23 +230,6 @@ test "Enter that's held down adds a compound once, and the button keeps the focu
   expect tab.is_focused("Remove the compound")
   tab.press("ctrl+z")
   expect tab.is_focused("Add a compound")
-}
-
-test "if the limits leave no room for a compound, the page says so" {
-  tab = open_tab("/")
-  choose_example(tab, "A and B")
-  tab.click("Numbers")
-  enter(tab, "Solubility limit in A", "58.5")
-  enter(tab, "Solubility limit in B", "62")
-  tab.click("Add a compound")
-  expect tab.has_text(
-    css(".complaint"),
-    "no room. The two solubility limits have to be at least 4% apart",
-  )
-  enter(tab, "Solubility limit in B", "62.5")
-  expect tab.count(css(".complaint")) == 0
-  tab.click("Add a compound")
-  expect corners(tab).ends_with("γ: 60.5%, 700 °C | 59.5%, 400 °C | 61.5%, 400 °C")
 }
 
 test "nothing breaks when a diagram with a compound is used at random" {

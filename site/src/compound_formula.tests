@@ -1,7 +1,8 @@
 // The molar masses, and the formula that they give.
 import test_tabs { BrowserTab, css, open_tab }
 import ./helpers {
-  choose_example, compound_corners, copied_address, corners, enter, feedback, ledger, open_compound,
+  choose_example, compound_corners, copied_address, corners, enter, feedback, ledger, molar_masses,
+  open_compound,
 }
 
 with test_tabs
@@ -11,11 +12,6 @@ const needs_masses = "Give both molar masses to find the formula."
 fn formula(tab: BrowserTab) -> Text {
   tab.click("Numbers")
   tab.texts(css(".formula")).join("")
-}
-
-fn molar_masses(tab: BrowserTab) -> List<Text> {
-  tab.click("Numbers")
-  ["A", "B"].map(name => tab.value("Molar mass of {name}"))
 }
 
 test "the formula follows the compound's composition" {
@@ -44,20 +40,6 @@ test "a molar mass may be left empty, and changes no amounts" {
   expect formula(tab) == "Formula: AB" and molar_masses(tab) == ["40.25", "60.00"]
   tab.click("Sample")
   expect ledger(tab) == before
-}
-
-test "a molar mass is from 1 to 2000 g/mol" {
-  tab = open_compound()
-  tab.click("Numbers")
-  for entry in ["0", "0.99", "2000.01", "-20", "99999999999"] {
-    enter(tab, "Molar mass of B", entry)
-    expect tab.has_text(css(".complaint"), "from 1 to 2000 g/mol")
-      and molar_masses(tab) == ["20.00", "60.00"]
-  }
-
-  enter(tab, "Molar mass of A", "1.00")
-  enter(tab, "Molar mass of B", "2000.00")
-  expect tab.count(css(".complaint")) == 0 and molar_masses(tab) == ["1.00", "2000.00"]
 }
 
 test "a link, a reload and Undo all carry the compound and the molar masses" {

@@ -1,52 +1,10 @@
+// Copying a link to a diagram, and opening one.
 import test_tabs { BrowserTab, css, open_tab }
 import ./helpers {
-  choose_example, copied_address, corners, drag, enter, open_plain, plain_corners, point_at, pull,
-  sample_point,
+  choose_example, copied_address, corners, enter, open_plain, plain_corners, sample_point,
 }
 
 with test_tabs
-
-test "a whole drag is one step to undo, and a click on a handle is none" {
-  tab = open_plain()
-  pull(tab, (60.0, 400.0), (55.0, 400.0))
-  point_at(tab, 50.0, 400.0)
-  tab.pointer_up()
-  drag(tab, (0.0, 800.0), (0.0, 802.0))
-  tab.click("Undo")
-  expect corners(tab) == plain_corners
-  tab.press("ctrl+shift+z")
-  expect corners(tab) == plain_corners.replace("60%", "50%") and tab.is_disabled("Redo")
-  tab.press("ctrl+z")
-  tab.press("ctrl+z")
-  expect corners(tab).starts_with("327.5 °C") and tab.is_disabled("Undo")
-}
-
-test "Undo in the middle of a drag ends the drag" {
-  tab = open_plain()
-  pull(tab, (60.0, 400.0), (55.0, 400.0))
-  tab.press("ctrl+z")
-  point_at(tab, 50.0, 300.0)
-  tab.pointer_up()
-  expect corners(tab).ends_with("61.9%, 183 °C") and tab.is_enabled("Redo")
-}
-
-test "the diagram is there after a reload, and another tab doesn't disturb it" {
-  tab = open_plain()
-  other = open_tab("/")
-  expect corners(other) == plain_corners
-  choose_example(other, "Silver and copper")
-  expect corners(tab) == plain_corners
-  tab.reload()
-  expect corners(tab).ends_with("28.1%, 779 °C")
-}
-
-test "a saved diagram whose lines cross isn't used" {
-  tab = open_plain()
-  saved = tab.stored(:local, "diagram") else panic("nothing was saved")
-  tab.store(:local, "diagram", saved.replace(`"eutectic_share":6000`, `"eutectic_share":500`))
-  tab.reload()
-  expect corners(tab).ends_with("61.9%, 183 °C")
-}
 
 test "a link shows its diagram, and only replaces the saved one once that's changed" {
   address = copied_address(open_plain())
@@ -66,15 +24,6 @@ test "a link that's cut short is refused" {
   student = open_tab(address.first_bytes(120), browser: "student")
   expect student.has_text(css(".toast"), "doesn't hold a legal diagram")
   expect corners(student).ends_with("61.9%, 183 °C")
-}
-
-test "Undo and Redo are saved too" {
-  tab = open_plain()
-  tab.press_in("Eutectic point", "down")
-  tab.click("Undo")
-  expect corners(open_tab("/")) == plain_corners
-  tab.click("Redo")
-  expect corners(open_tab("/")).ends_with("60%, 399 °C")
 }
 
 test "a link comes with a sample that suits its diagram" {
