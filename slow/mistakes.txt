@@ -225,22 +225,22 @@ quiz/setup.stet is checked by quiz/paper.tests
 # Replies that are wrongly marked.
 
 A temperature reading is marked ten times too kindly
-quiz/marking.stet is checked by quiz/fairness.tests
+quiz/marking.stet is checked by quiz/marking.tests
 - reading_error(10 *
 + reading_error(100 *
 
 A composition reading has to be exact
-quiz/marking.stet is checked by quiz/fairness.tests
+quiz/marking.stet is checked by quiz/marking.tests
 - tolerance: share_error
 + tolerance: 0
 
 A sum is marked right within 20%
-quiz/marking.stet is checked by quiz/fairness.tests
+quiz/marking.stet is checked by quiz/marking.tests
 - tolerance: sum_error(value)
 + tolerance: sum_error(10 * value)
 
 The backward question is marked right within 20%
-quiz/marking.stet is checked by quiz/fairness.tests
+quiz/marking.stet is checked by quiz/marking.tests
 - sum_error(length)
 + sum_error(10 * length)
 
@@ -250,7 +250,7 @@ quiz/marking.stet is checked by quiz/ratio.tests
 + i128(m) * formula.m == i128(n) * formula.n
 
 A mass that's 6% out is right
-quiz/marking.stet is checked by quiz/fairness.tests
+quiz/marking.stet is checked by quiz/marking.tests
 - near_percent = 5
 + near_percent = 6
 

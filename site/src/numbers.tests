@@ -1,6 +1,6 @@
 // The values that the Numbers tab shows and takes. Those that it doesn't are in refusals.tests.
 import test_tabs { css, open_tab }
-import ./helpers { corners, enter, open_plain, plain_corners, setting }
+import ./helpers { corners, enter, open_plain, setting }
 
 with test_tabs
 

@@ -103,12 +103,3 @@ pub fn Answer.text(self) -> Text {
     :ratio(formula) => "{formula.m}:{formula.n}"
   }
 }
-
-test "a reply is right if it's within the tolerance, however it's written" {
-  answer = Answer.quantity(Quantity { value: -350, tolerance: 50, unit: :celsius })
-  for reply in ["-3.5", " −3,5 °C", "-4", "-3C"] { expect answer.mark(reply) == :right }
-  for reply in ["3.5", "-4.01", "-2.99"] { expect answer.mark(reply) == :wrong }
-  for reply in ["", "cold", "-7/2", "-3 5", "-3e2", "nan"] {
-    expect answer.mark(reply) == :unreadable
-  }
-}
