@@ -30,7 +30,7 @@ table turn_of(region: Region) -> Int {
 }
 
 // The room that the sample's dot takes up, with the tie line between `ends` if there are two. Each
-// part gets its size in views/marker.stet, and a small gap all round.
+// part's is the size that views/marker.stet draws it at, with a small gap all round.
 pub fn marker_at(dot: Point, ends: [Point]) -> List<Rect> {
   var marker: List<Rect> = [Rect.around(dot, 20.0, 20.0)]
   if ends is [left, .., right] {
